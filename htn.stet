@@ -1,0 +1,3 @@
+// A hierarchical task planner.
+
+pub module
