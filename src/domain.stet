@@ -1,0 +1,18 @@
+// The two functions that a user brings, and what they return.
+
+// One thing to do: a task that has to be broken down further, or an action.
+pub type Item<Task: Owned, Action: Owned> = task(Task) | action(Action)
+
+// One way to do a task. With no items, it says that there's nothing left to do. The name is only
+// for people to read.
+pub data Method<Task: Owned, Action: Owned> { name: Text, items: List<Item<Task, Action>> }
+
+// The state after an action, or the reason that the action can't be done.
+pub type Applied<State: Owned> = ok(State) | refused(Text)
+
+// Returns the ways to do a task in a state, best first.
+pub type Methods<State: Owned, Task: Owned, Action: Owned> =
+  pure fn(State, Task) -> List<Method<Task, Action>> uses nothing
+
+// Predicts what an action does to a state.
+pub type Apply<State: Owned, Action: Owned> = pure fn(State, Action) -> Applied<State> uses nothing

@@ -1,0 +1,102 @@
+// Depth-first search for a decomposition, one step at a time. It doesn't recurse, so only the
+// budget limits how deeply tasks nest.
+
+import ./domain { Apply, Item, Method, Methods }
+import ./plans { Node, Plan }
+import ./stack { Stack }
+
+pub type NoPlan = exhausted | out_of_steps
+
+data Job<Task: Owned, Action: Owned> { item: Item<Task, Action>, depth: Size }
+
+// Where the search is. A copy takes constant time.
+data Position<State: Owned, Task: Owned, Action: Owned> {
+  state: Frozen<State>,
+  agenda: Stack<Job<Task, Action>>,
+}
+
+// An alternative that hasn't been tried: go back to `position`, and do `task` by `method`.
+data Choice<State: Owned, Task: Owned, Action: Owned> {
+  position: Position<State, Task, Action>,
+  node_count: Size,
+  depth: Size,
+  task: Task,
+  method: Method<Task, Action>,
+}
+
+pub type Search<State: Owned + Copy, Task: Owned + Copy + Shown, Action: Owned + Copy + Shown> {
+  // The plan so far.
+  nodes: List<Node<Task, Action>> = [],
+  position: Position<State, Task, Action>,
+  // The last is tried first.
+  choices: List<Choice<State, Task, Action>> = [],
+}
+
+pub fn Search.new(state: State, tasks: [Task]) -> Search<State, Task, Action> {
+  var position = Position<State, Task, Action> { state: Frozen.of(state), agenda: Stack() }
+  position.schedule(tasks.map(task => :task(task)), 0)
+  Search { position }
+}
+
+// The budget is read only here, so it decides when the search stops, and never where it goes.
+pub fn Search.run(
+  take self,
+  methods: Methods<State, Task, Action>,
+  apply: Apply<State, Action>,
+  budget: Size,
+) -> Plan<Task, Action> fails NoPlan {
+  var steps: Size = 0
+  while not @position.agenda.is_empty() {
+    if steps >= budget { fail :out_of_steps }
+    steps += 1
+    if not @step(methods, apply) { fail :exhausted }
+  }
+
+  plans.of(@nodes, steps)
+}
+
+// Takes up one task or action. Returns false if there's nothing left to try.
+fn Search.step(
+  edit self,
+  methods: Methods<State, Task, Action>,
+  apply: Apply<State, Action>,
+) -> Bool {
+  job = @position.agenda.pop() else panic("the search has finished")
+  match job.item {
+    :action(action) => @try_action(action, job.depth, apply) or @take_choice()
+    :task(task) => {
+      @offer_methods(task, job.depth, methods)
+      @take_choice()
+    }
+  }
+}
+
+// Adds an action to the plan, or returns false if it's refused.
+fn Search.try_action(edit self, action: Action, depth: Size, apply: Apply<State, Action>) -> Bool {
+  :ok(state) = apply(@position.state.value, action) else return false
+  @position.state = Frozen.of(state)
+  @nodes.push(Node { depth, kind: :action(action) })
+  true
+}
+
+fn Search.offer_methods(edit self, task: Task, depth: Size, methods: Methods<State, Task, Action>) {
+  var offered = methods(@position.state.value, task)
+  while offered.pop() is some(method) {
+    @choices.push(Choice { position: @position, node_count: @nodes.size, depth, task, method })
+  }
+}
+
+// Goes on from the latest untried alternative, or returns false if there isn't one.
+fn Search.take_choice(edit self) -> Bool {
+  Choice { position, node_count, depth, task, method } = @choices.pop() else return false
+  @position = position
+  @nodes.truncate(node_count)
+  @nodes.push(Node { depth, kind: :task(task, method.name) })
+  @position.schedule(method.items, depth + 1)
+  true
+}
+
+// Puts items at the front of the agenda.
+fn Position.schedule(edit self, take items: List<Item<Task, Action>>, depth: Size) {
+  while items.pop() is some(item) { @agenda.push(Job { item, depth }) }
+}

@@ -1,0 +1,41 @@
+// A domain that a test can write in a few lines.
+//
+// Each line of a rulebook is a method, as in "Travel/drive: Refuel ?car go". Words that start with
+// a capital are tasks, and the rest are actions. The state is a set of facts: "+x" adds x, "?x"
+// needs it, and "-x" needs it and uses it up. Any action "a" is refused while "no_a" is a fact.
+
+import htn { Applied, Item, Method, Plan }
+
+pub type Facts = Set<Text>
+
+pub fn facts(names: Str) -> Facts { Set.of(words(names)) }
+
+fn words(text: Str) -> List<Text> { text.words().map(word => "{word}") }
+
+pub fn methods(rules: Str, task: Str) -> List<Method<Text, Text>> {
+  rules.lines().filter_map(line => {
+    (name, body) = (try line.strip_prefix("{task}/")).cut(':')
+    some(Method { name, items: words(try body).map(item) })
+  })
+}
+
+fn item(word: Text) -> Item<Text, Text> {
+  if word[0] is 'A'..='Z' { :task(word) } else { :action(word) }
+}
+
+pub fn apply(state: Facts, action: Text) -> Applied<Facts> {
+  if state.has("no_{action}") { return :refused("blocked") }
+  fact = action[1..]
+  if action[0] is '?' | '-' and not state.has(fact) { return :refused("needs {fact}") }
+
+  var next = copy state
+  if action[0] == '+' { next.add(fact) }
+  if action[0] == '-' { _ = next.swap_remove(fact) }
+  :ok(next)
+}
+
+pub fn plan(rules: Str, tasks: Str, state: Str = "", budget: Size = 1000) -> Plan<Text, Text> {
+  htn.plan(facts(state), words(tasks), (_, task) => methods(rules, task), apply, budget)
+}
+
+pub fn actions(found: Plan<Text, Text>) -> Text { found.remaining().join(" ") }
