@@ -9,6 +9,7 @@ pub module
 import ./src/domain
 import ./src/plans
 import ./src/search { Search }
+import ./src/traces
 
 pub type Item<Task: Owned, Action: Owned> = domain.Item<Task, Action>
 pub type Method<Task: Owned, Action: Owned> = domain.Method<Task, Action>
@@ -20,7 +21,17 @@ pub type Plan<Task: Owned + Copy + Shown, Action: Owned + Copy + Shown> = plans.
 pub type Node<Task: Owned, Action: Owned> = plans.Node<Task, Action>
 pub type NodeKind<Task: Owned, Action: Owned> = plans.NodeKind<Task, Action>
 
-pub type NoPlan = search.NoPlan
+pub type NoPlan<Task: Owned + Copy + Shown, Action: Owned + Copy + Shown> =
+  traces.NoPlan<Task, Action>
+
+pub type Trace<Task: Owned + Copy + Shown, Action: Owned + Copy + Shown> =
+  traces.Trace<Task, Action>
+
+pub type DeadEnd<Task: Owned + Copy + Shown, Action: Owned + Copy + Shown> =
+  traces.DeadEnd<Task, Action>
+
+pub type Cause<Task: Owned, Action: Owned> = traces.Cause<Task, Action>
+pub type Attempt<Task: Owned> = traces.Attempt<Task>
 
 // Returns the first plan that does all the tasks, trying methods in the order that they're offered.
 // The budget is in steps, and a step takes up one task or one action.
@@ -30,6 +41,6 @@ pub fn plan<State: Owned + Copy, Task: Owned + Copy + Shown, Action: Owned + Cop
   methods: Methods<State, Task, Action>,
   apply: Apply<State, Action>,
   budget: Size,
-) -> Plan<Task, Action> fails NoPlan {
+) -> Plan<Task, Action> fails NoPlan<Task, Action> {
   Search<State, Task, Action>.new(state, tasks).run(methods, apply, budget)
 }

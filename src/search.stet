@@ -4,10 +4,10 @@
 import ./domain { Apply, Item, Method, Methods }
 import ./plans { Node, Plan }
 import ./stack { Stack }
+import ./traces { Attempt, NoPlan, Tracer }
 
-pub type NoPlan = exhausted | out_of_steps
-
-data Job<Task: Owned, Action: Owned> { item: Item<Task, Action>, depth: Size }
+// An item that's waiting its turn, and the tasks that it's a part of.
+data Job<Task: Owned, Action: Owned> { item: Item<Task, Action>, within: Stack<Attempt<Task>> }
 
 // Where the search is. A copy takes constant time.
 data Position<State: Owned, Task: Owned, Action: Owned> {
@@ -19,7 +19,7 @@ data Position<State: Owned, Task: Owned, Action: Owned> {
 data Choice<State: Owned, Task: Owned, Action: Owned> {
   position: Position<State, Task, Action>,
   node_count: Size,
-  depth: Size,
+  within: Stack<Attempt<Task>>,
   task: Task,
   method: Method<Task, Action>,
 }
@@ -30,12 +30,13 @@ pub type Search<State: Owned + Copy, Task: Owned + Copy + Shown, Action: Owned +
   position: Position<State, Task, Action>,
   // The last is tried first.
   choices: List<Choice<State, Task, Action>> = [],
+  tracer: Tracer<Task, Action>,
 }
 
 pub fn Search.new(state: State, tasks: [Task]) -> Search<State, Task, Action> {
   var position = Position<State, Task, Action> { state: Frozen.of(state), agenda: Stack() }
-  position.schedule(tasks.map(task => :task(task)), 0)
-  Search { position }
+  position.schedule(tasks.map(task => :task(task)), Stack())
+  Search { position, tracer: Tracer() }
 }
 
 // The budget is read only here, so it decides when the search stops, and never where it goes.
@@ -44,12 +45,12 @@ pub fn Search.run(
   methods: Methods<State, Task, Action>,
   apply: Apply<State, Action>,
   budget: Size,
-) -> Plan<Task, Action> fails NoPlan {
+) -> Plan<Task, Action> fails NoPlan<Task, Action> {
   var steps: Size = 0
-  while not @position.agenda.is_empty() {
-    if steps >= budget { fail :out_of_steps }
+  while @position.agenda.peek() is some(next) {
+    if steps >= budget { fail @tracer.out_of_steps(steps, next.item, next.within) }
     steps += 1
-    if not @step(methods, apply) { fail :exhausted }
+    if not @step(methods, apply) { fail @tracer.exhausted(steps) }
   }
 
   plans.of(@nodes, steps)
@@ -63,40 +64,64 @@ fn Search.step(
 ) -> Bool {
   job = @position.agenda.pop() else panic("the search has finished")
   match job.item {
-    :action(action) => @try_action(action, job.depth, apply) or @take_choice()
+    :action(action) => @try_action(action, job.within, apply) or @take_choice()
     :task(task) => {
-      @offer_methods(task, job.depth, methods)
+      @offer_methods(task, job.within, methods)
       @take_choice()
     }
   }
 }
 
 // Adds an action to the plan, or returns false if it's refused.
-fn Search.try_action(edit self, action: Action, depth: Size, apply: Apply<State, Action>) -> Bool {
-  :ok(state) = apply(@position.state.value, action) else return false
-  @position.state = Frozen.of(state)
-  @nodes.push(Node { depth, kind: :action(action) })
-  true
+fn Search.try_action(
+  edit self,
+  action: Action,
+  within: Stack<Attempt<Task>>,
+  apply: Apply<State, Action>,
+) -> Bool {
+  match apply(@position.state.value, action) {
+    :ok(state) => {
+      @position.state = Frozen.of(state)
+      @nodes.push(Node { depth: within.size(), kind: :action(action) })
+      true
+    }
+    :refused(reason) => {
+      @tracer.record(:refused(action, reason), within)
+      false
+    }
+  }
 }
 
-fn Search.offer_methods(edit self, task: Task, depth: Size, methods: Methods<State, Task, Action>) {
+fn Search.offer_methods(
+  edit self,
+  task: Task,
+  within: Stack<Attempt<Task>>,
+  methods: Methods<State, Task, Action>,
+) {
   var offered = methods(@position.state.value, task)
+  if offered.is_empty() { @tracer.record(:no_method(task), within) }
   while offered.pop() is some(method) {
-    @choices.push(Choice { position: @position, node_count: @nodes.size, depth, task, method })
+    @choices.push(Choice { position: @position, node_count: @nodes.size, within, task, method })
   }
 }
 
 // Goes on from the latest untried alternative, or returns false if there isn't one.
 fn Search.take_choice(edit self) -> Bool {
-  Choice { position, node_count, depth, task, method } = @choices.pop() else return false
+  Choice { position, node_count, within, task, method } = @choices.pop() else return false
   @position = position
   @nodes.truncate(node_count)
-  @nodes.push(Node { depth, kind: :task(task, method.name) })
-  @position.schedule(method.items, depth + 1)
+  @nodes.push(Node { depth: within.size(), kind: :task(task, method.name) })
+  var inside = within
+  inside.push(Attempt { task, method: method.name })
+  @position.schedule(method.items, inside)
   true
 }
 
 // Puts items at the front of the agenda.
-fn Position.schedule(edit self, take items: List<Item<Task, Action>>, depth: Size) {
-  while items.pop() is some(item) { @agenda.push(Job { item, depth }) }
+fn Position.schedule(
+  edit self,
+  take items: List<Item<Task, Action>>,
+  within: Stack<Attempt<Task>>,
+) {
+  while items.pop() is some(item) { @agenda.push(Job { item, within }) }
 }

@@ -32,15 +32,15 @@ test "no tasks take no steps" { expect plan(errands, "", budget: 0).nodes.is_emp
 test "a step takes up one task or one action" {
   // Travel, ?in_town, -cash and walk.
   expect plan(errands, "Travel", budget: 4).steps == 4
-  expect plan(errands, "Travel", budget: each(0..4)) fails :out_of_steps
+  expect plan(errands, "Travel", budget: each(0..4)) fails :out_of_steps(_)
 }
 
 test "exhaustion is reported as soon as the last alternative has failed" {
-  expect plan(errands, "Travel", "no_walk", budget: 3) fails :out_of_steps
-  expect plan(errands, "Travel", "no_walk", budget: 4) fails :exhausted
-  expect plan(errands, "Unknown", budget: 1) fails :exhausted
+  expect plan(errands, "Travel", "no_walk", budget: 3) fails :out_of_steps(_)
+  expect plan(errands, "Travel", "no_walk", budget: 4) fails :exhausted(_)
+  expect plan(errands, "Unknown", budget: 1) fails :exhausted(_)
 }
 
 test "endless recursion runs out of steps, and not of stack" {
-  expect plan("Loop/again: Loop tick", "Loop", budget: 100_000) fails :out_of_steps
+  expect plan("Loop/again: Loop tick", "Loop", budget: 100_000) fails :out_of_steps(_)
 }

@@ -1,0 +1,142 @@
+// Why there's no plan, as data and in words.
+
+import ./domain { Item }
+import ./stack { Stack }
+
+// A recursive method can make a path thousands of tasks long, so an explanation only shows its
+// ends.
+const tasks_at_each_end = 4
+
+pub type NoPlan<Task: Owned + Copy + Shown, Action: Owned + Copy + Shown> =
+  // Every alternative failed, so a larger budget won't help.
+  | exhausted(Trace<Task, Action>)
+  // There may be a plan, but the budget ran out first.
+  | out_of_steps(Trace<Task, Action>)
+
+pub data Trace<Task: Owned + Copy + Shown, Action: Owned + Copy + Shown> {
+  // The dead ends, in the order that they were met. If the budget ran out, the place where it did
+  // comes first.
+  blockers: List<DeadEnd<Task, Action>>,
+  steps: Size,
+}
+
+pub type DeadEnd<Task: Owned + Copy + Shown, Action: Owned + Copy + Shown> {
+  pub readonly cause: Cause<Task, Action>,
+  pub readonly times: Size,
+  within: Stack<Attempt<Task>>,
+}
+
+pub type Cause<Task: Owned, Action: Owned> =
+  | no_method(Task)
+  | refused(Action, Text)
+  | stopped_before(Item<Task, Action>)
+
+// A task, and the method that was being tried for it.
+pub data Attempt<Task: Owned> { task: Task, method: Text }
+
+// Returns the tasks that were stuck here, from the outermost in.
+pub fn DeadEnd.path(self) -> List<Attempt<Task>> { @within.bottom_first() }
+
+pub fn NoPlan.details(self) -> read Trace<Task, Action> {
+  match self {
+    :exhausted(details) | :out_of_steps(details) => details
+  }
+}
+
+// Returns a report of several lines, which lists up to `limit` dead ends and counts the rest.
+pub fn NoPlan.explain(self, limit: Size = 10) -> Text {
+  var report = @verdict()
+  report.add(section("stuck on", @details().blockers, limit))
+  report
+}
+
+fn NoPlan.verdict(self) -> Text {
+  steps = @details().steps.with_noun("step", "steps")
+  match self {
+    :exhausted(_) => "no plan: every alternative failed, in {steps}"
+    :out_of_steps(_) => "no plan yet: the budget of {steps} ran out"
+  }
+}
+
+fn section<Task: Owned + Copy + Shown, Action: Owned + Copy + Shown>(
+  title: Str,
+  dead_ends: [DeadEnd<Task, Action>],
+  limit: Size,
+) -> Text {
+  if dead_ends.is_empty() { return "" }
+
+  var text = "\n{title}:"
+  for dead_end in dead_ends.first_items(limit) {
+    text.add("\n  {dead_end.cause}")
+    if dead_end.times > 1 { text.add(" ({dead_end.times.with_commas()} times)") }
+    if not dead_end.within.is_empty() { text.add("\n    in {path_text(dead_end.path())}") }
+  }
+
+  if dead_ends.size > limit {
+    text.add("\n  and {(dead_ends.size - limit).with_commas()} more")
+  }
+
+  text
+}
+
+fn path_text<Task: Owned + Shown>(path: [Attempt<Task>]) -> Text {
+  var labels = path.map(attempt => "{attempt.task}: {attempt.method}")
+  hidden = path.size - 2 * tasks_at_each_end
+  if hidden > 1 {
+    labels.remove_range(tasks_at_each_end, tasks_at_each_end + hidden)
+    labels.insert(tasks_at_each_end, "({hidden.with_commas()} more)")
+  }
+
+  labels.join(" > ")
+}
+
+// One line, for a log.
+NoPlan<Task: Owned + Copy + Shown, Action: Owned + Copy + Shown> is Shown {
+  fn text(self) -> Text {
+    first = @details().blockers.first() else return @verdict()
+    "{@verdict()} ({first.cause})"
+  }
+}
+
+Cause<Task: Owned + Shown, Action: Owned + Shown> is Shown {
+  fn text(self) -> Text {
+    match self {
+      :no_method(task) => "no method applies to {task}"
+      :refused(action, reason) => "{action} was refused: {reason}"
+      :stopped_before(:task(task)) => "stopped before {task}"
+      :stopped_before(:action(action)) => "stopped before {action}"
+    }
+  }
+}
+
+// Collects a search's dead ends. Backtracking can meet one exponentially often, so those that read
+// the same, under the same task and method, are merged. Going by their text spares tasks and
+// actions from being Keys, which would rule out floats.
+pub type Tracer<Task: Owned + Copy + Shown, Action: Owned + Copy + Shown> {
+  dead_ends: Map<(Text, Text), DeadEnd<Task, Action>> = Map(),
+}
+
+pub fn Tracer.new() -> Tracer<Task, Action> { Tracer {} }
+
+pub fn Tracer.record(edit self, take cause: Cause<Task, Action>, within: Stack<Attempt<Task>>) {
+  parent = if within.peek() is some(attempt) { "{attempt.task}: {attempt.method}" } else { "" }
+  key = (parent, "{cause}")
+  @dead_ends.get_or_insert(key, DeadEnd { cause, times: 0, within }).times += 1
+}
+
+pub fn Tracer.exhausted(self, steps: Size) -> NoPlan<Task, Action> { :exhausted(@summary(steps)) }
+
+pub fn Tracer.out_of_steps(
+  self,
+  steps: Size,
+  next: Item<Task, Action>,
+  within: Stack<Attempt<Task>>,
+) -> NoPlan<Task, Action> {
+  var details = @summary(steps)
+  details.blockers.insert(0, DeadEnd { cause: :stopped_before(next), times: 1, within })
+  :out_of_steps(details)
+}
+
+fn Tracer.summary(self, steps: Size) -> Trace<Task, Action> {
+  Trace { blockers: @dead_ends.values(), steps }
+}

@@ -1,0 +1,56 @@
+import htn { Attempt, NoPlan }
+import ./rulebook { plan }
+
+fn failure(rules: Str, tasks: Str, budget: Size = 1000) -> NoPlan<Text, Text> {
+  found = plan(rules, tasks, budget: budget) catch e { return e }
+  panic("there's a plan: {found.outline()}")
+}
+
+const burglary = """
+  Rob/by night: Enter grab
+  Enter/door: ?key
+  Enter/window: Climb
+  """
+
+test "a trace has each stuck task, and why it was stuck" {
+  blockers = failure(burglary, "Rob").details().blockers
+  expect blockers.map(each => each.cause) == [:refused("?key", "needs key"), :no_method("Climb")]
+  expect blockers[1].path() == [
+    Attempt<Text> { task: "Rob", method: "by night" },
+    Attempt<Text> { task: "Enter", method: "window" },
+  ]
+}
+
+test "a failure is explained in a report, or in one line" {
+  why = failure(burglary, "Rob")
+  expect "{why}" == "no plan: every alternative failed, in 4 steps (?key was refused: needs key)"
+  expect why.explain() == """
+    no plan: every alternative failed, in 4 steps
+    stuck on:
+      ?key was refused: needs key
+        in Rob: by night > Enter: door
+      no method applies to Climb
+        in Rob: by night > Enter: window
+    """
+
+  expect why.explain(limit: 1).ends_with("Enter: door\n  and 1 more")
+}
+
+test "a dead end that's met again is counted, and listed once" {
+  expect failure("Toss/heads:\nToss/tails:", "Toss Toss Toss Win").explain() == """
+    no plan: every alternative failed, in 15 steps
+    stuck on:
+      no method applies to Win (8 times)
+    """
+}
+
+test "when the budget runs out, the trace shows where the search was" {
+  why = failure("A/x: A", "A", budget: 100)
+  expect why.details().blockers[0].path().size == 100
+  expect why.explain() == """
+    no plan yet: the budget of 100 steps ran out
+    stuck on:
+      stopped before A
+        in A: x > A: x > A: x > A: x > (92 more) > A: x > A: x > A: x > A: x
+    """
+}
