@@ -1,0 +1,33 @@
+// Random rulebooks. With so few tasks and facts, one task often helps or spoils another.
+
+import random { Rng }
+
+const task_names: List<Text> = ["A", "B", "C", "D"]
+const action_names: List<Text> = ["+x", "+y", "+z", "-x", "-y", "-z", "?x", "?y", "?z", "p", "q"]
+const fact_names: List<Text> = ["x", "y", "z", "no_p", "no_q"]
+
+pub data Problem { rules: Text, tasks: Text, state: Text }
+
+// Without recursion, a task only uses those after it in the alphabet, so every search ends.
+pub fn draw(edit rng: Rng, with_recursion: Bool) -> Problem {
+  var rules = ""
+  for index, task in task_names {
+    subtasks = task_names[(if with_recursion { 0 } else { index + 1 })..]
+    for number in 0..(if rng.below(12) == 0 { 0 } else { 1 + rng.below(3) }) {
+      rules.add("{task}/m{number}:")
+      for _ in 0..rng.below(4) {
+        is_task = not subtasks.is_empty() and rng.below(5) < 2
+        rules.add(" {pick(edit rng, if is_task { subtasks } else { action_names })}")
+      }
+
+      rules.add("\n")
+    }
+  }
+
+  tasks = List.filled_by(1 + rng.below(3), _ => pick(edit rng, task_names))
+  Problem { rules, tasks: tasks.join(" "), state: draw_state(edit rng) }
+}
+
+pub fn draw_state(edit rng: Rng) -> Text { fact_names.filter(_ => rng.below(2) == 0).join(" ") }
+
+fn pick(edit rng: Rng, names: [Text]) -> Text { names[rng.below(names.size)] }
