@@ -4,7 +4,8 @@
 import ./domain { Apply, Item, Method, Methods }
 import ./plans { Node, Plan }
 import ./stack { Stack }
-import ./traces { Attempt, NoPlan, Tracer }
+import ./tracer { Tracer }
+import ./traces { Attempt, NoPlan }
 
 // An item that's waiting its turn, and the tasks that it's a part of.
 data Job<Task: Owned, Action: Owned> { item: Item<Task, Action>, within: Stack<Attempt<Task>> }
@@ -19,6 +20,7 @@ data Position<State: Owned, Task: Owned, Action: Owned> {
 data Choice<State: Owned, Task: Owned, Action: Owned> {
   position: Position<State, Task, Action>,
   node_count: Size,
+  offered_at: Size,
   within: Stack<Attempt<Task>>,
   task: Task,
   method: Method<Task, Action>,
@@ -36,7 +38,7 @@ pub type Search<State: Owned + Copy, Task: Owned + Copy + Shown, Action: Owned +
 pub fn Search.new(state: State, tasks: [Task]) -> Search<State, Task, Action> {
   var position = Position<State, Task, Action> { state: Frozen.of(state), agenda: Stack() }
   position.schedule(tasks.map(task => :task(task)), Stack())
-  Search { position, tracer: Tracer() }
+  Search { position, tracer: Tracer(tasks.size) }
 }
 
 // The budget is read only here, so it decides when the search stops, and never where it goes.
@@ -63,6 +65,7 @@ fn Search.step(
   apply: Apply<State, Action>,
 ) -> Bool {
   job = @position.agenda.pop() else panic("the search has finished")
+  @tracer.advance(@position.waiting())
   match job.item {
     :action(action) => @try_action(action, job.within, apply) or @take_choice()
     :task(task) => {
@@ -86,7 +89,7 @@ fn Search.try_action(
       true
     }
     :refused(reason) => {
-      @tracer.record(:refused(action, reason), within)
+      @tracer.record(:refused(action, reason), within, @position.waiting())
       false
     }
   }
@@ -99,16 +102,28 @@ fn Search.offer_methods(
   methods: Methods<State, Task, Action>,
 ) {
   var offered = methods(@position.state.value, task)
-  if offered.is_empty() { @tracer.record(:no_method(task), within) }
+  if offered.is_empty() {
+    @tracer.record(:no_method(task), within, @position.waiting())
+  }
+
   while offered.pop() is some(method) {
-    @choices.push(Choice { position: @position, node_count: @nodes.size, within, task, method })
+    @choices.push(Choice {
+      position: @position,
+      node_count: @nodes.size,
+      offered_at: @tracer.now,
+      within,
+      task,
+      method,
+    })
   }
 }
 
 // Goes on from the latest untried alternative, or returns false if there isn't one.
 fn Search.take_choice(edit self) -> Bool {
-  Choice { position, node_count, within, task, method } = @choices.pop() else return false
+  Choice { position, node_count, offered_at, within, task, method } =
+    @choices.pop() else return false
   @position = position
+  @tracer.branch(offered_at, @position.waiting(), method.items.size)
   @nodes.truncate(node_count)
   @nodes.push(Node { depth: within.size(), kind: :task(task, method.name) })
   var inside = within
@@ -116,6 +131,8 @@ fn Search.take_choice(edit self) -> Bool {
   @position.schedule(method.items, inside)
   true
 }
+
+fn Position.waiting(self) -> Size { @agenda.size() }
 
 // Puts items at the front of the agenda.
 fn Position.schedule(

@@ -14,9 +14,11 @@ pub type NoPlan<Task: Owned + Copy + Shown, Action: Owned + Copy + Shown> =
   | out_of_steps(Trace<Task, Action>)
 
 pub data Trace<Task: Owned + Copy + Shown, Action: Owned + Copy + Shown> {
-  // The dead ends, in the order that they were met. If the budget ran out, the place where it did
-  // comes first.
+  // The dead ends that the search never got past, in the order that they were first met. If the
+  // budget ran out, the place where it did comes before them.
   blockers: List<DeadEnd<Task, Action>>,
+  // The dead ends that it found a way around. They show why a better method wasn't used.
+  avoided: List<DeadEnd<Task, Action>>,
   steps: Size,
 }
 
@@ -34,7 +36,16 @@ pub type Cause<Task: Owned, Action: Owned> =
 // A task, and the method that was being tried for it.
 pub data Attempt<Task: Owned> { task: Task, method: Text }
 
-// Returns the tasks that were stuck here, from the outermost in.
+pub fn dead_end<Task: Owned + Copy + Shown, Action: Owned + Copy + Shown>(
+  take cause: Cause<Task, Action>,
+  times: Size,
+  take within: Stack<Attempt<Task>>,
+) -> DeadEnd<Task, Action> {
+  DeadEnd { cause, times, within }
+}
+
+// Returns the tasks that were stuck here, from the outermost in. If it was met several times,
+// that's for one of them, and for a blocker, one that the search never got past.
 pub fn DeadEnd.path(self) -> List<Attempt<Task>> { @within.bottom_first() }
 
 pub fn NoPlan.details(self) -> read Trace<Task, Action> {
@@ -43,10 +54,12 @@ pub fn NoPlan.details(self) -> read Trace<Task, Action> {
   }
 }
 
-// Returns a report of several lines, which lists up to `limit` dead ends and counts the rest.
+// Returns a report of several lines, which lists up to `limit` dead ends of each kind and counts
+// the rest.
 pub fn NoPlan.explain(self, limit: Size = 10) -> Text {
   var report = @verdict()
   report.add(section("stuck on", @details().blockers, limit))
+  report.add(section("worked around", @details().avoided, limit))
   report
 }
 
@@ -66,10 +79,10 @@ fn section<Task: Owned + Copy + Shown, Action: Owned + Copy + Shown>(
   if dead_ends.is_empty() { return "" }
 
   var text = "\n{title}:"
-  for dead_end in dead_ends.first_items(limit) {
-    text.add("\n  {dead_end.cause}")
-    if dead_end.times > 1 { text.add(" ({dead_end.times.with_commas()} times)") }
-    if not dead_end.within.is_empty() { text.add("\n    in {path_text(dead_end.path())}") }
+  for each in dead_ends.first_items(limit) {
+    text.add("\n  {each.cause}")
+    if each.times > 1 { text.add(" ({each.times.with_commas()} times)") }
+    if not each.within.is_empty() { text.add("\n    in {path_text(each.path())}") }
   }
 
   if dead_ends.size > limit {
@@ -80,7 +93,7 @@ fn section<Task: Owned + Copy + Shown, Action: Owned + Copy + Shown>(
 }
 
 fn path_text<Task: Owned + Shown>(path: [Attempt<Task>]) -> Text {
-  var labels = path.map(attempt => "{attempt.task}: {attempt.method}")
+  var labels = path.map(attempt => "{attempt}")
   hidden = path.size - 2 * tasks_at_each_end
   if hidden > 1 {
     labels.remove_range(tasks_at_each_end, tasks_at_each_end + hidden)
@@ -109,34 +122,6 @@ Cause<Task: Owned + Shown, Action: Owned + Shown> is Shown {
   }
 }
 
-// Collects a search's dead ends. Backtracking can meet one exponentially often, so those that read
-// the same, under the same task and method, are merged. Going by their text spares tasks and
-// actions from being Keys, which would rule out floats.
-pub type Tracer<Task: Owned + Copy + Shown, Action: Owned + Copy + Shown> {
-  dead_ends: Map<(Text, Text), DeadEnd<Task, Action>> = Map(),
-}
-
-pub fn Tracer.new() -> Tracer<Task, Action> { Tracer {} }
-
-pub fn Tracer.record(edit self, take cause: Cause<Task, Action>, within: Stack<Attempt<Task>>) {
-  parent = if within.peek() is some(attempt) { "{attempt.task}: {attempt.method}" } else { "" }
-  key = (parent, "{cause}")
-  @dead_ends.get_or_insert(key, DeadEnd { cause, times: 0, within }).times += 1
-}
-
-pub fn Tracer.exhausted(self, steps: Size) -> NoPlan<Task, Action> { :exhausted(@summary(steps)) }
-
-pub fn Tracer.out_of_steps(
-  self,
-  steps: Size,
-  next: Item<Task, Action>,
-  within: Stack<Attempt<Task>>,
-) -> NoPlan<Task, Action> {
-  var details = @summary(steps)
-  details.blockers.insert(0, DeadEnd { cause: :stopped_before(next), times: 1, within })
-  :out_of_steps(details)
-}
-
-fn Tracer.summary(self, steps: Size) -> Trace<Task, Action> {
-  Trace { blockers: @dead_ends.values(), steps }
+Attempt<Task: Owned + Shown> is Shown {
+  fn text(self) -> Text { "{@task}: {@method}" }
 }

@@ -54,3 +54,31 @@ test "when the budget runs out, the trace shows where the search was" {
         in A: x > A: x > A: x > A: x > (92 more) > A: x > A: x > A: x > A: x
     """
 }
+
+test "a long detour that was worked around isn't blamed for an early obstacle" {
+  rules = """
+    Errand/in town: Travel Shop
+    Travel/bus: queue wait wait ?bus
+    Travel/on foot: walk
+    Travel/taxi: call wait wait ?taxi
+    """
+
+  expect failure(rules, "Errand").explain() == """
+    no plan: every alternative failed, in 12 steps
+    stuck on:
+      no method applies to Shop
+        in Errand: in town
+    worked around:
+      ?bus was refused: needs bus
+        in Errand: in town > Travel: bus
+      ?taxi was refused: needs taxi
+        in Errand: in town > Travel: taxi
+    """
+}
+
+test "a dead end that's harmless in one task and fatal in another is shown where it's fatal" {
+  rules = "Snack/buy: Pay\nSnack/skip:\nRent/monthly: Pay\nPay/cash: -cash"
+  details = failure(rules, "Snack Rent").details()
+  expect details.avoided.is_empty()
+  expect details.blockers.map(each => "{each.path()[0]}") == ["Rent: monthly"]
+}

@@ -1,35 +1,44 @@
 // Compares the planner with the textbook recursion, which copies everything and shares no code.
 
+import htn { Trace }
 import random
 import ./problems { Problem }
 import ./rulebook { Facts, facts, plan }
 
-data Todo { word: Text, depth: Size }
+data Todo { id: Text, word: Text, depth: Size }
+data Stuck { cause: Text, waiting: List<Todo> }
 data OutOfSteps {}
 
-type Model { rules: Text, budget: Size, steps: Size = 0, dead_ends: Map<Text, Int> = Map() }
+type Model {
+  rules: Text,
+  budget: Size,
+  steps: Size = 0,
+  dead_ends: List<Stuck> = [],
+  reached: Set<Text> = Set(),
+}
 
 // Returns the lines of the first plan's outline.
 fn Model.solve(edit self, state: Facts, todo: [Todo]) -> List<Text>? {
   [first, ..] = todo else return some([])
   if @steps == @budget { fail OutOfSteps {} }
   @steps += 1
+  @reached.add(first.id)
   indent = "  ".repeat(first.depth)
 
   if first.word[0] is not 'A'..='Z' {
     match rulebook.apply(state, first.word) {
       :ok(next) => return ["{indent}[ ] {first.word}"].list() + try @solve(next, todo[1..])
-      :refused(reason) => @dead_ends.increment("{first.word} was refused: {reason}")
+      :refused(reason) => @note("{first.word} was refused: {reason}", todo[1..])
     }
 
     return none
   }
 
   methods = rulebook.methods(@rules, first.word)
-  if methods.is_empty() { @dead_ends.increment("no method applies to {first.word}") }
+  if methods.is_empty() { @note("no method applies to {first.word}", todo[1..]) }
   for method in methods {
-    items = method.items.map(item => match item {
-      :task(word) | :action(word) => Todo { word, depth: first.depth + 1 }
+    items = List.filled_by(method.items.size, i => match method.items[i] {
+      :task(word) | :action(word) => Todo { id: "{@steps}.{i}", word, depth: first.depth + 1 }
     })
 
     if @solve(state, items + todo[1..]) is some(lines) {
@@ -40,9 +49,24 @@ fn Model.solve(edit self, state: Facts, todo: [Todo]) -> List<Text>? {
   none
 }
 
+fn Model.note(edit self, cause: Str, waiting: [Todo]) { @dead_ends.push(Stuck { cause, waiting }) }
+
+fn Model.check_trace(self, details: Trace<Text, Text>) {
+  blockers = details.blockers.filter(each => each.cause is not :stopped_before(_))
+  var reported = Map<Text, Int>(), met = Map<Text, Int>()
+  for each in blockers + details.avoided { reported.get_or_insert("{each.cause}", 0) += each.times }
+  for each in @dead_ends { met.increment(each.cause) }
+  expect reported == met
+
+  never_passed = @dead_ends.filter(each => not each.waiting.any(todo => @reached.has(todo.id)))
+  expect Set.of(blockers.map(each => "{each.cause}"))
+    == Set.of(never_passed.map(each => each.cause))
+}
+
 fn check_against_model(problem: Problem, budget: Size) {
   var model = Model { rules: problem.rules, budget }
-  todo = problem.tasks.words().map(word => Todo { word, depth: 0 })
+  tasks = problem.tasks.words().list()
+  todo = List.filled_by(tasks.size, i => Todo { id: "0.{i}", word: tasks[i], depth: 0 })
   expected = {
     model.solve(facts(problem.state), todo).map(lines => lines.join("\n")) else "exhausted"
   } catch _ {
@@ -52,14 +76,7 @@ fn check_against_model(problem: Problem, budget: Size) {
   found = plan(problem.rules, problem.tasks, problem.state, budget) catch e {
     expect expected == if e is :exhausted(_) { "exhausted" } else { "out of steps" }
     expect e.details().steps == model.steps
-
-    var reported = Map<Text, Int>()
-    for dead_end in e.details().blockers {
-      if dead_end.cause is :stopped_before(_) { continue }
-      reported.get_or_insert("{dead_end.cause}", 0) += dead_end.times
-    }
-
-    expect reported == model.dead_ends
+    model.check_trace(e.details())
     return
   }
 

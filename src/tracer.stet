@@ -1,0 +1,103 @@
+// Collects a search's dead ends, and works out which of them block it.
+//
+// Most dead ends are harmless: the bus isn't running, so the character walks. One is a blocker only
+// if the search never reaches any of the items that were waiting behind it. How long the plan was
+// at the time says nothing about that, since a detour can be long and the real obstacle early.
+
+import ./domain { Item }
+import ./stack { Stack }
+import ./traces { Attempt, Cause, DeadEnd, NoPlan, Trace }
+
+// Backtracking can meet a dead end exponentially often, so those that read the same, under the same
+// task and method, are merged. Going by text spares tasks and actions from being Keys, which would
+// rule out floats.
+data Wording { parent: Text, cause: Text }
+
+data Entry<Task: Owned, Action: Owned> {
+  cause: Cause<Task, Action>,
+  within: Stack<Attempt<Task>>,
+  times: Size = 0,
+  is_blocker: Bool = false,
+}
+
+data Blocker { wording: Wording, since: Size }
+
+pub type Tracer<Task: Owned + Copy + Shown, Action: Owned + Copy + Shown> {
+  // The clock counts the items that have been taken up.
+  pub readonly now: Size = 0,
+  // The waiting items that the search has never reached or passed. They're always the last ones
+  // that are waiting, so it's enough to keep when each was scheduled, starting from the very last.
+  unreached: List<Size>,
+  entries: Map<Wording, Entry<Task, Action>> = Map(),
+  blockers: List<Blocker> = [],
+}
+
+pub fn Tracer.new(waiting: Size) -> Tracer<Task, Action> {
+  Tracer { unreached: List.filled(waiting, Size(0)) }
+}
+
+// Notes that the search has taken up an item, and `waiting` more are behind it.
+pub fn Tracer.advance(edit self, waiting: Size) {
+  @now += 1
+  if @unreached.size <= waiting { return }
+
+  // This item was waiting behind every dead end since it was scheduled.
+  scheduled_at = @unreached.remove(@unreached.size - 1)
+  while @blockers.last() is some(latest) and latest.since > scheduled_at {
+    edit entry = @entries.get(latest.wording) else panic("every blocker has an entry")
+    entry.is_blocker = false
+    _ = @blockers.pop()
+  }
+}
+
+// Notes that the search has taken an alternative that was offered at `offered_at`. That puts
+// `added` items in front of `waiting` that were there at the time.
+pub fn Tracer.branch(edit self, offered_at: Size, waiting: Size, added: Size) {
+  @unreached.truncate(waiting)
+  while @unreached.last() is some(scheduled_at) and scheduled_at >= offered_at {
+    _ = @unreached.pop()
+  }
+
+  if @unreached.size == waiting { @unreached.grow_by(added, @now) }
+}
+
+// Notes a dead end, with `waiting` items behind it.
+pub fn Tracer.record(
+  edit self,
+  take cause: Cause<Task, Action>,
+  within: Stack<Attempt<Task>>,
+  waiting: Size,
+) {
+  parent = if within.peek() is some(attempt) { "{attempt}" } else { "" }
+  wording = Wording { parent, cause: "{cause}" }
+  edit entry = @entries.get_or_insert(wording, Entry { cause, within })
+  entry.times += 1
+  if @unreached.size == waiting and not entry.is_blocker {
+    entry.is_blocker = true
+    entry.within = within
+    @blockers.push(Blocker { wording, since: @now })
+  }
+}
+
+pub fn Tracer.exhausted(self, steps: Size) -> NoPlan<Task, Action> { :exhausted(@summary(steps)) }
+
+pub fn Tracer.out_of_steps(
+  self,
+  steps: Size,
+  next: Item<Task, Action>,
+  within: Stack<Attempt<Task>>,
+) -> NoPlan<Task, Action> {
+  var details = @summary(steps)
+  details.blockers.insert(0, traces.dead_end(:stopped_before(next), 1, within))
+  :out_of_steps(details)
+}
+
+fn Tracer.summary(self, steps: Size) -> Trace<Task, Action> {
+  var blockers = List<DeadEnd<Task, Action>>(), avoided = List<DeadEnd<Task, Action>>()
+  for _, entry in @entries {
+    edit group = if entry.is_blocker { blockers } else { avoided }
+    group.push(traces.dead_end(entry.cause, entry.times, entry.within))
+  }
+
+  Trace { blockers, avoided, steps }
+}
