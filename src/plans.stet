@@ -1,16 +1,19 @@
-// A plan, with the decomposition that led to it.
+// A plan, with the decomposition that led to it and how much of it has been carried out.
 
 // A line of a plan's outline. The nodes under a task come straight after it, and are deeper. A flat
 // list is used because a recursive method can nest too deeply for a recursive walk.
 pub data Node<Task: Owned, Action: Owned> { depth: Size, kind: NodeKind<Task, Action> }
 
-// A task comes with the name of the method that was chosen for it.
-pub type NodeKind<Task: Owned, Action: Owned> = task(Task, Text) | action(Action)
+// A task comes with the name of the method that was chosen for it. An action becomes `done` once it
+// has been carried out.
+pub type NodeKind<Task: Owned, Action: Owned> = task(Task, Text) | action(Action) | done(Action)
 
 pub type Plan<Task: Owned + Copy + Shown, Action: Owned + Copy + Shown> {
   pub readonly nodes: List<Node<Task, Action>>,
   // How many steps it took to find this plan.
   pub readonly steps: Size,
+  // The position of the next action, or the end.
+  cursor: Size,
 }
 
 Plan is Equal
@@ -20,7 +23,26 @@ pub fn of<Task: Owned + Copy + Shown, Action: Owned + Copy + Shown>(
   take nodes: List<Node<Task, Action>>,
   steps: Size,
 ) -> Plan<Task, Action> {
-  Plan { nodes, steps }
+  cursor = find_action(nodes, 0)
+  Plan { nodes, steps, cursor }
+}
+
+fn find_action<Task: Owned, Action: Owned>(nodes: [Node<Task, Action>], from: Size) -> Size {
+  var at = from
+  while at < nodes.size and nodes[at].kind is not :action(_) { at += 1 }
+  at
+}
+
+// Returns the action to carry out now, or none if the plan is finished.
+pub fn Plan.next(self) -> Action? {
+  if (try @nodes.get(@cursor)).kind is :action(action) { some(action) } else { none }
+}
+
+// Records that the next action has been carried out.
+pub fn Plan.mark_done(edit self) {
+  action = @next() else panic("mark_done was called on a plan that's finished")
+  @nodes[@cursor].kind = :done(action)
+  @cursor = find_action(@nodes, @cursor + 1)
 }
 
 // Returns the actions that are still to do, in order.
@@ -34,6 +56,7 @@ pub fn Plan.outline(self) -> Text {
     label = match node.kind {
       :task(task, method) => "{task}: {method}"
       :action(action) => "[ ] {action}"
+      :done(action) => "[x] {action}"
     }
 
     "  ".repeat(node.depth) + label

@@ -44,3 +44,13 @@ test "exhaustion is reported as soon as the last alternative has failed" {
 test "endless recursion runs out of steps, and not of stack" {
   expect plan("Loop/again: Loop tick", "Loop", budget: 100_000) fails :out_of_steps(_)
 }
+
+test "a plan hands out its actions one at a time, and remembers which are done" {
+  var trip = plan(errands, "Rest Shop Rest", "cash")
+  expect trip.next() == "walk"
+  trip.mark_done()
+  expect trip.next() == "-cash" and actions(trip) == "-cash"
+  expect trip.outline().contains("    [x] walk\n  [ ] -cash")
+  trip.mark_done()
+  expect trip.next() is none and trip.remaining().is_empty()
+}
