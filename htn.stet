@@ -8,6 +8,7 @@ pub module
 
 import ./src/domain
 import ./src/plans
+import ./src/repairs
 import ./src/search { Search }
 import ./src/traces
 
@@ -33,6 +34,8 @@ pub type DeadEnd<Task: Owned + Copy + Shown, Action: Owned + Copy + Shown> =
 pub type Cause<Task: Owned, Action: Owned> = traces.Cause<Task, Action>
 pub type Attempt<Task: Owned> = traces.Attempt<Task>
 
+pub type Repair = unchanged | repaired
+
 // Returns the first plan that does all the tasks, trying methods in the order that they're offered.
 // The budget is in steps, and a step takes up one task or one action.
 pub fn plan<State: Owned + Copy, Task: Owned + Copy + Shown, Action: Owned + Copy + Shown>(
@@ -43,4 +46,22 @@ pub fn plan<State: Owned + Copy, Task: Owned + Copy + Shown, Action: Owned + Cop
   budget: Size,
 ) -> Plan<Task, Action> fails NoPlan<Task, Action> {
   Search<State, Task, Action>.new(state, tasks).run(methods, apply, budget)
+}
+
+// Makes the rest of a plan work from `state`, which is how the world is now. If it already does,
+// nothing changes, whatever the budget. Otherwise the smallest task around the first refused action
+// is planned again, and then wider ones. A failure leaves the plan as it was.
+//
+// A task that's under way may be planned again, so methods should skip what the state shows is
+// done.
+pub fn repair<State: Owned + Copy, Task: Owned + Copy + Shown, Action: Owned + Copy + Shown>(
+  state: State,
+  edit current: Plan<Task, Action>,
+  methods: Methods<State, Task, Action>,
+  apply: Apply<State, Action>,
+  budget: Size,
+) -> Repair fails NoPlan<Task, Action> {
+  broken = plans.find_broken(current, state, apply) else return :unchanged
+  current = repairs.start(state, current.nodes, broken, apply).run(methods, apply, budget)
+  :repaired
 }

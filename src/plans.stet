@@ -1,5 +1,7 @@
 // A plan, with the decomposition that led to it and how much of it has been carried out.
 
+import ./domain { Apply }
+
 // A line of a plan's outline. The nodes under a task come straight after it, and are deeper. A flat
 // list is used because a recursive method can nest too deeply for a recursive walk.
 pub data Node<Task: Owned, Action: Owned> { depth: Size, kind: NodeKind<Task, Action> }
@@ -48,6 +50,22 @@ pub fn Plan.mark_done(edit self) {
 // Returns the actions that are still to do, in order.
 pub fn Plan.remaining(self) -> List<Action> {
   @nodes.filter_map(node => if node.kind is :action(action) { some(action) } else { none })
+}
+
+// Replays the remaining actions, and returns the position of the first node that's refused.
+pub fn find_broken<State: Owned + Copy, Task: Owned + Copy + Shown, Action: Owned + Copy + Shown>(
+  plan: Plan<Task, Action>,
+  start: State,
+  apply: Apply<State, Action>,
+) -> Size? {
+  var state = copy start
+  for at in plan.cursor..plan.nodes.size {
+    :action(action) = plan.nodes[at].kind else continue
+    :ok(next) = apply(state, action) else return at
+    state = next
+  }
+
+  none
 }
 
 // Returns the decomposition as indented lines.

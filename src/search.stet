@@ -2,10 +2,29 @@
 // budget limits how deeply tasks nest.
 
 import ./domain { Apply, Item, Method, Methods }
-import ./plans { Node, Plan }
+import ./plans { Node, NodeKind, Plan }
 import ./stack { Stack }
 import ./tracer { Tracer }
 import ./traces { Attempt, NoPlan }
+
+// A node of a plan that's being repaired.
+pub data OldNode<Task: Owned, Action: Owned> {
+  kind: NodeKind<Task, Action>,
+  within: Stack<Attempt<Task>>,
+  // The scopes that start at this node, widest first.
+  scopes: List<Scope<Task>> = [],
+  // When the search last took this node up.
+  reached_at: Size = 0,
+}
+
+// A stretch of the old plan, up to `end`, that may be replaced by planning `tasks` afresh.
+pub data Scope<Task: Owned> {
+  tasks: List<Task>,
+  end: Size,
+  // Whether it's still an alternative once the search has got through it. If they all were, each
+  // task that worked would double the cost of a later dead end.
+  is_lasting: Bool,
+}
 
 // An item that's waiting its turn, and the tasks that it's a part of.
 data Job<Task: Owned, Action: Owned> { item: Item<Task, Action>, within: Stack<Attempt<Task>> }
@@ -14,16 +33,21 @@ data Job<Task: Owned, Action: Owned> { item: Item<Task, Action>, within: Stack<A
 data Position<State: Owned, Task: Owned, Action: Owned> {
   state: Frozen<State>,
   agenda: Stack<Job<Task, Action>>,
+  // Where the old plan goes on, once the agenda is empty.
+  next_old: Size = 0,
 }
 
-// An alternative that hasn't been tried: go back to `position`, and do `task` by `method`.
+type Alternative<Task: Owned, Action: Owned> =
+  | method(Task, Method<Task, Action>)
+  | replan(Scope<Task>)
+
+// An alternative that hasn't been tried, and where to go back to for it.
 data Choice<State: Owned, Task: Owned, Action: Owned> {
   position: Position<State, Task, Action>,
   node_count: Size,
   offered_at: Size,
   within: Stack<Attempt<Task>>,
-  task: Task,
-  method: Method<Task, Action>,
+  alternative: Alternative<Task, Action>,
 }
 
 pub type Search<State: Owned + Copy, Task: Owned + Copy + Shown, Action: Owned + Copy + Shown> {
@@ -32,13 +56,26 @@ pub type Search<State: Owned + Copy, Task: Owned + Copy + Shown, Action: Owned +
   position: Position<State, Task, Action>,
   // The last is tried first.
   choices: List<Choice<State, Task, Action>> = [],
+  old_nodes: List<OldNode<Task, Action>>,
   tracer: Tracer<Task, Action>,
 }
 
-pub fn Search.new(state: State, tasks: [Task]) -> Search<State, Task, Action> {
+// Starts a search that plans `tasks`, and then follows `old_nodes`.
+pub fn Search.new(
+  state: State,
+  tasks: [Task],
+  take old_nodes: List<OldNode<Task, Action>> = [],
+) -> Search<State, Task, Action> {
   var position = Position<State, Task, Action> { state: Frozen.of(state), agenda: Stack() }
   position.schedule(tasks.map(task => :task(task)), Stack())
-  Search { position, tracer: Tracer(tasks.size) }
+  Search { position, tracer: Tracer(tasks.size + old_nodes.size), old_nodes }
+}
+
+// Follows `count` nodes of the old plan that are known to work, at no cost to the budget.
+pub fn Search.skip(edit self, count: Size, apply: Apply<State, Action>) {
+  for _ in 0..count {
+    if not @follow_old_plan(apply) { panic("an action was refused that had just been accepted") }
+  }
 }
 
 // The budget is read only here, so it decides when the search stops, and never where it goes.
@@ -49,13 +86,30 @@ pub fn Search.run(
   budget: Size,
 ) -> Plan<Task, Action> fails NoPlan<Task, Action> {
   var steps: Size = 0
-  while @position.agenda.peek() is some(next) {
-    if steps >= budget { fail @tracer.out_of_steps(steps, next.item, next.within) }
+  while @waiting() > 0 {
+    if steps >= budget { fail @out_of_steps(steps) }
     steps += 1
     if not @step(methods, apply) { fail @tracer.exhausted(steps) }
   }
 
   plans.of(@nodes, steps)
+}
+
+// How many items have yet to be taken up.
+fn Search.waiting(self) -> Size {
+  @position.agenda.size() + (@old_nodes.size - @position.next_old)
+}
+
+fn Search.out_of_steps(self, steps: Size) -> NoPlan<Task, Action> {
+  if @position.agenda.peek() is some(job) {
+    return @tracer.out_of_steps(steps, job.item, job.within)
+  }
+
+  node = @old_nodes[@position.next_old]
+  match node.kind {
+    :task(task, _) => @tracer.out_of_steps(steps, :task(task), node.within)
+    :action(action) | :done(action) => @tracer.out_of_steps(steps, :action(action), node.within)
+  }
 }
 
 // Takes up one task or action. Returns false if there's nothing left to try.
@@ -64,8 +118,8 @@ fn Search.step(
   methods: Methods<State, Task, Action>,
   apply: Apply<State, Action>,
 ) -> Bool {
-  job = @position.agenda.pop() else panic("the search has finished")
-  @tracer.advance(@position.waiting())
+  job = @position.agenda.pop() else return @follow_old_plan(apply) or @take_choice()
+  @tracer.advance(@waiting())
   match job.item {
     :action(action) => @try_action(action, job.within, apply) or @take_choice()
     :task(task) => {
@@ -73,6 +127,21 @@ fn Search.step(
       @take_choice()
     }
   }
+}
+
+// Keeps the old plan's next node, or returns false if that's an action and it's refused.
+fn Search.follow_old_plan(edit self, apply: Apply<State, Action>) -> Bool {
+  at = @position.next_old
+  @position.next_old += 1
+  @tracer.advance(@waiting())
+  @old_nodes[at].reached_at = @tracer.now
+  @drop_expired_choices()  // This frees their states.
+
+  OldNode { kind, within, scopes, .. } = copy @old_nodes[at]
+  for scope in scopes { @offer(:replan(scope), within) }
+  if kind is :action(action) { return @try_action(action, within, apply) }
+  @nodes.push(Node { depth: within.size(), kind })
+  true
 }
 
 // Adds an action to the plan, or returns false if it's refused.
@@ -89,7 +158,7 @@ fn Search.try_action(
       true
     }
     :refused(reason) => {
-      @tracer.record(:refused(action, reason), within, @position.waiting())
+      @tracer.record(:refused(action, reason), within, @waiting())
       false
     }
   }
@@ -102,37 +171,59 @@ fn Search.offer_methods(
   methods: Methods<State, Task, Action>,
 ) {
   var offered = methods(@position.state.value, task)
-  if offered.is_empty() {
-    @tracer.record(:no_method(task), within, @position.waiting())
-  }
+  if offered.is_empty() { @tracer.record(:no_method(task), within, @waiting()) }
+  while offered.pop() is some(method) { @offer(:method(task, method), within) }
+}
 
-  while offered.pop() is some(method) {
-    @choices.push(Choice {
-      position: @position,
-      node_count: @nodes.size,
-      offered_at: @tracer.now,
-      within,
-      task,
-      method,
-    })
-  }
+fn Search.offer(
+  edit self,
+  take alternative: Alternative<Task, Action>,
+  within: Stack<Attempt<Task>>,
+) {
+  @choices.push(Choice {
+    position: @position,
+    node_count: @nodes.size,
+    offered_at: @tracer.now,
+    within,
+    alternative,
+  })
 }
 
 // Goes on from the latest untried alternative, or returns false if there isn't one.
 fn Search.take_choice(edit self) -> Bool {
-  Choice { position, node_count, offered_at, within, task, method } =
+  @drop_expired_choices()
+  Choice { position, node_count, offered_at, within, alternative } =
     @choices.pop() else return false
   @position = position
-  @tracer.branch(offered_at, @position.waiting(), method.items.size)
   @nodes.truncate(node_count)
-  @nodes.push(Node { depth: within.size(), kind: :task(task, method.name) })
-  var inside = within
-  inside.push(Attempt { task, method: method.name })
-  @position.schedule(method.items, inside)
+  match take alternative {
+    :method(task, method) => {
+      @tracer.branch(offered_at, @waiting(), method.items.size)
+      @nodes.push(Node { depth: within.size(), kind: :task(task, method.name) })
+      var inside = within
+      inside.push(Attempt { task, method: method.name })
+      @position.schedule(method.items, inside)
+    }
+    :replan(scope) => {
+      @position.next_old = scope.end
+      @tracer.branch(offered_at, @waiting(), scope.tasks.size)
+      @position.schedule(scope.tasks.map(task => :task(task)), within)
+    }
+  }
+
   true
 }
 
-fn Position.waiting(self) -> Size { @agenda.size() }
+fn Search.drop_expired_choices(edit self) {
+  while @choices.last() is some(choice) and @has_expired(choice) { _ = @choices.pop() }
+}
+
+fn Search.has_expired(self, choice: Choice<State, Task, Action>) -> Bool {
+  choice.alternative is :replan(scope)
+    and not scope.is_lasting
+    and @old_nodes.get(scope.end) is some(after)
+    and after.reached_at > choice.offered_at
+}
 
 // Puts items at the front of the agenda.
 fn Position.schedule(

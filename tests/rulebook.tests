@@ -38,4 +38,13 @@ pub fn plan(rules: Str, tasks: Str, state: Str = "", budget: Size = 1000) -> Pla
   htn.plan(facts(state), words(tasks), (_, task) => methods(rules, task), apply, budget)
 }
 
+pub fn repair(
+  rules: Str,
+  edit current: Plan<Text, Text>,
+  state: Str,
+  budget: Size = 1000,
+) -> htn.Repair {
+  htn.repair(facts(state), edit current, (_, task) => methods(rules, task), apply, budget)
+}
+
 pub fn actions(found: Plan<Text, Text>) -> Text { found.remaining().join(" ") }

@@ -1,0 +1,84 @@
+// Decides which parts of a broken plan may be planned again.
+//
+// A repair is an ordinary search that starts by following the old plan. As it enters a task, it
+// notes that replanning that task is an alternative. So when an action is refused, backtracking
+// replans the smallest task around it, and then each wider one.
+
+import ./domain { Apply }
+import ./plans { Node }
+import ./search { OldNode, Scope, Search }
+import ./stack { Stack }
+import ./traces { Attempt }
+
+// Returns a search that has followed a plan up to `broken`, the position of its first refused
+// action. Finished tasks are left out, so nothing can start them again.
+pub fn start<State: Owned + Copy, Task: Owned + Copy + Shown, Action: Owned + Copy + Shown>(
+  state: State,
+  nodes: [Node<Task, Action>],
+  broken: Size,
+  apply: Apply<State, Action>,
+) -> Search<State, Task, Action> {
+  finished = count_finished(nodes)
+  working = broken - finished
+  var repair = Search<State, Task, Action>.new(state, [], with_scopes(nodes[finished..], working))
+  repair.skip(working, apply)
+  repair
+}
+
+// Returns how many nodes at the start of a plan belong to top-level tasks that are finished. A task
+// that has no actions only counts as finished once a later task has been started.
+fn count_finished<Task: Owned, Action: Owned>(nodes: [Node<Task, Action>]) -> Size {
+  last_done = nodes.find_last_where(node => node.kind is :done(_)) else return 0
+  first = nodes[..last_done].find_last_where(node => node.depth == 0)
+    else panic("every action is in a task")
+  end = subtree_ends(nodes)[first]
+  if nodes[first..end].any(node => node.kind is :action(_)) { first } else { end }
+}
+
+// Returns a plan's unfinished nodes, each with the scopes that start there.
+fn with_scopes<Task: Owned + Copy, Action: Owned + Copy>(
+  nodes: [Node<Task, Action>],
+  broken: Size,
+) -> List<OldNode<Task, Action>> {
+  ends = subtree_ends(nodes)
+  var old_nodes = List<OldNode<Task, Action>>(), within = Stack<Attempt<Task>>()
+  for at, node in nodes {
+    while within.size() > node.depth { _ = within.pop() }
+    old_nodes.push(OldNode { kind: node.kind, within })
+    if node.kind is :task(task, method) {
+      is_lasting = at < broken < ends[at]
+      old_nodes[at].scopes.push(Scope { tasks: [task], end: ends[at], is_lasting })
+      within.push(Attempt { task, method })
+    }
+  }
+
+  // Past a top-level task, the repair widens to all those that haven't been started. Starting over
+  // on one that's under way could repeat its actions, so for another's sake that's the last resort.
+  is_under_way = nodes.any(node => node.kind is :done(_))
+  if is_under_way { old_nodes[0].scopes[0].is_lasting = true }
+  unstarted = if is_under_way { ends[0] } else { 0 }
+  tasks = top_level_tasks(nodes[unstarted..])
+  if tasks.size > 1 {
+    old_nodes[unstarted].scopes.insert(0, Scope { tasks, end: nodes.size, is_lasting: true })
+  }
+
+  old_nodes
+}
+
+fn top_level_tasks<Task: Owned + Copy, Action: Owned>(nodes: [Node<Task, Action>]) -> List<Task> {
+  nodes.filter_map(node => {
+    if node.depth == 0 and node.kind is :task(task, _) { some(task) } else { none }
+  })
+}
+
+// Returns, for each node, the position just after all that's under it.
+fn subtree_ends<Task: Owned, Action: Owned>(nodes: [Node<Task, Action>]) -> List<Size> {
+  var ends = List.filled(nodes.size, Size(0))
+  for at in reverse 0..nodes.size {
+    var end: Size = at + 1
+    while end < nodes.size and nodes[end].depth > nodes[at].depth { end = ends[end] }
+    ends[at] = end
+  }
+
+  ends
+}

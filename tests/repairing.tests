@@ -1,0 +1,116 @@
+import ./rulebook { actions, plan, repair }
+
+// Plans in one state, carries out some actions, and returns what's left after a repair in another.
+fn after_surprise(rules: Str, tasks: Str, before: Str, done: Size, after: Str) -> Text {
+  var current = plan(rules, tasks, before)
+  for _ in 0..done { current.mark_done() }
+  outcome = repair(rules, edit current, after)
+  expect outcome == :repaired
+  actions(current)
+}
+
+// Planned with "no_suit no_cake". A fresh plan would bring those back, which shows what's
+// replanned.
+const evening = """
+  Evening/out: Dress Travel Eat
+  Evening/in: read
+  Dress/smart: suit
+  Dress/casual: jeans
+  Travel/drive: Fuel drive
+  Travel/bus: bus
+  Fuel/pump: park pump
+  Fuel/can: can
+  Eat/dessert: cake
+  Eat/light: soup
+  """
+
+test "a plan that still works is left alone, even with no budget or a better plan to be had" {
+  var current = plan(evening, "Evening", "no_suit no_cake")
+  current.mark_done()
+  before = current
+  expect repair(evening, edit current, "no_jeans", budget: 0) == :unchanged
+  expect current == before
+}
+
+test "repair widens no further than it has to" {
+  (after, expected) = each(
+    ("no_pump", "jeans can drive soup"),
+    ("no_pump no_can", "jeans bus soup"),
+    ("no_pump no_drive", "jeans bus soup"),
+    ("no_pump no_can no_bus", "read"),
+    ("no_jeans no_soup", "suit park pump drive cake"),
+    ("no_pump no_soup", "jeans can drive cake"),
+  )
+
+  expect after_surprise(evening, "Evening", "no_suit no_cake", 0, after) == expected
+}
+
+test "what's done stays done, and a task that's under way is replanned from where things stand" {
+  var current = plan(evening, "Eat Evening", "no_suit no_cake")
+  for _ in 0..3 { current.mark_done() }
+  expect repair(evening, edit current, "no_pump") == :repaired
+  expect current.next() == "can"
+  expect current.outline() == """
+    Evening: out
+      Dress: casual
+        [x] jeans
+      Travel: drive
+        Fuel: can
+          [ ] can
+        [ ] drive
+      Eat: light
+        [ ] soup
+    """
+}
+
+test "a failed repair says why, and leaves the plan as it was" {
+  var current = plan(evening, "Travel")
+  before = current
+  expect repair(evening, edit current, "no_drive", budget: 2) fails :out_of_steps(_)
+  report = { "{repair(evening, edit current, "no_drive no_bus")}" } catch e { e.explain() }
+  expect current == before
+  expect report == """
+    no plan: every alternative failed, in 9 steps
+    stuck on:
+      drive was refused: blocked (3 times)
+        in Travel: drive
+      bus was refused: blocked
+        in Travel: bus
+    """
+}
+
+test "a replacement that spoils a later action gives way to the task's next method" {
+  rules = "Shop/m: -home Travel -cash\nTravel/a: bus\nTravel/b: -cash taxi\nTravel/c: walk"
+  expect after_surprise(rules, "Shop", "home cash", 1, "cash no_bus") == "walk -cash"
+}
+
+const hike = """
+  Wake/m: -asleep stretch
+  Pack/light: snack water
+  Pack/full: snack +coat
+  Hike/dry: ?sun
+  Hike/wet: ?coat
+  """
+
+test "past a top-level task, repair replans those that haven't been started" {
+  expect after_surprise(hike, "Wake Pack Hike", "asleep sun", 1, "") == "stretch snack +coat ?coat"
+}
+
+test "as a last resort it starts over on the task that's under way, but never a finished one" {
+  expect after_surprise(hike, "Pack Hike", "sun", 1, "") == "snack +coat ?coat"
+  expect after_surprise(hike, "Pack Hike", "sun", 2, "") fails :exhausted(_)
+}
+
+test "a finished task with no actions stays finished through a second repair" {
+  rules = "Prepare/no need:\nPrepare/m: +x\nWork/a: one two\nWork/b: three\nWork/c: ?x"
+  var current = plan(rules, "Prepare Work")
+  current.mark_done()
+  expect repair(rules, edit current, "no_two") == :repaired
+  expect repair(rules, edit current, "no_two no_three") fails :exhausted(_)
+}
+
+test "many small repairs don't multiply the cost of a last one that's impossible" {
+  rules = "Move/m: Copy check\nCopy/fast: link\nCopy/slow: disk\nEnd/m: switch"
+  var current = plan(rules, "Move ".repeat(50) + "End")
+  expect repair(rules, edit current, "no_link no_switch", budget: 2000) fails :exhausted(_)
+}
