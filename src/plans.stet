@@ -42,7 +42,9 @@ pub fn Plan.next(self) -> Action? {
 
 // Records that the next action has been carried out.
 pub fn Plan.mark_done(edit self) {
-  action = @next() else panic("mark_done was called on a plan that's finished")
+  require @next() is not none
+
+  action = @next() else panic("the plan is finished")
   @nodes[@cursor].kind = :done(action)
   @cursor = find_action(@nodes, @cursor + 1)
 }
