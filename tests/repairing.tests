@@ -114,3 +114,29 @@ test "many small repairs don't multiply the cost of a last one that's impossible
   var current = plan(rules, "Move ".repeat(50) + "End")
   expect repair(rules, edit current, "no_link no_switch", budget: 2000) fails :exhausted(_)
 }
+
+test "if the smallest repair spoils an action further on, the next wider task is still tried" {
+  rules = """
+    Shop/m: -home Travel -cash
+    Travel/drive: Fuel drive
+    Travel/on foot: walk
+    Fuel/free: can
+    Fuel/paid: -cash pump
+    """
+
+  expect after_surprise(rules, "Shop", "home cash", 1, "cash no_can") == "walk -cash"
+}
+
+test "a later task can be repaired even though it worked after an earlier try" {
+  rules = """
+    Shop/m: -home Travel Enter -cash
+    Travel/a: bus
+    Travel/b: -cash taxi
+    Travel/c: -pass train
+    Enter/a: ?pass
+    Enter/b: queue
+    """
+
+  expect after_surprise(rules, "Shop", "home cash pass", 1, "cash pass no_bus")
+    == "-pass train queue -cash"
+}
