@@ -138,7 +138,11 @@ fn Search.follow_old_plan(edit self, apply: Apply<State, Action>) -> Bool {
   @drop_expired_choices()  // This frees their states.
 
   OldNode { kind, within, scopes, .. } = copy @old_nodes[at]
-  for scope in scopes { @offer(:replan(scope), within) }
+  for scope in scopes {
+    @tracer.enter(@waiting(), @old_nodes.size - scope.end)
+    @offer(:replan(scope), within)
+  }
+
   if kind is :action(action) { return @try_action(action, within, apply) }
   @nodes.push(Node { depth: within.size(), kind })
   true

@@ -61,6 +61,12 @@ pub fn Tracer.branch(edit self, offered_at: Size, waiting: Size, added: Size) {
   if @unreached.size == waiting { @unreached.grow_by(added, @now) }
 }
 
+// Notes that the item just taken up starts a stretch of an old plan, which has `behind` items after
+// it. If an earlier pass gave up on that stretch, its items count as unreached again.
+pub fn Tracer.enter(edit self, waiting: Size, behind: Size) {
+  if @unreached.size == behind { @unreached.grow_to(waiting, @now - 1) }
+}
+
 // Notes a dead end, with `waiting` items behind it.
 pub fn Tracer.record(
   edit self,

@@ -140,3 +140,10 @@ test "a later task can be repaired even though it worked after an earlier try" {
   expect after_surprise(rules, "Shop", "home cash pass", 1, "cash pass no_bus")
     == "-pass train queue -cash"
 }
+
+test "a dead end on a second pass through an old task is a blocker too" {
+  var current = plan("Pack/a: one\nWork/m: ?x ?y rest", "Pack Work", "x y")
+  rules = "Pack/b: two\nPack/c: +x"
+  report = { "{repair(rules, edit current, "no_one")}" } catch e { e.explain() }
+  expect report.cut_text("worked around").0.contains("?y was refused")
+}
