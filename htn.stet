@@ -45,6 +45,8 @@ pub fn plan<State: Owned + Copy, Task: Owned + Copy + Shown, Action: Owned + Cop
   apply: Apply<State, Action>,
   budget: Size,
 ) -> Plan<Task, Action> fails NoPlan<Task, Action> {
+  claim if succeeds { works(state, result, apply) }
+
   Search<State, Task, Action>.new(state, tasks).run(methods, apply, budget)
 }
 
@@ -61,7 +63,20 @@ pub fn repair<State: Owned + Copy, Task: Owned + Copy + Shown, Action: Owned + C
   apply: Apply<State, Action>,
   budget: Size,
 ) -> Repair fails NoPlan<Task, Action> {
+  claim if succeeds { works(state, current, apply) }
+  claim works(state, old current, apply) == (succeeds and result == :unchanged)
+  claim if fails or result == :unchanged { identical(current, old current) }
+
   broken = plans.find_broken(current, state, apply) else return :unchanged
   current = repairs.start(state, current.nodes, broken, apply).run(methods, apply, budget)
   :repaired
+}
+
+// Whether each of a plan's remaining actions is accepted when its turn comes.
+pub spec fn works<State: Owned + Copy, Task: Owned + Copy + Shown, Action: Owned + Copy + Shown>(
+  state: State,
+  current: Plan<Task, Action>,
+  apply: Apply<State, Action>,
+) -> Bool {
+  domain.replay(state, plans.to_do(current.nodes), apply) is not none
 }

@@ -16,3 +16,14 @@ pub type Methods<State: Owned, Task: Owned, Action: Owned> =
 
 // Predicts what an action does to a state.
 pub type Apply<State: Owned, Action: Owned> = pure fn(State, Action) -> Applied<State> uses nothing
+
+// The state after some actions, or none if one of them is refused when its turn comes.
+pub spec fn replay<State: Owned + Copy, Action: Owned + Copy>(
+  start: State,
+  actions: [Action],
+  apply: Apply<State, Action>,
+) -> State? {
+  last = actions.last() else return some(start)
+  before = try replay(start, actions[..actions.size - 1], apply)
+  if apply(before, last) is :ok(after) { some(after) } else { none }
+}

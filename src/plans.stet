@@ -1,6 +1,6 @@
 // A plan, with the decomposition that led to it and how much of it has been carried out.
 
-import ./domain { Apply }
+import ./domain { Apply, replay }
 
 // A line of a plan's outline. The nodes under a task come straight after it, and are deeper. A flat
 // list is used because a recursive method can nest too deeply for a recursive walk.
@@ -17,6 +17,8 @@ pub type Plan<Task: Owned + Copy + Shown, Action: Owned + Copy + Shown> {
   // The position of the next action, or the end.
   cursor: Size,
 }
+  claim @cursor <= @nodes.size and every at in 0..@cursor { @nodes[at].kind is not :action(_) }
+  claim if @cursor < @nodes.size { @nodes[@cursor].kind is :action(_) }
 
 Plan is Equal
 
@@ -51,6 +53,8 @@ pub fn Plan.mark_done(edit self) {
 
 // Returns the actions that are still to do, in order.
 pub fn Plan.remaining(self) -> List<Action> {
+  claim identical(result, to_do(@nodes))
+
   @nodes.filter_map(node => if node.kind is :action(action) { some(action) } else { none })
 }
 
@@ -60,8 +64,17 @@ pub fn find_broken<State: Owned + Copy, Task: Owned + Copy + Shown, Action: Owne
   start: State,
   apply: Apply<State, Action>,
 ) -> Size? {
+  claim (result is none) == (state_after(start, plan.nodes, apply) is not none)
+
+  prove every at in 0..=plan.cursor {
+    identical(state_after(start, plan.nodes[..at], apply), some(start))
+  }
+
   var state = copy start
   for at in plan.cursor..plan.nodes.size {
+    invariant identical(state_after(start, plan.nodes[..at], apply), some(state))
+
+    proof refusal_is_final(start, plan.nodes, at + 1, apply)
     :action(action) = plan.nodes[at].kind else continue
     :ok(next) = apply(state, action) else return at
     state = next
@@ -83,4 +96,41 @@ pub fn Plan.outline(self) -> Text {
   })
 
   lines.join("\n")
+}
+
+// The actions that are still to do among some nodes.
+pub spec fn to_do<Task: Owned + Copy, Action: Owned + Copy>(
+  nodes: [Node<Task, Action>],
+) -> [Action] {
+  nodes.filter_map(node => if node.kind is :action(action) { some(action) } else { none })
+}
+
+// Replays those actions a node at a time, which is how the search builds a plan.
+pub spec fn state_after<State: Owned + Copy, Task: Owned + Copy, Action: Owned + Copy>(
+  start: State,
+  nodes: [Node<Task, Action>],
+  apply: Apply<State, Action>,
+) -> State? {
+  claim identical(result, replay(start, to_do(nodes), apply))
+
+  last = nodes.last() else return some(start)
+  before = try state_after(start, nodes[..nodes.size - 1], apply)
+  :action(action) = last.kind else return some(before)
+  if apply(before, action) is :ok(after) { some(after) } else { none }
+}
+
+proof fn refusal_is_final<State: Owned + Copy, Task: Owned + Copy, Action: Owned + Copy>(
+  start: State,
+  nodes: [Node<Task, Action>],
+  count: Int,
+  apply: Apply<State, Action>,
+) {
+  require 0 <= count <= nodes.size
+  claim if state_after(start, nodes[..count], apply) is none {
+    state_after(start, nodes, apply) is none
+  }
+
+  if count < nodes.size {
+    refusal_is_final(start, nodes[..nodes.size - 1], count, apply)
+  }
 }

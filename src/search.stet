@@ -2,7 +2,7 @@
 // budget limits how deeply tasks nest.
 
 import ./domain { Apply, Item, Method, Methods }
-import ./plans { Node, NodeKind, Plan }
+import ./plans { Node, NodeKind, Plan, state_after }
 import ./stack { Stack }
 import ./tracer { Tracer }
 import ./traces { Attempt, NoPlan }
@@ -51,6 +51,7 @@ data Choice<State: Owned, Task: Owned, Action: Owned> {
 }
 
 pub type Search<State: Owned + Copy, Task: Owned + Copy + Shown, Action: Owned + Copy + Shown> {
+  pub readonly start: ProofOnly<State>,
   // The plan so far.
   nodes: List<Node<Task, Action>> = [],
   position: Position<State, Task, Action>,
@@ -58,6 +59,20 @@ pub type Search<State: Owned + Copy, Task: Owned + Copy + Shown, Action: Owned +
   choices: List<Choice<State, Task, Action>> = [],
   old_nodes: List<OldNode<Task, Action>>,
   tracer: Tracer<Task, Action>,
+}
+
+// The plan so far leads to the current state, and each choice goes back to a part of it that leads
+// to the choice's state.
+pub spec fn Search.is_sound(self, apply: Apply<State, Action>) -> Bool {
+  identical(state_after(@start, @nodes, apply), some(@position.state.value))
+    and every i, choice in @choices {
+      choice.node_count <= @nodes.size
+        and identical(
+          state_after(@start, @nodes[..choice.node_count], apply),
+          some(choice.position.state.value),
+        )
+        and every j in 0..i { @choices[j].node_count <= choice.node_count }
+    }
 }
 
 // Starts a search that plans `tasks`, and then follows `old_nodes`.
@@ -68,12 +83,23 @@ pub fn Search.new(
 ) -> Search<State, Task, Action> {
   var position = Position<State, Task, Action> { state: Frozen.of(state), agenda: Stack() }
   position.schedule(tasks.map(task => :task(task)), Stack())
-  Search { position, tracer: Tracer(tasks.size + old_nodes.size), old_nodes }
+  Search {
+    start: proof_only(state),
+    position,
+    tracer: Tracer(tasks.size + old_nodes.size),
+    old_nodes,
+  }
 }
 
 // Follows `count` nodes of the old plan that are known to work, at no cost to the budget.
 pub fn Search.skip(edit self, count: Size, apply: Apply<State, Action>) {
+  claim identical(@start, old @start)
+  claim if (old self).is_sound(apply) { @is_sound(apply) }
+
   for _ in 0..count {
+    invariant identical(@start, old @start)
+    invariant if (old self).is_sound(apply) { @is_sound(apply) }
+
     if not @follow_old_plan(apply) { panic("an action was refused that had just been accepted") }
   }
 }
@@ -85,8 +111,15 @@ pub fn Search.run(
   apply: Apply<State, Action>,
   budget: Size,
 ) -> Plan<Task, Action> fails NoPlan<Task, Action> {
+  claim if succeeds and (old self).is_sound(apply) {
+    state_after(old @start, result.nodes, apply) is not none
+  }
+
   var steps: Size = 0
   while @waiting() > 0 {
+    invariant identical(@start, old @start)
+    invariant if (old self).is_sound(apply) { @is_sound(apply) }
+
     if steps >= budget { fail @out_of_steps(steps) }
     steps += 1
     if not @step(methods, apply) { fail @tracer.exhausted(steps) }
@@ -118,19 +151,25 @@ fn Search.step(
   methods: Methods<State, Task, Action>,
   apply: Apply<State, Action>,
 ) -> Bool {
-  job = @position.agenda.pop() else return @follow_old_plan(apply) or @take_choice()
+  claim identical(@start, old @start)
+  claim if (old self).is_sound(apply) { @is_sound(apply) }
+
+  job = @position.agenda.pop() else return @follow_old_plan(apply) or @take_choice(apply)
   @tracer.advance(@waiting())
   match job.item {
-    :action(action) => @try_action(action, job.within, apply) or @take_choice()
+    :action(action) => @try_action(action, job.within, apply) or @take_choice(apply)
     :task(task) => {
       @offer_methods(task, job.within, methods)
-      @take_choice()
+      @take_choice(apply)
     }
   }
 }
 
 // Keeps the old plan's next node, or returns false if that's an action and it's refused.
 fn Search.follow_old_plan(edit self, apply: Apply<State, Action>) -> Bool {
+  claim identical(@start, old @start)
+  claim if (old self).is_sound(apply) { @is_sound(apply) }
+
   at = @position.next_old
   @position.next_old += 1
   @tracer.advance(@waiting())
@@ -139,6 +178,9 @@ fn Search.follow_old_plan(edit self, apply: Apply<State, Action>) -> Bool {
 
   OldNode { kind, within, scopes, .. } = copy @old_nodes[at]
   for scope in scopes {
+    invariant identical(@start, old @start)
+    invariant if (old self).is_sound(apply) { @is_sound(apply) }
+
     @tracer.enter(@waiting(), @old_nodes.size - scope.end)
     @offer(:replan(scope), within)
   }
@@ -155,6 +197,9 @@ fn Search.try_action(
   within: Stack<Attempt<Task>>,
   apply: Apply<State, Action>,
 ) -> Bool {
+  claim identical(@start, old @start)
+  claim if (old self).is_sound(apply) { @is_sound(apply) }
+
   match apply(@position.state.value, action) {
     :ok(state) => {
       @position.state = Frozen.of(state)
@@ -174,9 +219,18 @@ fn Search.offer_methods(
   within: Stack<Attempt<Task>>,
   methods: Methods<State, Task, Action>,
 ) {
+  claim identical(@start, old @start)
+    and identical(@nodes, old @nodes)
+    and identical(@position, old @position)
+  claim @has_only_added_choices(old @choices)
+
   var offered = methods(@position.state.value, task)
   if offered.is_empty() { @tracer.record(:no_method(task), within, @waiting()) }
-  while offered.pop() is some(method) { @offer(:method(task, method), within) }
+  while offered.pop() is some(method) {
+    invariant @has_only_added_choices(old @choices)
+
+    @offer(:method(task, method), within)
+  }
 }
 
 fn Search.offer(
@@ -193,8 +247,12 @@ fn Search.offer(
   })
 }
 
-// Goes on from the latest untried alternative, or returns false if there isn't one.
-fn Search.take_choice(edit self) -> Bool {
+// Goes on from the latest untried alternative, or returns false if there isn't one. Only the claims
+// use `apply`.
+fn Search.take_choice(edit self, apply: Apply<State, Action>) -> Bool {
+  claim identical(@start, old @start)
+  claim if (old self).is_sound(apply) { @is_sound(apply) }
+
   @drop_expired_choices()
   Choice { position, node_count, offered_at, within, alternative } =
     @choices.pop() else return false
@@ -219,6 +277,9 @@ fn Search.take_choice(edit self) -> Bool {
 }
 
 fn Search.drop_expired_choices(edit self) {
+  claim @choices.size <= old @choices.size
+    and identical(self, Search { ..old self, choices: (old @choices)[..@choices.size] })
+
   while @choices.last() is some(choice) and @has_expired(choice) { _ = @choices.pop() }
 }
 
@@ -236,4 +297,15 @@ fn Position.schedule(
   within: Stack<Attempt<Task>>,
 ) {
   while items.pop() is some(item) { @agenda.push(Job { item, within }) }
+}
+
+// Whether the choices are `before`, and then some that go back to where the search is now.
+spec fn Search.has_only_added_choices(self, before: [Choice<State, Task, Action>]) -> Bool {
+  @choices.size >= before.size and every i, choice in @choices {
+    if i < before.size {
+      identical(choice, before[i])
+    } else {
+      choice.node_count == @nodes.size and identical(choice.position, @position)
+    }
+  }
 }
