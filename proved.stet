@@ -1,7 +1,7 @@
 // This file is only here for its proofs. Generic code is proved for the functions that it's given,
 // so these look their answers up in arbitrary tables, which can stand for any finite domain.
 
-import ./htn { Applied, Method, Plan, Repair }
+import ./htn { Applied, Apply, Method, Methods, Plan }
 
 // States, tasks and actions are numbered, and each key starts with a state.
 pub data Tables {
@@ -17,17 +17,34 @@ fn Tables.apply(self, state: Int, action: Int) -> Applied<Int> {
   @effects.get((state, action)) else :refused("unknown")
 }
 
-pub fn Tables.plan(self, start: Int, tasks: [Int], budget: Size) -> Plan<Int, Int> {
-  htn.plan(
+// A larger budget finds the same plan as a smaller one that found any.
+fn plan_twice(
+  state: Int,
+  tasks: [Int],
+  methods: Methods<Int, Int, Int>,
+  apply: Apply<Int, Int>,
+  small: Size,
+  large: Size,
+) -> Bool {
+  claim if small <= large { result }
+
+  first = htn.plan(state, tasks, methods, apply, small) catch _ { return true }
+  second = htn.plan(state, tasks, methods, apply, large) catch _ { return false }
+  first.nodes == second.nodes
+}
+
+pub fn Tables.plan_twice(self, start: Int, tasks: [Int], small: Size, large: Size) -> Bool {
+  plan_twice(
     start,
     tasks,
     (state, task) => @methods(state, task),
     (state, action) => @apply(state, action),
-    budget,
+    small,
+    large,
   )
 }
 
-pub fn Tables.repair(self, start: Int, edit current: Plan<Int, Int>, budget: Size) -> Repair {
+pub fn Tables.repair(self, start: Int, edit current: Plan<Int, Int>, budget: Size) -> htn.Repair {
   htn.repair(
     start,
     edit current,

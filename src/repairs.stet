@@ -4,7 +4,7 @@
 // notes that replanning that task is an alternative. So when an action is refused, backtracking
 // replans the smallest task around it, and then each wider one.
 
-import ./domain { Apply }
+import ./domain { Apply, Methods }
 import ./plans { Node }
 import ./search { OldNode, Scope, Search }
 import ./stack { Stack }
@@ -16,12 +16,13 @@ pub fn start<State: Owned + Copy, Task: Owned + Copy + Shown, Action: Owned + Co
   state: State,
   nodes: [Node<Task, Action>],
   broken: Size,
+  methods: Methods<State, Task, Action>,
   apply: Apply<State, Action>,
 ) -> Search<State, Task, Action> {
   finished = count_finished(nodes)
   working = broken - finished
   var repair = Search<State, Task, Action>.new(state, [], with_scopes(nodes[finished..], working))
-  repair.skip(working, apply)
+  repair.skip(working, methods, apply)
   repair
 }
 

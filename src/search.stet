@@ -1,7 +1,9 @@
 // Depth-first search for a decomposition, one step at a time. It doesn't recurse, so only the
 // budget limits how deeply tasks nest.
 
-import ./domain { Apply, Item, Method, Methods }
+part search_proofs
+
+import ./domain { Applied, Apply, Item, Method, Methods }
 import ./plans { Node, NodeKind, Plan, state_after }
 import ./stack { Stack }
 import ./tracer { Tracer }
@@ -50,6 +52,13 @@ data Choice<State: Owned, Task: Owned, Action: Owned> {
   alternative: Alternative<Task, Action>,
 }
 
+// What the user's functions say about an item. They aren't asked about an old plan's tasks, or its
+// actions that are done, which are just kept.
+type Answer<State: Owned, Task: Owned, Action: Owned> =
+  | offered(Task, List<Method<Task, Action>>)
+  | applied(Action, Applied<State>)
+  | kept(NodeKind<Task, Action>)
+
 pub type Search<State: Owned + Copy, Task: Owned + Copy + Shown, Action: Owned + Copy + Shown> {
   pub readonly start: ProofOnly<State>,
   // The plan so far.
@@ -59,20 +68,6 @@ pub type Search<State: Owned + Copy, Task: Owned + Copy + Shown, Action: Owned +
   choices: List<Choice<State, Task, Action>> = [],
   old_nodes: List<OldNode<Task, Action>>,
   tracer: Tracer<Task, Action>,
-}
-
-// The plan so far leads to the current state, and each choice goes back to a part of it that leads
-// to the choice's state.
-pub spec fn Search.is_sound(self, apply: Apply<State, Action>) -> Bool {
-  identical(state_after(@start, @nodes, apply), some(@position.state.value))
-    and every i, choice in @choices {
-      choice.node_count <= @nodes.size
-        and identical(
-          state_after(@start, @nodes[..choice.node_count], apply),
-          some(choice.position.state.value),
-        )
-        and every j in 0..i { @choices[j].node_count <= choice.node_count }
-    }
 }
 
 // Starts a search that plans `tasks`, and then follows `old_nodes`.
@@ -92,7 +87,12 @@ pub fn Search.new(
 }
 
 // Follows `count` nodes of the old plan that are known to work, at no cost to the budget.
-pub fn Search.skip(edit self, count: Size, apply: Apply<State, Action>) {
+pub fn Search.skip(
+  edit self,
+  count: Size,
+  methods: Methods<State, Task, Action>,
+  apply: Apply<State, Action>,
+) {
   claim identical(@start, old @start)
   claim if (old self).is_sound(apply) { @is_sound(apply) }
 
@@ -100,7 +100,7 @@ pub fn Search.skip(edit self, count: Size, apply: Apply<State, Action>) {
     invariant identical(@start, old @start)
     invariant if (old self).is_sound(apply) { @is_sound(apply) }
 
-    if not @follow_old_plan(apply) { panic("an action was refused that had just been accepted") }
+    if not @step(methods, apply) { panic("an action was refused that had just been accepted") }
   }
 }
 
@@ -115,8 +115,21 @@ pub fn Search.run(
     state_after(old @start, result.nodes, apply) is not none
   }
 
+  claim succeeds == ((old self).found_within(budget, methods, apply) is not none)
+  claim if succeeds {
+    identical(some(result.nodes), (old self).found_within(budget, methods, apply))
+  }
+
+  claim if succeeds { result.steps <= budget }
+  claim if fails :out_of_steps(details) { details.steps == budget }
+
   var steps: Size = 0
   while @waiting() > 0 {
+    invariant steps <= budget
+    invariant identical(
+      @found_within(budget - steps, methods, apply),
+      (old self).found_within(budget, methods, apply),
+    )
     invariant identical(@start, old @start)
     invariant if (old self).is_sound(apply) { @is_sound(apply) }
 
@@ -153,22 +166,64 @@ fn Search.step(
 ) -> Bool {
   claim identical(@start, old @start)
   claim if (old self).is_sound(apply) { @is_sound(apply) }
+  claim identical((old self).successor(methods, apply), if result { some(self) } else { none })
 
-  job = @position.agenda.pop() else return @follow_old_plan(apply) or @take_choice(apply)
-  @tracer.advance(@waiting())
-  match job.item {
-    :action(action) => @try_action(action, job.within, apply) or @take_choice(apply)
-    :task(task) => {
-      @offer_methods(task, job.within, methods)
-      @take_choice(apply)
+  @absorb(@consult(methods, apply))
+}
+
+// Asks about the next item. This is the only place where the search calls the user's functions.
+fn Search.consult(
+  self,
+  methods: Methods<State, Task, Action>,
+  apply: Apply<State, Action>,
+) -> Answer<State, Task, Action> {
+  state = @position.state.value
+  if @position.agenda.peek() is some(job) {
+    return match job.item {
+      :task(task) => :offered(task, methods(state, task))
+      :action(action) => :applied(action, apply(state, action))
+    }
+  }
+
+  kind = @old_nodes[@position.next_old].kind
+  if kind is :action(action) { :applied(action, apply(state, action)) } else { :kept(kind) }
+}
+
+fn Search.absorb(edit self, take answer: Answer<State, Task, Action>) -> Bool {
+  within = @take_up_next()
+  match take answer {
+    :kept(kind) => {
+      @nodes.push(Node { depth: within.size(), kind })
+      true
+    }
+    :applied(action, :ok(state)) => {
+      @position.state = Frozen.of(state)
+      @nodes.push(Node { depth: within.size(), kind: :action(action) })
+      true
+    }
+    :applied(action, :refused(reason)) => {
+      @tracer.record(:refused(action, reason), within, @waiting())
+      @take_choice()
+    }
+    :offered(task, methods) => {
+      if methods.is_empty() { @tracer.record(:no_method(task), within, @waiting()) }
+      @offer_methods(task, methods, within)
+      @take_choice()
     }
   }
 }
 
-// Keeps the old plan's next node, or returns false if that's an action and it's refused.
-fn Search.follow_old_plan(edit self, apply: Apply<State, Action>) -> Bool {
+// Moves past the next item, and returns the tasks that it's a part of.
+fn Search.take_up_next(edit self) -> Stack<Attempt<Task>> {
   claim identical(@start, old @start)
-  claim if (old self).is_sound(apply) { @is_sound(apply) }
+    and identical(@nodes, old @nodes)
+    and identical(@position.state, old @position.state)
+  claim @has_only_added_choices(old @choices)
+
+  if @position.agenda.pop() is some(job) {
+    @tracer.advance(@waiting())
+    return job.within
+  }
 
   at = @position.next_old
   @position.next_old += 1
@@ -176,57 +231,26 @@ fn Search.follow_old_plan(edit self, apply: Apply<State, Action>) -> Bool {
   @old_nodes[at].reached_at = @tracer.now
   @drop_expired_choices()  // This frees their states.
 
-  OldNode { kind, within, scopes, .. } = copy @old_nodes[at]
+  OldNode { within, scopes, .. } = copy @old_nodes[at]
   for scope in scopes {
-    invariant identical(@start, old @start)
-    invariant if (old self).is_sound(apply) { @is_sound(apply) }
+    invariant @has_only_added_choices(old @choices)
 
     @tracer.enter(@waiting(), @old_nodes.size - scope.end)
     @offer(:replan(scope), within)
   }
 
-  if kind is :action(action) { return @try_action(action, within, apply) }
-  @nodes.push(Node { depth: within.size(), kind })
-  true
-}
-
-// Adds an action to the plan, or returns false if it's refused.
-fn Search.try_action(
-  edit self,
-  action: Action,
-  within: Stack<Attempt<Task>>,
-  apply: Apply<State, Action>,
-) -> Bool {
-  claim identical(@start, old @start)
-  claim if (old self).is_sound(apply) { @is_sound(apply) }
-
-  match apply(@position.state.value, action) {
-    :ok(state) => {
-      @position.state = Frozen.of(state)
-      @nodes.push(Node { depth: within.size(), kind: :action(action) })
-      true
-    }
-    :refused(reason) => {
-      @tracer.record(:refused(action, reason), within, @waiting())
-      false
-    }
-  }
+  within
 }
 
 fn Search.offer_methods(
   edit self,
   task: Task,
+  take methods: List<Method<Task, Action>>,
   within: Stack<Attempt<Task>>,
-  methods: Methods<State, Task, Action>,
 ) {
-  claim identical(@start, old @start)
-    and identical(@nodes, old @nodes)
-    and identical(@position, old @position)
   claim @has_only_added_choices(old @choices)
 
-  var offered = methods(@position.state.value, task)
-  if offered.is_empty() { @tracer.record(:no_method(task), within, @waiting()) }
-  while offered.pop() is some(method) {
+  while methods.pop() is some(method) {
     invariant @has_only_added_choices(old @choices)
 
     @offer(:method(task, method), within)
@@ -247,12 +271,8 @@ fn Search.offer(
   })
 }
 
-// Goes on from the latest untried alternative, or returns false if there isn't one. Only the claims
-// use `apply`.
-fn Search.take_choice(edit self, apply: Apply<State, Action>) -> Bool {
-  claim identical(@start, old @start)
-  claim if (old self).is_sound(apply) { @is_sound(apply) }
-
+// Goes on from the latest untried alternative, or returns false if there isn't one.
+fn Search.take_choice(edit self) -> Bool {
   @drop_expired_choices()
   Choice { position, node_count, offered_at, within, alternative } =
     @choices.pop() else return false
@@ -297,15 +317,4 @@ fn Position.schedule(
   within: Stack<Attempt<Task>>,
 ) {
   while items.pop() is some(item) { @agenda.push(Job { item, within }) }
-}
-
-// Whether the choices are `before`, and then some that go back to where the search is now.
-spec fn Search.has_only_added_choices(self, before: [Choice<State, Task, Action>]) -> Bool {
-  @choices.size >= before.size and every i, choice in @choices {
-    if i < before.size {
-      identical(choice, before[i])
-    } else {
-      choice.node_count == @nodes.size and identical(choice.position, @position)
-    }
-  }
 }
