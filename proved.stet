@@ -44,12 +44,36 @@ pub fn Tables.plan_twice(self, start: Int, tasks: [Int], small: Size, large: Siz
   )
 }
 
-pub fn Tables.repair(self, start: Int, edit current: Plan<Int, Int>, budget: Size) -> htn.Repair {
-  htn.repair(
+// The same goes for a repair.
+fn repair_twice(
+  state: Int,
+  current: Plan<Int, Int>,
+  methods: Methods<Int, Int, Int>,
+  apply: Apply<Int, Int>,
+  small: Size,
+  large: Size,
+) -> Bool {
+  claim if small <= large { result }
+
+  var first = copy current, second = copy current
+  _ = htn.repair(state, edit first, methods, apply, small) catch _ { return true }
+  _ = htn.repair(state, edit second, methods, apply, large) catch _ { return false }
+  first.nodes == second.nodes
+}
+
+pub fn Tables.repair_twice(
+  self,
+  start: Int,
+  current: Plan<Int, Int>,
+  small: Size,
+  large: Size,
+) -> Bool {
+  repair_twice(
     start,
-    edit current,
+    current,
     (state, task) => @methods(state, task),
     (state, action) => @apply(state, action),
-    budget,
+    small,
+    large,
   )
 }

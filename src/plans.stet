@@ -65,6 +65,11 @@ pub fn find_broken<State: Owned + Copy, Task: Owned + Copy + Shown, Action: Owne
   apply: Apply<State, Action>,
 ) -> Size? {
   claim (result is none) == (state_after(start, plan.nodes, apply) is not none)
+  claim if result is some(broken) {
+    broken < plan.nodes.size
+      and state_after(start, plan.nodes[..broken + 1], apply) is none
+      and every at in 0..=broken { state_after(start, plan.nodes[..at], apply) is not none }
+  }
 
   prove every at in 0..=plan.cursor {
     identical(state_after(start, plan.nodes[..at], apply), some(start))
@@ -73,6 +78,9 @@ pub fn find_broken<State: Owned + Copy, Task: Owned + Copy + Shown, Action: Owne
   var state = copy start
   for at in plan.cursor..plan.nodes.size {
     invariant identical(state_after(start, plan.nodes[..at], apply), some(state))
+    invariant every earlier in 0..=at {
+      state_after(start, plan.nodes[..earlier], apply) is not none
+    }
 
     proof refusal_is_final(start, plan.nodes, at + 1, apply)
     :action(action) = plan.nodes[at].kind else continue

@@ -5,25 +5,26 @@
 // replans the smallest task around it, and then each wider one.
 
 import ./domain { Apply, Methods }
-import ./plans { Node }
+import ./plans { Node, Plan }
 import ./search { OldNode, Scope, Search }
 import ./stack { Stack }
-import ./traces { Attempt }
+import ./traces { Attempt, NoPlan }
 
-// Returns a search that has followed a plan up to `broken`, the position of its first refused
-// action. Finished tasks are left out, so nothing can start them again.
-pub fn start<State: Owned + Copy, Task: Owned + Copy + Shown, Action: Owned + Copy + Shown>(
+// Returns a replacement for a plan whose first refused action is at `broken`. Finished tasks are
+// left out, so nothing can start them again.
+pub fn replan<State: Owned + Copy, Task: Owned + Copy + Shown, Action: Owned + Copy + Shown>(
   state: State,
   nodes: [Node<Task, Action>],
   broken: Size,
   methods: Methods<State, Task, Action>,
   apply: Apply<State, Action>,
-) -> Search<State, Task, Action> {
+  budget: Size,
+) -> Plan<Task, Action> fails NoPlan<Task, Action> {
   finished = count_finished(nodes)
   working = broken - finished
-  var repair = Search<State, Task, Action>.new(state, [], with_scopes(nodes[finished..], working))
-  repair.skip(working, methods, apply)
-  repair
+  old_nodes = with_scopes(nodes[finished..], working)
+  Search<State, Task, Action>.new(state, [], old_nodes)
+    .run(methods, apply, budget, free_steps: working)
 }
 
 // Returns how many nodes at the start of a plan belong to top-level tasks that are finished. A task

@@ -86,49 +86,33 @@ pub fn Search.new(
   }
 }
 
-// Follows `count` nodes of the old plan that are known to work, at no cost to the budget.
-pub fn Search.skip(
-  edit self,
-  count: Size,
-  methods: Methods<State, Task, Action>,
-  apply: Apply<State, Action>,
-) {
-  claim identical(@start, old @start)
-  claim if (old self).is_sound(apply) { @is_sound(apply) }
-
-  for _ in 0..count {
-    invariant identical(@start, old @start)
-    invariant if (old self).is_sound(apply) { @is_sound(apply) }
-
-    if not @step(methods, apply) { panic("an action was refused that had just been accepted") }
-  }
-}
-
-// The budget is read only here, so it decides when the search stops, and never where it goes.
+// The budget is read only here, so it decides when the search stops, and never where it goes. The
+// first `free_steps` aren't counted, and the search mustn't end during them.
 pub fn Search.run(
   take self,
   methods: Methods<State, Task, Action>,
   apply: Apply<State, Action>,
   budget: Size,
+  free_steps: Size = 0,
 ) -> Plan<Task, Action> fails NoPlan<Task, Action> {
   claim if succeeds and (old self).is_sound(apply) {
     state_after(old @start, result.nodes, apply) is not none
   }
 
-  claim succeeds == ((old self).found_within(budget, methods, apply) is not none)
+  claim succeeds == ((old self).found_within(free_steps + budget, methods, apply) is not none)
   claim if succeeds {
-    identical(some(result.nodes), (old self).found_within(budget, methods, apply))
+    identical(some(result.nodes), (old self).found_within(free_steps + budget, methods, apply))
   }
 
   claim if succeeds { result.steps <= budget }
   claim if fails :out_of_steps(details) { details.steps == budget }
 
-  var steps: Size = 0
+  var steps: Int = -free_steps
   while @waiting() > 0 {
     invariant steps <= budget
     invariant identical(
       @found_within(budget - steps, methods, apply),
-      (old self).found_within(budget, methods, apply),
+      (old self).found_within(free_steps + budget, methods, apply),
     )
     invariant identical(@start, old @start)
     invariant if (old self).is_sound(apply) { @is_sound(apply) }
