@@ -68,7 +68,7 @@ pub fn repair<State: Owned + Copy, Task: Owned + Copy + Shown, Action: Owned + C
   claim if fails or result == :unchanged { identical(current, old current) }
 
   broken = plans.find_broken(current, state, apply) else return :unchanged
-  current = repairs.replan(state, current.nodes, broken, methods, apply, budget)
+  current = repairs.replan(state, current, broken, methods, apply, budget)
   :repaired
 }
 

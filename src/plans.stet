@@ -16,6 +16,9 @@ pub type Plan<Task: Owned + Copy + Shown, Action: Owned + Copy + Shown> {
   pub readonly steps: Size,
   // The position of the next action, or the end.
   cursor: Size,
+  // Whether the first task was under way when a repair made this plan. The nodes may not show that,
+  // since a task that's replanned loses its done actions.
+  is_resumed: Bool = false,
 }
   claim @cursor <= @nodes.size and every at in 0..@cursor { @nodes[at].kind is not :action(_) }
   claim if @cursor < @nodes.size { @nodes[@cursor].kind is :action(_) }
@@ -29,6 +32,18 @@ pub fn of<Task: Owned + Copy + Shown, Action: Owned + Copy + Shown>(
 ) -> Plan<Task, Action> {
   cursor = find_action(nodes, 0)
   Plan { nodes, steps, cursor }
+}
+
+pub fn is_resumed<Task: Owned + Copy + Shown, Action: Owned + Copy + Shown>(
+  plan: Plan<Task, Action>,
+) -> Bool {
+  plan.is_resumed
+}
+
+pub fn mark_resumed<Task: Owned + Copy + Shown, Action: Owned + Copy + Shown>(
+  edit plan: Plan<Task, Action>,
+) {
+  plan.is_resumed = true
 }
 
 fn find_action<Task: Owned, Action: Owned>(nodes: [Node<Task, Action>], from: Size) -> Size {

@@ -14,17 +14,22 @@ import ./traces { Attempt, NoPlan }
 // left out, so nothing can start them again.
 pub fn replan<State: Owned + Copy, Task: Owned + Copy + Shown, Action: Owned + Copy + Shown>(
   state: State,
-  nodes: [Node<Task, Action>],
+  current: Plan<Task, Action>,
   broken: Size,
   methods: Methods<State, Task, Action>,
   apply: Apply<State, Action>,
   budget: Size,
 ) -> Plan<Task, Action> fails NoPlan<Task, Action> {
-  finished = count_finished(nodes)
+  finished = count_finished(current.nodes)
+  nodes = current.nodes[finished..]
   working = broken - finished
-  old_nodes = with_scopes(nodes[finished..], working)
-  Search<State, Task, Action>.new(state, [], old_nodes)
-    .run(methods, apply, budget, free_steps: working)
+  is_under_way =
+    nodes.any(node => node.kind is :done(_)) or (finished == 0 and plans.is_resumed(current))
+
+  repair = Search<State, Task, Action>.new(state, [], with_scopes(nodes, working, is_under_way))
+  var repaired = repair.run(methods, apply, budget, free_steps: working)
+  if is_under_way { plans.mark_resumed(edit repaired) }
+  repaired
 }
 
 // Returns how many nodes at the start of a plan belong to top-level tasks that are finished. A task
@@ -37,10 +42,12 @@ fn count_finished<Task: Owned, Action: Owned>(nodes: [Node<Task, Action>]) -> Si
   if nodes[first..end].any(node => node.kind is :action(_)) { first } else { end }
 }
 
-// Returns a plan's unfinished nodes, each with the scopes that start there.
+// Returns a plan's unfinished nodes, each with the scopes that start there. `is_under_way` is about
+// the first task.
 fn with_scopes<Task: Owned + Copy, Action: Owned + Copy>(
   nodes: [Node<Task, Action>],
   broken: Size,
+  is_under_way: Bool,
 ) -> List<OldNode<Task, Action>> {
   ends = subtree_ends(nodes)
   var old_nodes = List<OldNode<Task, Action>>(), within = Stack<Attempt<Task>>()
@@ -56,7 +63,6 @@ fn with_scopes<Task: Owned + Copy, Action: Owned + Copy>(
 
   // Past a top-level task, the repair widens to all those that haven't been started. Starting over
   // on one that's under way could repeat its actions, so for another's sake that's the last resort.
-  is_under_way = nodes.any(node => node.kind is :done(_))
   if is_under_way { old_nodes[0].scopes[0].is_lasting = true }
   unstarted = if is_under_way { ends[0] } else { 0 }
   tasks = top_level_tasks(nodes[unstarted..])

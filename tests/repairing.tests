@@ -147,3 +147,12 @@ test "a dead end on a second pass through an old task is a blocker too" {
   report = { "{repair(rules, edit current, "no_one")}" } catch e { e.explain() }
   expect report.cut_text("worked around").0.contains("?y was refused")
 }
+
+test "a task is still under way after a repair has replaced all that was done of it" {
+  rules = "{hike}\nWash/shower: undress shower\nWash/sink: splash"
+  var current = plan("{rules}\nRise/only once: Wash", "Rise Pack Hike", "sun")
+  current.mark_done()
+  expect repair(rules, edit current, "sun no_shower") == :repaired
+  expect repair(rules, edit current, "no_shower") == :repaired
+  expect actions(current) == "splash snack +coat ?coat"
+}
