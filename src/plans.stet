@@ -54,15 +54,22 @@ fn find_action<Task: Owned, Action: Owned>(nodes: [Node<Task, Action>], from: Si
 
 // Returns the action to carry out now, or none if the plan is finished.
 pub fn Plan.next(self) -> Action? {
+  claim identical(result, to_do(@nodes).first())
+
+  proof split_at_cursor(@nodes, @cursor)
   if (try @nodes.get(@cursor)).kind is :action(action) { some(action) } else { none }
 }
 
 // Records that the next action has been carried out.
 pub fn Plan.mark_done(edit self) {
   require @next() is not none
+  claim identical(to_do(@nodes), to_do(old @nodes)[1..])
 
   action = @next() else panic("the plan is finished")
+  proof split_at_cursor(@nodes, @cursor)
   @nodes[@cursor].kind = :done(action)
+  proof split_at_cursor(@nodes, @cursor + 1)
+  prove identical(@nodes[@cursor + 1..], (old @nodes)[@cursor + 1..])
   @cursor = find_action(@nodes, @cursor + 1)
 }
 
@@ -156,4 +163,17 @@ proof fn refusal_is_final<State: Owned + Copy, Task: Owned + Copy, Action: Owned
   if count < nodes.size {
     refusal_is_final(start, nodes[..nodes.size - 1], count, apply)
   }
+}
+
+proof fn split_at_cursor<Task: Owned + Copy, Action: Owned + Copy>(
+  nodes: [Node<Task, Action>],
+  cursor: Int,
+) {
+  require 0 <= cursor <= nodes.size, every at in 0..cursor { nodes[at].kind is not :action(_) }
+  claim identical(to_do(nodes), to_do(nodes[cursor..]))
+  claim if cursor < nodes.size and nodes[cursor].kind is :action(action) {
+    identical(to_do(nodes), [action] + to_do(nodes[cursor + 1..]))
+  }
+
+  if cursor > 0 { split_at_cursor(nodes, cursor - 1) }
 }
