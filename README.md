@@ -1,3 +1,100 @@
 # htn
 
-A hierarchical task planner, as a Stet package. SPEC.md says what it's for.
+A hierarchical task planner for Stet programs. It turns a list of tasks into a sequence of actions, by breaking the tasks down in order and backtracking at dead ends. It works within a step budget, explains its failures, and repairs a plan when the world changes. A game could direct its characters with it, and demo/main.stet uses it to migrate a server.
+
+Add it to your project with `stet add DIR local/htn`, where DIR is this folder.
+
+## An example
+You bring types for states, tasks and actions, and two pure functions. Tasks and actions have to be printable, as variants and `data` records are.
+
+```stet
+import local/htn { Applied, Method }
+
+data World { is_bus_running: Bool = true, is_in_town: Bool = false }
+type Task = get_bread | go_to_town
+type Action = ride_bus | walk | buy_bread
+
+// Offers the ways to do a task, best first.
+fn methods(world: World, task: Task) -> List<Method<Task, Action>> {
+  match task {
+    :get_bread => [Method { name: "bakery", items: [:task(:go_to_town), :action(:buy_bread)] }]
+    :go_to_town if world.is_in_town => [Method { name: "already there", items: [] }]
+    :go_to_town => [
+      Method { name: "by bus", items: [:action(:ride_bus)] },
+      Method { name: "on foot", items: [:action(:walk)] },
+    ]
+  }
+}
+
+// Predicts what an action does, or says why it can't be done.
+fn apply(world: World, action: Action) -> Applied<World> {
+  match action {
+    :ride_bus if not world.is_bus_running => :refused("there's no bus")
+    :ride_bus | :walk => :ok(World { ..world, is_in_town: true })
+    :buy_bread => if world.is_in_town { :ok(world) } else { :refused("the bakery is in town") }
+  }
+}
+
+fn main() {
+  var plan = htn.plan(World {}, [Task.get_bread], methods, apply, budget: 1000)
+  Console.print("{plan.remaining()}")  // [ride_bus, buy_bread]
+
+  strike = World { is_bus_running: false }
+  _ = htn.repair(strike, edit plan, methods, apply, budget: 1000) catch no_plan {
+    Console.print(no_plan.explain())
+    return
+  }
+
+  while plan.next() is some(action) {
+    Console.print("{action}")  // walk, and then buy_bread
+    plan.mark_done()
+  }
+}
+```
+
+| Call | What it does |
+|-|-|
+| `htn.plan(state, tasks, methods, apply, budget)` | Returns the first plan that works, or fails with a `NoPlan`. |
+| `htn.repair(state, edit plan, methods, apply, budget)` | Returns `:unchanged` or `:repaired`, or fails with a `NoPlan` and leaves the plan as it was. |
+| `plan.next()`, `plan.remaining()` | The next action, and all that are still to do. |
+| `plan.mark_done()` | Moves past the next action. If it failed in the real world, repair instead. |
+| `plan.nodes`, `plan.outline()` | The decomposition, as data and as indented text. |
+| `plan.steps` | The steps that it took to find the plan. |
+| `no_plan.details()`, `no_plan.explain()` | The trace, as data and as a report. `"{no_plan}"` is one line. |
+
+## The budget
+A step takes up one task or one action, and makes at most one call of your functions. A `NoPlan` is `:exhausted(_)` if every alternative failed, or `:out_of_steps(_)` if a larger budget might help. Search can take exponential time, and plans needn't be shortest. A method that recurses forever uses up the budget, so have the state rule out going in circles. Memory can grow with the steps taken.
+
+## Repair
+Repair replays the remaining actions from the state that you give it. If one is refused, it replans the smallest task around that action, then that task's parent, and so on up. After that it replans together all the tasks of your list that haven't been started, and last of all includes the one that's under way. Later actions that are refused too get small repairs of their own. Finished tasks of your list are never started again.
+
+- A task that's under way can be replanned from its beginning. So have its methods skip what the state shows is done, as "already there" does above.
+- A plan works if `apply` accepts its actions. Repair doesn't ask whether the methods that it keeps would still be offered, so put any condition that has to hold in `apply`.
+
+## Failures
+```
+no plan: every alternative failed, in 12 steps
+stuck on:
+  no method applies to Shop
+    in Errand: in town
+worked around:
+  ride_bus was refused: there's no bus
+    in Errand: in town > Travel: by bus
+```
+A trace's `blockers` are the dead ends that the search never got past, and `avoided` are those that it found a way around. Each has a `cause`, the number of `times` that it was met, and a `path()` of the tasks and methods around it.
+
+## What's proved, and what's tested
+Proved, for calls that return:
+- Every plan from `plan` or `repair` replays from the given state with no action refused. `remaining`, `next` and `mark_done` hand out just those actions, in order.
+- `repair` returns `:unchanged` exactly when the remaining plan still works. Then, and when it fails, the plan is as it was.
+- If a budget finds a plan or a repair, every larger budget finds the same one.
+- A plan's steps never exceed the budget, and `:out_of_steps` means that all of it was used.
+
+Generic code is proved for the types and functions that it's given. Here those are the demo's, and arbitrary lookup tables over numbered states, tasks and actions (proved.stet).
+
+Only tested, by examples and on random domains:
+- A plan does all your tasks, in order, by methods that you offered.
+- Fresh plans, step counts, exhaustion and traces match those of a plain recursive planner.
+- Repair widens only when it has to, never restarts a finished task, and isn't exhausted while replanning a task around the first refused action, or all the unfinished tasks, would work.
+
+Indexes and counts are checked at run time where they aren't proved, and `mark_done` panics on a finished plan.
