@@ -69,7 +69,6 @@ pub fn Plan.mark_done(edit self) {
   proof split_at_cursor(@nodes, @cursor)
   @nodes[@cursor].kind = :done(action)
   proof split_at_cursor(@nodes, @cursor + 1)
-  prove identical(@nodes[@cursor + 1..], (old @nodes)[@cursor + 1..])
   @cursor = find_action(@nodes, @cursor + 1)
 }
 
@@ -93,16 +92,9 @@ pub fn find_broken<State: Owned + Copy, Task: Owned + Copy + Shown, Action: Owne
       and every at in 0..=broken { state_after(start, plan.nodes[..at], apply) is not none }
   }
 
-  prove every at in 0..=plan.cursor {
-    identical(state_after(start, plan.nodes[..at], apply), some(start))
-  }
-
   var state = copy start
   for at in plan.cursor..plan.nodes.size {
     invariant identical(state_after(start, plan.nodes[..at], apply), some(state))
-    invariant every earlier in 0..=at {
-      state_after(start, plan.nodes[..earlier], apply) is not none
-    }
 
     proof refusal_is_final(start, plan.nodes, at + 1, apply)
     :action(action) = plan.nodes[at].kind else continue

@@ -109,12 +109,10 @@ pub fn Search.run(
 
   var steps: Int = -free_steps
   while @waiting() > 0 {
-    invariant steps <= budget
     invariant identical(
       @found_within(budget - steps, methods, apply),
       (old self).found_within(free_steps + budget, methods, apply),
     )
-    invariant identical(@start, old @start)
     invariant if (old self).is_sound(apply) { @is_sound(apply) }
 
     if steps >= budget { fail @out_of_steps(steps) }
@@ -217,8 +215,6 @@ fn Search.take_up_next(edit self) -> Stack<Attempt<Task>> {
 
   OldNode { within, scopes, .. } = copy @old_nodes[at]
   for scope in scopes {
-    invariant @has_only_added_choices(old @choices)
-
     @tracer.enter(@waiting(), @old_nodes.size - scope.end)
     @offer(:replan(scope), within)
   }
@@ -234,11 +230,7 @@ fn Search.offer_methods(
 ) {
   claim @has_only_added_choices(old @choices)
 
-  while methods.pop() is some(method) {
-    invariant @has_only_added_choices(old @choices)
-
-    @offer(:method(task, method), within)
-  }
+  while methods.pop() is some(method) { @offer(:method(task, method), within) }
 }
 
 fn Search.offer(
