@@ -72,14 +72,15 @@ Repair replays the remaining actions from the state that you give it. If one is 
 - A plan works if `apply` accepts its actions. Repair doesn't ask whether the methods that it keeps would still be offered, so put any condition that has to hold in `apply`.
 
 ## Failures
+If the bakery were shut during the strike, `explain()` for a fresh plan would say:
 ```
-no plan: every alternative failed, in 12 steps
+no plan: every alternative failed, in 5 steps
 stuck on:
-  no method applies to Shop
-    in Errand: in town
+  buy_bread was refused: the bakery is shut
+    in get_bread: bakery
 worked around:
   ride_bus was refused: there's no bus
-    in Errand: in town > Travel: by bus
+    in get_bread: bakery > go_to_town: by bus
 ```
 A trace's `blockers` are the dead ends that the search never got past, and `avoided` are those that it found a way around. Each has a `cause`, the number of `times` that it was met, and a `path()` of the tasks and methods around it.
 
@@ -88,7 +89,7 @@ Proved, for calls that return:
 - Every plan from `plan` or `repair` replays from the given state with no action refused. `remaining`, `next` and `mark_done` hand out just those actions, in order.
 - `repair` returns `:unchanged` exactly when the remaining plan still works. Then, and when it fails, the plan is as it was.
 - If a budget finds a plan or a repair, every larger budget finds the same one.
-- A plan's steps never exceed the budget, and `:out_of_steps` means that all of it was used.
+- The steps reported for a new or repaired plan are within the budget, and those reported with `:out_of_steps` are all of it.
 
 Generic code is proved for the types and functions that it's given. Here those are the demo's, and arbitrary lookup tables over numbered states, tasks and actions (proved.stet).
 

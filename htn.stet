@@ -46,6 +46,8 @@ pub fn plan<State: Owned + Copy, Task: Owned + Copy + Shown, Action: Owned + Cop
   budget: Size,
 ) -> Plan<Task, Action> fails NoPlan<Task, Action> {
   claim if succeeds { works(state, result, apply) }
+  claim if succeeds { result.steps <= budget }
+  claim if fails :out_of_steps(details) { details.steps == budget }
 
   Search<State, Task, Action>.new(state, tasks).run(methods, apply, budget)
 }
@@ -66,6 +68,8 @@ pub fn repair<State: Owned + Copy, Task: Owned + Copy + Shown, Action: Owned + C
   claim if succeeds { works(state, current, apply) }
   claim works(state, old current, apply) == (succeeds and result == :unchanged)
   claim if fails or result == :unchanged { identical(current, old current) }
+  claim if succeeds and result == :repaired { current.steps <= budget }
+  claim if fails :out_of_steps(details) { details.steps == budget }
 
   broken = plans.find_broken(current, state, apply) else return :unchanged
   current = repairs.replan(state, current, broken, methods, apply, budget)
