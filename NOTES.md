@@ -5,7 +5,16 @@
 - **May repair replan a task that's half done?** Taken as yes, from the current state, or it could hardly ever widen. Methods that ignore the state will then repeat actions.
 - **What if a replanned task's first working method breaks a later task?** The later task is repaired in its turn, even if the earlier one's next method would have spared it. Looking for such a method first could spend the whole budget when the two breaks are unrelated.
 
+## Rules that must always hold
+1. Any plan that I'm given, fresh or repaired, can be carried out from the state that I passed in: no action is refused when its turn comes.
+2. A plan does all of my tasks, in order, and only by methods that I offered.
+3. If the rest of my plan still works, repair leaves it alone.
+4. Repair replans the smallest task around the broken action first, and a wider one only if that isn't enough. It never starts a finished task of my list again.
+5. I'm told that the alternatives are exhausted only if they are. Running out of steps is a different answer.
+6. A larger budget never loses a plan that a smaller one found.
+7. When there's no plan, I can see which tasks got stuck and why.
 
+README.md sets each of these beside what checks it.
 
 ## Other rules
 - Repair doesn't charge the budget for checking the plan, or for the part before the first refused action. From there on, each node that it keeps costs a step too.

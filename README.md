@@ -98,4 +98,14 @@ Only tested, by examples and on random domains:
 - Fresh plans, step counts, exhaustion and traces match those of a plain recursive planner.
 - Repair widens only when it has to, never restarts a finished task, and isn't exhausted while replanning a task around the first refused action, or all the unfinished tasks, would work.
 
+| Rule in NOTES.md | Proved by the claims on | Tested in tests/ by |
+|-|-|-|
+| 1. A plan can be carried out | `plan`, `repair`, `next`, `mark_done`, `remaining` | plan_model, repair_rules |
+| 2. It does my tasks, in order, by my methods | Nothing | plan_model, repair_rules |
+| 3. A plan that works is left alone | `repair` | repairing, repair_rules |
+| 4. Repair starts small, and restarts no finished task | Nothing | repairing, repair_rules |
+| 5. "Exhausted" is true | Nothing | planning, plan_model, repair_rules |
+| 6. A larger budget loses no plan | `plan_twice`, `repair_twice` | plan_model, repair_rules |
+| 7. I can see what got stuck | Nothing | explaining, plan_model, repairing |
+
 Indexes and counts are checked at run time where they aren't proved, and `mark_done` panics on a finished plan.
