@@ -34,7 +34,7 @@ fn Model.solve(edit self, state: Facts, todo: [Todo]) -> List<Text>? {
     return none
   }
 
-  methods = rulebook.methods(@rules, first.word)
+  methods = rulebook.methods(@rules, state, first.word)
   if methods.is_empty() { @note("no method applies to {first.word}", todo[1..]) }
   for method in methods {
     items = List.filled_by(method.items.size, i => match method.items[i] {

@@ -17,6 +17,21 @@ test "a dead end goes back into a task that had seemed settled" {
   expect actions(plan(errands, "Travel Shop", "cash")) == "walk walk -cash"
 }
 
+const doors = """
+  Fetch/key: +key
+  Fetch/nothing:
+  Enter/unlock if key: unlock
+  Enter/knock unless key: knock
+  """
+
+test "methods are offered for the state that the earlier actions lead to" {
+  expect actions(plan(doors, "Enter Fetch Enter")) == "knock +key unlock"
+}
+
+test "after a dead end, methods are offered for the state that the search went back to" {
+  expect actions(plan(doors, "Fetch Enter", "no_unlock")) == "knock"
+}
+
 test "a plan remembers its decomposition, and nothing of the dead ends" {
   expect plan(errands, "Shop Rest", "cash").outline() == """
     Shop: in town

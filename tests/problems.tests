@@ -1,9 +1,11 @@
-// Random rulebooks. With so few tasks and facts, one task often helps or spoils another.
+// Random rulebooks. With so few tasks and facts, one task often helps or spoils another, or
+// changes which methods it's offered.
 
 import random { Rng }
 
 const task_names: List<Text> = ["A", "B", "C", "D"]
 const action_names: List<Text> = ["+x", "+y", "+z", "-x", "-y", "-z", "?x", "?y", "?z", "p", "q"]
+const conditions: List<Text> = [" if x", " if y", " if z", " unless x", " unless y", " unless z"]
 const fact_names: List<Text> = ["x", "y", "z", "no_p", "no_q"]
 
 pub data Problem { rules: Text, tasks: Text, state: Text }
@@ -14,7 +16,8 @@ pub fn draw(edit rng: Rng, with_recursion: Bool) -> Problem {
   for index, task in task_names {
     subtasks = task_names[(if with_recursion { 0 } else { index + 1 })..]
     for number in 0..(if rng.below(12) == 0 { 0 } else { 1 + rng.below(3) }) {
-      rules.add("{task}/m{number}:")
+      condition = if rng.below(3) == 0 { pick(edit rng, conditions) } else { "" }
+      rules.add("{task}/m{number}{condition}:")
       for _ in 0..rng.below(4) {
         is_task = not subtasks.is_empty() and rng.below(5) < 2
         rules.add(" {pick(edit rng, if is_task { subtasks } else { action_names })}")

@@ -4,7 +4,7 @@
 import htn { Item, Method, Node, Plan }
 import random
 import ./problems { Problem }
-import ./rulebook { facts, plan, repair }
+import ./rulebook { Facts, facts, plan, repair }
 
 type Line = Node<Text, Text>
 
@@ -36,21 +36,67 @@ fn first_refused(lines: [Line], start: Str) -> Size? {
   none
 }
 
+fn state_after(lines: [Line], start: Str) -> Facts? {
+  var state = facts(start)
+  for action in to_do(lines).words() {
+    :ok(next) = rulebook.apply(state, action) else return none
+    state = next
+  }
+
+  some(state)
+}
+
 fn unfinished(lines: [Line]) -> [Line] {
   end = end_of(lines, 0)
   is_finished = to_do(lines[..end]).is_empty() and lines.any(line => line.kind is :done(_))
   if is_finished { unfinished(lines[end..]) } else { lines }
 }
 
-fn follows_the_methods(rules: Str, lines: [Line]) -> Bool {
-  for at, line in lines {
-    :task(task, name) = line.kind else continue
-    children = lines[at..end_of(lines, at)].filter(each => each.depth == line.depth + 1)
-    items: List<Item<Text, Text>> = children.map(child => {
-      if child.kind is :task(_, _) { :task(word(child)) } else { :action(word(child)) }
+// The positions of the lines that are directly under a task, or else at the top.
+fn children(lines: [Line], parent: Size?) -> List<Size> {
+  var found = List<Size>(), at: Size = if parent is some(task) { task + 1 } else { 0 }
+  while at < lines.size and (parent is none or lines[at].depth > lines[parent else 0].depth) {
+    found.push(at)
+    at = end_of(lines, at)
+  }
+
+  found
+}
+
+// Whether a task and all those under it use methods that are offered when their turn comes.
+fn is_fresh(rules: Str, start: Str, lines: [Line], task: Size) -> Bool {
+  for at in task..end_of(lines, task) {
+    if lines[at].kind is :done(_) { return false }
+    :task(name, method) = lines[at].kind else continue
+    items: List<Item<Text, Text>> = children(lines, at).map(child => {
+      line = lines[child]
+      if line.kind is :task(_, _) { :task(word(line)) } else { :action(word(line)) }
     })
 
-    if not rulebook.methods(rules, task).has(Method { name, items }) { return false }
+    state = state_after(lines[..at], start) else return false
+    if not rulebook.methods(rules, state, name).has(Method { name: method, items }) { return false }
+  }
+
+  true
+}
+
+// Whether each line under a new parent is the old parent's, or else its task planned afresh.
+fn is_kept_or_fresh(
+  rules: Str,
+  start: Str,
+  before: [Line],
+  after: [Line],
+  old_parent: Size? = none,
+  new_parent: Size? = none,
+) -> Bool {
+  old_children = children(before, old_parent)
+  new_children = children(after, new_parent)
+  if old_children.size != new_children.size { return false }
+  for index, at in new_children {
+    was = old_children[index]
+    is_kept = after[at] == before[was] and is_kept_or_fresh(rules, start, before, after, was, at)
+    is_replanned = word(after[at]) == word(before[was]) and is_fresh(rules, start, after, at)
+    if not is_kept and not is_replanned { return false }
   }
 
   true
@@ -111,7 +157,7 @@ fn check_repair(rules: Str, edit current: Plan<Text, Text>, state: Str, with_rec
 
   old_lines = unfinished(before.nodes)
   expect first_refused(current.nodes, state) is none
-  expect follows_the_methods(rules, current.nodes)
+  expect is_kept_or_fresh(rules, state, old_lines, current.nodes)
   expect top_level(current.nodes) == top_level(old_lines)
   if current.nodes.find_last_where(line => line.kind is :done(_)) is some(last) {
     expect current.nodes[..last + 1] == old_lines[..last + 1]

@@ -156,3 +156,23 @@ test "a task is still under way after a repair has replaced all that was done of
   expect repair(rules, edit current, "no_shower") == :repaired
   expect actions(current) == "splash snack +coat ?coat"
 }
+
+test "a replanned task is offered methods for the state that the actions before it lead to" {
+  rules = """
+    Visit/m: -home +key Enter
+    Enter/bell: ring
+    Enter/shout if home: shout
+    Enter/knock unless key: knock
+    Enter/unlock if key: unlock
+    """
+
+  expect after_surprise(rules, "Visit", "home", 0, "home no_ring") == "-home +key unlock"
+  expect after_surprise(rules, "Visit", "home", 2, "no_ring") == "knock"
+}
+
+test "a method that's no longer offered is kept for as long as its actions work" {
+  rules = "Swim/m if sun: swim\nEat/a: cake\nEat/b: soup"
+  var current = plan(rules, "Swim Eat", "sun")
+  expect repair(rules, edit current, "") == :unchanged
+  expect repair(rules, edit current, "no_cake") == :repaired and actions(current) == "swim soup"
+}

@@ -3,6 +3,9 @@
 // Each line of a rulebook is a method, as in "Travel/drive: Refuel ?car go". Words that start with
 // a capital are tasks, and the rest are actions. The state is a set of facts: "+x" adds x, "?x"
 // needs it, and "-x" needs it and uses it up. Any action "a" is refused while "no_a" is a fact.
+//
+// A method such as "Travel/drive if car: go" is offered only while car is a fact, and one such as
+// "Travel/walk unless car: go" only while it isn't.
 
 import htn { Applied, Item, Method, Plan }
 
@@ -12,9 +15,13 @@ pub fn facts(names: Str) -> Facts { Set.of(words(names)) }
 
 fn words(text: Str) -> List<Text> { text.words().map(word => "{word}") }
 
-pub fn methods(rules: Str, task: Str) -> List<Method<Text, Text>> {
+pub fn methods(rules: Str, state: Facts, task: Str) -> List<Method<Text, Text>> {
   rules.lines().filter_map(line => {
-    (name, body) = (try line.strip_prefix("{task}/")).cut(':')
+    (head, body) = (try line.strip_prefix("{task}/")).cut(':')
+    (unconditional, needed) = head.cut_text(" if ")
+    (name, barred) = unconditional.cut_text(" unless ")
+    if needed is some(fact) and not state.has(fact) { return none }
+    if barred is some(fact) and state.has(fact) { return none }
     some(Method { name, items: words(try body).map(item) })
   })
 }
@@ -35,7 +42,7 @@ pub fn apply(state: Facts, action: Text) -> Applied<Facts> {
 }
 
 pub fn plan(rules: Str, tasks: Str, state: Str = "", budget: Size = 1000) -> Plan<Text, Text> {
-  htn.plan(facts(state), words(tasks), (_, task) => methods(rules, task), apply, budget)
+  htn.plan(facts(state), words(tasks), (now, task) => methods(rules, now, task), apply, budget)
 }
 
 pub fn repair(
@@ -44,7 +51,7 @@ pub fn repair(
   state: Str,
   budget: Size = 1000,
 ) -> htn.Repair {
-  htn.repair(facts(state), edit current, (_, task) => methods(rules, task), apply, budget)
+  htn.repair(facts(state), edit current, (now, task) => methods(rules, now, task), apply, budget)
 }
 
 pub fn actions(found: Plan<Text, Text>) -> Text { found.remaining().join(" ") }
