@@ -6,7 +6,7 @@
 
 import ./domain { Apply, Methods }
 import ./plans { Node, Plan }
-import ./search { OldNode, Scope, Search }
+import ./search { OldNode, Search }
 import ./stack { Stack }
 import ./traces { Attempt, NoPlan }
 
@@ -53,30 +53,22 @@ fn with_scopes<Task: Owned + Copy, Action: Owned + Copy>(
   var old_nodes = List<OldNode<Task, Action>>(), within = Stack<Attempt<Task>>()
   for at, node in nodes {
     while within.size() > node.depth { _ = within.pop() }
-    old_nodes.push(OldNode { kind: node.kind, within })
+    old_nodes.push(OldNode { node, within, end: ends[at] })
     if node.kind is :task(task, method) {
-      is_lasting = at < broken < ends[at]
-      old_nodes[at].scopes.push(Scope { tasks: [task], end: ends[at], is_lasting })
+      is_lasting = at < broken < ends[at] or (at == 0 and is_under_way)
+      old_nodes[at].scopes.push(if is_lasting { :lasting_task } else { :task })
       within.push(Attempt { task, method })
     }
   }
 
   // Past a top-level task, the repair widens to all those that haven't been started. Starting over
-  // on one that's under way could repeat its actions, so for another's sake that's the last resort.
-  if is_under_way { old_nodes[0].scopes[0].is_lasting = true }
+  // on one that's under way could repeat its actions, so for another's sake that comes later.
   unstarted = if is_under_way { ends[0] } else { 0 }
-  tasks = top_level_tasks(nodes[unstarted..])
-  if tasks.size > 1 {
-    old_nodes[unstarted].scopes.insert(0, Scope { tasks, end: nodes.size, is_lasting: true })
+  if unstarted < nodes.size and ends[unstarted] < nodes.size {
+    old_nodes[unstarted].scopes.insert(0, :rest)
   }
 
   old_nodes
-}
-
-fn top_level_tasks<Task: Owned + Copy, Action: Owned>(nodes: [Node<Task, Action>]) -> List<Task> {
-  nodes.filter_map(node => {
-    if node.depth == 0 and node.kind is :task(task, _) { some(task) } else { none }
-  })
 }
 
 // Returns, for each node, the position just after all that's under it.

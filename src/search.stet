@@ -11,22 +11,23 @@ import ./traces { Attempt, NoPlan }
 
 // A node of a plan that's being repaired.
 pub data OldNode<Task: Owned, Action: Owned> {
-  kind: NodeKind<Task, Action>,
+  node: Node<Task, Action>,
   within: Stack<Attempt<Task>>,
+  // The position just after all that's under it.
+  end: Size,
   // The scopes that start at this node, widest first.
-  scopes: List<Scope<Task>> = [],
-  // When the search last took this node up.
-  reached_at: Size = 0,
+  scopes: List<Scope> = [],
 }
 
-// A stretch of the old plan, up to `end`, that may be replaced by planning `tasks` afresh.
-pub data Scope<Task: Owned> {
-  tasks: List<Task>,
-  end: Size,
-  // Whether it's still an alternative once the search has got through it. If they all were, each
-  // task that worked would double the cost of a later dead end.
-  is_lasting: Bool,
-}
+// A stretch of the old plan that may be planned afresh.
+pub type Scope =
+  // One task, until the search has got through it. If these lasted longer, each task that worked
+  // would double the cost of a later dead end.
+  | task
+  // One task, for as long as the search goes on.
+  | lasting_task
+  // Every task from here to the end of the plan.
+  | rest
 
 // An item that's waiting its turn, and the tasks that it's a part of.
 data Job<Task: Owned, Action: Owned> { item: Item<Task, Action>, within: Stack<Attempt<Task>> }
@@ -37,11 +38,14 @@ data Position<State: Owned, Task: Owned, Action: Owned> {
   agenda: Stack<Job<Task, Action>>,
   // Where the old plan goes on, once the agenda is empty.
   next_old: Size = 0,
+  // Whether the old plan's tasks may keep their methods. If not, each is planned afresh.
+  may_keep: Bool,
 }
 
 type Alternative<Task: Owned, Action: Owned> =
   | method(Task, Method<Task, Action>)
-  | replan(Scope<Task>)
+  // A scope, and the position of the old node where it starts.
+  | replan(Scope, Size)
 
 // An alternative that hasn't been tried, and where to go back to for it.
 data Choice<State: Owned, Task: Owned, Action: Owned> {
@@ -52,8 +56,8 @@ data Choice<State: Owned, Task: Owned, Action: Owned> {
   alternative: Alternative<Task, Action>,
 }
 
-// What the user's functions say about an item. They aren't asked about an old plan's tasks, or its
-// actions that are done, which are just kept.
+// What the user's functions say about an item. They aren't asked about an old plan's actions that
+// are done, or the tasks that are kept.
 type Answer<State: Owned, Task: Owned, Action: Owned> =
   | offered(Task, List<Method<Task, Action>>)
   | applied(Action, Applied<State>)
@@ -67,6 +71,8 @@ pub type Search<State: Owned + Copy, Task: Owned + Copy + Shown, Action: Owned +
   // The last is tried first.
   choices: List<Choice<State, Task, Action>> = [],
   old_nodes: List<OldNode<Task, Action>>,
+  // When the search last took up each of those.
+  reached_at: List<Size>,
   tracer: Tracer<Task, Action>,
 }
 
@@ -76,12 +82,18 @@ pub fn Search.new(
   tasks: [Task],
   take old_nodes: List<OldNode<Task, Action>> = [],
 ) -> Search<State, Task, Action> {
-  var position = Position<State, Task, Action> { state: Frozen.of(state), agenda: Stack() }
+  var position = Position<State, Task, Action> {
+    state: Frozen.of(state),
+    agenda: Stack(),
+    may_keep: not old_nodes.is_empty(),
+  }
+
   position.schedule(tasks.map(task => :task(task)), Stack())
   Search {
     start: proof_only(state),
     position,
     tracer: Tracer(tasks.size + old_nodes.size),
+    reached_at: List.filled(old_nodes.size, Size(0)),
     old_nodes,
   }
 }
@@ -133,10 +145,10 @@ fn Search.out_of_steps(self, steps: Size) -> NoPlan<Task, Action> {
     return @tracer.out_of_steps(steps, job.item, job.within)
   }
 
-  node = @old_nodes[@position.next_old]
-  match node.kind {
-    :task(task, _) => @tracer.out_of_steps(steps, :task(task), node.within)
-    :action(action) | :done(action) => @tracer.out_of_steps(steps, :action(action), node.within)
+  next = @old_nodes[@position.next_old]
+  match next.node.kind {
+    :task(task, _) => @tracer.out_of_steps(steps, :task(task), next.within)
+    :action(action) | :done(action) => @tracer.out_of_steps(steps, :action(action), next.within)
   }
 }
 
@@ -167,8 +179,12 @@ fn Search.consult(
     }
   }
 
-  kind = @old_nodes[@position.next_old].kind
-  if kind is :action(action) { :applied(action, apply(state, action)) } else { :kept(kind) }
+  kind = @old_nodes[@position.next_old].node.kind
+  match kind {
+    :action(action) => :applied(action, apply(state, action))
+    :task(task, _) if not @position.may_keep => :offered(task, methods(state, task))
+    :task(_, _) | :done(_) => :kept(kind)
+  }
 }
 
 fn Search.absorb(edit self, take answer: Answer<State, Task, Action>) -> Bool {
@@ -210,16 +226,24 @@ fn Search.take_up_next(edit self) -> Stack<Attempt<Task>> {
   at = @position.next_old
   @position.next_old += 1
   @tracer.advance(@waiting())
-  @old_nodes[at].reached_at = @tracer.now
-  @drop_expired_choices()  // This frees their states.
-
-  OldNode { within, scopes, .. } = copy @old_nodes[at]
-  for scope in scopes {
-    @tracer.enter(@waiting(), @old_nodes.size - scope.end)
-    @offer(:replan(scope), within)
+  if @position.may_keep {
+    @reached_at[at] = @tracer.now
+    @drop_expired_choices()  // This frees their states.
+    @offer_scopes(at)
+  } else if @old_nodes[at].node.kind is :task(_, _) {
+    @position.next_old = @old_nodes[at].end
+    @tracer.skip(@waiting())
   }
 
-  within
+  @old_nodes[at].within
+}
+
+fn Search.offer_scopes(edit self, at: Size) {
+  OldNode { within, end, scopes, .. } = copy @old_nodes[at]
+  for scope in scopes {
+    @tracer.enter(@waiting(), if scope is :rest { 0 } else { @old_nodes.size - end })
+    @offer(:replan(scope, at), within)
+  }
 }
 
 fn Search.offer_methods(
@@ -262,10 +286,16 @@ fn Search.take_choice(edit self) -> Bool {
       inside.push(Attempt { task, method: method.name })
       @position.schedule(method.items, inside)
     }
-    :replan(scope) => {
-      @position.next_old = scope.end
-      @tracer.branch(offered_at, @waiting(), scope.tasks.size)
-      @position.schedule(scope.tasks.map(task => :task(task)), within)
+    :replan(:task | :lasting_task, at) => {
+      :task(task, _) = @old_nodes[at].node.kind else panic("only a task can be replanned")
+      @position.next_old = @old_nodes[at].end
+      @tracer.branch(offered_at, @waiting(), 1)
+      @position.schedule([:task(task)], within)
+    }
+    :replan(:rest, at) => {
+      @position.next_old = at
+      @position.may_keep = false
+      @tracer.branch(offered_at, @waiting(), 0)
     }
   }
 
@@ -280,10 +310,9 @@ fn Search.drop_expired_choices(edit self) {
 }
 
 fn Search.has_expired(self, choice: Choice<State, Task, Action>) -> Bool {
-  choice.alternative is :replan(scope)
-    and not scope.is_lasting
-    and @old_nodes.get(scope.end) is some(after)
-    and after.reached_at > choice.offered_at
+  choice.alternative is :replan(:task, at)
+    and @reached_at.get(@old_nodes[at].end) is some(passed_at)
+    and passed_at > choice.offered_at
 }
 
 // Puts items at the front of the agenda.

@@ -50,6 +50,9 @@ pub fn Tracer.advance(edit self, waiting: Size) {
   }
 }
 
+// Notes that the search has left out the next few items, and `waiting` more are behind them.
+pub fn Tracer.skip(edit self, waiting: Size) { @unreached.truncate(waiting) }
+
 // Notes that the search has taken an alternative that was offered at `offered_at`. That puts
 // `added` items in front of `waiting` that were there at the time.
 pub fn Tracer.branch(edit self, offered_at: Size, waiting: Size, added: Size) {

@@ -1,3 +1,4 @@
+import htn { Plan }
 import ./rulebook { actions, plan, repair }
 
 // Plans in one state, carries out some actions, and returns what's left after a repair in another.
@@ -175,4 +176,19 @@ test "a method that's no longer offered is kept for as long as its actions work"
   var current = plan(rules, "Swim Eat", "sun")
   expect repair(rules, edit current, "") == :unchanged
   expect repair(rules, edit current, "no_cake") == :repaired and actions(current) == "swim soup"
+}
+
+// The causes of the dead ends that block a repair which is impossible.
+fn blockers(rules: Str, take current: Plan<Text, Text>, state: Str) -> List<Text> {
+  _ = repair(rules, edit current, state) catch :exhausted(details) {
+    return details.blockers.map(each => "{each.cause}")
+  }
+
+  panic("there's a repair: {current.outline()}")
+}
+
+test "a dead end that a wider repair gets past isn't a blocker" {
+  rules = "{hike}\nCamp/m: pitch"
+  current = plan(rules, "Pack Hike Camp", "sun")
+  expect blockers(rules, current, "no_pitch") == ["pitch was refused: blocked"]
 }
