@@ -66,7 +66,9 @@ fn main() {
 A step takes up one task or one action, and makes at most one call of your functions. A `NoPlan` is `:exhausted(_)` if every alternative failed, or `:out_of_steps(_)` if a larger budget might help. Search can take exponential time, and plans needn't be shortest. A method that recurses forever uses up the budget, so have the state rule out going in circles. Memory can grow with the steps taken.
 
 ## Repair
-Repair replays the remaining actions from the state that you give it. If one is refused, it replans the smallest task around that action, then that task's parent, and so on up. After that it replans together all the tasks of your list that haven't been started, and last of all includes the one that's under way. Later actions that are refused too get small repairs of their own. Finished tasks of your list are never started again.
+Repair replays the remaining actions from the state that you give it. If one is refused, it replans the smallest task around that action, then that task's parent, and so on up. After that it replans together all the tasks of your list that haven't been started, and then includes the one that's under way. Later actions that are refused too get small repairs of their own. Finished tasks of your list are never started again.
+
+If none of that works and a task is under way, the last resort is to keep what's done and plan everything after it afresh, at every depth. That's tried again with each task around the next action started over, from the smallest up. So `:exhausted` means that the methods which are offered now can't finish the plan.
 
 - A task that's under way can be replanned from its beginning. So have its methods skip what the state shows is done, as "already there" does above.
 - A plan works if `apply` accepts its actions. Repair doesn't ask whether the methods that it keeps would still be offered, so put any condition that has to hold in `apply`.

@@ -3,6 +3,9 @@
 // A repair is an ordinary search that starts by following the old plan. As it enters a task, it
 // notes that replanning that task is an alternative. So when an action is refused, backtracking
 // replans the smallest task around it, and then each wider one.
+//
+// That doesn't go back into the tasks that it has got through, so it can miss a repair. As a last
+// resort it keeps what has been done, and plans everything else afresh.
 
 import ./domain { Apply, Methods }
 import ./plans { Node, Plan }
@@ -26,7 +29,11 @@ pub fn replan<State: Owned + Copy, Task: Owned + Copy + Shown, Action: Owned + C
   is_under_way =
     nodes.any(node => node.kind is :done(_)) or (finished == 0 and plans.is_resumed(current))
 
-  repair = Search<State, Task, Action>.new(state, [], with_scopes(nodes, working, is_under_way))
+  old_nodes = with_scopes(nodes, working, is_under_way)
+
+  // If nothing is under way, the widest scope already plans everything afresh.
+  last_resorts = if is_under_way { restart_points(old_nodes) } else { List<Size>() }
+  repair = Search<State, Task, Action>.new(state, [], old_nodes, last_resorts)
   var repaired = repair.run(methods, apply, budget, free_steps: working)
   if is_under_way { plans.mark_resumed(edit repaired) }
   repaired
@@ -69,6 +76,24 @@ fn with_scopes<Task: Owned + Copy, Action: Owned + Copy>(
   }
 
   old_nodes
+}
+
+// Returns the positions from which everything can be planned afresh without skipping an action or
+// restarting a finished task: the tasks around the next action, and what's between it and the last
+// action that was done.
+fn restart_points<Task: Owned, Action: Owned>(old_nodes: [OldNode<Task, Action>]) -> List<Size> {
+  claim search.skip_no_action(result, old_nodes)
+
+  next = old_nodes.find_where(each => each.node.kind is :action(_)) else panic("one was refused")
+  last_done = old_nodes[..next].find_last_where(each => each.node.kind is :done(_)) else -1
+  var points = List<Size>()
+  for at in 0..next + 1 {
+    invariant search.skip_no_action(points, old_nodes) and every point in points { point < at }
+
+    if at > last_done or old_nodes[at].end > next { points.push(at) }
+  }
+
+  points
 }
 
 // Returns, for each node, the position just after all that's under it.

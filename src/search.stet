@@ -64,7 +64,7 @@ type Answer<State: Owned, Task: Owned, Action: Owned> =
   | kept(NodeKind<Task, Action>)
 
 pub type Search<State: Owned + Copy, Task: Owned + Copy + Shown, Action: Owned + Copy + Shown> {
-  pub readonly start: ProofOnly<State>,
+  pub readonly start: Frozen<State>,
   // The plan so far.
   nodes: List<Node<Task, Action>> = [],
   position: Position<State, Task, Action>,
@@ -73,6 +73,9 @@ pub type Search<State: Owned + Copy, Task: Owned + Copy + Shown, Action: Owned +
   old_nodes: List<OldNode<Task, Action>>,
   // When the search last took up each of those.
   reached_at: List<Size>,
+  // The positions from which to replan the rest of the old plan, once all else has failed. They're
+  // in order, the last is tried first, and no action that's still to do comes before one.
+  last_resorts: List<Size>,
   tracer: Tracer<Task, Action>,
 }
 
@@ -81,20 +84,23 @@ pub fn Search.new(
   state: State,
   tasks: [Task],
   take old_nodes: List<OldNode<Task, Action>> = [],
+  take last_resorts: List<Size> = [],
 ) -> Search<State, Task, Action> {
+  start = Frozen.of(state)
   var position = Position<State, Task, Action> {
-    state: Frozen.of(state),
+    state: start,
     agenda: Stack(),
     may_keep: not old_nodes.is_empty(),
   }
 
   position.schedule(tasks.map(task => :task(task)), Stack())
   Search {
-    start: proof_only(state),
+    start,
     position,
     tracer: Tracer(tasks.size + old_nodes.size),
     reached_at: List.filled(old_nodes.size, Size(0)),
     old_nodes,
+    last_resorts,
   }
 }
 
@@ -108,7 +114,7 @@ pub fn Search.run(
   free_steps: Size = 0,
 ) -> Plan<Task, Action> fails NoPlan<Task, Action> {
   claim if succeeds and (old self).is_sound(apply) {
-    state_after(old @start, result.nodes, apply) is not none
+    state_after(old @start.value, result.nodes, apply) is not none
   }
 
   claim succeeds == ((old self).found_within(free_steps + budget, methods, apply) is not none)
@@ -215,6 +221,8 @@ fn Search.absorb(edit self, take answer: Answer<State, Task, Action>) -> Bool {
 fn Search.take_up_next(edit self) -> Stack<Attempt<Task>> {
   claim identical(@start, old @start)
     and identical(@nodes, old @nodes)
+    and identical(@old_nodes, old @old_nodes)
+    and identical(@last_resorts, old @last_resorts)
     and identical(@position.state, old @position.state)
   claim @has_only_added_choices(old @choices)
 
@@ -226,8 +234,8 @@ fn Search.take_up_next(edit self) -> Stack<Attempt<Task>> {
   at = @position.next_old
   @position.next_old += 1
   @tracer.advance(@waiting())
+  @reached_at[at] = @tracer.now
   if @position.may_keep {
-    @reached_at[at] = @tracer.now
     @drop_expired_choices()  // This frees their states.
     @offer_scopes(at)
   } else if @old_nodes[at].node.kind is :task(_, _) {
@@ -274,6 +282,7 @@ fn Search.offer(
 // Goes on from the latest untried alternative, or returns false if there isn't one.
 fn Search.take_choice(edit self) -> Bool {
   @drop_expired_choices()
+  if @choices.is_empty() { @offer_last_resorts() }
   Choice { position, node_count, offered_at, within, alternative } =
     @choices.pop() else return false
   @position = position
@@ -300,6 +309,36 @@ fn Search.take_choice(edit self) -> Bool {
   }
 
   true
+}
+
+// These can't be offered on the way like the other scopes, since they'd then be tried before the
+// tasks around them, which change less of the plan.
+fn Search.offer_last_resorts(edit self) {
+  require @choices.is_empty()
+  claim identical(@start, old @start) and identical(@old_nodes, old @old_nodes)
+  claim @last_resorts.is_empty()
+  claim if (old @last_resorts).is_empty() { identical(self, old self) }
+  claim if skip_no_action(old @last_resorts, @old_nodes) and not (old @last_resorts).is_empty() {
+    every node in @nodes { node.kind is not :action(_) } and every i, choice in @choices {
+      choice.node_count <= @nodes.size
+        and identical(choice.position.state, @start)
+        and every j in 0..i { @choices[j].node_count <= choice.node_count }
+    }
+  }
+
+  latest = @last_resorts.last() else return
+  @nodes = @old_nodes[..latest].map(each => each.node)
+  furthest = @reached_at.find_last_where(time => time > 0) else panic("the search has begun")
+  @tracer.start_over(@old_nodes.size - furthest - 1)
+  @choices = @last_resorts.map(at => Choice {
+    position: Position { state: @start, agenda: Stack(), next_old: at, may_keep: false },
+    node_count: at,
+    offered_at: @tracer.now,
+    within: @old_nodes[at].within,
+    alternative: :replan(:rest, at),
+  })
+
+  @last_resorts.clear()
 }
 
 fn Search.drop_expired_choices(edit self) {

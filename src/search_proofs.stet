@@ -5,15 +5,28 @@ part of search
 // The plan so far leads to the current state, and each choice goes back to a part of it that leads
 // to the choice's state.
 pub spec fn Search.is_sound(self, apply: Apply<State, Action>) -> Bool {
-  identical(state_after(@start, @nodes, apply), some(@position.state.value))
+  identical(state_after(@start.value, @nodes, apply), some(@position.state.value))
     and every i, choice in @choices {
       choice.node_count <= @nodes.size
         and identical(
-          state_after(@start, @nodes[..choice.node_count], apply),
+          state_after(@start.value, @nodes[..choice.node_count], apply),
           some(choice.position.state.value),
         )
         and every j in 0..i { @choices[j].node_count <= choice.node_count }
     }
+    and skip_no_action(@last_resorts, @old_nodes)
+}
+
+// Whether some positions are in order, and no action that's still to do comes before any of them.
+pub spec fn skip_no_action<Task: Owned, Action: Owned>(
+  points: [Size],
+  old_nodes: [OldNode<Task, Action>],
+) -> Bool {
+  every i, point in points {
+    point < old_nodes.size
+      and every at in 0..point { old_nodes[at].node.kind is not :action(_) }
+      and every j in 0..i { points[j] <= point }
+  }
 }
 
 // Whether the choices are the first few of `before`, and then some that go back to the present.

@@ -70,6 +70,10 @@ pub fn Tracer.enter(edit self, waiting: Size, behind: Size) {
   if @unreached.size == behind { @unreached.grow_to(waiting, @now - 1) }
 }
 
+// Notes that the search has gone back to the items that it began with, and has never reached the
+// last `count` of them.
+pub fn Tracer.start_over(edit self, count: Size) { @unreached = List.filled(count, Size(0)) }
+
 // Notes a dead end, with `waiting` items behind it.
 pub fn Tracer.record(
   edit self,

@@ -33,4 +33,15 @@ pub fn draw(edit rng: Rng, with_recursion: Bool) -> Problem {
 
 pub fn draw_state(edit rng: Rng) -> Text { fact_names.filter(_ => rng.below(2) == 0).join(" ") }
 
+// How many ways there are to break down some items, whatever the state. The rules can't recurse.
+pub fn count_decompositions(rules: Str, items: Str) -> F64 {
+  var count = 1.0
+  for word in items.words() {
+    bodies = rules.lines().filter_map(line => (try line.strip_prefix("{word}/")).cut(':').1)
+    count *= max(1.0, bodies.sum(body => count_decompositions(rules, body)))
+  }
+
+  count
+}
+
 fn pick(edit rng: Rng, names: [Text]) -> Text { names[rng.below(names.size)] }

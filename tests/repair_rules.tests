@@ -19,6 +19,10 @@ fn word(line: Line) -> Text {
   }
 }
 
+fn item_of(line: Line) -> Item<Text, Text> {
+  if line.kind is :task(_, _) { :task(word(line)) } else { :action(word(line)) }
+}
+
 fn to_do(lines: [Line]) -> Text {
   lines.filter(line => line.kind is :action(_)).map(word).join(" ")
 }
@@ -68,11 +72,7 @@ fn is_fresh(rules: Str, start: Str, lines: [Line], task: Size) -> Bool {
   for at in task..end_of(lines, task) {
     if lines[at].kind is :done(_) { return false }
     :task(name, method) = lines[at].kind else continue
-    items: List<Item<Text, Text>> = children(lines, at).map(child => {
-      line = lines[child]
-      if line.kind is :task(_, _) { :task(word(line)) } else { :action(word(line)) }
-    })
-
+    items = children(lines, at).map(child => item_of(lines[child]))
     state = state_after(lines[..at], start) else return false
     if not rulebook.methods(rules, state, name).has(Method { name: method, items }) { return false }
   }
@@ -138,6 +138,43 @@ fn check_widening(rules: Str, state: Str, before: [Line], after: List<Line>?) {
   if first_plan(rules, top_level(before), state) is not none { expect after is not none }
 }
 
+// Every state that doing an item can lead to, by any of the methods that are offered.
+fn outcomes(rules: Str, state: Facts, item: Item<Text, Text>) -> List<Facts> {
+  match item {
+    :action(action) => if rulebook.apply(state, action) is :ok(next) { [next] } else { [] }
+    :task(task) => {
+      var found = List<Facts>()
+      for method in rulebook.methods(rules, state, task) {
+        var states: List<Facts> = [state]
+        for each in method.items { states = states.flat_map(now => outcomes(rules, now, each)) }
+        for each in states { found.push_unique(each) }
+      }
+
+      found
+    }
+  }
+}
+
+// The same for the lines under `parent`, in a plan that may be partly done. A task that has been
+// started can go on with its method, and one that isn't finished can be planned afresh.
+fn endings(rules: Str, start: Facts, lines: [Line], parent: Size? = none) -> List<Facts> {
+  var states: List<Facts> = [start]
+  for at in children(lines, parent) {
+    is_started = lines[at..].any(line => line.kind is :done(_))
+    is_finished = is_started and to_do(lines[at..end_of(lines, at)]).is_empty()
+    var next = List<Facts>()
+    for state in states {
+      if is_started { next.append(endings(rules, state, lines, at)) }
+      if not is_finished { next.append(outcomes(rules, state, item_of(lines[at]))) }
+    }
+
+    states = []
+    for state in next { states.push_unique(state) }
+  }
+
+  states
+}
+
 fn check_repair(rules: Str, edit current: Plan<Text, Text>, state: Str, with_recursion: Bool) {
   before = current
   budget = if with_recursion { 100 } else { 1 << 56 }
@@ -145,7 +182,11 @@ fn check_repair(rules: Str, edit current: Plan<Text, Text>, state: Str, with_rec
     expect current == before and first_refused(before.nodes, state) is not none
     expect not e.details().blockers.is_empty()
     if e is :out_of_steps(details) { expect details.steps == budget }
-    if not with_recursion { check_widening(rules, state, unfinished(before.nodes), none) }
+    if not with_recursion {
+      check_widening(rules, state, unfinished(before.nodes), none)
+      expect endings(rules, facts(state), unfinished(before.nodes)).is_empty()
+    }
+
     return
   }
 
@@ -184,6 +225,26 @@ test "every repair replays, follows the methods, and widens only when it has to"
     for _ in 0..8 {
       if current.next() is not none and rng.below(3) == 0 { current.mark_done() }
       check_repair(rules, edit current, problems.draw_state(edit rng), with_recursion)
+    }
+  }
+}
+
+// Starting over mends most random plans, which would hide an alternative that repair has missed.
+test "the same rules hold inside tasks that can't be started over" (seed: u32) {
+  var rng = random.new(seed)
+  for _ in 0..5 {
+    problem = problems.draw(edit rng, with_recursion: false)
+
+    // When Check can't be done, any search has to try every one of these.
+    if problems.count_decompositions(problem.rules, problem.tasks) > 1000.0 { continue }
+    rules =
+      "{problem.rules}Job/m if new: -new {problem.tasks} Check\nCheck/a: ?ok\nCheck/b: ?x ?y\n"
+    var current = plan(rules, "Job", "new ok {problem.state}", 100) catch _ { continue }
+    for _ in 0..4 {
+      if current.next() is not none { current.mark_done() }
+      var attempt = copy current
+      check_repair(rules, edit attempt, problems.draw_state(edit rng), with_recursion: false)
+      check_repair(rules, edit current, "ok {problems.draw_state(edit rng)}", with_recursion: false)
     }
   }
 }

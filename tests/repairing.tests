@@ -192,3 +192,80 @@ test "a dead end that a wider repair gets past isn't a blocker" {
   current = plan(rules, "Pack Hike Camp", "sun")
   expect blockers(rules, current, "no_pitch") == ["pitch was refused: blocked"]
 }
+
+// "-home" can be done only once, so the trip can't be started over.
+const trip = """
+  Trip/m: -home Pack Hike
+  Pack/light: snack
+  Pack/warm: +coat
+  Hike/stroll: ?sun
+  Hike/trudge: ?coat
+  """
+
+test "an earlier part of a task that's under way is replanned for a later part's sake" {
+  expect after_surprise(trip, "Trip", "home sun", 1, "") == "+coat ?coat"
+}
+
+test "that goes for parts at any depth, and keeps the methods of the tasks that are under way" {
+  (tasks, expected) = each(
+    ("Outing", "lock +coat ?coat"),
+    ("Leave Hike", "lock +coat ?coat"),
+    ("Holiday", "lock +coat drive ?coat rest"),
+  )
+
+  rules = """
+    {trip}
+    Leave/m if home: -home lock Pack
+    Outing/m if home: Leave Hike
+    Holiday/m if home: Leave drive Arrive rest
+    Arrive/m: Hike
+    """
+
+  expect after_surprise(rules, tasks, "home sun", 1, "") == expected
+}
+
+test "a part with no actions can be replanned too" {
+  rules = "Trip/m: -home Dress Hike\nDress/as is:\n{trip}\nDress/warmly: +coat"
+  expect after_surprise(rules, "Trip", "home sun", 1, "") == "+coat ?coat"
+}
+
+test "a part that's half done is started over only after the parts ahead, and a finished one never" {
+  rules = "Walk/m: -home Dress Pack Hike\nDress/light: hat boots\nDress/warm: hat +coat\n{trip}"
+  expect after_surprise(rules, "Walk", "home sun", 2, "") == "boots +coat ?coat"
+
+  without_pack = rules.replace("Dress Pack", "Dress")
+  expect after_surprise(without_pack, "Walk", "home sun", 2, "") == "hat +coat ?coat"
+  expect after_surprise(without_pack, "Walk", "home sun", 3, "") fails :exhausted(_)
+}
+
+test "a task keeps its method after a repair has replaced all that was done of it" {
+  rules = "{trip}\nRise/m if home: Wash Pack Hike\nWash/shower: -home shower\nWash/sink: splash"
+  var current = plan(rules, "Rise", "home sun")
+  current.mark_done()
+  expect repair(rules, edit current, "sun no_shower") == :repaired
+  expect repair(rules, edit current, "no_shower") == :repaired
+  expect actions(current) == "splash +coat ?coat"
+}
+
+test "once it goes back for a later task's sake, repair uses only methods that are offered now" {
+  rules = "Day/m: -home Pack Swim Hike\nSwim/m if sun: swim\n{trip}"
+  expect after_surprise(rules, "Day", "home sun", 1, "") fails :exhausted(_)
+  expect after_surprise("{rules}\nSwim/skip:", "Day", "home sun", 1, "") == "+coat ?coat"
+}
+
+test "the last resort shows the dead end that it couldn't get past" {
+  rules = "Tour/m: -home Pack Hike pitch\n{trip}"
+  var current = plan(rules, "Tour", "home sun")
+  current.mark_done()
+
+  // The hike was worked around. Pitching wasn't, and nor was starting the tour over.
+  expect blockers(rules, current, "no_pitch")
+    == ["-home was refused: needs home", "pitch was refused: blocked"]
+}
+
+test "many small repairs inside a task that's under way don't multiply the cost either" {
+  rules = "Move/m: Copy check\nCopy/fast: link\nCopy/slow: disk\nEnd/m: switch"
+  var current = plan("{rules}\nJob/m: start {"Move ".repeat(50)} End", "Job")
+  current.mark_done()
+  expect repair(rules, edit current, "no_link no_switch", budget: 2000) fails :exhausted(_)
+}
