@@ -30,9 +30,7 @@ pub fn replan<State: Owned + Copy, Task: Owned + Copy + Shown, Action: Owned + C
     nodes.any(node => node.kind is :done(_)) or (finished == 0 and plans.is_resumed(current))
 
   old_nodes = with_scopes(nodes, working, is_under_way)
-
-  // If nothing is under way, the widest scope already plans everything afresh.
-  last_resorts = if is_under_way { restart_points(old_nodes) } else { List<Size>() }
+  last_resorts: List<Size> = if is_under_way { restart_points(old_nodes) } else { [0] }
   repair = Search<State, Task, Action>.new(state, [], old_nodes, last_resorts)
   var repaired = repair.run(methods, apply, budget, free_steps: working)
   if is_under_way { plans.mark_resumed(edit repaired) }
@@ -70,11 +68,13 @@ fn with_scopes<Task: Owned + Copy, Action: Owned + Copy>(
 
   // Past a top-level task, the repair widens to all those that haven't been started. Starting over
   // on one that's under way could repeat its actions, so for another's sake that comes later.
-  unstarted = if is_under_way { ends[0] } else { 0 }
-  if unstarted < nodes.size and ends[unstarted] < nodes.size {
-    old_nodes[unstarted].scopes.insert(0, :rest)
+  second = ends[0]
+  if is_under_way and second < nodes.size and ends[second] < nodes.size {
+    old_nodes[second].scopes.insert(0, :rest)
   }
 
+  // The last resort would only repeat this.
+  if not is_under_way and second == nodes.size { old_nodes[0].scopes.clear() }
   old_nodes
 }
 
