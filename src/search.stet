@@ -355,7 +355,7 @@ fn Search.has_expired(self, choice: Choice<State, Task, Action>) -> Bool {
 }
 
 // Puts items at the front of the agenda.
-fn Position.schedule(
+fn Position.schedule<State: Owned, Task: Owned + Copy, Action: Owned + Copy>(
   edit self,
   take items: List<Item<Task, Action>>,
   within: Stack<Attempt<Task>>,

@@ -3,6 +3,16 @@
 pub type Stack<T: Owned> { top: Frozen<Link<T>>? = none }
 
 type Link<T: Owned> { item: T, height: Size, below: Frozen<Link<T>>? }
+  claim @height == (@below?.height else 0) + 1
+
+// The items, from the top down.
+pub spec fn Stack.items<T: Owned + Copy>(self) -> [T] {
+  claim result.size == @size()
+  decreases @size()
+
+  link = @top else return []
+  [link.item] + Stack { top: link.below }.items()
+}
 
 pub fn Stack.new() -> Stack<T> { Stack {} }
 
@@ -10,14 +20,23 @@ pub fn Stack.is_empty(self) -> Bool { @top is none }
 
 pub fn Stack.size(self) -> Size { @top?.height else 0 }
 
-pub fn Stack.peek(self) -> read T? { (try @top).item }
+pub fn Stack.peek<T: Owned + Copy>(self) -> read T? {
+  claim identical(result, @items().first())
 
-pub fn Stack.push(edit self, take item: T) {
+  (try @top).item
+}
+
+pub fn Stack.push<T: Owned + Copy>(edit self, take item: T) {
+  claim identical(@items(), [item] + (old self).items())
+
   height = @size() + 1
   @top = Frozen.of(Link { item, height, below: @top.take() })
 }
 
 pub fn Stack.pop<T: Owned + Copy>(edit self) -> T? {
+  claim identical(result, (old self).items().first())
+  claim identical(@items(), (old self).items()[min(1, (old self).size())..])
+
   Link { item, below, .. } = (try @top.take()).into_owned()
   @top = below
   some(item)
