@@ -89,6 +89,8 @@ A trace's `blockers` are the dead ends that the search never got past, and `avoi
 ## What's proved, and what's tested
 Proved, for calls that return:
 - Every plan from `plan` or `repair` replays from the given state with no action refused. `remaining`, `next` and `mark_done` hand out just those actions, in order.
+- A fresh plan does all your tasks, in order, and nothing else. Each task's method is one that `methods` offers in the state that the actions before it lead to.
+- A repaired plan is the old one without its finished top-level tasks, in which each task is either kept or planned afresh in that way.
 - `repair` returns `:unchanged` exactly when the remaining plan still works. Then, and when it fails, the plan is as it was.
 - If a budget finds a plan or a repair, every larger budget finds the same one.
 - The steps reported for a new or repaired plan are within the budget, and those reported with `:out_of_steps` are all of it.
@@ -96,14 +98,13 @@ Proved, for calls that return:
 Generic code is proved for the types and functions that it's given. Here those are the demo's, and arbitrary lookup tables over numbered states, tasks and actions (proved.stet).
 
 Only tested, by examples and on random domains:
-- A plan does all your tasks, in order, by methods that you offered.
 - Fresh plans, step counts, exhaustion and traces match those of a plain recursive planner.
 - Repair widens only when it has to, never restarts a finished task, and isn't exhausted while replanning a task around the first refused action, or all the unfinished tasks, would work.
 
 | Rule in NOTES.md | Proved by the claims on | Tested in tests/ by |
 |-|-|-|
 | 1. A plan can be carried out | `plan`, `repair`, `next`, `mark_done`, `remaining` | plan_model, repair_rules |
-| 2. It does my tasks, in order, by my methods | Nothing | plan_model, repair_rules |
+| 2. It does my tasks, in order, by my methods | `plan`, `repair` | plan_model, repair_rules |
 | 3. A plan that works is left alone | `repair` | repairing, repair_rules |
 | 4. Repair starts small, and restarts no finished task | Nothing | repairing, repair_rules |
 | 5. "Exhausted" is true | Nothing | planning, plan_model, repair_rules |

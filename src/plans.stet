@@ -134,7 +134,6 @@ pub spec fn state_after<State: Owned + Copy, Task: Owned + Copy, Action: Owned +
   apply: Apply<State, Action>,
 ) -> State? {
   claim identical(result, replay(start, to_do(nodes), apply))
-  claim if every node in nodes { node.kind is not :action(_) } { identical(result, some(start)) }
 
   last = nodes.last() else return some(start)
   before = try state_after(start, nodes[..nodes.size - 1], apply)

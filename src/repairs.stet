@@ -8,8 +8,9 @@
 // resort it keeps what has been done, and plans everything else afresh.
 
 import ./domain { Apply, Methods }
+import ./goals { Goal, end_of, is_finished, next_action, unfinished }
 import ./plans { Node, Plan }
-import ./search { OldNode, Search }
+import ./search { OldNode, Search, is_well_noted, outline, skip_no_action }
 import ./stack { Stack }
 import ./traces { Attempt, NoPlan }
 
@@ -39,12 +40,30 @@ pub fn replan<State: Owned + Copy, Task: Owned + Copy + Shown, Action: Owned + C
 
 // Returns how many nodes at the start of a plan belong to top-level tasks that are finished. A task
 // that has no actions only counts as finished once a later task has been started.
-fn count_finished<Task: Owned, Action: Owned>(nodes: [Node<Task, Action>]) -> Size {
-  last_done = nodes.find_last_where(node => node.kind is :done(_)) else return 0
-  first = nodes[..last_done].find_last_where(node => node.depth == 0)
+fn count_finished<Task: Owned + Copy, Action: Owned + Copy>(nodes: [Node<Task, Action>]) -> Size {
+  claim result <= nodes.size and identical(nodes[result..], unfinished(nodes, 0))
+
+  next = nodes.find_where(node => node.kind is :action(_)) else nodes.size
+  last_done = nodes[..next].find_last_where(node => node.kind is :done(_)) else return 0
+  first = nodes[..=last_done].find_last_where(node => node.depth == 0)
     else panic("every action is in a task")
   end = subtree_ends(nodes)[first]
-  if nodes[first..end].any(node => node.kind is :action(_)) { first } else { end }
+  proof skips_finished_tasks(nodes, 0, first, last_done)
+  if next < end { first } else { end }
+}
+
+proof fn skips_finished_tasks<Task: Owned + Copy, Action: Owned + Copy>(
+  nodes: [Node<Task, Action>],
+  from: Int,
+  task: Int,
+  done: Int,
+) {
+  require 0 <= from <= task <= done < next_action(nodes)
+  require nodes[task].depth == 0 and nodes[done].kind is :done(_)
+  decreases task - from
+  claim identical(unfinished(nodes, from), unfinished(nodes, task))
+
+  if from < task { skips_finished_tasks(nodes, end_of(nodes, from), task, done) }
 }
 
 // Returns a plan's unfinished nodes, each with the scopes that start there. `is_under_way` is about
@@ -54,10 +73,19 @@ fn with_scopes<Task: Owned + Copy, Action: Owned + Copy>(
   broken: Size,
   is_under_way: Bool,
 ) -> List<OldNode<Task, Action>> {
+  claim identical(outline(result), nodes) and is_well_noted(result)
+
   ends = subtree_ends(nodes)
   var old_nodes = List<OldNode<Task, Action>>(), within = Stack<Attempt<Task>>()
   for at, node in nodes {
+    invariant old_nodes.size == at and every i, each in old_nodes {
+      identical(each.node, nodes[i])
+        and each.within.size() == each.node.depth
+        and each.end == ends[i]
+    }
+
     while within.size() > node.depth { _ = within.pop() }
+    if within.size() < node.depth { panic("every node is at the top, or directly under a task") }
     old_nodes.push(OldNode { node, within, end: ends[at] })
     if node.kind is :task(task, method) {
       is_lasting = at < broken < ends[at] or (at == 0 and is_under_way)
@@ -82,13 +110,13 @@ fn with_scopes<Task: Owned + Copy, Action: Owned + Copy>(
 // restarting a finished task: the tasks around the next action, and what's between it and the last
 // action that was done.
 fn restart_points<Task: Owned, Action: Owned>(old_nodes: [OldNode<Task, Action>]) -> List<Size> {
-  claim search.skip_no_action(result, old_nodes)
+  claim skip_no_action(result, old_nodes)
 
   next = old_nodes.find_where(each => each.node.kind is :action(_)) else panic("one was refused")
   last_done = old_nodes[..next].find_last_where(each => each.node.kind is :done(_)) else -1
   var points = List<Size>()
   for at in 0..next + 1 {
-    invariant search.skip_no_action(points, old_nodes) and every point in points { point < at }
+    invariant skip_no_action(points, old_nodes) and every point in points { point < at }
 
     if at > last_done or old_nodes[at].end > next { points.push(at) }
   }
@@ -97,11 +125,22 @@ fn restart_points<Task: Owned, Action: Owned>(old_nodes: [OldNode<Task, Action>]
 }
 
 // Returns, for each node, the position just after all that's under it.
-fn subtree_ends<Task: Owned, Action: Owned>(nodes: [Node<Task, Action>]) -> List<Size> {
+fn subtree_ends<Task: Owned + Copy, Action: Owned + Copy>(
+  nodes: [Node<Task, Action>],
+) -> List<Size> {
+  claim result.size == nodes.size and every at, end in result { end == end_of(nodes, at) }
+
   var ends = List.filled(nodes.size, Size(0))
   for at in reverse 0..nodes.size {
+    invariant ends.size == nodes.size and every i in at..nodes.size { ends[i] == end_of(nodes, i) }
+
     var end: Size = at + 1
-    while end < nodes.size and nodes[end].depth > nodes[at].depth { end = ends[end] }
+    while end < nodes.size and nodes[end].depth > nodes[at].depth {
+      invariant at < end <= end_of(nodes, at)
+
+      end = ends[end]
+    }
+
     ends[at] = end
   }
 

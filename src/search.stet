@@ -3,7 +3,9 @@
 
 part search_proofs
 
+import ./branches { Branch }
 import ./domain { Applied, Apply, Item, Method, Methods }
+import ./goals { Goal, Todo, at_depth, end_of }
 import ./plans { Node, NodeKind, Plan, state_after }
 import ./stack { Stack }
 import ./tracer { Tracer }
@@ -58,7 +60,7 @@ data Choice<State: Owned, Task: Owned, Action: Owned> {
 
 // What the user's functions say about an item. They aren't asked about an old plan's actions that
 // are done, or the tasks that are kept.
-type Answer<State: Owned, Task: Owned, Action: Owned> =
+pub type Answer<State: Owned, Task: Owned, Action: Owned> =
   | offered(Task, List<Method<Task, Action>>)
   | applied(Action, Applied<State>)
   | kept(NodeKind<Task, Action>)
@@ -78,6 +80,8 @@ pub type Search<State: Owned + Copy, Task: Owned + Copy + Shown, Action: Owned +
   last_resorts: List<Size>,
   tracer: Tracer<Task, Action>,
 }
+  claim is_well_noted(@old_nodes) and skip_no_action(@last_resorts, @old_nodes)
+  claim @position.next_old <= @old_nodes.size and are_nested(@choices, @nodes.size, @old_nodes)
 
 // Starts a search that plans `tasks`, and then follows `old_nodes`.
 pub fn Search.new(
@@ -86,6 +90,16 @@ pub fn Search.new(
   take old_nodes: List<OldNode<Task, Action>> = [],
   take last_resorts: List<Size> = [],
 ) -> Search<State, Task, Action> {
+  proved require is_well_noted(old_nodes) and skip_no_action(last_resorts, old_nodes)
+  claim if tasks.is_empty() or old_nodes.is_empty() { result.is_new() }
+  claim identical(result.start.value, state)
+  claim identical(result.branch().goal, Goal {
+    state,
+    todo: at_depth(tasks.map(task => Item<Task, Action>.task(task)), 0),
+    earlier: outline(old_nodes),
+    may_keep: not old_nodes.is_empty(),
+  })
+
   start = Frozen.of(state)
   var position = Position<State, Task, Action> {
     state: start,
@@ -113,8 +127,9 @@ pub fn Search.run(
   budget: Size,
   free_steps: Size = 0,
 ) -> Plan<Task, Action> fails NoPlan<Task, Action> {
-  claim if succeeds and (old self).is_sound(apply) {
-    state_after(old @start.value, result.nodes, apply) is not none
+  claim if succeeds and (old self).is_new() {
+    (old self).branch().goal.is_met_by(result.nodes, methods, apply)
+      and state_after(old @start.value, result.nodes, apply) is not none
   }
 
   claim succeeds == ((old self).found_within(free_steps + budget, methods, apply) is not none)
@@ -131,11 +146,22 @@ pub fn Search.run(
       @found_within(budget - steps, methods, apply),
       (old self).found_within(free_steps + budget, methods, apply),
     )
-    invariant if (old self).is_sound(apply) { @is_sound(apply) }
+    invariant every plan: List<Node<Task, Action>> {
+      if @may_find(plan, methods, apply) { (old self).may_find(plan, methods, apply) }
+    }
 
     if steps >= budget { fail @out_of_steps(steps) }
     steps += 1
     if not @step(methods, apply) { fail @tracer.exhausted(steps) }
+  }
+
+  proof {
+    unfold @branch().leads_to(@nodes, methods, apply)
+    prove @branch().goal.todo.is_empty() and @branch().goal.at == @branch().goal.earlier.size
+    unfold @branch().goal.is_met_by(@nodes[@nodes.size..], methods, apply)
+    prove @branch().leads_to(@nodes, methods, apply)
+    prove @may_find(@nodes, methods, apply)
+    if (old self).is_new() { (old self).finds_only_its_goal(@nodes, methods, apply) }
   }
 
   plans.of(@nodes, steps)
@@ -164,11 +190,34 @@ fn Search.step(
   methods: Methods<State, Task, Action>,
   apply: Apply<State, Action>,
 ) -> Bool {
-  claim identical(@start, old @start)
-  claim if (old self).is_sound(apply) { @is_sound(apply) }
+  proved require @waiting() > 0
+  claim every plan: List<Node<Task, Action>> {
+    if result and @may_find(plan, methods, apply) { (old self).may_find(plan, methods, apply) }
+  }
+
   claim identical((old self).successor(methods, apply), if result { some(self) } else { none })
 
-  @absorb(@consult(methods, apply))
+  answer = @consult(methods, apply)
+  spec said = answer
+  spec before = @branch()
+  spec depth = @next_depth()
+  goes_on = @absorb(answer)
+  prove every plan: List<Node<Task, Action>> {
+    every branch: Branch<State, Task, Action> {
+      if (before.may_widen_to(branch) or before.has_child(depth, said, branch))
+          and branch.leads_to(plan, methods, apply) {
+        before.leads_to(plan, methods, apply)
+      }
+    }
+  } by {
+    if before.may_widen_to(branch) {
+      before.widening_adds_no_plan(branch, plan, methods, apply)
+    } else {
+      before.children_add_no_plan(depth, said, branch, plan, methods, apply)
+    }
+  }
+
+  goes_on
 }
 
 // Asks about the next item. This is the only place where the search calls the user's functions.
@@ -177,6 +226,8 @@ fn Search.consult(
   methods: Methods<State, Task, Action>,
   apply: Apply<State, Action>,
 ) -> Answer<State, Task, Action> {
+  claim @branch().is_answered_by(result, methods, apply) and @branch().has_next_at(@next_depth())
+
   state = @position.state.value
   if @position.agenda.peek() is some(job) {
     return match job.item {
@@ -194,6 +245,16 @@ fn Search.consult(
 }
 
 fn Search.absorb(edit self, take answer: Answer<State, Task, Action>) -> Bool {
+  spec before = (old self).branch()
+
+  claim every branch: Branch<State, Task, Action> {
+    if result and @is_open(branch) {
+      (old self).is_waiting(branch)
+        or before.may_widen_to(branch)
+        or before.has_child((old self).next_depth(), answer, branch)
+    }
+  }
+
   within = @take_up_next()
   match take answer {
     :kept(kind) => {
@@ -219,12 +280,13 @@ fn Search.absorb(edit self, take answer: Answer<State, Task, Action>) -> Bool {
 
 // Moves past the next item, and returns the tasks that it's a part of.
 fn Search.take_up_next(edit self) -> Stack<Attempt<Task>> {
-  claim identical(@start, old @start)
-    and identical(@nodes, old @nodes)
-    and identical(@old_nodes, old @old_nodes)
-    and identical(@last_resorts, old @last_resorts)
-    and identical(@position.state, old @position.state)
-  claim @has_only_added_choices(old @choices)
+  claim result.size() == (old self).next_depth()
+  claim identical(@branch(), (old self).branch().passed())
+  claim every branch: Branch<State, Task, Action> {
+    if @is_waiting(branch) {
+      (old self).is_waiting(branch) or (old self).branch().may_widen_to(branch)
+    }
+  }
 
   if @position.agenda.pop() is some(job) {
     @tracer.advance(@waiting())
@@ -232,6 +294,7 @@ fn Search.take_up_next(edit self) -> Stack<Attempt<Task>> {
   }
 
   at = @position.next_old
+  end = @old_nodes[at].end
   @position.next_old += 1
   @tracer.advance(@waiting())
   @reached_at[at] = @tracer.now
@@ -239,7 +302,7 @@ fn Search.take_up_next(edit self) -> Stack<Attempt<Task>> {
     @drop_expired_choices()  // This frees their states.
     @offer_scopes(at)
   } else if @old_nodes[at].node.kind is :task(_, _) {
-    @position.next_old = @old_nodes[at].end
+    @position.next_old = end
     @tracer.skip(@waiting())
   }
 
@@ -247,8 +310,27 @@ fn Search.take_up_next(edit self) -> Stack<Attempt<Task>> {
 }
 
 fn Search.offer_scopes(edit self, at: Size) {
+  proved require @position.agenda.size() == 0
+  claim @is_level_with(old self)
+  claim every branch: Branch<State, Task, Action> {
+    if @is_waiting(branch) {
+      (old self).is_waiting(branch)
+        or identical(branch, @branch().replanning_task(at))
+        or identical(branch, @branch().replanning_rest(at))
+    }
+  }
+
   OldNode { within, end, scopes, .. } = copy @old_nodes[at]
   for scope in scopes {
+    invariant @is_level_with(old self)
+    invariant every branch: Branch<State, Task, Action> {
+      if @is_waiting(branch) {
+        (old self).is_waiting(branch)
+          or identical(branch, @branch().replanning_task(at))
+          or identical(branch, @branch().replanning_rest(at))
+      }
+    }
+
     @tracer.enter(@waiting(), if scope is :rest { 0 } else { @old_nodes.size - end })
     @offer(:replan(scope, at), within)
   }
@@ -260,9 +342,27 @@ fn Search.offer_methods(
   take methods: List<Method<Task, Action>>,
   within: Stack<Attempt<Task>>,
 ) {
-  claim @has_only_added_choices(old @choices)
+  claim @is_level_with(old self)
+  claim every branch: Branch<State, Task, Action> {
+    @is_waiting(branch)
+      == ((old self).is_waiting(branch) or any method in old methods {
+        identical(branch, @branch().with_method(within.size(), task, method))
+      })
+  }
 
-  while methods.pop() is some(method) { @offer(:method(task, method), within) }
+  while methods.pop() is some(method) {
+    invariant @is_level_with(old self)
+    invariant methods.size <= (old methods).size
+      and identical(methods, (old methods)[..methods.size])
+    invariant every branch: Branch<State, Task, Action> {
+      @is_waiting(branch)
+        == ((old self).is_waiting(branch) or any i in methods.size..(old methods).size {
+          identical(branch, @branch().with_method(within.size(), task, (old methods)[i]))
+        })
+    }
+
+    @offer(:method(task, method), within)
+  }
 }
 
 fn Search.offer(
@@ -270,6 +370,19 @@ fn Search.offer(
   take alternative: Alternative<Task, Action>,
   within: Stack<Attempt<Task>>,
 ) {
+  proved require if alternative is :replan(_, at) {
+    @position.agenda.size() == 0
+      and at < @old_nodes.size
+      and within.size() == @old_nodes[at].node.depth
+  }
+
+  claim @is_level_with(old self)
+  claim every branch: Branch<State, Task, Action> {
+    @is_waiting(branch)
+      == ((old self).is_waiting(branch)
+        or identical(branch, taking(@branch(), old alternative, within.size())))
+  }
+
   @choices.push(Choice {
     position: @position,
     node_count: @nodes.size,
@@ -281,6 +394,10 @@ fn Search.offer(
 
 // Goes on from the latest untried alternative, or returns false if there isn't one.
 fn Search.take_choice(edit self) -> Bool {
+  claim every branch: Branch<State, Task, Action> {
+    if result and @is_open(branch) { (old self).is_waiting(branch) }
+  }
+
   @drop_expired_choices()
   if @choices.is_empty() { @offer_last_resorts() }
   Choice { position, node_count, offered_at, within, alternative } =
@@ -315,15 +432,9 @@ fn Search.take_choice(edit self) -> Bool {
 // tasks around them, which change less of the plan.
 fn Search.offer_last_resorts(edit self) {
   require @choices.is_empty()
-  claim identical(@start, old @start) and identical(@old_nodes, old @old_nodes)
   claim @last_resorts.is_empty()
-  claim if (old @last_resorts).is_empty() { identical(self, old self) }
-  claim if skip_no_action(old @last_resorts, @old_nodes) and not (old @last_resorts).is_empty() {
-    every node in @nodes { node.kind is not :action(_) } and every i, choice in @choices {
-      choice.node_count <= @nodes.size
-        and identical(choice.position.state, @start)
-        and every j in 0..i { @choices[j].node_count <= choice.node_count }
-    }
+  claim every branch: Branch<State, Task, Action> {
+    @is_waiting(branch) == (old self).is_waiting(branch)
   }
 
   latest = @last_resorts.last() else return
@@ -360,5 +471,16 @@ fn Position.schedule<State: Owned, Task: Owned + Copy, Action: Owned + Copy>(
   take items: List<Item<Task, Action>>,
   within: Stack<Attempt<Task>>,
 ) {
-  while items.pop() is some(item) { @agenda.push(Job { item, within }) }
+  claim identical(self, Position { ..old self, agenda: @agenda })
+  claim identical(todo_of(@agenda), at_depth(old items, within.size()) + todo_of(old @agenda))
+
+  while items.pop() is some(item) {
+    invariant items.size <= (old items).size and identical(items, (old items)[..items.size])
+    invariant identical(
+      todo_of(@agenda),
+      at_depth((old items)[items.size..], within.size()) + todo_of(old @agenda),
+    )
+
+    @agenda.push(Job { item, within })
+  }
 }

@@ -2,19 +2,133 @@
 
 part of search
 
-// The plan so far leads to the current state, and each choice goes back to a part of it that leads
-// to the choice's state.
-pub spec fn Search.is_sound(self, apply: Apply<State, Action>) -> Bool {
-  identical(state_after(@start.value, @nodes, apply), some(@position.state.value))
-    and every i, choice in @choices {
-      choice.node_count <= @nodes.size
-        and identical(
-          state_after(@start.value, @nodes[..choice.node_count], apply),
-          some(choice.position.state.value),
-        )
-        and every j in 0..i { @choices[j].node_count <= choice.node_count }
-    }
-    and skip_no_action(@last_resorts, @old_nodes)
+// The branch that the search is on.
+pub spec fn Search.branch(self) -> Branch<State, Task, Action> {
+  @position.branch(@nodes, @old_nodes)
+}
+
+// Whether a branch is one that the search can go back to.
+pub spec fn Search.is_waiting(self, branch: Branch<State, Task, Action>) -> Bool {
+  any choice in @choices { identical(branch, choice.branch(@nodes, @old_nodes)) }
+    or any at in @last_resorts { identical(branch, @last_resort(at)) }
+}
+
+pub spec fn Search.is_open(self, branch: Branch<State, Task, Action>) -> Bool {
+  identical(branch, @branch()) or @is_waiting(branch)
+}
+
+// Whether a plan is on any branch that's still open.
+pub spec fn Search.may_find(
+  self,
+  plan: [Node<Task, Action>],
+  methods: Methods<State, Task, Action>,
+  apply: Apply<State, Action>,
+) -> Bool {
+  any branch: Branch<State, Task, Action> {
+    @is_open(branch) and branch.leads_to(plan, methods, apply)
+  }
+}
+
+spec fn Position.branch<State: Owned + Copy, Task: Owned + Copy, Action: Owned + Copy>(
+  self,
+  nodes: [Node<Task, Action>],
+  old_nodes: [OldNode<Task, Action>],
+) -> Branch<State, Task, Action> {
+  goal = Goal<State, Task, Action> {
+    state: @state.value,
+    todo: todo_of(@agenda),
+    earlier: outline(old_nodes),
+    at: @next_old,
+    may_keep: @may_keep,
+  }
+
+  Branch { nodes, goal }
+}
+
+// The branch that taking a choice leads to.
+spec fn Choice.branch<State: Owned + Copy, Task: Owned + Copy, Action: Owned + Copy>(
+  self,
+  nodes: [Node<Task, Action>],
+  old_nodes: [OldNode<Task, Action>],
+) -> Branch<State, Task, Action> {
+  base = @position.branch(nodes[..min(@node_count, nodes.size)], old_nodes)
+  taking(base, @alternative, @within.size())
+}
+
+spec fn taking<State: Owned + Copy, Task: Owned + Copy, Action: Owned + Copy>(
+  base: Branch<State, Task, Action>,
+  alternative: Alternative<Task, Action>,
+  depth: Size,
+) -> Branch<State, Task, Action> {
+  match alternative {
+    :method(task, method) => base.with_method(depth, task, method)
+    :replan(:task | :lasting_task, at) => base.replanning_task(at)
+    :replan(:rest, at) => base.replanning_rest(at)
+  }
+}
+
+pub spec fn Search.last_resort(self, at: Size) -> Branch<State, Task, Action> {
+  earlier = outline(@old_nodes)
+  Branch {
+    nodes: earlier[..min(at, earlier.size)],
+    goal: Goal { state: @start.value, earlier, at },
+  }
+}
+
+spec fn todo_of<Task: Owned + Copy, Action: Owned + Copy>(
+  agenda: Stack<Job<Task, Action>>,
+) -> [Todo<Task, Action>] {
+  agenda.items().map(job => Todo { item: job.item, depth: job.within.size() })
+}
+
+pub spec fn outline<Task: Owned + Copy, Action: Owned + Copy>(
+  old_nodes: [OldNode<Task, Action>],
+) -> [Node<Task, Action>] {
+  old_nodes.map(each => each.node)
+}
+
+// Whether what's noted beside each old node is true of it.
+pub spec fn is_well_noted<Task: Owned + Copy, Action: Owned + Copy>(
+  old_nodes: [OldNode<Task, Action>],
+) -> Bool {
+  every at, each in old_nodes {
+    each.within.size() == each.node.depth and each.end == end_of(outline(old_nodes), at)
+  }
+}
+
+// Whether each choice goes back to a part of the plan, and no further than those before it.
+spec fn are_nested<State: Owned + Copy, Task: Owned + Copy, Action: Owned + Copy>(
+  choices: [Choice<State, Task, Action>],
+  node_count: Int,
+  old_nodes: [OldNode<Task, Action>],
+) -> Bool {
+  every i, choice in choices {
+    choice.node_count <= node_count
+      and choice.position.next_old <= old_nodes.size
+      and every j in 0..i { choices[j].node_count <= choice.node_count }
+      and if choice.alternative is :replan(_, at) {
+        choice.position.agenda.size() == 0
+          and at < old_nodes.size
+          and choice.within.size() == old_nodes[at].node.depth
+      }
+  }
+}
+
+// Whether two searches are the same, apart from their choices and what they've traced.
+spec fn Search.is_level_with(self, other: Search<State, Task, Action>) -> Bool {
+  identical(@position, other.position)
+    and identical(@nodes, other.nodes)
+    and @has_the_inputs_of(other)
+}
+
+spec fn Search.has_the_inputs_of(self, other: Search<State, Task, Action>) -> Bool {
+  identical(@start, other.start) and identical(@old_nodes, other.old_nodes)
+}
+
+// The depth of the next item.
+spec fn Search.next_depth(self) -> Size {
+  if @position.agenda.peek() is some(job) { return job.within.size() }
+  @old_nodes.get(@position.next_old)?.node.depth else 0
 }
 
 // Whether some positions are in order, and no action that's still to do comes before any of them.
@@ -29,12 +143,36 @@ pub spec fn skip_no_action<Task: Owned, Action: Owned>(
   }
 }
 
-// Whether the choices are the first few of `before`, and then some that go back to the present.
-spec fn Search.has_only_added_choices(self, before: [Choice<State, Task, Action>]) -> Bool {
-  every i, choice in @choices {
-    (i < before.size and every j in 0..=i { identical(@choices[j], before[j]) })
-      or (choice.node_count == @nodes.size and identical(choice.position.state, @position.state))
+// A new search can only find plans that meet the goal it was given.
+pub proof fn Search.finds_only_its_goal(
+  self,
+  plan: [Node<Task, Action>],
+  methods: Methods<State, Task, Action>,
+  apply: Apply<State, Action>,
+) {
+  require @is_new(), @may_find(plan, methods, apply)
+  claim @branch().goal.is_met_by(plan, methods, apply)
+  claim state_after(@start.value, plan, apply) is not none
+
+  goal = @branch().goal
+  unfold @branch().leads_to(plan, methods, apply)
+  prove every at in @last_resorts {
+    if @last_resort(at).leads_to(plan, methods, apply) { goal.is_met_by(plan, methods, apply) }
+  } by {
+    unfold @last_resort(at).leads_to(plan, methods, apply)
+    Goal { ..goal, at }.keeping_is_optional(plan[at..], methods, apply)
+    goal.may_keep_up_to(at, plan, methods, apply)
   }
+
+  goal.replays(plan, methods, apply)
+}
+
+pub spec fn Search.is_new(self) -> Bool {
+  @nodes.is_empty()
+    and @choices.is_empty()
+    and identical(@position.state, @start)
+    and @position.next_old == 0
+    and (@last_resorts.is_empty() or (@position.may_keep and @position.agenda.size() == 0))
 }
 
 // The nodes of the plan that a search finds in at most `budget` steps.

@@ -1,0 +1,134 @@
+// Lemmas about goals.
+
+part of goals
+
+// A plan that replans every task also meets the goal that lets it keep some.
+pub proof fn Goal.keeping_is_optional(
+  self,
+  nodes: [Node<Task, Action>],
+  methods: Methods<State, Task, Action>,
+  apply: Apply<State, Action>,
+) {
+  decreases (max(@earlier.size - @at, 0), nodes.size)
+  claim if Goal { ..self, may_keep: false }.is_met_by(nodes, methods, apply) {
+    @is_met_by(nodes, methods, apply)
+  }
+
+  unfold Goal { ..self, may_keep: false }.is_met_by(nodes, methods, apply)
+  unfold @is_met_by(nodes, methods, apply)
+  if @todo.first() is some(next) {
+    if nodes.is_empty() { return }
+    if next.item is :action(action) and apply(@state, action) is :ok(state) {
+      Goal { ..self, state, todo: @todo[1..] }.keeping_is_optional(nodes[1..], methods, apply)
+    }
+
+    if next.item is :task(task) {
+      prove every method in offered(@state, task, methods) {
+        todo = at_depth(method.items, next.depth + 1) + @todo[1..]
+        if Goal { ..self, todo, may_keep: false }.is_met_by(nodes[1..], methods, apply) {
+          Goal { ..self, todo }.is_met_by(nodes[1..], methods, apply)
+        }
+      } by {
+        todo = at_depth(method.items, next.depth + 1) + @todo[1..]
+        Goal { ..self, todo }.keeping_is_optional(nodes[1..], methods, apply)
+      }
+    }
+  } else if @earlier.get(@at) is some(old_node) {
+    next = Goal { ..self, at: @at + 1 }
+    if not nodes.is_empty() { next.keeping_is_optional(nodes[1..], methods, apply) }
+    if old_node.kind is :action(action) {
+      todo = at_depth<Task, Action>([:action(action)], old_node.depth)
+      Goal { ..next, todo }.keeping_is_optional(nodes, methods, apply)
+    }
+
+    if old_node.kind is :task(task, _) {
+      todo = at_depth<Task, Action>([:task(task)], old_node.depth)
+      Goal { ..self, todo, at: end_of(@earlier, @at) }.keeping_is_optional(nodes, methods, apply)
+    }
+  }
+}
+
+// A plan that meets a goal can be carried out.
+pub proof fn Goal.replays(
+  self,
+  nodes: [Node<Task, Action>],
+  methods: Methods<State, Task, Action>,
+  apply: Apply<State, Action>,
+) {
+  decreases (max(@earlier.size - @at, 0), nodes.size)
+  claim if @is_met_by(nodes, methods, apply) { state_after(@state, nodes, apply) is not none }
+
+  if nodes.is_empty() { return }
+  replay_from_the_front(@state, nodes, apply)
+  unfold @is_met_by(nodes, methods, apply)
+  if @todo.first() is some(next) {
+    if next.item is :action(action) and apply(@state, action) is :ok(state) {
+      Goal { ..self, state, todo: @todo[1..] }.replays(nodes[1..], methods, apply)
+    }
+
+    if next.item is :task(task) {
+      prove every method in offered(@state, task, methods) {
+        todo = at_depth(method.items, next.depth + 1) + @todo[1..]
+        if Goal { ..self, todo }.is_met_by(nodes[1..], methods, apply) {
+          state_after(@state, nodes[1..], apply) is not none
+        }
+      } by {
+        todo = at_depth(method.items, next.depth + 1) + @todo[1..]
+        Goal { ..self, todo }.replays(nodes[1..], methods, apply)
+      }
+    }
+  } else if @earlier.get(@at) is some(old_node) {
+    next = Goal { ..self, at: @at + 1 }
+    next.replays(nodes[1..], methods, apply)
+    if old_node.kind is :action(action) {
+      todo = at_depth<Task, Action>([:action(action)], old_node.depth)
+      Goal { ..next, todo }.replays(nodes, methods, apply)
+    }
+
+    if old_node.kind is :task(task, _) {
+      todo = at_depth<Task, Action>([:task(task)], old_node.depth)
+      Goal { ..self, todo, at: end_of(@earlier, @at) }.replays(nodes, methods, apply)
+    }
+  }
+}
+
+proof fn replay_from_the_front<State: Owned + Copy, Task: Owned + Copy, Action: Owned + Copy>(
+  start: State,
+  nodes: [Node<Task, Action>],
+  apply: Apply<State, Action>,
+) {
+  require not nodes.is_empty()
+  claim identical(
+    state_after(start, nodes, apply),
+    if state_after(start, nodes[..1], apply) is some(next) {
+      state_after(next, nodes[1..], apply)
+    } else {
+      none
+    },
+  )
+
+  if nodes.size > 1 { replay_from_the_front(start, nodes[..nodes.size - 1], apply) }
+}
+
+// Keeping the start of an earlier plan is one way to redo it, if no action is left in that part.
+pub proof fn Goal.may_keep_up_to(
+  self,
+  point: Int,
+  plan: [Node<Task, Action>],
+  methods: Methods<State, Task, Action>,
+  apply: Apply<State, Action>,
+) {
+  require @todo.is_empty() and @may_keep and 0 <= @at <= point <= min(@earlier.size, plan.size)
+  require every i in 0..point {
+    identical(plan[i], @earlier[i]) and plan[i].kind is not :action(_)
+  }
+
+  require Goal { ..self, at: point }.is_met_by(plan[point..], methods, apply)
+  decreases point - @at
+  claim @is_met_by(plan[@at..], methods, apply)
+
+  if @at < point {
+    Goal { ..self, at: @at + 1 }.may_keep_up_to(point, plan, methods, apply)
+    unfold @is_met_by(plan[@at..], methods, apply)
+  }
+}

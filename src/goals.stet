@@ -1,0 +1,134 @@
+// What it means for a plan to do some tasks. The package's claims are written in these terms, which
+// share no code with the search.
+
+part goal_proofs
+
+import ./domain { Apply, Item, Method, Methods }
+import ./plans { Node, state_after }
+
+// An item, and how deep it is in the decomposition.
+pub spec data Todo<Task: Owned + Copy, Action: Owned + Copy> {
+  item: Item<Task, Action>,
+  depth: Int,
+}
+
+// What a plan has to do, starting from `state`: the items in `todo`, and then what an earlier plan
+// did from `at` on.
+pub spec data Goal<State: Owned + Copy, Task: Owned + Copy, Action: Owned + Copy> {
+  state: State,
+  todo: List<Todo<Task, Action>> = [],
+  earlier: List<Node<Task, Action>> = [],
+  at: Int = 0,
+  // Whether the earlier plan's tasks may keep their methods without those being offered again.
+  may_keep: Bool = false,
+}
+
+// Whether a plan's nodes do all that, in order, and nothing else. Each action has to be accepted,
+// and each task has to be followed by the items of a method that's offered, in the state that the
+// actions before it lead to.
+pub spec fn Goal.is_met_by(
+  self,
+  nodes: [Node<Task, Action>],
+  methods: Methods<State, Task, Action>,
+  apply: Apply<State, Action>,
+) -> Bool {
+  opaque
+
+  decreases (max(@earlier.size - @at, 0), nodes.size)
+
+  if @todo.first() is some(next) {
+    node = nodes.first() else return false
+    return node.depth == next.depth and match next.item {
+      :action(action) => identical(node.kind, :action(action))
+        and apply(@state, action) is :ok(state)
+        and Goal { ..self, state, todo: @todo[1..] }.is_met_by(nodes[1..], methods, apply)
+      :task(task) => any method in offered(@state, task, methods) {
+        todo = at_depth(method.items, next.depth + 1) + @todo[1..]
+        identical(node.kind, :task(task, method.name))
+          and Goal { ..self, todo }.is_met_by(nodes[1..], methods, apply)
+      }
+    }
+  }
+
+  old_node = @earlier.get(@at) else return nodes.is_empty()
+  next = Goal { ..self, at: @at + 1 }
+  is_kept = identical(nodes.first(), some(old_node)) and next.is_met_by(nodes[1..], methods, apply)
+  match old_node.kind {
+    :done(_) => is_kept
+    :action(action) => {
+      todo = at_depth<Task, Action>([:action(action)], old_node.depth)
+      Goal { ..next, todo }.is_met_by(nodes, methods, apply)
+    }
+    :task(task, _) => {
+      todo = at_depth<Task, Action>([:task(task)], old_node.depth)
+      (@may_keep and is_kept)
+        or Goal { ..self, todo, at: end_of(@earlier, @at) }.is_met_by(nodes, methods, apply)
+    }
+  }
+}
+
+// A call that panics, or never ends, offers nothing.
+pub spec fn offered<State: Owned + Copy, Task: Owned + Copy, Action: Owned + Copy>(
+  state: State,
+  task: Task,
+  methods: Methods<State, Task, Action>,
+) -> [Method<Task, Action>] {
+  if methods(state, task) returns list { return list }
+  []
+}
+
+pub spec fn at_depth<Task: Owned + Copy, Action: Owned + Copy>(
+  items: [Item<Task, Action>],
+  depth: Int,
+) -> [Todo<Task, Action>] {
+  items.map(item => Todo { item, depth })
+}
+
+// The position just after all that's under a node.
+pub spec fn end_of<Task: Owned + Copy, Action: Owned + Copy>(
+  nodes: [Node<Task, Action>],
+  at: Int,
+) -> Int {
+  opaque
+
+  require 0 <= at < nodes.size
+  claim at < result <= nodes.size
+  claim every under in at + 1..result { nodes[under].depth > nodes[at].depth }
+  claim result == nodes.size or nodes[result].depth <= nodes[at].depth
+
+  after = nodes[at + 1..]
+  at + 1 + (after.find_where(node => node.depth <= nodes[at].depth) else after.size)
+}
+
+// The position of the first action that's still to do, or the end.
+pub spec fn next_action<Task: Owned + Copy, Action: Owned + Copy>(
+  nodes: [Node<Task, Action>],
+) -> Int {
+  nodes.find_where(node => node.kind is :action(_)) else nodes.size
+}
+
+// Whether a task has no action left, and either it or a later task has been started.
+pub spec fn is_finished<Task: Owned + Copy, Action: Owned + Copy>(
+  nodes: [Node<Task, Action>],
+  at: Int,
+) -> Bool {
+  require 0 <= at < nodes.size
+
+  next = next_action(nodes)
+  end_of(nodes, at) <= next and any i in at..next { nodes[i].kind is :done(_) }
+}
+
+// A plan from one of its top-level tasks on, without those that are finished.
+pub spec fn unfinished<Task: Owned + Copy, Action: Owned + Copy>(
+  nodes: [Node<Task, Action>],
+  from: Int,
+) -> [Node<Task, Action>] {
+  require 0 <= from <= nodes.size
+  decreases nodes.size - from
+
+  if from < nodes.size and is_finished(nodes, from) {
+    return unfinished(nodes, end_of(nodes, from))
+  }
+
+  nodes[from..]
+}
