@@ -48,6 +48,10 @@ pub fn plan<State: Owned + Copy, Task: Owned + Copy + Shown, Action: Owned + Cop
 ) -> Plan<Task, Action> fails NoPlan<Task, Action> {
   claim if succeeds { works(state, result, apply) }
   claim if succeeds { does(state, tasks, result.nodes, methods, apply) }
+  claim if fails :exhausted(_) {
+    every nodes: List<Node<Task, Action>> { not does(state, tasks, nodes, methods, apply) }
+  }
+
   claim if succeeds { result.steps <= budget }
   claim if fails :out_of_steps(details) { details.steps == budget }
 

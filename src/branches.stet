@@ -182,3 +182,41 @@ pub proof fn Branch.widening_adds_no_plan(
 
   unfold @goal.is_met_by(plan[@nodes.size..], methods, apply)
 }
+
+// If a branch keeps nothing, then each of its plans is on one of its children.
+pub proof fn Branch.children_lose_no_plan(
+  self,
+  depth: Size,
+  answer: Answer<State, Task, Action>,
+  plan: [Node<Task, Action>],
+  methods: Methods<State, Task, Action>,
+  apply: Apply<State, Action>,
+) {
+  require @has_next_at(depth), @is_answered_by(answer, methods, apply)
+  require not @goal.may_keep, @leads_to(plan, methods, apply)
+  claim match answer {
+    :kept(kind) => @passed().with_node(depth, kind).leads_to(plan, methods, apply)
+    :applied(action, :ok(state)) =>
+      @passed().with_action(depth, action, state).leads_to(plan, methods, apply)
+    :applied(_, :refused(_)) => false
+    :offered(task, list) => any method in list {
+      @passed().with_method(depth, task, method).leads_to(plan, methods, apply)
+    }
+  }
+
+  unfold @leads_to(plan, methods, apply)
+  rest = plan[@nodes.size..]
+  unfold @goal.is_met_by(rest, methods, apply) 2
+  prove not rest.is_empty()
+  prove identical(rest[1..], plan[@nodes.size + 1..])
+  prove identical(plan[..@nodes.size + 1], @nodes + [rest[0]])
+  if answer is :offered(task, list) {
+    prove every method in list {
+      child = @passed().with_method(depth, task, method)
+      if identical(rest[0].kind, :task(task, method.name))
+          and child.goal.is_met_by(rest[1..], methods, apply) {
+        child.leads_to(plan, methods, apply)
+      }
+    }
+  }
+}

@@ -92,7 +92,7 @@ pub fn Search.new(
 ) -> Search<State, Task, Action> {
   proved require is_well_noted(old_nodes) and skip_no_action(last_resorts, old_nodes)
   claim if tasks.is_empty() or old_nodes.is_empty() { result.is_new() }
-  claim identical(result.start.value, state)
+  claim identical(result.start.value, state) and result.branch().nodes.is_empty()
   claim identical(result.branch().goal, Goal {
     state,
     todo: at_depth(tasks.map(task => Item<Task, Action>.task(task)), 0),
@@ -132,6 +132,10 @@ pub fn Search.run(
       and state_after(old @start.value, result.nodes, apply) is not none
   }
 
+  claim if fails :exhausted(_) {
+    every plan: List<Node<Task, Action>> { not (old self).will_try(plan, methods, apply) }
+  }
+
   claim succeeds == ((old self).found_within(free_steps + budget, methods, apply) is not none)
   claim if succeeds {
     identical(some(result.nodes), (old self).found_within(free_steps + budget, methods, apply))
@@ -148,6 +152,10 @@ pub fn Search.run(
     )
     invariant every plan: List<Node<Task, Action>> {
       if @may_find(plan, methods, apply) { (old self).may_find(plan, methods, apply) }
+    }
+
+    invariant every plan: List<Node<Task, Action>> {
+      if (old self).will_try(plan, methods, apply) { @will_try(plan, methods, apply) }
     }
 
     if steps >= budget { fail @out_of_steps(steps) }
@@ -195,6 +203,10 @@ fn Search.step(
     if result and @may_find(plan, methods, apply) { (old self).may_find(plan, methods, apply) }
   }
 
+  claim every plan: List<Node<Task, Action>> {
+    if (old self).will_try(plan, methods, apply) { result and @will_try(plan, methods, apply) }
+  }
+
   claim identical((old self).successor(methods, apply), if result { some(self) } else { none })
 
   answer = @consult(methods, apply)
@@ -215,6 +227,14 @@ fn Search.step(
     } else {
       before.children_add_no_plan(depth, said, branch, plan, methods, apply)
     }
+  }
+
+  prove every plan: List<Node<Task, Action>> {
+    if not before.goal.may_keep and before.leads_to(plan, methods, apply) {
+      goes_on and @will_try(plan, methods, apply)
+    }
+  } by {
+    before.children_lose_no_plan(depth, said, plan, methods, apply)
   }
 
   goes_on
@@ -255,6 +275,14 @@ fn Search.absorb(edit self, take answer: Answer<State, Task, Action>) -> Bool {
     }
   }
 
+  claim every branch: Branch<State, Task, Action> {
+    if not branch.goal.may_keep
+        and ((old self).is_waiting(branch)
+          or before.has_child((old self).next_depth(), answer, branch)) {
+      result and @is_open(branch)
+    }
+  }
+
   within = @take_up_next()
   match take answer {
     :kept(kind) => {
@@ -281,7 +309,7 @@ fn Search.absorb(edit self, take answer: Answer<State, Task, Action>) -> Bool {
 // Moves past the next item, and returns the tasks that it's a part of.
 fn Search.take_up_next(edit self) -> Stack<Attempt<Task>> {
   claim result.size() == (old self).next_depth()
-  claim identical(@branch(), (old self).branch().passed())
+  claim identical(@branch(), (old self).branch().passed()) and @has_all_that_lasts_of(old self)
   claim every branch: Branch<State, Task, Action> {
     if @is_waiting(branch) {
       (old self).is_waiting(branch) or (old self).branch().may_widen_to(branch)
@@ -310,8 +338,8 @@ fn Search.take_up_next(edit self) -> Stack<Attempt<Task>> {
 }
 
 fn Search.offer_scopes(edit self, at: Size) {
-  proved require @position.agenda.size() == 0
-  claim @is_level_with(old self)
+  proved require @position.agenda.size() == 0 and @position.may_keep
+  claim @is_level_with(old self) and @has_all_that_lasts_of(old self)
   claim every branch: Branch<State, Task, Action> {
     if @is_waiting(branch) {
       (old self).is_waiting(branch)
@@ -322,7 +350,7 @@ fn Search.offer_scopes(edit self, at: Size) {
 
   OldNode { within, end, scopes, .. } = copy @old_nodes[at]
   for scope in scopes {
-    invariant @is_level_with(old self)
+    invariant @is_level_with(old self) and @has_all_that_lasts_of(old self)
     invariant every branch: Branch<State, Task, Action> {
       if @is_waiting(branch) {
         (old self).is_waiting(branch)
@@ -370,6 +398,7 @@ fn Search.offer(
   take alternative: Alternative<Task, Action>,
   within: Stack<Attempt<Task>>,
 ) {
+  proved require alternative is not :replan(:task, _) or @position.may_keep
   proved require if alternative is :replan(_, at) {
     @position.agenda.size() == 0
       and at < @old_nodes.size
@@ -396,6 +425,10 @@ fn Search.offer(
 fn Search.take_choice(edit self) -> Bool {
   claim every branch: Branch<State, Task, Action> {
     if result and @is_open(branch) { (old self).is_waiting(branch) }
+  }
+
+  claim every branch: Branch<State, Task, Action> {
+    if (old self).is_waiting(branch) and not branch.goal.may_keep { result and @is_open(branch) }
   }
 
   @drop_expired_choices()
@@ -455,8 +488,17 @@ fn Search.offer_last_resorts(edit self) {
 fn Search.drop_expired_choices(edit self) {
   claim @choices.size <= old @choices.size
     and identical(self, Search { ..old self, choices: (old @choices)[..@choices.size] })
+  claim @has_all_that_lasts_of(old self)
 
-  while @choices.last() is some(choice) and @has_expired(choice) { _ = @choices.pop() }
+  while @choices.last() is some(choice) and @has_expired(choice) {
+    invariant @choices.size <= old @choices.size
+      and identical(self, Search { ..old self, choices: (old @choices)[..@choices.size] })
+    invariant every i in @choices.size..old @choices.size {
+      (old @choices)[i].alternative is :replan(:task, _)
+    }
+
+    _ = @choices.pop()
+  }
 }
 
 fn Search.has_expired(self, choice: Choice<State, Task, Action>) -> Bool {

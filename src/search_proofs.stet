@@ -29,6 +29,26 @@ pub spec fn Search.may_find(
   }
 }
 
+// Whether a plan is on an open branch that keeps none of the old plan's methods. The others may be
+// dropped when they expire, but these are always tried.
+pub spec fn Search.will_try(
+  self,
+  plan: [Node<Task, Action>],
+  methods: Methods<State, Task, Action>,
+  apply: Apply<State, Action>,
+) -> Bool {
+  any branch: Branch<State, Task, Action> {
+    @is_open(branch) and not branch.goal.may_keep and branch.leads_to(plan, methods, apply)
+  }
+}
+
+// Whether every branch that was waiting in `before`, and can't expire, is still waiting.
+spec fn Search.has_all_that_lasts_of(self, before: Search<State, Task, Action>) -> Bool {
+  every branch: Branch<State, Task, Action> {
+    if before.is_waiting(branch) and not branch.goal.may_keep { @is_waiting(branch) }
+  }
+}
+
 spec fn Position.branch<State: Owned + Copy, Task: Owned + Copy, Action: Owned + Copy>(
   self,
   nodes: [Node<Task, Action>],
@@ -106,6 +126,7 @@ spec fn are_nested<State: Owned + Copy, Task: Owned + Copy, Action: Owned + Copy
     choice.node_count <= node_count
       and choice.position.next_old <= old_nodes.size
       and every j in 0..i { choices[j].node_count <= choice.node_count }
+      and (choice.alternative is not :replan(:task, _) or choice.position.may_keep)
       and if choice.alternative is :replan(_, at) {
         choice.position.agenda.size() == 0
           and at < old_nodes.size
