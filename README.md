@@ -92,6 +92,7 @@ Proved, for calls that return:
 - A fresh plan does all your tasks, in order, and nothing else. Each task's method is one that `methods` offers in the state that the actions before it lead to.
 - A repaired plan is the old one without its finished top-level tasks, in which each task is either kept or planned afresh in that way.
 - If `plan` says `:exhausted`, no such plan exists.
+- If `repair` says `:exhausted`, planning the rest afresh can't work. For a plan that's under way, that goes for starting from the next action, or from any unfinished task before or around it.
 - `repair` returns `:unchanged` exactly when the remaining plan still works. Then, and when it fails, the plan is as it was.
 - If a budget finds a plan or a repair, every larger budget finds the same one.
 - The steps reported for a new or repaired plan are within the budget, and those reported with `:out_of_steps` are all of it.
@@ -108,7 +109,7 @@ Only tested, by examples and on random domains:
 | 2. It does my tasks, in order, by my methods | `plan`, `repair` | plan_model, repair_rules |
 | 3. A plan that works is left alone | `repair` | repairing, repair_rules |
 | 4. Repair starts small, and restarts no finished task | Nothing | repairing, repair_rules |
-| 5. "Exhausted" is true | `plan` | planning, plan_model, repair_rules |
+| 5. "Exhausted" is true | `plan`, `repair` | planning, plan_model, repair_rules |
 | 6. A larger budget loses no plan | `plan_twice`, `repair_twice` | plan_model, repair_rules |
 | 7. I can see what got stuck | Nothing | explaining, plan_model, repairing |
 

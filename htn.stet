@@ -7,7 +7,7 @@
 pub module
 
 import ./src/domain
-import ./src/goals { Goal }
+import ./src/goals { does, finishes, redoes }
 import ./src/plans
 import ./src/repairs
 import ./src/search { Search }
@@ -78,6 +78,14 @@ pub fn repair<State: Owned + Copy, Task: Owned + Copy + Shown, Action: Owned + C
     redoes(state, old current, current.nodes, methods, apply)
   }
 
+  claim if fails :exhausted(_) {
+    every kept: Size {
+      every nodes: List<Node<Task, Action>> {
+        not finishes(state, old current, kept, nodes, methods, apply)
+      }
+    }
+  }
+
   claim if succeeds and result == :repaired { current.steps <= budget }
   claim if fails :out_of_steps(details) { details.steps == budget }
 
@@ -93,29 +101,4 @@ pub spec fn works<State: Owned + Copy, Task: Owned + Copy + Shown, Action: Owned
   apply: Apply<State, Action>,
 ) -> Bool {
   domain.replay(state, plans.to_do(current.nodes), apply) is not none
-}
-
-// Whether `nodes` do all the tasks, in order, and nothing else, by methods that are offered and
-// actions that are accepted when their turn comes.
-pub spec fn does<State: Owned + Copy, Task: Owned + Copy + Shown, Action: Owned + Copy + Shown>(
-  state: State,
-  tasks: [Task],
-  nodes: [Node<Task, Action>],
-  methods: Methods<State, Task, Action>,
-  apply: Apply<State, Action>,
-) -> Bool {
-  todo = goals.at_depth(tasks.map(task => Item<Task, Action>.task(task)), 0)
-  Goal { state, todo }.is_met_by(nodes, methods, apply)
-}
-
-// Whether `nodes` are the unfinished part of a plan, with some of its tasks planned afresh.
-pub spec fn redoes<State: Owned + Copy, Task: Owned + Copy + Shown, Action: Owned + Copy + Shown>(
-  state: State,
-  before: Plan<Task, Action>,
-  nodes: [Node<Task, Action>],
-  methods: Methods<State, Task, Action>,
-  apply: Apply<State, Action>,
-) -> Bool {
-  earlier = goals.unfinished(before.nodes, 0)
-  Goal { state, earlier, may_keep: true }.is_met_by(nodes, methods, apply)
 }

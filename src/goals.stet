@@ -4,7 +4,53 @@
 part goal_proofs
 
 import ./domain { Apply, Item, Method, Methods }
-import ./plans { Node, state_after }
+import ./plans { Node, Plan, state_after }
+
+// Whether `nodes` do all the tasks, in order, and nothing else, by methods that are offered and
+// actions that are accepted when their turn comes.
+pub spec fn does<State: Owned + Copy, Task: Owned + Copy + Shown, Action: Owned + Copy + Shown>(
+  state: State,
+  tasks: [Task],
+  nodes: [Node<Task, Action>],
+  methods: Methods<State, Task, Action>,
+  apply: Apply<State, Action>,
+) -> Bool {
+  todo = at_depth(tasks.map(task => Item<Task, Action>.task(task)), 0)
+  Goal { state, todo }.is_met_by(nodes, methods, apply)
+}
+
+// Whether `nodes` are the unfinished part of a plan, with some of its tasks planned afresh.
+pub spec fn redoes<State: Owned + Copy, Task: Owned + Copy + Shown, Action: Owned + Copy + Shown>(
+  state: State,
+  before: Plan<Task, Action>,
+  nodes: [Node<Task, Action>],
+  methods: Methods<State, Task, Action>,
+  apply: Apply<State, Action>,
+) -> Bool {
+  earlier = unfinished(before.nodes, 0)
+  Goal { state, earlier, may_keep: true }.is_met_by(nodes, methods, apply)
+}
+
+// Whether `nodes` start with `kept` nodes of the unfinished part of a plan, and then plan all its
+// other tasks afresh. If the plan is under way, the first node that isn't kept can be the next
+// action, or any before it that isn't finished.
+pub spec fn finishes<State: Owned + Copy, Task: Owned + Copy + Shown, Action: Owned + Copy + Shown>(
+  state: State,
+  before: Plan<Task, Action>,
+  kept: Size,
+  nodes: [Node<Task, Action>],
+  methods: Methods<State, Task, Action>,
+  apply: Apply<State, Action>,
+) -> Bool {
+  earlier = unfinished(before.nodes, 0)
+  is_under_way = any node in earlier { node.kind is :done(_) }
+    or (plans.is_resumed(before) and earlier.size == before.nodes.size)
+
+  (if is_under_way { is_restart_point(earlier, kept) } else { kept == 0 })
+    and kept <= min(earlier.size, nodes.size)
+    and identical(nodes[..kept], earlier[..kept])
+    and Goal { state, earlier, at: kept }.is_met_by(nodes[kept..], methods, apply)
+}
 
 // An item, and how deep it is in the decomposition.
 pub spec data Todo<Task: Owned + Copy, Action: Owned + Copy> {
@@ -116,6 +162,14 @@ pub spec fn is_finished<Task: Owned + Copy, Action: Owned + Copy>(
 
   next = next_action(nodes)
   end_of(nodes, at) <= next and any i in at..next { nodes[i].kind is :done(_) }
+}
+
+// Whether planning afresh from a node on would skip no action, and restart nothing that's finished.
+pub spec fn is_restart_point<Task: Owned + Copy, Action: Owned + Copy>(
+  nodes: [Node<Task, Action>],
+  at: Int,
+) -> Bool {
+  0 <= at < nodes.size and at <= next_action(nodes) and not is_finished(nodes, at)
 }
 
 // A plan from one of its top-level tasks on, without those that are finished.

@@ -8,7 +8,7 @@
 // resort it keeps what has been done, and plans everything else afresh.
 
 import ./domain { Apply, Methods }
-import ./goals { Goal, end_of, is_finished, next_action, unfinished }
+import ./goals { end_of, finishes, is_restart_point, next_action, unfinished }
 import ./plans { Node, Plan }
 import ./search { OldNode, Search, is_well_noted, outline, skip_no_action }
 import ./stack { Stack }
@@ -24,6 +24,14 @@ pub fn replan<State: Owned + Copy, Task: Owned + Copy + Shown, Action: Owned + C
   apply: Apply<State, Action>,
   budget: Size,
 ) -> Plan<Task, Action> fails NoPlan<Task, Action> {
+  claim if fails :exhausted(_) {
+    every kept: Size {
+      every plan: List<Node<Task, Action>> {
+        not finishes(state, current, kept, plan, methods, apply)
+      }
+    }
+  }
+
   finished = count_finished(current.nodes)
   nodes = current.nodes[finished..]
   working = broken - finished
@@ -33,6 +41,18 @@ pub fn replan<State: Owned + Copy, Task: Owned + Copy + Shown, Action: Owned + C
   old_nodes = with_scopes(nodes, working, is_under_way)
   last_resorts: List<Size> = if is_under_way { restart_points(old_nodes) } else { [0] }
   repair = Search<State, Task, Action>.new(state, [], old_nodes, last_resorts)
+  prove every kept: Size {
+    every plan: List<Node<Task, Action>> {
+      if finishes(state, current, kept, plan, methods, apply) {
+        repair.will_try(plan, methods, apply)
+      }
+    }
+  } by {
+    prove repair.is_waiting(repair.last_resort(kept))
+    unfold repair.last_resort(kept).leads_to(plan, methods, apply)
+    prove repair.last_resort(kept).leads_to(plan, methods, apply)
+  }
+
   var repaired = repair.run(methods, apply, budget, free_steps: working)
   if is_under_way { plans.mark_resumed(edit repaired) }
   repaired
@@ -109,14 +129,24 @@ fn with_scopes<Task: Owned + Copy, Action: Owned + Copy>(
 // Returns the positions from which everything can be planned afresh without skipping an action or
 // restarting a finished task: the tasks around the next action, and what's between it and the last
 // action that was done.
-fn restart_points<Task: Owned, Action: Owned>(old_nodes: [OldNode<Task, Action>]) -> List<Size> {
+fn restart_points<Task: Owned + Copy, Action: Owned + Copy>(
+  old_nodes: [OldNode<Task, Action>],
+) -> List<Size> {
+  proved require is_well_noted(old_nodes)
   claim skip_no_action(result, old_nodes)
+  claim every at in 0..old_nodes.size { result.has(at) == is_restart_point(outline(old_nodes), at) }
 
   next = old_nodes.find_where(each => each.node.kind is :action(_)) else panic("one was refused")
   last_done = old_nodes[..next].find_last_where(each => each.node.kind is :done(_)) else -1
+  prove next == next_action(outline(old_nodes))
+  prove every at in 0..=next {
+    is_restart_point(outline(old_nodes), at) == (at > last_done or old_nodes[at].end > next)
+  }
+
   var points = List<Size>()
   for at in 0..next + 1 {
     invariant skip_no_action(points, old_nodes) and every point in points { point < at }
+    invariant every i in 0..at { points.has(i) == (i > last_done or old_nodes[i].end > next) }
 
     if at > last_done or old_nodes[at].end > next { points.push(at) }
   }

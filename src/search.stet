@@ -93,6 +93,11 @@ pub fn Search.new(
   proved require is_well_noted(old_nodes) and skip_no_action(last_resorts, old_nodes)
   claim if tasks.is_empty() or old_nodes.is_empty() { result.is_new() }
   claim identical(result.start.value, state) and result.branch().nodes.is_empty()
+  claim every at in last_resorts {
+    earlier = outline(old_nodes)
+    result.is_waiting(Branch { nodes: earlier[..at], goal: Goal { state, earlier, at } })
+  }
+
   claim identical(result.branch().goal, Goal {
     state,
     todo: at_depth(tasks.map(task => Item<Task, Action>.task(task)), 0),
