@@ -7,7 +7,7 @@
 pub module
 
 import ./src/domain
-import ./src/goals { does, finishes, redoes }
+import ./src/goals { does, finishes, redoes, top_level, unfinished }
 import ./src/plans
 import ./src/repairs
 import ./src/search { Search }
@@ -47,6 +47,7 @@ pub fn plan<State: Owned + Copy, Task: Owned + Copy + Shown, Action: Owned + Cop
   budget: Size,
 ) -> Plan<Task, Action> fails NoPlan<Task, Action> {
   claim if succeeds { works(state, result, apply) }
+  claim if succeeds { identical(top_level(result.nodes), tasks) }
   claim if succeeds { does(state, tasks, result.nodes, methods, apply) }
   claim if fails :exhausted(_) {
     every nodes: List<Node<Task, Action>> { not does(state, tasks, nodes, methods, apply) }
@@ -76,6 +77,7 @@ pub fn repair<State: Owned + Copy, Task: Owned + Copy + Shown, Action: Owned + C
   claim if fails or result == :unchanged { identical(current, old current) }
   claim if succeeds and result == :repaired {
     redoes(state, old current, current.nodes, methods, apply)
+      and identical(top_level(current.nodes), top_level(unfinished(old current.nodes, 0)))
   }
 
   claim if fails :exhausted(_) {

@@ -132,3 +132,89 @@ pub proof fn Goal.may_keep_up_to(
     unfold @is_met_by(plan[@at..], methods, apply)
   }
 }
+
+// The top-level tasks among some items.
+spec fn top_level_todo<Task: Owned + Copy, Action: Owned + Copy>(
+  todo: [Todo<Task, Action>],
+) -> [Task] {
+  todo.filter_map(each => if each.depth == 0 and each.item is :task(task) {
+    some(task)
+  } else {
+    none
+  })
+}
+
+// A plan that meets a goal has the goal's top-level tasks, with none lost, added or moved.
+proof fn Goal.keeps_the_top_level(
+  self,
+  nodes: [Node<Task, Action>],
+  methods: Methods<State, Task, Action>,
+  apply: Apply<State, Action>,
+) {
+  require 0 <= @at <= @earlier.size
+  decreases (@earlier.size - @at, nodes.size)
+  claim if @is_met_by(nodes, methods, apply) {
+    identical(top_level(nodes), top_level_todo(@todo) + top_level(@earlier[@at..]))
+  }
+
+  unfold @is_met_by(nodes, methods, apply)
+  if not nodes.is_empty() {
+    prove identical(nodes, [nodes[0]] + nodes[1..])
+    prove identical(top_level(nodes), top_level([nodes[0]]) + top_level(nodes[1..]))
+  }
+
+  if @todo.first() is some(next) {
+    if nodes.is_empty() or nodes[0].depth != next.depth { return }
+    prove identical(@todo, [next] + @todo[1..])
+    prove identical(top_level_todo(@todo), top_level_todo([next]) + top_level_todo(@todo[1..]))
+    if next.item is :action(action) and apply(@state, action) is :ok(state) {
+      Goal { ..self, state, todo: @todo[1..] }.keeps_the_top_level(nodes[1..], methods, apply)
+    }
+
+    if next.item is :task(task) {
+      prove every method in offered(@state, task, methods) {
+        todo = at_depth(method.items, next.depth + 1) + @todo[1..]
+        if Goal { ..self, todo }.is_met_by(nodes[1..], methods, apply) {
+          identical(top_level(nodes[1..]), top_level_todo(@todo[1..]) + top_level(@earlier[@at..]))
+        }
+      } by {
+        added = at_depth(method.items, next.depth + 1)
+        prove top_level_todo(added).is_empty()
+        prove identical(top_level_todo(added + @todo[1..]), top_level_todo(@todo[1..]))
+        Goal { ..self, todo: added + @todo[1..] }.keeps_the_top_level(nodes[1..], methods, apply)
+      }
+    }
+  } else if @earlier.get(@at) is some(old_node) {
+    prove identical(@earlier[@at..], [old_node] + @earlier[@at + 1..])
+    prove identical(
+      top_level(@earlier[@at..]),
+      top_level([old_node]) + top_level(@earlier[@at + 1..]),
+    )
+    next = Goal { ..self, at: @at + 1 }
+    if not nodes.is_empty() { next.keeps_the_top_level(nodes[1..], methods, apply) }
+    if old_node.kind is :action(action) {
+      todo = at_depth<Task, Action>([:action(action)], old_node.depth)
+      prove top_level_todo(todo).is_empty()
+      Goal { ..next, todo }.keeps_the_top_level(nodes, methods, apply)
+    }
+
+    if old_node.kind is :task(task, _) {
+      todo = at_depth<Task, Action>([:task(task)], old_node.depth)
+      end = end_of(@earlier, @at)
+      prove identical(top_level_todo(todo), top_level([old_node]))
+      prove top_level(@earlier[@at + 1..end]).is_empty()
+      prove identical(@earlier[@at + 1..], @earlier[@at + 1..end] + @earlier[end..])
+      prove identical(top_level(@earlier[@at + 1..]), top_level(@earlier[end..]))
+      Goal { ..self, todo, at: end }.keeps_the_top_level(nodes, methods, apply)
+    }
+  }
+}
+
+proof fn all_are_top_level<Task: Owned + Copy, Action: Owned + Copy>(tasks: [Task]) {
+  claim identical(
+    top_level_todo(at_depth(tasks.map(task => Item<Task, Action>.task(task)), 0)),
+    tasks,
+  )
+
+  if not tasks.is_empty() { all_are_top_level<Task, Action>(tasks[..tasks.size - 1]) }
+}

@@ -15,7 +15,11 @@ pub spec fn does<State: Owned + Copy, Task: Owned + Copy + Shown, Action: Owned 
   methods: Methods<State, Task, Action>,
   apply: Apply<State, Action>,
 ) -> Bool {
+  claim if result { identical(top_level(nodes), tasks) }
+
   todo = at_depth(tasks.map(task => Item<Task, Action>.task(task)), 0)
+  proof Goal { state, todo }.keeps_the_top_level(nodes, methods, apply)
+  proof all_are_top_level<Task, Action>(tasks)
   Goal { state, todo }.is_met_by(nodes, methods, apply)
 }
 
@@ -27,7 +31,12 @@ pub spec fn redoes<State: Owned + Copy, Task: Owned + Copy + Shown, Action: Owne
   methods: Methods<State, Task, Action>,
   apply: Apply<State, Action>,
 ) -> Bool {
+  claim if result {
+    identical(top_level(nodes), top_level(unfinished(before.nodes, 0)))
+  }
+
   earlier = unfinished(before.nodes, 0)
+  proof Goal { state, earlier, may_keep: true }.keeps_the_top_level(nodes, methods, apply)
   Goal { state, earlier, may_keep: true }.is_met_by(nodes, methods, apply)
 }
 
@@ -50,6 +59,17 @@ pub spec fn finishes<State: Owned + Copy, Task: Owned + Copy + Shown, Action: Ow
     and kept <= min(earlier.size, nodes.size)
     and identical(nodes[..kept], earlier[..kept])
     and Goal { state, earlier, at: kept }.is_met_by(nodes[kept..], methods, apply)
+}
+
+// The tasks of the caller's list that some nodes stand for.
+pub spec fn top_level<Task: Owned + Copy, Action: Owned + Copy>(
+  nodes: [Node<Task, Action>],
+) -> [Task] {
+  nodes.filter_map(node => if node.depth == 0 and node.kind is :task(task, _) {
+    some(task)
+  } else {
+    none
+  })
 }
 
 // An item, and how deep it is in the decomposition.

@@ -8,7 +8,7 @@
 // resort it keeps what has been done, and plans everything else afresh.
 
 import ./domain { Apply, Methods }
-import ./goals { end_of, finishes, is_restart_point, next_action, unfinished }
+import ./goals { end_of, finishes, is_restart_point, next_action, redoes, unfinished }
 import ./plans { Node, Plan }
 import ./search { OldNode, Search, is_well_noted, outline, skip_no_action }
 import ./stack { Stack }
@@ -24,6 +24,7 @@ pub fn replan<State: Owned + Copy, Task: Owned + Copy + Shown, Action: Owned + C
   apply: Apply<State, Action>,
   budget: Size,
 ) -> Plan<Task, Action> fails NoPlan<Task, Action> {
+  claim if succeeds { redoes(state, current, result.nodes, methods, apply) }
   claim if fails :exhausted(_) {
     every kept: Size {
       every plan: List<Node<Task, Action>> {
