@@ -31,6 +31,13 @@ pub fn draw(edit rng: Rng, with_recursion: Bool) -> Problem {
   Problem { rules, tasks: tasks.join(" "), state: draw_state(edit rng) }
 }
 
+// Puts the tasks in one that can be started only once, and ends it with one that needs some facts.
+// Starting over mends most random plans, which would hide an alternative that repair has missed.
+pub fn as_one_job(problem: Problem) -> Problem {
+  job = "Job/m if new: -new {problem.tasks} Check\nCheck/a: ?ok\nCheck/b: ?x ?y\n"
+  Problem { rules: problem.rules + job, tasks: "Job", state: "new ok {problem.state}" }
+}
+
 pub fn draw_state(edit rng: Rng) -> Text { fact_names.filter(_ => rng.below(2) == 0).join(" ") }
 
 // How many ways there are to break down some items, whatever the state. The rules can't recurse.

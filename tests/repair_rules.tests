@@ -1,71 +1,13 @@
 // Checks repair's rules on random domains, through runs of progress and surprises. Fresh planning,
 // which has its own model, says what a repair could have done.
 
-import htn { Item, Method, Node, Plan }
+import htn { Item, Method, Plan }
 import random
+import ./outlines {
+  Line, children, end_of, first_refused, item_of, state_after, to_do, top_level, unfinished, word,
+}
 import ./problems { Problem }
 import ./rulebook { Facts, facts, plan, repair }
-
-type Line = Node<Text, Text>
-
-fn end_of(lines: [Line], at: Size) -> Size {
-  after = lines[at + 1..]
-  at + 1 + (after.find_where(line => line.depth <= lines[at].depth) else after.size)
-}
-
-fn word(line: Line) -> Text {
-  match line.kind {
-    :task(name, _) | :action(name) | :done(name) => name
-  }
-}
-
-fn item_of(line: Line) -> Item<Text, Text> {
-  if line.kind is :task(_, _) { :task(word(line)) } else { :action(word(line)) }
-}
-
-fn to_do(lines: [Line]) -> Text {
-  lines.filter(line => line.kind is :action(_)).map(word).join(" ")
-}
-
-fn top_level(lines: [Line]) -> Text { lines.filter(line => line.depth == 0).map(word).join(" ") }
-
-fn first_refused(lines: [Line], start: Str) -> Size? {
-  var state = facts(start)
-  for at, line in lines {
-    :action(action) = line.kind else continue
-    :ok(next) = rulebook.apply(state, action) else return at
-    state = next
-  }
-
-  none
-}
-
-fn state_after(lines: [Line], start: Str) -> Facts? {
-  var state = facts(start)
-  for action in to_do(lines).words() {
-    :ok(next) = rulebook.apply(state, action) else return none
-    state = next
-  }
-
-  some(state)
-}
-
-fn unfinished(lines: [Line]) -> [Line] {
-  end = end_of(lines, 0)
-  is_finished = to_do(lines[..end]).is_empty() and lines.any(line => line.kind is :done(_))
-  if is_finished { unfinished(lines[end..]) } else { lines }
-}
-
-// The positions of the lines that are directly under a task, or else at the top.
-fn children(lines: [Line], parent: Size?) -> List<Size> {
-  var found = List<Size>(), at: Size = if parent is some(task) { task + 1 } else { 0 }
-  while at < lines.size and (parent is none or lines[at].depth > lines[parent else 0].depth) {
-    found.push(at)
-    at = end_of(lines, at)
-  }
-
-  found
-}
 
 // Whether a task and all those under it use methods that are offered when their turn comes.
 fn is_fresh(rules: Str, start: Str, lines: [Line], task: Size) -> Bool {
@@ -229,7 +171,6 @@ test "every repair replays, follows the methods, and widens only when it has to"
   }
 }
 
-// Starting over mends most random plans, which would hide an alternative that repair has missed.
 test "the same rules hold inside tasks that can't be started over" (seed: u32) {
   var rng = random.new(seed)
   for _ in 0..5 {
@@ -237,9 +178,8 @@ test "the same rules hold inside tasks that can't be started over" (seed: u32) {
 
     // When Check can't be done, any search has to try every one of these.
     if problems.count_decompositions(problem.rules, problem.tasks) > 1000.0 { continue }
-    rules =
-      "{problem.rules}Job/m if new: -new {problem.tasks} Check\nCheck/a: ?ok\nCheck/b: ?x ?y\n"
-    var current = plan(rules, "Job", "new ok {problem.state}", 100) catch _ { continue }
+    Problem { rules, tasks, state } = problems.as_one_job(problem)
+    var current = plan(rules, tasks, state, 100) catch _ { continue }
     for _ in 0..4 {
       if current.next() is not none { current.mark_done() }
       var attempt = copy current

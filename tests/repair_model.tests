@@ -1,0 +1,174 @@
+// Compares repair with a plain recursion that's written from README.md and NOTES.md. The last
+// resort would mend a plan even if the smaller repairs were never tried, so this checks their
+// order.
+
+import htn { Plan, Trace }
+import random
+import ./outlines { Line, children, end_of, first_refused, to_do, unfinished, word }
+import ./problems { Problem }
+import ./rulebook { Facts, facts, plan, repair }
+
+// `kept` is the position of an old line that needn't be asked about again.
+data Todo { id: Text, word: Text, depth: Size, kept: Size? = none }
+data OutOfSteps {}
+
+type Model {
+  rules: Text,
+  old_lines: List<Line>,
+  broken: Size,
+  is_under_way: Bool,
+  budget: Size,
+  steps: Int,
+  reached_at: Map<Text, Int> = Map(),
+  dead_ends: List<Text> = [],
+}
+
+fn Model.repair(edit self, state: Facts) -> List<Line>? {
+  if @solve(state, @old_children(none)) is some(lines) { return lines }
+
+  next = @old_lines.find_where(line => line.kind is :action(_)) else panic("nothing is broken")
+  for point in reverse 0..(if @is_under_way { next + 1 } else { 1 }) {
+    is_finished = to_do(@old_lines[point..end_of(@old_lines, point)]).is_empty()
+      and @old_lines[point..].any(line => line.kind is :done(_))
+    if is_finished { continue }
+
+    var todo = List<Todo>(), at = point
+    while at < @old_lines.size {
+      todo.push(afresh(@old_todo(at)))
+      at = end_of(@old_lines, at)
+    }
+
+    if @solve(state, todo) is some(lines) { return @old_lines[..point] + lines }
+  }
+
+  none
+}
+
+fn Model.solve(edit self, state: Facts, todo: [Todo]) -> List<Line>? {
+  [first, ..] = todo else return some([])
+  if @steps == @budget { fail OutOfSteps {} }
+  @steps += 1
+  @reached_at[first.id] = @steps
+  if first.kept is some(at) { return @keep_or_replan(state, at, todo) }
+
+  if first.word[0] is not 'A'..='Z' {
+    line = Line { depth: first.depth, kind: :action(first.word) }
+    match rulebook.apply(state, first.word) {
+      :ok(next) => return [line].list() + try @solve(next, todo[1..])
+      :refused(reason) => @dead_ends.push("{first.word} was refused: {reason}")
+    }
+
+    return none
+  }
+
+  methods = rulebook.methods(@rules, state, first.word)
+  if methods.is_empty() { @dead_ends.push("no method applies to {first.word}") }
+  for method in methods {
+    items = List.filled_by(method.items.size, i => match method.items[i] {
+      :task(word) | :action(word) => Todo { id: "{@steps}.{i}", word, depth: first.depth + 1 }
+    })
+
+    line = Line { depth: first.depth, kind: :task(first.word, method.name) }
+    if @solve(state, items + todo[1..]) is some(lines) { return [line].list() + lines }
+  }
+
+  none
+}
+
+fn Model.keep_or_replan(edit self, state: Facts, at: Size, todo: [Todo]) -> List<Line>? {
+  entered_at = @steps
+  line = @old_lines[at]
+  if @solve(state, @old_children(at) + todo[1..]) is some(lines) { return [line].list() + lines }
+  if line.kind is :done(_) { return none }
+
+  end = end_of(@old_lines, at)
+  got_through =
+    todo.get(1) is some(next) and @reached_at.get(next.id) is some(step) and step > entered_at
+  comes_back = at < @broken < end or (at == 0 and @is_under_way)
+  is_the_last_resort = at == 0 and todo.size == 1 and not @is_under_way
+  if (comes_back or not got_through) and not is_the_last_resort {
+    if @solve(state, [afresh(todo[0])].list() + todo[1..]) is some(lines) { return lines }
+  }
+
+  is_first_unstarted = @is_under_way and at == end_of(@old_lines, 0)
+  if is_first_unstarted and todo.size > 1 { @solve(state, todo.map(afresh)) } else { none }
+}
+
+fn Model.old_children(self, parent: Size?) -> List<Todo> {
+  children(@old_lines, parent).map(at => @old_todo(at))
+}
+
+fn Model.old_todo(self, at: Size) -> Todo {
+  line = @old_lines[at]
+  kept = if line.kind is :action(_) { none } else { some(at) }
+  Todo { id: "{at}", word: word(line), depth: line.depth, kept }
+}
+
+fn afresh(todo: Todo) -> Todo { Todo { ..todo, kept: none } }
+
+fn Model.check_trace(self, details: Trace<Text, Text>) {
+  blockers = details.blockers.filter(each => each.cause is not :stopped_before(_))
+  var reported = Map<Text, Int>(), met = Map<Text, Int>()
+  for each in blockers + details.avoided { reported.get_or_insert("{each.cause}", 0) += each.times }
+  for each in @dead_ends { met.increment(each) }
+  expect reported == met
+}
+
+// `started` is how many top-level tasks were left when an action was last done.
+fn check_against_model(
+  rules: Str,
+  edit current: Plan<Text, Text>,
+  state: Str,
+  started: Size,
+  budget: Size,
+) {
+  if first_refused(current.nodes, state) is none { return }
+  old_lines = unfinished(current.nodes)
+  broken = first_refused(old_lines, state) else panic("finished tasks have no action left")
+  is_under_way = children(old_lines, none).size == started
+  var model = Model { rules, old_lines, broken, is_under_way, budget, steps: -broken }
+  var is_out_of_steps = false
+  expected = model.repair(facts(state)) catch _ {
+    is_out_of_steps = true
+    none
+  }
+
+  _ = repair(rules, edit current, state, budget) catch e {
+    expect expected is none and is_out_of_steps == (e is :out_of_steps(_))
+    expect e.details().steps == model.steps
+    model.check_trace(e.details())
+    return
+  }
+
+  expect expected == current.nodes and current.steps == model.steps
+}
+
+test "repairs, steps and dead ends are those of a plain recursion" (seed: u32) {
+  var rng = random.new(seed)
+  for round in 0..20 {
+    drawn = problems.draw(edit rng, with_recursion: seed % 3 == 0)
+    Problem { rules, tasks, state } = if round % 4 == 0 {
+      problems.as_one_job(drawn)
+    } else {
+      drawn
+    }
+
+    var current = plan(rules, tasks, state, 100) catch _ { continue }
+    var started: Size = 0
+    for _ in 0..8 {
+      if current.nodes.find_where(line => line.kind is :action(_)) is some(next)
+          and rng.below(3) == 0 {
+        started = 1 + current.nodes[next..].count(line => line.depth == 0)
+        current.mark_done()
+      }
+
+      check_against_model(
+        rules,
+        edit current,
+        problems.draw_state(edit rng),
+        started,
+        rng.below(150),
+      )
+    }
+  }
+}
