@@ -75,6 +75,8 @@ pub type Search<State: Owned + Copy, Task: Owned + Copy + Shown, Action: Owned +
   old_nodes: List<OldNode<Task, Action>>,
   // When the search last took up each of those.
   reached_at: List<Size>,
+  // How many of them it has reached or passed, on its furthest try.
+  reached_count: Size = 0,
   // The positions from which to replan the rest of the old plan, once all else has failed. They're
   // in order, the last is tried first, and no action that's still to do comes before one.
   last_resorts: List<Size>,
@@ -330,15 +332,16 @@ fn Search.take_up_next(edit self) -> Stack<Attempt<Task>> {
   end = @old_nodes[at].end
   @position.next_old += 1
   @tracer.advance(@waiting())
-  @reached_at[at] = @tracer.now
   if @position.may_keep {
+    @reached_at[at] = @tracer.now
     @drop_expired_choices()  // This frees their states.
     @offer_scopes(at)
   } else if @old_nodes[at].node.kind is :task(_, _) {
     @position.next_old = end
-    @tracer.skip(@waiting())
   }
 
+  @reached_count = max(@reached_count, at + 1)
+  @tracer.follow_old_plan(@old_nodes.size - max(@reached_count, @position.next_old))
   @old_nodes[at].within
 }
 
@@ -353,7 +356,7 @@ fn Search.offer_scopes(edit self, at: Size) {
     }
   }
 
-  OldNode { within, end, scopes, .. } = copy @old_nodes[at]
+  OldNode { within, scopes, .. } = copy @old_nodes[at]
   for scope in scopes {
     invariant @is_level_with(old self) and @has_all_that_lasts_of(old self)
     invariant every branch: Branch<State, Task, Action> {
@@ -364,7 +367,6 @@ fn Search.offer_scopes(edit self, at: Size) {
       }
     }
 
-    @tracer.enter(@waiting(), if scope is :rest { 0 } else { @old_nodes.size - end })
     @offer(:replan(scope, at), within)
   }
 }
@@ -477,12 +479,10 @@ fn Search.offer_last_resorts(edit self) {
 
   latest = @last_resorts.last() else return
   @nodes = @old_nodes[..latest].map(each => each.node)
-  furthest = @reached_at.find_last_where(time => time > 0) else panic("the search has begun")
-  @tracer.start_over(@old_nodes.size - furthest - 1)
   @choices = @last_resorts.map(at => Choice {
     position: Position { state: @start, agenda: Stack(), next_old: at, may_keep: false },
     node_count: at,
-    offered_at: @tracer.now,
+    offered_at: 1,  // They go back to before anything was scheduled but the old plan.
     within: @old_nodes[at].within,
     alternative: :replan(:rest, at),
   })

@@ -3,6 +3,7 @@
 // Most dead ends are harmless: the bus isn't running, so the character walks. One is a blocker only
 // if the search never reaches any of the items that were waiting behind it. How long the plan was
 // at the time says nothing about that, since a detour can be long and the real obstacle early.
+// A repair also gets past a dead end by getting further through the old plan than it ever has.
 
 import ./domain { Item }
 import ./stack { Stack }
@@ -50,8 +51,12 @@ pub fn Tracer.advance(edit self, waiting: Size) {
   }
 }
 
-// Notes that the search has left out the next few items, and `waiting` more are behind them.
-pub fn Tracer.skip(edit self, waiting: Size) { @unreached.truncate(waiting) }
+// Notes that all the waiting items are an old plan's, and that the search has never reached or
+// passed the last `count` of them. An earlier pass may have given up on some of those.
+pub fn Tracer.follow_old_plan(edit self, count: Size) {
+  @unreached.truncate(count)
+  @unreached.grow_to(count, 0)
+}
 
 // Notes that the search has taken an alternative that was offered at `offered_at`. That puts
 // `added` items in front of `waiting` that were there at the time.
@@ -63,16 +68,6 @@ pub fn Tracer.branch(edit self, offered_at: Size, waiting: Size, added: Size) {
 
   if @unreached.size == waiting { @unreached.grow_by(added, @now) }
 }
-
-// Notes that the item just taken up starts a stretch of an old plan, which has `behind` items after
-// it. If an earlier pass gave up on that stretch, its items count as unreached again.
-pub fn Tracer.enter(edit self, waiting: Size, behind: Size) {
-  if @unreached.size == behind { @unreached.grow_to(waiting, @now - 1) }
-}
-
-// Notes that the search has gone back to the items that it began with, and has never reached the
-// last `count` of them.
-pub fn Tracer.start_over(edit self, count: Size) { @unreached = List.filled(count, Size(0)) }
 
 // Notes a dead end, with `waiting` items behind it.
 pub fn Tracer.record(

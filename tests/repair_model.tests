@@ -8,8 +8,10 @@ import ./outlines { Line, children, end_of, first_refused, to_do, unfinished, wo
 import ./problems { Problem }
 import ./rulebook { Facts, facts, plan, repair }
 
-// `kept` is the position of an old line that needn't be asked about again.
+// An old line's id is its position. `kept` is the position of an old line that needn't be asked
+// about again.
 data Todo { id: Text, word: Text, depth: Size, kept: Size? = none }
+data Stuck { cause: Text, waiting: List<Todo>, step: Int }
 data OutOfSteps {}
 
 type Model {
@@ -20,7 +22,10 @@ type Model {
   budget: Size,
   steps: Int,
   reached_at: Map<Text, Int> = Map(),
-  dead_ends: List<Text> = [],
+  dead_ends: List<Stuck> = [],
+  // The furthest old line that has been reached, and the step at which it first was.
+  furthest: Int = -1,
+  furthest_at: Int = 0,
 }
 
 fn Model.repair(edit self, state: Facts) -> List<Line>? {
@@ -49,20 +54,25 @@ fn Model.solve(edit self, state: Facts, todo: [Todo]) -> List<Line>? {
   if @steps == @budget { fail OutOfSteps {} }
   @steps += 1
   @reached_at[first.id] = @steps
+  if first.id.to_int() is some(at) and at > @furthest {
+    @furthest = at
+    @furthest_at = @steps
+  }
+
   if first.kept is some(at) { return @keep_or_replan(state, at, todo) }
 
   if first.word[0] is not 'A'..='Z' {
     line = Line { depth: first.depth, kind: :action(first.word) }
     match rulebook.apply(state, first.word) {
       :ok(next) => return [line].list() + try @solve(next, todo[1..])
-      :refused(reason) => @dead_ends.push("{first.word} was refused: {reason}")
+      :refused(reason) => @note("{first.word} was refused: {reason}", todo[1..])
     }
 
     return none
   }
 
   methods = rulebook.methods(@rules, state, first.word)
-  if methods.is_empty() { @dead_ends.push("no method applies to {first.word}") }
+  if methods.is_empty() { @note("no method applies to {first.word}", todo[1..]) }
   for method in methods {
     items = List.filled_by(method.items.size, i => match method.items[i] {
       :task(word) | :action(word) => Todo { id: "{@steps}.{i}", word, depth: first.depth + 1 }
@@ -106,12 +116,23 @@ fn Model.old_todo(self, at: Size) -> Todo {
 
 fn afresh(todo: Todo) -> Todo { Todo { ..todo, kept: none } }
 
+fn Model.note(edit self, cause: Str, waiting: [Todo]) {
+  @dead_ends.push(Stuck { cause, waiting, step: @steps })
+}
+
 fn Model.check_trace(self, details: Trace<Text, Text>) {
   blockers = details.blockers.filter(each => each.cause is not :stopped_before(_))
   var reported = Map<Text, Int>(), met = Map<Text, Int>()
   for each in blockers + details.avoided { reported.get_or_insert("{each.cause}", 0) += each.times }
-  for each in @dead_ends { met.increment(each) }
+  for each in @dead_ends { met.increment(each.cause) }
   expect reported == met
+
+  blamed = Set.of(blockers.map(each => "{each.cause}"))
+  never_passed = @dead_ends.filter(each => {
+    each.step >= @furthest_at and not each.waiting.any(todo => @reached_at.has(todo.id))
+  })
+
+  expect blamed == Set.of(never_passed.map(each => each.cause))
 }
 
 // `started` is how many top-level tasks were left when an action was last done.

@@ -269,3 +269,10 @@ test "many small repairs inside a task that's under way don't multiply the cost 
   current.mark_done()
   expect repair(rules, edit current, "no_link no_switch", budget: 2000) fails :exhausted(_)
 }
+
+test "a dead end that a second pass through an old task gets past isn't a blocker" {
+  var current = plan("Go/m: start on\nWork/m: ?x ?y rest", "Go Work", "x y")
+  current.mark_done()
+  stuck_on = blockers("Go/b: +x", current, "")
+  expect stuck_on.has("?y was refused: needs y") and not stuck_on.has("?x was refused: needs x")
+}
