@@ -82,3 +82,25 @@ test "a dead end that's harmless in one task and fatal in another is shown where
   expect details.avoided.is_empty()
   expect details.blockers.map(each => "{each.path()[0]}") == ["Rent: monthly"]
 }
+
+test "the same dead end is listed for each task and method that it's directly under" {
+  blockers = failure("Pay/shop: -cash\nPay/bar: -cash", "Pay").details().blockers
+  expect blockers.map(each => "{each.path()[0]}") == ["Pay: shop", "Pay: bar"]
+}
+
+test "the place where the budget ran out comes before the dead ends" {
+  why = failure("Enter/door: ?key\nEnter/window: climb", "Enter", budget: 2)
+  expect why.details().blockers.map(each => "{each.cause}")
+    == ["stopped before climb", "?key was refused: needs key"]
+}
+
+test "a report lists ten dead ends, and counts only those that it leaves out" {
+  (count, ending) = each((10, "in A: m9"), (11, "in A: m9\n  and 1 more"))
+  rules = List.filled_by(count, i => "A/m{i}: ?x").join("\n")
+  expect failure(rules, "A").explain().ends_with(ending)
+}
+
+test "a path is shortened only if that hides at least two tasks" {
+  expect not failure("A/x: A", "A", budget: 9).explain().contains("more")
+  expect failure("A/x: A", "A", budget: 10).explain().contains("(2 more)")
+}

@@ -24,3 +24,30 @@ test "a plan that nests 100,000 deep is made, repaired and carried out" {
   for _ in 0..50_000 { walk.mark_done() }
   expect walk.next() is none
 }
+
+// Task 0 is the whole outing, and task -1 is its end. A flood leaves no way to start the others.
+fn outing(flood: F64, task: Int) -> List<Method<Int, Move>> {
+  if task == -1 {
+    return [Method { name: "home", items: [:action(:step(0.5))] }]
+  }
+
+  if flood > 0.0 { return [] }
+  if task == 0 {
+    return [Method { name: "out", items: [:task(100_000), :task(-1)] }]
+  }
+
+  if task == 1 {
+    return [Method { name: "arrived", items: [:action(:wade(1.0))] }]
+  }
+
+  [Method { name: "on", items: [:action(:wade(F64(task))), :task(task - 1)] }]
+}
+
+test "the last resort takes a step for each of 100,000 tasks that can't be started over" {
+  var walk = htn.plan(0.0, [0], outing, apply, 300_000)
+  for _ in 0..99_999 { walk.mark_done() }
+
+  // An `expect … fails` would print the whole trace, with a long path for each task.
+  verdict = { "{htn.repair(1.0, edit walk, outing, apply, 100_010)}" } catch e { "{e}" }
+  expect verdict.starts_with("no plan: every alternative failed, in 100,008 steps")
+}

@@ -276,3 +276,14 @@ test "a dead end that a second pass through an old task gets past isn't a blocke
   stuck_on = blockers("Go/b: +x", current, "")
   expect stuck_on.has("?y was refused: needs y") and not stuck_on.has("?x was refused: needs x")
 }
+
+test "when a repair runs out of steps, the trace shows where in the old plan it was" {
+  (budget, place) = each(
+    (5, "stopped before Fuel\n    in Evening: out > Travel: drive\n"),
+    (6, "stopped before park\n    in Evening: out > Travel: drive > Fuel: pump\n"),
+  )
+
+  var current = plan(evening, "Evening")
+  report = { "{repair(evening, edit current, "no_suit", budget)}" } catch e { e.explain() }
+  expect report.contains(place)
+}
