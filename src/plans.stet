@@ -65,6 +65,14 @@ pub fn Plan.mark_done(edit self) {
   require @next() is not none
   claim identical(to_do(@nodes), to_do(old @nodes)[1..])
 
+  // Nothing else in the decomposition changes.
+  claim (old self).next() is some(action)
+    and (old @nodes).find_where(node => node.kind is :action(_)) is some(at)
+    and identical(@nodes, (old @nodes).with_item_at(at, Node {
+      ..(old @nodes)[at],
+      kind: :done(action),
+    }))
+
   action = @next() else panic("the plan is finished")
   proof split_at_cursor(@nodes, @cursor)
   @nodes[@cursor].kind = :done(action)
