@@ -174,13 +174,9 @@ pub proof fn Branch.widening_adds_no_plan(
   require @may_widen_to(other), other.leads_to(plan, methods, apply)
   claim @leads_to(plan, methods, apply)
 
-  unfold other.leads_to(plan, methods, apply)
-  unfold @leads_to(plan, methods, apply)
   if @goal.may_keep {
     @goal.keeping_is_optional(plan[@nodes.size..], methods, apply)
   }
-
-  unfold @goal.is_met_by(plan[@nodes.size..], methods, apply)
 }
 
 // If a branch keeps nothing, then each of its plans is on one of its children.
@@ -204,9 +200,7 @@ pub proof fn Branch.children_lose_no_plan(
     }
   }
 
-  unfold @leads_to(plan, methods, apply)
   rest = plan[@nodes.size..]
-  unfold @goal.is_met_by(rest, methods, apply) 2
   prove not rest.is_empty()
   prove identical(rest[1..], plan[@nodes.size + 1..])
   prove identical(plan[..@nodes.size + 1], @nodes + [rest[0]])

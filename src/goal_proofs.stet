@@ -14,8 +14,6 @@ pub proof fn Goal.keeping_is_optional(
     @is_met_by(nodes, methods, apply)
   }
 
-  unfold Goal { ..self, may_keep: false }.is_met_by(nodes, methods, apply)
-  unfold @is_met_by(nodes, methods, apply)
   if @todo.first() is some(next) {
     if nodes.is_empty() { return }
     if next.item is :action(action) and apply(@state, action) is :ok(state) {
@@ -60,7 +58,6 @@ pub proof fn Goal.replays(
 
   if nodes.is_empty() { return }
   replay_from_the_front(@state, nodes, apply)
-  unfold @is_met_by(nodes, methods, apply)
   if @todo.first() is some(next) {
     if next.item is :action(action) and apply(@state, action) is :ok(state) {
       Goal { ..self, state, todo: @todo[1..] }.replays(nodes[1..], methods, apply)
@@ -129,7 +126,6 @@ pub proof fn Goal.may_keep_up_to(
 
   if @at < point {
     Goal { ..self, at: @at + 1 }.may_keep_up_to(point, plan, methods, apply)
-    unfold @is_met_by(plan[@at..], methods, apply)
   }
 }
 
@@ -166,7 +162,6 @@ proof fn Goal.keeps_the_top_level(
   if @todo.first() is some(next) {
     if nodes.is_empty() or nodes[0].depth != next.depth { return }
     prove identical(@todo, [next] + @todo[1..])
-    prove identical(top_level_todo(@todo), top_level_todo([next]) + top_level_todo(@todo[1..]))
     if next.item is :action(action) and apply(@state, action) is :ok(state) {
       Goal { ..self, state, todo: @todo[1..] }.keeps_the_top_level(nodes[1..], methods, apply)
     }
@@ -180,31 +175,22 @@ proof fn Goal.keeps_the_top_level(
       } by {
         added = at_depth(method.items, next.depth + 1)
         prove top_level_todo(added).is_empty()
-        prove identical(top_level_todo(added + @todo[1..]), top_level_todo(@todo[1..]))
         Goal { ..self, todo: added + @todo[1..] }.keeps_the_top_level(nodes[1..], methods, apply)
       }
     }
   } else if @earlier.get(@at) is some(old_node) {
     prove identical(@earlier[@at..], [old_node] + @earlier[@at + 1..])
-    prove identical(
-      top_level(@earlier[@at..]),
-      top_level([old_node]) + top_level(@earlier[@at + 1..]),
-    )
     next = Goal { ..self, at: @at + 1 }
     if not nodes.is_empty() { next.keeps_the_top_level(nodes[1..], methods, apply) }
     if old_node.kind is :action(action) {
       todo = at_depth<Task, Action>([:action(action)], old_node.depth)
-      prove top_level_todo(todo).is_empty()
       Goal { ..next, todo }.keeps_the_top_level(nodes, methods, apply)
     }
 
     if old_node.kind is :task(task, _) {
       todo = at_depth<Task, Action>([:task(task)], old_node.depth)
       end = end_of(@earlier, @at)
-      prove identical(top_level_todo(todo), top_level([old_node]))
       prove top_level(@earlier[@at + 1..end]).is_empty()
-      prove identical(@earlier[@at + 1..], @earlier[@at + 1..end] + @earlier[end..])
-      prove identical(top_level(@earlier[@at + 1..]), top_level(@earlier[end..]))
       Goal { ..self, todo, at: end }.keeps_the_top_level(nodes, methods, apply)
     }
   }

@@ -50,8 +50,6 @@ pub fn replan<State: Owned + Copy, Task: Owned + Copy + Shown, Action: Owned + C
     }
   } by {
     prove repair.is_waiting(repair.last_resort(kept))
-    unfold repair.last_resort(kept).leads_to(plan, methods, apply)
-    prove repair.last_resort(kept).leads_to(plan, methods, apply)
   }
 
   var repaired = repair.run(methods, apply, budget, free_steps: working)
@@ -140,9 +138,6 @@ fn restart_points<Task: Owned + Copy, Action: Owned + Copy>(
   next = old_nodes.find_where(each => each.node.kind is :action(_)) else panic("one was refused")
   last_done = old_nodes[..next].find_last_where(each => each.node.kind is :done(_)) else -1
   prove next == next_action(outline(old_nodes))
-  prove every at in 0..=next {
-    is_restart_point(outline(old_nodes), at) == (at > last_done or old_nodes[at].end > next)
-  }
 
   var points = List<Size>()
   for at in 0..next + 1 {

@@ -172,10 +172,6 @@ pub fn Search.run(
 
   proof {
     unfold @branch().leads_to(@nodes, methods, apply)
-    prove @branch().goal.todo.is_empty() and @branch().goal.at == @branch().goal.earlier.size
-    unfold @branch().goal.is_met_by(@nodes[@nodes.size..], methods, apply)
-    prove @branch().leads_to(@nodes, methods, apply)
-    prove @may_find(@nodes, methods, apply)
     if (old self).is_new() { (old self).finds_only_its_goal(@nodes, methods, apply) }
   }
 
@@ -357,18 +353,7 @@ fn Search.offer_scopes(edit self, at: Size) {
   }
 
   OldNode { within, scopes, .. } = copy @old_nodes[at]
-  for scope in scopes {
-    invariant @is_level_with(old self) and @has_all_that_lasts_of(old self)
-    invariant every branch: Branch<State, Task, Action> {
-      if @is_waiting(branch) {
-        (old self).is_waiting(branch)
-          or identical(branch, @branch().replanning_task(at))
-          or identical(branch, @branch().replanning_rest(at))
-      }
-    }
-
-    @offer(:replan(scope, at), within)
-  }
+  for scope in scopes { @offer(:replan(scope, at), within) }
 }
 
 fn Search.offer_methods(
@@ -385,19 +370,7 @@ fn Search.offer_methods(
       })
   }
 
-  while methods.pop() is some(method) {
-    invariant @is_level_with(old self)
-    invariant methods.size <= (old methods).size
-      and identical(methods, (old methods)[..methods.size])
-    invariant every branch: Branch<State, Task, Action> {
-      @is_waiting(branch)
-        == ((old self).is_waiting(branch) or any i in methods.size..(old methods).size {
-          identical(branch, @branch().with_method(within.size(), task, (old methods)[i]))
-        })
-    }
-
-    @offer(:method(task, method), within)
-  }
+  while methods.pop() is some(method) { @offer(:method(task, method), within) }
 }
 
 fn Search.offer(
@@ -495,15 +468,7 @@ fn Search.drop_expired_choices(edit self) {
     and identical(self, Search { ..old self, choices: (old @choices)[..@choices.size] })
   claim @has_all_that_lasts_of(old self)
 
-  while @choices.last() is some(choice) and @has_expired(choice) {
-    invariant @choices.size <= old @choices.size
-      and identical(self, Search { ..old self, choices: (old @choices)[..@choices.size] })
-    invariant every i in @choices.size..old @choices.size {
-      (old @choices)[i].alternative is :replan(:task, _)
-    }
-
-    _ = @choices.pop()
-  }
+  while @choices.last() is some(choice) and @has_expired(choice) { _ = @choices.pop() }
 }
 
 fn Search.has_expired(self, choice: Choice<State, Task, Action>) -> Bool {
@@ -522,7 +487,6 @@ fn Position.schedule<State: Owned, Task: Owned + Copy, Action: Owned + Copy>(
   claim identical(todo_of(@agenda), at_depth(old items, within.size()) + todo_of(old @agenda))
 
   while items.pop() is some(item) {
-    invariant items.size <= (old items).size and identical(items, (old items)[..items.size])
     invariant identical(
       todo_of(@agenda),
       at_depth((old items)[items.size..], within.size()) + todo_of(old @agenda),

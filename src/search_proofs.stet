@@ -176,11 +176,9 @@ pub proof fn Search.finds_only_its_goal(
   claim state_after(@start.value, plan, apply) is not none
 
   goal = @branch().goal
-  unfold @branch().leads_to(plan, methods, apply)
   prove every at in @last_resorts {
     if @last_resort(at).leads_to(plan, methods, apply) { goal.is_met_by(plan, methods, apply) }
   } by {
-    unfold @last_resort(at).leads_to(plan, methods, apply)
     Goal { ..goal, at }.keeping_is_optional(plan[at..], methods, apply)
     goal.may_keep_up_to(at, plan, methods, apply)
   }
