@@ -22,7 +22,7 @@ README.md sets each of these beside what checks it.
 - A repaired plan leaves out the finished top-level tasks, and the done actions of any task that was replanned.
 - A top-level task with no actions counts as finished only once a later task has been started.
 - Once repair has got through a task, it comes back to replan that task by itself only if it's around the first refused action, or is the top-level task that's under way. Otherwise it's replanned along with all that follows it.
-- A finished subtask is done again only if a task around it is started over.
+- A finished subtask is done again only if a task around it is started over. One with no actions counts as finished only while the plan shows a later action as done.
 - In a repair's trace, a dead end also counts as worked around if the search later gets further through the old plan than it had before.
 - A trace merges dead ends that print alike and are directly under the same task and method, and gives one path for them.
 - `explain` lists ten dead ends of each kind unless it's given a `limit`, and shows only the ends of a long path. The trace itself has them all.

@@ -88,29 +88,36 @@ A trace's `blockers` are the dead ends that the search never got past, and `avoi
 
 ## What's proved, and what's tested
 Proved, for calls that return:
-- Every plan from `plan` or `repair` replays from the given state with no action refused. `remaining`, `next` and `mark_done` hand out just those actions, in order.
+- Every plan from `plan` or `repair` replays from the given state with no action refused. `remaining`, `next` and `mark_done` hand out just those actions, in order, and `mark_done` changes nothing else in the decomposition.
 - A fresh plan does all your tasks, in order, and nothing else. Each task's method is one that `methods` offers in the state that the actions before it lead to.
-- A repaired plan is the old one without its finished top-level tasks, in which each task is either kept or planned afresh in that way.
-- If `plan` says `:exhausted`, no such plan exists.
-- If `repair` says `:exhausted`, planning the rest afresh can't work. For a plan that's under way, that goes for starting from the next action, or from any unfinished task before or around it.
+- A repaired plan is the old one without its finished top-level tasks. Each of its other tasks is either kept or planned afresh in that way.
 - `repair` returns `:unchanged` exactly when the remaining plan still works. Then, and when it fails, the plan is as it was.
+- If `plan` says `:exhausted`, there's no plan for your tasks.
+- If `repair` says `:exhausted`, the rest can't be planned afresh. For a plan that's under way, that goes for starting at the next action, and at any unfinished task before or around it.
 - If a budget finds a plan or a repair, every larger budget finds the same one.
 - The steps reported for a new or repaired plan are within the budget, and those reported with `:out_of_steps` are all of it.
 
-Generic code is proved for the types and functions that it's given. Here those are the demo's, and arbitrary lookup tables over numbered states, tasks and actions (proved.stet).
+src/goals.stet defines the terms that those claims use, and shares no code with the search.
 
-Only tested, by examples and on random domains:
-- Fresh plans, step counts, exhaustion and traces match those of a plain recursive planner.
-- Repair widens only when it has to, never restarts a finished task, and isn't exhausted while replanning a task around the first refused action, or all the unfinished tasks, would work.
+Where the proofs stop:
+- Generic code is proved for the types and functions that it's given. Here those are the demo's, and arbitrary lookup tables over numbered states, tasks and actions (proved.stet).
+- An exhausted repair may have missed a plan that keeps a method which is no longer offered, for a task that hasn't been started. NOTES.md says why.
+- They don't say that a large enough budget gets an answer. With a method that recurses forever, none does.
+
+Only tested, by examples and against plain recursive planners on random domains, whose methods depend on the state:
+- A fresh plan is the first that works, in the order that methods are offered.
+- Repair replans the smallest task first, widens in the order given above, and doesn't restart a finished subtask by itself.
+- A task still counts as under way after a repair has replaced all that was done of it.
+- How steps are counted, and all that a trace says. Its paths and its wording are tested only by examples.
 
 | Rule in NOTES.md | Proved by the claims on | Tested in tests/ by |
 |-|-|-|
 | 1. A plan can be carried out | `plan`, `repair`, `next`, `mark_done`, `remaining` | plan_model, repair_rules |
-| 2. It does my tasks, in order, by my methods | `plan`, `repair` | plan_model, repair_rules |
+| 2. It does my tasks, in order, by my methods | `plan`, `repair` | planning, plan_model, repair_rules |
 | 3. A plan that works is left alone | `repair` | repairing, repair_rules |
-| 4. Repair starts small, and restarts no finished task | Nothing | repairing, repair_rules |
-| 5. "Exhausted" is true | `plan`, `repair` | planning, plan_model, repair_rules |
+| 4. Repair starts small, and restarts no finished task | `repair`, only for the finished tasks | repairing, repair_model, repair_rules |
+| 5. "Exhausted" is true | `plan`, `repair` | planning, plan_model, repairing, repair_rules |
 | 6. A larger budget loses no plan | `plan_twice`, `repair_twice` | plan_model, repair_rules |
-| 7. I can see what got stuck | Nothing | explaining, plan_model, repairing |
+| 7. I can see what got stuck | Nothing | explaining, plan_model, repairing, repair_model |
 
-Indexes and counts are checked at run time where they aren't proved, and `mark_done` panics on a finished plan.
+Checked at run time: the indexes and counts that aren't proved, and that the depths in a plan that's being repaired make an outline. `mark_done` panics on a finished plan.

@@ -61,7 +61,8 @@ pub fn plan<State: Owned + Copy, Task: Owned + Copy + Shown, Action: Owned + Cop
 
 // Makes the rest of a plan work from `state`, which is how the world is now. If it already does,
 // nothing changes, whatever the budget. Otherwise the smallest task around the first refused action
-// is planned again, and then wider ones. A failure leaves the plan as it was.
+// is planned again, and then wider ones. As a last resort, all that isn't done is planned afresh. A
+// failure leaves the plan as it was.
 //
 // A task that's under way may be planned again, so methods should skip what the state shows is
 // done.
