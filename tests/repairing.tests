@@ -178,6 +178,27 @@ test "a method that's no longer offered is kept for as long as its actions work"
   expect repair(rules, edit current, "no_cake") == :repaired and actions(current) == "swim soup"
 }
 
+const shopping = """
+  Shop/in person: +town buy
+  Shop/by phone: call
+  Go/already there if town:
+  """
+
+test "a task that needed nothing is planned again if the repair takes away what it counted on" {
+  expect after_surprise("{shopping}\nGo/on foot: +town", "Shop Go", "", 0, "no_buy") == "call +town"
+  expect after_surprise(shopping, "Shop Go", "", 0, "no_buy") fails :exhausted(_)
+}
+
+test "if that task has no other method, the repair finds another way to give it what it needs" {
+  rules = "{shopping}\nShop/at the market: +town haggle"
+  expect after_surprise(rules, "Shop Go", "", 0, "no_buy") == "+town haggle"
+}
+
+test "a task that still needs nothing is kept, even if a better method would now work" {
+  rules = "Go/for fun: stroll\n{shopping}"
+  expect after_surprise(rules, "Shop Go", "no_stroll", 0, "town no_buy") == "call"
+}
+
 // The causes of the dead ends that block a repair which is impossible.
 fn blockers(rules: Str, take current: Plan<Text, Text>, state: Str) -> List<Text> {
   _ = repair(rules, edit current, state) catch :exhausted(details) {
