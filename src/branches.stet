@@ -38,13 +38,13 @@ pub spec fn Branch.is_answered_by(
   methods: Methods<State, Task, Action>,
   apply: Apply<State, Action>,
 ) -> Bool {
-  Goal { state, todo, earlier, at, may_keep } = @goal
+  Goal { state, todo, earlier, at, keeping } = @goal
   match answer {
     :offered(task, list) => identical(list, offered(state, task, methods))
       and if todo.first() is some(next) {
         identical(next.item, :task(task))
       } else {
-        not may_keep
+        keeping == :no_task
           and earlier.get(at) is some(node)
           and node.kind is :task(old_task, _)
           and identical(old_task, task)
@@ -58,18 +58,18 @@ pub spec fn Branch.is_answered_by(
     :kept(kind) => todo.is_empty()
       and earlier.get(at) is some(node)
       and identical(node.kind, kind)
-      and (kind is :done(_) or (may_keep and kind is :task(_, _)))
+      and (kind is :done(_) or (keeping.allows(earlier, at) and kind is :task(_, _)))
   }
 }
 
 // The branch without its next item.
 pub spec fn Branch.passed(self) -> Branch<State, Task, Action> {
-  Goal { todo, earlier, at, may_keep, .. } = @goal
+  Goal { todo, earlier, at, keeping, .. } = @goal
   if not todo.is_empty() {
     return Branch { ..self, goal: Goal { ..@goal, todo: todo[1..] } }
   }
 
-  is_replanned = not may_keep and earlier.get(at) is some(node) and node.kind is :task(_, _)
+  is_replanned = keeping == :no_task and earlier.get(at) is some(node) and node.kind is :task(_, _)
   Branch {
     ..self,
     goal: Goal { ..@goal, at: if is_replanned { end_of(earlier, at) } else { at + 1 } },
@@ -111,12 +111,13 @@ pub spec fn Branch.replanning_task(self, at: Int) -> Branch<State, Task, Action>
   node = @goal.earlier.get(at) else return back
   :task(task, _) = node.kind else return back
   todo = at_depth<Task, Action>([:task(task)], node.depth)
-  Branch { ..self, goal: Goal { ..@goal, todo, at: end_of(@goal.earlier, at) } }
+  keeping = @goal.keeping.after_a_change()
+  Branch { ..self, goal: Goal { ..@goal, todo, at: end_of(@goal.earlier, at), keeping } }
 }
 
 // The branch that replans all of the earlier plan's tasks from `at` on.
 pub spec fn Branch.replanning_rest(self, at: Int) -> Branch<State, Task, Action> {
-  Branch { ..self, goal: Goal { ..@goal, at, may_keep: false } }
+  Branch { ..self, goal: Goal { ..@goal, at, keeping: :no_task } }
 }
 
 // Whether `child` takes up the next item, which is at `depth`, in a way that the answer allows.
@@ -174,7 +175,7 @@ pub proof fn Branch.widening_adds_no_plan(
   require @may_widen_to(other), other.leads_to(plan, methods, apply)
   claim @leads_to(plan, methods, apply)
 
-  if @goal.may_keep {
+  if @goal.keeping != :no_task {
     @goal.keeping_is_optional(plan[@nodes.size..], methods, apply)
   }
 }
@@ -189,7 +190,7 @@ pub proof fn Branch.children_lose_no_plan(
   apply: Apply<State, Action>,
 ) {
   require @has_next_at(depth), @is_answered_by(answer, methods, apply)
-  require not @goal.may_keep, @leads_to(plan, methods, apply)
+  require @goal.keeping == :no_task, @leads_to(plan, methods, apply)
   claim match answer {
     :kept(kind) => @passed().with_node(depth, kind).leads_to(plan, methods, apply)
     :applied(action, :ok(state)) =>

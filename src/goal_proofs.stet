@@ -10,7 +10,7 @@ pub proof fn Goal.keeping_is_optional(
   apply: Apply<State, Action>,
 ) {
   decreases (max(@earlier.size - @at, 0), nodes.size)
-  claim if Goal { ..self, may_keep: false }.is_met_by(nodes, methods, apply) {
+  claim if Goal { ..self, keeping: :no_task }.is_met_by(nodes, methods, apply) {
     @is_met_by(nodes, methods, apply)
   }
 
@@ -23,7 +23,7 @@ pub proof fn Goal.keeping_is_optional(
     if next.item is :task(task) {
       prove every method in offered(@state, task, methods) {
         todo = at_depth(method.items, next.depth + 1) + @todo[1..]
-        if Goal { ..self, todo, may_keep: false }.is_met_by(nodes[1..], methods, apply) {
+        if Goal { ..self, todo, keeping: :no_task }.is_met_by(nodes[1..], methods, apply) {
           Goal { ..self, todo }.is_met_by(nodes[1..], methods, apply)
         }
       } by {
@@ -41,7 +41,12 @@ pub proof fn Goal.keeping_is_optional(
 
     if old_node.kind is :task(task, _) {
       todo = at_depth<Task, Action>([:task(task)], old_node.depth)
-      Goal { ..self, todo, at: end_of(@earlier, @at) }.keeping_is_optional(nodes, methods, apply)
+      Goal {
+        ..self,
+        todo,
+        at: end_of(@earlier, @at),
+        keeping: @keeping.after_a_change(),
+      }.keeping_is_optional(nodes, methods, apply)
     }
   }
 }
@@ -84,7 +89,9 @@ pub proof fn Goal.replays(
 
     if old_node.kind is :task(task, _) {
       todo = at_depth<Task, Action>([:task(task)], old_node.depth)
-      Goal { ..self, todo, at: end_of(@earlier, @at) }.replays(nodes, methods, apply)
+      Goal { ..self, todo, at: end_of(@earlier, @at), keeping: @keeping.after_a_change() }.replays(
+        nodes, methods, apply,
+      )
     }
   }
 }
@@ -115,7 +122,9 @@ pub proof fn Goal.may_keep_up_to(
   methods: Methods<State, Task, Action>,
   apply: Apply<State, Action>,
 ) {
-  require @todo.is_empty() and @may_keep and 0 <= @at <= point <= min(@earlier.size, plan.size)
+  require @todo.is_empty()
+    and @keeping == :any_task
+    and 0 <= @at <= point <= min(@earlier.size, plan.size)
   require every i in 0..point {
     identical(plan[i], @earlier[i]) and plan[i].kind is not :action(_)
   }
@@ -191,7 +200,9 @@ proof fn Goal.keeps_the_top_level(
       todo = at_depth<Task, Action>([:task(task)], old_node.depth)
       end = end_of(@earlier, @at)
       prove top_level(@earlier[@at + 1..end]).is_empty()
-      Goal { ..self, todo, at: end }.keeps_the_top_level(nodes, methods, apply)
+      Goal { ..self, todo, at: end, keeping: @keeping.after_a_change() }.keeps_the_top_level(
+        nodes, methods, apply,
+      )
     }
   }
 }

@@ -36,8 +36,8 @@ pub spec fn redoes<State: Owned + Copy, Task: Owned + Copy + Shown, Action: Owne
   }
 
   earlier = unfinished(before.nodes, 0)
-  proof Goal { state, earlier, may_keep: true }.keeps_the_top_level(nodes, methods, apply)
-  Goal { state, earlier, may_keep: true }.is_met_by(nodes, methods, apply)
+  proof Goal { state, earlier, keeping: :any_task }.keeps_the_top_level(nodes, methods, apply)
+  Goal { state, earlier, keeping: :any_task }.is_met_by(nodes, methods, apply)
 }
 
 // Whether `nodes` start with `kept` nodes of the unfinished part of a plan, and then plan all its
@@ -78,6 +78,25 @@ pub spec data Todo<Task: Owned + Copy, Action: Owned + Copy> {
   depth: Int,
 }
 
+// Which of an earlier plan's tasks may keep their methods without those being offered again.
+pub type Keeping = any_task | tasks_with_items | no_task
+
+// A method with no items says that the state leaves nothing to do, and has no action that could be
+// refused if that's wrong. So once an earlier task has changed, it has to be offered again.
+pub spec fn Keeping.after_a_change(self) -> Keeping {
+  if self == :any_task { :tasks_with_items } else { self }
+}
+
+pub spec fn Keeping.allows<Task: Owned + Copy, Action: Owned + Copy>(
+  self,
+  earlier: [Node<Task, Action>],
+  at: Int,
+) -> Bool {
+  require 0 <= at < earlier.size
+
+  self == :any_task or (self == :tasks_with_items and end_of(earlier, at) > at + 1)
+}
+
 // What a plan has to do, starting from `state`: the items in `todo`, and then what an earlier plan
 // did from `at` on.
 pub spec data Goal<State: Owned + Copy, Task: Owned + Copy, Action: Owned + Copy> {
@@ -85,8 +104,7 @@ pub spec data Goal<State: Owned + Copy, Task: Owned + Copy, Action: Owned + Copy
   todo: List<Todo<Task, Action>> = [],
   earlier: List<Node<Task, Action>> = [],
   at: Int = 0,
-  // Whether the earlier plan's tasks may keep their methods without those being offered again.
-  may_keep: Bool = false,
+  keeping: Keeping = :no_task,
 }
 
 // Whether a plan's nodes do all that, in order, and nothing else. Each action has to be accepted,
@@ -127,8 +145,8 @@ pub spec fn Goal.is_met_by(
     }
     :task(task, _) => {
       todo = at_depth<Task, Action>([:task(task)], old_node.depth)
-      (@may_keep and is_kept)
-        or Goal { ..self, todo, at: end_of(@earlier, @at) }.is_met_by(nodes, methods, apply)
+      afresh = Goal { ..self, todo, at: end_of(@earlier, @at), keeping: @keeping.after_a_change() }
+      (@keeping.allows(@earlier, @at) and is_kept) or afresh.is_met_by(nodes, methods, apply)
     }
   }
 }

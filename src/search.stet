@@ -104,7 +104,7 @@ pub fn Search.new(
     state,
     todo: at_depth(tasks.map(task => Item<Task, Action>.task(task)), 0),
     earlier: outline(old_nodes),
-    may_keep: not old_nodes.is_empty(),
+    keeping: if old_nodes.is_empty() { :no_task } else { :any_task },
   })
 
   start = Frozen.of(state)
@@ -233,7 +233,7 @@ fn Search.step(
   }
 
   prove every plan: List<Node<Task, Action>> {
-    if not before.goal.may_keep and before.leads_to(plan, methods, apply) {
+    if before.goal.keeping == :no_task and before.leads_to(plan, methods, apply) {
       goes_on and @will_try(plan, methods, apply)
     }
   } by {
@@ -279,7 +279,7 @@ fn Search.absorb(edit self, take answer: Answer<State, Task, Action>) -> Bool {
   }
 
   claim every branch: Branch<State, Task, Action> {
-    if not branch.goal.may_keep
+    if branch.goal.keeping == :no_task
         and ((old self).is_waiting(branch)
           or before.has_child((old self).next_depth(), answer, branch)) {
       result and @is_open(branch)
@@ -408,7 +408,9 @@ fn Search.take_choice(edit self) -> Bool {
   }
 
   claim every branch: Branch<State, Task, Action> {
-    if (old self).is_waiting(branch) and not branch.goal.may_keep { result and @is_open(branch) }
+    if (old self).is_waiting(branch) and branch.goal.keeping == :no_task {
+      result and @is_open(branch)
+    }
   }
 
   @drop_expired_choices()

@@ -38,14 +38,14 @@ pub spec fn Search.will_try(
   apply: Apply<State, Action>,
 ) -> Bool {
   any branch: Branch<State, Task, Action> {
-    @is_open(branch) and not branch.goal.may_keep and branch.leads_to(plan, methods, apply)
+    @is_open(branch) and branch.goal.keeping == :no_task and branch.leads_to(plan, methods, apply)
   }
 }
 
 // Whether every branch that was waiting in `before`, and can't expire, is still waiting.
 spec fn Search.has_all_that_lasts_of(self, before: Search<State, Task, Action>) -> Bool {
   every branch: Branch<State, Task, Action> {
-    if before.is_waiting(branch) and not branch.goal.may_keep { @is_waiting(branch) }
+    if before.is_waiting(branch) and branch.goal.keeping == :no_task { @is_waiting(branch) }
   }
 }
 
@@ -59,7 +59,7 @@ spec fn Position.branch<State: Owned + Copy, Task: Owned + Copy, Action: Owned +
     todo: todo_of(@agenda),
     earlier: outline(old_nodes),
     at: @next_old,
-    may_keep: @may_keep,
+    keeping: if @may_keep { :any_task } else { :no_task },
   }
 
   Branch { nodes, goal }

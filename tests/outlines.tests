@@ -10,6 +10,10 @@ pub fn end_of(lines: [Line], at: Size) -> Size {
   at + 1 + (after.find_where(line => line.depth <= lines[at].depth) else after.size)
 }
 
+pub fn is_empty_task(lines: [Line], at: Size) -> Bool {
+  lines[at].kind is :task(_, _) and end_of(lines, at) == at + 1
+}
+
 pub fn word(line: Line) -> Text {
   match line.kind {
     :task(name, _) | :action(name) | :done(name) => name

@@ -4,7 +4,8 @@
 import htn { Item, Method, Plan }
 import random
 import ./outlines {
-  Line, children, end_of, first_refused, item_of, state_after, to_do, top_level, unfinished, word,
+  Line, children, end_of, first_refused, is_empty_task, item_of, state_after, to_do, top_level,
+  unfinished, word,
 }
 import ./problems { Problem }
 import ./rulebook { Facts, facts, plan, repair }
@@ -39,6 +40,19 @@ fn is_kept_or_fresh(
     is_kept = after[at] == before[was] and is_kept_or_fresh(rules, start, before, after, was, at)
     is_replanned = word(after[at]) == word(before[was]) and is_fresh(rules, start, after, at)
     if not is_kept and not is_replanned { return false }
+  }
+
+  true
+}
+
+// Whether each task with no items, from the first change on, needs nothing when its turn comes.
+fn skips_no_work(rules: Str, start: Str, before: [Line], after: [Line]) -> Bool {
+  var has_changed = false
+  for at, line in after {
+    has_changed = has_changed or before.get(at) != line
+    if has_changed and is_empty_task(after, at) and not is_fresh(rules, start, after, at) {
+      return false
+    }
   }
 
   true
@@ -141,6 +155,7 @@ fn check_repair(rules: Str, edit current: Plan<Text, Text>, state: Str, with_rec
   old_lines = unfinished(before.nodes)
   expect first_refused(current.nodes, state) is none
   expect is_kept_or_fresh(rules, state, old_lines, current.nodes)
+  expect skips_no_work(rules, state, old_lines, current.nodes)
   expect top_level(current.nodes) == top_level(old_lines)
   if current.nodes.find_last_where(line => line.kind is :done(_)) is some(last) {
     expect current.nodes[..last + 1] == old_lines[..last + 1]
