@@ -19,6 +19,7 @@ README.md sets each of these beside what checks it.
 
 ## Other rules
 - Repair doesn't charge the budget for checking the plan, or for the part before the first refused action. From there on, each node that it keeps costs a step too. The last resort is charged for all that it plans, so an impossible repair can cost a fresh search for each task around the next action.
+- A method with no items that's no longer offered isn't a dead end in a repair's trace, which shows what became of replanning its task.
 - A repaired plan leaves out the finished top-level tasks, and the done actions of any task that was replanned.
 - A top-level task with no actions counts as finished only once a later task has been started.
 - Once repair has got through a task, it comes back to replan that task by itself only if it's around the first refused action, or is the top-level task that's under way. Otherwise it's replanned along with all that follows it.

@@ -72,6 +72,7 @@ If none of that works and a task is under way, the last resort is to keep what's
 
 - A task that's under way can be replanned from its beginning. So have its methods skip what the state shows is done, as "already there" does above.
 - A plan works if `apply` accepts its actions. Repair doesn't ask whether the methods that it keeps would still be offered, so put any condition that has to hold in `apply`.
+- The exception is a method with no items that comes after a replanned task, which may have been what made it true. If it's no longer offered, its task is replanned too. Anywhere else, "already there" isn't checked again. If the world itself can undo it, give it an action that does nothing, and that `apply` refuses unless it's true.
 
 ## Failures
 If the bakery were shut during the strike, `explain()` for a fresh plan would say:
@@ -90,7 +91,7 @@ A trace's `blockers` are the dead ends that the search never got past, and `avoi
 Proved, for calls that return:
 - Every plan from `plan` or `repair` replays from the given state with no action refused. `remaining`, `next` and `mark_done` hand out just those actions, in order, and `mark_done` changes nothing else in the decomposition.
 - A fresh plan does all your tasks, in order, and nothing else. Each task's method is one that `methods` offers in the state that the actions before it lead to.
-- A repaired plan is the old one without its finished top-level tasks. Each of its other tasks is either kept or planned afresh in that way.
+- A repaired plan is the old one without its finished top-level tasks. Each of its other tasks is either kept or planned afresh in that way. After a task that's planned afresh, each method with no items is offered in the state reached.
 - `repair` returns `:unchanged` exactly when the remaining plan still works. Then, and when it fails, the plan is as it was.
 - If `plan` says `:exhausted`, there's no plan for your tasks.
 - If `repair` says `:exhausted`, the rest can't be planned afresh. For a plan that's under way, that goes for starting at the next action, and at any unfinished task before or around it.

@@ -65,7 +65,8 @@ pub fn plan<State: Owned + Copy, Task: Owned + Copy + Shown, Action: Owned + Cop
 // failure leaves the plan as it was.
 //
 // A task that's under way may be planned again, so methods should skip what the state shows is
-// done.
+// done. After a task that's planned again, a method with no items is kept only if it's still
+// offered.
 pub fn repair<State: Owned + Copy, Task: Owned + Copy + Shown, Action: Owned + Copy + Shown>(
   state: State,
   edit current: Plan<Task, Action>,

@@ -58,7 +58,15 @@ pub spec fn Branch.is_answered_by(
     :kept(kind) => todo.is_empty()
       and earlier.get(at) is some(node)
       and identical(node.kind, kind)
-      and (kind is :done(_) or (keeping.allows(earlier, at) and kind is :task(_, _)))
+      and match kind {
+        :done(_) => true
+        :action(_) => false
+        :task(task, name) => keeping.allows(earlier, at)
+          or (keeping == :tasks_with_items and any method in offered(state, task, methods) {
+            method.name == name and method.items.is_empty()
+          })
+      }
+    :withdrawn => keeping != :no_task
   }
 }
 
@@ -130,7 +138,7 @@ pub spec fn Branch.has_child(
   match answer {
     :kept(kind) => identical(child, @passed().with_node(depth, kind))
     :applied(action, :ok(state)) => identical(child, @passed().with_action(depth, action, state))
-    :applied(_, :refused(_)) => false
+    :applied(_, :refused(_)) | :withdrawn => false
     :offered(task, list) => any method in list {
       identical(child, @passed().with_method(depth, task, method))
     }
@@ -195,7 +203,7 @@ pub proof fn Branch.children_lose_no_plan(
     :kept(kind) => @passed().with_node(depth, kind).leads_to(plan, methods, apply)
     :applied(action, :ok(state)) =>
       @passed().with_action(depth, action, state).leads_to(plan, methods, apply)
-    :applied(_, :refused(_)) => false
+    :applied(_, :refused(_)) | :withdrawn => false
     :offered(task, list) => any method in list {
       @passed().with_method(depth, task, method).leads_to(plan, methods, apply)
     }

@@ -5,7 +5,7 @@ part search_proofs
 
 import ./branches { Branch }
 import ./domain { Applied, Apply, Item, Method, Methods }
-import ./goals { Goal, Todo, at_depth, end_of }
+import ./goals { Goal, Keeping, Todo, at_depth, end_of }
 import ./plans { Node, NodeKind, Plan, state_after }
 import ./stack { Stack }
 import ./tracer { Tracer }
@@ -40,8 +40,7 @@ data Position<State: Owned, Task: Owned, Action: Owned> {
   agenda: Stack<Job<Task, Action>>,
   // Where the old plan goes on, once the agenda is empty.
   next_old: Size = 0,
-  // Whether the old plan's tasks may keep their methods. If not, each is planned afresh.
-  may_keep: Bool,
+  keeping: Keeping,
 }
 
 type Alternative<Task: Owned, Action: Owned> =
@@ -59,11 +58,13 @@ data Choice<State: Owned, Task: Owned, Action: Owned> {
 }
 
 // What the user's functions say about an item. They aren't asked about an old plan's actions that
-// are done, or the tasks that are kept.
+// are done, or the tasks that may be kept without asking.
 pub type Answer<State: Owned, Task: Owned, Action: Owned> =
   | offered(Task, List<Method<Task, Action>>)
   | applied(Action, Applied<State>)
   | kept(NodeKind<Task, Action>)
+  // An old task's method had no items, and is no longer offered.
+  | withdrawn
 
 pub type Search<State: Owned + Copy, Task: Owned + Copy + Shown, Action: Owned + Copy + Shown> {
   pub readonly start: Frozen<State>,
@@ -111,7 +112,7 @@ pub fn Search.new(
   var position = Position<State, Task, Action> {
     state: start,
     agenda: Stack(),
-    may_keep: not old_nodes.is_empty(),
+    keeping: if old_nodes.is_empty() { :no_task } else { :any_task },
   }
 
   position.schedule(tasks.map(task => :task(task)), Stack())
@@ -259,10 +260,16 @@ fn Search.consult(
     }
   }
 
-  kind = @old_nodes[@position.next_old].node.kind
+  at = @position.next_old
+  kind = @old_nodes[at].node.kind
   match kind {
     :action(action) => :applied(action, apply(state, action))
-    :task(task, _) if not @position.may_keep => :offered(task, methods(state, task))
+    :task(task, _) if @position.keeping == :no_task => :offered(task, methods(state, task))
+    :task(task, name)
+        if @position.keeping == :tasks_with_items and @old_nodes[at].end == at + 1 => {
+      is_offered = methods(state, task).any(each => each.name == name and each.items.is_empty())
+      if is_offered { :kept(kind) } else { :withdrawn }
+    }
     :task(_, _) | :done(_) => :kept(kind)
   }
 }
@@ -292,6 +299,8 @@ fn Search.absorb(edit self, take answer: Answer<State, Task, Action>) -> Bool {
       @nodes.push(Node { depth: within.size(), kind })
       true
     }
+    // This isn't a dead end for the trace, since the task's own scope is the next choice.
+    :withdrawn => @take_choice()
     :applied(action, :ok(state)) => {
       @position.state = Frozen.of(state)
       @nodes.push(Node { depth: within.size(), kind: :action(action) })
@@ -328,7 +337,7 @@ fn Search.take_up_next(edit self) -> Stack<Attempt<Task>> {
   end = @old_nodes[at].end
   @position.next_old += 1
   @tracer.advance(@waiting())
-  if @position.may_keep {
+  if @position.keeping != :no_task {
     @reached_at[at] = @tracer.now
     @drop_expired_choices()  // This frees their states.
     @offer_scopes(at)
@@ -342,7 +351,7 @@ fn Search.take_up_next(edit self) -> Stack<Attempt<Task>> {
 }
 
 fn Search.offer_scopes(edit self, at: Size) {
-  proved require @position.agenda.size() == 0 and @position.may_keep
+  proved require @position.agenda.size() == 0 and @position.keeping != :no_task
   claim @is_level_with(old self) and @has_all_that_lasts_of(old self)
   claim every branch: Branch<State, Task, Action> {
     if @is_waiting(branch) {
@@ -378,7 +387,7 @@ fn Search.offer(
   take alternative: Alternative<Task, Action>,
   within: Stack<Attempt<Task>>,
 ) {
-  proved require alternative is not :replan(:task, _) or @position.may_keep
+  proved require alternative is not :replan(:task, _) or @position.keeping != :no_task
   proved require if alternative is :replan(_, at) {
     @position.agenda.size() == 0
       and at < @old_nodes.size
@@ -430,12 +439,13 @@ fn Search.take_choice(edit self) -> Bool {
     :replan(:task | :lasting_task, at) => {
       :task(task, _) = @old_nodes[at].node.kind else panic("only a task can be replanned")
       @position.next_old = @old_nodes[at].end
+      if @position.keeping == :any_task { @position.keeping = :tasks_with_items }
       @tracer.branch(offered_at, @waiting(), 1)
       @position.schedule([:task(task)], within)
     }
     :replan(:rest, at) => {
       @position.next_old = at
-      @position.may_keep = false
+      @position.keeping = :no_task
       @tracer.branch(offered_at, @waiting(), 0)
     }
   }
@@ -455,7 +465,7 @@ fn Search.offer_last_resorts(edit self) {
   latest = @last_resorts.last() else return
   @nodes = @old_nodes[..latest].map(each => each.node)
   @choices = @last_resorts.map(at => Choice {
-    position: Position { state: @start, agenda: Stack(), next_old: at, may_keep: false },
+    position: Position { state: @start, agenda: Stack(), next_old: at, keeping: :no_task },
     node_count: at,
     offered_at: 1,  // They go back to before anything was scheduled but the old plan.
     within: @old_nodes[at].within,

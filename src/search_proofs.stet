@@ -59,7 +59,7 @@ spec fn Position.branch<State: Owned + Copy, Task: Owned + Copy, Action: Owned +
     todo: todo_of(@agenda),
     earlier: outline(old_nodes),
     at: @next_old,
-    keeping: if @may_keep { :any_task } else { :no_task },
+    keeping: @keeping,
   }
 
   Branch { nodes, goal }
@@ -126,7 +126,7 @@ spec fn are_nested<State: Owned + Copy, Task: Owned + Copy, Action: Owned + Copy
     choice.node_count <= node_count
       and choice.position.next_old <= old_nodes.size
       and every j in 0..i { choices[j].node_count <= choice.node_count }
-      and (choice.alternative is not :replan(:task, _) or choice.position.may_keep)
+      and (choice.alternative is not :replan(:task, _) or choice.position.keeping != :no_task)
       and if choice.alternative is :replan(_, at) {
         choice.position.agenda.size() == 0
           and at < old_nodes.size
@@ -191,7 +191,8 @@ pub spec fn Search.is_new(self) -> Bool {
     and @choices.is_empty()
     and identical(@position.state, @start)
     and @position.next_old == 0
-    and (@last_resorts.is_empty() or (@position.may_keep and @position.agenda.size() == 0))
+    and (@last_resorts.is_empty()
+      or (@position.keeping == :any_task and @position.agenda.size() == 0))
 }
 
 // The nodes of the plan that a search finds in at most `budget` steps.

@@ -2,9 +2,9 @@
 // resort would mend a plan even if the smaller repairs were never tried, so this checks their
 // order.
 
-import htn { Plan, Trace }
+import htn { Method, Plan, Trace }
 import random
-import ./outlines { Line, children, end_of, first_refused, to_do, unfinished, word }
+import ./outlines { Line, children, end_of, first_refused, is_empty_task, to_do, unfinished, word }
 import ./problems { Problem }
 import ./rulebook { Facts, facts, plan, repair }
 
@@ -88,7 +88,10 @@ fn Model.solve(edit self, state: Facts, todo: [Todo]) -> List<Line>? {
 fn Model.keep_or_replan(edit self, state: Facts, at: Size, todo: [Todo]) -> List<Line>? {
   entered_at = @steps
   line = @old_lines[at]
-  if @solve(state, @old_children(at) + todo[1..]) is some(lines) { return [line].list() + lines }
+  if @may_keep(state, at) and @solve(state, @old_children(at) + todo[1..]) is some(lines) {
+    return [line].list() + lines
+  }
+
   if line.kind is :done(_) { return none }
 
   end = end_of(@old_lines, at)
@@ -102,6 +105,14 @@ fn Model.keep_or_replan(edit self, state: Facts, at: Size, todo: [Todo]) -> List
 
   is_first_unstarted = @is_under_way and at == end_of(@old_lines, 0)
   if is_first_unstarted and todo.size > 1 { @solve(state, todo.map(afresh)) } else { none }
+}
+
+fn Model.may_keep(self, state: Facts, at: Size) -> Bool {
+  :task(task, name) = @old_lines[at].kind else return true
+
+  // Nothing has changed until the first dead end, and after it, an earlier task always has.
+  if @dead_ends.is_empty() or not is_empty_task(@old_lines, at) { return true }
+  rulebook.methods(@rules, state, task).has(Method { name, items: [] })
 }
 
 fn Model.old_children(self, parent: Size?) -> List<Todo> {

@@ -58,10 +58,30 @@ fn skips_no_work(rules: Str, start: Str, before: [Line], after: [Line]) -> Bool 
   true
 }
 
-// Returns the actions of the first plan for some tasks and actions, if there's a plan.
+// Returns the actions of the first plan for some tasks and actions, if there's a plan. A task such
+// as "Only_m1_A" is A, with just its method m1, which has no items.
 fn first_plan(rules: Str, items: Str, state: Str) -> Text? {
-  found = plan("{rules}Z/m: {items}", "Z", state, 1 << 56) catch :exhausted(_) { return none }
+  var all_rules = "{rules}Z/m: {items}"
+  for line in rules.lines() {
+    name = line.strip_suffix(":")?.cut('/').1?.words().first() else continue
+    all_rules.add("\nOnly_{name}_{line}")
+  }
+
+  found = plan(all_rules, "Z", state, 1 << 56) catch :exhausted(_) { return none }
   rulebook.actions(found)
+}
+
+// The items that have to work if the lines from `start` on are to be kept after a change.
+fn needs(lines: [Line], start: Size) -> Text {
+  var items = ""
+  for at in start..lines.size {
+    if lines[at].kind is :action(action) { items.add(" {action}") }
+    if lines[at].kind is :task(task, name) and is_empty_task(lines, at) {
+      items.add(" Only_{name}_{task}")
+    }
+  }
+
+  items
 }
 
 // `after` is none if the repair was exhausted.
@@ -72,7 +92,7 @@ fn check_widening(rules: Str, state: Str, before: [Line], after: List<Line>?) {
     end = end_of(before, at)
     if end <= broken { continue }
     up_to_task = "{to_do(before[..at])} {word(before[at])}"
-    whole = first_plan(rules, "{up_to_task} {to_do(before[end..])}", state)
+    whole = first_plan(rules, "{up_to_task} {needs(before, end)}", state)
     alone = first_plan(rules, up_to_task, state) else continue
 
     // If replanning this task is enough, nothing before it changes.
@@ -81,8 +101,7 @@ fn check_widening(rules: Str, state: Str, before: [Line], after: List<Line>?) {
     }
 
     // If it's the smallest that can be replanned, and that spoils nothing, it's the only change.
-    if is_smallest
-        and first_plan(rules, "{alone} {to_do(before[end..])}", state) is some(expected) {
+    if is_smallest and first_plan(rules, "{alone} {needs(before, end)}", state) is some(expected) {
       expect after is some(lines)
         and to_do(lines) == expected
         and lines.last_items(before.size - end) == before[end..]

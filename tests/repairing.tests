@@ -194,6 +194,19 @@ test "if that task has no other method, the repair finds another way to give it 
   expect after_surprise(rules, "Shop Go", "", 0, "no_buy") == "+town haggle"
 }
 
+test "such a task is planned again even if it comes before the refused action" {
+  rules = """
+    Dress/for town: boots +town
+    Dress/for rain: +coat
+    Go/already there if town:
+    Go/on foot: +town
+    Hike/dry: ?sun
+    Hike/wet: ?coat
+    """
+
+  expect after_surprise(rules, "Dress Go Hike", "sun", 1, "") == "+coat +town ?coat"
+}
+
 test "a task that still needs nothing is kept, even if a better method would now work" {
   rules = "Go/for fun: stroll\n{shopping}"
   expect after_surprise(rules, "Shop Go", "no_stroll", 0, "town no_buy") == "call"
