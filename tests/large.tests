@@ -1,6 +1,6 @@
 // A long walk by a recursive method. Its actions hold floats, as a game's would.
 
-import htn { Applied, Method }
+import htn { Applied, Item, Method }
 
 type Move = step(F64) | wade(F64)
 
@@ -50,4 +50,27 @@ test "the last resort takes a step for each of 100,000 tasks that can't be start
   // An `expect … fails` would print the whole trace, with a long path for each task.
   verdict = { "{htn.repair(1.0, edit walk, outing, apply, 100_010)}" } catch e { "{e}" }
   expect verdict.starts_with("no plan: every alternative failed, in 100,008 steps")
+}
+
+// Task 0 has a billion other ways to be done, and task 1 is a coin toss. Any other task is that
+// many steps, which a flood leaves no way to take.
+fn trek(flood: F64, task: Int) -> List<Method<Int, Move>> {
+  if task == 0 {
+    return [
+      Method { name: "set out", items: [:action(:step(0.0))] },
+      Method { name: "dither", items: List.filled(30, Item<Int, Move>.task(1)) },
+    ]
+  }
+
+  if task == 1 {
+    return [Method { name: "heads", items: [] }, Method { name: "tails", items: [] }]
+  }
+
+  if flood >= 0.0 { return [] }
+  [Method { name: "march", items: List.filled(task, Item<Int, Move>.action(:step(0.0))) }]
+}
+
+test "a repair's steps take no longer for a long task that it keeps coming back to" {
+  var walk = htn.plan(-1.0, [0, 1_000_000], trek, apply, 2_000_000)
+  expect htn.repair(0.0, edit walk, trek, apply, 1_000_000) fails :out_of_steps(_)
 }
