@@ -28,23 +28,26 @@ pub type Tracer<Task: Owned + Copy + Shown, Action: Owned + Copy + Shown> {
   // The clock counts the items that have been taken up.
   pub readonly now: Size = 0,
   // The waiting items that the search has never reached or passed. They're always the last ones
-  // that are waiting, so it's enough to keep when each was scheduled, starting from the very last.
-  unreached: List<Size>,
+  // that are waiting. Those that it started with are at the very end, and are just counted. For the
+  // others, it's enough to keep when each was scheduled, starting from the last.
+  unreached_given: Size,
+  unreached_added: List<Size> = [],
   entries: Map<Wording, Entry<Task, Action>> = Map(),
   blockers: List<Blocker> = [],
 }
 
-pub fn Tracer.new(waiting: Size) -> Tracer<Task, Action> {
-  Tracer { unreached: List.filled(waiting, Size(0)) }
-}
+pub fn Tracer.new(waiting: Size) -> Tracer<Task, Action> { Tracer { unreached_given: waiting } }
+
+fn Tracer.unreached(self) -> Int { @unreached_given + @unreached_added.size }
 
 // Notes that the search has taken up an item, and `waiting` more are behind it.
 pub fn Tracer.advance(edit self, waiting: Size) {
   @now += 1
-  if @unreached.size <= waiting { return }
+  if @unreached() <= waiting { return }
 
   // This item was waiting behind every dead end since it was scheduled.
-  scheduled_at = @unreached.remove(@unreached.size - 1)
+  if @unreached_added.is_empty() { @unreached_given -= 1 }
+  scheduled_at = @unreached_added.pop() else 0
   while @blockers.last() is some(latest) and latest.since > scheduled_at {
     edit entry = @entries.get(latest.wording) else panic("every blocker has an entry")
     entry.is_blocker = false
@@ -58,19 +61,20 @@ pub fn Tracer.follow_old_plan(edit self, count: Size) {
   // The budget has to bound the time, however long the old plan is.
   claim cost.steps() <= 20
 
-  @unreached.truncate(count)
-  @unreached.grow_to(count, 0)
+  @unreached_given = count
+  @unreached_added.clear()
 }
 
 // Notes that the search has taken an alternative that was offered at `offered_at`. That puts
 // `added` items in front of `waiting` that were there at the time.
 pub fn Tracer.branch(edit self, offered_at: Size, waiting: Size, added: Size) {
-  @unreached.truncate(waiting)
-  while @unreached.last() is some(scheduled_at) and scheduled_at >= offered_at {
-    _ = @unreached.pop()
+  @unreached_given = min(@unreached_given, waiting)
+  @unreached_added.truncate(waiting - @unreached_given)
+  while @unreached_added.last() is some(scheduled_at) and scheduled_at >= offered_at {
+    _ = @unreached_added.pop()
   }
 
-  if @unreached.size == waiting { @unreached.grow_by(added, @now) }
+  if @unreached() == waiting { @unreached_added.grow_by(added, @now) }
 }
 
 // Notes a dead end, with `waiting` items behind it.
@@ -82,9 +86,10 @@ pub fn Tracer.record(
 ) {
   parent = if within.peek() is some(attempt) { "{attempt}" } else { "" }
   wording = Wording { parent, cause: "{cause}" }
+  is_furthest = @unreached() == waiting
   edit entry = @entries.get_or_insert(wording, Entry { cause, within })
   entry.times += 1
-  if @unreached.size == waiting and not entry.is_blocker {
+  if is_furthest and not entry.is_blocker {
     entry.is_blocker = true
     entry.within = within
     @blockers.push(Blocker { wording, since: @now })
