@@ -74,3 +74,8 @@ test "a repair's steps take no longer for a long task that it keeps coming back 
   var walk = htn.plan(-1.0, [0, 1_000_000], trek, apply, 2_000_000)
   expect htn.repair(0.0, edit walk, trek, apply, 1_000_000) fails :out_of_steps(_)
 }
+
+test "the outline of a deep plan grows no faster than the plan" {
+  walk = htn.plan(0.0, [10_000], methods, apply, 20_001)
+  expect walk.outline().size < 250 * walk.nodes.size
+}
