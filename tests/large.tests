@@ -79,3 +79,31 @@ test "the outline of a deep plan grows no faster than the plan" {
   walk = htn.plan(0.0, [10_000], methods, apply, 20_001)
   expect walk.outline().size < 250 * walk.nodes.size
 }
+
+type Distance = Int where 1 <= it <= 1000
+
+test "no line that's printed grows with the depth, and an outline still shows it" (
+  distance: Distance,
+) {
+  walk = htn.plan(0.0, [distance], methods, apply, 10_000)
+  lines = walk.outline().lines().map(line => "{line}")
+  expect lines.size == walk.nodes.size
+  for at, line in lines {
+    expect line.size < 250 and depth_shown(line) == walk.nodes[at].depth
+  }
+
+  report = {
+    htn.plan(0.0, [distance], methods, apply, distance).outline()
+  } catch e {
+    e.explain()
+  }
+
+  expect report.starts_with("no plan yet") and report.lines().all(line => line.size < 250)
+}
+
+// A line gives its depth in parentheses, or else by its indentation.
+fn depth_shown(line: Str) -> Int? {
+  label = line.trim_start()
+  if label.strip_prefix("(") is some(rest) { return rest.cut(')').0.to_int() }
+  (line.size - label.size) / 2
+}
