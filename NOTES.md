@@ -26,4 +26,5 @@ README.md sets each of these beside what checks it.
 - A finished subtask is done again only if a task around it is started over. One with no actions counts as finished only while the plan shows a later action as done.
 - In a repair's trace, a dead end also counts as worked around if the search later gets further through the old plan than it had before.
 - A trace merges dead ends that print alike and are directly under the same task and method, and gives one path for them.
+- `outline` indents at most 100 levels. A deeper line starts with its depth, as in `(101)`.
 - `explain` lists ten dead ends of each kind unless it's given a `limit`, and shows only the ends of a long path. The trace itself has them all.

@@ -2,6 +2,10 @@
 
 import ./domain { Apply, replay }
 
+// A recursive method makes a plan as deep as it's long, so indenting every line in full would take
+// memory by the square of that.
+const deepest_indent = 100
+
 // A line of a plan's outline. The nodes under a task come straight after it, and are deeper. A flat
 // list is used because a recursive method can nest too deeply for a recursive walk.
 pub data Node<Task: Owned, Action: Owned> { depth: Size, kind: NodeKind<Task, Action> }
@@ -113,7 +117,7 @@ pub fn find_broken<State: Owned + Copy, Task: Owned + Copy + Shown, Action: Owne
   none
 }
 
-// Returns the decomposition as indented lines.
+// Returns the decomposition as indented lines. One that's too deep to indent starts with its depth.
 pub fn Plan.outline(self) -> Text {
   lines = @nodes.map(node => {
     label = match node.kind {
@@ -122,7 +126,8 @@ pub fn Plan.outline(self) -> Text {
       :done(action) => "[x] {action}"
     }
 
-    "  ".repeat(node.depth) + label
+    indent = "  ".repeat(min(node.depth, deepest_indent))
+    if node.depth > deepest_indent { "{indent}({node.depth}) {label}" } else { indent + label }
   })
 
   lines.join("\n")
