@@ -5,7 +5,6 @@
 // at the time says nothing about that, since a detour can be long and the real obstacle early.
 // A repair also gets past a dead end by getting further through the old plan than it ever has.
 
-import cost
 import ./domain { Item }
 import ./stack { Stack }
 import ./traces { Attempt, Cause, DeadEnd, NoPlan, Trace }
@@ -58,8 +57,8 @@ pub fn Tracer.advance(edit self, waiting: Size) {
 // Notes that all the waiting items are an old plan's, and that the search has never reached or
 // passed the last `count` of them. An earlier pass may have given up on some of those.
 pub fn Tracer.follow_old_plan(edit self, count: Size) {
-  // The budget has to bound the time, however long the old plan is.
-  claim cost.steps() <= 20
+  // Storing anything for each of those items would make a step as slow as the old plan is long.
+  claim never allocates
 
   @unreached_given = count
   @unreached_added.clear()
