@@ -1,10 +1,12 @@
 # Notes
 
 ## Open questions
-- **Does a plan "still work" if its actions replay, but one of its methods would no longer be offered?** Taken as yes, since the spec speaks only of actions' preconditions.
+- **Does a plan "still work" if its actions replay, but one of its methods would no longer be offered?** Taken as yes, since the spec speaks only of actions' preconditions. So if the world undoes an "already there" and no action is refused, repair says `:unchanged`, and the task is never done. The alternative is to ask again for every task that hasn't been started. That's done only for a method with no items that comes after a replanned task.
 - **May repair replan a task that's half done?** Taken as yes, from the current state, or it could hardly ever widen. Methods that ignore the state will then repeat actions.
 - **What if a replanned task's first working method breaks a later task?** The later task is repaired in its turn, even if the earlier one's next method would have spared it. Looking for such a method first could spend the whole budget when the two breaks are unrelated.
-- **Is a method that's no longer offered one of the alternatives that repair has to exhaust?** Only if its task is under way. Repair keeps the others while it can, but when it goes back to change an earlier task for a later one's sake, it asks again for every task after that one. So it can be exhausted although changing the earlier task and keeping such a method would replay. Trying every such mix would double the cost for each task, unless tasks and actions had to be `Equal`.
+- **Is a method that's no longer offered one of the alternatives that repair has to exhaust?** Only if its task is under way. Repair keeps the others while it can, but when it goes back to change an earlier task for a later one's sake, it asks again for every task that it hasn't reached, before or after that one. So it can be exhausted although changing the earlier task and keeping such a method would replay. Trying every such mix would double the cost for each task, unless tasks and actions had to be `Equal`, and would give more plans that use a method which isn't offered.
+- **Should a trace see that a dead end was passed in another breakdown of the same task?** It doesn't, except along the old plan in a repair. If Enter is `unlock`, `disarm`, and only Pack's second method brings the key, `unlock` is a blocker as well as `disarm`, and is the one that the one-line message names. Telling that exactly means remembering every place that the search has been, so an exponential search would take exponential memory too.
+- **May a repair take far more steps than a fresh plan?** Taken as yes, since the spec has it widen from the smallest task. Each wider task searches the smaller ones again, so on a recursive plan 1,000 deep that's blocked at its end, repair takes 1,003,003 steps where `plan` takes 2,002. Skipping the method that has just failed would need `Equal` too.
 
 ## Rules that must always hold
 1. Any plan that I'm given, fresh or repaired, can be carried out from the state that I passed in: no action is refused when its turn comes.

@@ -73,6 +73,7 @@ If none of that works and a task is under way, the last resort is to keep what's
 - A task that's under way can be replanned from its beginning. So have its methods skip what the state shows is done, as "already there" does above.
 - A plan works if `apply` accepts its actions. Repair doesn't ask whether the methods that it keeps would still be offered, so put any condition that has to hold in `apply`.
 - The exception is a method with no items that comes after a replanned task, which may have been what made it true. If it's no longer offered, its task is replanned too. Anywhere else, "already there" isn't checked again. If the world itself can undo it, give it an action that does nothing, and that `apply` refuses unless it's true.
+- Each wider task searches the smaller ones again, so in a deep plan, repair can take steps by the square of the depth. If it runs out of steps, `plan` on the tasks that are left may still succeed.
 
 ## Failures
 If the bakery were shut during the strike, `explain()` for a fresh plan would say:
@@ -86,6 +87,8 @@ worked around:
     in get_bread: bakery > go_to_town: by bus
 ```
 A trace's `blockers` are the dead ends that the search never got past, and `avoided` are those that it found a way around. Each has a `cause`, the number of `times` that it was met, and a `path()` of the tasks and methods around it.
+
+When the search backtracks and breaks a task down again, that's a new attempt, and getting further in one attempt doesn't clear the dead ends of another. So a blocker may be something that another choice for an earlier task would cure. `"{no_plan}"` names only the first blocker, so read `explain()` before you act on it.
 
 ## What's proved, and what's tested
 Proved, for calls that return:
@@ -103,7 +106,7 @@ src/goals.stet defines the terms that those claims use, and shares no code with 
 Where the proofs stop:
 - Generic code is proved for the types and functions that it's given. Here those are the demo's, and arbitrary lookup tables over numbered states, tasks and actions (proved.stet).
 - An exhausted repair may have missed a plan that keeps a method which is no longer offered, for a task that hasn't been started. NOTES.md says why.
-- They don't say that a large enough budget gets an answer. With a method that recurses forever, none does.
+- They don't say that a large enough budget gets an answer. With a method that recurses forever, none does. A search that always ran out of steps would meet them all, so that it gets anywhere is only tested.
 
 Only tested, by examples and against plain recursive planners on random domains, whose methods depend on the state:
 - A fresh plan is the first that works, in the order that methods are offered.

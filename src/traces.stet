@@ -15,7 +15,8 @@ pub type NoPlan<Task: Owned + Copy + Shown, Action: Owned + Copy + Shown> =
 
 pub data Trace<Task: Owned + Copy + Shown, Action: Owned + Copy + Shown> {
   // The dead ends that the search never got past, in the order that they were first met. If the
-  // budget ran out, the place where it did comes before them.
+  // budget ran out, the place where it did comes before them. Getting further when the same task is
+  // broken down another time doesn't count.
   blockers: List<DeadEnd<Task, Action>>,
   // The dead ends that it found a way around. They show why a better method wasn't used.
   avoided: List<DeadEnd<Task, Action>>,

@@ -83,6 +83,13 @@ test "a dead end that's harmless in one task and fatal in another is shown where
   expect details.blockers.map(each => "{each.path()[0]}") == ["Rent: monthly"]
 }
 
+// NOTES.md asks whether it should.
+test "getting further in another breakdown of a task doesn't clear a blocker" {
+  rules = "Pack/light:\nPack/key: +key\nEnter/door: ?key ?code"
+  expect failure(rules, "Pack Enter").details().blockers.map(each => "{each.cause}")
+    == ["?key was refused: needs key", "?code was refused: needs code"]
+}
+
 test "the same dead end is listed for each task and method that it's directly under" {
   blockers = failure("Pay/shop: -cash\nPay/bar: -cash", "Pay").details().blockers
   expect blockers.map(each => "{each.path()[0]}") == ["Pay: shop", "Pay: bar"]

@@ -285,6 +285,9 @@ test "once it goes back for a later task's sake, repair uses only methods that a
   rules = "Day/m: -home Pack Swim Hike\nSwim/m if sun: swim\n{trip}"
   expect after_surprise(rules, "Day", "home sun", 1, "") fails :exhausted(_)
   expect after_surprise("{rules}\nSwim/skip:", "Day", "home sun", 1, "") == "+coat ?coat"
+
+  swim_first = rules.replace("Pack Swim", "wait Swim Pack")
+  expect after_surprise(swim_first, "Day", "home sun", 1, "") fails :exhausted(_)
 }
 
 test "the last resort shows the dead end that it couldn't get past" {
