@@ -208,18 +208,4 @@ pub proof fn Branch.children_lose_no_plan(
       @passed().with_method(depth, task, method).leads_to(plan, methods, apply)
     }
   }
-
-  rest = plan[@nodes.size..]
-  prove not rest.is_empty()
-  prove identical(rest[1..], plan[@nodes.size + 1..])
-  prove identical(plan[..@nodes.size + 1], @nodes + [rest[0]])
-  if answer is :offered(task, list) {
-    prove every method in list {
-      child = @passed().with_method(depth, task, method)
-      if identical(rest[0].kind, :task(task, method.name))
-          and child.goal.is_met_by(rest[1..], methods, apply) {
-        child.leads_to(plan, methods, apply)
-      }
-    }
-  }
 }

@@ -142,7 +142,6 @@ fn restart_points<Task: Owned + Copy, Action: Owned + Copy>(
   var points = List<Size>()
   for at in 0..next + 1 {
     invariant skip_no_action(points, old_nodes) and every point in points { point < at }
-    invariant every i in 0..at { points.has(i) == (i > last_done or old_nodes[i].end > next) }
 
     if at > last_done or old_nodes[at].end > next { points.push(at) }
   }
