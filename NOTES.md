@@ -1,12 +1,8 @@
 # Notes
 
 ## Open questions
-- **Does a plan "still work" if its actions replay, but one of its methods would no longer be offered?** Taken as yes, since the spec speaks only of actions' preconditions. So if the world undoes an "already there" and no action is refused, repair says `:unchanged`, and the task is never done. The alternative is to ask again for every task that hasn't been started. That's done only for a method with no items that comes after a replanned task.
-- **May repair replan a task that's half done?** Taken as yes, from the current state, or it could hardly ever widen. Methods that ignore the state will then repeat actions.
-- **What if a replanned task's first working method breaks a later task?** The later task is repaired in its turn, even if the earlier one's next method would have spared it. Looking for such a method first could spend the whole budget when the two breaks are unrelated.
-- **Is a method that's no longer offered one of the alternatives that repair has to exhaust?** Only if its task is under way. Repair keeps the others while it can, but when it goes back to change an earlier task for a later one's sake, it asks again for every task that it hasn't reached, before or after that one. So it can be exhausted although changing the earlier task and keeping such a method would replay. Trying every such mix would double the cost for each task, unless tasks and actions had to be `Equal`, and would give more plans that use a method which isn't offered.
-- **Should a trace see that a dead end was passed in another breakdown of the same task?** It doesn't, except along the old plan in a repair. If Enter is `unlock`, `disarm`, and only Pack's second method brings the key, `unlock` is a blocker as well as `disarm`, and is the one that the one-line message names. Telling that exactly means remembering every place that the search has been, so an exponential search would take exponential memory too.
-- **May a repair take far more steps than a fresh plan?** Taken as yes, since the spec has it widen from the smallest task. Each wider task searches the smaller ones again, so on a recursive plan 1,000 deep that's blocked at its end, repair takes 1,003,003 steps where `plan` takes 2,002. Skipping the method that has just failed would need `Equal` too.
+- **May a repair with memory break a task down again in a situation where it has before?** Taken as yes, but only if one of the two searches goes on to keep a task of the old plan. Keeping a task and planning it afresh can each succeed where the other fails, so turning back there could change the plan, which rule 8 forbids. So a deep repair can still take steps by the square of the depth, if each wider try gets through tasks that it keeps and fails after them.
+- **Which task is going in a circle, if the search comes back to a situation that starts with an action?** Taken as the first task that's still to do, with the path of that action. Going on as far as the task would cost more than one step.
 
 ## Rules that must always hold
 1. Any plan that I'm given, fresh or repaired, can be carried out from the state that I passed in: no action is refused when its turn comes.
@@ -16,10 +12,20 @@
 5. I'm told that the alternatives are exhausted only if they are. Running out of steps is a different answer.
 6. A larger budget never loses a plan that a smaller one found.
 7. When there's no plan, I can see which tasks got stuck and why.
+8. With a faithful key, wherever planning or repair without memory finds a plan or is exhausted, memory gives the same plan or is exhausted too, in no more steps.
 
-README.md sets each of these beside what checks it.
+With memory, rules 1, 2, 3 and 6 hold whatever the key, and the others with a faithful key. README.md sets each of these beside what checks it.
 
 ## Other rules
+- A plan works if its actions replay, even if one of its methods would no longer be offered.
+- A half-done task may be replanned, from the current state.
+- If a replanned task spoils a later one, that's repaired in its turn, even if the earlier task's next method would have spared it.
+- Repair needn't exhaust an unstarted task's method that's no longer offered. When it goes back to change an earlier task for a later one's sake, it asks again for every task that it hasn't reached, so it can be exhausted where keeping such a method would replay.
+- A blocker may be a dead end that another breakdown of the same task passed.
+- Without memory, repair may take steps by the square of the depth.
+- With memory, coming back to a situation costs one step. In a repair, following the old plan from a situation and searching it are remembered separately, and each costs its own step.
+- Coming back to a failed situation adds nothing to a trace, and counts no dead end again. If the search has got no further than that, one dead end that stopped it there is a blocker, so that there always is one.
+- Circles come after the other dead ends, among those that were worked around as well as among the blockers.
 - Repair doesn't charge the budget for checking the plan, or for the part before the first refused action. From there on, each node that it keeps costs a step too. The last resort is charged for all that it plans, so an impossible repair can cost a fresh search for each task around the next action.
 - A method with no items that's no longer offered isn't a dead end in a repair's trace, which shows what became of replanning its task.
 - A repaired plan leaves out the finished top-level tasks, and the done actions of any task that was replanned.
