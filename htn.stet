@@ -2,7 +2,8 @@
 // tasks down in order and backtracking at dead ends.
 //
 // You bring types for states, tasks and actions, and two pure functions: `methods` offers ways to
-// break down a task, and `apply` applies an action or says why it can't.
+// break down a task, and `apply` applies an action or says why it can't. To have the search
+// remember where it has been, bring a third: `key` returns what matters about a state.
 
 pub module
 
@@ -18,6 +19,7 @@ pub type Method<Task: Owned, Action: Owned> = domain.Method<Task, Action>
 pub type Applied<State: Owned> = domain.Applied<State>
 pub type Methods<State: Owned, Task: Owned, Action: Owned> = domain.Methods<State, Task, Action>
 pub type Apply<State: Owned, Action: Owned> = domain.Apply<State, Action>
+pub type KeyOf<State: Owned, StateKey: Owned> = domain.KeyOf<State, StateKey>
 
 pub type Plan<Task: Owned + Copy + Shown, Action: Owned + Copy + Shown> = plans.Plan<Task, Action>
 pub type Node<Task: Owned, Action: Owned> = plans.Node<Task, Action>
@@ -57,6 +59,22 @@ pub fn plan<State: Owned + Copy, Task: Owned + Copy + Shown, Action: Owned + Cop
   claim if fails :out_of_steps(details) { details.steps == budget }
 
   Search<State, Task, Action>.new(state, tasks).run(methods, apply, budget)
+}
+
+// Plans as `plan` does, but turns back from any situation that it has been in before. A situation
+// is a state's key, with all the tasks and actions that are still to do.
+//
+// The key has to be faithful, or plans may be missed: states that share it get the same methods and
+// refusals, and each action takes them to states that share a key again.
+pub fn plan_with_memory<State: Owned + Copy, Task: Owned + Copy + Shown + Key, Action: Owned + Copy + Shown + Key, StateKey: Owned + Copy + Key>(
+  state: State,
+  tasks: [Task],
+  methods: Methods<State, Task, Action>,
+  apply: Apply<State, Action>,
+  key: KeyOf<State, StateKey>,
+  budget: Size,
+) -> Plan<Task, Action> fails NoPlan<Task, Action> {
+  Search<State, Task, Action>.new(state, tasks).run_with_memory(methods, apply, key, budget)
 }
 
 // Makes the rest of a plan work from `state`, which is how the world is now. If it already does,

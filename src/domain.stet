@@ -1,4 +1,4 @@
-// The two functions that a user brings, and what they return.
+// The functions that a user brings, and what they return.
 
 // One thing to do: a task that has to be broken down further, or an action.
 pub type Item<Task: Owned, Action: Owned> = task(Task) | action(Action)
@@ -16,6 +16,10 @@ pub type Methods<State: Owned, Task: Owned, Action: Owned> =
 
 // Predicts what an action does to a state.
 pub type Apply<State: Owned, Action: Owned> = pure fn(State, Action) -> Applied<State> uses nothing
+
+// Returns what matters about a state. A search with memory takes states with equal keys as the
+// same.
+pub type KeyOf<State: Owned, StateKey: Owned> = pure fn(State) -> StateKey uses nothing
 
 // The state after some actions, or none if one of them is refused when its turn comes.
 pub spec fn replay<State: Owned + Copy, Action: Owned + Copy>(

@@ -1,7 +1,7 @@
 // Depth-first search for a decomposition, one step at a time. It doesn't recurse, so only the
 // budget limits how deeply tasks nest.
 
-part search_proofs
+part search_proofs, search_with_memory
 
 import ./branches { Branch }
 import ./domain { Applied, Apply, Item, Method, Methods }

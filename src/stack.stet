@@ -42,6 +42,16 @@ pub fn Stack.pop<T: Owned + Copy>(edit self) -> T? {
   some(item)
 }
 
+// Returns the `count` items that are nearest the top, from the top down.
+pub fn Stack.top_items<T: Owned + Copy>(take self, count: Size) -> List<T> {
+  var items = List<T>()
+  for _ in 0..count {
+    items.push(@pop() else panic("there aren't that many items"))
+  }
+
+  items
+}
+
 pub fn Stack.bottom_first<T: Owned + Copy>(take self) -> List<T> {
   var items = List<T>()
   while @pop() is some(item) { items.push(item) }

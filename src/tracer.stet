@@ -110,9 +110,14 @@ pub fn Tracer.out_of_steps(
 
 fn Tracer.summary(self, steps: Size) -> Trace<Task, Action> {
   var blockers = List<DeadEnd<Task, Action>>(), avoided = List<DeadEnd<Task, Action>>()
-  for _, entry in @entries {
-    edit group = if entry.is_blocker { blockers } else { avoided }
-    group.push(traces.dead_end(entry.cause, entry.times, entry.within))
+
+  // Circles come last, since they're seldom what has to be put right.
+  for are_circles in [false, true] {
+    for _, entry in @entries {
+      if (entry.cause is :circle(_)) != are_circles { continue }
+      edit group = if entry.is_blocker { blockers } else { avoided }
+      group.push(traces.dead_end(entry.cause, entry.times, entry.within))
+    }
   }
 
   Trace { blockers, avoided, steps }

@@ -14,9 +14,9 @@ pub type NoPlan<Task: Owned + Copy + Shown, Action: Owned + Copy + Shown> =
   | out_of_steps(Trace<Task, Action>)
 
 pub data Trace<Task: Owned + Copy + Shown, Action: Owned + Copy + Shown> {
-  // The dead ends that the search never got past, in the order that they were first met. If the
-  // budget ran out, the place where it did comes before them. Getting further when the same task is
-  // broken down another time doesn't count.
+  // The dead ends that the search never got past, in the order that they were first met, but with
+  // circles last. If the budget ran out, the place where it did comes before them. Getting further
+  // when the same task is broken down another time doesn't count.
   blockers: List<DeadEnd<Task, Action>>,
   // The dead ends that it found a way around. They show why a better method wasn't used.
   avoided: List<DeadEnd<Task, Action>>,
@@ -33,6 +33,9 @@ pub type Cause<Task: Owned, Action: Owned> =
   | no_method(Task)
   | refused(Action, Text)
   | stopped_before(Item<Task, Action>)
+  // A search with memory came back to a situation that it was still searching. This is the first
+  // task that there was to do.
+  | circle(Task)
 
 // A task, and the method that was being tried for it.
 pub data Attempt<Task: Owned> { task: Task, method: Text }
@@ -119,6 +122,7 @@ Cause<Task: Owned + Shown, Action: Owned + Shown> is Shown {
       :refused(action, reason) => "{action} was refused: {reason}"
       :stopped_before(:task(task)) => "stopped before {task}"
       :stopped_before(:action(action)) => "stopped before {action}"
+      :circle(task) => "{task} is going in a circle"
     }
   }
 }

@@ -7,7 +7,7 @@
 // A method such as "Travel/drive if car: go" is offered only while car is a fact, and one such as
 // "Travel/walk unless car: go" only while it isn't.
 
-import htn { Applied, Item, Method, Plan }
+import htn { Applied, Item, KeyOf, Method, Plan }
 
 pub type Facts = Set<Text>
 
@@ -43,6 +43,26 @@ pub fn apply(state: Facts, action: Text) -> Applied<Facts> {
 
 pub fn plan(rules: Str, tasks: Str, state: Str = "", budget: Size = 1000) -> Plan<Text, Text> {
   htn.plan(facts(state), words(tasks), (now, task) => methods(rules, now, task), apply, budget)
+}
+
+// A Set can't be a key, so this lists the facts.
+pub fn whole_state(state: Facts) -> List<Text> { state.keys().sorted() }
+
+pub fn plan_with_memory(
+  rules: Str,
+  tasks: Str,
+  state: Str = "",
+  budget: Size = 1000,
+  key: KeyOf<Facts, List<Text>> = whole_state,
+) -> Plan<Text, Text> {
+  htn.plan_with_memory(
+    facts(state),
+    words(tasks),
+    (now, task) => methods(rules, now, task),
+    apply,
+    key,
+    budget,
+  )
 }
 
 pub fn repair(
