@@ -42,12 +42,13 @@ fn Search.step_with_memory<State: Owned + Copy, Task: Owned + Copy + Shown + Key
       @tracer.record(:circle(task), within, @waiting())
       @take_choice()
     }
-    :failed => {
+    :failed(failure) => {
       _ = @take_up_next()
+      @tracer.skip(failure.dead_end, failure.unreached)
       @take_choice()
     }
   }
 
-  memory.back_up(@nodes.size)
+  memory.back_up(@nodes.size, @tracer.latest)
   goes_on
 }

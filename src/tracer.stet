@@ -21,7 +21,8 @@ data Entry<Task: Owned, Action: Owned> {
   is_blocker: Bool = false,
 }
 
-data Blocker { wording: Wording, since: Size }
+// An entry goes by its position.
+data Blocker { entry: Size, since: Size }
 
 pub type Tracer<Task: Owned + Copy + Shown, Action: Owned + Copy + Shown> {
   // The clock counts the items that have been taken up.
@@ -32,6 +33,8 @@ pub type Tracer<Task: Owned + Copy + Shown, Action: Owned + Copy + Shown> {
   unreached_given: Size,
   unreached_added: List<Size> = [],
   entries: Map<Wording, Entry<Task, Action>> = Map(),
+  // The entry of the last dead end that was recorded.
+  pub readonly latest: Size = 0,
   blockers: List<Blocker> = [],
 }
 
@@ -42,14 +45,15 @@ fn Tracer.unreached(self) -> Int { @unreached_given + @unreached_added.size }
 // Notes that the search has taken up an item, and `waiting` more are behind it.
 pub fn Tracer.advance(edit self, waiting: Size) {
   @now += 1
-  if @unreached() <= waiting { return }
+  if @unreached() > waiting { @reach_next() }
+}
 
+fn Tracer.reach_next(edit self) {
   // This item was waiting behind every dead end since it was scheduled.
   if @unreached_added.is_empty() { @unreached_given -= 1 }
   scheduled_at = @unreached_added.pop() else 0
-  while @blockers.last() is some(latest) and latest.since > scheduled_at {
-    edit entry = @entries.get(latest.wording) else panic("every blocker has an entry")
-    entry.is_blocker = false
+  while @blockers.last() is some(blocker) and blocker.since > scheduled_at {
+    @entries.value_at(blocker.entry).is_blocker = false
     _ = @blockers.pop()
   }
 }
@@ -86,13 +90,26 @@ pub fn Tracer.record(
   parent = if within.peek() is some(attempt) { "{attempt}" } else { "" }
   wording = Wording { parent, cause: "{cause}" }
   is_furthest = @unreached() == waiting
-  edit entry = @entries.get_or_insert(wording, Entry { cause, within })
+  @latest = @entries.position_or_insert(wording, Entry { cause, within })
+  edit entry = @entries.value_at(@latest)
   entry.times += 1
   if is_furthest and not entry.is_blocker {
-    entry.is_blocker = true
     entry.within = within
-    @blockers.push(Blocker { wording, since: @now })
+    @blame(@latest)
   }
+}
+
+// Notes that memory has spared a search which would reach all but `waiting` items, and then stop at
+// the dead end in `entry`. That may have been worked around since it was met, and if it weren't
+// blamed again, there might be no blocker at all.
+pub fn Tracer.skip(edit self, entry: Size, waiting: Size) {
+  while not @unreached_added.is_empty() and @unreached() > waiting { @reach_next() }
+  if @unreached() >= waiting and not @entries.value_at(entry).is_blocker { @blame(entry) }
+}
+
+fn Tracer.blame(edit self, entry: Size) {
+  @entries.value_at(entry).is_blocker = true
+  @blockers.push(Blocker { entry, since: @now })
 }
 
 pub fn Tracer.exhausted(self, steps: Size) -> NoPlan<Task, Action> { :exhausted(@summary(steps)) }

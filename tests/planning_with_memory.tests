@@ -93,6 +93,17 @@ test "a circle that the search finds a way around isn't a blocker" {
   expect details.avoided.map(each => each.cause) == [:circle("Wait")]
 }
 
+test "a dead end that was worked around is a blocker again if the search comes back to it" {
+  rules = "Pack/m: Find\nPack/skip:\nLeave/later: Find Leave\nFind/again: Find\nFind/m: ?key"
+  details = exhausted(() => plan_with_memory(rules, "Pack Leave"))
+  expect blockers(details) == ["?key was refused: needs key"] and details.blockers[0].times == 1
+}
+
+test "a dead end isn't a blocker if the search that memory spares would have got past it" {
+  rules = "Trip/a: p End\nTrip/b: Travel End\nTravel/bus: ?bus\nTravel/on foot: p"
+  expect blockers(exhausted(() => plan_with_memory(rules, "Trip"))) == ["no method applies to End"]
+}
+
 data Door { number: Int }
 
 Door is Shown {

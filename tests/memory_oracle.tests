@@ -1,0 +1,69 @@
+// What the tests of memory compare it with. None of this uses the package's search.
+
+import htn { Item, Trace }
+import ./rulebook { Facts, whole_state }
+
+type State = List<Text>
+
+// Every state that each task can lead to from each state. It grows until nothing more is found, so
+// it ends even where a search would recurse forever.
+type Outcomes { rules: Text, known: Map<(State, Text), Set<State>> = Map(), has_grown: Bool = true }
+
+fn Outcomes.after(edit self, start: State, items: [Item<Text, Text>]) -> Set<State> {
+  var states = Set.of([start])
+  for item in items {
+    var next = Set<State>()
+    for state in states {
+      match item {
+        :action(action) => if rulebook.apply(Set.of(state), action) is :ok(after) {
+          next.add(whole_state(after))
+        }
+        :task(task) => {
+          if not @known.has((state, task)) { @has_grown = true }
+          next.add_all(@known.get_or_insert((state, task), Set()))
+        }
+      }
+    }
+
+    states = next
+  }
+
+  states
+}
+
+// Whether there's any plan for some items.
+pub fn is_possible(rules: Str, start: Facts, items: [Item<Text, Text>]) -> Bool {
+  var outcomes = Outcomes { rules }
+  while replace(edit outcomes.has_grown, false) {
+    if not outcomes.after(whole_state(start), items).is_empty() { return true }
+    for (state, task) in outcomes.known.keys() {
+      for method in rulebook.methods(rules, Set.of(state), task) {
+        for each in outcomes.after(state, method.items) {
+          if outcomes.known[(state, task)].add(each) { outcomes.has_grown = true }
+        }
+      }
+    }
+  }
+
+  false
+}
+
+// A faithful key, which leaves out the facts that no rule reads.
+pub fn facts_that_matter(rules: Str, state: Facts) -> State {
+  whole_state(state).filter(
+    fact => fact.starts_with("no_")
+      or ["?", "-", " if ", " unless "].any(reader => rules.contains(reader + fact))
+  )
+}
+
+pub fn causes(details: Trace<Text, Text>) -> Set<Text> {
+  dead_ends =
+    (details.blockers + details.avoided).filter(each => each.cause is not :stopped_before(_))
+  Set.of(dead_ends.map(each => "{each.cause}"))
+}
+
+// The rules for a trace that's exhausted with a faithful key.
+pub fn check_blockers(details: Trace<Text, Text>) {
+  expect not details.blockers.is_empty()
+  expect details.blockers.map(each => each.cause is :circle(_)).is_sorted()
+}
