@@ -116,6 +116,21 @@ pub fn repair<State: Owned + Copy, Task: Owned + Copy + Shown, Action: Owned + C
   :repaired
 }
 
+// Repairs as `repair` does, with the memory that `plan_with_memory` has. It doesn't matter how the
+// plan was made.
+pub fn repair_with_memory<State: Owned + Copy, Task: Owned + Copy + Shown + Key, Action: Owned + Copy + Shown + Key, StateKey: Owned + Copy + Key>(
+  state: State,
+  edit current: Plan<Task, Action>,
+  methods: Methods<State, Task, Action>,
+  apply: Apply<State, Action>,
+  key: KeyOf<State, StateKey>,
+  budget: Size,
+) -> Repair fails NoPlan<Task, Action> {
+  broken = plans.find_broken(current, state, apply) else return :unchanged
+  current = repairs.replan_with_memory(state, current, broken, methods, apply, key, budget)
+  :repaired
+}
+
 // Whether each of a plan's remaining actions is accepted when its turn comes.
 pub spec fn works<State: Owned + Copy, Task: Owned + Copy + Shown, Action: Owned + Copy + Shown>(
   state: State,

@@ -1,100 +1,228 @@
-// Remembers the situations that a search has been in, and which of them it's still searching.
+// Remembers the situations that a search has been in, and what came of each.
+//
+// A repair doesn't search all of a situation. It keeps the old plan's tasks while they work, and
+// doesn't go back into one that it has got through. So what came of a visit only holds for another
+// that would keep the same tasks.
 
 import ./agendas { Agendas }
 import ./domain { Item }
+import ./search { OldNode }
 
-// A state's key and all that's still to do, each by its number.
-data Situation { key: Size, agenda: Size }
-
-// How the search from a situation went.
-pub data Failure {
-  // How many of the situation's items, counting from the last, it never reached.
-  unreached: Size,
-  // The tracer's entry for a dead end that stopped it there.
-  dead_end: Size,
-  is_circle: Bool,
+pub data Place {
+  // The situation: a state's key and all that's still to do, each by its number.
+  key: Size,
+  agenda: Size,
+  // The position of the next old task, if the search will try to keep it.
+  kept_from: Size?,
 }
 
-type Status = searching | failed(Failure)
+// How the search from a place went.
+pub data Failure {
+  // How many of the items that were still to do, counting from the last, it never reached.
+  unreached: Size,
+  // What stopped it there.
+  stop: Stop,
+}
 
-// What's known of a situation that the search has just come to.
+// A dead end goes by the tracer's entry for it. A method that's no longer offered has none.
+pub type Stop = obstacle(Size) | circle(Size) | withdrawn
+
+type Status =
+  | searching
+  // It led back to a visit that's still being searched, so it leads to all that that one does.
+  | unsettled(Failure)
+  | failed(Failure)
+
+// What's known of a place that the search has just come to.
 pub type Recall<Task: Owned> = new | circle(Task) | failed(Failure)
 
 // A step on the way from the start to where the search is.
 data Frame {
-  situation: Situation,
+  place: Place,
   // How many nodes the plan had before this step.
   node_count: Size,
-  // The situation's position in `visits`, or none if this step only came back to it.
+  // The place's position in `visits`, or none if this step only came back to it.
   visit: Size?,
+  // The earliest visit that isn't settled, and that this step has led back to.
+  leads_back_to: Size? = none,
   // The furthest that any try from here has got, once one has failed.
   failure: Failure? = none,
 }
 
+// The old plan from some position on.
+data OldRest { agenda: Size, next_task: Size? }
+
 pub type Memory<StateKey: Owned + Copy + Key, Task: Owned + Copy + Key, Action: Owned + Copy + Key> {
   keys: Map<StateKey, ()> = Map(),
-  agendas: Agendas<Task, Action> = Agendas(),
-  visits: Map<Situation, Status> = Map(),
+  agendas: Agendas<Task, Action>,
+  old_rests: List<OldRest>,
+  visits: Map<Place, Status> = Map(),
   path: List<Frame> = [],
+  // The visits that are `:unsettled`.
+  unsettled: List<Size> = [],
+  // The old tasks that are kept on the path, in order, except any that `pass_next` has returned.
+  kept: List<Size> = [],
 }
 
-pub fn Memory.new() -> Memory<StateKey, Task, Action> { Memory {} }
+pub fn Memory.new(old_nodes: [OldNode<Task, Action>]) -> Memory<StateKey, Task, Action> {
+  var numbered = Agendas<Task, Action>()
+  var old_rests =
+    List.filled(old_nodes.size + 1, OldRest { agenda: agendas.empty, next_task: none })
+  for at, each in reverse old_nodes {
+    after = old_rests[each.end]
+    old_rests[at] = match each.node.kind {
+      :task(task, _) => OldRest {
+        agenda: numbered.prepend(:task(task), after.agenda),
+        next_task: at,
+      }
+      :action(action) => OldRest {
+        ..after,
+        agenda: numbered.prepend(:action(action), after.agenda),
+      }
+      :done(_) => after
+    }
+  }
 
-// How many of the items that are still to do have been added since the step before.
-pub fn Memory.count_added(self, waiting: Size) -> Size { waiting - @count_behind() }
-
-// The items that were waiting behind the step before.
-fn Memory.left_over(self) -> Size {
-  if @path.last() is some(frame) { @agendas.rest(frame.situation.agenda) } else { agendas.empty }
+  Memory { agendas: numbered, old_rests }
 }
 
-// Notes that the search is about to take a step, and returns what was known of its situation.
-pub fn Memory.enter(
+// Of the `scheduled` items that come before the old plan goes on at `next_old`, how many have been
+// added since the latest step.
+pub fn Memory.count_added(self, scheduled: Size, next_old: Size) -> Size {
+  scheduled + @agendas.length(@old_rests[next_old].agenda) - @agendas.length(@numbered(next_old))
+}
+
+// As much of what's still to do as already has a number.
+fn Memory.numbered(self, next_old: Size) -> Size {
+  old_rest = @old_rests[next_old].agenda
+  if @agendas.length(old_rest) > @count_behind() { old_rest } else { @behind() }
+}
+
+// The items that are waiting behind the one that the latest step takes up.
+fn Memory.behind(self) -> Size {
+  if @path.last() is some(frame) { @agendas.rest(frame.place.agenda) } else { agendas.empty }
+}
+
+pub fn Memory.count_behind(self) -> Size { @agendas.length(@behind()) }
+
+// Returns the place that the search has come to, given the items that `count_added` counted.
+pub fn Memory.locate(
   edit self,
   key: StateKey,
   added: [Item<Task, Action>],
-  node_count: Size,
-) -> Recall<Task> {
-  var agenda = @left_over()
+  next_old: Size,
+  is_keeping: Bool,
+) -> Place {
+  var agenda = @numbered(next_old)
   for item in reverse added { agenda = @agendas.prepend(item, agenda) }
-  situation = Situation { key: @keys.position_or_insert(key, ()), agenda }
+  kept_from = if is_keeping { @old_rests[next_old].next_task } else { none }
+  Place { key: @keys.position_or_insert(key, ()), agenda, kept_from }
+}
 
-  status = @visits.get(situation) else {
-    @path.push(Frame { situation, node_count, visit: @visits.size })
-    @visits[situation] = :searching
+// Notes that the search is about to take a step, and returns what was known of the place.
+pub fn Memory.enter(edit self, place: Place, node_count: Size) -> Recall<Task> {
+  if @task_kept_at(place) is some(at) { @kept.push(at) }
+  earlier = @visits.position(place) else {
+    @path.push(Frame { place, node_count, visit: @visits.size })
+    @visits[place] = :searching
     return :new
   }
 
-  failure = if status is :failed(known) { some(known) } else { none }
-  @path.push(Frame { situation, node_count, visit: none, failure })
-  if failure is some(known) { return :failed(known) }
-  :circle(@agendas.first_task(agenda) else panic("only a task adds items"))
+  back = Frame { place, node_count, visit: none }
+  match @visits.value_at(earlier) {
+    :searching => {
+      @path.push(Frame { ..back, leads_back_to: earlier })
+      :circle(@agendas.first_task(place.agenda) else panic("only a task adds items"))
+    }
+    :unsettled(failure) => {
+      @path.push(Frame { ..back, leads_back_to: earlier, failure })
+      :failed(failure)
+    }
+    :failed(failure) => {
+      @path.push(Frame { ..back, failure })
+      :failed(failure)
+    }
+  }
 }
 
-// How many items are waiting behind the one that the latest step takes up.
-pub fn Memory.count_behind(self) -> Size { @agendas.length(@left_over()) }
+// The position of the old task that a step from this place keeps, if that's what it takes up.
+fn Memory.task_kept_at(self, place: Place) -> Size? {
+  at = try place.kept_from
+  if @old_rests[at].agenda == place.agenda { at } else { none }
+}
+
+// Returns the position of a kept task that a search from here gets through on its way to `failure`.
+// Each is returned only once, so that a step needn't go over all the tasks around it.
+pub fn Memory.pass_next(edit self, failure: Failure) -> Size? {
+  after = @agendas.rest(@old_rests[try @kept.last()].agenda)
+  if failure.unreached < @agendas.length(after) { @kept.pop() } else { none }
+}
 
 // Notes that the search goes on from the first `node_count` nodes, so any later step has failed. If
 // the latest step met a dead end, `dead_end` is the tracer's entry for it.
 pub fn Memory.back_up(edit self, node_count: Size, dead_end: Size) {
-  while @path.last() is some(frame) and frame.node_count >= node_count {
-    failure = frame.failure
-      else Failure { unreached: @count_behind(), dead_end, is_circle: frame.visit is none }
-    if frame.visit is some(visit) { @visits.value_at(visit) = :failed(failure) }
-    _ = @path.pop()
-    @report(failure)
+  while @path.last() is some(frame) and frame.node_count >= node_count { @leave(dead_end) }
+}
+
+fn Memory.leave(edit self, dead_end: Size) {
+  unreached = @count_behind()
+  frame = @path.pop() else panic("there's a step to leave")
+  kept_task = @task_kept_at(frame.place)
+  if kept_task is not none and @kept.last() == kept_task { _ = @kept.pop() }
+
+  failure = frame.failure else Failure {
+    unreached,
+    stop: if frame.visit is none {
+      :circle(dead_end)
+    } else if kept_task is none {
+      :obstacle(dead_end)
+    } else {
+      :withdrawn
+    },
+  }
+
+  var leads_back_to = frame.leads_back_to
+  if frame.visit is some(visit) {
+    if leads_back_to is some(earlier) and earlier < visit {
+      @visits.value_at(visit) = :unsettled(failure)
+      @unsettled.push(visit)
+    } else {
+      @settle(visit, failure)
+      leads_back_to = none
+    }
+  }
+
+  @report(failure, leads_back_to)
+}
+
+// A visit and those that led back to it can all reach each other, so they all get as far. This is
+// Tarjan's way of finding strongly connected components.
+fn Memory.settle(edit self, visit: Size, failure: Failure) {
+  @visits.value_at(visit) = :failed(failure)
+  while @unsettled.last() is some(later) and later > visit {
+    @visits.value_at(later) = :failed(failure)
+    _ = @unsettled.pop()
   }
 }
 
 // Tells the latest step that a try from there has failed.
-fn Memory.report(edit self, failure: Failure) {
+fn Memory.report(edit self, failure: Failure, leads_back_to: Size?) {
   // How far it got among the items that the step added says nothing about the step's own.
   latest = Failure { ..failure, unreached: min(failure.unreached, @count_behind()) }
   edit frame = @path.last() else return
   frame.failure = if frame.failure is some(earlier) { further(earlier, latest) } else { latest }
+  if leads_back_to is some(visit) {
+    frame.leads_back_to = min(visit, frame.leads_back_to else visit)
+  }
 }
 
-// Of two that got as far, a circle says less about what's wrong.
 fn further(a: Failure, b: Failure) -> Failure {
-  if (b.unreached, b.is_circle) < (a.unreached, a.is_circle) { b } else { a }
+  if (b.unreached, vagueness(b.stop)) < (a.unreached, vagueness(a.stop)) { b } else { a }
+}
+
+// Of two stops that are as far on, the one to blame is the one that says more about what's wrong.
+table vagueness(stop: Stop) -> Int {
+  :obstacle(_) => 0
+  :circle(_)   => 1
+  :withdrawn   => 2
 }

@@ -7,7 +7,7 @@
 // That doesn't go back into the tasks that it has got through, so it can miss a repair. As a last
 // resort it keeps what has been done, and plans everything else afresh.
 
-import ./domain { Apply, Methods }
+import ./domain { Apply, KeyOf, Methods }
 import ./goals { end_of, finishes, is_restart_point, next_action, redoes, unfinished }
 import ./plans { Node, Plan }
 import ./search { OldNode, Search, is_well_noted, outline, skip_no_action }
@@ -33,6 +33,49 @@ pub fn replan<State: Owned + Copy, Task: Owned + Copy + Shown, Action: Owned + C
     }
   }
 
+  Repair { search, working, is_under_way } = prepare(state, current, broken)
+  prove every kept: Size {
+    every plan: List<Node<Task, Action>> {
+      if finishes(state, current, kept, plan, methods, apply) {
+        search.will_try(plan, methods, apply)
+      }
+    }
+  } by {
+    prove search.is_waiting(search.last_resort(kept))
+  }
+
+  var repaired = search.run(methods, apply, budget, free_steps: working)
+  if is_under_way { plans.mark_resumed(edit repaired) }
+  repaired
+}
+
+pub fn replan_with_memory<State: Owned + Copy, Task: Owned + Copy + Shown + Key, Action: Owned + Copy + Shown + Key, StateKey: Owned + Copy + Key>(
+  state: State,
+  current: Plan<Task, Action>,
+  broken: Size,
+  methods: Methods<State, Task, Action>,
+  apply: Apply<State, Action>,
+  key: KeyOf<State, StateKey>,
+  budget: Size,
+) -> Plan<Task, Action> fails NoPlan<Task, Action> {
+  Repair { search, working, is_under_way } = prepare(state, current, broken)
+  var repaired = search.run_with_memory(methods, apply, key, budget, free_steps: working)
+  if is_under_way { plans.mark_resumed(edit repaired) }
+  repaired
+}
+
+// A repair that's ready to run. `working` is how many nodes come before the refused action.
+data Repair<State: Owned + Copy, Task: Owned + Copy + Shown, Action: Owned + Copy + Shown> {
+  search: Search<State, Task, Action>,
+  working: Size,
+  is_under_way: Bool,
+}
+
+fn prepare<State: Owned + Copy, Task: Owned + Copy + Shown, Action: Owned + Copy + Shown>(
+  state: State,
+  current: Plan<Task, Action>,
+  broken: Size,
+) -> Repair<State, Task, Action> {
   finished = count_finished(current.nodes)
   nodes = current.nodes[finished..]
   working = broken - finished
@@ -41,20 +84,7 @@ pub fn replan<State: Owned + Copy, Task: Owned + Copy + Shown, Action: Owned + C
 
   old_nodes = with_scopes(nodes, working, is_under_way)
   last_resorts: List<Size> = if is_under_way { restart_points(old_nodes) } else { [0] }
-  repair = Search<State, Task, Action>.new(state, [], old_nodes, last_resorts)
-  prove every kept: Size {
-    every plan: List<Node<Task, Action>> {
-      if finishes(state, current, kept, plan, methods, apply) {
-        repair.will_try(plan, methods, apply)
-      }
-    }
-  } by {
-    prove repair.is_waiting(repair.last_resort(kept))
-  }
-
-  var repaired = repair.run(methods, apply, budget, free_steps: working)
-  if is_under_way { plans.mark_resumed(edit repaired) }
-  repaired
+  Repair { search: Search.new(state, [], old_nodes, last_resorts), working, is_under_way }
 }
 
 // Returns how many nodes at the start of a plan belong to top-level tasks that are finished. A task

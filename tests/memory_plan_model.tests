@@ -3,24 +3,13 @@
 
 import htn { Item, Method, Node }
 import random
-import ./memory_oracle { causes, check_blockers, facts_that_matter, is_possible }
+import ./memory_oracle { Keying, causes, check_blockers, is_possible, key }
 import ./problems { Problem }
-import ./rulebook { Facts, facts, plan, plan_with_memory, whole_state }
+import ./rulebook { Facts, facts, plan, plan_with_memory }
 import ./worlds { blockers }
 
 data Todo { item: Item<Text, Text>, depth: Size }
 data OutOfSteps {}
-
-// The last of these is unfaithful.
-type Keying = whole | what_matters | only_x
-
-fn key(keying: Keying, rules: Str, state: Facts) -> List<Text> {
-  match keying {
-    :whole => whole_state(state)
-    :what_matters => facts_that_matter(rules, state)
-    :only_x => whole_state(state).filter(fact => fact == "x")
-  }
-}
 
 type Model {
   rules: Text,

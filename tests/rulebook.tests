@@ -74,4 +74,21 @@ pub fn repair(
   htn.repair(facts(state), edit current, (now, task) => methods(rules, now, task), apply, budget)
 }
 
+pub fn repair_with_memory(
+  rules: Str,
+  edit current: Plan<Text, Text>,
+  state: Str,
+  budget: Size = 1000,
+  key: KeyOf<Facts, List<Text>> = whole_state,
+) -> htn.Repair {
+  htn.repair_with_memory(
+    facts(state),
+    edit current,
+    (now, task) => methods(rules, now, task),
+    apply,
+    key,
+    budget,
+  )
+}
+
 pub fn actions(found: Plan<Text, Text>) -> Text { found.remaining().join(" ") }

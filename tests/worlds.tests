@@ -60,3 +60,22 @@ pub fn move(ring: Ring, room: Int) -> Applied<Ring> {
 
   :ok(Ring { ..ring, room, clock: ring.clock.map(moves => moves + 1) })
 }
+
+// A corridor with a door at its end. A task is where the door is.
+pub data Corridor { position: Int = 0, is_answered: Bool = true }
+pub type Stride = forward | knock
+
+pub fn walk(corridor: Corridor, door: Int) -> List<Method<Int, Stride>> {
+  if corridor.position == door {
+    return [Method { name: "arrived", items: [:action(:knock)] }]
+  }
+
+  [Method { name: "on", items: [:action(:forward), :task(door)] }]
+}
+
+pub fn stride(corridor: Corridor, action: Stride) -> Applied<Corridor> {
+  match action {
+    :forward => :ok(Corridor { ..corridor, position: corridor.position + 1 })
+    :knock => if corridor.is_answered { :ok(corridor) } else { :refused("nobody's in") }
+  }
+}

@@ -1,0 +1,88 @@
+import ./rulebook { actions, plan, plan_with_memory, repair, repair_with_memory }
+import ./worlds {
+  Corridor, Errand, Ring, Site, blockers, exhausted, move, routes, services, stride, transfer,
+  transfers, walk,
+}
+import htn
+
+test "a service that gets stuck is found without trying every mix of the others" {
+  var current = htn.plan_with_memory(Site {}, services(30), transfers, transfer, now => now, 1000)
+  current.mark_done()
+  before = current
+  site = Site { moved: 1, stuck: 30 }
+  details = exhausted(
+    () => htn.repair_with_memory(site, edit current, transfers, transfer, now => now, 5000)
+  )
+  expect blockers(details) == ["live(30) was refused: stuck", "offline(30) was refused: stuck"]
+  expect current == before
+}
+
+test "when a door is locked on the way, the repair goes round the other way" {
+  var current = htn.plan_with_memory(Ring {}, [Errand.go], routes, move, now => now, 100)
+  for _ in 0..2 { current.mark_done() }
+  ring = Ring { room: 2, locked: [(2, 3)] }
+  expect htn.repair_with_memory(ring, edit current, routes, move, now => now, 200) == :repaired
+  expect current.remaining() == [1, 0, 4, 3]
+  expect current.nodes.filter(node => node.kind is :done(_)).map(node => node.kind)
+    == [:done(1), :done(2)]
+}
+
+test "a plan that works is left alone, even with an unfaithful key" {
+  rules = "Pack/nothing:\nPack/card: +card\nEnter/door: ?card"
+  var current = plan_with_memory(rules, "Pack Enter")
+  before = current
+  expect repair_with_memory(rules, edit current, "", key: _ => []) == :unchanged
+  expect current == before
+}
+
+test "each wider try of a deep repair is spared the smaller ones" {
+  var current = htn.plan_with_memory(Corridor {}, [1000], walk, stride, now => now, 10_000)
+  corridor = Corridor { is_answered: false }
+  details = exhausted(
+    () => htn.repair_with_memory(corridor, edit current, walk, stride, now => now, 10_000)
+  )
+  expect blockers(details) == ["knock was refused: nobody's in"]
+  expect exhausted(() => htn.repair(corridor, edit current, walk, stride, 2_000_000)).steps
+    == 1_003_003
+}
+
+test "having followed the old plan through a situation isn't having searched it" {
+  rules = """
+    Trip/m: -home Travel Pack Hike
+    Travel/bus: bus
+    Travel/on foot: walk
+    Pack/light: snack
+    Pack/warm: +coat
+    Hike/stroll: ?sun
+    Hike/trudge: ?coat
+    """
+
+  var current = plan(rules, "Trip", "home sun")
+  current.mark_done()
+  expect repair_with_memory(rules, edit current, "no_bus") == :repaired
+  expect actions(current) == "walk +coat ?coat"
+}
+
+test "a task that memory gets through isn't replanned by itself, as it wouldn't be without" {
+  rules = """
+    Start/a: one
+    Start/b: +x
+    Start/c: +y
+    Start/d: +z
+    Work/first: Clear
+    Work/second: +ok
+    Clear/m: Drop wait
+    Drop/none: two
+    Drop/x: -x
+    Drop/y: -y
+    End/a: three
+    End/b: ?ok
+    End/c: ?z
+    Drop/z: ?z
+    """
+
+  var current = plan(rules, "Start Work End"), plain = copy current
+  expect repair(rules, edit plain, "no_one no_two no_three") == :repaired
+  expect repair_with_memory(rules, edit current, "no_one no_two no_three") == :repaired
+  expect actions(current) == "+z ?z wait ?z" and current.nodes == plain.nodes
+}
