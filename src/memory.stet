@@ -2,7 +2,8 @@
 //
 // A repair doesn't search all of a situation. It keeps the old plan's tasks while they work, and
 // doesn't go back into one that it has got through. So what came of a visit only holds for another
-// that would keep the same tasks.
+// that would keep the same tasks, unless it shows how a search that keeps none would go. That in
+// turn holds for any visit whose kept tasks all come after the furthest that it got.
 
 import ./agendas { Agendas }
 import ./domain { Item }
@@ -20,6 +21,8 @@ pub data Place {
 pub data Failure {
   // How many of the items that were still to do, counting from the last, it never reached.
   unreached: Size,
+  // The same for a search that keeps no task, or none if that would try something that this didn't.
+  unreached_afresh: Size?,
   // What stopped it there.
   stop: Stop,
 }
@@ -45,7 +48,7 @@ data Frame {
   visit: Size?,
   // The earliest visit that isn't settled, and that this step has led back to.
   leads_back_to: Size? = none,
-  // The furthest that any try from here has got, once one has failed.
+  // What came of the tries from here, once one has failed.
   failure: Failure? = none,
 }
 
@@ -122,7 +125,7 @@ pub fn Memory.locate(
 // Notes that the search is about to take a step, and returns what was known of the place.
 pub fn Memory.enter(edit self, place: Place, node_count: Size) -> Recall<Task> {
   if @task_kept_at(place) is some(at) { @kept.push(at) }
-  earlier = @visits.position(place) else {
+  earlier = @visits.position(place) else @find_afresh(place) else {
     @path.push(Frame { place, node_count, visit: @visits.size })
     @visits[place] = :searching
     return :new
@@ -143,6 +146,14 @@ pub fn Memory.enter(edit self, place: Place, node_count: Size) -> Recall<Task> {
       :failed(failure)
     }
   }
+}
+
+// Returns a visit to the same situation that kept no task, if it failed before any that this keeps.
+fn Memory.find_afresh(self, place: Place) -> Size? {
+  kept_length = @agendas.length(@old_rests[try place.kept_from].agenda)
+  visit = try @visits.position(Place { ..place, kept_from: none })
+  :failed(failure) = @visits.value_at(visit) else return none
+  if failure.unreached >= kept_length { visit } else { none }
 }
 
 // The position of the old task that a step from this place keeps, if that's what it takes up.
@@ -170,8 +181,9 @@ fn Memory.leave(edit self, dead_end: Size) {
   kept_task = @task_kept_at(frame.place)
   if kept_task is not none and @kept.last() == kept_task { _ = @kept.pop() }
 
-  failure = frame.failure else Failure {
+  var failure = frame.failure else Failure {
     unreached,
+    unreached_afresh: unreached,
     stop: if frame.visit is none {
       :circle(dead_end)
     } else if kept_task is none {
@@ -179,6 +191,12 @@ fn Memory.leave(edit self, dead_end: Size) {
     } else {
       :withdrawn
     },
+  }
+
+  // A kept task is planned afresh next, which is a step of its own, unless the search got through
+  // it.
+  if kept_task is not none {
+    failure.unreached_afresh = if failure.unreached < unreached { none } else { unreached }
   }
 
   var leads_back_to = frame.leads_back_to
@@ -198,26 +216,49 @@ fn Memory.leave(edit self, dead_end: Size) {
 // A visit and those that led back to it can all reach each other, so they all get as far. This is
 // Tarjan's way of finding strongly connected components.
 fn Memory.settle(edit self, visit: Size, failure: Failure) {
-  @visits.value_at(visit) = :failed(failure)
+  @mark_failed(visit, failure)
   while @unsettled.last() is some(later) and later > visit {
-    @visits.value_at(later) = :failed(failure)
+    @mark_failed(later, failure)
     _ = @unsettled.pop()
   }
+}
+
+fn Memory.mark_failed(edit self, visit: Size, failure: Failure) {
+  @visits.value_at(visit) = :failed(failure)
+  place = @visits.key_at(visit)
+  if place.kept_from is none or @task_kept_at(place) is not none { return }
+  unreached = failure.unreached_afresh else return
+  @visits[Place { ..place, kept_from: none }] = :failed(Failure { ..failure, unreached })
 }
 
 // Tells the latest step that a try from there has failed.
 fn Memory.report(edit self, failure: Failure, leads_back_to: Size?) {
   // How far it got among the items that the step added says nothing about the step's own.
-  latest = Failure { ..failure, unreached: min(failure.unreached, @count_behind()) }
+  behind = @count_behind()
+  latest = Failure {
+    ..failure,
+    unreached: min(failure.unreached, behind),
+    unreached_afresh: failure.unreached_afresh.map(count => min(count, behind)),
+  }
+
   edit frame = @path.last() else return
-  frame.failure = if frame.failure is some(earlier) { further(earlier, latest) } else { latest }
+  frame.failure = if frame.failure is some(earlier) { together(earlier, latest) } else { latest }
   if leads_back_to is some(visit) {
     frame.leads_back_to = min(visit, frame.leads_back_to else visit)
   }
 }
 
-fn further(a: Failure, b: Failure) -> Failure {
-  if (b.unreached, vagueness(b.stop)) < (a.unreached, vagueness(a.stop)) { b } else { a }
+fn together(a: Failure, b: Failure) -> Failure {
+  is_b_further = (b.unreached, vagueness(b.stop)) < (a.unreached, vagueness(a.stop))
+  Failure {
+    unreached: min(a.unreached, b.unreached),
+    unreached_afresh: if (a.unreached_afresh, b.unreached_afresh) is (some(x), some(y)) {
+      min(x, y)
+    } else {
+      none
+    },
+    stop: if is_b_further { b.stop } else { a.stop },
+  }
 }
 
 // Of two stops that are as far on, the one to blame is the one that says more about what's wrong.

@@ -86,3 +86,61 @@ test "a task that memory gets through isn't replanned by itself, as it wouldn't 
   expect repair_with_memory(rules, edit current, "no_one no_two no_three") == :repaired
   expect actions(current) == "+z ?z wait ?z" and current.nodes == plain.nodes
 }
+
+// Leg0 to Leg49 each take a step, then the next leg, and then `after`.
+fn legs(after: Str) -> Text {
+  List.filled_by(50, i => "Leg{i}/on: step Leg{i + 1} {after}\n").join("")
+}
+
+test "a wider try is spared a smaller one that failed before the tasks which they'd keep" {
+  rules = "{legs("Tidy")}Leg50/arrived: knock\nTidy/m: sweep"
+  var current = plan(rules, "Leg0 Tidy")
+  details = exhausted(() => repair_with_memory(rules, edit current, "no_knock"))
+
+  // The first knock, the last leg, each of the others, and the last resort.
+  expect details.steps == 1 + 2 + 50 * 3 + 1 and blockers(details) == ["knock was refused: blocked"]
+}
+
+test "the last resort is spared a try that left nothing out" {
+  rules = "{legs("back")}Leg50/a: knock\nLeg50/b: ring\nEnd/m: leave"
+  var current = plan(rules, "Leg0 End")
+  details = exhausted(() => repair_with_memory(rules, edit current, "no_knock no_leave"))
+  expect details.steps == 1 + 3 + 50 + 4 + 50 * 3 + 1
+}
+
+test "a dead end that leads back to an open situation isn't taken to have failed by itself" {
+  rules = """
+    Go/out if home: -home Go
+    Go/by bus if home: bus
+    Go/stay if home: wait
+    Go/back unless home: +home Go
+    Trip/m if home: Start Go Pack Hike
+    Start/m: -new
+    Pack/light: snack
+    Pack/warm: +coat
+    Hike/stroll: ?sun
+    Hike/trudge: ?coat
+    """
+
+  var current = plan_with_memory(rules, "Trip", "new home sun")
+  current.mark_done()
+  expect repair_with_memory(rules, edit current, "home no_bus") == :repaired
+  expect actions(current) == "wait +coat ?coat"
+}
+
+test "a task that can't be planned afresh is still kept by a later try" {
+  rules = """
+    Pack/light: snack water
+    Pack/full: +coat
+    Rest/m: nap
+    Swim/m if sun: swim
+    Hike/dry: ?sun
+    Hike/wet: ?coat
+    Pack/quick: snack
+    """
+
+  var current = plan(rules, "Pack Rest Swim Hike", "sun")
+  current.mark_done()
+  expect repair_with_memory(rules, edit current, "") == :repaired
+  expect actions(current) == "+coat nap swim ?coat"
+}
