@@ -91,6 +91,7 @@ test "with any key, plans, steps and dead ends are those of a plain recursion" (
   for round in 0..12 {
     problem = problems.draw(edit rng, with_recursion: round % 4 != 0)
     check_against_model(problem, Keying.all[round % 3], rng.below(100))
+    check_against_model(problems.draw_tangle(edit rng, true), Keying.all[round % 3], 100)
   }
 }
 
@@ -126,5 +127,7 @@ test "with a faithful key, memory loses no plan, step or cause, and is exhausted
   for round in 0..10 {
     problem = problems.draw(edit rng, with_recursion: round % 3 != 0)
     check_against_no_memory(problem, Keying.all[round % 2])
+    tangle = problems.draw_tangle(edit rng, with_circles: round % 3 != 0)
+    check_against_no_memory(problems.as_one_job(tangle), Keying.all[round % 2])
   }
 }

@@ -110,12 +110,13 @@ test "memory changes no repair, costs no step, loses no cause, and is exhausted 
 ) {
   var rng = random.new(seed)
   for round in 0..12 {
-    drawn = problems.draw(edit rng, with_recursion: seed % 2 == 0)
-    Problem { rules, tasks, state } = if round % 4 == 0 {
-      problems.as_one_job(drawn)
+    drawn = if round % 2 == 0 {
+      problems.draw(edit rng, with_recursion: seed % 2 == 0)
     } else {
-      drawn
+      problems.draw_tangle(edit rng, with_circles: seed % 2 == 0)
     }
+
+    Problem { rules, tasks, state } = if round < 4 { problems.as_one_job(drawn) } else { drawn }
 
     var current = plan_with_memory(rules, tasks, state, 100) catch _ { continue }
     for _ in 0..6 {

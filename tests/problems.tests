@@ -31,6 +31,34 @@ pub fn draw(edit rng: Rng, with_recursion: Bool) -> Problem {
   Problem { rules, tasks: tasks.join(" "), state: draw_state(edit rng) }
 }
 
+const tangle_actions: List<Text> = ["+x", "+x", "+y", "-x", "-x", "-y", "?x", "?y", "p", "p", "q"]
+
+const tangle_conditions: List<Text> = [
+  " if x", " unless x", " if y", " unless y", " unless no_p", " if no_p",
+]
+
+// With two facts and many short methods, a search keeps coming back to where it has been. A task
+// recurses only as its last item, so there are only so many situations.
+pub fn draw_tangle(edit rng: Rng, with_circles: Bool) -> Problem {
+  var rules = ""
+  for index, task in task_names {
+    subtasks = task_names[index + 1..]
+    for number in 0..2 + rng.below(3) {
+      condition = if rng.below(2) == 0 { pick(edit rng, tangle_conditions) } else { "" }
+      rules.add("{task}/m{number}{condition}:")
+      for _ in 0..rng.below(3) + rng.below(2) {
+        is_task = not subtasks.is_empty() and rng.below(2) == 0
+        rules.add(" {pick(edit rng, if is_task { subtasks } else { tangle_actions })}")
+      }
+
+      rules.add(if with_circles and rng.below(3) == 0 { " {task}\n" } else { "\n" })
+    }
+  }
+
+  tasks = List.filled_by(2 + rng.below(3), _ => pick(edit rng, task_names))
+  Problem { rules, tasks: tasks.join(" "), state: draw_state(edit rng) }
+}
+
 // Puts the tasks in one that can be started only once, and ends it with one that needs some facts.
 // Starting over mends most random plans, which would hide an alternative that repair has missed.
 pub fn as_one_job(problem: Problem) -> Problem {

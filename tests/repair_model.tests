@@ -6,7 +6,7 @@ import htn { Method, Plan, Trace }
 import random
 import ./outlines { Line, children, end_of, first_refused, is_empty_task, to_do, unfinished, word }
 import ./problems { Problem }
-import ./rulebook { Facts, facts, plan, repair }
+import ./rulebook { Facts, facts, plan, plan_with_memory, repair, repair_with_memory, whole_state }
 
 // An old line's id is its position. `kept` is the position of an old line that needn't be asked
 // about again.
@@ -26,6 +26,8 @@ type Model {
   // The furthest old line that has been reached, and the step at which it first was.
   furthest: Int = -1,
   furthest_at: Int = 0,
+  // If circles are to be cut, the states and items that are still being searched.
+  open: Set<(List<Text>, List<(Text, Size?)>)>? = none,
 }
 
 fn Model.repair(edit self, state: Facts) -> List<Line>? {
@@ -50,6 +52,15 @@ fn Model.repair(edit self, state: Facts) -> List<Line>? {
 }
 
 fn Model.solve(edit self, state: Facts, todo: [Todo]) -> List<Line>? {
+  if @open is none { return @take_step(state, todo) }
+  place = (whole_state(state), todo.map(each => (each.word, each.kept)))
+  if edit @open is some(open) and not open.add(place) { return none }
+  lines = @take_step(state, todo)
+  if edit @open is some(open) { open.swap_remove(place) }
+  lines
+}
+
+fn Model.take_step(edit self, state: Facts, todo: [Todo]) -> List<Line>? {
   [first, ..] = todo else return some([])
   if @steps == @budget { fail OutOfSteps {} }
   @steps += 1
@@ -201,6 +212,46 @@ test "repairs, steps and dead ends are those of a plain recursion" (seed: u32) {
         started,
         rng.below(150),
       )
+    }
+  }
+}
+
+// The model forgets each failure, and only turns back from circles. Remembering them too must
+// change nothing but the steps.
+fn check_memory_against_model(rules: Str, take current: Plan<Text, Text>, state: Str) {
+  if first_refused(current.nodes, state) is none { return }
+  old_lines = unfinished(current.nodes)
+  broken = first_refused(old_lines, state) else panic("finished tasks have no action left")
+  is_under_way = old_lines.any(line => line.kind is :done(_))
+  var model = Model {
+    rules,
+    old_lines,
+    broken,
+    is_under_way,
+    budget: 1000,
+    steps: -broken,
+    open: Set(),
+  }
+
+  expected = model.repair(facts(state)) catch _ { return }
+
+  _ = repair_with_memory(rules, edit current, state, 100_000) catch e {
+    expect expected is none and e is :exhausted(_)
+    return
+  }
+
+  expect expected == current.nodes
+}
+
+test "with memory, repairs are those of the same recursion with its circles cut" (seed: u32) {
+  var rng = random.new(seed)
+  for round in 0..4 {
+    drawn = problems.draw_tangle(edit rng, with_circles: round > 0)
+    Problem { rules, tasks, state } = if seed % 2 == 0 { problems.as_one_job(drawn) } else { drawn }
+    var current = plan_with_memory(rules, tasks, state) catch _ { continue }
+    for _ in 0..3 {
+      check_memory_against_model(rules, current, problems.draw_state(edit rng))
+      if current.next() is not none { current.mark_done() }
     }
   }
 }

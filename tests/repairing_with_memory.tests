@@ -1,9 +1,9 @@
+import htn
 import ./rulebook { actions, plan, plan_with_memory, repair, repair_with_memory }
 import ./worlds {
   Corridor, Errand, Ring, Site, blockers, exhausted, move, routes, services, stride, transfer,
   transfers, walk,
 }
-import htn
 
 test "a service that gets stuck is found without trying every mix of the others" {
   var current = htn.plan_with_memory(Site {}, services(30), transfers, transfer, now => now, 1000)
@@ -108,39 +108,59 @@ test "the last resort is spared a try that left nothing out" {
   expect details.steps == 1 + 3 + 50 + 4 + 50 * 3 + 1
 }
 
-test "a dead end that leads back to an open situation isn't taken to have failed by itself" {
+test "a situation that only led back to an open one is searched again by the last resort" {
+  // From home, the search goes to the park and to the shop, and each only leads back.
+  (elsewhere, expected) = each(("+park", "-park +home"), ("+shop", "-shop +park -park +home"))
   rules = """
-    Go/out if home: -home Go
+    Start/in the sun if sun: +home
+    Start/elsewhere: {elsewhere}
     Go/by bus if home: bus
-    Go/stay if home: wait
-    Go/back unless home: +home Go
-    Trip/m if home: Start Go Pack Hike
-    Start/m: -new
+    Go/to the park if home: -home +park Go
+    Go/to the shop if home: -home +shop Go
+    Go/on foot if home: walk
+    Go/back if park: -park +home Go
+    Go/by the park if shop: -shop +park Go
     Pack/light: snack
     Pack/warm: +coat
     Hike/stroll: ?sun
     Hike/trudge: ?coat
     """
 
-  var current = plan_with_memory(rules, "Trip", "new home sun")
-  current.mark_done()
-  expect repair_with_memory(rules, edit current, "home no_bus") == :repaired
-  expect actions(current) == "wait +coat ?coat"
+  var current = plan(rules, "Start Go Pack Hike", "sun")
+  expect repair_with_memory(rules, edit current, "no_bus") == :repaired
+  expect actions(current) == "{elsewhere} {expected} walk +coat ?coat"
 }
 
 test "a task that can't be planned afresh is still kept by a later try" {
   rules = """
     Pack/light: snack water
     Pack/full: +coat
-    Rest/m: nap
+    Rest/nap: nap
+    Rest/by the fire: +coat
     Swim/m if sun: swim
     Hike/dry: ?sun
     Hike/wet: ?coat
-    Pack/quick: snack
     """
 
   var current = plan(rules, "Pack Rest Swim Hike", "sun")
   current.mark_done()
   expect repair_with_memory(rules, edit current, "") == :repaired
   expect actions(current) == "+coat nap swim ?coat"
+}
+
+test "coming back to a kept task that was got through doesn't replan it" {
+  rules = """
+    Travel/bus: bus
+    Travel/on foot: walk
+    Travel/by bike: ride
+    Travel/by taxi: +coat
+    Pack/light: snack
+    Pack/warm: +coat
+    Hike/stroll: ?sun
+    Hike/trudge: ?coat
+    """
+
+  var current = plan(rules, "Travel Pack Hike", "sun")
+  expect repair_with_memory(rules, edit current, "no_bus") == :repaired
+  expect actions(current) == "+coat snack ?coat"
 }
