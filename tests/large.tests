@@ -107,3 +107,30 @@ fn depth_shown(line: Str) -> Int? {
   if label.strip_prefix("(") is some(rest) { return rest.cut(')').0.to_int() }
   (line.size - label.size) / 2
 }
+
+// Task n is the next one down and then a rest, so each of those is around all the earlier ones.
+// Task 0 has 100,000 ways to end up in the same place. Task -1 is the start, and -2 the rest.
+fn descent(_is_flooded: Bool, task: Int) -> List<Method<Int, Int>> {
+  match task {
+    -1 => [Method { name: "dry", items: [:action(-1)] }, Method { name: "wet", items: [] }]
+    -2 => [Method { name: "rest", items: [:action(0)] }]
+    0 => List.filled_by(100_000, i => Method { name: "way", items: [:action(-i - 1), :action(1)] })
+    else => [Method { name: "down", items: [:task(task - 1), :task(-2)] }]
+  }
+}
+
+fn descend(is_flooded: Bool, action: Int) -> Applied<Bool> {
+  if is_flooded and action.abs() == 1 { :refused("flooded") } else { :ok(is_flooded) }
+}
+
+test "with memory, a step takes no longer for 100,000 tasks around it and waiting behind it" {
+  set_time_limit(120s)
+  var walk = htn.plan(false, [-1, 100_000], descent, descend, 1_000_000)
+  verdict = {
+    "{htn.repair_with_memory(true, edit walk, descent, descend, now => now, 1_000_000)}"
+  } catch e {
+    "{e}"
+  }
+
+  expect verdict.starts_with("no plan: every alternative failed")
+}
