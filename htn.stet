@@ -74,6 +74,12 @@ pub fn plan_with_memory<State: Owned + Copy, Task: Owned + Copy + Shown + Key, A
   key: KeyOf<State, StateKey>,
   budget: Size,
 ) -> Plan<Task, Action> fails NoPlan<Task, Action> {
+  claim if succeeds { works(state, result, apply) }
+  claim if succeeds { identical(top_level(result.nodes), tasks) }
+  claim if succeeds { does(state, tasks, result.nodes, methods, apply) }
+  claim if succeeds { result.steps <= budget }
+  claim if fails :out_of_steps(details) { details.steps == budget }
+
   Search<State, Task, Action>.new(state, tasks).run_with_memory(methods, apply, key, budget)
 }
 
@@ -126,6 +132,17 @@ pub fn repair_with_memory<State: Owned + Copy, Task: Owned + Copy + Shown + Key,
   key: KeyOf<State, StateKey>,
   budget: Size,
 ) -> Repair fails NoPlan<Task, Action> {
+  claim if succeeds { works(state, current, apply) }
+  claim works(state, old current, apply) == (succeeds and result == :unchanged)
+  claim if fails or result == :unchanged { identical(current, old current) }
+  claim if succeeds and result == :repaired {
+    redoes(state, old current, current.nodes, methods, apply)
+      and identical(top_level(current.nodes), top_level(unfinished(old current.nodes, 0)))
+  }
+
+  claim if succeeds and result == :repaired { current.steps <= budget }
+  claim if fails :out_of_steps(details) { details.steps == budget }
+
   broken = plans.find_broken(current, state, apply) else return :unchanged
   current = repairs.replan_with_memory(state, current, broken, methods, apply, key, budget)
   :repaired

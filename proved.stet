@@ -1,12 +1,13 @@
 // This file is only here for its proofs. Generic code is proved for the functions that it's given,
 // so these look their answers up in arbitrary tables, which can stand for any finite domain.
 
-import ./htn { Applied, Apply, Method, Methods, Plan }
+import ./htn { Applied, Apply, KeyOf, Method, Methods, Plan }
 
 // States, tasks and actions are numbered, and each key starts with a state.
 pub data Tables {
   offers: Map<(Int, Int), List<Method<Int, Int>>>,
   effects: Map<(Int, Int), Applied<Int>>,
+  state_keys: Map<Int, Int>,
 }
 
 fn Tables.methods(self, state: Int, task: Int) -> List<Method<Int, Int>> {
@@ -16,6 +17,8 @@ fn Tables.methods(self, state: Int, task: Int) -> List<Method<Int, Int>> {
 fn Tables.apply(self, state: Int, action: Int) -> Applied<Int> {
   @effects.get((state, action)) else :refused("unknown")
 }
+
+fn Tables.key(self, state: Int) -> Int { @state_keys.get(state) else state }
 
 // A larger budget finds the same plan as a smaller one that found any.
 fn plan_twice(
@@ -73,6 +76,79 @@ pub fn Tables.repair_twice(
     current,
     (state, task) => @methods(state, task),
     (state, action) => @apply(state, action),
+    small,
+    large,
+  )
+}
+
+// Both also hold with memory, whatever the key.
+fn plan_twice_with_memory(
+  state: Int,
+  tasks: [Int],
+  methods: Methods<Int, Int, Int>,
+  apply: Apply<Int, Int>,
+  key: KeyOf<Int, Int>,
+  small: Size,
+  large: Size,
+) -> Bool {
+  claim if small <= large { result }
+
+  first = htn.plan_with_memory(state, tasks, methods, apply, key, small) catch _ { return true }
+  second = htn.plan_with_memory(state, tasks, methods, apply, key, large) catch _ { return false }
+  first.nodes == second.nodes
+}
+
+pub fn Tables.plan_twice_with_memory(
+  self,
+  start: Int,
+  tasks: [Int],
+  small: Size,
+  large: Size,
+) -> Bool {
+  plan_twice_with_memory(
+    start,
+    tasks,
+    (state, task) => @methods(state, task),
+    (state, action) => @apply(state, action),
+    state => @key(state),
+    small,
+    large,
+  )
+}
+
+fn repair_twice_with_memory(
+  state: Int,
+  current: Plan<Int, Int>,
+  methods: Methods<Int, Int, Int>,
+  apply: Apply<Int, Int>,
+  key: KeyOf<Int, Int>,
+  small: Size,
+  large: Size,
+) -> Bool {
+  claim if small <= large { result }
+
+  var first = copy current, second = copy current
+  _ = htn.repair_with_memory(state, edit first, methods, apply, key, small) catch _ { return true }
+  _ = htn.repair_with_memory(state, edit second, methods, apply, key, large) catch _ {
+    return false
+  }
+
+  first.nodes == second.nodes
+}
+
+pub fn Tables.repair_twice_with_memory(
+  self,
+  start: Int,
+  current: Plan<Int, Int>,
+  small: Size,
+  large: Size,
+) -> Bool {
+  repair_twice_with_memory(
+    start,
+    current,
+    (state, task) => @methods(state, task),
+    (state, action) => @apply(state, action),
+    state => @key(state),
     small,
     large,
   )

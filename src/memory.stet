@@ -36,8 +36,8 @@ type Status =
   | unsettled(Failure)
   | failed(Failure)
 
-// What's known of a place that the search has just come to.
-pub type Recall<Task: Owned> = new | circle(Task) | failed(Failure)
+// What's known of a place that the search has come back to.
+pub type Recall<Task: Owned> = circle(Task) | failed(Failure)
 
 // A step on the way from the start to where the search is.
 data Frame {
@@ -122,13 +122,13 @@ pub fn Memory.locate(
   Place { key: @keys.position_or_insert(key, ()), agenda, kept_from }
 }
 
-// Notes that the search is about to take a step, and returns what was known of the place.
-pub fn Memory.enter(edit self, place: Place, node_count: Size) -> Recall<Task> {
+// Notes that the search is about to take a step, and returns none if the place is new.
+pub fn Memory.enter(edit self, place: Place, node_count: Size) -> Recall<Task>? {
   if @task_kept_at(place) is some(at) { @kept.push(at) }
   earlier = @visits.position(place) else @find_afresh(place) else {
     @path.push(Frame { place, node_count, visit: @visits.size })
     @visits[place] = :searching
-    return :new
+    return none
   }
 
   back = Frame { place, node_count, visit: none }

@@ -58,6 +58,8 @@ pub fn replan_with_memory<State: Owned + Copy, Task: Owned + Copy + Shown + Key,
   key: KeyOf<State, StateKey>,
   budget: Size,
 ) -> Plan<Task, Action> fails NoPlan<Task, Action> {
+  claim if succeeds { redoes(state, current, result.nodes, methods, apply) }
+
   Repair { search, working, is_under_way } = prepare(state, current, broken)
   var repaired = search.run_with_memory(methods, apply, key, budget, free_steps: working)
   if is_under_way { plans.mark_resumed(edit repaired) }

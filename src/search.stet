@@ -1,7 +1,7 @@
 // Depth-first search for a decomposition, one step at a time. It doesn't recurse, so only the
 // budget limits how deeply tasks nest.
 
-part search_proofs, search_with_memory
+part search_proofs, search_with_memory, search_with_memory_proofs
 
 import ./branches { Branch }
 import ./domain { Applied, Apply, Item, Method, Methods }

@@ -20,7 +20,9 @@ fn methods(count: Int, task: Task) -> List<Method<Task, Action>> {
   }
 }
 
-fn apply(count: Int, _action: Action) -> Applied<Int> { :ok(count + 1) }
+fn apply(count: Int, _action: Action) -> Applied<Int> {
+  if count > size { :refused("past the end") } else { :ok(count + 1) }
+}
 
 fn apply_but_the_last(count: Int, action: Action) -> Applied<Int> {
   is_last = action == :knock or action == :live(size) or action == :offline(size)
