@@ -56,6 +56,7 @@ fn main() {
 |-|-|
 | `htn.plan(state, tasks, methods, apply, budget)` | Returns the first plan that works, or fails with a `NoPlan`. |
 | `htn.repair(state, edit plan, methods, apply, budget)` | Returns `:unchanged` or `:repaired`, or fails with a `NoPlan` and leaves the plan as it was. |
+| `htn.plan_with_memory(state, tasks, methods, apply, key, budget)`, `htn.repair_with_memory(state, edit plan, methods, apply, key, budget)` | The same, but they remember where the search has been. |
 | `plan.next()`, `plan.remaining()` | The next action, and all that are still to do. |
 | `plan.mark_done()` | Moves past the next action. If it failed in the real world, repair instead. |
 | `plan.nodes`, `plan.outline()` | The decomposition, as data and as indented text. |
@@ -63,7 +64,7 @@ fn main() {
 | `no_plan.details()`, `no_plan.explain()` | The trace, as data and as a report. `"{no_plan}"` is one line. |
 
 ## The budget
-A step takes up one task or one action, and makes at most one call of your functions. A `NoPlan` is `:exhausted(_)` if every alternative failed, or `:out_of_steps(_)` if a larger budget might help. Search can take exponential time, and plans needn't be shortest. A method that recurses forever uses up the budget, so have the state rule out going in circles. Memory can grow with the steps taken.
+A step takes up one task or one action, and makes at most one call of `methods` or `apply`. A `NoPlan` is `:exhausted(_)` if every alternative failed, or `:out_of_steps(_)` if a larger budget might help. Search can take exponential time, and plans needn't be shortest. A method that recurses forever uses up the budget, so ask for memory, or have the state rule out going in circles. The space that a search uses can grow with the steps taken.
 
 ## Repair
 Repair replays the remaining actions from the state that you give it. If one is refused, it replans the smallest task around that action, then that task's parent, and so on up. After that it replans together all the tasks of your list that haven't been started, and then includes the one that's under way. Later actions that are refused too get small repairs of their own. Finished tasks of your list are never started again.
@@ -73,7 +74,31 @@ If none of that works and a task is under way, the last resort is to keep what's
 - A task that's under way can be replanned from its beginning. So have its methods skip what the state shows is done, as "already there" does above.
 - A plan works if `apply` accepts its actions. Repair doesn't ask whether the methods that it keeps would still be offered, so put any condition that has to hold in `apply`.
 - The exception is a method with no items that comes after a replanned task, which may have been what made it true. If it's no longer offered, its task is replanned too. Anywhere else, "already there" isn't checked again. If the world itself can undo it, give it an action that does nothing, and that `apply` refuses unless it's true.
-- Each wider task searches the smaller ones again, so in a deep plan, repair can take steps by the square of the depth. If it runs out of steps, `plan` on the tasks that are left may still succeed.
+- Each wider task searches the smaller ones again, so in a deep plan, repair without memory can take steps by the square of the depth. If it runs out of steps, `plan` on the tasks that are left may still succeed.
+
+## Memory
+Give one more function, which turns a state into a key, and the search won't go through the same situation twice. A situation is a state's key with all the tasks and actions that are still to do, in order, however they're nested. Coming back to one is a dead end that costs a step.
+
+```stet
+var plan = htn.plan_with_memory(World {}, [Task.get_bread], methods, apply, world => world, 1000)
+_ = htn.repair_with_memory(strike, edit plan, methods, apply, world => world, 1000)
+```
+
+The key can be the whole state, or leave out what doesn't matter, such as a clock. Keys, tasks and actions are compared by value, and have to be types that a Map takes as keys. That rules out floats, Sets and Maps, so give a float's `bits()`, or a Set's `keys().sorted()`. Nothing is remembered between calls, and any plan can be repaired with memory or without.
+
+**The key has to be faithful:** states that share it get the same methods and refusals, and each action takes them to states that share a key again. Then, wherever the call without memory finds a plan or is exhausted, memory gives the same plan or is exhausted too, in no more steps. **An unfaithful key may miss plans,** and say `:exhausted` when there is one. Nothing detects that, though any plan that you do get is still sound.
+
+Memory helps when:
+- Different methods lead to the same state. If each of thirty services can be moved in two ways, and the last is stuck, it takes about 120 steps to find that out, and not billions.
+- A task leads back to itself with nothing changed, such as a walk between two rooms.
+- A repair is deep. Its wider tries and its last resort are spared what the smaller ones searched.
+
+It can't help when:
+- Every choice leads to another key, as when the key has a clock or a history in it.
+- The work still to do keeps growing, as with a method that is its own task and then an action. Each time is another situation, so that can still use up the budget.
+- A repair's try gets through a task that it keeps from the old plan, and fails later. A wider try plans that task afresh, so it has to search again, and a deep repair like that can still take steps by the square of the depth.
+
+Each step also calls `key` once at most, and stores a little until the call ends. Apart from the work on your own values, a step takes no longer, on average, as the plan, the work still to do or the memory grows.
 
 ## Failures
 If the bakery were shut during the strike, `explain()` for a fresh plan would say:
@@ -90,6 +115,8 @@ A trace's `blockers` are the dead ends that the search never got past, and `avoi
 
 When the search backtracks and breaks a task down again, that's a new attempt, and getting further in one attempt doesn't clear the dead ends of another. So a blocker may be something that another choice for an earlier task would cure. `"{no_plan}"` names only the first blocker, so read `explain()` before you act on it.
 
+With memory, coming back to a situation that's still being searched has the cause `:circle(task)`, and circles are listed after the other dead ends. Coming back to one that has failed adds nothing, so dead ends may be met fewer times, and some of the blockers may show as worked around. With a faithful key, an exhausted trace still has every cause, and at least one blocker.
+
 ## What's proved, and what's tested
 Proved, for calls that return:
 - Every plan from `plan` or `repair` replays from the given state with no action refused. `remaining`, `next` and `mark_done` hand out just those actions, in order, and `mark_done` changes nothing else in the decomposition.
@@ -100,12 +127,13 @@ Proved, for calls that return:
 - If `repair` says `:exhausted`, the rest can't be planned afresh. For a plan that's under way, that goes for starting at the next action, and at any unfinished task before or around it.
 - If a budget finds a plan or a repair, every larger budget finds the same one.
 - The steps reported for a new or repaired plan are within the budget, and those reported with `:out_of_steps` are all of it.
+- With memory, whatever the key, all of that holds too, except for the two about `:exhausted`.
 
 src/goals.stet defines the terms that those claims use, and shares no code with the search.
 
 Where the proofs stop:
-- Generic code is proved for the types and functions that it's given. Here those are the demo's, and arbitrary lookup tables over numbered states, tasks and actions (proved.stet).
-- An exhausted repair may have missed a plan that keeps a method which is no longer offered, for a task that hasn't been started. NOTES.md says why.
+- Generic code is proved for the types and functions that it's given. Here those are the demo's, test/size.stet's, and arbitrary lookup tables over numbered states, keys, tasks and actions (proved.stet).
+- An exhausted repair may have missed a plan that keeps a method which is no longer offered, for a task that hasn't been started.
 - They don't say that a large enough budget gets an answer. With a method that recurses forever, none does. A search that always ran out of steps would meet them all, so that it gets anywhere is only tested.
 
 Only tested, by examples and against plain recursive planners on random domains, whose methods depend on the state:
@@ -113,15 +141,18 @@ Only tested, by examples and against plain recursive planners on random domains,
 - Repair replans the smallest task first, widens in the order given above, and doesn't restart a finished subtask by itself.
 - A task still counts as under way after a repair has replaced all that was done of it.
 - How steps are counted, and all that a trace says. Its paths and its wording are tested only by examples.
+- With memory and a faithful key, `:exhausted` is true, and plans are those found without memory, in no more steps.
+- What memory saves. test/size.stet times a built program on 100,000 tasks.
 
 | Rule in NOTES.md | Proved by the claims on | Tested in tests/ by |
 |-|-|-|
-| 1. A plan can be carried out | `plan`, `repair`, `next`, `mark_done`, `remaining` | plan_model, repair_rules |
-| 2. It does my tasks, in order, by my methods | `plan`, `repair` | planning, plan_model, repair_rules |
-| 3. A plan that works is left alone | `repair` | repairing, repair_rules |
-| 4. Repair starts small, and restarts no finished task | `repair`, only for the finished tasks | repairing, repair_model, repair_rules |
-| 5. "Exhausted" is true | `plan`, `repair` | planning, plan_model, repairing, repair_rules |
-| 6. A larger budget loses no plan | `plan_twice`, `repair_twice` | plan_model, repair_rules |
-| 7. I can see what got stuck | Nothing | explaining, plan_model, repairing, repair_model |
+| 1. A plan can be carried out | `plan`, `repair`, both with memory too, `next`, `mark_done`, `remaining` | plan_model, repair_rules, memory_plan_model, memory_repair_rules |
+| 2. It does my tasks, in order, by my methods | `plan`, `repair`, both with memory too | planning, plan_model, repair_rules, memory_plan_model |
+| 3. A plan that works is left alone | `repair`, `repair_with_memory` | repairing, repair_rules, memory_repair_rules |
+| 4. Repair starts small, and restarts no finished task | `repair`, `repair_with_memory`, only for the finished tasks | repairing, repair_model, repair_rules |
+| 5. "Exhausted" is true | `plan`, `repair` | planning, plan_model, repairing, repair_rules, memory_plan_model, memory_repair_rules |
+| 6. A larger budget loses no plan | `plan_twice`, `repair_twice`, both with memory too | plan_model, repair_rules |
+| 7. I can see what got stuck | Nothing | explaining, plan_model, repairing, repair_model, planning_with_memory, memory_plan_model, memory_repair_rules |
+| 8. Memory changes no answer, and costs no step | Nothing | memory_plan_model, memory_repair_rules, repairing_with_memory |
 
 Checked at run time: the indexes and counts that aren't proved, and that the depths in a plan that's being repaired make an outline. `mark_done` panics on a finished plan.

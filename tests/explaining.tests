@@ -83,7 +83,6 @@ test "a dead end that's harmless in one task and fatal in another is shown where
   expect details.blockers.map(each => "{each.path()[0]}") == ["Rent: monthly"]
 }
 
-// NOTES.md asks whether it should.
 test "getting further in another breakdown of a task doesn't clear a blocker" {
   rules = "Pack/light:\nPack/key: +key\nEnter/door: ?key ?code"
   expect failure(rules, "Pack Enter").details().blockers.map(each => "{each.cause}")

@@ -8,6 +8,7 @@ test "a stuck service is found without trying every mix of the others" {
   site = Site { stuck: 30 }
   details =
     exhausted(() => htn.plan_with_memory(site, services(30), transfers, transfer, now => now, 1000))
+  expect details.steps == 119
   expect blockers(details) == ["live(30) was refused: stuck", "offline(30) was refused: stuck"]
   expect htn.plan(site, services(30), transfers, transfer, 1_000_000) fails :out_of_steps(_)
 }
