@@ -1,10 +1,11 @@
 // The search as its proofs see it: a set of branches, each of which is the start of a plan and a
 // goal for the rest. A step replaces one branch with its children.
 
-import ./domain { Apply, Method, Methods }
+import ./domain { Apply, Item, Method, Methods }
 import ./goals { Goal, at_depth, end_of, offered }
 import ./plans { Node, NodeKind }
 import ./search { Answer }
+import ./situations { can_do, items_of }
 
 pub spec data Branch<State: Owned + Copy, Task: Owned + Copy, Action: Owned + Copy> {
   nodes: List<Node<Task, Action>>,
@@ -206,6 +207,74 @@ pub proof fn Branch.children_lose_no_plan(
     :applied(_, :refused(_)) | :withdrawn => false
     :offered(task, list) => any method in list {
       @passed().with_method(depth, task, method).leads_to(plan, methods, apply)
+    }
+  }
+}
+
+pub spec fn Branch.items(self) -> [Item<Task, Action>] { items_of(@goal.todo) }
+
+// Whether `size` more nodes are enough for a branch that has no earlier plan.
+pub spec fn Branch.can_end_in(
+  self,
+  size: Int,
+  methods: Methods<State, Task, Action>,
+  apply: Apply<State, Action>,
+) -> Bool {
+  can_do(@goal.state, @items(), size, methods, apply)
+}
+
+// Whether all but the first of `items` are the last ones that are waiting.
+pub spec fn Branch.follows(self, items: [Item<Task, Action>]) -> Bool {
+  opaque
+
+  0 < items.size <= @items().size + 1
+    and identical(@items()[@items().size + 1 - items.size..], items[1..])
+}
+
+pub spec fn Branch.is_parent_of(self, child: Branch<State, Task, Action>) -> Bool {
+  child.nodes.size == @nodes.size + 1
+    and child.goal.keeping == @goal.keeping
+    and child.follows(@items())
+}
+
+pub proof fn Branch.children_follow(
+  self,
+  depth: Size,
+  answer: Answer<State, Task, Action>,
+  child: Branch<State, Task, Action>,
+) {
+  require not @goal.todo.is_empty(), @has_child(depth, answer, child)
+  claim @is_parent_of(child)
+
+  unfold child.follows(@items())
+}
+
+pub proof fn Branch.a_child_is_nearer(
+  self,
+  depth: Size,
+  answer: Answer<State, Task, Action>,
+  size: Int,
+  methods: Methods<State, Task, Action>,
+  apply: Apply<State, Action>,
+) {
+  require not @goal.todo.is_empty(),
+    @is_answered_by(answer, methods, apply),
+    @can_end_in(size, methods, apply)
+  claim match answer {
+    :applied(action, :ok(state)) =>
+      @passed().with_action(depth, action, state).can_end_in(size - 1, methods, apply)
+    :offered(task, list) => any method in list {
+      @passed().with_method(depth, task, method).can_end_in(size - 1, methods, apply)
+    }
+    :applied(_, :refused(_)) | :kept(_) => false
+    :withdrawn => @goal.keeping != :no_task
+  }
+
+  unfold can_do(@goal.state, @items(), size, methods, apply)
+  prove identical(@passed().items(), @items()[1..])
+  if answer is :offered(task, list) {
+    prove every method in list {
+      identical(@passed().with_method(depth, task, method).items(), method.items + @items()[1..])
     }
   }
 }

@@ -3,7 +3,7 @@
 
 part goal_proofs
 
-import ./domain { Apply, Item, Method, Methods }
+import ./domain { Apply, Item, KeyOf, Method, Methods }
 import ./plans { Node, Plan, state_after }
 
 // Whether `nodes` do all the tasks, in order, and nothing else, by methods that are offered and
@@ -59,6 +59,32 @@ pub spec fn finishes<State: Owned + Copy, Task: Owned + Copy + Shown, Action: Ow
     and kept <= min(earlier.size, nodes.size)
     and identical(nodes[..kept], earlier[..kept])
     and Goal { state, earlier, at: kept }.is_met_by(nodes[kept..], methods, apply)
+}
+
+// Whether states that share a key get the same methods and refusals, and each action takes them to
+// states that share a key again.
+pub spec fn is_faithful<State: Owned + Copy, Task: Owned + Copy, Action: Owned + Copy, StateKey: Owned + Copy + Key>(
+  key: KeyOf<State, StateKey>,
+  methods: Methods<State, Task, Action>,
+  apply: Apply<State, Action>,
+) -> Bool {
+  opaque
+
+  every a: State {
+    every b: State {
+      if key(a) == key(b) {
+        (every task: Task {
+          identical(offered(a, task, methods), offered(b, task, methods))
+        })
+          and every action: Action {
+            match apply(a, action) {
+              :ok(after_a) => apply(b, action) is :ok(after_b) and key(after_a) == key(after_b)
+              :refused(_) => apply(b, action) is :refused(_)
+            }
+          }
+      }
+    }
+  }
 }
 
 // The tasks of the caller's list that some nodes stand for.

@@ -5,6 +5,8 @@
 // that would keep the same tasks, unless it shows how a search that keeps none would go. That in
 // turn holds for any visit whose kept tasks all come after the furthest that it got.
 
+part memory_proofs
+
 import ./agendas { Agendas }
 import ./domain { Item }
 import ./search { OldNode }
@@ -68,6 +70,8 @@ pub type Memory<StateKey: Owned + Copy + Key, Task: Owned + Copy + Key, Action: 
 }
 
 pub fn Memory.new(old_nodes: [OldNode<Task, Action>]) -> Memory<StateKey, Task, Action> {
+  claim if old_nodes.is_empty() { result.is_for_planning() and result.is_blank() }
+
   var numbered = Agendas<Task, Action>()
   var old_rests =
     List.filled(old_nodes.size + 1, OldRest { agenda: agendas.empty, next_task: none })
@@ -92,11 +96,17 @@ pub fn Memory.new(old_nodes: [OldNode<Task, Action>]) -> Memory<StateKey, Task, 
 // Of the `scheduled` items that come before the old plan goes on at `next_old`, how many have been
 // added since the latest step.
 pub fn Memory.count_added(self, scheduled: Size, next_old: Size) -> Size {
+  claim if @is_for_planning() { result == scheduled - @waiting().size }
+
   scheduled + @agendas.length(@old_rests[next_old].agenda) - @agendas.length(@numbered(next_old))
 }
 
 // As much of what's still to do as already has a number.
 fn Memory.numbered(self, next_old: Size) -> Size {
+  claim if @is_for_planning() {
+    result < @agendas.lists.size and identical(@agendas.lists[result], @waiting())
+  }
+
   old_rest = @old_rests[next_old].agenda
   if @agendas.length(old_rest) > @count_behind() { old_rest } else { @behind() }
 }
@@ -116,14 +126,45 @@ pub fn Memory.locate(
   next_old: Size,
   is_keeping: Bool,
 ) -> Place {
+  claim if (old self).is_for_planning() {
+    @is_for_planning()
+      and @knows(result)
+      and identical(@situation(result), Situation { key, items: added + (old self).waiting() })
+      and identical(@seen(), (old self).seen())
+      and identical(@trail(), (old self).trail())
+  }
+
   var agenda = @numbered(next_old)
-  for item in reverse added { agenda = @agendas.prepend(item, agenda) }
+  for at, item in reverse added {
+    invariant identical(self, Memory { ..old self, agendas: @agendas })
+    invariant (old @agendas).lists.is_prefix_of(@agendas.lists)
+    invariant if (old self).is_for_planning() {
+      agenda < @agendas.lists.size
+        and identical(@agendas.lists[agenda], added[at..] + (old self).waiting())
+    }
+
+    agenda = @agendas.prepend(item, agenda)
+  }
+
   kept_from = if is_keeping { @old_rests[next_old].next_task } else { none }
   Place { key: @keys.position_or_insert(key, ()), agenda, kept_from }
 }
 
 // Notes that the search is about to take a step, and returns none if the place is new.
 pub fn Memory.enter(edit self, place: Place, node_count: Size) -> Recall<Task>? {
+  spec situation = (old self).situation(place)
+  claim if (old self).is_for_planning()
+      and (old self).knows(place)
+      and node_count == (old self).trail().size {
+    @is_for_planning()
+      and identical(@trail(), (old self).trail() + [situation.items])
+      and if result is none {
+        identical(@seen(), (old self).seen() + [situation])
+      } else {
+        identical(@seen(), (old self).seen()) and any each in @seen() { identical(each, situation) }
+      }
+  }
+
   if @task_kept_at(place) is some(at) { @kept.push(at) }
   earlier = @visits.position(place) else @find_afresh(place) else {
     @path.push(Frame { place, node_count, visit: @visits.size })
@@ -172,10 +213,26 @@ pub fn Memory.pass_next(edit self, failure: Failure) -> Size? {
 // Notes that the search goes on from the first `node_count` nodes, so any later step has failed. If
 // the latest step met a dead end, `dead_end` is the tracer's entry for it.
 pub fn Memory.back_up(edit self, node_count: Size, dead_end: Size) {
-  while @path.last() is some(frame) and frame.node_count >= node_count { @leave(dead_end) }
+  claim if (old self).is_for_planning() and node_count <= (old self).trail().size {
+    @is_for_planning()
+      and identical(@seen(), (old self).seen())
+      and identical(@trail(), (old self).trail()[..node_count])
+  }
+
+  while @path.last() is some(frame) and frame.node_count >= node_count {
+    invariant if (old self).is_for_planning() and node_count <= (old @path).size {
+      node_count <= @path.size <= (old @path).size and @is_back_from(old self)
+    }
+
+    @leave(dead_end)
+  }
 }
 
 fn Memory.leave(edit self, dead_end: Size) {
+  claim if (old self).is_for_planning() {
+    @path.size == (old @path).size - 1 and @is_back_from(old self)
+  }
+
   unreached = @count_behind()
   frame = @path.pop() else panic("there's a step to leave")
   kept_task = @task_kept_at(frame.place)
@@ -216,14 +273,21 @@ fn Memory.leave(edit self, dead_end: Size) {
 // A visit and those that led back to it can all reach each other, so they all get as far. This is
 // Tarjan's way of finding strongly connected components.
 fn Memory.settle(edit self, visit: Size, failure: Failure) {
+  claim identical(self, Memory { ..old self, visits: @visits, unsettled: @unsettled })
+  claim if (old self).keeps_no_task() { identical(@visits.keys(), (old @visits).keys()) }
+
   @mark_failed(visit, failure)
   while @unsettled.last() is some(later) and later > visit {
+    invariant if (old self).keeps_no_task() { identical(@visits.keys(), (old @visits).keys()) }
+
     @mark_failed(later, failure)
     _ = @unsettled.pop()
   }
 }
 
 fn Memory.mark_failed(edit self, visit: Size, failure: Failure) {
+  claim if (old self).keeps_no_task() { identical(@visits.keys(), (old @visits).keys()) }
+
   @visits.value_at(visit) = :failed(failure)
   place = @visits.key_at(visit)
   if place.kept_from is none or @task_kept_at(place) is not none { return }
@@ -233,6 +297,9 @@ fn Memory.mark_failed(edit self, visit: Size, failure: Failure) {
 
 // Tells the latest step that a try from there has failed.
 fn Memory.report(edit self, failure: Failure, leads_back_to: Size?) {
+  claim identical(self, Memory { ..old self, path: @path }) and @path.size == (old @path).size
+  claim @is_back_from(old self)
+
   // How far it got among the items that the step added says nothing about the step's own.
   behind = @count_behind()
   latest = Failure {

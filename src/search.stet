@@ -212,6 +212,13 @@ fn Search.step(
   }
 
   claim identical((old self).successor(methods, apply), if result { some(self) } else { none })
+  claim if (old self).is_planning() {
+    @goes_on_from(old self, result) and every size: Size {
+      if (old self).branch().can_end_in(size, methods, apply) {
+        result and @can_end_in(size - 1, methods, apply)
+      }
+    }
+  }
 
   answer = @consult(methods, apply)
   spec said = answer
@@ -239,6 +246,22 @@ fn Search.step(
     }
   } by {
     before.children_lose_no_plan(depth, said, plan, methods, apply)
+  }
+
+  prove every branch: Branch<State, Task, Action> {
+    if (old self).is_planning() and before.has_child(depth, said, branch) {
+      before.is_parent_of(branch)
+    }
+  } by {
+    before.children_follow(depth, said, branch)
+  }
+
+  prove every size: Size {
+    if (old self).is_planning() and before.can_end_in(size, methods, apply) {
+      goes_on and @can_end_in(size - 1, methods, apply)
+    }
+  } by {
+    before.a_child_is_nearer(depth, said, size, methods, apply)
   }
 
   goes_on
@@ -292,6 +315,8 @@ fn Search.absorb(edit self, take answer: Answer<State, Task, Action>) -> Bool {
       result and @is_open(branch)
     }
   }
+
+  claim @has_the_inputs_of(old self) and if result { @is_past_its_choices() }
 
   within = @take_up_next()
   match take answer {
@@ -421,6 +446,8 @@ fn Search.take_choice(edit self) -> Bool {
       result and @is_open(branch)
     }
   }
+
+  claim @has_the_inputs_of(old self) and if result { @is_past_its_choices() }
 
   @drop_expired_choices()
   if @choices.is_empty() { @offer_last_resorts() }

@@ -252,3 +252,41 @@ pub proof fn more_steps_find_the_same<State: Owned + Copy, Task: Owned + Copy + 
     more_steps_find_the_same(next, small - 1, large - 1, methods, apply)
   }
 }
+
+// Whether there's no old plan to follow.
+pub spec fn Search.is_planning(self) -> Bool {
+  @old_nodes.is_empty() and @position.keeping == :no_task
+}
+
+// With no old plan, whether every choice goes back to before the last node.
+spec fn Search.is_past_its_choices(self) -> Bool {
+  not @old_nodes.is_empty() or every choice in @choices { choice.node_count < @nodes.size }
+}
+
+// Whether `size` more nodes are enough for some open branch.
+spec fn Search.can_end_in(
+  self,
+  size: Int,
+  methods: Methods<State, Task, Action>,
+  apply: Apply<State, Action>,
+) -> Bool {
+  any branch: Branch<State, Task, Action> {
+    @is_open(branch) and branch.can_end_in(size, methods, apply)
+  }
+}
+
+// Whether a step from `before` has kept all that was waiting, and added only its branch's children.
+spec fn Search.goes_on_from(self, before: Search<State, Task, Action>, goes_on: Bool) -> Bool {
+  @old_nodes.is_empty()
+    and (every branch: Branch<State, Task, Action> {
+      if before.is_waiting(branch) and branch.goal.keeping == :no_task {
+        goes_on and @is_open(branch)
+      }
+    })
+    and every branch: Branch<State, Task, Action> {
+      if goes_on and @is_open(branch) {
+        branch.nodes.size <= @nodes.size
+          and (before.is_waiting(branch) or before.branch().is_parent_of(branch))
+      }
+    }
+}

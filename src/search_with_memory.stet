@@ -117,6 +117,10 @@ fn Search.turn_back<State: Owned + Copy, Task: Owned + Copy + Shown + Key, Actio
     }
   }
 
+  claim if (old self).is_planning() and (old @position).agenda.size() > 0 {
+    @goes_on_from(old self, result)
+  }
+
   within = @take_up_next()
   match recall {
     :circle(task) => @tracer.record(:circle(task), within, @waiting())

@@ -44,8 +44,12 @@ pub fn Stack.pop<T: Owned + Copy>(edit self) -> T? {
 
 // Returns the `count` items that are nearest the top, from the top down.
 pub fn Stack.top_items<T: Owned + Copy>(take self, count: Size) -> List<T> {
+  claim count <= (old self).size() and identical(result, (old self).items()[..count])
+
   var items = List<T>()
   for _ in 0..count {
+    invariant identical(items + @items(), (old self).items())
+
     items.push(@pop() else panic("there aren't that many items"))
   }
 
