@@ -128,11 +128,13 @@ Proved, for calls that return:
 - If a budget finds a plan or a repair, every larger budget finds the same one.
 - The steps reported for a new or repaired plan are within the budget, and those reported with `:out_of_steps` are all of it.
 - With memory, whatever the key, all of that holds too, except for the two about `:exhausted`.
+- If `plan_with_memory` says `:exhausted` and the key is faithful, there's no plan for your tasks, even where circles were cut. The whole state is a faithful key.
 
 src/goals.stet defines the terms that those claims use, and shares no code with the search.
 
 Where the proofs stop:
 - Generic code is proved for the types and functions that it's given. Here those are the demo's, test/size.stet's, and arbitrary lookup tables over numbered states, keys, tasks and actions (proved.stet).
+- Nothing checks that your own key is faithful.
 - An exhausted repair may have missed a plan that keeps a method which is no longer offered, for a task that hasn't been started.
 - They don't say that a large enough budget gets an answer. With a method that recurses forever, none does. A search that always ran out of steps would meet them all, so that it gets anywhere is only tested.
 
@@ -141,7 +143,8 @@ Only tested, by examples and against plain recursive planners on random domains,
 - Repair replans the smallest task first, widens in the order given above, and doesn't restart a finished subtask by itself.
 - A task still counts as under way after a repair has replaced all that was done of it.
 - How steps are counted, and all that a trace says. Its paths and its wording are tested only by examples.
-- With memory and a faithful key, `:exhausted` is true, and plans are those found without memory, in no more steps.
+- With a faithful key, `:exhausted` from `repair_with_memory` is true.
+- With a faithful key, memory gives the answers that are found without it, in no more steps.
 - What memory saves. test/size.stet times a built program on 100,000 tasks.
 
 | Rule in NOTES.md | Proved by the claims on | Tested in tests/ by |
@@ -150,7 +153,7 @@ Only tested, by examples and against plain recursive planners on random domains,
 | 2. It does my tasks, in order, by my methods | `plan`, `repair`, both with memory too | planning, plan_model, repair_rules, memory_plan_model |
 | 3. A plan that works is left alone | `repair`, `repair_with_memory` | repairing, repair_rules, memory_repair_rules |
 | 4. Repair starts small, and restarts no finished task | `repair`, `repair_with_memory`, only for the finished tasks | repairing, repair_model, repair_rules |
-| 5. "Exhausted" is true | `plan`, `repair` | planning, plan_model, repairing, repair_rules, memory_plan_model, memory_repair_rules |
+| 5. "Exhausted" is true | `plan`, `repair`, `plan_with_memory`, `is_exhausted_with_memory` | planning, plan_model, repairing, repair_rules, memory_plan_model, memory_repair_rules |
 | 6. A larger budget loses no plan | `plan_twice`, `repair_twice`, both with memory too | plan_model, repair_rules |
 | 7. I can see what got stuck | Nothing | explaining, plan_model, repairing, repair_model, planning_with_memory, memory_plan_model, memory_repair_rules |
 | 8. Memory changes no answer, and costs no step | Nothing | memory_plan_model, memory_repair_rules, repairing_with_memory |

@@ -8,7 +8,7 @@
 pub module
 
 import ./src/domain
-import ./src/goals { does, finishes, redoes, top_level, unfinished }
+import ./src/goals { does, finishes, is_faithful, redoes, top_level, unfinished }
 import ./src/plans
 import ./src/repairs
 import ./src/search { Search }
@@ -77,6 +77,10 @@ pub fn plan_with_memory<State: Owned + Copy, Task: Owned + Copy + Shown + Key, A
   claim if succeeds { works(state, result, apply) }
   claim if succeeds { identical(top_level(result.nodes), tasks) }
   claim if succeeds { does(state, tasks, result.nodes, methods, apply) }
+  claim if is_faithful(key, methods, apply) and fails :exhausted(_) {
+    every nodes: List<Node<Task, Action>> { not does(state, tasks, nodes, methods, apply) }
+  }
+
   claim if succeeds { result.steps <= budget }
   claim if fails :out_of_steps(details) { details.steps == budget }
 

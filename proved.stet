@@ -1,7 +1,8 @@
 // This file is only here for its proofs. Generic code is proved for the functions that it's given,
 // so these look their answers up in arbitrary tables, which can stand for any finite domain.
 
-import ./htn { Applied, Apply, KeyOf, Method, Methods, Plan }
+import ./htn { Applied, Apply, KeyOf, Method, Methods, Node, Plan }
+import ./src/goals { does }
 
 // States, tasks and actions are numbered, and each key starts with a state.
 pub data Tables {
@@ -151,5 +152,34 @@ pub fn Tables.repair_twice_with_memory(
     state => @key(state),
     small,
     large,
+  )
+}
+
+// The whole state is always a faithful key, so with that, "exhausted" is true with no condition.
+fn is_exhausted_with_memory(
+  state: Int,
+  tasks: [Int],
+  methods: Methods<Int, Int, Int>,
+  apply: Apply<Int, Int>,
+  budget: Size,
+) -> Bool {
+  claim if result {
+    every nodes: List<Node<Int, Int>> { not does(state, tasks, nodes, methods, apply) }
+  }
+
+  _ = htn.plan_with_memory(state, tasks, methods, apply, now => now, budget) catch why {
+    return why is :exhausted(_)
+  }
+
+  false
+}
+
+pub fn Tables.is_exhausted_with_memory(self, start: Int, tasks: [Int], budget: Size) -> Bool {
+  is_exhausted_with_memory(
+    start,
+    tasks,
+    (state, task) => @methods(state, task),
+    (state, action) => @apply(state, action),
+    budget,
   )
 }

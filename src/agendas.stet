@@ -18,7 +18,7 @@ pub type Agendas<Task: Owned + Copy + Key, Action: Owned + Copy + Key> {
 }
   claim @lists.size == @cells.size + 1 and @lists[0].is_empty()
   claim every at, entry in @cells.entry_list() {
-    entry.key.rest <= at
+    entry.key.rest <= at < @lists.size - 1
       and identical(@lists[at + 1], [entry.key.first] + @lists[entry.key.rest])
       and entry.value.length == @lists[at + 1].size
   }

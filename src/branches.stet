@@ -231,6 +231,14 @@ pub spec fn Branch.follows(self, items: [Item<Task, Action>]) -> Bool {
     and identical(@items()[@items().size + 1 - items.size..], items[1..])
 }
 
+// Whether a branch keeps no task, and its last node came from a step that had that much of `trail`
+// to do.
+pub spec fn Branch.forks_off(self, trail: [List<Item<Task, Action>>]) -> Bool {
+  @goal.keeping == :no_task
+    and @nodes.size <= trail.size
+    and (@nodes.is_empty() or @follows(trail[@nodes.size - 1]))
+}
+
 pub spec fn Branch.is_parent_of(self, child: Branch<State, Task, Action>) -> Bool {
   child.nodes.size == @nodes.size + 1
     and child.goal.keeping == @goal.keeping

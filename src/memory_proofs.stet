@@ -61,3 +61,8 @@ spec fn Memory.is_back_from(self, before: Memory<StateKey, Task, Action>) -> Boo
       frame.place == before.path[at].place and frame.node_count == before.path[at].node_count
     }
 }
+
+// Whether two memories are the same, apart from which kept tasks have been passed.
+pub spec fn Memory.has_the_past_of(self, other: Memory<StateKey, Task, Action>) -> Bool {
+  identical(self, Memory { ..other, kept: @kept })
+}

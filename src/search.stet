@@ -185,6 +185,8 @@ fn Search.waiting(self) -> Size {
 }
 
 fn Search.out_of_steps(self, steps: Size) -> NoPlan<Task, Action> {
+  claim result is :out_of_steps(details) and details.steps == steps
+
   if @position.agenda.peek() is some(job) {
     return @tracer.out_of_steps(steps, job.item, job.within)
   }

@@ -3,7 +3,8 @@
 part of search
 
 import ./domain { KeyOf }
-import ./memory { Failure, Memory, Recall }
+import ./goals { is_faithful }
+import ./memory { Failure, Memory, Place, Recall, Situation }
 
 // This is `run`, with a memory that lasts for the call.
 pub fn Search.run_with_memory<State: Owned + Copy, Task: Owned + Copy + Shown + Key, Action: Owned + Copy + Shown + Key, StateKey: Owned + Copy + Key>(
@@ -19,11 +20,27 @@ pub fn Search.run_with_memory<State: Owned + Copy, Task: Owned + Copy + Shown + 
       and state_after(old @start.value, result.nodes, apply) is not none
   }
 
+  spec is_complete =
+    (old self).is_new() and (old self).is_planning() and is_faithful(key, methods, apply)
+  claim if is_complete and fails :exhausted(_) {
+    every plan: List<Node<Task, Action>> {
+      not (old self).branch().goal.is_met_by(plan, methods, apply)
+    }
+  }
+
   spec found = (old self).found_with_memory(free_steps + budget, methods, apply, key)
   claim succeeds == (found is not none)
   claim if succeeds { identical(some(result.nodes), found) }
   claim if succeeds { result.steps <= budget }
   claim if fails :out_of_steps(details) { details.steps == budget }
+
+  prove every plan: List<Node<Task, Action>> {
+    if is_complete and @branch().goal.is_met_by(plan, methods, apply) {
+      @branch().can_end_in(plan.size, methods, apply)
+    }
+  } by {
+    situations.a_plan_does_its_items(@branch().goal, plan, methods, apply)
+  }
 
   var memory = Memory<StateKey, Task, Action>(@old_nodes)
   var steps: Int = -free_steps
@@ -34,6 +51,15 @@ pub fn Search.run_with_memory<State: Owned + Copy, Task: Owned + Copy + Shown + 
     )
     invariant every plan: List<Node<Task, Action>> {
       if @may_find(plan, methods, apply) { (old self).may_find(plan, methods, apply) }
+    }
+
+    invariant steps <= budget
+    invariant if is_complete {
+      Explorer { search: self, memory }.is_sound(methods, apply, key) and every size: Size {
+        if (old self).branch().can_end_in(size, methods, apply) {
+          @can_end_in(size, methods, apply)
+        }
+      }
     }
 
     if steps >= budget { fail @out_of_steps(steps) }
@@ -70,18 +96,20 @@ fn Search.step_with_memory<State: Owned + Copy, Task: Owned + Copy + Shown + Key
     if result and @may_find(plan, methods, apply) { (old self).may_find(plan, methods, apply) }
   }
 
+  spec start = Explorer { search: old self, memory: old memory }
+  claim if start.is_sound(methods, apply, key) and is_faithful(key, methods, apply) {
+    (not result or Explorer { search: self, memory }.is_sound(methods, apply, key))
+      and every size: Size {
+        if (old self).can_end_in(size, methods, apply) {
+          result and @can_end_in(size, methods, apply)
+        }
+      }
+  }
+
   // A repair's first pass only follows the old plan, and never comes this way again.
   if @position.keeping == :any_task { return @step(methods, apply) }
 
-  next_old = @position.next_old
-  added = @position.agenda.top_items(memory.count_added(@position.agenda.size(), next_old))
-  place = memory.locate(
-    key(@position.state.value),
-    added.map(job => job.item),
-    next_old,
-    is_keeping: @position.keeping != :no_task,
-  )
-
+  place = @locate(edit memory, key(@position.state.value))
   last_resort_count = @last_resorts.size
   spec before = @branch()
   prove every plan: List<Node<Task, Action>> {
@@ -94,7 +122,9 @@ fn Search.step_with_memory<State: Owned + Copy, Task: Owned + Copy + Shown + Key
     before.widening_adds_no_plan(branch, plan, methods, apply)
   }
 
-  goes_on = match memory.enter(place, @nodes.size) {
+  recalled = memory.enter(place, @nodes.size)
+  spec is_new = recalled is none
+  goes_on = match recalled {
     none => @step(methods, apply)
     some(recall) => @turn_back(recall, edit memory)
   }
@@ -102,7 +132,34 @@ fn Search.step_with_memory<State: Owned + Copy, Task: Owned + Copy + Shown + Key
   // The last resorts start again from the old plan's nodes.
   starts_again = @last_resorts.size < last_resort_count
   memory.back_up(if starts_again { 0 } else { @nodes.size }, @tracer.latest)
+  proof if start.is_sound(methods, apply, key) and is_faithful(key, methods, apply) {
+    next = Explorer { search: self, memory }
+    start.stays_in_step(next, goes_on)
+    start.loses_no_plan(next, goes_on, is_new, methods, apply, key)
+  }
+
   goes_on
+}
+
+// Returns where the search is, in the memory's terms.
+fn Search.locate<State: Owned + Copy, Task: Owned + Copy + Shown + Key, Action: Owned + Copy + Shown + Key, StateKey: Owned + Copy + Key>(
+  self,
+  edit memory: Memory<StateKey, Task, Action>,
+  key: StateKey,
+) -> Place {
+  spec start = Explorer { search: self, memory: old memory }
+  claim if start.is_in_step() {
+    memory.is_for_planning()
+      and memory.knows(result)
+      and identical(memory.situation(result), Situation { key, items: @branch().items() })
+      and identical(memory.seen(), (old memory).seen())
+      and identical(memory.trail(), (old memory).trail())
+  }
+
+  Position { agenda, next_old, keeping, .. } = @position
+  added = agenda.top_items(memory.count_added(agenda.size(), next_old))
+  proof if start.is_in_step() { start.adds_what_is_new(added) }
+  memory.locate(key, added.map(job => job.item), next_old, is_keeping: keeping != :no_task)
 }
 
 // Takes up the next item as a dead end. Returns false if there's nothing left to try.
@@ -121,6 +178,8 @@ fn Search.turn_back<State: Owned + Copy, Task: Owned + Copy + Shown + Key, Actio
     @goes_on_from(old self, result)
   }
 
+  claim memory.has_the_past_of(old memory)
+
   within = @take_up_next()
   match recall {
     :circle(task) => @tracer.record(:circle(task), within, @waiting())
@@ -137,6 +196,7 @@ fn Search.skip_to<State: Owned + Copy, Task: Owned + Copy + Shown + Key, Action:
   edit memory: Memory<StateKey, Task, Action>,
 ) {
   claim identical(self, Search { ..old self, reached_at: @reached_at, tracer: @tracer })
+  claim memory.has_the_past_of(old memory)
 
   // Otherwise these tasks' scopes wouldn't expire, and might give another plan than without memory.
   while memory.pass_next(failure) is some(at) { @reached_at[@old_nodes[at].end] = @tracer.now + 1 }

@@ -2,6 +2,8 @@
 
 part of search
 
+import ./situations { can_do, states_with_one_key_agree }
+
 // A search and its memory.
 data Explorer<State: Owned + Copy, Task: Owned + Copy + Shown + Key, Action: Owned + Copy + Shown + Key, StateKey: Owned + Copy + Key> {
   search: Search<State, Task, Action>,
@@ -90,4 +92,203 @@ proof fn more_steps_with_memory_find_the_same<State: Owned + Copy, Task: Owned +
   if small > 0 and explorer.successor(methods, apply, key) is some(next) {
     more_steps_with_memory_find_the_same(next, small - 1, large - 1, methods, apply, key)
   }
+}
+
+// Whether a search with no old plan can turn back from what it has seen, and lose nothing by it.
+spec fn Explorer.is_sound(
+  self,
+  methods: Methods<State, Task, Action>,
+  apply: Apply<State, Action>,
+  key: KeyOf<State, StateKey>,
+) -> Bool {
+  @is_in_step() and @is_nearer_than_all_seen(methods, apply, key)
+}
+
+// Whether the memory's path leads to the search's branch, and each open branch forks off it.
+spec fn Explorer.is_in_step(self) -> Bool {
+  trail = @memory.trail()
+  @search.is_planning()
+    and @memory.is_for_planning()
+    and trail.size == @search.nodes.size
+    and every branch: Branch<State, Task, Action> {
+      if @search.is_open(branch) { branch.forks_off(trail) }
+    }
+}
+
+// Whether each situation that has been seen, and has a plan, has led to an open branch with a
+// shorter one. So the branch with the shortest plan of all isn't in a situation that has been seen.
+spec fn Explorer.is_nearer_than_all_seen(
+  self,
+  methods: Methods<State, Task, Action>,
+  apply: Apply<State, Action>,
+  key: KeyOf<State, StateKey>,
+) -> Bool {
+  opaque
+
+  every seen in @memory.seen() {
+    every state: State {
+      every size: Size {
+        if seen.key == key(state) and can_do(state, seen.items, size, methods, apply) {
+          size > 0 and @search.can_end_in(size - 1, methods, apply)
+        }
+      }
+    }
+  }
+}
+
+// The items that the memory numbers afresh, and those that it knows are waiting, are all that there
+// are.
+proof fn Explorer.adds_what_is_new(self, added: [Job<Task, Action>]) {
+  require @is_in_step()
+  require added.size == @search.position.agenda.size() - @memory.waiting().size
+  require identical(added, @search.position.agenda.items()[..added.size])
+  claim identical(added.map(job => job.item) + @memory.waiting(), @search.branch().items())
+
+  branch = @search.branch()
+  prove branch.forks_off(@memory.trail())
+  if @memory.trail().last() is some(items) { unfold branch.follows(items) }
+}
+
+proof fn Explorer.stays_in_step(
+  self,
+  next: Explorer<State, Task, Action, StateKey>,
+  goes_on: Bool,
+) {
+  require @is_in_step(), next.search.goes_on_from(@search, goes_on)
+  require if goes_on {
+    next.memory.is_for_planning()
+      and next.search.nodes.size <= @search.nodes.size + 1
+      and identical(
+        next.memory.trail(),
+        (@memory.trail() + [@search.branch().items()])[..next.search.nodes.size],
+      )
+  }
+
+  claim if goes_on { next.is_in_step() }
+
+  prove @search.branch().forks_off(@memory.trail())
+  prove if goes_on { next.search.is_open(next.search.branch()) }
+}
+
+// A branch that has come back to a situation has no plan but what a waiting one has too.
+proof fn Explorer.may_turn_back(
+  self,
+  size: Size,
+  methods: Methods<State, Task, Action>,
+  apply: Apply<State, Action>,
+  key: KeyOf<State, StateKey>,
+) {
+  require @is_nearer_than_all_seen(methods, apply, key), is_faithful(key, methods, apply)
+  require any seen in @memory.seen() {
+    seen.key == key(@search.position.state.value)
+      and identical(seen.items, @search.branch().items())
+  }
+
+  decreases size
+  claim if @search.can_end_in(size, methods, apply) {
+    any branch: Branch<State, Task, Action> {
+      @search.is_waiting(branch) and branch.can_end_in(size, methods, apply)
+    }
+  }
+
+  if not @search.branch().can_end_in(size, methods, apply) { return }
+  prove size > 0 and @search.can_end_in(size - 1, methods, apply) by {
+    unfold @is_nearer_than_all_seen(methods, apply, key)
+  }
+
+  @may_turn_back(size - 1, methods, apply, key)
+  prove every branch: Branch<State, Task, Action> {
+    if branch.can_end_in(size - 1, methods, apply) { branch.can_end_in(size, methods, apply) }
+  } by {
+    states_with_one_key_agree(
+      branch.goal.state,
+      branch.goal.state,
+      branch.items(),
+      size - 1,
+      size,
+      methods,
+      apply,
+      key,
+    )
+  }
+}
+
+// `is_new` says whether the step searched its situation, or turned back from it.
+proof fn Explorer.loses_no_plan(
+  self,
+  next: Explorer<State, Task, Action, StateKey>,
+  goes_on: Bool,
+  is_new: Bool,
+  methods: Methods<State, Task, Action>,
+  apply: Apply<State, Action>,
+  key: KeyOf<State, StateKey>,
+) {
+  spec before = @search.branch()
+  spec here = Situation<StateKey, Task, Action> {
+    key: key(before.goal.state),
+    items: before.items(),
+  }
+
+  require @is_sound(methods, apply, key), is_faithful(key, methods, apply)
+  require not before.items().is_empty(), next.search.goes_on_from(@search, goes_on)
+  require if goes_on {
+    identical(next.memory.seen(), if is_new { @memory.seen() + [here] } else { @memory.seen() })
+  }
+
+  require if is_new {
+    every size: Size {
+      if before.can_end_in(size, methods, apply) {
+        goes_on and next.search.can_end_in(size - 1, methods, apply)
+      }
+    }
+  } else {
+    any seen in @memory.seen() { identical(seen, here) }
+  }
+
+  claim every size: Size {
+    if @search.can_end_in(size, methods, apply) {
+      goes_on and next.search.can_end_in(size, methods, apply)
+    }
+  }
+
+  claim if goes_on { next.is_nearer_than_all_seen(methods, apply, key) }
+
+  prove every size: Size {
+    if @search.can_end_in(size, methods, apply) {
+      goes_on and next.search.can_end_in(size, methods, apply)
+    }
+  } by {
+    if is_new {
+      prove every branch: Branch<State, Task, Action> {
+        if branch.can_end_in(size - 1, methods, apply) { branch.can_end_in(size, methods, apply) }
+      } by {
+        states_with_one_key_agree(
+          branch.goal.state,
+          branch.goal.state,
+          branch.items(),
+          size - 1,
+          size,
+          methods,
+          apply,
+          key,
+        )
+      }
+    } else {
+      @may_turn_back(size, methods, apply, key)
+    }
+  }
+
+  prove every state: State {
+    every size: Size {
+      if here.key == key(state) and can_do(state, here.items, size, methods, apply) {
+        size > 0 and before.can_end_in(size, methods, apply)
+      }
+    }
+  } by {
+    states_with_one_key_agree(state, before.goal.state, here.items, size, size, methods, apply, key)
+    unfold can_do(state, here.items, size, methods, apply)
+  }
+
+  unfold @is_nearer_than_all_seen(methods, apply, key)
+  unfold next.is_nearer_than_all_seen(methods, apply, key)
 }

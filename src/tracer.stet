@@ -112,7 +112,11 @@ fn Tracer.blame(edit self, entry: Size) {
   @blockers.push(Blocker { entry, since: @now })
 }
 
-pub fn Tracer.exhausted(self, steps: Size) -> NoPlan<Task, Action> { :exhausted(@summary(steps)) }
+pub fn Tracer.exhausted(self, steps: Size) -> NoPlan<Task, Action> {
+  claim result is :exhausted(_)
+
+  :exhausted(@summary(steps))
+}
 
 pub fn Tracer.out_of_steps(
   self,
