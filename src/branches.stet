@@ -253,8 +253,6 @@ pub proof fn Branch.children_follow(
 ) {
   require not @goal.todo.is_empty(), @has_child(depth, answer, child)
   claim @is_parent_of(child)
-
-  unfold child.follows(@items())
 }
 
 pub proof fn Branch.a_child_is_nearer(

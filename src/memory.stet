@@ -278,8 +278,6 @@ fn Memory.settle(edit self, visit: Size, failure: Failure) {
 
   @mark_failed(visit, failure)
   while @unsettled.last() is some(later) and later > visit {
-    invariant if (old self).keeps_no_task() { identical(@visits.keys(), (old @visits).keys()) }
-
     @mark_failed(later, failure)
     _ = @unsettled.pop()
   }

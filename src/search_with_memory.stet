@@ -158,7 +158,6 @@ fn Search.locate<State: Owned + Copy, Task: Owned + Copy + Shown + Key, Action: 
 
   Position { agenda, next_old, keeping, .. } = @position
   added = agenda.top_items(memory.count_added(agenda.size(), next_old))
-  proof if start.is_in_step() { start.adds_what_is_new(added) }
   memory.locate(key, added.map(job => job.item), next_old, is_keeping: keeping != :no_task)
 }
 

@@ -136,19 +136,6 @@ spec fn Explorer.is_nearer_than_all_seen(
   }
 }
 
-// The items that the memory numbers afresh, and those that it knows are waiting, are all that there
-// are.
-proof fn Explorer.adds_what_is_new(self, added: [Job<Task, Action>]) {
-  require @is_in_step()
-  require added.size == @search.position.agenda.size() - @memory.waiting().size
-  require identical(added, @search.position.agenda.items()[..added.size])
-  claim identical(added.map(job => job.item) + @memory.waiting(), @search.branch().items())
-
-  branch = @search.branch()
-  prove branch.forks_off(@memory.trail())
-  if @memory.trail().last() is some(items) { unfold branch.follows(items) }
-}
-
 proof fn Explorer.stays_in_step(
   self,
   next: Explorer<State, Task, Action, StateKey>,
@@ -165,9 +152,6 @@ proof fn Explorer.stays_in_step(
   }
 
   claim if goes_on { next.is_in_step() }
-
-  prove @search.branch().forks_off(@memory.trail())
-  prove if goes_on { next.search.is_open(next.search.branch()) }
 }
 
 // A branch that has come back to a situation has no plan but what a waiting one has too.

@@ -46,11 +46,8 @@ pub proof fn a_plan_does_its_items<State: Owned + Copy, Task: Owned + Copy, Acti
     can_do(goal.state, items_of(goal.todo), nodes.size, methods, apply)
   }
 
-  unfold goal.is_met_by(nodes, methods, apply)
-  unfold can_do(goal.state, items_of(goal.todo), nodes.size, methods, apply)
   if nodes.is_empty() or goal.todo.is_empty() { return }
   next = goal.todo[0]
-  prove identical(items_of(goal.todo[1..]), items_of(goal.todo)[1..])
   if next.item is :action(action) and apply(goal.state, action) is :ok(state) {
     a_plan_does_its_items(Goal { ..goal, state, todo: goal.todo[1..] }, nodes[1..], methods, apply)
   }
@@ -63,7 +60,6 @@ pub proof fn a_plan_does_its_items<State: Owned + Copy, Task: Owned + Copy, Acti
       }
     } by {
       todo = at_depth(method.items, next.depth + 1) + goal.todo[1..]
-      prove identical(items_of(todo), method.items + items_of(goal.todo)[1..])
       a_plan_does_its_items(Goal { ..goal, todo }, nodes[1..], methods, apply)
     }
   }

@@ -48,8 +48,6 @@ pub fn Stack.top_items<T: Owned + Copy>(take self, count: Size) -> List<T> {
 
   var items = List<T>()
   for _ in 0..count {
-    invariant identical(items + @items(), (old self).items())
-
     items.push(@pop() else panic("there aren't that many items"))
   }
 
