@@ -84,7 +84,7 @@ var plan = htn.plan_with_memory(World {}, [Task.get_bread], methods, apply, worl
 _ = htn.repair_with_memory(strike, edit plan, methods, apply, world => world, 1000)
 ```
 
-The key can be the whole state, or leave out what doesn't matter, such as a clock. Keys, tasks and actions are compared by value, and have to be types that a Map takes as keys. That rules out floats, Sets and Maps, so give a float's `bits()`, or a Set's `keys().sorted()`. Nothing is remembered between calls, and any plan can be repaired with memory or without.
+The key can be the whole state, or leave out what doesn't matter, such as a clock. Keys, tasks and actions are compared by value, and have to be types that a Map takes as keys. That rules out floats, Sets and Maps, so give a float's `bits()`, or a Set's `keys().sorted()`. A record with private fields has to say `T is Equal`. Nothing is remembered between calls, and any plan can be repaired with memory or without.
 
 **The key has to be faithful:** states that share it get the same methods and refusals, and each action takes them to states that share a key again. Then, wherever the call without memory finds a plan or is exhausted, memory gives the same plan or is exhausted too, in no more steps. **An unfaithful key may miss plans,** and say `:exhausted` when there is one. Nothing detects that, though any plan that you do get is still sound.
 

@@ -228,6 +228,7 @@ pub fn Memory.back_up(edit self, node_count: Size, dead_end: Size) {
   }
 }
 
+// Takes the latest step off the path, since every try from there has failed.
 fn Memory.leave(edit self, dead_end: Size) {
   claim if (old self).is_for_planning() {
     @path.size == (old @path).size - 1 and @is_back_from(old self)
@@ -283,6 +284,7 @@ fn Memory.settle(edit self, visit: Size, failure: Failure) {
   }
 }
 
+// If the visit shows how a search that keeps no task would go, that's remembered too.
 fn Memory.mark_failed(edit self, visit: Size, failure: Failure) {
   claim if (old self).keeps_no_task() { identical(@visits.keys(), (old @visits).keys()) }
 

@@ -49,6 +49,7 @@ pub fn replan<State: Owned + Copy, Task: Owned + Copy + Shown, Action: Owned + C
   repaired
 }
 
+// The same, by a search that remembers where it has been.
 pub fn replan_with_memory<State: Owned + Copy, Task: Owned + Copy + Shown + Key, Action: Owned + Copy + Shown + Key, StateKey: Owned + Copy + Key>(
   state: State,
   current: Plan<Task, Action>,

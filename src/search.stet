@@ -269,7 +269,7 @@ fn Search.step(
   goes_on
 }
 
-// Asks about the next item. This is the only place where the search calls the user's functions.
+// Asks about the next item. This is the only place where the search calls `methods` or `apply`.
 fn Search.consult(
   self,
   methods: Methods<State, Task, Action>,

@@ -1,4 +1,6 @@
-// The same search, but it turns back wherever it has been before.
+// The same search, but it turns back wherever it has been before. With a faithful key, it takes the
+// choices that it would without memory, in the same order, and only skips what's sure to fail or to
+// go round forever.
 
 part of search
 
@@ -84,6 +86,8 @@ pub fn Search.run_with_memory<State: Owned + Copy, Task: Owned + Copy + Shown + 
   plans.of(@nodes, steps)
 }
 
+// Takes a step, unless the search has been here before. Returns false if there's nothing left to
+// try.
 fn Search.step_with_memory<State: Owned + Copy, Task: Owned + Copy + Shown + Key, Action: Owned + Copy + Shown + Key, StateKey: Owned + Copy + Key>(
   edit self,
   edit memory: Memory<StateKey, Task, Action>,
@@ -198,6 +202,7 @@ fn Search.skip_to<State: Owned + Copy, Task: Owned + Copy + Shown + Key, Action:
   claim memory.has_the_past_of(old memory)
 
   // Otherwise these tasks' scopes wouldn't expire, and might give another plan than without memory.
+  // The time is the next step's, since this step may have offered one of them.
   while memory.pass_next(failure) is some(at) { @reached_at[@old_nodes[at].end] = @tracer.now + 1 }
 
   if failure.stop is :obstacle(entry) | :circle(entry) {
