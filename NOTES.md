@@ -1,20 +1,23 @@
 # Notes
 
 ## Open questions
-- **May a repair with memory break a task down again in a situation where it has before?** Taken as yes, but only if one of the two searches goes on to keep a task of the old plan. Keeping a task and planning it afresh can each succeed where the other fails, so turning back there could change the plan, which rule 8 forbids. So a deep repair can still take steps by the square of the depth, if each wider try gets through tasks that it keeps and fails after them.
-- **Which task is going in a circle, if the search comes back to a situation that starts with an action?** Taken as the first task that's still to do, with the path of that action. Going on as far as the task would cost more than one step.
+- **What if an added task spoils an action of a later task?** The ticket keeps the other tasks' breakdowns, and rule 1 forbids a plan that can't be carried out. So a way to do the new task is taken to work only if all the later actions are still accepted after it. If no way does, adding is exhausted, even where replanning a later task would make room.
+- **What if the plan is already broken when a task is added?** Adding repairs nothing, since that would change a breakdown. If the task that's under way has a refused action, adding is exhausted with that as its blocker, so repair first. A refused action of a later task does the same, unless some way to do the new task cures it.
+- **May an added task undo what a later method with no items counted on, such as "already there"?** Taken as no, since that task would silently go undone, against rule 2. Such a way is a dead end, though its actions replay. The method is let off only if the plan without the new task gets as far as it, and it isn't offered there either.
 
 ## Rules that must always hold
-1. Any plan that I'm given, fresh or repaired, can be carried out from the state that I passed in: no action is refused when its turn comes.
+1. Any plan that I'm given, fresh, repaired or with a task added, can be carried out from the state that I passed in: no action is refused when its turn comes.
 2. A plan does all of my tasks, in order, and only by methods that I offered.
 3. If the rest of my plan still works, repair leaves it alone.
 4. Repair replans the smallest task around the broken action first, and a wider one only if that isn't enough. It never starts a finished task of my list again.
 5. I'm told that the alternatives are exhausted only if they are. Running out of steps is a different answer.
 6. A larger budget never loses a plan that a smaller one found.
 7. When there's no plan, I can see which tasks got stuck and why.
-8. With a faithful key, wherever planning or repair without memory finds a plan or is exhausted, memory gives the same plan or is exhausted too, in no more steps.
+8. With a faithful key, wherever planning, repair or adding a task without memory finds a plan or is exhausted, memory gives the same plan or is exhausted too, in no more steps.
+9. When I add a task, my other tasks stay in their order, and the new one never cuts into the task that's under way.
+10. If adding a task fails, my plan is as it was.
 
-With memory, rules 1, 2, 3 and 6 hold whatever the key, and the others with a faithful key. README.md sets each of these beside what checks it.
+With memory, rules 1, 2, 3, 6, 9 and 10 hold whatever the key, and the others with a faithful key. README.md sets each of these beside what checks it.
 
 ## Other rules
 - A plan works if its actions replay, even if one of its methods would no longer be offered.
@@ -23,10 +26,13 @@ With memory, rules 1, 2, 3 and 6 hold whatever the key, and the others with a fa
 - Repair needn't exhaust an unstarted task's method that's no longer offered. When it goes back to change an earlier task for a later one's sake, it asks again for every task that it hasn't reached, so it can be exhausted where keeping such a method would replay.
 - A blocker may be a dead end that another breakdown of the same task passed.
 - Without memory, repair may take steps by the square of the depth.
+- A repair with memory may break a task down again in a situation, where one of the two searches goes on to keep a task of the old plan.
+- A circle that closes at an action names the first task that's still to do, with the path of that action.
 - With memory, coming back to a situation costs one step. In a repair, following the old plan from a situation and searching it are remembered separately, and each costs its own step.
 - Coming back to a failed situation adds nothing to a trace, and counts no dead end again. If the search has got no further than that, one dead end that stopped it there is a blocker, so that there always is one.
 - Circles come after the other dead ends, among those that were worked around as well as among the blockers.
 - Repair doesn't charge the budget for checking the plan, or for the part before the first refused action. From there on, each node that it keeps costs a step too. The last resort is charged for all that it plans, so an impossible repair can cost a fresh search for each task around the next action.
+- Adding a task doesn't charge the budget for checking the plan, or for the task that's under way, even if that's refused. From the new task on, each node costs a step, and a kept one costs it again for each way that reaches it.
 - A method with no items that's no longer offered isn't a dead end in a repair's trace, which shows what became of replanning its task.
 - A repaired plan leaves out the finished top-level tasks, and the done actions of any task that was replanned.
 - A top-level task with no actions counts as finished only once a later task has been started.
