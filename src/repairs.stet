@@ -8,11 +8,11 @@
 // resort it keeps what has been done, and plans everything else afresh.
 
 import ./domain { Apply, KeyOf, Methods }
-import ./goals { end_of, finishes, is_restart_point, next_action, redoes, unfinished }
+import ./goals { finishes, is_restart_point, next_action, redoes }
+import ./old_plans { Progress }
 import ./plans { Node, Plan }
 import ./search { OldNode, Search, is_well_noted, outline, skip_no_action }
-import ./stack { Stack }
-import ./traces { Attempt, NoPlan }
+import ./traces { NoPlan }
 
 // Returns a replacement for a plan whose first refused action is at `broken`. Finished tasks are
 // left out, so nothing can start them again.
@@ -79,43 +79,11 @@ fn prepare<State: Owned + Copy, Task: Owned + Copy + Shown, Action: Owned + Copy
   current: Plan<Task, Action>,
   broken: Size,
 ) -> Repair<State, Task, Action> {
-  finished = count_finished(current.nodes)
-  nodes = current.nodes[finished..]
+  Progress { finished, is_under_way } = old_plans.progress(current)
   working = broken - finished
-  is_under_way =
-    nodes.any(node => node.kind is :done(_)) or (finished == 0 and plans.is_resumed(current))
-
-  old_nodes = with_scopes(nodes, working, is_under_way)
+  old_nodes = with_scopes(current.nodes[finished..], working, is_under_way)
   last_resorts: List<Size> = if is_under_way { restart_points(old_nodes) } else { [0] }
   Repair { search: Search.new(state, [], old_nodes, last_resorts), working, is_under_way }
-}
-
-// Returns how many nodes at the start of a plan belong to top-level tasks that are finished. A task
-// that has no actions only counts as finished once a later task has been started.
-fn count_finished<Task: Owned + Copy, Action: Owned + Copy>(nodes: [Node<Task, Action>]) -> Size {
-  claim result <= nodes.size and identical(nodes[result..], unfinished(nodes, 0))
-
-  next = nodes.find_where(node => node.kind is :action(_)) else nodes.size
-  last_done = nodes[..next].find_last_where(node => node.kind is :done(_)) else return 0
-  first = nodes[..=last_done].find_last_where(node => node.depth == 0)
-    else panic("every action is in a task")
-  end = subtree_ends(nodes)[first]
-  proof skips_finished_tasks(nodes, 0, first, last_done)
-  if next < end { first } else { end }
-}
-
-proof fn skips_finished_tasks<Task: Owned + Copy, Action: Owned + Copy>(
-  nodes: [Node<Task, Action>],
-  from: Int,
-  task: Int,
-  done: Int,
-) {
-  require 0 <= from <= task <= done < next_action(nodes)
-  require nodes[task].depth == 0 and nodes[done].kind is :done(_)
-  decreases task - from
-  claim identical(unfinished(nodes, from), unfinished(nodes, task))
-
-  if from < task { skips_finished_tasks(nodes, end_of(nodes, from), task, done) }
 }
 
 // Returns a plan's unfinished nodes, each with the scopes that start there. `is_under_way` is about
@@ -127,29 +95,18 @@ fn with_scopes<Task: Owned + Copy, Action: Owned + Copy>(
 ) -> List<OldNode<Task, Action>> {
   claim identical(outline(result), nodes) and is_well_noted(result)
 
-  ends = subtree_ends(nodes)
-  var old_nodes = List<OldNode<Task, Action>>(), within = Stack<Attempt<Task>>()
+  var old_nodes = old_plans.note(nodes)
   for at, node in nodes {
-    invariant old_nodes.size == at and every i, each in old_nodes {
-      identical(each.node, nodes[i])
-        and each.within.size() == each.node.depth
-        and each.end == ends[i]
-    }
-
-    while within.size() > node.depth { _ = within.pop() }
-    if within.size() < node.depth { panic("every node is at the top, or directly under a task") }
-    old_nodes.push(OldNode { node, within, end: ends[at] })
-    if node.kind is :task(task, method) {
-      is_lasting = at < broken < ends[at] or (at == 0 and is_under_way)
+    if node.kind is :task(_, _) {
+      is_lasting = at < broken < old_nodes[at].end or (at == 0 and is_under_way)
       old_nodes[at].scopes.push(if is_lasting { :lasting_task } else { :task })
-      within.push(Attempt { task, method })
     }
   }
 
   // Past a top-level task, the repair widens to all those that haven't been started. Starting over
   // on one that's under way could repeat its actions, so for another's sake that comes later.
-  second = ends[0]
-  if is_under_way and second < nodes.size and ends[second] < nodes.size {
+  second = old_nodes[0].end
+  if is_under_way and second < nodes.size and old_nodes[second].end < nodes.size {
     old_nodes[second].scopes.insert(0, :rest)
   }
 
@@ -180,27 +137,4 @@ fn restart_points<Task: Owned + Copy, Action: Owned + Copy>(
   }
 
   points
-}
-
-// Returns, for each node, the position just after all that's under it.
-fn subtree_ends<Task: Owned + Copy, Action: Owned + Copy>(
-  nodes: [Node<Task, Action>],
-) -> List<Size> {
-  claim result.size == nodes.size and every at, end in result { end == end_of(nodes, at) }
-
-  var ends = List.filled(nodes.size, Size(0))
-  for at in reverse 0..nodes.size {
-    invariant ends.size == nodes.size and every i in at..nodes.size { ends[i] == end_of(nodes, i) }
-
-    var end: Size = at + 1
-    while end < nodes.size and nodes[end].depth > nodes[at].depth {
-      invariant at < end <= end_of(nodes, at)
-
-      end = ends[end]
-    }
-
-    ends[at] = end
-  }
-
-  ends
 }

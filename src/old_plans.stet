@@ -1,0 +1,95 @@
+// Reads a plan that's about to be changed: how far it has got, and how its nodes are nested.
+
+import ./goals { end_of, next_action, unfinished }
+import ./plans { Node, Plan }
+import ./search { OldNode, is_well_noted, outline }
+import ./stack { Stack }
+import ./traces { Attempt }
+
+// `finished` counts the nodes of the finished tasks, and `is_under_way` is about the task after.
+pub data Progress { finished: Size, is_under_way: Bool }
+
+pub fn progress<Task: Owned + Copy + Shown, Action: Owned + Copy + Shown>(
+  current: Plan<Task, Action>,
+) -> Progress {
+  finished = count_finished(current.nodes)
+  is_under_way = current.nodes[finished..].any(node => node.kind is :done(_))
+    or (finished == 0 and plans.is_resumed(current))
+
+  Progress { finished, is_under_way }
+}
+
+// Returns how many nodes at the start of a plan belong to top-level tasks that are finished. A task
+// that has no actions only counts as finished once a later task has been started.
+fn count_finished<Task: Owned + Copy, Action: Owned + Copy>(nodes: [Node<Task, Action>]) -> Size {
+  claim result <= nodes.size and identical(nodes[result..], unfinished(nodes, 0))
+
+  next = nodes.find_where(node => node.kind is :action(_)) else nodes.size
+  last_done = nodes[..next].find_last_where(node => node.kind is :done(_)) else return 0
+  first = nodes[..=last_done].find_last_where(node => node.depth == 0)
+    else panic("every action is in a task")
+  end = subtree_ends(nodes)[first]
+  proof skips_finished_tasks(nodes, 0, first, last_done)
+  if next < end { first } else { end }
+}
+
+proof fn skips_finished_tasks<Task: Owned + Copy, Action: Owned + Copy>(
+  nodes: [Node<Task, Action>],
+  from: Int,
+  task: Int,
+  done: Int,
+) {
+  require 0 <= from <= task <= done < next_action(nodes)
+  require nodes[task].depth == 0 and nodes[done].kind is :done(_)
+  decreases task - from
+  claim identical(unfinished(nodes, from), unfinished(nodes, task))
+
+  if from < task { skips_finished_tasks(nodes, end_of(nodes, from), task, done) }
+}
+
+// Returns some whole top-level tasks as a search follows them, with no scopes.
+pub fn note<Task: Owned + Copy, Action: Owned + Copy>(
+  nodes: [Node<Task, Action>],
+) -> List<OldNode<Task, Action>> {
+  claim identical(outline(result), nodes) and is_well_noted(result)
+
+  ends = subtree_ends(nodes)
+  var old_nodes = List<OldNode<Task, Action>>(), within = Stack<Attempt<Task>>()
+  for at, node in nodes {
+    invariant old_nodes.size == at and every i, each in old_nodes {
+      identical(each.node, nodes[i])
+        and each.within.size() == each.node.depth
+        and each.end == ends[i]
+    }
+
+    while within.size() > node.depth { _ = within.pop() }
+    if within.size() < node.depth { panic("every node is at the top, or directly under a task") }
+    old_nodes.push(OldNode { node, within, end: ends[at] })
+    if node.kind is :task(task, method) { within.push(Attempt { task, method }) }
+  }
+
+  old_nodes
+}
+
+// Returns, for each node, the position just after all that's under it.
+fn subtree_ends<Task: Owned + Copy, Action: Owned + Copy>(
+  nodes: [Node<Task, Action>],
+) -> List<Size> {
+  claim result.size == nodes.size and every at, end in result { end == end_of(nodes, at) }
+
+  var ends = List.filled(nodes.size, Size(0))
+  for at in reverse 0..nodes.size {
+    invariant ends.size == nodes.size and every i in at..nodes.size { ends[i] == end_of(nodes, i) }
+
+    var end: Size = at + 1
+    while end < nodes.size and nodes[end].depth > nodes[at].depth {
+      invariant at < end <= end_of(nodes, at)
+
+      end = ends[end]
+    }
+
+    ends[at] = end
+  }
+
+  ends
+}
