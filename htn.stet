@@ -7,6 +7,7 @@
 
 pub module
 
+import ./src/additions
 import ./src/domain
 import ./src/goals { does, finishes, is_faithful, redoes, top_level, unfinished }
 import ./src/plans
@@ -150,6 +151,23 @@ pub fn repair_with_memory<State: Owned + Copy, Task: Owned + Copy + Shown + Key,
   broken = plans.find_broken(current, state, apply) else return :unchanged
   current = repairs.replan_with_memory(state, current, broken, methods, apply, key, budget)
   :repaired
+}
+
+// Slips a task into a plan, straight after the last task that has been started, or else at the
+// front. `state` is how the world is now. Finished tasks are left out, and the others keep their
+// breakdowns, so the new task is done in the first way with which the rest of the plan works. A
+// failure leaves the plan as it was.
+//
+// This repairs nothing, so if the plan may be broken, call `repair` first.
+pub fn add_task<State: Owned + Copy, Task: Owned + Copy + Shown, Action: Owned + Copy + Shown>(
+  state: State,
+  edit current: Plan<Task, Action>,
+  task: Task,
+  methods: Methods<State, Task, Action>,
+  apply: Apply<State, Action>,
+  budget: Size,
+) fails NoPlan<Task, Action> {
+  current = additions.add(state, current, task, methods, apply, budget)
 }
 
 // Whether each of a plan's remaining actions is accepted when its turn comes.

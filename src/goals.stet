@@ -104,8 +104,9 @@ pub spec data Todo<Task: Owned + Copy, Action: Owned + Copy> {
   depth: Int,
 }
 
-// Which of an earlier plan's tasks may keep their methods without those being offered again.
-pub type Keeping = any_task | tasks_with_items | no_task
+// Which of an earlier plan's tasks may keep their methods without those being offered again. With
+// `every_task`, they have to keep them.
+pub type Keeping = every_task | any_task | tasks_with_items | no_task
 
 // A method with no items says that the state leaves nothing to do, and has no action that could be
 // refused if that's wrong. So once an earlier task has changed, it has to be offered again.
@@ -169,6 +170,7 @@ pub spec fn Goal.is_met_by(
       todo = at_depth<Task, Action>([:action(action)], old_node.depth)
       Goal { ..next, todo }.is_met_by(nodes, methods, apply)
     }
+    :task(_, _) if @keeping == :every_task => is_kept
     :task(task, _) => {
       todo = at_depth<Task, Action>([:task(task)], old_node.depth)
       afresh = Goal { ..self, todo, at: end_of(@earlier, @at), keeping: @keeping.after_a_change() }

@@ -72,7 +72,7 @@ pub fn note<Task: Owned + Copy, Action: Owned + Copy>(
 }
 
 // Returns, for each node, the position just after all that's under it.
-fn subtree_ends<Task: Owned + Copy, Action: Owned + Copy>(
+pub fn subtree_ends<Task: Owned + Copy, Action: Owned + Copy>(
   nodes: [Node<Task, Action>],
 ) -> List<Size> {
   claim result.size == nodes.size and every at, end in result { end == end_of(nodes, at) }

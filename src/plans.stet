@@ -20,8 +20,8 @@ pub type Plan<Task: Owned + Copy + Shown, Action: Owned + Copy + Shown> {
   pub readonly steps: Size,
   // The position of the next action, or the end.
   cursor: Size,
-  // Whether the first task was under way when a repair made this plan. The nodes may not show that,
-  // since a task that's replanned loses its done actions.
+  // Whether the first task was under way when this plan was made from an older one. The nodes may
+  // not show that, since a task that's replanned loses its done actions.
   is_resumed: Bool = false,
 }
   claim @cursor <= @nodes.size and every at in 0..@cursor { @nodes[at].kind is not :action(_) }

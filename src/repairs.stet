@@ -83,7 +83,8 @@ fn prepare<State: Owned + Copy, Task: Owned + Copy + Shown, Action: Owned + Copy
   working = broken - finished
   old_nodes = with_scopes(current.nodes[finished..], working, is_under_way)
   last_resorts: List<Size> = if is_under_way { restart_points(old_nodes) } else { [0] }
-  Repair { search: Search.new(state, [], old_nodes, last_resorts), working, is_under_way }
+  search = Search<State, Task, Action>.new(state, [], old_nodes, :any_task, last_resorts)
+  Repair { search, working, is_under_way }
 }
 
 // Returns a plan's unfinished nodes, each with the scopes that start there. `is_under_way` is about

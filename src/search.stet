@@ -11,7 +11,7 @@ import ./stack { Stack }
 import ./tracer { Tracer }
 import ./traces { Attempt, NoPlan }
 
-// A node of a plan that's being repaired.
+// A node of a plan that's being repaired, or added to.
 pub data OldNode<Task: Owned, Action: Owned> {
   node: Node<Task, Action>,
   within: Stack<Attempt<Task>>,
@@ -91,10 +91,14 @@ pub fn Search.new(
   state: State,
   tasks: [Task],
   take old_nodes: List<OldNode<Task, Action>> = [],
+  keeping: Keeping = :no_task,
   take last_resorts: List<Size> = [],
 ) -> Search<State, Task, Action> {
   proved require is_well_noted(old_nodes) and skip_no_action(last_resorts, old_nodes)
-  claim if tasks.is_empty() or old_nodes.is_empty() { result.is_new() }
+  claim if last_resorts.is_empty() or (tasks.is_empty() and keeping == :any_task) {
+    result.is_new()
+  }
+
   claim identical(result.start.value, state) and result.branch().nodes.is_empty()
   claim every at in last_resorts {
     earlier = outline(old_nodes)
@@ -105,16 +109,11 @@ pub fn Search.new(
     state,
     todo: at_depth(tasks.map(task => Item<Task, Action>.task(task)), 0),
     earlier: outline(old_nodes),
-    keeping: if old_nodes.is_empty() { :no_task } else { :any_task },
+    keeping,
   })
 
   start = Frozen.of(state)
-  var position = Position<State, Task, Action> {
-    state: start,
-    agenda: Stack(),
-    keeping: if old_nodes.is_empty() { :no_task } else { :any_task },
-  }
-
+  var position = Position<State, Task, Action> { state: start, agenda: Stack(), keeping }
   position.schedule(tasks.map(task => :task(task)), Stack())
   Search {
     start,
@@ -364,11 +363,11 @@ fn Search.take_up_next(edit self) -> Stack<Attempt<Task>> {
   end = @old_nodes[at].end
   @position.next_old += 1
   @tracer.advance(@waiting())
-  if @position.keeping != :no_task {
+  if @position.keeping is :any_task | :tasks_with_items {
     @reached_at[at] = @tracer.now
     @drop_expired_choices()  // This frees their states.
     @offer_scopes(at)
-  } else if @old_nodes[at].node.kind is :task(_, _) {
+  } else if @position.keeping == :no_task and @old_nodes[at].node.kind is :task(_, _) {
     @position.next_old = end
   }
 

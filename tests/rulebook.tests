@@ -91,4 +91,21 @@ pub fn repair_with_memory(
   )
 }
 
+pub fn add_task(
+  rules: Str,
+  edit current: Plan<Text, Text>,
+  added: Text,
+  state: Str = "",
+  budget: Size = 100,
+) {
+  htn.add_task(
+    facts(state),
+    edit current,
+    added,
+    (now, task) => methods(rules, now, task),
+    apply,
+    budget,
+  )
+}
+
 pub fn actions(found: Plan<Text, Text>) -> Text { found.remaining().join(" ") }

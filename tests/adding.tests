@@ -1,0 +1,168 @@
+import htn { Plan }
+import ./outlines { top_level }
+import ./rulebook { actions, add_task, plan, repair }
+import ./worlds { blockers, exhausted, failure }
+
+// Each of the first three tasks moves a service.
+const site = """
+  Web/live: copy_web switch_web
+  Web/offline: restore_web start_web
+  Db/live: copy_db switch_db
+  Db/offline: restore_db start_db
+  Mail/live: copy_mail switch_mail
+  Mail/offline: restore_mail start_mail
+  Patch/hot: hotfix
+  Patch/cold: reboot
+  """
+
+fn migration(done: Size, rules: Str = site) -> Plan<Text, Text> {
+  var current = plan(rules, "Web Db")
+  for _ in 0..done { current.mark_done() }
+  current
+}
+
+test "with nothing started, a task goes to the front, and a later one before that" {
+  var current = migration(done: 0)
+  add_task(site, edit current, "Patch")
+  expect actions(current) == "hotfix copy_web switch_web copy_db switch_db"
+  add_task(site, edit current, "Mail")
+  expect top_level(current.nodes) == "Mail Patch Web Db"
+}
+
+test "a task goes after the one that's under way, whose done actions still show" {
+  var current = migration(done: 1)
+  add_task(site, edit current, "Patch")
+  expect actions(current) == "switch_web hotfix copy_db switch_db"
+  expect current.outline() == """
+    Web: live
+      [x] copy_web
+      [ ] switch_web
+    Patch: hot
+      [ ] hotfix
+    Db: live
+      [ ] copy_db
+      [ ] switch_db
+    """
+}
+
+test "finished tasks are left out, even if that's all of them" {
+  var current = migration(done: 2)
+  add_task(site, edit current, "Patch")
+  expect actions(current) == "hotfix copy_db switch_db" and top_level(current.nodes) == "Patch Db"
+  for _ in 0..3 { current.mark_done() }
+  add_task(site, edit current, "Patch")
+  expect actions(current) == "hotfix" and top_level(current.nodes) == "Patch"
+}
+
+test "a task can be added to a plan for no tasks" {
+  var current = plan(site, "")
+  add_task(site, edit current, "Patch")
+  expect actions(current) == "hotfix"
+}
+
+test "the new task is planned from the state at its turn" {
+  // The hotfix needs the fact that switching adds.
+  rules = site.replace("switch_web", "+switched").replace("hotfix", "?switched")
+  (done, expected) = each(
+    (0, "reboot copy_web +switched copy_db switch_db"),
+    (1, "+switched ?switched copy_db switch_db"),
+  )
+
+  var current = migration(done, rules)
+  add_task(rules, edit current, "Patch")
+  expect actions(current) == expected
+}
+
+test "the other tasks keep their breakdowns, though better ones would now work" {
+  var current = plan(site, "Web Db", "no_copy_web no_copy_db")
+  add_task(site, edit current, "Patch")
+  expect actions(current) == "hotfix restore_web start_web restore_db start_db"
+}
+
+test "a task is still under way after a repair has replaced all that was done of it" {
+  var current = migration(done: 1)
+  expect repair(site, edit current, "no_switch_web") == :repaired
+  expect actions(current) == "restore_web start_web copy_db switch_db"
+  expect not current.outline().contains("[x]")
+  add_task(site, edit current, "Patch", "no_switch_web")
+  expect actions(current) == "restore_web start_web hotfix copy_db switch_db"
+  add_task(site, edit current, "Mail", "no_switch_web")
+  expect top_level(current.nodes) == "Web Mail Patch Db"
+}
+
+test "that goes for one that a repair has left with no actions" {
+  rules = "Web/skip if moved:\n{site}"
+  var current = migration(done: 1, rules)
+  expect repair(rules, edit current, "moved no_switch_web") == :repaired
+  add_task(rules, edit current, "Patch", "moved")
+  expect top_level(current.nodes) == "Web Patch Db"
+}
+
+test "a failure says why, and leaves the plan as it was" {
+  var current = migration(done: each(0..4))
+  before = current
+  details = exhausted(() => add_task(site, edit current, "Patch", "no_hotfix no_reboot"))
+  expect blockers(details) == ["hotfix was refused: blocked", "reboot was refused: blocked"]
+  expect current == before
+  expect add_task(site, edit current, "Patch", budget: 1) fails :out_of_steps(_)
+  expect current == before
+}
+
+test "the task that's under way is free, and each node from the new task on costs a step" {
+  var current = migration(done: 1)
+  expect add_task(site, edit current, "Patch", budget: 4) fails :out_of_steps(_)
+  add_task(site, edit current, "Patch", budget: 5)
+  expect current.steps == 5
+}
+
+test "the new task is then repaired like any other" {
+  var current = migration(done: 1)
+  add_task(site, edit current, "Patch")
+  expect repair(site, edit current, "no_hotfix") == :repaired
+  expect actions(current) == "switch_web reboot copy_db switch_db"
+}
+
+const errand = """
+  Shop/cash: -cash
+  Shop/card: card
+  Eat/cafe: -cash soup
+  Eat/picnic: sandwich
+  """
+
+test "a way that spoils a later action gives way to the next" {
+  var current = plan(errand, "Shop", "cash")
+  add_task(errand, edit current, "Eat", "cash")
+  expect actions(current) == "sandwich -cash"
+}
+
+test "if every way spoils a later action, that task isn't replanned to make room" {
+  var current = plan(errand, "Shop", "cash")
+  before = current
+  expect failure(() => add_task(errand, edit current, "Eat", "cash no_sandwich")).explain() == """
+    no plan: every alternative failed, in 6 steps
+    stuck on:
+      -cash was refused: needs cash
+        in Shop: cash
+    worked around:
+      sandwich was refused: blocked
+        in Eat: picnic
+    """
+
+  expect current == before
+}
+
+test "a plan that's already broken isn't repaired, and the refusal is the blocker" {
+  (state, path) = each(("no_switch_web", "Web: live"), ("no_copy_db", "Db: live"))
+  var current = migration(done: 1)
+  before = current
+  details = exhausted(() => add_task(site, edit current, "Patch", state))
+  expect blockers(details) == ["{state[3..]} was refused: blocked"]
+  expect "{details.blockers[0].path()[0]}" == path and current == before
+}
+
+test "the new task may be what cures a later refusal" {
+  rules = "{errand}\nBank/look: look\nBank/withdraw: +cash"
+  var current = plan(rules, "Shop", "cash")
+  add_task(rules, edit current, "Bank")
+  expect actions(current) == "+cash -cash"
+}
