@@ -7,7 +7,7 @@
 import ./domain { Apply, Methods }
 import ./old_plans { Progress }
 import ./plans { Node, Plan }
-import ./search { OldNode, Search }
+import ./search { OldNode, Search, has_empty_method }
 import ./tracer { Tracer }
 import ./traces { NoPlan }
 
@@ -20,7 +20,7 @@ pub fn add<State: Owned + Copy, Task: Owned + Copy + Shown, Action: Owned + Copy
   apply: Apply<State, Action>,
   budget: Size,
 ) -> Plan<Task, Action> fails NoPlan<Task, Action> {
-  Addition { under_way, search } = prepare(state, current, task, apply)
+  Addition { under_way, search } = prepare(state, current, task, methods, apply)
   join(under_way, search.run(methods, apply, budget))
 }
 
@@ -34,13 +34,15 @@ fn prepare<State: Owned + Copy, Task: Owned + Copy + Shown, Action: Owned + Copy
   state: State,
   current: Plan<Task, Action>,
   task: Task,
+  methods: Methods<State, Task, Action>,
   apply: Apply<State, Action>,
 ) -> Addition<State, Task, Action> fails NoPlan<Task, Action> {
   Progress { finished, is_under_way } = old_plans.progress(current)
   nodes = current.nodes[finished..]
   slot = if is_under_way { old_plans.subtree_ends(nodes)[0] } else { 0 }
   turn = carry_out(state, old_plans.note(nodes[..slot]), apply)
-  later = old_plans.note(nodes[slot..])
+  var later = old_plans.note(nodes[slot..])
+  mark_lapsed(edit later, turn, methods, apply)
   Addition { under_way: nodes[..slot], search: Search.new(turn, [task], later, :every_task) }
 }
 
@@ -65,6 +67,29 @@ fn carry_out<State: Owned + Copy, Task: Owned + Copy + Shown, Action: Owned + Co
   }
 
   state
+}
+
+// The new task mustn't undo what a later method with no items counted on. But it isn't to blame for
+// one that the world has already undone, and since repair leaves that alone, no task could ever be
+// added.
+fn mark_lapsed<State: Owned + Copy, Task: Owned + Copy, Action: Owned + Copy>(
+  edit later: List<OldNode<Task, Action>>,
+  turn: State,
+  methods: Methods<State, Task, Action>,
+  apply: Apply<State, Action>,
+) {
+  var state = copy turn
+  for at in 0..later.size {
+    match later[at].node.kind {
+      :action(action) => {
+        :ok(next) = apply(state, action) else return
+        state = next
+      }
+      :task(task, name) if later[at].end == at + 1 =>
+        later[at].has_lapsed = not has_empty_method(methods(state, task), name)
+      :task(_, _) | :done(_) => {}
+    }
+  }
 }
 
 fn join<Task: Owned + Copy + Shown, Action: Owned + Copy + Shown>(

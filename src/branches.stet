@@ -67,7 +67,7 @@ pub spec fn Branch.is_answered_by(
             method.name == name and method.items.is_empty()
           })
       }
-    :withdrawn => keeping != :no_task
+    :withdrawn(_) => keeping != :no_task
   }
 }
 
@@ -139,7 +139,7 @@ pub spec fn Branch.has_child(
   match answer {
     :kept(kind) => identical(child, @passed().with_node(depth, kind))
     :applied(action, :ok(state)) => identical(child, @passed().with_action(depth, action, state))
-    :applied(_, :refused(_)) | :withdrawn => false
+    :applied(_, :refused(_)) | :withdrawn(_) => false
     :offered(task, list) => any method in list {
       identical(child, @passed().with_method(depth, task, method))
     }
@@ -204,7 +204,7 @@ pub proof fn Branch.children_lose_no_plan(
     :kept(kind) => @passed().with_node(depth, kind).leads_to(plan, methods, apply)
     :applied(action, :ok(state)) =>
       @passed().with_action(depth, action, state).leads_to(plan, methods, apply)
-    :applied(_, :refused(_)) | :withdrawn => false
+    :applied(_, :refused(_)) | :withdrawn(_) => false
     :offered(task, list) => any method in list {
       @passed().with_method(depth, task, method).leads_to(plan, methods, apply)
     }
@@ -273,7 +273,7 @@ pub proof fn Branch.a_child_is_nearer(
       @passed().with_method(depth, task, method).can_end_in(size - 1, methods, apply)
     }
     :applied(_, :refused(_)) | :kept(_) => false
-    :withdrawn => @goal.keeping != :no_task
+    :withdrawn(_) => @goal.keeping != :no_task
   }
 
   unfold can_do(@goal.state, @items(), size, methods, apply)

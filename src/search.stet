@@ -19,6 +19,9 @@ pub data OldNode<Task: Owned, Action: Owned> {
   end: Size,
   // The scopes that start at this node, widest first.
   scopes: List<Scope> = [],
+  // Whether this is a method with no items that wouldn't be offered now even if the plan were left
+  // as it is. Only a search that has to keep every task goes by that.
+  has_lapsed: Bool = false,
 }
 
 // A stretch of the old plan that may be planned afresh.
@@ -64,7 +67,7 @@ pub type Answer<State: Owned, Task: Owned, Action: Owned> =
   | applied(Action, Applied<State>)
   | kept(NodeKind<Task, Action>)
   // An old task's method had no items, and is no longer offered.
-  | withdrawn
+  | withdrawn(Attempt<Task>)
 
 pub type Search<State: Owned + Copy, Task: Owned + Copy + Shown, Action: Owned + Copy + Shown> {
   pub readonly start: Frozen<State>,
@@ -289,13 +292,29 @@ fn Search.consult(
   match kind {
     :action(action) => :applied(action, apply(state, action))
     :task(task, _) if @position.keeping == :no_task => :offered(task, methods(state, task))
-    :task(task, name)
-        if @position.keeping == :tasks_with_items and @old_nodes[at].end == at + 1 => {
-      is_offered = methods(state, task).any(each => each.name == name and each.items.is_empty())
-      if is_offered { :kept(kind) } else { :withdrawn }
+    :task(task, name) if @has_to_be_offered(at) => if has_empty_method(methods(state, task), name) {
+      :kept(kind)
+    } else {
+      :withdrawn(Attempt { task, method: name })
     }
     :task(_, _) | :done(_) => :kept(kind)
   }
+}
+
+// Whether an old task's method has no items, and something that's changed may have made it untrue.
+fn Search.has_to_be_offered(self, at: Size) -> Bool {
+  @old_nodes[at].end == at + 1 and match @position.keeping {
+    :every_task => not @old_nodes[at].has_lapsed
+    :tasks_with_items => true
+    :any_task | :no_task => false
+  }
+}
+
+pub fn has_empty_method<Task: Owned, Action: Owned>(
+  methods: [Method<Task, Action>],
+  name: Str,
+) -> Bool {
+  methods.any(each => each.name == name and each.items.is_empty())
 }
 
 fn Search.absorb(edit self, take answer: Answer<State, Task, Action>) -> Bool {
@@ -325,8 +344,16 @@ fn Search.absorb(edit self, take answer: Answer<State, Task, Action>) -> Bool {
       @nodes.push(Node { depth: within.size(), kind })
       true
     }
-    // This isn't a dead end for the trace, since the task's own scope is the next choice.
-    :withdrawn => @take_choice()
+    :withdrawn(attempt) => {
+      // In a repair this isn't a dead end, since the task's own scope is the next choice.
+      if @position.keeping == :every_task {
+        var inside = within
+        inside.push(attempt)
+        @tracer.record(:no_method(attempt.task), inside, @waiting())
+      }
+
+      @take_choice()
+    }
     :applied(action, :ok(state)) => {
       @position.state = Frozen.of(state)
       @nodes.push(Node { depth: within.size(), kind: :action(action) })

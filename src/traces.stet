@@ -30,6 +30,8 @@ pub type DeadEnd<Task: Owned + Copy + Shown, Action: Owned + Copy + Shown> {
 }
 
 pub type Cause<Task: Owned, Action: Owned> =
+  // When a task is added, the others may only keep the methods that they have. If one of those
+  // isn't offered, the path ends with it.
   | no_method(Task)
   | refused(Action, Text)
   | stopped_before(Item<Task, Action>)

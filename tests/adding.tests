@@ -166,3 +166,51 @@ test "the new task may be what cures a later refusal" {
   add_task(rules, edit current, "Bank")
   expect actions(current) == "+cash -cash"
 }
+
+const outing = """
+  Go/already there if town:
+  Go/on foot: +town
+  Eat/at home: -town soup
+  Eat/picnic: sandwich
+  Ride/bus: bus
+  """
+
+test "a way that undoes what a later task counted on gives way to the next" {
+  var current = plan(outing, "Go", "town")
+  add_task(outing, edit current, "Eat", "town")
+  expect current.outline() == "Eat: picnic\n  [ ] sandwich\nGo: already there"
+}
+
+test "if every way undoes it, the trace names that task and its method" {
+  var current = plan(outing, "Go", "town")
+  before = current
+  report = failure(() => add_task(outing, edit current, "Eat", "town no_sandwich")).explain()
+  expect report.contains("stuck on:\n  no method applies to Go\n    in Go: already there\nworked")
+  expect current == before
+}
+
+test "a method with no items that the world has undone doesn't stop a task from being added" {
+  var current = plan(outing, "Go", "town")
+  expect repair(outing, edit current, "") == :unchanged
+  add_task(outing, edit current, "Eat")
+  expect current.outline() == "Eat: picnic\n  [ ] sandwich\nGo: already there"
+}
+
+test "that's judged at the method's turn, and not by the state now" {
+  rules = "{outing}\nWalk/m: +town\nSpend/m: -ticket\nSpend/n: wait\nPay/paid if ticket:"
+  var current = plan(rules, "Walk Go Pay", "ticket")
+  add_task(rules, edit current, "Spend", "ticket")
+  expect actions(current) == "wait +town"
+
+  // Walking puts right what eating at home undoes.
+  add_task(rules, edit current, "Eat", "ticket town")
+  expect actions(current) == "-town soup wait +town"
+}
+
+test "one that comes after a refused action has to be offered, once the new task has cured that" {
+  rules = "{outing}\nMend/m: -no_bus"
+  var current = plan(rules, "Ride Go", "town")
+  expect add_task(rules, edit current, "Mend", "no_bus") fails :exhausted(_)
+  add_task(rules, edit current, "Mend", "no_bus town")
+  expect actions(current) == "-no_bus bus"
+}
