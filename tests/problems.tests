@@ -66,6 +66,8 @@ pub fn as_one_job(problem: Problem) -> Problem {
   Problem { rules: problem.rules + job, tasks: "Job", state: "new ok {problem.state}" }
 }
 
+pub fn draw_task(edit rng: Rng) -> Text { pick(edit rng, task_names) }
+
 pub fn draw_state(edit rng: Rng) -> Text { fact_names.filter(_ => rng.below(2) == 0).join(" ") }
 
 // How many ways there are to break down some items, whatever the state. The rules can't recurse.

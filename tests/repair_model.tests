@@ -6,7 +6,9 @@ import htn { Method, Plan, Trace }
 import random
 import ./outlines { Line, children, end_of, first_refused, is_empty_task, to_do, unfinished, word }
 import ./problems { Problem }
-import ./rulebook { Facts, facts, plan, plan_with_memory, repair, repair_with_memory, whole_state }
+import ./rulebook {
+  Facts, add_task, facts, plan, plan_with_memory, repair, repair_with_memory, whole_state,
+}
 
 // An old line's id is its position. `kept` is the position of an old line that needn't be asked
 // about again.
@@ -212,6 +214,29 @@ test "repairs, steps and dead ends are those of a plain recursion" (seed: u32) {
         started,
         rng.below(150),
       )
+    }
+  }
+}
+
+test "a plan that has had tasks added is repaired like any other" (seed: u32) {
+  var rng = random.new(seed)
+  for _ in 0..8 {
+    Problem { rules, tasks, state } = problems.draw(edit rng, with_recursion: seed % 3 == 0)
+    var current = plan(rules, tasks, state, 100) catch _ { continue }
+    var started: Size = 0
+    for _ in 0..6 {
+      if current.nodes.find_where(line => line.kind is :action(_)) is some(next)
+          and rng.below(2) == 0 {
+        started = 1 + current.nodes[next..].count(line => line.depth == 0)
+        current.mark_done()
+      }
+
+      now = problems.draw_state(edit rng)
+      check_against_model(rules, edit current, now, started, budget: 100)
+      add_task(rules, edit current, problems.draw_task(edit rng), now) catch _ { continue }
+
+      // The new task comes after the one that was started last.
+      if started > 0 { started += 1 }
     }
   }
 }

@@ -1,0 +1,179 @@
+// Compares adding a task with a plain recursion that's written from the ticket and NOTES.md,
+// through random runs of progress, repairs and additions.
+
+import htn { Method, Plan, Trace }
+import random
+import ./outlines { Line, children, end_of, first_refused, is_empty_task, state_after, to_do, word }
+import ./problems { Problem }
+import ./rulebook { Facts, add_task, facts, plan, repair }
+
+// `kept` is the position of a line of the old plan.
+data Todo { id: Text, word: Text, depth: Size, kept: Size? = none }
+data Stuck { cause: Text, waiting: List<Todo> }
+data OutOfSteps {}
+
+// `old_lines` start with the first unfinished task, and `now` is the state before those.
+type Model {
+  rules: Text,
+  now: Text,
+  old_lines: List<Line>,
+  budget: Size,
+  steps: Size = 0,
+  dead_ends: List<Stuck> = [],
+  reached: Set<Text> = Set(),
+}
+
+fn Model.add(edit self, task: Str, slot: Size) -> List<Line>? {
+  under_way = @old_lines[..slot]
+  turn = state_after(under_way, @now) else {
+    at = first_refused(under_way, @now) else panic("it has to be refused")
+    state = state_after(under_way[..at], @now) else panic("that's the first")
+    _ = @try_action(state, word(under_way[at]), [])
+    return none
+  }
+
+  var todo: List<Todo> = [Todo { id: "new", word: task, depth: 0 }]
+  for at in slot..@old_lines.size {
+    todo.push(Todo {
+      id: "{at}",
+      word: word(@old_lines[at]),
+      depth: @old_lines[at].depth,
+      kept: at,
+    })
+  }
+
+  under_way + try @solve(turn, todo)
+}
+
+fn Model.solve(edit self, state: Facts, todo: [Todo]) -> List<Line>? {
+  [first, ..] = todo else return some([])
+  if @steps == @budget { fail OutOfSteps {} }
+  @steps += 1
+  @reached.add(first.id)
+
+  if first.word[0] is not 'A'..='Z' {
+    next = try @try_action(state, first.word, todo[1..])
+    line = Line { depth: first.depth, kind: :action(first.word) }
+    return [line].list() + try @solve(next, todo[1..])
+  }
+
+  if first.kept is some(at) {
+    if @may_keep(state, at) {
+      return [@old_lines[at]].list() + try @solve(state, todo[1..])
+    }
+
+    @note("no method applies to {first.word}", todo[1..])
+    return none
+  }
+
+  methods = rulebook.methods(@rules, state, first.word)
+  if methods.is_empty() { @note("no method applies to {first.word}", todo[1..]) }
+  for method in methods {
+    items = List.filled_by(method.items.size, i => match method.items[i] {
+      :task(word) | :action(word) => Todo { id: "{@steps}.{i}", word, depth: first.depth + 1 }
+    })
+
+    line = Line { depth: first.depth, kind: :task(first.word, method.name) }
+    if @solve(state, items + todo[1..]) is some(lines) { return [line].list() + lines }
+  }
+
+  none
+}
+
+fn Model.try_action(edit self, state: Facts, action: Str, waiting: [Todo]) -> Facts? {
+  match rulebook.apply(state, action) {
+    :ok(next) => return next
+    :refused(reason) => @note("{action} was refused: {reason}", waiting)
+  }
+
+  none
+}
+
+fn Model.may_keep(self, state: Facts, at: Size) -> Bool {
+  not is_empty_task(@old_lines, at)
+    or @is_offered(state, at)
+    or (state_after(@old_lines[..at], @now) is some(without) and not @is_offered(without, at))
+}
+
+fn Model.is_offered(self, state: Facts, at: Size) -> Bool {
+  @old_lines[at].kind is :task(task, name)
+    and rulebook.methods(@rules, state, task).has(Method { name, items: [] })
+}
+
+fn Model.note(edit self, cause: Str, waiting: [Todo]) { @dead_ends.push(Stuck { cause, waiting }) }
+
+fn Model.check_trace(self, details: Trace<Text, Text>) {
+  blockers = details.blockers.filter(each => each.cause is not :stopped_before(_))
+  var reported = Map<Text, Int>(), met = Map<Text, Int>()
+  for each in blockers + details.avoided { reported.get_or_insert("{each.cause}", 0) += each.times }
+  for each in @dead_ends { met.increment(each.cause) }
+  expect reported == met and not details.blockers.is_empty()
+
+  never_passed = @dead_ends.filter(each => not each.waiting.any(todo => @reached.has(todo.id)))
+  expect Set.of(blockers.map(each => "{each.cause}"))
+    == Set.of(never_passed.map(each => each.cause))
+}
+
+// A plan, and what its user knows of it: which tasks of the list have had an action done.
+type Run { rules: Text, current: Plan<Text, Text>, are_started: List<Bool> }
+
+fn Run.do_next(edit self) {
+  next = @current.nodes.find_where(line => line.kind is :action(_)) else return
+  @are_started[@current.nodes[..next].count(line => line.depth == 0) - 1] = true
+  @current.mark_done()
+}
+
+fn Run.repair(edit self, state: Str) {
+  _ = repair(@rules, edit @current, state, 100) catch _ { return }
+  @are_started = @are_started.last_items(children(@current.nodes, none).size)
+}
+
+fn Run.add(edit self, task: Str, state: Str, budget: Size) {
+  before = @current
+  starts = children(before.nodes, none)
+  var first: Size = 0, slot: Size = 0
+  if @are_started.find_last_where(is_started => is_started) is some(last) {
+    slot = end_of(before.nodes, starts[last])
+    lines = before.nodes[starts[last]..slot]
+    is_finished = to_do(lines).is_empty() and lines.any(line => line.kind is :done(_))
+    first = if is_finished { slot } else { starts[last] }
+  }
+
+  var model = Model { rules: @rules, now: state, old_lines: before.nodes[first..], budget }
+  var is_out_of_steps = false
+  expected = model.add(task, slot - first) catch _ {
+    is_out_of_steps = true
+    none
+  }
+
+  add_task(@rules, edit @current, task, state, budget) catch e {
+    expect expected is none and is_out_of_steps == (e is :out_of_steps(_))
+    expect e.details().steps == model.steps and @current == before
+    model.check_trace(e.details())
+    return
+  }
+
+  expect expected == @current.nodes and @current.steps == model.steps
+  expect first_refused(@current.nodes, state) is none
+  @are_started = List.filled_by(children(@current.nodes, none).size, i => i == 0 and first < slot)
+}
+
+test "additions, steps and dead ends are those of a plain recursion" (seed: u32) {
+  var rng = random.new(seed)
+  for round in 0..10 {
+    Problem { rules, tasks, state } = if round % 2 == 0 {
+      problems.draw(edit rng, with_recursion: seed % 3 == 0)
+    } else {
+      problems.draw_tangle(edit rng, with_circles: seed % 3 == 0)
+    }
+
+    current = plan(rules, tasks, state, 100) catch _ { continue }
+    var run = Run { rules, current, are_started: tasks.words().map(_ => false) }, now = state
+    for _ in 0..8 {
+      if rng.below(2) == 0 { run.do_next() }
+      if rng.below(2) == 0 { now = problems.draw_state(edit rng) }
+      if rng.below(3) > 0 { run.repair(now) }
+      run.add(problems.draw_task(edit rng), now, rng.below(100))
+    }
+  }
+}
