@@ -170,6 +170,19 @@ pub fn add_task<State: Owned + Copy, Task: Owned + Copy + Shown, Action: Owned +
   current = additions.add(state, current, task, methods, apply, budget)
 }
 
+// Adds a task as `add_task` does, with the memory that `plan_with_memory` has.
+pub fn add_task_with_memory<State: Owned + Copy, Task: Owned + Copy + Shown + Key, Action: Owned + Copy + Shown + Key, StateKey: Owned + Copy + Key>(
+  state: State,
+  edit current: Plan<Task, Action>,
+  task: Task,
+  methods: Methods<State, Task, Action>,
+  apply: Apply<State, Action>,
+  key: KeyOf<State, StateKey>,
+  budget: Size,
+) fails NoPlan<Task, Action> {
+  current = additions.add_with_memory(state, current, task, methods, apply, key, budget)
+}
+
 // Whether each of a plan's remaining actions is accepted when its turn comes.
 pub spec fn works<State: Owned + Copy, Task: Owned + Copy + Shown, Action: Owned + Copy + Shown>(
   state: State,

@@ -4,7 +4,7 @@
 // plans the new task, and then follows the later ones, none of which it may replan. So if one of
 // their actions is refused, backtracking tries the next way to do the new task.
 
-import ./domain { Apply, Methods }
+import ./domain { Apply, KeyOf, Methods }
 import ./old_plans { Progress }
 import ./plans { Node, Plan }
 import ./search { OldNode, Search, has_empty_method }
@@ -22,6 +22,20 @@ pub fn add<State: Owned + Copy, Task: Owned + Copy + Shown, Action: Owned + Copy
 ) -> Plan<Task, Action> fails NoPlan<Task, Action> {
   Addition { under_way, search } = prepare(state, current, task, methods, apply)
   join(under_way, search.run(methods, apply, budget))
+}
+
+// The same, by a search that remembers where it has been.
+pub fn add_with_memory<State: Owned + Copy, Task: Owned + Copy + Shown + Key, Action: Owned + Copy + Shown + Key, StateKey: Owned + Copy + Key>(
+  state: State,
+  current: Plan<Task, Action>,
+  task: Task,
+  methods: Methods<State, Task, Action>,
+  apply: Apply<State, Action>,
+  key: KeyOf<State, StateKey>,
+  budget: Size,
+) -> Plan<Task, Action> fails NoPlan<Task, Action> {
+  Addition { under_way, search } = prepare(state, current, task, methods, apply)
+  join(under_way, search.run_with_memory(methods, apply, key, budget))
 }
 
 // The nodes of the task that's under way, if there is one, and a search for all that follows it.

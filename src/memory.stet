@@ -3,7 +3,8 @@
 // A repair doesn't search all of a situation. It keeps the old plan's tasks while they work, and
 // doesn't go back into one that it has got through. So what came of a visit only holds for another
 // that would keep the same tasks, unless it shows how a search that keeps none would go. That in
-// turn holds for any visit whose kept tasks all come after the furthest that it got.
+// turn holds for any visit whose kept tasks all come after the furthest that it got. Adding a task
+// is the same, but there the old plan's tasks are never planned afresh.
 
 part memory_proofs
 
@@ -29,7 +30,7 @@ pub data Failure {
   stop: Stop,
 }
 
-// A dead end goes by the tracer's entry for it. A method that's no longer offered has none.
+// A dead end goes by the tracer's entry for it. In a repair, a withdrawn method has none.
 pub type Stop = obstacle(Size) | circle(Size) | withdrawn
 
 type Status =
@@ -54,8 +55,8 @@ data Frame {
   failure: Failure? = none,
 }
 
-// The old plan from some position on.
-data OldRest { agenda: Size, next_task: Size? }
+// The old plan from some position on. `is_fixed` if it starts with a task that can only be kept.
+data OldRest { agenda: Size, next_task: Size?, is_fixed: Bool = false }
 
 pub type Memory<StateKey: Owned + Copy + Key, Task: Owned + Copy + Key, Action: Owned + Copy + Key> {
   keys: Map<StateKey, ()> = Map(),
@@ -81,10 +82,11 @@ pub fn Memory.new(old_nodes: [OldNode<Task, Action>]) -> Memory<StateKey, Task, 
       :task(task, _) => OldRest {
         agenda: numbered.prepend(:task(task), after.agenda),
         next_task: at,
+        is_fixed: each.scopes.is_empty(),
       }
       :action(action) => OldRest {
-        ..after,
         agenda: numbered.prepend(:action(action), after.agenda),
+        next_task: after.next_task,
       }
       :done(_) => after
     }
@@ -238,23 +240,25 @@ fn Memory.leave(edit self, dead_end: Size) {
   frame = @path.pop() else panic("there's a step to leave")
   kept_task = @task_kept_at(frame.place)
   if kept_task is not none and @kept.last() == kept_task { _ = @kept.pop() }
+  is_fixed = kept_task is some(at) and @old_rests[at].is_fixed
 
   var failure = frame.failure else Failure {
     unreached,
     unreached_afresh: unreached,
     stop: if frame.visit is none {
       :circle(dead_end)
-    } else if kept_task is none {
+    } else if kept_task is none or is_fixed {
       :obstacle(dead_end)
     } else {
       :withdrawn
     },
   }
 
-  // A kept task is planned afresh next, which is a step of its own, unless the search got through
-  // it.
+  // A kept task is planned afresh next, which is a step of its own, unless it's fixed or the search
+  // got through it.
   if kept_task is not none {
-    failure.unreached_afresh = if failure.unreached < unreached { none } else { unreached }
+    is_replanned = not is_fixed and failure.unreached >= unreached
+    failure.unreached_afresh = if is_replanned { unreached } else { none }
   }
 
   var leads_back_to = frame.leads_back_to

@@ -108,4 +108,23 @@ pub fn add_task(
   )
 }
 
+pub fn add_task_with_memory(
+  rules: Str,
+  edit current: Plan<Text, Text>,
+  added: Text,
+  state: Str = "",
+  budget: Size = 100,
+  key: KeyOf<Facts, List<Text>> = whole_state,
+) {
+  htn.add_task_with_memory(
+    facts(state),
+    edit current,
+    added,
+    (now, task) => methods(rules, now, task),
+    apply,
+    key,
+    budget,
+  )
+}
+
 pub fn actions(found: Plan<Text, Text>) -> Text { found.remaining().join(" ") }

@@ -1,0 +1,173 @@
+import htn { Applied, Method, NoPlan, Plan }
+import random
+import ./memory_oracle { Keying, causes, check_blockers, is_possible, key }
+import ./outlines { Line, end_of, first_refused, is_empty_task, item_of, unfinished, word }
+import ./problems { Problem }
+import ./rulebook { actions, add_task, add_task_with_memory, facts, plan, plan_with_memory }
+import ./worlds { Site, blockers, exhausted, services, transfer, transfers }
+
+// Rooms 0 to 4 form a ring, and the state is the room.
+type Chore = go | rest
+type Deed = move(Int) | sleep
+
+fn ways(room: Int, chore: Chore) -> List<Method<Chore, Deed>> {
+  if chore == :rest { return [Method { name: "here", items: [:action(:sleep)] }] }
+  if room == 3 { return [Method { name: "there", items: [] }] }
+  neighbors = [(room + 1) % 5, (room + 4) % 5].sorted()
+  neighbors.map(next => Method { name: "to {next}", items: [:action(:move(next)), :task(:go)] })
+}
+
+fn act(room: Int, deed: Deed) -> Applied<Int> {
+  if deed is :move(next) { :ok(next) } else { :ok(room) }
+}
+
+test "a task that goes in circles can be added only with memory" {
+  var current = htn.plan(0, [Chore.rest], ways, act, 100)
+  before = current
+  expect htn.add_task(0, edit current, :go, ways, act, 100) fails :out_of_steps(_)
+  expect current == before
+  htn.add_task_with_memory(0, edit current, :go, ways, act, room => room, 100)
+  expect current.remaining() == [:move(1), :move(2), :move(3), :sleep]
+}
+
+test "the later tasks are followed only once from each state" {
+  var current = htn.plan(Site {}, services(30), transfers, transfer, 100)
+  site = Site { stuck: 30 }
+  details = exhausted(
+    () => htn.add_task_with_memory(site, edit current, 31, transfers, transfer, now => now, 100)
+  )
+
+  // The new task, its two actions, the later nodes, and coming back to them.
+  expect details.steps == 1 + 2 + 60 + 1 and blockers(details) == ["live(30) was refused: stuck"]
+}
+
+test "having followed a later task through a situation isn't having searched it" {
+  // Either way, Cloud comes to "step Dry Laundry" with no sun. Only the second may choose for Dry.
+  rules = """
+    Laundry/done if dry:
+    Laundry/more: step Dry Laundry
+    Dry/outside: ?sun +dry
+    Dry/wait: +sun
+    Cloud/pass: -sun
+    Cloud/linger: -sun step Dry
+    """
+
+  var current = plan(rules, "Laundry", "sun")
+  add_task_with_memory(rules, edit current, "Cloud", "sun")
+  expect actions(current) == "-sun step +sun step ?sun +dry"
+}
+
+const budget = 300
+
+type Outcome = found(Plan<Text, Text>) | failed(NoPlan<Text, Text>)
+
+data Addition { rules: Text, current: Plan<Text, Text>, task: Text, state: Text }
+
+fn Addition.outcome(self, keying: Keying?, limit: Size = budget) -> Outcome {
+  var changed = copy @current
+  {
+    match keying {
+      none => add_task(@rules, edit changed, @task, @state, limit)
+      some(kind) => add_task_with_memory(
+        @rules,
+        edit changed,
+        @task,
+        @state,
+        limit,
+        now => key(kind, @rules, now),
+      )
+    }
+  } catch why {
+    expect changed == @current
+    return :failed(why)
+  }
+
+  :found(changed)
+}
+
+// The unfinished lines, and where the new task goes among them. No plan here has been repaired.
+fn Addition.split(self) -> (List<Line>, Size) {
+  lines = unfinished(@current.nodes)
+  (lines, if lines.any(line => line.kind is :done(_)) { end_of(lines, 0) } else { 0 })
+}
+
+// Whether the new task has a way that lets the actions replay, and each later method with no items
+// be offered. A task such as "Only_m1_A" is A, with just its method m1.
+fn Addition.is_possible(self) -> Bool {
+  (lines, slot) = @split()
+  var rules = copy @rules
+  var items = lines[..slot].filter(line => line.kind is :action(_)).map(item_of)
+  for line in @rules.lines() {
+    name = line.strip_suffix(":")?.cut('/').1?.words().first() else continue
+    rules.add("\nOnly_{name}_{line}")
+  }
+
+  items.push(:task(@task))
+  for at in slot..lines.size {
+    if lines[at].kind is :action(action) { items.push(:action(action)) }
+    if lines[at].kind is :task(task, name) and is_empty_task(lines, at) {
+      items.push(:task("Only_{name}_{task}"))
+    }
+  }
+
+  is_possible(rules, facts(@state), items)
+}
+
+// Returns the new plan, if there is one.
+fn Addition.check(self, keying: Keying) -> Plan<Text, Text>? {
+  remembered = @outcome(keying)
+  if keying != :only_x {
+    check_against_no_memory(remembered, @outcome(none))
+    if remembered is :failed(:exhausted(details)) {
+      check_blockers(details)
+      expect not @is_possible()
+    }
+  }
+
+  :found(added) = remembered else return none
+  (lines, slot) = @split()
+  expect first_refused(added.nodes, @state) is none and word(added.nodes[slot]) == @task
+  expect added.nodes[..slot] + added.nodes[end_of(added.nodes, slot)..] == lines
+  expect @outcome(keying, added.steps) is :found(again) and again == added
+  added
+}
+
+fn check_against_no_memory(remembered: Outcome, plain: Outcome) {
+  match plain {
+    :found(expected) => {
+      expect remembered is :found(added)
+        and added.nodes == expected.nodes
+        and added.steps <= expected.steps
+    }
+    :failed(:exhausted(expected)) => {
+      expect remembered is :failed(:exhausted(details))
+        and details.steps <= expected.steps
+        and causes(details) == causes(expected)
+        and Set.of(blockers(expected)).has_all(Set.of(blockers(details)))
+    }
+    :failed(:out_of_steps(so_far)) => if remembered is :failed(:exhausted(details)) {
+      expect causes(details).has_all(causes(so_far))
+    }
+  }
+}
+
+test "memory changes no addition, costs no step, loses no cause, and is exhausted only rightly" (
+  seed: u32,
+) {
+  var rng = random.new(seed)
+  for round in 0..9 {
+    Problem { rules, tasks, state } = if round % 2 == 0 {
+      problems.draw_tangle(edit rng, with_circles: seed % 3 > 0)
+    } else {
+      problems.draw(edit rng, with_recursion: seed % 3 > 0)
+    }
+
+    var current = plan_with_memory(rules, tasks, state, 100) catch _ { continue }
+    for _ in 0..5 {
+      if current.next() is not none and rng.below(3) == 0 { current.mark_done() }
+      now = if rng.below(2) == 0 { problems.draw_state(edit rng) } else { state }
+      addition = Addition { rules, current, task: problems.draw_task(edit rng), state: now }
+      current = addition.check(Keying.all[round % 3]) else continue
+    }
+  }
+}
