@@ -9,7 +9,10 @@ pub module
 
 import ./src/additions
 import ./src/domain
-import ./src/goals { does, finishes, is_faithful, redoes, top_level, unfinished }
+import ./src/goals {
+  does, finishes, inserts, is_faithful, redoes, started, surrounds, top_level, unfinished,
+  unstarted,
+}
 import ./src/plans
 import ./src/repairs
 import ./src/search { Search }
@@ -167,7 +170,27 @@ pub fn add_task<State: Owned + Copy, Task: Owned + Copy + Shown, Action: Owned +
   apply: Apply<State, Action>,
   budget: Size,
 ) fails NoPlan<Task, Action> {
+  claim if succeeds { works(state, current, apply) }
+  claim if succeeds {
+    surrounds(started(old current), task, unstarted(old current), current.nodes)
+  }
+
+  claim if succeeds {
+    inserts(state, old current, task, current.nodes, methods, apply)
+  }
+
+  claim if fails { identical(current, old current) }
+  claim if fails :exhausted(_) {
+    every nodes: List<Node<Task, Action>> {
+      not inserts(state, old current, task, nodes, methods, apply)
+    }
+  }
+
+  claim if succeeds { current.steps <= budget }
+  claim if fails :out_of_steps(details) { details.steps == budget }
+
   current = additions.add(state, current, task, methods, apply, budget)
+  proof goals.inserting_keeps_the_others(state, old current, task, current.nodes, methods, apply)
 }
 
 // Adds a task as `add_task` does, with the memory that `plan_with_memory` has.
@@ -180,7 +203,21 @@ pub fn add_task_with_memory<State: Owned + Copy, Task: Owned + Copy + Shown + Ke
   key: KeyOf<State, StateKey>,
   budget: Size,
 ) fails NoPlan<Task, Action> {
+  claim if succeeds { works(state, current, apply) }
+  claim if succeeds {
+    surrounds(started(old current), task, unstarted(old current), current.nodes)
+  }
+
+  claim if succeeds {
+    inserts(state, old current, task, current.nodes, methods, apply)
+  }
+
+  claim if fails { identical(current, old current) }
+  claim if succeeds { current.steps <= budget }
+  claim if fails :out_of_steps(details) { details.steps == budget }
+
   current = additions.add_with_memory(state, current, task, methods, apply, key, budget)
+  proof goals.inserting_keeps_the_others(state, old current, task, current.nodes, methods, apply)
 }
 
 // Whether each of a plan's remaining actions is accepted when its turn comes.

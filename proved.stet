@@ -82,7 +82,44 @@ pub fn Tables.repair_twice(
   )
 }
 
-// Both also hold with memory, whatever the key.
+// And for adding a task.
+fn add_twice(
+  state: Int,
+  current: Plan<Int, Int>,
+  task: Int,
+  methods: Methods<Int, Int, Int>,
+  apply: Apply<Int, Int>,
+  small: Size,
+  large: Size,
+) -> Bool {
+  claim if small <= large { result }
+
+  var first = copy current, second = copy current
+  htn.add_task(state, edit first, task, methods, apply, small) catch _ { return true }
+  htn.add_task(state, edit second, task, methods, apply, large) catch _ { return false }
+  first.nodes == second.nodes
+}
+
+pub fn Tables.add_twice(
+  self,
+  start: Int,
+  current: Plan<Int, Int>,
+  added: Int,
+  small: Size,
+  large: Size,
+) -> Bool {
+  add_twice(
+    start,
+    current,
+    added,
+    (state, task) => @methods(state, task),
+    (state, action) => @apply(state, action),
+    small,
+    large,
+  )
+}
+
+// All three also hold with memory, whatever the key.
 fn plan_twice_with_memory(
   state: Int,
   tasks: [Int],
@@ -147,6 +184,50 @@ pub fn Tables.repair_twice_with_memory(
   repair_twice_with_memory(
     start,
     current,
+    (state, task) => @methods(state, task),
+    (state, action) => @apply(state, action),
+    state => @key(state),
+    small,
+    large,
+  )
+}
+
+fn add_twice_with_memory(
+  state: Int,
+  current: Plan<Int, Int>,
+  task: Int,
+  methods: Methods<Int, Int, Int>,
+  apply: Apply<Int, Int>,
+  key: KeyOf<Int, Int>,
+  small: Size,
+  large: Size,
+) -> Bool {
+  claim if small <= large { result }
+
+  var first = copy current, second = copy current
+  htn.add_task_with_memory(state, edit first, task, methods, apply, key, small) catch _ {
+    return true
+  }
+
+  htn.add_task_with_memory(state, edit second, task, methods, apply, key, large) catch _ {
+    return false
+  }
+
+  first.nodes == second.nodes
+}
+
+pub fn Tables.add_twice_with_memory(
+  self,
+  start: Int,
+  current: Plan<Int, Int>,
+  added: Int,
+  small: Size,
+  large: Size,
+) -> Bool {
+  add_twice_with_memory(
+    start,
+    current,
+    added,
     (state, task) => @methods(state, task),
     (state, action) => @apply(state, action),
     state => @key(state),

@@ -5,9 +5,10 @@
 // their actions is refused, backtracking tries the next way to do the new task.
 
 import ./domain { Apply, KeyOf, Methods }
+import ./goals { adding, has_lapsed, inserts, started, unstarted }
 import ./old_plans { Progress }
-import ./plans { Node, Plan }
-import ./search { OldNode, Search, has_empty_method }
+import ./plans { Node, Plan, state_after }
+import ./search { OldNode, Search, has_empty_method, is_well_noted, outline }
 import ./tracer { Tracer }
 import ./traces { NoPlan }
 
@@ -20,7 +21,22 @@ pub fn add<State: Owned + Copy, Task: Owned + Copy + Shown, Action: Owned + Copy
   apply: Apply<State, Action>,
   budget: Size,
 ) -> Plan<Task, Action> fails NoPlan<Task, Action> {
+  claim if succeeds { inserts(state, current, task, result.nodes, methods, apply) }
+  claim if fails :exhausted(_) {
+    every nodes: List<Node<Task, Action>> {
+      not inserts(state, current, task, nodes, methods, apply)
+    }
+  }
+
   Addition { under_way, search } = prepare(state, current, task, methods, apply)
+  prove every nodes: List<Node<Task, Action>> {
+    if inserts(state, current, task, nodes, methods, apply) {
+      search.will_try(nodes[under_way.size..], methods, apply)
+    }
+  } by {
+    unfold search.branch().leads_to(nodes[under_way.size..], methods, apply)
+  }
+
   join(under_way, search.run(methods, apply, budget))
 }
 
@@ -34,6 +50,8 @@ pub fn add_with_memory<State: Owned + Copy, Task: Owned + Copy + Shown + Key, Ac
   key: KeyOf<State, StateKey>,
   budget: Size,
 ) -> Plan<Task, Action> fails NoPlan<Task, Action> {
+  claim if succeeds { inserts(state, current, task, result.nodes, methods, apply) }
+
   Addition { under_way, search } = prepare(state, current, task, methods, apply)
   join(under_way, search.run_with_memory(methods, apply, key, budget))
 }
@@ -51,6 +69,18 @@ fn prepare<State: Owned + Copy, Task: Owned + Copy + Shown, Action: Owned + Copy
   methods: Methods<State, Task, Action>,
   apply: Apply<State, Action>,
 ) -> Addition<State, Task, Action> fails NoPlan<Task, Action> {
+  spec reached = state_after(state, started(current), apply)
+  claim if fails { reached is none and fails :exhausted(_) }
+  claim if succeeds {
+    identical(result.under_way, started(current))
+      and result.search.is_new()
+      and reached is some(start)
+      and identical(
+        result.search.branch().goal,
+        adding(start, task, unstarted(current), methods, apply),
+      )
+  }
+
   Progress { finished, is_under_way } = old_plans.progress(current)
   nodes = current.nodes[finished..]
   slot = if is_under_way { old_plans.subtree_ends(nodes)[0] } else { 0 }
@@ -67,8 +97,18 @@ fn carry_out<State: Owned + Copy, Task: Owned + Copy + Shown, Action: Owned + Co
   under_way: [OldNode<Task, Action>],
   apply: Apply<State, Action>,
 ) -> State fails NoPlan<Task, Action> {
+  spec reached = state_after(start, outline(under_way), apply)
+  claim if succeeds {
+    identical(some(result), reached)
+  } else {
+    reached is none and fails :exhausted(_)
+  }
+
   var state = copy start
-  for each in under_way {
+  for at, each in under_way {
+    invariant identical(state_after(start, outline(under_way)[..at], apply), some(state))
+
+    proof plans.refusal_is_final(start, outline(under_way), at + 1, apply)
     :action(action) = each.node.kind else continue
     match apply(state, action) {
       :ok(next) => state = next
@@ -92,8 +132,29 @@ fn mark_lapsed<State: Owned + Copy, Task: Owned + Copy, Action: Owned + Copy>(
   methods: Methods<State, Task, Action>,
   apply: Apply<State, Action>,
 ) {
+  spec nodes = outline(old later)
+  proved require is_well_noted(later) and every each in later { not each.has_lapsed }
+  claim identical(outline(later), nodes) and is_well_noted(later)
+  claim every at, each in later {
+    each.has_lapsed == has_lapsed(turn, nodes, at, methods, apply)
+  }
+
   var state = copy turn
   for at in 0..later.size {
+    invariant identical(outline(later), nodes) and is_well_noted(later)
+    invariant identical(state_after(turn, nodes[..at], apply), some(state))
+    invariant every i, each in later {
+      each.has_lapsed == (i < at and has_lapsed(turn, nodes, i, methods, apply))
+    }
+
+    prove every i in at + 1..nodes.size {
+      if state_after(turn, nodes[..at + 1], apply) is none {
+        state_after(turn, nodes[..i], apply) is none
+      }
+    } by {
+      plans.refusal_is_final(turn, nodes[..i], at + 1, apply)
+    }
+
     match later[at].node.kind {
       :action(action) => {
         :ok(next) = apply(state, action) else return

@@ -39,7 +39,7 @@ pub spec fn Branch.is_answered_by(
   methods: Methods<State, Task, Action>,
   apply: Apply<State, Action>,
 ) -> Bool {
-  Goal { state, todo, earlier, at, keeping } = @goal
+  Goal { state, todo, earlier, at, keeping, .. } = @goal
   match answer {
     :offered(task, list) => identical(list, offered(state, task, methods))
       and if todo.first() is some(next) {
@@ -62,12 +62,19 @@ pub spec fn Branch.is_answered_by(
       and match kind {
         :done(_) => true
         :action(_) => false
+        :task(_, _) if keeping == :every_task => @goal.can_keep(methods)
         :task(task, name) => keeping.allows(earlier, at)
           or (keeping == :tasks_with_items and any method in offered(state, task, methods) {
             method.name == name and method.items.is_empty()
           })
       }
     :withdrawn(_) => keeping != :no_task
+      and if keeping == :every_task {
+        todo.is_empty()
+          and earlier.get(at) is some(node)
+          and node.kind is :task(_, _)
+          and not @goal.can_keep(methods)
+      }
   }
 }
 
@@ -149,6 +156,7 @@ pub spec fn Branch.has_child(
 // Whether `other` replans some of the earlier plan that this branch is about to keep.
 pub spec fn Branch.may_widen_to(self, other: Branch<State, Task, Action>) -> Bool {
   @goal.todo.is_empty()
+    and @goal.keeping != :every_task
     and (identical(other, @replanning_task(@goal.at))
       or identical(other, @replanning_rest(@goal.at)))
 }
@@ -189,7 +197,7 @@ pub proof fn Branch.widening_adds_no_plan(
   }
 }
 
-// If a branch keeps nothing, then each of its plans is on one of its children.
+// If a branch keeps nothing or everything, then each of its plans is on one of its children.
 pub proof fn Branch.children_lose_no_plan(
   self,
   depth: Size,
@@ -199,7 +207,7 @@ pub proof fn Branch.children_lose_no_plan(
   apply: Apply<State, Action>,
 ) {
   require @has_next_at(depth), @is_answered_by(answer, methods, apply)
-  require @goal.keeping == :no_task, @leads_to(plan, methods, apply)
+  require @goal.keeping.is_settled(), @leads_to(plan, methods, apply)
   claim match answer {
     :kept(kind) => @passed().with_node(depth, kind).leads_to(plan, methods, apply)
     :applied(action, :ok(state)) =>

@@ -9,6 +9,7 @@ pub proof fn Goal.keeping_is_optional(
   methods: Methods<State, Task, Action>,
   apply: Apply<State, Action>,
 ) {
+  require @keeping != :every_task
   decreases (max(@earlier.size - @at, 0), nodes.size)
   claim if Goal { ..self, keeping: :no_task }.is_met_by(nodes, methods, apply) {
     @is_met_by(nodes, methods, apply)
@@ -214,4 +215,85 @@ proof fn all_are_top_level<Task: Owned + Copy, Action: Owned + Copy>(tasks: [Tas
   )
 
   if not tasks.is_empty() { all_are_top_level<Task, Action>(tasks[..tasks.size - 1]) }
+}
+
+// If every task is kept, a plan ends with all the earlier nodes.
+proof fn Goal.keeps_every_node(
+  self,
+  nodes: [Node<Task, Action>],
+  methods: Methods<State, Task, Action>,
+  apply: Apply<State, Action>,
+) {
+  require @keeping == :every_task, 0 <= @at <= @earlier.size
+  decreases nodes.size
+
+  spec first_kept = nodes.size - (@earlier.size - @at)
+  claim if @is_met_by(nodes, methods, apply) {
+    first_kept >= 0
+      and (first_kept == 0 or not @todo.is_empty())
+      and identical(nodes[first_kept..], @earlier[@at..])
+  }
+
+  unfold @is_met_by(nodes, methods, apply) 2
+  if nodes.is_empty() { return }
+  if @todo.first() is some(next) {
+    if next.item is :action(action) and apply(@state, action) is :ok(state) {
+      Goal { ..self, state, todo: @todo[1..] }.keeps_every_node(nodes[1..], methods, apply)
+    }
+
+    if next.item is :task(task) {
+      prove every method in offered(@state, task, methods) {
+        todo = at_depth(method.items, next.depth + 1) + @todo[1..]
+        if Goal { ..self, todo }.is_met_by(nodes[1..], methods, apply) {
+          first_kept >= 1 and identical(nodes[first_kept..], @earlier[@at..])
+        }
+      } by {
+        todo = at_depth(method.items, next.depth + 1) + @todo[1..]
+        Goal { ..self, todo }.keeps_every_node(nodes[1..], methods, apply)
+      }
+    }
+  } else if @earlier.get(@at) is some(old_node) {
+    next = Goal { ..self, at: @at + 1 }
+    next.keeps_every_node(nodes[1..], methods, apply)
+    if old_node.kind is :action(action) and apply(@state, action) is :ok(state) {
+      Goal { ..next, state }.keeps_every_node(nodes[1..], methods, apply)
+    }
+  }
+}
+
+// A plan with a task inserted can be carried out, and has the others as they were on either side.
+pub proof fn inserting_keeps_the_others<State: Owned + Copy, Task: Owned + Copy + Shown, Action: Owned + Copy + Shown>(
+  state: State,
+  before: Plan<Task, Action>,
+  task: Task,
+  nodes: [Node<Task, Action>],
+  methods: Methods<State, Task, Action>,
+  apply: Apply<State, Action>,
+) {
+  require inserts(state, before, task, nodes, methods, apply)
+  claim state_after(state, nodes, apply) is not none
+  claim surrounds(started(before), task, unstarted(before), nodes)
+
+  slot = started(before).size
+  turn = state_after(state, started(before), apply) else return
+  goal = adding(turn, task, unstarted(before), methods, apply)
+  goal.replays(nodes[slot..], methods, apply)
+  replay_from(state, nodes, slot, apply)
+  goal.keeps_every_node(nodes[slot..], methods, apply)
+  goal.keeps_the_top_level(nodes[slot..], methods, apply)
+  prove identical(nodes, nodes[..slot] + nodes[slot..])
+}
+
+proof fn replay_from<State: Owned + Copy, Task: Owned + Copy, Action: Owned + Copy>(
+  start: State,
+  nodes: [Node<Task, Action>],
+  at: Int,
+  apply: Apply<State, Action>,
+) {
+  require 0 <= at <= nodes.size
+  claim if state_after(start, nodes[..at], apply) is some(state) {
+    identical(state_after(start, nodes, apply), state_after(state, nodes[at..], apply))
+  }
+
+  if at < nodes.size { replay_from(start, nodes[..nodes.size - 1], at, apply) }
 }

@@ -52,13 +52,107 @@ pub spec fn finishes<State: Owned + Copy, Task: Owned + Copy + Shown, Action: Ow
   apply: Apply<State, Action>,
 ) -> Bool {
   earlier = unfinished(before.nodes, 0)
-  is_under_way = any node in earlier { node.kind is :done(_) }
-    or (plans.is_resumed(before) and earlier.size == before.nodes.size)
-
-  (if is_under_way { is_restart_point(earlier, kept) } else { kept == 0 })
+  (if has_task_under_way(before) { is_restart_point(earlier, kept) } else { kept == 0 })
     and kept <= min(earlier.size, nodes.size)
     and identical(nodes[..kept], earlier[..kept])
     and Goal { state, earlier, at: kept }.is_met_by(nodes[kept..], methods, apply)
+}
+
+// Whether the first of a plan's unfinished tasks has been started.
+pub spec fn has_task_under_way<Task: Owned + Copy + Shown, Action: Owned + Copy + Shown>(
+  plan: Plan<Task, Action>,
+) -> Bool {
+  rest = unfinished(plan.nodes, 0)
+  any node in rest { node.kind is :done(_) }
+    or (plans.is_resumed(plan) and rest.size == plan.nodes.size)
+}
+
+// The nodes of the task that's under way, if there is one.
+pub spec fn started<Task: Owned + Copy + Shown, Action: Owned + Copy + Shown>(
+  plan: Plan<Task, Action>,
+) -> [Node<Task, Action>] {
+  rest = unfinished(plan.nodes, 0)
+  rest[..if has_task_under_way(plan) and not rest.is_empty() { end_of(rest, 0) } else { 0 }]
+}
+
+// The nodes of the tasks after that.
+pub spec fn unstarted<Task: Owned + Copy + Shown, Action: Owned + Copy + Shown>(
+  plan: Plan<Task, Action>,
+) -> [Node<Task, Action>] {
+  unfinished(plan.nodes, 0)[started(plan).size..]
+}
+
+// Whether `nodes` are the unfinished part of a plan, with `task` planned after what's started.
+pub spec fn inserts<State: Owned + Copy, Task: Owned + Copy + Shown, Action: Owned + Copy + Shown>(
+  state: State,
+  before: Plan<Task, Action>,
+  task: Task,
+  nodes: [Node<Task, Action>],
+  methods: Methods<State, Task, Action>,
+  apply: Apply<State, Action>,
+) -> Bool {
+  slot = started(before).size
+  slot <= nodes.size
+    and identical(nodes[..slot], started(before))
+    and state_after(state, started(before), apply) is some(turn)
+    and adding(turn, task, unstarted(before), methods, apply)
+      .is_met_by(nodes[slot..], methods, apply)
+}
+
+// Whether `nodes` start with all of `first` and end with all of `last`, and the only top-level task
+// between those is `task`.
+pub spec fn surrounds<Task: Owned + Copy, Action: Owned + Copy>(
+  first: [Node<Task, Action>],
+  task: Task,
+  last: [Node<Task, Action>],
+  nodes: [Node<Task, Action>],
+) -> Bool {
+  first.size + last.size <= nodes.size
+    and identical(nodes[..first.size], first)
+    and identical(nodes[nodes.size - last.size..], last)
+    and identical(top_level(nodes), top_level(first) + [task] + top_level(last))
+}
+
+// The goal of planning a task, and then keeping all of some later ones.
+pub spec fn adding<State: Owned + Copy, Task: Owned + Copy, Action: Owned + Copy>(
+  state: State,
+  task: Task,
+  later: [Node<Task, Action>],
+  methods: Methods<State, Task, Action>,
+  apply: Apply<State, Action>,
+) -> Goal<State, Task, Action> {
+  Goal {
+    state,
+    todo: at_depth<Task, Action>([:task(task)], 0),
+    earlier: later,
+    keeping: :every_task,
+    lapsed: range_list(0, later.size).map(at => has_lapsed(state, later, at, methods, apply)),
+  }
+}
+
+// Whether some nodes get as far as a method with no items, and it isn't offered there.
+pub spec fn has_lapsed<State: Owned + Copy, Task: Owned + Copy, Action: Owned + Copy>(
+  start: State,
+  nodes: [Node<Task, Action>],
+  at: Int,
+  methods: Methods<State, Task, Action>,
+  apply: Apply<State, Action>,
+) -> Bool {
+  nodes.get(at) is some(node)
+    and node.kind is :task(task, name)
+    and end_of(nodes, at) == at + 1
+    and state_after(start, nodes[..at], apply) is some(state)
+    and not needs_nothing(state, task, name, methods)
+}
+
+// Whether a task is offered a method of this name that has no items.
+pub spec fn needs_nothing<State: Owned + Copy, Task: Owned + Copy, Action: Owned + Copy>(
+  state: State,
+  task: Task,
+  name: Str,
+  methods: Methods<State, Task, Action>,
+) -> Bool {
+  any method in offered(state, task, methods) { method.name == name and method.items.is_empty() }
 }
 
 // Whether states that share a key get the same methods and refusals, and each action takes them to
@@ -114,6 +208,9 @@ pub spec fn Keeping.after_a_change(self) -> Keeping {
   if self == :any_task { :tasks_with_items } else { self }
 }
 
+// Whether this leaves no choice between keeping a task and planning it afresh.
+pub spec fn Keeping.is_settled(self) -> Bool { self is :every_task | :no_task }
+
 pub spec fn Keeping.allows<Task: Owned + Copy, Action: Owned + Copy>(
   self,
   earlier: [Node<Task, Action>],
@@ -132,6 +229,18 @@ pub spec data Goal<State: Owned + Copy, Task: Owned + Copy, Action: Owned + Copy
   earlier: List<Node<Task, Action>> = [],
   at: Int = 0,
   keeping: Keeping = :no_task,
+  // If every task is kept, which of the earlier nodes needn't be offered, though they have no
+  // items.
+  lapsed: List<Bool> = [],
+}
+
+// Whether the earlier task that's next can be kept, in a goal that has to keep every task.
+pub spec fn Goal.can_keep(self, methods: Methods<State, Task, Action>) -> Bool {
+  @earlier.get(@at) is some(node)
+    and node.kind is :task(task, name)
+    and (end_of(@earlier, @at) > @at + 1
+      or (@lapsed.get(@at) else false)
+      or needs_nothing(@state, task, name, methods))
 }
 
 // Whether a plan's nodes do all that, in order, and nothing else. Each action has to be accepted,
@@ -170,7 +279,7 @@ pub spec fn Goal.is_met_by(
       todo = at_depth<Task, Action>([:action(action)], old_node.depth)
       Goal { ..next, todo }.is_met_by(nodes, methods, apply)
     }
-    :task(_, _) if @keeping == :every_task => is_kept
+    :task(_, _) if @keeping == :every_task => is_kept and @can_keep(methods)
     :task(task, _) => {
       todo = at_depth<Task, Action>([:task(task)], old_node.depth)
       afresh = Goal { ..self, todo, at: end_of(@earlier, @at), keeping: @keeping.after_a_change() }

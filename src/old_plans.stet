@@ -1,6 +1,6 @@
 // Reads a plan that's about to be changed: how far it has got, and how its nodes are nested.
 
-import ./goals { end_of, next_action, unfinished }
+import ./goals { end_of, has_task_under_way, next_action, unfinished }
 import ./plans { Node, Plan }
 import ./search { OldNode, is_well_noted, outline }
 import ./stack { Stack }
@@ -12,6 +12,10 @@ pub data Progress { finished: Size, is_under_way: Bool }
 pub fn progress<Task: Owned + Copy + Shown, Action: Owned + Copy + Shown>(
   current: Plan<Task, Action>,
 ) -> Progress {
+  claim result.finished <= current.nodes.size
+    and identical(current.nodes[result.finished..], unfinished(current.nodes, 0))
+  claim result.is_under_way == has_task_under_way(current)
+
   finished = count_finished(current.nodes)
   is_under_way = current.nodes[finished..].any(node => node.kind is :done(_))
     or (finished == 0 and plans.is_resumed(current))
@@ -52,6 +56,7 @@ pub fn note<Task: Owned + Copy, Action: Owned + Copy>(
   nodes: [Node<Task, Action>],
 ) -> List<OldNode<Task, Action>> {
   claim identical(outline(result), nodes) and is_well_noted(result)
+  claim every each in result { not each.has_lapsed }
 
   ends = subtree_ends(nodes)
   var old_nodes = List<OldNode<Task, Action>>(), within = Stack<Attempt<Task>>()
@@ -60,6 +65,7 @@ pub fn note<Task: Owned + Copy, Action: Owned + Copy>(
       identical(each.node, nodes[i])
         and each.within.size() == each.node.depth
         and each.end == ends[i]
+        and not each.has_lapsed
     }
 
     while within.size() > node.depth { _ = within.pop() }

@@ -154,7 +154,7 @@ pub spec fn state_after<State: Owned + Copy, Task: Owned + Copy, Action: Owned +
   if apply(before, action) is :ok(after) { some(after) } else { none }
 }
 
-proof fn refusal_is_final<State: Owned + Copy, Task: Owned + Copy, Action: Owned + Copy>(
+pub proof fn refusal_is_final<State: Owned + Copy, Task: Owned + Copy, Action: Owned + Copy>(
   start: State,
   nodes: [Node<Task, Action>],
   count: Int,

@@ -98,6 +98,8 @@ fn with_scopes<Task: Owned + Copy, Action: Owned + Copy>(
 
   var old_nodes = old_plans.note(nodes)
   for at, node in nodes {
+    invariant identical(outline(old_nodes), nodes) and is_well_noted(old_nodes)
+
     if node.kind is :task(_, _) {
       is_lasting = at < broken < old_nodes[at].end or (at == 0 and is_under_way)
       old_nodes[at].scopes.push(if is_lasting { :lasting_task } else { :task })

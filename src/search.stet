@@ -113,6 +113,7 @@ pub fn Search.new(
     todo: at_depth(tasks.map(task => Item<Task, Action>.task(task)), 0),
     earlier: outline(old_nodes),
     keeping,
+    lapsed: lapsed_in(old_nodes, keeping),
   })
 
   start = Frozen.of(state)
@@ -245,7 +246,7 @@ fn Search.step(
   }
 
   prove every plan: List<Node<Task, Action>> {
-    if before.goal.keeping == :no_task and before.leads_to(plan, methods, apply) {
+    if before.goal.keeping.is_settled() and before.leads_to(plan, methods, apply) {
       goes_on and @will_try(plan, methods, apply)
     }
   } by {
@@ -329,7 +330,7 @@ fn Search.absorb(edit self, take answer: Answer<State, Task, Action>) -> Bool {
   }
 
   claim every branch: Branch<State, Task, Action> {
-    if branch.goal.keeping == :no_task
+    if branch.goal.keeping.is_settled()
         and ((old self).is_waiting(branch)
           or before.has_child((old self).next_depth(), answer, branch)) {
       result and @is_open(branch)
@@ -404,7 +405,7 @@ fn Search.take_up_next(edit self) -> Stack<Attempt<Task>> {
 }
 
 fn Search.offer_scopes(edit self, at: Size) {
-  proved require @position.agenda.size() == 0 and @position.keeping != :no_task
+  proved require @position.agenda.size() == 0 and not @position.keeping.is_settled()
   claim @is_level_with(old self) and @has_all_that_lasts_of(old self)
   claim every branch: Branch<State, Task, Action> {
     if @is_waiting(branch) {
@@ -443,6 +444,7 @@ fn Search.offer(
   proved require alternative is not :replan(:task, _) or @position.keeping != :no_task
   proved require if alternative is :replan(_, at) {
     @position.agenda.size() == 0
+      and @position.keeping != :every_task
       and at < @old_nodes.size
       and within.size() == @old_nodes[at].node.depth
   }
@@ -470,7 +472,7 @@ fn Search.take_choice(edit self) -> Bool {
   }
 
   claim every branch: Branch<State, Task, Action> {
-    if (old self).is_waiting(branch) and branch.goal.keeping == :no_task {
+    if (old self).is_waiting(branch) and branch.goal.keeping.is_settled() {
       result and @is_open(branch)
     }
   }

@@ -29,8 +29,8 @@ pub spec fn Search.may_find(
   }
 }
 
-// Whether a plan is on an open branch that keeps none of the old plan's methods. The others may be
-// dropped when they expire, but these are always tried.
+// Whether a plan is on an open branch that keeps none of the old plan's methods, or has to keep
+// all. The others may be dropped when they expire, but these are always tried.
 pub spec fn Search.will_try(
   self,
   plan: [Node<Task, Action>],
@@ -38,14 +38,14 @@ pub spec fn Search.will_try(
   apply: Apply<State, Action>,
 ) -> Bool {
   any branch: Branch<State, Task, Action> {
-    @is_open(branch) and branch.goal.keeping == :no_task and branch.leads_to(plan, methods, apply)
+    @is_open(branch) and branch.goal.keeping.is_settled() and branch.leads_to(plan, methods, apply)
   }
 }
 
 // Whether every branch that was waiting in `before`, and can't expire, is still waiting.
 spec fn Search.has_all_that_lasts_of(self, before: Search<State, Task, Action>) -> Bool {
   every branch: Branch<State, Task, Action> {
-    if before.is_waiting(branch) and branch.goal.keeping == :no_task { @is_waiting(branch) }
+    if before.is_waiting(branch) and branch.goal.keeping.is_settled() { @is_waiting(branch) }
   }
 }
 
@@ -60,6 +60,7 @@ spec fn Position.branch<State: Owned + Copy, Task: Owned + Copy, Action: Owned +
     earlier: outline(old_nodes),
     at: @next_old,
     keeping: @keeping,
+    lapsed: lapsed_in(old_nodes, @keeping),
   }
 
   Branch { nodes, goal }
@@ -107,6 +108,13 @@ pub spec fn outline<Task: Owned + Copy, Action: Owned + Copy>(
   old_nodes.map(each => each.node)
 }
 
+pub spec fn lapsed_in<Task: Owned + Copy, Action: Owned + Copy>(
+  old_nodes: [OldNode<Task, Action>],
+  keeping: Keeping,
+) -> [Bool] {
+  if keeping == :every_task { old_nodes.map(each => each.has_lapsed) } else { [] }
+}
+
 // Whether what's noted beside each old node is true of it.
 pub spec fn is_well_noted<Task: Owned + Copy, Action: Owned + Copy>(
   old_nodes: [OldNode<Task, Action>],
@@ -129,6 +137,7 @@ spec fn are_nested<State: Owned + Copy, Task: Owned + Copy, Action: Owned + Copy
       and (choice.alternative is not :replan(:task, _) or choice.position.keeping != :no_task)
       and if choice.alternative is :replan(_, at) {
         choice.position.agenda.size() == 0
+          and choice.position.keeping != :every_task
           and at < old_nodes.size
           and choice.within.size() == old_nodes[at].node.depth
       }
