@@ -1,4 +1,5 @@
-// Plans and repairs with memory at the largest sizes that were asked for, and times each call.
+// Plans, repairs and adds tasks with memory at the largest sizes that were asked for, and times
+// each call.
 
 import htn { Applied, Method, NoPlan }
 
@@ -28,6 +29,8 @@ fn apply_but_the_last(count: Int, action: Action) -> Applied<Int> {
   is_last = action == :knock or action == :live(size) or action == :offline(size)
   if is_last { :refused("stuck") } else { apply(count, action) }
 }
+
+fn apply_anywhere(count: Int, _action: Action) -> Applied<Int> { :ok(count + 1) }
 
 data Wrong { what: Text }
 
@@ -93,4 +96,33 @@ fn main() {
     ),
   )
   if migration != before { fail Wrong { what: "a failed repair changed the plan" } }
+
+  expect_stuck(
+    "adding to stuck services",
+    [:live(size)],
+    () => htn.add_task_with_memory(
+      0,
+      edit migration,
+      :move(0),
+      methods,
+      apply_but_the_last,
+      count => count,
+      budget,
+    ),
+  )
+  if migration != before { fail Wrong { what: "a failed addition changed the plan" } }
+
+  timed(
+    "adding the walk to the services",
+    () => htn.add_task_with_memory(
+      0,
+      edit migration,
+      :walk,
+      methods,
+      apply_anywhere,
+      count => count,
+      budget,
+    ),
+  )
+  if migration.remaining().size != 2 * size { fail Wrong { what: "the walk wasn't added" } }
 }

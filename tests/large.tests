@@ -25,6 +25,13 @@ test "a plan that nests 100,000 deep is made, repaired and carried out" {
   expect walk.next() is none
 }
 
+test "a task that nests 100,000 deep is added after one that does, and before another" {
+  var walk = htn.plan(0.0, [100_000, 100_000], methods, apply, 400_002)
+  for _ in 0..50_000 { walk.mark_done() }
+  htn.add_task(0.0, edit walk, 100_000, methods, apply, 400_002)
+  expect walk.steps == 400_002 and walk.remaining().size == 250_000
+}
+
 // Task 0 is the whole outing, and task -1 is its end. A flood leaves no way to start the others.
 fn outing(flood: F64, task: Int) -> List<Method<Int, Move>> {
   if task == -1 {
