@@ -1,6 +1,6 @@
 # htn
 
-A hierarchical task planner for Stet programs. It turns a list of tasks into a sequence of actions, by breaking the tasks down in order and backtracking at dead ends. It works within a step budget, explains its failures, and repairs a plan when the world changes. A game could direct its characters with it, and demo/main.stet uses it to migrate a server.
+A hierarchical task planner for Stet programs. It turns a list of tasks into a sequence of actions, by breaking the tasks down in order and backtracking at dead ends. It works within a step budget, explains its failures, repairs a plan when the world changes, and slips an urgent task into one. A game could direct its characters with it, and demo/main.stet uses it to migrate a server.
 
 Add it to your project with `stet add DIR local/htn`, where DIR is this folder.
 
@@ -56,7 +56,8 @@ fn main() {
 |-|-|
 | `htn.plan(state, tasks, methods, apply, budget)` | Returns the first plan that works, or fails with a `NoPlan`. |
 | `htn.repair(state, edit plan, methods, apply, budget)` | Returns `:unchanged` or `:repaired`, or fails with a `NoPlan` and leaves the plan as it was. |
-| `htn.plan_with_memory(state, tasks, methods, apply, key, budget)`, `htn.repair_with_memory(state, edit plan, methods, apply, key, budget)` | The same, but they remember where the search has been. |
+| `htn.add_task(state, edit plan, task, methods, apply, budget)` | Adds a task after the one that's under way, or fails with a `NoPlan` and leaves the plan as it was. |
+| `htn.plan_with_memory(state, tasks, methods, apply, key, budget)`, `htn.repair_with_memory(state, edit plan, methods, apply, key, budget)`, `htn.add_task_with_memory(state, edit plan, task, methods, apply, key, budget)` | The same, but they remember where the search has been. |
 | `plan.next()`, `plan.remaining()` | The next action, and all that are still to do. |
 | `plan.mark_done()` | Moves past the next action. If it failed in the real world, repair instead. |
 | `plan.nodes`, `plan.outline()` | The decomposition, as data and as indented text. |
@@ -76,15 +77,36 @@ If none of that works and a task is under way, the last resort is to keep what's
 - The exception is a method with no items that comes after a replanned task, which may have been what made it true. If it's no longer offered, its task is replanned too. Anywhere else, "already there" isn't checked again. If the world itself can undo it, give it an action that does nothing, and that `apply` refuses unless it's true.
 - Each wider task searches the smaller ones again, so in a deep plan, repair without memory can take steps by the square of the depth. If it runs out of steps, `plan` on the tasks that are left may still succeed.
 
+## Adding a task
+`add_task` slips one more task into a plan, without losing what's done or changing a choice.
+
+```stet
+var plan = htn.plan(World {}, [Task.get_bread], methods, apply, budget: 1000)
+plan.mark_done()  // The bus ride is over.
+
+htn.add_task(World { is_in_town: true }, edit plan, :get_bread, methods, apply, budget: 1000)
+Console.print("{plan.remaining()}")  // [buy_bread, buy_bread], with no second ride
+```
+
+The new task goes straight after the last task of your list that has been started, or at the front if none has. A task has been started once one of its actions is done, even if a repair has since replaced those. So of two tasks that are added in a row, the later comes first. Finished tasks are left out, as after a repair.
+
+It's planned from the state that the actions before it lead to, in the first way with which the whole plan works. The other tasks are never replanned.
+
+- A way that gets a later action refused is a dead end. If every way does, the answer is `:exhausted`, even if replanning the later task would make room.
+- So is a way after which a later method with no items, such as "already there", isn't offered. The trace shows `:no_method(task)`, with a path that ends in that method. That doesn't apply if the plan without the new task gets as far as the method, and it isn't offered there either.
+- Adding repairs nothing, so call `repair` first if the world may have changed. Otherwise a refused action is the blocker, unless it comes after the new task, and that cures it.
+- Checking the plan is free, and so is the task that's under way. From the new task on, each node costs a step, including those that are kept, so the budget has to cover the later tasks too.
+
 ## Memory
 Give one more function, which turns a state into a key, and the search won't go through the same situation twice. A situation is a state's key with all the tasks and actions that are still to do, in order, however they're nested. Coming back to one is a dead end that costs a step.
 
 ```stet
 var plan = htn.plan_with_memory(World {}, [Task.get_bread], methods, apply, world => world, 1000)
 _ = htn.repair_with_memory(strike, edit plan, methods, apply, world => world, 1000)
+htn.add_task_with_memory(strike, edit plan, :go_to_town, methods, apply, world => world, 1000)
 ```
 
-The key can be the whole state, or leave out what doesn't matter, such as a clock. Keys, tasks and actions are compared by value, and have to be types that a Map takes as keys. That rules out floats, Sets and Maps, so give a float's `bits()`, or a Set's `keys().sorted()`. A record with private fields has to say `T is Equal`. Nothing is remembered between calls, and any plan can be repaired with memory or without.
+The key can be the whole state, or leave out what doesn't matter, such as a clock. Keys, tasks and actions are compared by value, and have to be types that a Map takes as keys. That rules out floats, Sets and Maps, so give a float's `bits()`, or a Set's `keys().sorted()`. A record with private fields has to say `T is Equal`. Nothing is remembered between calls, and any plan can be repaired or added to with memory or without.
 
 **The key has to be faithful:** states that share it get the same methods and refusals, and each action takes them to states that share a key again. Then, wherever the call without memory finds a plan or is exhausted, memory gives the same plan or is exhausted too, in no more steps. **An unfaithful key may miss plans,** and say `:exhausted` when there is one. Nothing detects that, though any plan that you do get is still sound.
 
@@ -119,15 +141,17 @@ With memory, coming back to a situation that's still being searched has the caus
 
 ## What's proved, and what's tested
 Proved, for calls that return:
-- Every plan from `plan` or `repair` replays from the given state with no action refused. `remaining`, `next` and `mark_done` hand out just those actions, in order, and `mark_done` changes nothing else in the decomposition.
+- Every plan from `plan`, `repair` or `add_task` replays from the given state with no action refused. `remaining`, `next` and `mark_done` hand out just those actions, in order, and `mark_done` changes nothing else in the decomposition.
 - A fresh plan does all your tasks, in order, and nothing else. Each task's method is one that `methods` offers in the state that the actions before it lead to.
 - A repaired plan is the old one without its finished top-level tasks. Each of its other tasks is either kept or planned afresh in that way. After a task that's planned afresh, each method with no items is offered in the state reached.
 - `repair` returns `:unchanged` exactly when the remaining plan still works. Then, and when it fails, the plan is as it was.
+- After `add_task`, the plan is the task that was under way, then the new one, then the other unfinished ones, with every old node as it was. The new task is planned as in a fresh plan, from the state at its turn, and undoes no later method with no items, in the sense given above. When it fails, the plan is as it was.
 - If `plan` says `:exhausted`, there's no plan for your tasks.
 - If `repair` says `:exhausted`, the rest can't be planned afresh. For a plan that's under way, that goes for starting at the next action, and at any unfinished task before or around it.
-- If a budget finds a plan or a repair, every larger budget finds the same one.
-- The steps reported for a new or repaired plan are within the budget, and those reported with `:out_of_steps` are all of it.
-- With memory, whatever the key, all of that holds too, except for the two about `:exhausted`.
+- If `add_task` says `:exhausted`, there's no way to add the task like that.
+- If a budget finds a plan, a repair or an addition, every larger budget finds the same one.
+- The steps reported for any of those are within the budget, and those reported with `:out_of_steps` are all of it.
+- With memory, whatever the key, all of that holds too, except for the three about `:exhausted`.
 - If `plan_with_memory` says `:exhausted` and the key is faithful, there's no plan for your tasks, even where circles were cut. The whole state is a faithful key.
 
 src/goals.stet defines the terms that those claims use, and shares no code with the search.
@@ -139,23 +163,25 @@ Where the proofs stop:
 - They don't say that a large enough budget gets an answer. With a method that recurses forever, none does. A search that always ran out of steps would meet them all, so that it gets anywhere is only tested.
 
 Only tested, by examples and against plain recursive planners on random domains, whose methods depend on the state:
-- A fresh plan is the first that works, in the order that methods are offered.
+- A fresh plan, or an added task's way, is the first that works, in the order that methods are offered.
 - Repair replans the smallest task first, widens in the order given above, and doesn't restart a finished subtask by itself.
-- A task still counts as under way after a repair has replaced all that was done of it.
+- A task still counts as under way after a repair has replaced all that was done of it, and after a task has been added to that plan.
 - How steps are counted, and all that a trace says. Its paths and its wording are tested only by examples.
-- With a faithful key, `:exhausted` from `repair_with_memory` is true.
+- With a faithful key, `:exhausted` from `repair_with_memory` or `add_task_with_memory` is true.
 - With a faithful key, memory gives the answers that are found without it, in no more steps.
 - What memory saves. test/size.stet times a built program on 100,000 tasks.
 
 | Rule in NOTES.md | Proved by the claims on | Tested in tests/ by |
 |-|-|-|
-| 1. A plan can be carried out | `plan`, `repair`, both with memory too, `next`, `mark_done`, `remaining` | plan_model, repair_rules, memory_plan_model, memory_repair_rules |
-| 2. It does my tasks, in order, by my methods | `plan`, `repair`, both with memory too | planning, plan_model, repair_rules, memory_plan_model |
+| 1. A plan can be carried out | `plan`, `repair`, `add_task`, all with memory too, `next`, `mark_done`, `remaining` | plan_model, repair_rules, add_model, memory_plan_model, memory_repair_rules, adding_with_memory |
+| 2. It does my tasks, in order, by my methods | `plan`, `repair`, `add_task`, all with memory too | planning, plan_model, repair_rules, adding, add_model, memory_plan_model |
 | 3. A plan that works is left alone | `repair`, `repair_with_memory` | repairing, repair_rules, memory_repair_rules |
 | 4. Repair starts small, and restarts no finished task | `repair`, `repair_with_memory`, only for the finished tasks | repairing, repair_model, repair_rules |
-| 5. "Exhausted" is true | `plan`, `repair`, `plan_with_memory`, `is_exhausted_with_memory` | planning, plan_model, repairing, repair_rules, memory_plan_model, memory_repair_rules |
-| 6. A larger budget loses no plan | `plan_twice`, `repair_twice`, both with memory too | plan_model, repair_rules |
-| 7. I can see what got stuck | Nothing | explaining, plan_model, repairing, repair_model, planning_with_memory, memory_plan_model, memory_repair_rules |
-| 8. Memory changes no answer, and costs no step | Nothing | memory_plan_model, memory_repair_rules, repairing_with_memory |
+| 5. "Exhausted" is true | `plan`, `repair`, `add_task`, `plan_with_memory`, `is_exhausted_with_memory` | planning, plan_model, repairing, repair_rules, add_model, memory_plan_model, memory_repair_rules, adding_with_memory |
+| 6. A larger budget loses no plan | `plan_twice`, `repair_twice`, `add_twice`, all with memory too | plan_model, repair_rules |
+| 7. I can see what got stuck | Nothing | explaining, plan_model, repairing, repair_model, adding, add_model, planning_with_memory, memory_plan_model, memory_repair_rules |
+| 8. Memory changes no answer, and costs no step | Nothing | memory_plan_model, memory_repair_rules, repairing_with_memory, adding_with_memory |
+| 9. An added task moves no other, and cuts into none | `add_task`, `add_task_with_memory` | adding, add_model, adding_with_memory |
+| 10. A failed addition changes nothing | `add_task`, `add_task_with_memory` | adding, add_model, adding_with_memory |
 
-Checked at run time: the indexes and counts that aren't proved, and that the depths in a plan that's being repaired make an outline. `mark_done` panics on a finished plan.
+Checked at run time: the indexes and counts that aren't proved, and that the depths in a plan that's being repaired or added to make an outline. `mark_done` panics on a finished plan.
