@@ -30,7 +30,10 @@ fn apply_but_the_last(count: Int, action: Action) -> Applied<Int> {
   if is_last { :refused("stuck") } else { apply(count, action) }
 }
 
-fn apply_anywhere(count: Int, _action: Action) -> Applied<Int> { :ok(count + 1) }
+// Past the end, this accepts an action and stops counting.
+fn apply_anywhere(count: Int, _action: Action) -> Applied<Int> {
+  if count > size { :ok(count) } else { :ok(count + 1) }
+}
 
 data Wrong { what: Text }
 
