@@ -234,7 +234,6 @@ proof fn Goal.keeps_every_node(
       and identical(nodes[first_kept..], @earlier[@at..])
   }
 
-  unfold @is_met_by(nodes, methods, apply) 2
   if nodes.is_empty() { return }
   if @todo.first() is some(next) {
     if next.item is :action(action) and apply(@state, action) is :ok(state) {
