@@ -145,27 +145,32 @@ Proved, for calls that return:
 - A fresh plan does all your tasks, in order, and nothing else. Each task's method is one that `methods` offers in the state that the actions before it lead to.
 - A repaired plan is the old one without its finished top-level tasks. Each of its other tasks is either kept or planned afresh in that way. After a task that's planned afresh, each method with no items is offered in the state reached.
 - `repair` returns `:unchanged` exactly when the remaining plan still works. Then, and when it fails, the plan is as it was.
-- After `add_task`, the plan is the task that was under way, then the new one, then the other unfinished ones, with every old node as it was. The new task is planned as in a fresh plan, from the state at its turn, and undoes no later method with no items, in the sense given above. When it fails, the plan is as it was.
+- After `add_task`, the plan is the task that was under way, then the new one, then the other unfinished ones, with every old node as it was. The new task is planned as in a fresh plan, from the state at its turn. When it fails, the plan is as it was.
+- If a later method with no items, such as "already there", would be offered without the added task, it's still offered with it.
 - If `plan` says `:exhausted`, there's no plan for your tasks.
 - If `repair` says `:exhausted`, the rest can't be planned afresh. For a plan that's under way, that goes for starting at the next action, and at any unfinished task before or around it.
-- If `add_task` says `:exhausted`, there's no way to add the task like that.
+- If `add_task` says `:exhausted`, no way to do the new task lets the rest of the plan stand, by the rules in "Adding a task".
 - If a budget finds a plan, a repair or an addition, every larger budget finds the same one.
 - The steps reported for any of those are within the budget, and those reported with `:out_of_steps` are all of it.
 - With memory, whatever the key, all of that holds too, except for the three about `:exhausted`.
 - If `plan_with_memory` says `:exhausted` and the key is faithful, there's no plan for your tasks, even where circles were cut. The whole state is a faithful key.
 
-src/goals.stet defines the terms that those claims use, and shares no code with the search.
+src/goals.stet defines the terms that those claims use, separately from the search.
 
 Where the proofs stop:
 - Generic code is proved for the types and functions that it's given. Here those are the demo's, test/size.stet's, and arbitrary lookup tables over numbered states, keys, tasks and actions (proved.stet).
 - Nothing checks that your own key is faithful.
+- If a plan shows no done action, the proofs take its word for whether its first task is under way. That decides where an added task goes, and it's only tested that the plan has it right.
+- A task counts as finished if it has no action left, and the plan shows a done action in it or after it. So one that a repair has left as "already there" can be started again, until a later action is done.
+- A method with items that `repair` or `add_task` keeps may no longer be offered, even because of the added task. It's only proved that its actions are accepted.
+- A kept method with no items is recognized by its name. If that changes with the state, as "already have 10" would, `add_task` can undo the task unnoticed, or say `:exhausted` when nothing is wrong (REVIEWS.md).
 - An exhausted repair may have missed a plan that keeps a method which is no longer offered, for a task that hasn't been started.
-- They don't say that a large enough budget gets an answer. With a method that recurses forever, none does. A search that always ran out of steps would meet them all, so that it gets anywhere is only tested.
+- The proofs don't say that a large enough budget gets an answer. With a method that recurses forever, none does. A search that always ran out of steps would meet them all, so that it gets anywhere is only tested.
 
 Only tested, by examples and against plain recursive planners on random domains, whose methods depend on the state:
 - A fresh plan, or an added task's way, is the first that works, in the order that methods are offered.
 - Repair replans the smallest task first, widens in the order given above, and doesn't restart a finished subtask by itself.
-- A task still counts as under way after a repair has replaced all that was done of it, and after a task has been added to that plan.
+- A task counts as under way only once one of its actions is done. It still does after a repair has replaced all that was done of it, and after a task has been added to that plan.
 - How steps are counted, and all that a trace says. Its paths and its wording are tested only by examples.
 - With a faithful key, `:exhausted` from `repair_with_memory` or `add_task_with_memory` is true.
 - With a faithful key, memory gives the answers that are found without it, in no more steps.
@@ -174,14 +179,14 @@ Only tested, by examples and against plain recursive planners on random domains,
 | Rule in NOTES.md | Proved by the claims on | Tested in tests/ by |
 |-|-|-|
 | 1. A plan can be carried out | `plan`, `repair`, `add_task`, all with memory too, `next`, `mark_done`, `remaining` | plan_model, repair_rules, add_model, memory_plan_model, memory_repair_rules, adding_with_memory |
-| 2. It does my tasks, in order, by my methods | `plan`, `repair`, `add_task`, all with memory too | planning, plan_model, repair_rules, adding, add_model, memory_plan_model |
+| 2. It does my tasks, in order, by my methods | `plan`, `repair`, `add_task`, all with memory too, but not that a kept method still applies | planning, plan_model, repair_rules, adding, add_model, memory_plan_model |
 | 3. A plan that works is left alone | `repair`, `repair_with_memory` | repairing, repair_rules, memory_repair_rules |
 | 4. Repair starts small, and restarts no finished task | `repair`, `repair_with_memory`, only for the finished tasks | repairing, repair_model, repair_rules |
 | 5. "Exhausted" is true | `plan`, `repair`, `add_task`, `plan_with_memory`, `is_exhausted_with_memory` | planning, plan_model, repairing, repair_rules, add_model, memory_plan_model, memory_repair_rules, adding_with_memory |
 | 6. A larger budget loses no plan | `plan_twice`, `repair_twice`, `add_twice`, all with memory too | plan_model, repair_rules |
 | 7. I can see what got stuck | Nothing | explaining, plan_model, repairing, repair_model, adding, add_model, planning_with_memory, memory_plan_model, memory_repair_rules |
 | 8. Memory changes no answer, and costs no step | Nothing | memory_plan_model, memory_repair_rules, repairing_with_memory, adding_with_memory |
-| 9. An added task moves no other, and cuts into none | `add_task`, `add_task_with_memory` | adding, add_model, adding_with_memory |
+| 9. An added task moves no other, and cuts into none | `add_task`, `add_task_with_memory`, given which task is under way | adding, add_model, adding_with_memory |
 | 10. A failed addition changes nothing | `add_task`, `add_task_with_memory` | adding, add_model, adding_with_memory |
 
 Checked at run time: the indexes and counts that aren't proved, and that the depths in a plan that's being repaired or added to make an outline. `mark_done` panics on a finished plan.
