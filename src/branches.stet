@@ -63,10 +63,7 @@ pub spec fn Branch.is_answered_by(
         :done(_) => true
         :action(_) => false
         :task(_, _) if keeping == :every_task => @goal.can_keep(methods)
-        :task(task, name) => keeping.allows(earlier, at)
-          or (keeping == :tasks_with_items and any method in offered(state, task, methods) {
-            method.name == name and method.items.is_empty()
-          })
+        :task(task, _) => @goal.may_keep(task, methods)
       }
     :withdrawn(_) => keeping != :no_task
       and if keeping == :every_task {

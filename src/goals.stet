@@ -130,7 +130,7 @@ pub spec fn adding<State: Owned + Copy, Task: Owned + Copy, Action: Owned + Copy
   }
 }
 
-// Whether some nodes get as far as a method with no items, and it isn't offered there.
+// Whether some nodes get as far as a method with no items, and it doesn't hold there.
 pub spec fn has_lapsed<State: Owned + Copy, Task: Owned + Copy, Action: Owned + Copy>(
   start: State,
   nodes: [Node<Task, Action>],
@@ -139,20 +139,20 @@ pub spec fn has_lapsed<State: Owned + Copy, Task: Owned + Copy, Action: Owned + 
   apply: Apply<State, Action>,
 ) -> Bool {
   nodes.get(at) is some(node)
-    and node.kind is :task(task, name)
+    and node.kind is :task(task, _)
     and end_of(nodes, at) == at + 1
     and state_after(start, nodes[..at], apply) is some(state)
-    and not needs_nothing(state, task, name, methods)
+    and not needs_nothing(state, task, methods)
 }
 
-// Whether a task is offered a method of this name that has no items.
+// Whether a task is offered any method with no items. That's when a kept one holds, since names are
+// only for people.
 pub spec fn needs_nothing<State: Owned + Copy, Task: Owned + Copy, Action: Owned + Copy>(
   state: State,
   task: Task,
-  name: Str,
   methods: Methods<State, Task, Action>,
 ) -> Bool {
-  any method in offered(state, task, methods) { method.name == name and method.items.is_empty() }
+  any method in offered(state, task, methods) { method.items.is_empty() }
 }
 
 // Whether states that share a key get the same methods and refusals, and each action takes them to
@@ -203,7 +203,7 @@ pub spec data Todo<Task: Owned + Copy, Action: Owned + Copy> {
 pub type Keeping = every_task | any_task | tasks_with_items | no_task
 
 // A method with no items says that the state leaves nothing to do, and has no action that could be
-// refused if that's wrong. So once an earlier task has changed, it has to be offered again.
+// refused if that's wrong. So once an earlier task has changed, it has to be checked.
 pub spec fn Keeping.after_a_change(self) -> Keeping {
   if self == :any_task { :tasks_with_items } else { self }
 }
@@ -229,18 +229,25 @@ pub spec data Goal<State: Owned + Copy, Task: Owned + Copy, Action: Owned + Copy
   earlier: List<Node<Task, Action>> = [],
   at: Int = 0,
   keeping: Keeping = :no_task,
-  // If every task is kept, which of the earlier nodes needn't be offered, though they have no
-  // items.
+  // If every task is kept, which of the earlier nodes needn't hold, though they have no items.
   lapsed: List<Bool> = [],
 }
 
 // Whether the earlier task that's next can be kept, in a goal that has to keep every task.
 pub spec fn Goal.can_keep(self, methods: Methods<State, Task, Action>) -> Bool {
   @earlier.get(@at) is some(node)
-    and node.kind is :task(task, name)
+    and node.kind is :task(task, _)
     and (end_of(@earlier, @at) > @at + 1
       or (@lapsed.get(@at) else false)
-      or needs_nothing(@state, task, name, methods))
+      or needs_nothing(@state, task, methods))
+}
+
+// The same for a goal that may plan it afresh instead.
+pub spec fn Goal.may_keep(self, task: Task, methods: Methods<State, Task, Action>) -> Bool {
+  require 0 <= @at < @earlier.size
+
+  @keeping.allows(@earlier, @at)
+    or (@keeping == :tasks_with_items and needs_nothing(@state, task, methods))
 }
 
 // Whether a plan's nodes do all that, in order, and nothing else. Each action has to be accepted,
@@ -283,7 +290,7 @@ pub spec fn Goal.is_met_by(
     :task(task, _) => {
       todo = at_depth<Task, Action>([:task(task)], old_node.depth)
       afresh = Goal { ..self, todo, at: end_of(@earlier, @at), keeping: @keeping.after_a_change() }
-      (@keeping.allows(@earlier, @at) and is_kept) or afresh.is_met_by(nodes, methods, apply)
+      (@may_keep(task, methods) and is_kept) or afresh.is_met_by(nodes, methods, apply)
     }
   }
 }

@@ -1,7 +1,7 @@
 // Compares adding a task with a plain recursion that's written from the ticket and NOTES.md,
 // through random runs of progress, repairs and additions.
 
-import htn { Method, Plan, Trace }
+import htn { Plan, Trace }
 import random
 import ./outlines { Line, children, end_of, first_refused, is_empty_task, state_after, to_do, word }
 import ./problems { Problem }
@@ -91,13 +91,12 @@ fn Model.try_action(edit self, state: Facts, action: Str, waiting: [Todo]) -> Fa
 
 fn Model.may_keep(self, state: Facts, at: Size) -> Bool {
   not is_empty_task(@old_lines, at)
-    or @is_offered(state, at)
-    or (state_after(@old_lines[..at], @now) is some(without) and not @is_offered(without, at))
+    or @holds(state, at)
+    or (state_after(@old_lines[..at], @now) is some(without) and not @holds(without, at))
 }
 
-fn Model.is_offered(self, state: Facts, at: Size) -> Bool {
-  @old_lines[at].kind is :task(task, name)
-    and rulebook.methods(@rules, state, task).has(Method { name, items: [] })
+fn Model.holds(self, state: Facts, at: Size) -> Bool {
+  rulebook.needs_nothing(@rules, state, word(@old_lines[at]))
 }
 
 fn Model.note(edit self, cause: Str, waiting: [Todo]) { @dead_ends.push(Stuck { cause, waiting }) }

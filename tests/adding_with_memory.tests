@@ -92,25 +92,17 @@ fn Addition.split(self) -> (List<Line>, Size) {
 }
 
 // Whether the new task has a way that lets the actions replay, and each later method with no items
-// be offered. A task such as "Only_m1_A" is A, with just its method m1.
+// hold.
 fn Addition.is_possible(self) -> Bool {
   (lines, slot) = @split()
-  var rules = copy @rules
   var items = lines[..slot].filter(line => line.kind is :action(_)).map(item_of)
-  for line in @rules.lines() {
-    name = line.strip_suffix(":")?.cut('/').1?.words().first() else continue
-    rules.add("\nOnly_{name}_{line}")
-  }
-
   items.push(:task(@task))
   for at in slot..lines.size {
     if lines[at].kind is :action(action) { items.push(:action(action)) }
-    if lines[at].kind is :task(task, name) and is_empty_task(lines, at) {
-      items.push(:task("Only_{name}_{task}"))
-    }
+    if is_empty_task(lines, at) { items.push(:task("Idle_{word(lines[at])}")) }
   }
 
-  is_possible(rules, facts(@state), items)
+  is_possible(rulebook.with_idle_tasks(@rules), facts(@state), items)
 }
 
 // Returns the new plan, if there is one.

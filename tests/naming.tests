@@ -1,6 +1,9 @@
 // A method's name is only for people, even if it changes with the state.
 
 import htn { Applied, Method, Plan }
+import random
+import ./problems { Problem }
+import ./rulebook { Facts, apply, facts, whole_state }
 
 type Chore = trip | refuel | errand
 type Deed = drive | fill | walk
@@ -118,4 +121,82 @@ test "a repair doesn't fill a tank that still has enough" {
 
   expect outcome == :repaired and current.remaining() == [:walk]
   expect current.outline().ends_with("refuel: already have 4")
+}
+
+type Naming = as_written | all_alike | after_the_state
+
+fn renamed(rules: Str, naming: Naming, state: Facts, task: Str) -> List<Method<Text, Text>> {
+  rulebook.methods(rules, state, task).map(method => Method {
+    ..method,
+    name: match naming {
+      :as_written => method.name
+      :all_alike => "m"
+      :after_the_state => "{method.name} with {whole_state(state)}"
+    },
+  })
+}
+
+// Returns what a user is given by each call, in a random run of progress, repairs and additions.
+fn answers(
+  problem: Problem,
+  seed: Int,
+  with_memory: Bool,
+  methods: htn.Methods<Facts, Text, Text>,
+) -> List<Text> {
+  var rng = random.new(seed), given = List<Text>()
+  tasks = problem.tasks.words().map(word => "{word}")
+  var current = htn.plan_with_memory(
+    facts(problem.state),
+    tasks,
+    methods,
+    apply,
+    whole_state,
+    100,
+  ) catch _ {
+    return []
+  }
+
+  for _ in 0..8 {
+    if current.next() is not none and rng.below(4) == 0 { current.mark_done() }
+    now = facts(problems.draw_state(edit rng))
+    task = problems.draw_task(edit rng)
+    {
+      match (rng.below(2) == 0, with_memory) {
+        (true, false) => _ = htn.repair(now, edit current, methods, apply, 100)
+        (true, true) =>
+          _ = htn.repair_with_memory(now, edit current, methods, apply, whole_state, 100)
+        (false, false) => htn.add_task(now, edit current, task, methods, apply, 100)
+        (false, true) =>
+          htn.add_task_with_memory(now, edit current, task, methods, apply, whole_state, 100)
+      }
+    } catch why {
+      given.push(if why is :exhausted(_) { "exhausted" } else { "out of steps" })
+    }
+
+    given.push("{current.remaining()} in {current.steps} steps")
+  }
+
+  given
+}
+
+test "renaming methods never changes the actions, or whether there's a plan" (seed: u32) {
+  var rng = random.new(seed)
+  for round in 0..4 {
+    problem = if round % 2 == 0 {
+      problems.draw(edit rng, with_recursion: seed % 3 == 0)
+    } else {
+      problems.draw_tangle(edit rng, with_circles: seed % 3 == 0)
+    }
+
+    runs = Naming.all.map(naming => {
+      answers(
+        problem,
+        seed,
+        with_memory: round >= 2,
+        (now, task) => renamed(problem.rules, naming, now, task),
+      )
+    })
+
+    for run in runs { expect run == runs[0] }
+  }
 }

@@ -2,7 +2,7 @@
 // resort would mend a plan even if the smaller repairs were never tried, so this checks their
 // order.
 
-import htn { Method, Plan, Trace }
+import htn { Plan, Trace }
 import random
 import ./outlines { Line, children, end_of, first_refused, is_empty_task, to_do, unfinished, word }
 import ./problems { Problem }
@@ -121,11 +121,11 @@ fn Model.keep_or_replan(edit self, state: Facts, at: Size, todo: [Todo]) -> List
 }
 
 fn Model.may_keep(self, state: Facts, at: Size) -> Bool {
-  :task(task, name) = @old_lines[at].kind else return true
+  :task(task, _) = @old_lines[at].kind else return true
 
   // Nothing has changed until the first dead end, and after it, an earlier task always has.
   if @dead_ends.is_empty() or not is_empty_task(@old_lines, at) { return true }
-  rulebook.methods(@rules, state, task).has(Method { name, items: [] })
+  rulebook.needs_nothing(@rules, state, task)
 }
 
 fn Model.old_children(self, parent: Size?) -> List<Todo> {

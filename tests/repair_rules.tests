@@ -50,23 +50,18 @@ fn skips_no_work(rules: Str, start: Str, before: [Line], after: [Line]) -> Bool 
   var has_changed = false
   for at, line in after {
     has_changed = has_changed or before.get(at) != line
-    if has_changed and is_empty_task(after, at) and not is_fresh(rules, start, after, at) {
-      return false
+    if has_changed and is_empty_task(after, at) {
+      state = state_after(after[..at], start) else return false
+      if not rulebook.needs_nothing(rules, state, word(line)) { return false }
     }
   }
 
   true
 }
 
-// Returns the actions of the first plan for some tasks and actions, if there's a plan. A task such
-// as "Only_m1_A" is A, with just its method m1, which has no items.
+// Returns the actions of the first plan for some tasks and actions, if there's a plan.
 fn first_plan(rules: Str, items: Str, state: Str) -> Text? {
-  var all_rules = "{rules}Z/m: {items}"
-  for line in rules.lines() {
-    name = line.strip_suffix(":")?.cut('/').1?.words().first() else continue
-    all_rules.add("\nOnly_{name}_{line}")
-  }
-
+  all_rules = "{rulebook.with_idle_tasks(rules)}Z/m: {items}"
   found = plan(all_rules, "Z", state, 1 << 56) catch :exhausted(_) { return none }
   rulebook.actions(found)
 }
@@ -76,9 +71,7 @@ fn needs(lines: [Line], start: Size) -> Text {
   var items = ""
   for at in start..lines.size {
     if lines[at].kind is :action(action) { items.add(" {action}") }
-    if lines[at].kind is :task(task, name) and is_empty_task(lines, at) {
-      items.add(" Only_{name}_{task}")
-    }
+    if is_empty_task(lines, at) { items.add(" Idle_{word(lines[at])}") }
   }
 
   items

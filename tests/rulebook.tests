@@ -26,6 +26,17 @@ pub fn methods(rules: Str, state: Facts, task: Str) -> List<Method<Text, Text>> 
   })
 }
 
+// Whether a task is offered any method with no items.
+pub fn needs_nothing(rules: Str, state: Facts, task: Str) -> Bool {
+  methods(rules, state, task).any(method => method.items.is_empty())
+}
+
+// Adds a task such as "Idle_A" for each task, which has just its methods with no items.
+pub fn with_idle_tasks(rules: Str) -> Text {
+  idle = rules.lines().filter(line => line.ends_with(":")).map(line => "Idle_{line}\n")
+  "{rules}\n{idle.join("")}"
+}
+
 fn item(word: Text) -> Item<Text, Text> {
   if word[0] is 'A'..='Z' { :task(word) } else { :action(word) }
 }
