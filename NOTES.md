@@ -1,9 +1,7 @@
 # Notes
 
 ## Open questions
-- **What if an added task spoils an action of a later task?** The ticket keeps the other tasks' breakdowns, and rule 1 forbids a plan that can't be carried out. So a way to do the new task is taken to work only if all the later actions are still accepted after it. If no way does, adding is exhausted, even where replanning a later task would make room.
-- **What if the plan is already broken when a task is added?** Adding repairs nothing, since that would change a breakdown. If the task that's under way has a refused action, adding is exhausted with that as its blocker, so repair first. A refused action of a later task does the same, unless some way to do the new task cures it.
-- **May an added task undo what a later method with no items counted on, such as "already there"?** Taken as no, since that task would silently go undone, against rule 2. Such a way is a dead end, though its actions replay. The method is let off only if the plan without the new task gets as far as it, and it isn't offered there either.
+None.
 
 ## Rules that must always hold
 1. Any plan that I'm given, fresh, repaired or with a task added, can be carried out from the state that I passed in: no action is refused when its turn comes.
@@ -16,11 +14,16 @@
 8. With a faithful key, wherever planning, repair or adding a task without memory finds a plan or is exhausted, memory gives the same plan or is exhausted too, in no more steps.
 9. When I add a task, my other tasks stay in their order, and the new one never cuts into the task that's under way.
 10. If adding a task fails, my plan is as it was.
+11. Renaming my methods never changes the actions that I'm given, or whether there's a plan.
 
-With memory, rules 1, 2, 3, 6, 9 and 10 hold whatever the key, and the others with a faithful key. README.md sets each of these beside what checks it.
+With memory, rules 1, 2, 3, 6, 9, 10 and 11 hold whatever the key, and the others with a faithful key. README.md sets each of these beside what checks it.
 
 ## Other rules
 - A plan works if its actions replay, even if one of its methods would no longer be offered.
+- Wherever a kept method with no items is checked, it holds if its task is offered any method with no items. The plan goes on showing the name that it had.
+- A way to do an added task that gets a later action refused is a dead end. If every way does, adding is exhausted, even where replanning a later task would make room.
+- So is a way after which a later method with no items doesn't hold, though its actions replay. The method is let off only if the plan without the new task gets as far as it, and it doesn't hold there either.
+- Adding repairs nothing. If the task that's under way has a refused action, adding is exhausted with that as its blocker. A refused action of a later task does the same, unless some way to do the new task cures it.
 - A half-done task may be replanned, from the current state.
 - If a replanned task spoils a later one, that's repaired in its turn, even if the earlier task's next method would have spared it.
 - Repair needn't exhaust an unstarted task's method that's no longer offered. When it goes back to change an earlier task for a later one's sake, it asks again for every task that it hasn't reached, so it can be exhausted where keeping such a method would replay.
@@ -33,7 +36,7 @@ With memory, rules 1, 2, 3, 6, 9 and 10 hold whatever the key, and the others wi
 - Circles come after the other dead ends, among those that were worked around as well as among the blockers.
 - Repair doesn't charge the budget for checking the plan, or for the part before the first refused action. From there on, each node that it keeps costs a step too. The last resort is charged for all that it plans, so an impossible repair can cost a fresh search for each task around the next action.
 - Adding a task doesn't charge the budget for checking the plan, or for the task that's under way, even if that's refused. From the new task on, each node costs a step, and a kept one costs it again for each way that reaches it.
-- A method with no items that's no longer offered isn't a dead end in a repair's trace, which shows what became of replanning its task.
+- A method with no items that no longer holds isn't a dead end in a repair's trace, which shows what became of replanning its task.
 - A repaired plan leaves out the finished top-level tasks, and the done actions of any task that was replanned.
 - A top-level task with no actions counts as finished only once a later task has been started.
 - Once repair has got through a task, it comes back to replan that task by itself only if it's around the first refused action, or is the top-level task that's under way. Otherwise it's replanned along with all that follows it.

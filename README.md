@@ -74,7 +74,7 @@ If none of that works and a task is under way, the last resort is to keep what's
 
 - A task that's under way can be replanned from its beginning. So have its methods skip what the state shows is done, as "already there" does above.
 - A plan works if `apply` accepts its actions. Repair doesn't ask whether the methods that it keeps would still be offered, so put any condition that has to hold in `apply`.
-- The exception is a method with no items that comes after a replanned task, which may have been what made it true. If it's no longer offered, its task is replanned too. Anywhere else, "already there" isn't checked again. If the world itself can undo it, give it an action that does nothing, and that `apply` refuses unless it's true.
+- The exception is a method with no items that comes after a replanned task, which may have been what made it true. It holds if its task is offered any method with no items, whatever the name, and the plan goes on showing the name that it had. Otherwise its task is replanned too. Anywhere else, "already there" isn't checked again. If the world itself can undo it, give it an action that does nothing, and that `apply` refuses unless it's true.
 - Each wider task searches the smaller ones again, so in a deep plan, repair without memory can take steps by the square of the depth. If it runs out of steps, `plan` on the tasks that are left may still succeed.
 
 ## Adding a task
@@ -93,7 +93,7 @@ The new task goes straight after the last task of your list that has been starte
 It's planned from the state that the actions before it lead to, in the first way with which the whole plan works. The other tasks are never replanned.
 
 - A way that gets a later action refused is a dead end. If every way does, the answer is `:exhausted`, even if replanning the later task would make room.
-- So is a way after which a later method with no items, such as "already there", isn't offered. The trace shows `:no_method(task)`, with a path that ends in that method. That doesn't apply if the plan without the new task gets as far as the method, and it isn't offered there either.
+- So is a way after which a later method with no items, such as "already there", no longer holds. The trace shows `:no_method(task)`, with a path that ends in that method. That doesn't apply if the plan without the new task gets as far as the method, and it doesn't hold there either.
 - Adding repairs nothing, so call `repair` first if the world may have changed. Otherwise a refused action is the blocker, unless it comes after the new task, and that cures it.
 - Checking the plan is free, and so is the task that's under way. From the new task on, each node costs a step, including those that are kept, so the budget has to cover the later tasks too.
 
@@ -143,10 +143,10 @@ With memory, coming back to a situation that's still being searched has the caus
 Proved, for calls that return:
 - Every plan from `plan`, `repair` or `add_task` replays from the given state with no action refused. `remaining`, `next` and `mark_done` hand out just those actions, in order, and `mark_done` changes nothing else in the decomposition.
 - A fresh plan does all your tasks, in order, and nothing else. Each task's method is one that `methods` offers in the state that the actions before it lead to.
-- A repaired plan is the old one without its finished top-level tasks. Each of its other tasks is either kept or planned afresh in that way. After a task that's planned afresh, each method with no items is offered in the state reached.
+- A repaired plan is the old one without its finished top-level tasks. Each of its other tasks is either kept or planned afresh in that way. After a task that's planned afresh, each task that has no items is offered a method with none in the state reached.
 - `repair` returns `:unchanged` exactly when the remaining plan still works. Then, and when it fails, the plan is as it was.
 - After `add_task`, the plan is the task that was under way, then the new one, then the other unfinished ones, with every old node as it was. The new task is planned as in a fresh plan, from the state at its turn. When it fails, the plan is as it was.
-- If a later method with no items, such as "already there", would be offered without the added task, it's still offered with it.
+- If a later method with no items, such as "already there", would hold without the added task, it still holds with it: its task is offered some method with no items.
 - If `plan` says `:exhausted`, there's no plan for your tasks.
 - If `repair` says `:exhausted`, the rest can't be planned afresh. For a plan that's under way, that goes for starting at the next action, and at any unfinished task before or around it.
 - If `add_task` says `:exhausted`, no way to do the new task lets the rest of the plan stand, by the rules in "Adding a task".
@@ -163,7 +163,6 @@ Where the proofs stop:
 - If a plan shows no done action, the proofs take its word for whether its first task is under way. That decides where an added task goes, and it's only tested that the plan has it right.
 - A task counts as finished if it has no action left, and the plan shows a done action in it or after it. So one that a repair has left as "already there" can be started again, until a later action is done.
 - A method with items that `repair` or `add_task` keeps may no longer be offered, even because of the added task. It's only proved that its actions are accepted.
-- A kept method with no items is recognized by its name. If that changes with the state, as "already have 10" would, `add_task` can undo the task unnoticed, or say `:exhausted` when nothing is wrong (REVIEWS.md).
 - An exhausted repair may have missed a plan that keeps a method which is no longer offered, for a task that hasn't been started.
 - The proofs don't say that a large enough budget gets an answer. With a method that recurses forever, none does. A search that always ran out of steps would meet them all, so that it gets anywhere is only tested.
 
@@ -171,6 +170,7 @@ Only tested, by examples and against plain recursive planners on random domains,
 - A fresh plan, or an added task's way, is the first that works, in the order that methods are offered.
 - Repair replans the smallest task first, widens in the order given above, and doesn't restart a finished subtask by itself.
 - A task counts as under way only once one of its actions is done. It still does after a repair has replaced all that was done of it, and after a task has been added to that plan.
+- Renaming methods changes no action that you're given, nor whether there's a plan.
 - How steps are counted, and all that a trace says. Its paths and its wording are tested only by examples.
 - With a faithful key, `:exhausted` from `repair_with_memory` or `add_task_with_memory` is true.
 - With a faithful key, memory gives the answers that are found without it, in no more steps.
@@ -188,5 +188,6 @@ Only tested, by examples and against plain recursive planners on random domains,
 | 8. Memory changes no answer, and costs no step | Nothing | memory_plan_model, memory_repair_rules, repairing_with_memory, adding_with_memory |
 | 9. An added task moves no other, and cuts into none | `add_task`, `add_task_with_memory`, given which task is under way | adding, add_model, adding_with_memory |
 | 10. A failed addition changes nothing | `add_task`, `add_task_with_memory` | adding, add_model, adding_with_memory |
+| 11. Names change no plan | Nothing, though what `repair` and `add_task` claim of a kept method ignores its name | naming |
 
 Checked at run time: the indexes and counts that aren't proved, and that the depths in a plan that's being repaired or added to make an outline. `mark_done` panics on a finished plan.

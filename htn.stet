@@ -97,8 +97,8 @@ pub fn plan_with_memory<State: Owned + Copy, Task: Owned + Copy + Shown + Key, A
 // failure leaves the plan as it was.
 //
 // A task that's under way may be planned again, so methods should skip what the state shows is
-// done. After a task that's planned again, a method with no items is kept only if it's still
-// offered.
+// done. After a task that's planned again, a method with no items is kept only if its task is
+// still offered one, by any name.
 pub fn repair<State: Owned + Copy, Task: Owned + Copy + Shown, Action: Owned + Copy + Shown>(
   state: State,
   edit current: Plan<Task, Action>,

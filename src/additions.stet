@@ -160,8 +160,8 @@ fn mark_lapsed<State: Owned + Copy, Task: Owned + Copy, Action: Owned + Copy>(
         :ok(next) = apply(state, action) else return
         state = next
       }
-      :task(task, name) if later[at].end == at + 1 =>
-        later[at].has_lapsed = not has_empty_method(methods(state, task), name)
+      :task(task, _) if later[at].end == at + 1 =>
+        later[at].has_lapsed = not has_empty_method(methods(state, task))
       :task(_, _) | :done(_) => {}
     }
   }

@@ -19,8 +19,8 @@ pub data OldNode<Task: Owned, Action: Owned> {
   end: Size,
   // The scopes that start at this node, widest first.
   scopes: List<Scope> = [],
-  // Whether this is a method with no items that wouldn't be offered now even if the plan were left
-  // as it is. Only a search that has to keep every task goes by that.
+  // Whether this is a method with no items that wouldn't hold now even if the plan were left as it
+  // is. Only a search that has to keep every task goes by that.
   has_lapsed: Bool = false,
 }
 
@@ -66,7 +66,7 @@ pub type Answer<State: Owned, Task: Owned, Action: Owned> =
   | offered(Task, List<Method<Task, Action>>)
   | applied(Action, Applied<State>)
   | kept(NodeKind<Task, Action>)
-  // An old task's method had no items, and is no longer offered.
+  // An old task's method had no items, and the task is no longer offered any such method.
   | withdrawn(Attempt<Task>)
 
 pub type Search<State: Owned + Copy, Task: Owned + Copy + Shown, Action: Owned + Copy + Shown> {
@@ -293,7 +293,7 @@ fn Search.consult(
   match kind {
     :action(action) => :applied(action, apply(state, action))
     :task(task, _) if @position.keeping == :no_task => :offered(task, methods(state, task))
-    :task(task, name) if @has_to_be_offered(at) => if has_empty_method(methods(state, task), name) {
+    :task(task, name) if @has_to_be_checked(at) => if has_empty_method(methods(state, task)) {
       :kept(kind)
     } else {
       :withdrawn(Attempt { task, method: name })
@@ -303,7 +303,7 @@ fn Search.consult(
 }
 
 // Whether an old task's method has no items, and something that's changed may have made it untrue.
-fn Search.has_to_be_offered(self, at: Size) -> Bool {
+fn Search.has_to_be_checked(self, at: Size) -> Bool {
   @old_nodes[at].end == at + 1 and match @position.keeping {
     :every_task => not @old_nodes[at].has_lapsed
     :tasks_with_items => true
@@ -311,11 +311,9 @@ fn Search.has_to_be_offered(self, at: Size) -> Bool {
   }
 }
 
-pub fn has_empty_method<Task: Owned, Action: Owned>(
-  methods: [Method<Task, Action>],
-  name: Str,
-) -> Bool {
-  methods.any(each => each.name == name and each.items.is_empty())
+// Any will do for a kept one, since a name such as "already have 4" can change with the state.
+pub fn has_empty_method<Task: Owned, Action: Owned>(methods: [Method<Task, Action>]) -> Bool {
+  methods.any(each => each.items.is_empty())
 }
 
 fn Search.absorb(edit self, take answer: Answer<State, Task, Action>) -> Bool {
