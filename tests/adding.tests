@@ -214,3 +214,63 @@ test "one that comes after a refused action has to be offered, once the new task
   add_task(rules, edit current, "Mend", "no_bus town")
   expect actions(current) == "-no_bus bus"
 }
+
+// Adds a task without memory, or with the whole state as the key.
+fn add(
+  with_memory: Bool,
+  rules: Str,
+  edit current: Plan<Text, Text>,
+  task: Text,
+  state: Str,
+  budget: Size = 100,
+) {
+  if with_memory {
+    rulebook.add_task_with_memory(rules, edit current, task, state, budget)
+  } else {
+    add_task(rules, edit current, task, state, budget)
+  }
+}
+
+const service = """
+  Move/m: copy switch
+  Start/already up if up:
+  Start/boot unless up: +up
+  Stop/m: -up
+  """
+
+test "once a plan has no action left, all its tasks are finished, even if it never had one" {
+  var current = plan(service, each("Move Start", "Start"), "up")
+  while current.next() is not none { current.mark_done() }
+  add(each(false, true), service, edit current, "Stop", "up")
+  expect actions(current) == "-up" and top_level(current.nodes) == "Stop"
+}
+
+test "while an action is left, a later task with nothing to do isn't finished" {
+  var current = plan(service, "Move Start", "up")
+  current.mark_done()
+  before = current
+  expect add(each(false, true), service, edit current, "Stop", "up") fails :exhausted(_)
+  expect current == before
+}
+
+test "a repair doesn't bring back a task of a plan that was carried out" {
+  rules = "{service}\nCheck/m: ?up"
+  var current = plan(rules, "Start", "up")
+  add(each(false, true), rules, edit current, "Check", "up")
+  expect repair("{rules}\nCheck/skip: wait", edit current, "") == :repaired
+  expect actions(current) == "wait"
+}
+
+test "tasks with nothing to do don't pile up" {
+  rules = "Work/m: work\nEat/not hungry:"
+  with_memory = each(false, true)
+  var current = plan(rules, "Work")
+  current.mark_done()
+  for _ in 0..200 {
+    add(with_memory, rules, edit current, "Eat", "")
+    expect top_level(current.nodes) == "Eat"
+  }
+
+  add(with_memory, rules, edit current, "Work", "", budget: 2)
+  expect top_level(current.nodes) == "Work"
+}
