@@ -179,6 +179,7 @@ pub fn add_task<State: Owned + Copy, Task: Owned + Copy + Shown, Action: Owned +
     inserts(state, old current, task, current.nodes, methods, apply)
   }
 
+  claim if succeeds and (old current).next() is none { identical(top_level(current.nodes), [task]) }
   claim if fails { identical(current, old current) }
   claim if fails :exhausted(_) {
     every nodes: List<Node<Task, Action>> {
@@ -212,6 +213,7 @@ pub fn add_task_with_memory<State: Owned + Copy, Task: Owned + Copy + Shown + Ke
     inserts(state, old current, task, current.nodes, methods, apply)
   }
 
+  claim if succeeds and (old current).next() is none { identical(top_level(current.nodes), [task]) }
   claim if fails { identical(current, old current) }
   claim if succeeds { current.steps <= budget }
   claim if fails :out_of_steps(details) { details.steps == budget }

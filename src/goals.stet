@@ -335,7 +335,8 @@ pub spec fn next_action<Task: Owned + Copy, Action: Owned + Copy>(
   nodes.find_where(node => node.kind is :action(_)) else nodes.size
 }
 
-// Whether a task has no action left, and either it or a later task has been started.
+// Whether a task has no action left, and it or a later task has been started. Once the whole plan
+// has no action left, every task is finished.
 pub spec fn is_finished<Task: Owned + Copy, Action: Owned + Copy>(
   nodes: [Node<Task, Action>],
   at: Int,
@@ -343,7 +344,8 @@ pub spec fn is_finished<Task: Owned + Copy, Action: Owned + Copy>(
   require 0 <= at < nodes.size
 
   next = next_action(nodes)
-  end_of(nodes, at) <= next and any i in at..next { nodes[i].kind is :done(_) }
+  next == nodes.size
+    or (end_of(nodes, at) <= next and any i in at..next { nodes[i].kind is :done(_) })
 }
 
 // Whether planning afresh from a node on would skip no action, and restart nothing that's finished.

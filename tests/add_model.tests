@@ -131,7 +131,10 @@ fn Run.add(edit self, task: Str, state: Str, budget: Size) {
   before = @current
   starts = children(before.nodes, none)
   var first: Size = 0, slot: Size = 0
-  if @are_started.find_last_where(is_started => is_started) is some(last) {
+  if to_do(before.nodes).is_empty() {
+    first = before.nodes.size
+    slot = first
+  } else if @are_started.find_last_where(is_started => is_started) is some(last) {
     slot = end_of(before.nodes, starts[last])
     lines = before.nodes[starts[last]..slot]
     is_finished = to_do(lines).is_empty() and lines.any(line => line.kind is :done(_))

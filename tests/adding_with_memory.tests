@@ -163,3 +163,50 @@ test "memory changes no addition, costs no step, loses no cause, and is exhauste
     }
   }
 }
+
+fn plan_alone(rules: Str, task: Str, state: Str, keying: Keying?, limit: Size) -> Outcome {
+  found = {
+    match keying {
+      none => plan(rules, task, state, limit)
+      some(kind) => plan_with_memory(rules, task, state, limit, now => key(kind, rules, now))
+    }
+  } catch why {
+    return :failed(why)
+  }
+
+  :found(found)
+}
+
+test "adding to a plan with no action left is planning that task alone" (seed: u32) {
+  var rng = random.new(seed)
+  for round in 0..8 {
+    Problem { rules, tasks, state } = if seed % 2 == 0 {
+      problems.draw_tangle(edit rng, with_circles: true)
+    } else {
+      problems.draw(edit rng, with_recursion: true)
+    }
+
+    keying = Keying.all.get(round % 4)
+    var current = plan_with_memory(rules, tasks, state, 100) catch _ { continue }
+    for _ in 0..4 {
+      // A repair can leave a task that's under way with nothing to do.
+      if current.next() is not none { current.mark_done() }
+      _ = rulebook.repair(rules, edit current, problems.draw_state(edit rng), 100) catch _ {}
+      while current.next() is not none { current.mark_done() }
+
+      task = problems.draw_task(edit rng)
+      now = problems.draw_state(edit rng)
+      limit = rng.below(50)
+      added = Addition { rules, current, task, state: now }.outcome(keying, limit)
+      match plan_alone(rules, task, now, keying, limit) {
+        :found(alone) => {
+          expect added is :found(same) and same == alone
+          current = alone
+        }
+        :failed(why) => {
+          expect added is :failed(same) and same.explain(limit: 100) == why.explain(limit: 100)
+        }
+      }
+    }
+  }
+}

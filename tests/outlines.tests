@@ -54,7 +54,7 @@ pub fn state_after(lines: [Line], start: Str) -> Facts? {
 }
 
 pub fn unfinished(lines: [Line]) -> [Line] {
-  if lines.is_empty() { return lines }
+  if to_do(lines).is_empty() { return lines[lines.size..] }
   end = end_of(lines, 0)
   is_finished = to_do(lines[..end]).is_empty() and lines.any(line => line.kind is :done(_))
   if is_finished { unfinished(lines[end..]) } else { lines }
