@@ -15,8 +15,9 @@ None.
 9. When I add a task, my other tasks stay in their order, and the new one never cuts into the task that's under way.
 10. If adding a task fails, my plan is as it was.
 11. Renaming my methods never changes the actions that I'm given, or whether there's a plan.
+12. Adding a task to a plan with no action left gives the same answer as planning that task alone.
 
-With memory, rules 1, 2, 3, 6, 9, 10 and 11 hold whatever the key, and the others with a faithful key. README.md sets each of these beside what checks it.
+With memory, rules 1, 2, 3, 6, 9, 10, 11 and 12 hold whatever the key, and the others with a faithful key. README.md sets each of these beside what checks it.
 
 ## Other rules
 - A plan works if its actions replay, even if one of its methods would no longer be offered.
@@ -38,7 +39,7 @@ With memory, rules 1, 2, 3, 6, 9, 10 and 11 hold whatever the key, and the other
 - Adding a task doesn't charge the budget for checking the plan, or for the task that's under way, even if that's refused. From the new task on, each node costs a step, and a kept one costs it again for each way that reaches it.
 - A method with no items that no longer holds isn't a dead end in a repair's trace, which shows what became of replanning its task.
 - A repaired plan leaves out the finished top-level tasks, and the done actions of any task that was replanned.
-- A top-level task with no actions counts as finished only once a later task has been started.
+- Once a plan has no action left, all of its tasks are finished, even if it never had an action. Until then, a top-level task with no actions counts as finished only once a later task has been started.
 - Once repair has got through a task, it comes back to replan that task by itself only if it's around the first refused action, or is the top-level task that's under way. Otherwise it's replanned along with all that follows it.
 - A finished subtask is done again only if a task around it is started over. One with no actions counts as finished only while the plan shows a later action as done.
 - In a repair's trace, a dead end also counts as worked around if the search later gets further through the old plan than it had before.

@@ -88,7 +88,7 @@ htn.add_task(World { is_in_town: true }, edit plan, :get_bread, methods, apply, 
 Console.print("{plan.remaining()}")  // [buy_bread, buy_bread], with no second ride
 ```
 
-The new task goes straight after the last task of your list that has been started, or at the front if none has. A task has been started once one of its actions is done, even if a repair has since replaced those. So of two tasks that are added in a row, the later comes first. Finished tasks are left out, as after a repair.
+The new task goes straight after the last task of your list that has been started, or at the front if none has. A task has been started once one of its actions is done, even if a repair has since replaced those. So of two tasks that are added in a row, the later comes first. Finished tasks are left out, as after a repair. Once a plan has no action left, all its tasks are finished, so adding to it is the same as planning the new task alone.
 
 It's planned from the state that the actions before it lead to, in the first way with which the whole plan works. The other tasks are never replanned.
 
@@ -145,7 +145,7 @@ Proved, for calls that return:
 - A fresh plan does all your tasks, in order, and nothing else. Each task's method is one that `methods` offers in the state that the actions before it lead to.
 - A repaired plan is the old one without its finished top-level tasks. Each of its other tasks is either kept or planned afresh in that way. After a task that's planned afresh, each task that has no items is offered a method with none in the state reached.
 - `repair` returns `:unchanged` exactly when the remaining plan still works. Then, and when it fails, the plan is as it was.
-- After `add_task`, the plan is the task that was under way, then the new one, then the other unfinished ones, with every old node as it was. The new task is planned as in a fresh plan, from the state at its turn. When it fails, the plan is as it was.
+- After `add_task`, the plan is the task that was under way, then the new one, then the other unfinished ones, with every old node as it was. The new task is planned as in a fresh plan, from the state at its turn. If no action was left, it's the only task. When it fails, the plan is as it was.
 - If a later method with no items, such as "already there", would hold without the added task, it still holds with it: its task is offered some method with no items.
 - If `plan` says `:exhausted`, there's no plan for your tasks.
 - If `repair` says `:exhausted`, the rest can't be planned afresh. For a plan that's under way, that goes for starting at the next action, and at any unfinished task before or around it.
@@ -161,7 +161,7 @@ Where the proofs stop:
 - Generic code is proved for the types and functions that it's given. Here those are the demo's, test/size.stet's, and arbitrary lookup tables over numbered states, keys, tasks and actions (proved.stet).
 - Nothing checks that your own key is faithful.
 - If a plan shows no done action, the proofs take its word for whether its first task is under way. That decides where an added task goes, and it's only tested that the plan has it right.
-- A task counts as finished if it has no action left, and the plan shows a done action in it or after it. So one that a repair has left as "already there" can be started again, until a later action is done.
+- While the plan has an action left, a task counts as finished if it has none, and the plan shows a done action in it or after it. So one that a repair has left as "already there" can be started again, until a later action is done.
 - A method with items that `repair` or `add_task` keeps may no longer be offered, even because of the added task. It's only proved that its actions are accepted.
 - An exhausted repair may have missed a plan that keeps a method which is no longer offered, for a task that hasn't been started.
 - The proofs don't say that a large enough budget gets an answer. With a method that recurses forever, none does. A search that always ran out of steps would meet them all, so that it gets anywhere is only tested.
@@ -171,6 +171,7 @@ Only tested, by examples and against plain recursive planners on random domains,
 - Repair replans the smallest task first, widens in the order given above, and doesn't restart a finished subtask by itself.
 - A task counts as under way only once one of its actions is done. It still does after a repair has replaced all that was done of it, and after a task has been added to that plan.
 - Renaming methods changes no action that you're given, nor whether there's a plan.
+- Adding to a plan with no action left gives just the plan, or the failure, that planning the task alone does.
 - How steps are counted, and all that a trace says. Its paths and its wording are tested only by examples.
 - With a faithful key, `:exhausted` from `repair_with_memory` or `add_task_with_memory` is true.
 - With a faithful key, memory gives the answers that are found without it, in no more steps.
@@ -189,5 +190,6 @@ Only tested, by examples and against plain recursive planners on random domains,
 | 9. An added task moves no other, and cuts into none | `add_task`, `add_task_with_memory`, given which task is under way | adding, add_model, adding_with_memory |
 | 10. A failed addition changes nothing | `add_task`, `add_task_with_memory` | adding, add_model, adding_with_memory |
 | 11. Names change no plan | Nothing, though what `repair` and `add_task` claim of a kept method ignores its name | naming |
+| 12. Adding to a finished plan is planning afresh | `add_task`, `add_task_with_memory`, only that the new task is alone and is planned afresh | adding, add_model, adding_with_memory |
 
 Checked at run time: the indexes and counts that aren't proved, and that the depths in a plan that's being repaired or added to make an outline. `mark_done` panics on a finished plan.

@@ -158,8 +158,8 @@ pub fn repair_with_memory<State: Owned + Copy, Task: Owned + Copy + Shown + Key,
 
 // Slips a task into a plan, straight after the last task that has been started, or else at the
 // front. `state` is how the world is now. Finished tasks are left out, and the others keep their
-// breakdowns, so the new task is done in the first way with which the rest of the plan works. A
-// failure leaves the plan as it was.
+// breakdowns, so the new task is done in the first way with which the rest of the plan works. If
+// no action is left, every task is finished. A failure leaves the plan as it was.
 //
 // This repairs nothing, so if the plan may be broken, call `repair` first.
 pub fn add_task<State: Owned + Copy, Task: Owned + Copy + Shown, Action: Owned + Copy + Shown>(

@@ -363,6 +363,7 @@ pub spec fn unfinished<Task: Owned + Copy, Action: Owned + Copy>(
 ) -> [Node<Task, Action>] {
   require 0 <= from <= nodes.size
   decreases nodes.size - from
+  claim if next_action(nodes) == nodes.size { result.is_empty() }
 
   if from < nodes.size and is_finished(nodes, from) {
     return unfinished(nodes, end_of(nodes, from))

@@ -23,12 +23,12 @@ pub fn progress<Task: Owned + Copy + Shown, Action: Owned + Copy + Shown>(
   Progress { finished, is_under_way }
 }
 
-// Returns how many nodes at the start of a plan belong to top-level tasks that are finished. A task
-// that has no actions only counts as finished once a later task has been started.
+// Returns how many nodes at the start of a plan belong to top-level tasks that are finished. While
+// any action is left, a task that has none only counts once a later task has been started.
 fn count_finished<Task: Owned + Copy, Action: Owned + Copy>(nodes: [Node<Task, Action>]) -> Size {
   claim result <= nodes.size and identical(nodes[result..], unfinished(nodes, 0))
 
-  next = nodes.find_where(node => node.kind is :action(_)) else nodes.size
+  next = nodes.find_where(node => node.kind is :action(_)) else return nodes.size
   last_done = nodes[..next].find_last_where(node => node.kind is :done(_)) else return 0
   first = nodes[..=last_done].find_last_where(node => node.depth == 0)
     else panic("every action is in a task")

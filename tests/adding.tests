@@ -176,13 +176,13 @@ const outing = """
   """
 
 test "a way that undoes what a later task counted on gives way to the next" {
-  var current = plan(outing, "Go", "town")
+  var current = plan(outing, "Go Ride", "town")
   add_task(outing, edit current, "Eat", "town")
-  expect current.outline() == "Eat: picnic\n  [ ] sandwich\nGo: already there"
+  expect current.outline() == "Eat: picnic\n  [ ] sandwich\nGo: already there\nRide: bus\n  [ ] bus"
 }
 
 test "if every way undoes it, the trace names that task and its method" {
-  var current = plan(outing, "Go", "town")
+  var current = plan(outing, "Go Ride", "town")
   before = current
   report = failure(() => add_task(outing, edit current, "Eat", "town no_sandwich")).explain()
   expect report.contains("stuck on:\n  no method applies to Go\n    in Go: already there\nworked")
@@ -190,10 +190,10 @@ test "if every way undoes it, the trace names that task and its method" {
 }
 
 test "a method with no items that the world has undone doesn't stop a task from being added" {
-  var current = plan(outing, "Go", "town")
+  var current = plan(outing, "Go Ride", "town")
   expect repair(outing, edit current, "") == :unchanged
   add_task(outing, edit current, "Eat")
-  expect current.outline() == "Eat: picnic\n  [ ] sandwich\nGo: already there"
+  expect current.outline() == "Eat: picnic\n  [ ] sandwich\nGo: already there\nRide: bus\n  [ ] bus"
 }
 
 test "that's judged at the method's turn, and not by the state now" {
