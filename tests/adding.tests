@@ -274,3 +274,42 @@ test "tasks with nothing to do don't pile up" {
   add(with_memory, rules, edit current, "Work", "", budget: 2)
   expect top_level(current.nodes) == "Work"
 }
+
+const lunch = """
+  Shop/on foot: GoTown wave
+  GoTown/already there if town:
+  GoTown/walk unless town: +town
+  Lunch/at home: -town eat
+  Lunch/at the inn: pay eat
+  """
+
+test "a method with no items that no longer holds is reported as that, with the way that undid it" {
+  var current = plan(lunch, "Shop", "town")
+  why = failure(() => add(each(false, true), lunch, edit current, "Lunch", "town no_pay"))
+  expect why.explain() == """
+    no plan: every alternative failed, in 6 steps
+    stuck on:
+      GoTown's "already there" no longer holds
+        in Shop: on foot > GoTown: already there
+        after adding Lunch: at home
+    worked around:
+      pay was refused: blocked
+        in Lunch: at the inn
+    """
+}
+
+test "a later action that's refused is reported with the way that came before it" {
+  rules = "Ping/m: ?up\nPatch/hot: hotfix\nPatch/cold: -up"
+  var current = plan(rules, "Ping", "up")
+  why = failure(() => add(each(false, true), rules, edit current, "Patch", "up no_hotfix"))
+  expect why.explain() == """
+    no plan: every alternative failed, in 5 steps
+    stuck on:
+      ?up was refused: needs up
+        in Ping: m
+        after adding Patch: cold
+    worked around:
+      hotfix was refused: blocked
+        in Patch: hot
+    """
+}
