@@ -26,6 +26,9 @@ pub data Trace<Task: Owned + Copy + Shown, Action: Owned + Copy + Shown> {
 pub type DeadEnd<Task: Owned + Copy + Shown, Action: Owned + Copy + Shown> {
   pub readonly cause: Cause<Task, Action>,
   pub readonly times: Size,
+  // If this was in a task after one that's being added, that's the new task, and a method for it
+  // that led here.
+  pub readonly after_adding: Attempt<Task>? = none,
   within: Stack<Attempt<Task>>,
 }
 

@@ -8,8 +8,11 @@ import ./problems { Problem }
 import ./rulebook { Facts, add_task, facts, plan, repair }
 
 // `kept` is the position of a line of the old plan.
-data Todo { id: Text, word: Text, depth: Size, kept: Size? = none }
-data Stuck { cause: Text, waiting: List<Todo> }
+data Todo { id: Text, word: Text, depth: Size, parent: Text = "", kept: Size? = none }
+
+// `parent` is the task and method that it's directly under. `after_adding` is none unless it's in a
+// later task.
+data Stuck { cause: Text, waiting: List<Todo>, parent: Text, after_adding: Text? }
 data OutOfSteps {}
 
 // `old_lines` start with the first unfinished task, and `now` is the state before those.
@@ -21,6 +24,8 @@ type Model {
   steps: Size = 0,
   dead_ends: List<Stuck> = [],
   reached: Set<Text> = Set(),
+  // The new task, and the method that's being tried for it.
+  way: Text = "",
 }
 
 fn Model.add(edit self, task: Str, slot: Size) -> List<Line>? {
@@ -28,21 +33,24 @@ fn Model.add(edit self, task: Str, slot: Size) -> List<Line>? {
   turn = state_after(under_way, @now) else {
     at = first_refused(under_way, @now) else panic("it has to be refused")
     state = state_after(under_way[..at], @now) else panic("that's the first")
-    _ = @try_action(state, word(under_way[at]), [])
+    _ = @try_action(state, [Todo { ..@old_todo(at), kept: none }])
     return none
   }
 
   var todo: List<Todo> = [Todo { id: "new", word: task, depth: 0 }]
-  for at in slot..@old_lines.size {
-    todo.push(Todo {
-      id: "{at}",
-      word: word(@old_lines[at]),
-      depth: @old_lines[at].depth,
-      kept: at,
-    })
-  }
-
+  for at in slot..@old_lines.size { todo.push(@old_todo(at)) }
   under_way + try @solve(turn, todo)
+}
+
+fn Model.old_todo(self, at: Size) -> Todo {
+  depth = @old_lines[at].depth
+  parent = @old_lines[..at].last_where(line => line.depth < depth).map(label) else ""
+  Todo { id: "{at}", word: word(@old_lines[at]), depth, parent, kept: at }
+}
+
+fn label(line: Line) -> Text {
+  :task(task, method) = line.kind else panic("only a task has a method")
+  "{task}: {method}"
 }
 
 fn Model.solve(edit self, state: Facts, todo: [Todo]) -> List<Line>? {
@@ -52,7 +60,7 @@ fn Model.solve(edit self, state: Facts, todo: [Todo]) -> List<Line>? {
   @reached.add(first.id)
 
   if first.word[0] is not 'A'..='Z' {
-    next = try @try_action(state, first.word, todo[1..])
+    next = try @try_action(state, todo)
     line = Line { depth: first.depth, kind: :action(first.word) }
     return [line].list() + try @solve(next, todo[1..])
   }
@@ -62,28 +70,37 @@ fn Model.solve(edit self, state: Facts, todo: [Todo]) -> List<Line>? {
       return [@old_lines[at]].list() + try @solve(state, todo[1..])
     }
 
-    @note("no method applies to {first.word}", todo[1..])
+    :task(_, name) = @old_lines[at].kind else panic("it has to be a task")
+    inside = Todo { ..first, parent: label(@old_lines[at]) }
+    @note("{first.word}'s \"{name}\" no longer holds", [inside].list() + todo[1..])
     return none
   }
 
   methods = rulebook.methods(@rules, state, first.word)
-  if methods.is_empty() { @note("no method applies to {first.word}", todo[1..]) }
+  if methods.is_empty() { @note("no method applies to {first.word}", todo) }
   for method in methods {
+    line = Line { depth: first.depth, kind: :task(first.word, method.name) }
     items = List.filled_by(method.items.size, i => match method.items[i] {
-      :task(word) | :action(word) => Todo { id: "{@steps}.{i}", word, depth: first.depth + 1 }
+      :task(word) | :action(word) => Todo {
+        id: "{@steps}.{i}",
+        word,
+        depth: first.depth + 1,
+        parent: label(line),
+      }
     })
 
-    line = Line { depth: first.depth, kind: :task(first.word, method.name) }
+    if first.id == "new" { @way = label(line) }
     if @solve(state, items + todo[1..]) is some(lines) { return [line].list() + lines }
   }
 
   none
 }
 
-fn Model.try_action(edit self, state: Facts, action: Str, waiting: [Todo]) -> Facts? {
+fn Model.try_action(edit self, state: Facts, todo: [Todo]) -> Facts? {
+  action = todo[0].word
   match rulebook.apply(state, action) {
     :ok(next) => return next
-    :refused(reason) => @note("{action} was refused: {reason}", waiting)
+    :refused(reason) => @note("{action} was refused: {reason}", todo)
   }
 
   none
@@ -99,7 +116,11 @@ fn Model.holds(self, state: Facts, at: Size) -> Bool {
   rulebook.needs_nothing(@rules, state, word(@old_lines[at]))
 }
 
-fn Model.note(edit self, cause: Str, waiting: [Todo]) { @dead_ends.push(Stuck { cause, waiting }) }
+// Notes a dead end at the first of some items.
+fn Model.note(edit self, cause: Str, todo: [Todo]) {
+  after_adding = if todo[0].kept is none { none } else { some(@way) }
+  @dead_ends.push(Stuck { cause, waiting: todo[1..], parent: todo[0].parent, after_adding })
+}
 
 fn Model.check_trace(self, details: Trace<Text, Text>) {
   blockers = details.blockers.filter(each => each.cause is not :stopped_before(_))
@@ -111,6 +132,15 @@ fn Model.check_trace(self, details: Trace<Text, Text>) {
   never_passed = @dead_ends.filter(each => not each.waiting.any(todo => @reached.has(todo.id)))
   expect Set.of(blockers.map(each => "{each.cause}"))
     == Set.of(never_passed.map(each => each.cause))
+
+  // If it was met in a later task, it names one of the ways that led there.
+  for each in blockers + details.avoided {
+    parent = each.path().last().map(attempt => "{attempt}") else ""
+    alike = @dead_ends.filter(stuck => stuck.cause == "{each.cause}" and stuck.parent == parent)
+    ways = alike.filter_map(stuck => stuck.after_adding)
+    expect alike.size == each.times
+    expect if each.after_adding is some(way) { ways.has("{way}") } else { ways.is_empty() }
+  }
 }
 
 // A plan, and what its user knows of it: which tasks of the list have had an action done.

@@ -116,12 +116,28 @@ fn Addition.check(self, keying: Keying) -> Plan<Text, Text>? {
     }
   }
 
+  if remembered is :failed(why) { @check_names_the_new_task(why) }
   :found(added) = remembered else return none
   (lines, slot) = @split()
   expect first_refused(added.nodes, @state) is none and word(added.nodes[slot]) == @task
   expect added.nodes[..slot] + added.nodes[end_of(added.nodes, slot)..] == lines
   expect @outcome(keying, added.steps) is :found(again) and again == added
   added
+}
+
+// Unless the task that's under way is refused, each dead end is in the new task, or else names it.
+fn Addition.check_names_the_new_task(self, why: NoPlan<Text, Text>) {
+  (lines, slot) = @split()
+  if first_refused(lines[..slot], @state) is not none { return }
+  for each in why.details().blockers + why.details().avoided {
+    if each.after_adding is some(way) {
+      expect way.task == @task and why.explain(limit: budget).contains("\n    after adding {way}")
+    } else if each.path().first() is some(outermost) {
+      expect outermost.task == @task
+    } else {
+      expect each.cause == :no_method(@task)
+    }
+  }
 }
 
 fn check_against_no_memory(remembered: Outcome, plain: Outcome) {
