@@ -16,8 +16,9 @@ None.
 10. If adding a task fails, my plan is as it was.
 11. Renaming my methods never changes the actions that I'm given, or whether there's a plan.
 12. Adding a task to a plan with no action left gives the same answer as planning that task alone.
+13. I'm told that no method applies to a task only if none is offered.
 
-With memory, rules 1, 2, 3, 6, 9, 10, 11 and 12 hold whatever the key, and the others with a faithful key. README.md sets each of these beside what checks it.
+With memory, rules 1, 2, 3, 6, and 9 to 13 hold whatever the key, and the others with a faithful key. README.md sets each of these beside what checks it.
 
 ## Other rules
 - A plan works if its actions replay, even if one of its methods would no longer be offered.
@@ -43,6 +44,7 @@ With memory, rules 1, 2, 3, 6, 9, 10, 11 and 12 hold whatever the key, and the o
 - Once repair has got through a task, it comes back to replan that task by itself only if it's around the first refused action, or is the top-level task that's under way. Otherwise it's replanned along with all that follows it.
 - A finished subtask is done again only if a task around it is started over. One with no actions counts as finished only while the plan shows a later action as done.
 - In a repair's trace, a dead end also counts as worked around if the search later gets further through the old plan than it had before.
-- A trace merges dead ends that print alike and are directly under the same task and method, and gives one path for them.
+- A trace merges dead ends that print alike and are directly under the same task and method, and gives one path for them. If they're in an added task and in a later one, it's the later one's.
+- If an addition runs out of steps in a later task, that place names the new task too. The one-line message gives only a cause.
 - `outline` indents at most 100 levels. A deeper line starts with its depth, as in `(101)`.
 - `explain` lists ten dead ends of each kind unless it's given a `limit`, and shows only the ends of a long path. The trace itself has them all.

@@ -93,7 +93,8 @@ The new task goes straight after the last task of your list that has been starte
 It's planned from the state that the actions before it lead to, in the first way with which the whole plan works. The other tasks are never replanned.
 
 - A way that gets a later action refused is a dead end. If every way does, the answer is `:exhausted`, even if replanning the later task would make room.
-- So is a way after which a later method with no items, such as "already there", no longer holds. The trace shows `:no_method(task)`, with a path that ends in that method. That doesn't apply if the plan without the new task gets as far as the method, and it doesn't hold there either.
+- So is a way after which a later method with no items, such as "already there", no longer holds. Its cause is `:no_longer_holds(_)`, with that task and method. That doesn't apply if the plan without the new task gets as far as the method, and it doesn't hold there either.
+- Each dead end in a later task also has `after_adding`, which is the new task and a method for it that led there. The report shows that as "after adding Lunch: at home".
 - Adding repairs nothing, so call `repair` first if the world may have changed. Otherwise a refused action is the blocker, unless it comes after the new task, and that cures it.
 - Checking the plan is free, and so is the task that's under way. From the new task on, each node costs a step, including those that are kept, so the budget has to cover the later tasks too.
 
@@ -172,7 +173,7 @@ Only tested, by examples and against plain recursive planners on random domains,
 - A task counts as under way only once one of its actions is done. It still does after a repair has replaced all that was done of it, and after a task has been added to that plan.
 - Renaming methods changes no action that you're given, nor whether there's a plan.
 - Adding to a plan with no action left gives just the plan, or the failure, that planning the task alone does.
-- How steps are counted, and all that a trace says. Its paths and its wording are tested only by examples.
+- How steps are counted, and all that a trace says, such as that no method applies only where none is offered. Its paths and its wording are tested only by examples.
 - With a faithful key, `:exhausted` from `repair_with_memory` or `add_task_with_memory` is true.
 - With a faithful key, memory gives the answers that are found without it, in no more steps.
 - What memory saves. test/size.stet times a built program on 100,000 tasks.
@@ -191,5 +192,6 @@ Only tested, by examples and against plain recursive planners on random domains,
 | 10. A failed addition changes nothing | `add_task`, `add_task_with_memory` | adding, add_model, adding_with_memory |
 | 11. Names change no plan | Nothing, though what `repair` and `add_task` claim of a kept method ignores its name | naming |
 | 12. Adding to a finished plan is planning afresh | `add_task`, `add_task_with_memory`, only that the new task is alone and is planned afresh | adding, add_model, adding_with_memory |
+| 13. "No method applies" is true | Nothing | adding, plan_model, repair_model, add_model, memory_plan_model |
 
 Checked at run time: the indexes and counts that aren't proved, and that the depths in a plan that's being repaired or added to make an outline. `mark_done` panics on a finished plan.

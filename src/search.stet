@@ -9,7 +9,7 @@ import ./goals { Goal, Keeping, Todo, at_depth, end_of }
 import ./plans { Node, NodeKind, Plan, state_after }
 import ./stack { Stack }
 import ./tracer { Tracer }
-import ./traces { Attempt, NoPlan }
+import ./traces { Attempt, Cause, NoPlan }
 
 // A node of a plan that's being repaired, or added to.
 pub data OldNode<Task: Owned, Action: Owned> {
@@ -195,10 +195,27 @@ fn Search.out_of_steps(self, steps: Size) -> NoPlan<Task, Action> {
   }
 
   next = @old_nodes[@position.next_old]
-  match next.node.kind {
-    :task(task, _) => @tracer.out_of_steps(steps, :task(task), next.within)
-    :action(action) | :done(action) => @tracer.out_of_steps(steps, :action(action), next.within)
+  item: Item<Task, Action> = match next.node.kind {
+    :task(task, _) => :task(task)
+    :action(action) | :done(action) => :action(action)
   }
+
+  @tracer.out_of_steps(steps, item, next.within, @added_task())
+}
+
+// If a task is being added, returns it with the method that's being tried for it.
+fn Search.added_task(self) -> Attempt<Task>? {
+  if @position.keeping != :every_task { return none }
+  :task(task, method) = @nodes[0].kind else panic("the new task comes first")
+  Attempt { task, method }
+}
+
+// Notes a dead end at the item that has just been taken up.
+fn Search.record(edit self, take cause: Cause<Task, Action>, within: Stack<Attempt<Task>>) {
+  claim identical(self, Search { ..old self, tracer: @tracer })
+
+  after_adding = if @position.next_old > 0 { @added_task() } else { none }
+  @tracer.record(cause, within, @waiting(), after_adding)
 }
 
 // Takes up one task or action. Returns false if there's nothing left to try.
@@ -348,7 +365,7 @@ fn Search.absorb(edit self, take answer: Answer<State, Task, Action>) -> Bool {
       if @position.keeping == :every_task {
         var inside = within
         inside.push(attempt)
-        @tracer.record(:no_method(attempt.task), inside, @waiting())
+        @record(:no_longer_holds(attempt), inside)
       }
 
       @take_choice()
@@ -359,11 +376,11 @@ fn Search.absorb(edit self, take answer: Answer<State, Task, Action>) -> Bool {
       true
     }
     :applied(action, :refused(reason)) => {
-      @tracer.record(:refused(action, reason), within, @waiting())
+      @record(:refused(action, reason), within)
       @take_choice()
     }
     :offered(task, methods) => {
-      if methods.is_empty() { @tracer.record(:no_method(task), within, @waiting()) }
+      if methods.is_empty() { @record(:no_method(task), within) }
       @offer_methods(task, methods, within)
       @take_choice()
     }

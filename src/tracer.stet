@@ -17,6 +17,7 @@ data Wording { parent: Text, cause: Text }
 data Entry<Task: Owned, Action: Owned> {
   cause: Cause<Task, Action>,
   within: Stack<Attempt<Task>>,
+  after_adding: Attempt<Task>? = none,
   times: Size = 0,
   is_blocker: Bool = false,
 }
@@ -86,6 +87,7 @@ pub fn Tracer.record(
   take cause: Cause<Task, Action>,
   within: Stack<Attempt<Task>>,
   waiting: Size,
+  take after_adding: Attempt<Task>? = none,
 ) {
   parent = if within.peek() is some(attempt) { "{attempt}" } else { "" }
   wording = Wording { parent, cause: "{cause}" }
@@ -93,10 +95,15 @@ pub fn Tracer.record(
   @latest = @entries.position_or_insert(wording, Entry { cause, within })
   edit entry = @entries.value_at(@latest)
   entry.times += 1
-  if is_furthest and not entry.is_blocker {
+  is_new_blocker = is_furthest and not entry.is_blocker
+
+  // If it's met both in an added task and in a later one, only the later shows what was spoiled.
+  if is_new_blocker or (after_adding is not none and entry.after_adding is none) {
     entry.within = within
-    @blame(@latest)
+    entry.after_adding = after_adding
   }
+
+  if is_new_blocker { @blame(@latest) }
 }
 
 // Notes that memory has spared a search which would reach all but `waiting` items, and then stop at
@@ -123,9 +130,10 @@ pub fn Tracer.out_of_steps(
   steps: Size,
   next: Item<Task, Action>,
   within: Stack<Attempt<Task>>,
+  take after_adding: Attempt<Task>? = none,
 ) -> NoPlan<Task, Action> {
   var details = @summary(steps)
-  details.blockers.insert(0, traces.dead_end(:stopped_before(next), 1, within))
+  details.blockers.insert(0, traces.dead_end(:stopped_before(next), 1, within, after_adding))
   :out_of_steps(details)
 }
 
@@ -137,7 +145,7 @@ fn Tracer.summary(self, steps: Size) -> Trace<Task, Action> {
     for _, entry in @entries {
       if (entry.cause is :circle(_)) != are_circles { continue }
       edit group = if entry.is_blocker { blockers } else { avoided }
-      group.push(traces.dead_end(entry.cause, entry.times, entry.within))
+      group.push(traces.dead_end(entry.cause, entry.times, entry.within, entry.after_adding))
     }
   }
 

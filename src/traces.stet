@@ -28,14 +28,15 @@ pub type DeadEnd<Task: Owned + Copy + Shown, Action: Owned + Copy + Shown> {
   pub readonly times: Size,
   // If this was in a task after one that's being added, that's the new task, and a method for it
   // that led here.
-  pub readonly after_adding: Attempt<Task>? = none,
+  pub readonly after_adding: Attempt<Task>?,
   within: Stack<Attempt<Task>>,
 }
 
 pub type Cause<Task: Owned, Action: Owned> =
-  // When a task is added, the others may only keep the methods that they have. If one of those
-  // isn't offered, the path ends with it.
   | no_method(Task)
+  // When a task is added, a later one keeps its method. This one has no items, and its task is no
+  // longer offered any such method. The path ends with it.
+  | no_longer_holds(Attempt<Task>)
   | refused(Action, Text)
   | stopped_before(Item<Task, Action>)
   // A search with memory came back to a situation that it was still searching. This is the first
@@ -49,8 +50,9 @@ pub fn dead_end<Task: Owned + Copy + Shown, Action: Owned + Copy + Shown>(
   take cause: Cause<Task, Action>,
   times: Size,
   take within: Stack<Attempt<Task>>,
+  take after_adding: Attempt<Task>?,
 ) -> DeadEnd<Task, Action> {
-  DeadEnd { cause, times, within }
+  DeadEnd { cause, times, within, after_adding }
 }
 
 // Returns the tasks that were stuck here, from the outermost in. If it was met several times,
@@ -92,6 +94,7 @@ fn section<Task: Owned + Copy + Shown, Action: Owned + Copy + Shown>(
     text.add("\n  {each.cause}")
     if each.times > 1 { text.add(" ({each.times.with_commas()} times)") }
     if not each.within.is_empty() { text.add("\n    in {path_text(each.path())}") }
+    if each.after_adding is some(way) { text.add("\n    after adding {way}") }
   }
 
   if dead_ends.size > limit {
@@ -124,6 +127,7 @@ Cause<Task: Owned + Shown, Action: Owned + Shown> is Shown {
   fn text(self) -> Text {
     match self {
       :no_method(task) => "no method applies to {task}"
+      :no_longer_holds(kept) => "{kept.task}'s \"{kept.method}\" no longer holds"
       :refused(action, reason) => "{action} was refused: {reason}"
       :stopped_before(:task(task)) => "stopped before {task}"
       :stopped_before(:action(action)) => "stopped before {action}"

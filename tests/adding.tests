@@ -1,4 +1,4 @@
-import htn { Plan }
+import htn { Attempt, Plan }
 import ./outlines { top_level }
 import ./rulebook { actions, add_task, plan, repair }
 import ./worlds { blockers, exhausted, failure }
@@ -143,6 +143,7 @@ test "if every way spoils a later action, that task isn't replanned to make room
     stuck on:
       -cash was refused: needs cash
         in Shop: cash
+        after adding Eat: cafe
     worked around:
       sandwich was refused: blocked
         in Eat: picnic
@@ -185,7 +186,14 @@ test "if every way undoes it, the trace names that task and its method" {
   var current = plan(outing, "Go Ride", "town")
   before = current
   report = failure(() => add_task(outing, edit current, "Eat", "town no_sandwich")).explain()
-  expect report.contains("stuck on:\n  no method applies to Go\n    in Go: already there\nworked")
+  expect report.contains("""
+    stuck on:
+      Go's "already there" no longer holds
+        in Go: already there
+        after adding Eat: at home
+    worked
+    """)
+
   expect current == before
 }
 
@@ -296,6 +304,11 @@ test "a method with no items that no longer holds is reported as that, with the 
       pay was refused: blocked
         in Lunch: at the inn
     """
+
+  blocker = why.details().blockers[0]
+  expect blocker.cause
+    == :no_longer_holds(Attempt<Text> { task: "GoTown", method: "already there" })
+  expect blocker.after_adding == Attempt<Text> { task: "Lunch", method: "at home" }
 }
 
 test "a later action that's refused is reported with the way that came before it" {
@@ -312,4 +325,36 @@ test "a later action that's refused is reported with the way that came before it
       hotfix was refused: blocked
         in Patch: hot
     """
+}
+
+test "a budget that runs out in a later task names the new one too" {
+  (budget, ending) = each(
+    (1, "stopped before hotfix\n    in Patch: hot"),
+    (2, "stopped before Web\n    after adding Patch: hot"),
+    (3, "stopped before copy_web\n    in Web: live\n    after adding Patch: hot"),
+  )
+
+  var current = migration(done: 0)
+  expect failure(() => add(each(false, true), site, edit current, "Patch", "", budget))
+    .explain()
+    .ends_with(ending)
+}
+
+test "a dead end that's met in the new task and in a later one is shown in the later" {
+  rules = """
+    Shop/m: Pay ?open
+    Pay/cash: -cash
+    Eat/shut the shop: -open
+    Eat/twice: -cash Pay
+    Eat/once: -cash
+    """
+
+  var current = plan(rules, "Shop", "cash open")
+  why = failure(() => add(each(false, true), rules, edit current, "Eat", "cash open"))
+  expect why.explain().ends_with("""
+    worked around:
+      -cash was refused: needs cash (2 times)
+        in Shop: m > Pay: cash
+        after adding Eat: once
+    """)
 }
