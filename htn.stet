@@ -13,6 +13,7 @@ import ./src/goals {
   does, finishes, inserts, is_faithful, redoes, started, surrounds, top_level, unfinished,
   unstarted,
 }
+import ./src/paths
 import ./src/plans
 import ./src/repairs
 import ./src/search { Search }
@@ -39,7 +40,7 @@ pub type DeadEnd<Task: Owned + Copy + Shown, Action: Owned + Copy + Shown> =
   traces.DeadEnd<Task, Action>
 
 pub type Cause<Task: Owned, Action: Owned> = traces.Cause<Task, Action>
-pub type Attempt<Task: Owned> = traces.Attempt<Task>
+pub type Attempt<Task: Owned> = paths.Attempt<Task>
 
 pub type Repair = unchanged | repaired
 

@@ -1,10 +1,9 @@
 // Reads a plan that's about to be changed: how far it has got, and how its nodes are nested.
 
 import ./goals { end_of, has_task_under_way, next_action, unfinished }
+import ./paths { Attempt, TaskPath }
 import ./plans { Node, Plan }
 import ./search { OldNode, is_well_noted, outline }
-import ./stack { Stack }
-import ./traces { Attempt }
 
 // `finished` counts the nodes of the finished tasks, and `is_under_way` is about the task after.
 pub data Progress { finished: Size, is_under_way: Bool }
@@ -59,7 +58,7 @@ pub fn note<Task: Owned + Copy, Action: Owned + Copy>(
   claim every each in result { not each.has_lapsed }
 
   ends = subtree_ends(nodes)
-  var old_nodes = List<OldNode<Task, Action>>(), within = Stack<Attempt<Task>>()
+  var old_nodes = List<OldNode<Task, Action>>(), within = TaskPath<Task>()
   for at, node in nodes {
     invariant old_nodes.size == at and every i, each in old_nodes {
       identical(each.node, nodes[i])

@@ -6,15 +6,16 @@ part search_proofs, search_with_memory, search_with_memory_proofs
 import ./branches { Branch }
 import ./domain { Applied, Apply, Item, Method, Methods }
 import ./goals { Goal, Keeping, Todo, at_depth, end_of }
+import ./paths { Attempt, TaskPath }
 import ./plans { Node, NodeKind, Plan, state_after }
 import ./stack { Stack }
 import ./tracer { Tracer }
-import ./traces { Attempt, Cause, NoPlan }
+import ./traces { Cause, NoPlan }
 
 // A node of a plan that's being repaired, or added to.
 pub data OldNode<Task: Owned, Action: Owned> {
   node: Node<Task, Action>,
-  within: Stack<Attempt<Task>>,
+  within: TaskPath<Task>,
   // The position just after all that's under it.
   end: Size,
   // The scopes that start at this node, widest first.
@@ -35,7 +36,7 @@ pub type Scope =
   | rest
 
 // An item that's waiting its turn, and the tasks that it's a part of.
-data Job<Task: Owned, Action: Owned> { item: Item<Task, Action>, within: Stack<Attempt<Task>> }
+data Job<Task: Owned, Action: Owned> { item: Item<Task, Action>, within: TaskPath<Task> }
 
 // Where the search is. A copy takes constant time.
 data Position<State: Owned, Task: Owned, Action: Owned> {
@@ -56,7 +57,7 @@ data Choice<State: Owned, Task: Owned, Action: Owned> {
   position: Position<State, Task, Action>,
   node_count: Size,
   offered_at: Size,
-  within: Stack<Attempt<Task>>,
+  within: TaskPath<Task>,
   alternative: Alternative<Task, Action>,
 }
 
@@ -118,7 +119,7 @@ pub fn Search.new(
 
   start = Frozen.of(state)
   var position = Position<State, Task, Action> { state: start, agenda: Stack(), keeping }
-  position.schedule(tasks.map(task => :task(task)), Stack())
+  position.schedule(tasks.map(task => :task(task)), TaskPath())
   Search {
     start,
     position,
@@ -211,7 +212,7 @@ fn Search.added_task(self) -> Attempt<Task>? {
 }
 
 // Notes a dead end at the item that has just been taken up.
-fn Search.record(edit self, take cause: Cause<Task, Action>, within: Stack<Attempt<Task>>) {
+fn Search.record(edit self, take cause: Cause<Task, Action>, within: TaskPath<Task>) {
   claim identical(self, Search { ..old self, tracer: @tracer })
 
   after_adding = if @position.next_old > 0 { @added_task() } else { none }
@@ -388,7 +389,7 @@ fn Search.absorb(edit self, take answer: Answer<State, Task, Action>) -> Bool {
 }
 
 // Moves past the next item, and returns the tasks that it's a part of.
-fn Search.take_up_next(edit self) -> Stack<Attempt<Task>> {
+fn Search.take_up_next(edit self) -> TaskPath<Task> {
   claim result.size() == (old self).next_depth()
   claim identical(@branch(), (old self).branch().passed()) and @has_all_that_lasts_of(old self)
   claim every branch: Branch<State, Task, Action> {
@@ -438,7 +439,7 @@ fn Search.offer_methods(
   edit self,
   task: Task,
   take methods: List<Method<Task, Action>>,
-  within: Stack<Attempt<Task>>,
+  within: TaskPath<Task>,
 ) {
   claim @is_level_with(old self)
   claim every branch: Branch<State, Task, Action> {
@@ -451,11 +452,7 @@ fn Search.offer_methods(
   while methods.pop() is some(method) { @offer(:method(task, method), within) }
 }
 
-fn Search.offer(
-  edit self,
-  take alternative: Alternative<Task, Action>,
-  within: Stack<Attempt<Task>>,
-) {
+fn Search.offer(edit self, take alternative: Alternative<Task, Action>, within: TaskPath<Task>) {
   proved require alternative is not :replan(:task, _) or @position.keeping != :no_task
   proved require if alternative is :replan(_, at) {
     @position.agenda.size() == 0
@@ -565,7 +562,7 @@ fn Search.has_expired(self, choice: Choice<State, Task, Action>) -> Bool {
 fn Position.schedule<State: Owned, Task: Owned + Copy, Action: Owned + Copy>(
   edit self,
   take items: List<Item<Task, Action>>,
-  within: Stack<Attempt<Task>>,
+  within: TaskPath<Task>,
 ) {
   claim identical(self, Position { ..old self, agenda: @agenda })
   claim identical(todo_of(@agenda), at_depth(old items, within.size()) + todo_of(old @agenda))

@@ -16,8 +16,6 @@ pub spec fn Stack.items<T: Owned + Copy>(self) -> [T] {
 
 pub fn Stack.new() -> Stack<T> { Stack {} }
 
-pub fn Stack.is_empty(self) -> Bool { @top is none }
-
 pub fn Stack.size(self) -> Size { @top?.height else 0 }
 
 pub fn Stack.peek<T: Owned + Copy>(self) -> read T? {

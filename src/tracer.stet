@@ -6,8 +6,8 @@
 // A repair also gets past a dead end by getting further through the old plan than it ever has.
 
 import ./domain { Item }
-import ./stack { Stack }
-import ./traces { Attempt, Cause, DeadEnd, NoPlan, Trace }
+import ./paths { Attempt, TaskPath }
+import ./traces { Cause, DeadEnd, NoPlan, Trace }
 
 // Backtracking can meet a dead end exponentially often, so those that read the same, under the same
 // task and method, are merged. Going by text spares tasks and actions from being Keys, which would
@@ -16,7 +16,7 @@ data Wording { parent: Text, cause: Text }
 
 data Entry<Task: Owned, Action: Owned> {
   cause: Cause<Task, Action>,
-  within: Stack<Attempt<Task>>,
+  within: TaskPath<Task>,
   after_adding: Attempt<Task>? = none,
   times: Size = 0,
   is_blocker: Bool = false,
@@ -85,11 +85,11 @@ pub fn Tracer.branch(edit self, offered_at: Size, waiting: Size, added: Size) {
 pub fn Tracer.record(
   edit self,
   take cause: Cause<Task, Action>,
-  within: Stack<Attempt<Task>>,
+  within: TaskPath<Task>,
   waiting: Size,
   take after_adding: Attempt<Task>? = none,
 ) {
-  parent = if within.peek() is some(attempt) { "{attempt}" } else { "" }
+  parent = if within.innermost() is some(attempt) { "{attempt}" } else { "" }
   wording = Wording { parent, cause: "{cause}" }
   is_furthest = @unreached() == waiting
   @latest = @entries.position_or_insert(wording, Entry { cause, within })
@@ -129,7 +129,7 @@ pub fn Tracer.out_of_steps(
   self,
   steps: Size,
   next: Item<Task, Action>,
-  within: Stack<Attempt<Task>>,
+  within: TaskPath<Task>,
   take after_adding: Attempt<Task>? = none,
 ) -> NoPlan<Task, Action> {
   var details = @summary(steps)

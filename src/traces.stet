@@ -1,7 +1,7 @@
 // Why there's no plan, as data and in words.
 
 import ./domain { Item }
-import ./stack { Stack }
+import ./paths { Attempt, TaskPath }
 
 // A recursive method can make a path thousands of tasks long, so an explanation only shows its
 // ends.
@@ -29,7 +29,7 @@ pub type DeadEnd<Task: Owned + Copy + Shown, Action: Owned + Copy + Shown> {
   // If this was in a task after one that's being added, that's the new task, and a method for it
   // that led here.
   pub readonly after_adding: Attempt<Task>?,
-  within: Stack<Attempt<Task>>,
+  within: TaskPath<Task>,
 }
 
 pub type Cause<Task: Owned, Action: Owned> =
@@ -43,13 +43,10 @@ pub type Cause<Task: Owned, Action: Owned> =
   // task that there was to do.
   | circle(Task)
 
-// A task, and the method that was being tried for it.
-pub data Attempt<Task: Owned> { task: Task, method: Text }
-
 pub fn dead_end<Task: Owned + Copy + Shown, Action: Owned + Copy + Shown>(
   take cause: Cause<Task, Action>,
   times: Size,
-  take within: Stack<Attempt<Task>>,
+  take within: TaskPath<Task>,
   take after_adding: Attempt<Task>?,
 ) -> DeadEnd<Task, Action> {
   DeadEnd { cause, times, within, after_adding }
@@ -57,7 +54,7 @@ pub fn dead_end<Task: Owned + Copy + Shown, Action: Owned + Copy + Shown>(
 
 // Returns the tasks that were stuck here, from the outermost in. If it was met several times,
 // that's for one of them, and for a blocker, one that the search never got past.
-pub fn DeadEnd.path(self) -> List<Attempt<Task>> { @within.bottom_first() }
+pub fn DeadEnd.path(self) -> List<Attempt<Task>> { @within.outermost_first() }
 
 pub fn NoPlan.details(self) -> read Trace<Task, Action> {
   match self {
@@ -93,7 +90,7 @@ fn section<Task: Owned + Copy + Shown, Action: Owned + Copy + Shown>(
   for each in dead_ends.first_items(limit) {
     text.add("\n  {each.cause}")
     if each.times > 1 { text.add(" ({each.times.with_commas()} times)") }
-    if not each.within.is_empty() { text.add("\n    in {path_text(each.path())}") }
+    if each.within.size() > 0 { text.add("\n    in {path_text(each.path())}") }
     if each.after_adding is some(way) { text.add("\n    after adding {way}") }
   }
 
@@ -134,8 +131,4 @@ Cause<Task: Owned + Shown, Action: Owned + Shown> is Shown {
       :circle(task) => "{task} is going in a circle"
     }
   }
-}
-
-Attempt<Task: Owned + Shown> is Shown {
-  fn text(self) -> Text { "{@task}: {@method}" }
 }
