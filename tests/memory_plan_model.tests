@@ -1,14 +1,18 @@
 // Checks planning with memory on random domains, against a plain recursion that keeps whole
 // situations, and against planning without memory.
 
-import htn { Item, Method, Node }
+import htn { Item, Method, Node, Trace }
 import random
 import ./memory_oracle { Keying, causes, check_blockers, is_possible, key }
 import ./problems { Problem }
 import ./rulebook { Facts, facts, plan, plan_with_memory }
 import ./worlds { blockers }
 
-data Todo { item: Item<Text, Text>, depth: Size }
+// `within` has the tasks around an item, each with the step that took it up.
+data Todo { id: Text, item: Item<Text, Text>, within: List<(Size, Text)> = [] }
+
+// `todo` starts with the item that was stuck. A circle has the step that it came back to.
+data Stuck { cause: Text, todo: List<Todo>, back_to: Size? = none }
 data OutOfSteps {}
 
 type Model {
@@ -16,41 +20,59 @@ type Model {
   keying: Keying,
   budget: Size,
   steps: Size = 0,
-  is_searching: Map<(List<Text>, List<Item<Text, Text>>), Bool> = Map(),
-  met: Map<Text, Int> = Map(),
+  // The step at which each situation was met, or none once it has failed.
+  searching_since: Map<(List<Text>, List<Item<Text, Text>>), Size?> = Map(),
+  dead_ends: List<Stuck> = [],
+  reached: Set<Text> = Set(),
+  was_spared_a_search: Bool = false,
 }
 
 fn Model.solve(edit self, state: Facts, todo: [Todo]) -> List<Node<Text, Text>>? {
   if todo.is_empty() { return some([]) }
   if @steps == @budget { fail OutOfSteps {} }
   @steps += 1
+  @reached.add(todo[0].id)
   situation = (key(@keying, @rules, state), todo.map(each => each.item))
-  if @is_searching.get(situation) == true
-      and todo.first_where(each => each.item is :task(_))?.item is some(:task(task)) {
-    @met.increment("{task} is going in a circle")
+  if @searching_since.has(situation) {
+    if @searching_since[situation] is some(back_to)
+        and todo.first_where(each => each.item is :task(_))?.item is some(:task(task)) {
+      @dead_ends.push(Stuck { cause: "{task} is going in a circle", todo, back_to })
+    } else {
+      @was_spared_a_search = true
+    }
+
+    return none
   }
 
-  if @is_searching.has(situation) { return none }
-  @is_searching[situation] = true
-  found = @take_up(state, todo[0], todo[1..])
-  @is_searching[situation] = false
+  @searching_since[situation] = some(@steps)
+  found = @take_up(state, todo)
+  @searching_since[situation] = none
   found
 }
 
-fn Model.take_up(edit self, state: Facts, first: Todo, rest: [Todo]) -> List<Node<Text, Text>>? {
-  depth = first.depth
-  match first.item {
+fn Model.take_up(edit self, state: Facts, todo: [Todo]) -> List<Node<Text, Text>>? {
+  depth = todo[0].within.size
+  match todo[0].item {
     :action(action) => match rulebook.apply(state, action) {
-      :ok(next) =>
-        return [Node<Text, Text> { depth, kind: :action(action) }].list() + try @solve(next, rest)
-      :refused(reason) => @met.increment("{action} was refused: {reason}")
+      :ok(next) => return [Node<Text, Text> { depth, kind: :action(action) }].list()
+        + try @solve(next, todo[1..])
+      :refused(reason) => @dead_ends.push(Stuck { cause: "{action} was refused: {reason}", todo })
     }
     :task(task) => {
       methods = rulebook.methods(@rules, state, task)
-      if methods.is_empty() { @met.increment("no method applies to {task}") }
+      if methods.is_empty() {
+        @dead_ends.push(Stuck { cause: "no method applies to {task}", todo })
+      }
+
+      within = todo[0].within + [(@steps, task)]
       for method in methods {
-        items = method.items.map(item => Todo { item, depth: depth + 1 })
-        nodes = @solve(state, items + rest) else continue
+        items = List.filled_by(method.items.size, i => Todo {
+          id: "{@steps}.{i}",
+          item: method.items[i],
+          within,
+        })
+
+        nodes = @solve(state, items + todo[1..]) else continue
         return [Node<Text, Text> { depth, kind: :task(task, method.name) }].list() + nodes
       }
     }
@@ -59,12 +81,46 @@ fn Model.take_up(edit self, state: Facts, first: Todo, rest: [Todo]) -> List<Nod
   none
 }
 
+// The causes of the dead ends that were never passed, and of those inside a task that's going
+// round.
+fn Model.blockers(self) -> Set<Text> {
+  never_passed = @dead_ends.filter(each => not each.todo[1..].any(todo => @reached.has(todo.id)))
+  var around = Set<(Size, Text)>(), on_the_way_round = Set<Text>()
+  for circle in never_passed {
+    back_to = circle.back_to else continue
+    for (step, task) in circle.todo[0].within {
+      around.add((step, task))
+      if step >= back_to { on_the_way_round.add(task) }
+    }
+  }
+
+  inside = @dead_ends.filter(each => {
+    each.todo[0].within.any(outer => around.has(outer) and on_the_way_round.has(outer.1))
+  })
+
+  Set.of((never_passed + inside).map(each => each.cause))
+}
+
+fn Model.check_trace(self, details: Trace<Text, Text>) {
+  stuck_on = details.blockers.filter(each => each.cause is not :stopped_before(_))
+  var reported = Map<Text, Int>(), met = Map<Text, Int>()
+  for each in stuck_on + details.avoided { reported.get_or_insert("{each.cause}", 0) += each.times }
+  for each in @dead_ends { met.increment(each.cause) }
+  expect reported == met
+
+  // This doesn't model how far a search that was spared would have got.
+  if not @was_spared_a_search {
+    expect Set.of(stuck_on.map(each => "{each.cause}")) == @blockers()
+  }
+}
+
 fn items_of(tasks: Str) -> List<Item<Text, Text>> { tasks.words().map(word => :task(word)) }
 
 fn check_against_model(problem: Problem, keying: Keying, budget: Size) {
   Problem { rules, tasks, state } = problem
   var model = Model { rules, keying, budget }, is_out_of_steps = false
-  todo = items_of(tasks).map(item => Todo { item, depth: 0 })
+  items = items_of(tasks)
+  todo = List.filled_by(items.size, i => Todo { id: "0.{i}", item: items[i] })
   expected = model.solve(facts(state), todo) catch _ {
     is_out_of_steps = true
     none
@@ -73,13 +129,7 @@ fn check_against_model(problem: Problem, keying: Keying, budget: Size) {
   found = plan_with_memory(rules, tasks, state, budget, now => key(keying, rules, now)) catch e {
     expect expected is none and is_out_of_steps == (e is :out_of_steps(_))
     expect e.details().steps == model.steps
-    var reported = Map<Text, Int>()
-    for each in e.details().blockers + e.details().avoided {
-      if each.cause is :stopped_before(_) { continue }
-      reported.get_or_insert("{each.cause}", 0) += each.times
-    }
-
-    expect reported == model.met
+    model.check_trace(e.details())
     return
   }
 
