@@ -35,6 +35,7 @@ With memory, rules 1, 2, 3, 6, and 9 to 13 hold whatever the key, and the others
 - A circle that closes at an action names the first task that's still to do, with the path of that action.
 - With memory, coming back to a situation costs one step. In a repair, following the old plan from a situation and searching it are remembered separately, and each costs its own step.
 - Coming back to a failed situation adds nothing to a trace, and counts no dead end again. If the search has got no further than that, one dead end that stopped it there is a blocker, so that there always is one.
+- A circle that's a blocker only because it's inside a task that's going round doesn't make any further dead end a blocker.
 - Circles come after the other dead ends, among those that were worked around as well as among the blockers.
 - Repair doesn't charge the budget for checking the plan, or for the part before the first refused action. From there on, each node that it keeps costs a step too. The last resort is charged for all that it plans, so an impossible repair can cost a fresh search for each task around the next action.
 - Adding a task doesn't charge the budget for checking the plan, or for the task that's under way, even if that's refused. From the new task on, each node costs a step, and a kept one costs it again for each way that reaches it.

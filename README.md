@@ -140,6 +140,10 @@ When the search backtracks and breaks a task down again, that's a new attempt, a
 
 With memory, coming back to a situation that's still being searched has the cause `:circle(task)`, and circles are listed after the other dead ends. Coming back to one that has failed adds nothing, so dead ends may be met fewer times, and some of the blockers may show as worked around. With a faithful key, an exhausted trace still has every cause, and at least one blocker.
 
+Going in a circle is no way around. When a circle is a blocker, so is every dead end that was met inside the task that's going round, such as a locked door that the search stepped back from. Those in earlier tasks stay worked around. Of the tasks on the circle's path, one counts as going round if the search took it up on the way round, or took up one that prints like it.
+
+That rule is a guess at where a recursion starts. If a task's name changes as it recurses, as in `go_from(0)` and then `go_from(1)`, a dead end from before the circle's first room still shows as worked around. And a harmless one inside the task, such as a bus that isn't running, shows as a blocker.
+
 ## What's proved, and what's tested
 Proved, for calls that return:
 - Every plan from `plan`, `repair` or `add_task` replays from the given state with no action refused. `remaining`, `next` and `mark_done` hand out just those actions, in order, and `mark_done` changes nothing else in the decomposition.
@@ -186,7 +190,7 @@ Only tested, by examples and against plain recursive planners on random domains,
 | 4. Repair starts small, and restarts no finished task | `repair`, `repair_with_memory`, only for the finished tasks | repairing, repair_model, repair_rules |
 | 5. "Exhausted" is true | `plan`, `repair`, `add_task`, `plan_with_memory`, `is_exhausted_with_memory` | planning, plan_model, repairing, repair_rules, add_model, memory_plan_model, memory_repair_rules, adding_with_memory |
 | 6. A larger budget loses no plan | `plan_twice`, `repair_twice`, `add_twice`, all with memory too | plan_model, repair_rules |
-| 7. I can see what got stuck | Nothing | explaining, plan_model, repairing, repair_model, adding, add_model, planning_with_memory, memory_plan_model, memory_repair_rules |
+| 7. I can see what got stuck | Nothing | explaining, circles, plan_model, repairing, repair_model, adding, add_model, planning_with_memory, memory_plan_model, memory_repair_rules |
 | 8. Memory changes no answer, and costs no step | Nothing | memory_plan_model, memory_repair_rules, repairing_with_memory, adding_with_memory |
 | 9. An added task moves no other, and cuts into none | `add_task`, `add_task_with_memory`, given which task is under way | adding, add_model, adding_with_memory |
 | 10. A failed addition changes nothing | `add_task`, `add_task_with_memory` | adding, add_model, adding_with_memory |

@@ -30,17 +30,20 @@ pub data Failure {
   stop: Stop,
 }
 
-// A dead end goes by the tracer's entry for it. In a repair, a withdrawn method has none.
+// A dead end goes by the tracer's number for that meeting with it. In a repair, a withdrawn method
+// has none.
 pub type Stop = obstacle(Size) | circle(Size) | withdrawn
 
 type Status =
-  | searching
+  // With the time when that began.
+  | searching(Size)
   // It led back to a visit that's still being searched, so it leads to all that that one does.
   | unsettled(Failure)
   | failed(Failure)
 
-// What's known of a place that the search has come back to.
-pub type Recall<Task: Owned> = circle(Task) | failed(Failure)
+// What's known of a place that the search has come back to. A circle has the time when it was first
+// there.
+pub type Recall<Task: Owned> = circle(Task, Size) | failed(Failure)
 
 // A step on the way from the start to where the search is.
 data Frame {
@@ -153,7 +156,7 @@ pub fn Memory.locate(
 }
 
 // Notes that the search is about to take a step, and returns none if the place is new.
-pub fn Memory.enter(edit self, place: Place, node_count: Size) -> Recall<Task>? {
+pub fn Memory.enter(edit self, place: Place, node_count: Size, now: Size) -> Recall<Task>? {
   spec situation = (old self).situation(place)
   claim if (old self).is_for_planning()
       and (old self).knows(place)
@@ -170,15 +173,15 @@ pub fn Memory.enter(edit self, place: Place, node_count: Size) -> Recall<Task>? 
   if @task_kept_at(place) is some(at) { @kept.push(at) }
   earlier = @visits.position(place) else @find_afresh(place) else {
     @path.push(Frame { place, node_count, visit: @visits.size })
-    @visits[place] = :searching
+    @visits[place] = :searching(now)
     return none
   }
 
   back = Frame { place, node_count, visit: none }
   match @visits.value_at(earlier) {
-    :searching => {
+    :searching(since) => {
       @path.push(Frame { ..back, leads_back_to: earlier })
-      :circle(@agendas.first_task(place.agenda) else panic("only a task adds items"))
+      :circle(@agendas.first_task(place.agenda) else panic("only a task adds items"), since)
     }
     :unsettled(failure) => {
       @path.push(Frame { ..back, leads_back_to: earlier, failure })
@@ -213,7 +216,7 @@ pub fn Memory.pass_next(edit self, failure: Failure) -> Size? {
 }
 
 // Notes that the search goes on from the first `node_count` nodes, so any later step has failed. If
-// the latest step met a dead end, `dead_end` is the tracer's entry for it.
+// the latest step met a dead end, `dead_end` is the tracer's number for that.
 pub fn Memory.back_up(edit self, node_count: Size, dead_end: Size) {
   claim if (old self).is_for_planning() and node_count <= (old self).trail().size {
     @is_for_planning()

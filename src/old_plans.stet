@@ -70,7 +70,9 @@ pub fn note<Task: Owned + Copy, Action: Owned + Copy>(
     while within.size() > node.depth { _ = within.pop() }
     if within.size() < node.depth { panic("every node is at the top, or directly under a task") }
     old_nodes.push(OldNode { node, within, end: ends[at] })
-    if node.kind is :task(task, method) { within.push(Attempt { task, method }) }
+    if node.kind is :task(task, method) {
+      within.push(Attempt { task, method }, number: -1 - at, waiting: nodes.size - ends[at])
+    }
   }
 
   old_nodes

@@ -365,7 +365,7 @@ fn Search.absorb(edit self, take answer: Answer<State, Task, Action>) -> Bool {
       // In a repair this isn't a dead end, since the task's own scope is the next choice.
       if @position.keeping == :every_task {
         var inside = within
-        inside.push(attempt)
+        inside.push(attempt, @tracer.now, @waiting())
         @record(:no_longer_holds(attempt), inside)
       }
 
@@ -502,7 +502,7 @@ fn Search.take_choice(edit self) -> Bool {
       @tracer.branch(offered_at, @waiting(), method.items.size)
       @nodes.push(Node { depth: within.size(), kind: :task(task, method.name) })
       var inside = within
-      inside.push(Attempt { task, method: method.name })
+      inside.push(Attempt { task, method: method.name }, @tracer.now, @waiting())
       @position.schedule(method.items, inside)
     }
     :replan(:task | :lasting_task, at) => {

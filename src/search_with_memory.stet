@@ -44,6 +44,7 @@ pub fn Search.run_with_memory<State: Owned + Copy, Task: Owned + Copy + Shown + 
     situations.a_plan_does_its_items(@branch().goal, plan, methods, apply)
   }
 
+  @tracer = @tracer.for_memory()
   var memory = Memory<StateKey, Task, Action>(@old_nodes)
   var steps: Int = -free_steps
   while @waiting() > 0 {
@@ -126,7 +127,7 @@ fn Search.step_with_memory<State: Owned + Copy, Task: Owned + Copy + Shown + Key
     before.widening_adds_no_plan(branch, plan, methods, apply)
   }
 
-  recalled = memory.enter(place, @nodes.size)
+  recalled = memory.enter(place, @nodes.size, @tracer.now)
   spec is_new = recalled is none
   goes_on = match recalled {
     none => @step(methods, apply)
@@ -185,8 +186,8 @@ fn Search.turn_back<State: Owned + Copy, Task: Owned + Copy + Shown + Key, Actio
 
   within = @take_up_next()
   match recall {
-    :circle(task) => @tracer.record(:circle(task), within, @waiting())
-    :failed(failure) => @skip_to(failure, edit memory)
+    :circle(task, since) => @tracer.record(:circle(task), within, @waiting(), back_to: since)
+    :failed(failure) => @skip_to(failure, within, edit memory)
   }
 
   @take_choice()
@@ -196,6 +197,7 @@ fn Search.turn_back<State: Owned + Copy, Task: Owned + Copy + Shown + Key, Actio
 fn Search.skip_to<State: Owned + Copy, Task: Owned + Copy + Shown + Key, Action: Owned + Copy + Shown + Key, StateKey: Owned + Copy + Key>(
   edit self,
   failure: Failure,
+  within: TaskPath<Task>,
   edit memory: Memory<StateKey, Task, Action>,
 ) {
   claim identical(self, Search { ..old self, reached_at: @reached_at, tracer: @tracer })
@@ -205,7 +207,7 @@ fn Search.skip_to<State: Owned + Copy, Task: Owned + Copy + Shown + Key, Action:
   // The time is the next step's, since this step may have offered one of them.
   while memory.pass_next(failure) is some(at) { @reached_at[@old_nodes[at].end] = @tracer.now + 1 }
 
-  if failure.stop is :obstacle(entry) | :circle(entry) {
-    @tracer.skip(entry, @waiting() - (memory.count_behind() - failure.unreached))
+  if failure.stop is :obstacle(meeting) | :circle(meeting) {
+    @tracer.skip(meeting, within, @waiting() - (memory.count_behind() - failure.unreached))
   }
 }

@@ -20,7 +20,8 @@ pub spec fn Search.found_with_memory<State: Owned + Copy, Task: Owned + Copy + S
   key: KeyOf<State, StateKey>,
 ) -> List<Node<Task, Action>>? {
   if Memory<StateKey, Task, Action>.new(@old_nodes) returns memory {
-    return Explorer { search: self, memory }.found_within(budget, methods, apply, key)
+    search = Search { ..self, tracer: @tracer.for_memory() }
+    return Explorer { search, memory }.found_within(budget, methods, apply, key)
   }
 
   none

@@ -4,7 +4,10 @@
 // if the search never reaches any of the items that were waiting behind it. How long the plan was
 // at the time says nothing about that, since a detour can be long and the real obstacle early.
 // A repair also gets past a dead end by getting further through the old plan than it ever has.
+// But going in a circle is no way around, so a circle that's a blocker brings with it every dead
+// end inside the task that's going round.
 
+import ./circles { Circle, Meeting }
 import ./domain { Item }
 import ./paths { Attempt, TaskPath }
 import ./traces { Cause, DeadEnd, NoPlan, Trace }
@@ -34,12 +37,20 @@ pub type Tracer<Task: Owned + Copy + Shown, Action: Owned + Copy + Shown> {
   unreached_given: Size,
   unreached_added: List<Size> = [],
   entries: Map<Wording, Entry<Task, Action>> = Map(),
-  // The entry of the last dead end that was recorded.
-  pub readonly latest: Size = 0,
   blockers: List<Blocker> = [],
+  // Only a search with memory can meet a circle. Without it, these could grow exponentially.
+  keeps_meetings: Bool = false,
+  meetings: List<Meeting<Task>> = [],
+  // The meeting with the last dead end that was recorded.
+  pub readonly latest: Size = 0,
+  circles: List<Circle<Task>> = [],
 }
 
 pub fn Tracer.new(waiting: Size) -> Tracer<Task, Action> { Tracer { unreached_given: waiting } }
+
+pub fn Tracer.for_memory(take self) -> Tracer<Task, Action> {
+  Tracer { ..self, keeps_meetings: true }
+}
 
 fn Tracer.unreached(self) -> Int { @unreached_given + @unreached_added.size }
 
@@ -57,6 +68,8 @@ fn Tracer.reach_next(edit self) {
     @entries.value_at(blocker.entry).is_blocker = false
     _ = @blockers.pop()
   }
+
+  while @circles.last() is some(circle) and circle.since > scheduled_at { _ = @circles.pop() }
 }
 
 // Notes that all the waiting items are an old plan's, and that the search has never reached or
@@ -81,19 +94,20 @@ pub fn Tracer.branch(edit self, offered_at: Size, waiting: Size, added: Size) {
   if @unreached() == waiting { @unreached_added.grow_by(added, @now) }
 }
 
-// Notes a dead end, with `waiting` items behind it.
+// Notes a dead end, with `waiting` items behind it. A circle has the time that it goes `back_to`.
 pub fn Tracer.record(
   edit self,
   take cause: Cause<Task, Action>,
   within: TaskPath<Task>,
   waiting: Size,
   take after_adding: Attempt<Task>? = none,
+  back_to: Size? = none,
 ) {
   parent = if within.innermost() is some(attempt) { "{attempt}" } else { "" }
   wording = Wording { parent, cause: "{cause}" }
   is_furthest = @unreached() == waiting
-  @latest = @entries.position_or_insert(wording, Entry { cause, within })
-  edit entry = @entries.value_at(@latest)
+  at = @entries.position_or_insert(wording, Entry { cause, within })
+  edit entry = @entries.value_at(at)
   entry.times += 1
   is_new_blocker = is_furthest and not entry.is_blocker
 
@@ -103,15 +117,29 @@ pub fn Tracer.record(
     entry.after_adding = after_adding
   }
 
-  if is_new_blocker { @blame(@latest) }
+  if is_new_blocker { @blame(at) }
+  if is_furthest and back_to is some(start) {
+    @circles.push(Circle { within, back_to: start, since: @now })
+  }
+
+  if @keeps_meetings {
+    @latest = @meetings.size
+    @meetings.push(Meeting { entry: at, within, back_to })
+  }
 }
 
-// Notes that memory has spared a search which would reach all but `waiting` items, and then stop at
-// the dead end in `entry`. That may have been worked around since it was met, and if it weren't
-// blamed again, there might be no blocker at all.
-pub fn Tracer.skip(edit self, entry: Size, waiting: Size) {
+// Notes that memory has spared a search from `within`, which would reach all but `waiting` items,
+// and then stop at the dead end of an earlier `meeting`. That may have been worked around since,
+// and if it weren't blamed again, there might be no blocker at all.
+pub fn Tracer.skip(edit self, meeting: Size, within: TaskPath<Task>, waiting: Size) {
   while not @unreached_added.is_empty() and @unreached() > waiting { @reach_next() }
-  if @unreached() >= waiting and not @entries.value_at(entry).is_blocker { @blame(entry) }
+  if @unreached() < waiting { return }
+
+  met = @meetings[meeting]
+  if not @entries.value_at(met.entry).is_blocker { @blame(met.entry) }
+  if met.back_to is some(back_to) {
+    @circles.push(Circle { within: met.within, back_to, since: @now, spared_within: within })
+  }
 }
 
 fn Tracer.blame(edit self, entry: Size) {
@@ -139,13 +167,16 @@ pub fn Tracer.out_of_steps(
 
 fn Tracer.summary(self, steps: Size) -> Trace<Task, Action> {
   var blockers = List<DeadEnd<Task, Action>>(), avoided = List<DeadEnd<Task, Action>>()
+  inside = circles.dead_ends_inside(@circles, @meetings)
 
   // Circles come last, since they're seldom what has to be put right.
   for are_circles in [false, true] {
-    for _, entry in @entries {
+    for at in 0..@entries.size {
+      entry = @entries.value_at(at)
       if (entry.cause is :circle(_)) != are_circles { continue }
-      edit group = if entry.is_blocker { blockers } else { avoided }
-      group.push(traces.dead_end(entry.cause, entry.times, entry.within, entry.after_adding))
+      within = if entry.is_blocker { entry.within } else { inside.get(at) else entry.within }
+      edit group = if entry.is_blocker or inside.has(at) { blockers } else { avoided }
+      group.push(traces.dead_end(entry.cause, entry.times, within, entry.after_adding))
     }
   }
 

@@ -16,7 +16,8 @@ pub type NoPlan<Task: Owned + Copy + Shown, Action: Owned + Copy + Shown> =
 pub data Trace<Task: Owned + Copy + Shown, Action: Owned + Copy + Shown> {
   // The dead ends that the search never got past, in the order that they were first met, but with
   // circles last. If the budget ran out, the place where it did comes before them. Getting further
-  // when the same task is broken down another time doesn't count.
+  // when the same task is broken down another time doesn't count. Nor does going in a circle, so if
+  // one is here, so is each dead end inside the task that's going round.
   blockers: List<DeadEnd<Task, Action>>,
   // The dead ends that it found a way around. They show why a better method wasn't used.
   avoided: List<DeadEnd<Task, Action>>,

@@ -2,6 +2,7 @@
 
 import htn { Applied, Item, Method, Plan }
 import random { Rng }
+import ./rulebook { plan_with_memory }
 import ./worlds { blockers, exhausted, failure }
 
 type Chore = trip | pack | go | step | look
@@ -78,6 +79,61 @@ test "a dead end in an earlier task stays worked around" {
   details = exhausted(() => corridor.plan([:pack, :go]))
   expect blockers(details) == ["move(3) was refused: locked", "go is going in a circle"]
   expect details.avoided.map(each => each.cause) == [:refused(:grab_bag, "lost")]
+}
+
+// Only ringing the bell gets Go anywhere, and it can be rung once.
+const waiting = """
+  Go/there if open: -open
+  Go/on unless open: Step Go
+  Step/door: ?key
+  Step/bell: -bell +open
+  Step/wait: wait
+  """
+
+test "the same task is an earlier one too, if the search got through it" {
+  rules = "{waiting}\nTrip/m: Go Go".replace("Step/door:", "Step/hatch if bell: ?hatch\nStep/door:")
+  details = exhausted(() => plan_with_memory(rules, each("Go Go", "Trip"), "bell"))
+  expect details.avoided.map(each => "{each.cause}") == ["?hatch was refused: needs hatch"]
+  expect blockers(details)
+    == ["?key was refused: needs key", "-bell was refused: needs bell", "Go is going in a circle"]
+}
+
+test "a circle that's worked around makes nothing a blocker" {
+  details = exhausted(() => plan_with_memory("{waiting}\nGo/give up:", "Go End"))
+  expect blockers(details) == ["no method applies to End"]
+}
+
+test "a dead end that was worked around elsewhere is shown where it's a blocker" {
+  details = exhausted(() => plan_with_memory("{waiting}\nPack/m: Step +packed", "Pack Go"))
+  expect details.avoided.is_empty() and details.blockers[0].times == 2
+  expect details.blockers[0].path().map(each => each.task) == ["Go", "Step"]
+}
+
+test "a task that leads into a circle which has already failed is going round too" {
+  rules = """
+    {waiting}
+    Trip/direct: Go
+    Trip/by the yard: +yard Go
+    Go/from the yard if yard: Leave Go
+    Leave/gate: ?gate
+    Leave/fence: -yard
+    """.replace("Go/on unless open", "Go/on unless yard")
+
+  details = exhausted(() => plan_with_memory(rules, "Trip"))
+  expect blockers(details).has("?gate was refused: needs gate") and details.avoided.is_empty()
+}
+
+test "a task that a repair plans again is still the task that it kept" {
+  // Memory spares the new Go a second try at the last door.
+  maze = Maze {
+    goal: 5,
+    doors: [(0, 2), (0, 0), (2, 5), (2, 1)],
+    locked: [(2, 5)],
+    leg: [:task(:step), :action(:wait)],
+  }
+
+  details = exhausted(() => maze.attempt(:repair, [:pack, :go], done: 1))
+  expect blockers(details)[0] == "move(5) was refused: locked" and details.avoided.is_empty()
 }
 
 // Doors can be one-way, so a circle needn't lead back to where Go began. With more than a step in

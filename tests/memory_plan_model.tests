@@ -8,8 +8,10 @@ import ./problems { Problem }
 import ./rulebook { Facts, facts, plan, plan_with_memory }
 import ./worlds { blockers }
 
-// `within` has the tasks around an item, each with the step that took it up.
-data Todo { id: Text, item: Item<Text, Text>, within: List<(Size, Text)> = [] }
+data Todo { id: Text, item: Item<Text, Text>, within: List<Outer> = [] }
+
+// A task around an item, and the step that took it up.
+data Outer { id: Text, task: Text, step: Size }
 
 // `todo` starts with the item that was stuck. A circle has the step that it came back to.
 data Stuck { cause: Text, todo: List<Todo>, back_to: Size? = none }
@@ -64,7 +66,7 @@ fn Model.take_up(edit self, state: Facts, todo: [Todo]) -> List<Node<Text, Text>
         @dead_ends.push(Stuck { cause: "no method applies to {task}", todo })
       }
 
-      within = todo[0].within + [(@steps, task)]
+      within = todo[0].within + [Outer { id: todo[0].id, task, step: @steps }]
       for method in methods {
         items = List.filled_by(method.items.size, i => Todo {
           id: "{@steps}.{i}",
@@ -85,17 +87,17 @@ fn Model.take_up(edit self, state: Facts, todo: [Todo]) -> List<Node<Text, Text>
 // round.
 fn Model.blockers(self) -> Set<Text> {
   never_passed = @dead_ends.filter(each => not each.todo[1..].any(todo => @reached.has(todo.id)))
-  var around = Set<(Size, Text)>(), on_the_way_round = Set<Text>()
+  var around = Set<Text>(), on_the_way_round = Set<Text>()
   for circle in never_passed {
     back_to = circle.back_to else continue
-    for (step, task) in circle.todo[0].within {
-      around.add((step, task))
-      if step >= back_to { on_the_way_round.add(task) }
+    for outer in circle.todo[0].within {
+      around.add(outer.id)
+      if outer.step >= back_to { on_the_way_round.add(outer.task) }
     }
   }
 
   inside = @dead_ends.filter(each => {
-    each.todo[0].within.any(outer => around.has(outer) and on_the_way_round.has(outer.1))
+    each.todo[0].within.any(outer => around.has(outer.id) and on_the_way_round.has(outer.task))
   })
 
   Set.of((never_passed + inside).map(each => each.cause))
