@@ -1,4 +1,6 @@
 import htn { Attempt, NoPlan }
+import random
+import ./problems
 import ./rulebook { plan }
 
 fn failure(rules: Str, tasks: Str, budget: Size = 1000) -> NoPlan<Text, Text> {
@@ -109,4 +111,24 @@ test "a report lists ten dead ends, and counts only those that it leaves out" {
 test "a path is shortened only if that hides at least two tasks" {
   expect not failure("A/x: A", "A", budget: 9).explain().contains("more")
   expect failure("A/x: A", "A", budget: 10).explain().contains("(2 more)")
+}
+
+// A path as the report should show it, given all of it.
+fn shortened(path: [Attempt<Text>]) -> Text {
+  labels = path.map(attempt => "{attempt}")
+  if path.size < 10 { return labels.join(" > ") }
+  "{labels.first_items(4).join(" > ")} > ({path.size - 8} more) > {labels.last_items(4).join(" > ")}"
+}
+
+test "a report shows the ends of each path that the trace has" (seed: u32) {
+  var rng = random.new(seed)
+  for _ in 0..10 {
+    problem = problems.draw(edit rng, with_recursion: true)
+    why = failure(problem.rules, "{problem.tasks} End", budget: rng.below(100))
+    paths = (why.details().blockers + why.details().avoided).map(each => each.path())
+    shown = why.explain(limit: 200)
+      .lines()
+      .filter_map(line => line.strip_prefix("    in ").map(path => "{path}"))
+    expect shown == paths.filter(path => not path.is_empty()).map(path => shortened(path))
+  }
 }
