@@ -181,6 +181,7 @@ Only tested, by examples and against plain recursive planners on random domains,
 - With a faithful key, `:exhausted` from `repair_with_memory` or `add_task_with_memory` is true.
 - With a faithful key, memory gives the answers that are found without it, in no more steps.
 - What memory saves. test/size.stet times a built program on 100,000 tasks.
+- A report takes time by its own length, however deep its dead ends are. test/report.stet times some that list 100,000 or more.
 
 | Rule in NOTES.md | Proved by the claims on | Tested in tests/ by |
 |-|-|-|

@@ -3,6 +3,9 @@
 
 import ./stack { Stack }
 
+// A recursive method can make a path thousands of tasks long, so its text only shows its ends.
+const tasks_at_each_end = 4
+
 // A task, and the method that was being tried for it.
 pub data Attempt<Task: Owned> { task: Task, method: Text }
 
@@ -19,7 +22,11 @@ pub data Level<Task: Owned> { attempt: Attempt<Task>, number: Int, slot: Slot }
 // replanned.
 pub data Slot { parent: Int?, waiting: Size }
 
-pub type TaskPath<Task: Owned> { levels: Stack<Level<Task>> = Stack() }
+pub type TaskPath<Task: Owned> {
+  levels: Stack<Level<Task>> = Stack(),
+  // The outermost levels, so that showing them doesn't take a walk through all the others.
+  outer_end: Stack<Level<Task>> = Stack(),
+}
 
 pub fn TaskPath.new() -> TaskPath<Task> { TaskPath {} }
 
@@ -39,10 +46,27 @@ pub fn TaskPath.push<Task: Owned + Copy>(
 
   slot = Slot { parent: @levels.peek()?.number, waiting }
   @levels.push(Level { attempt, number, slot })
+  if @size() <= tasks_at_each_end { @outer_end = @levels }
 }
 
-pub fn TaskPath.pop<Task: Owned + Copy>(edit self) -> Level<Task>? { @levels.pop() }
+pub fn TaskPath.pop<Task: Owned + Copy>(edit self) -> Level<Task>? {
+  if @size() <= tasks_at_each_end { _ = @outer_end.pop() }
+  @levels.pop()
+}
 
 pub fn TaskPath.outermost_first<Task: Owned + Copy>(self) -> List<Attempt<Task>> {
   @levels.bottom_first().map(level => level.attempt)
+}
+
+// This takes no longer for a long path.
+pub fn TaskPath.abridged<Task: Owned + Copy + Shown>(self) -> Text {
+  hidden = @size() - 2 * tasks_at_each_end
+  if hidden <= 1 { return labels(@levels.bottom_first()) }
+
+  inner_end = @levels.top_items(tasks_at_each_end).reversed()
+  "{labels(@outer_end.bottom_first())} > ({hidden.with_commas()} more) > {labels(inner_end)}"
+}
+
+fn labels<Task: Owned + Shown>(levels: [Level<Task>]) -> Text {
+  levels.map(level => "{level.attempt}").join(" > ")
 }

@@ -3,10 +3,6 @@
 import ./domain { Item }
 import ./paths { Attempt, TaskPath }
 
-// A recursive method can make a path thousands of tasks long, so an explanation only shows its
-// ends.
-const tasks_at_each_end = 4
-
 pub type NoPlan<Task: Owned + Copy + Shown, Action: Owned + Copy + Shown> =
   // Every alternative failed, so a larger budget won't help.
   | exhausted(Trace<Task, Action>)
@@ -64,7 +60,7 @@ pub fn NoPlan.details(self) -> read Trace<Task, Action> {
 }
 
 // Returns a report of several lines, which lists up to `limit` dead ends of each kind and counts
-// the rest.
+// the rest. It takes time by its own length, however deep they are.
 pub fn NoPlan.explain(self, limit: Size = 10) -> Text {
   var report = @verdict()
   report.add(section("stuck on", @details().blockers, limit))
@@ -91,7 +87,7 @@ fn section<Task: Owned + Copy + Shown, Action: Owned + Copy + Shown>(
   for each in dead_ends.first_items(limit) {
     text.add("\n  {each.cause}")
     if each.times > 1 { text.add(" ({each.times.with_commas()} times)") }
-    if each.within.size() > 0 { text.add("\n    in {path_text(each.path())}") }
+    if each.within.size() > 0 { text.add("\n    in {each.within.abridged()}") }
     if each.after_adding is some(way) { text.add("\n    after adding {way}") }
   }
 
@@ -100,17 +96,6 @@ fn section<Task: Owned + Copy + Shown, Action: Owned + Copy + Shown>(
   }
 
   text
-}
-
-fn path_text<Task: Owned + Shown>(path: [Attempt<Task>]) -> Text {
-  var labels = path.map(attempt => "{attempt}")
-  hidden = path.size - 2 * tasks_at_each_end
-  if hidden > 1 {
-    labels.remove_range(tasks_at_each_end, tasks_at_each_end + hidden)
-    labels.insert(tasks_at_each_end, "({hidden.with_commas()} more)")
-  }
-
-  labels.join(" > ")
 }
 
 // One line, for a log.
