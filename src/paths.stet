@@ -13,20 +13,22 @@ Attempt<Task: Owned + Shown> is Shown {
   fn text(self) -> Text { "{@task}: {@method}" }
 }
 
-// `number` tells one attempt from another. It's the tracer's time when that began, or is negative
-// for one that an old plan has.
-pub data Level<Task: Owned> { attempt: Attempt<Task>, number: Int, slot: Slot }
+pub data Level<Task: Owned> {
+  attempt: Attempt<Task>,
+  // This tells one attempt from another. It's the tracer's time when that began, or is negative for
+  // one that an old plan has.
+  number: Int,
+  slot: Slot,
+  // If this is past the path's outer end, that end, so that showing it doesn't take a long walk.
+  outer_end: Stack<Level<Task>>,
+}
 
 // Where a task stands: the number of the attempt that it's a part of, and how many items wait
 // behind it. That's the same however often the search takes it up, and whether it's kept or
 // replanned.
 pub data Slot { parent: Int?, waiting: Size }
 
-pub type TaskPath<Task: Owned> {
-  levels: Stack<Level<Task>> = Stack(),
-  // The outermost levels, so that showing them doesn't take a walk through all the others.
-  outer_end: Stack<Level<Task>> = Stack(),
-}
+pub type TaskPath<Task: Owned> { levels: Stack<Level<Task>> = Stack() }
 
 pub fn TaskPath.new() -> TaskPath<Task> { TaskPath {} }
 
@@ -45,14 +47,15 @@ pub fn TaskPath.push<Task: Owned + Copy>(
   claim @size() == (old self).size() + 1
 
   slot = Slot { parent: @levels.peek()?.number, waiting }
-  @levels.push(Level { attempt, number, slot })
-  if @size() <= tasks_at_each_end { @outer_end = @levels }
+  outer_end = if @size() == tasks_at_each_end { @levels } else { @outer_end() }
+  @levels.push(Level { attempt, number, slot, outer_end })
 }
 
-pub fn TaskPath.pop<Task: Owned + Copy>(edit self) -> Level<Task>? {
-  if @size() <= tasks_at_each_end { _ = @outer_end.pop() }
-  @levels.pop()
+fn TaskPath.outer_end<Task: Owned + Copy>(self) -> Stack<Level<Task>> {
+  @levels.peek()?.outer_end else Stack()
 }
+
+pub fn TaskPath.pop<Task: Owned + Copy>(edit self) -> Level<Task>? { @levels.pop() }
 
 pub fn TaskPath.outermost_first<Task: Owned + Copy>(self) -> List<Attempt<Task>> {
   @levels.bottom_first().map(level => level.attempt)
@@ -64,7 +67,7 @@ pub fn TaskPath.abridged<Task: Owned + Copy + Shown>(self) -> Text {
   if hidden <= 1 { return labels(@levels.bottom_first()) }
 
   inner_end = @levels.top_items(tasks_at_each_end).reversed()
-  "{labels(@outer_end.bottom_first())} > ({hidden.with_commas()} more) > {labels(inner_end)}"
+  "{labels(@outer_end().bottom_first())} > ({hidden.with_commas()} more) > {labels(inner_end)}"
 }
 
 fn labels<Task: Owned + Shown>(levels: [Level<Task>]) -> Text {
