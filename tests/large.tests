@@ -1,6 +1,7 @@
 // A long walk by a recursive method. Its actions hold floats, as a game's would.
 
 import htn { Applied, Item, Method }
+import ./worlds { failure }
 
 type Move = step(F64) | wade(F64)
 
@@ -140,4 +141,39 @@ test "with memory, a step takes no longer for 100,000 tasks around it and waitin
   }
 
   expect verdict.starts_with("no plan: every alternative failed")
+}
+
+// The state is the room, and an action is the room to move to. The only task is the last room.
+fn doors(room: Int, last: Int) -> List<Method<Int, Int>> {
+  if room == last { return [Method { name: "there", items: [] }] }
+  neighbors = [room - 1, room + 1].filter(next => next >= 0)
+  neighbors.map(next => Method { name: "to {next}", items: [:action(next), :task(last)] })
+}
+
+fn enter(_room: Int, next: Int) -> Applied<Int> {
+  if next == 10_000 { :refused("locked") } else { :ok(next) }
+}
+
+// The path of a walk straight to a room, and then to the next.
+fn path_through(room: Size, next: Int) -> Text {
+  shown = if room < 9 {
+    List.filled_by(room, i => i + 1)
+  } else {
+    [1, 2, 3, 4, room - 2, room - 1, room].list()
+  }
+
+  var labels = (shown + [next]).map(each => "10000: to {each}")
+  if room >= 9 { labels.insert(4, "({(room - 7).with_commas()} more)") }
+  labels.join(" > ")
+}
+
+test "the full report of 10,000 rooms has the lock, and then each room's circle" {
+  var expected = "no plan: every alternative failed, in 39,998 steps\nstuck on:"
+  expected.add("\n  10000 was refused: locked\n    in {path_through(9999, 10_000)}")
+  for room in 1..10_000 {
+    expected.add("\n  10000 is going in a circle\n    in {path_through(room, room - 1)}")
+  }
+
+  why = failure(() => htn.plan_with_memory(0, [10_000], doors, enter, room => room, 10_000_000))
+  expect why.explain(limit: 1_000_000) == expected
 }
