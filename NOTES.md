@@ -18,7 +18,7 @@ None.
 12. Adding a task to a plan with no action left gives the same answer as planning that task alone.
 13. I'm told that no method applies to a task only if none is offered.
 
-With memory, rules 1, 2, 3, 6, and 9 to 13 hold whatever the key, and the others with a faithful key. README.md sets each of these beside what checks it.
+With memory, rules 1, 2, 3, 6 and 9 to 13 hold whatever the key, and the others with a faithful key. README.md sets each of these beside what checks it.
 
 ## Other rules
 - A plan works if its actions replay, even if one of its methods would no longer be offered.

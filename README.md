@@ -142,7 +142,7 @@ With memory, coming back to a situation that's still being searched has the caus
 
 Going in a circle is no way around. When a circle is a blocker, so is every dead end that was met inside the task that's going round, such as a locked door that the search stepped back from. Those in earlier tasks stay worked around. Of the tasks on the circle's path, one counts as going round if the search took it up on the way round, or took up one that prints like it.
 
-That rule is a guess at where a recursion starts. If a task's name changes as it recurses, as in `go_from(0)` and then `go_from(1)`, a dead end from before the circle's first room still shows as worked around. And a harmless one inside the task, such as a bus that isn't running, shows as a blocker.
+That rule is a guess at where a recursion starts. If a task prints differently as it recurses, as in `go_from(0)` and then `go_from(1)`, a dead end from before the circle began still shows as worked around. So does one that was only met elsewhere, because memory spared the search for it here. And a harmless one inside the task, such as a bus that isn't running, shows as a blocker.
 
 ## What's proved, and what's tested
 Proved, for calls that return:
@@ -177,7 +177,7 @@ Only tested, by examples and against plain recursive planners on random domains,
 - A task counts as under way only once one of its actions is done. It still does after a repair has replaced all that was done of it, and after a task has been added to that plan.
 - Renaming methods changes no action that you're given, nor whether there's a plan.
 - Adding to a plan with no action left gives just the plan, or the failure, that planning the task alone does.
-- How steps are counted, and all that a trace says, such as that no method applies only where none is offered. Its paths and its wording are tested only by examples.
+- How steps are counted, and all that a trace says, such as that no method applies only where none is offered. Its whole paths and most of its wording are tested only by examples.
 - With a faithful key, `:exhausted` from `repair_with_memory` or `add_task_with_memory` is true.
 - With a faithful key, memory gives the answers that are found without it, in no more steps.
 - What memory saves. test/size.stet times a built program on 100,000 tasks.
