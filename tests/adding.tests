@@ -1,6 +1,6 @@
 import htn { Attempt, Plan }
 import ./outlines { top_level }
-import ./rulebook { actions, add_task, plan, repair }
+import ./rulebook { actions, add_task, either_way, plan, repair }
 import ./worlds { blockers, exhausted, failure }
 
 // Each of the first three tasks moves a service.
@@ -223,22 +223,6 @@ test "one that comes after a refused action has to be offered, once the new task
   expect actions(current) == "-no_bus bus"
 }
 
-// Adds a task without memory, or with the whole state as the key.
-fn add(
-  with_memory: Bool,
-  rules: Str,
-  edit current: Plan<Text, Text>,
-  task: Text,
-  state: Str,
-  budget: Size = 100,
-) {
-  if with_memory {
-    rulebook.add_task_with_memory(rules, edit current, task, state, budget)
-  } else {
-    add_task(rules, edit current, task, state, budget)
-  }
-}
-
 const service = """
   Move/m: copy switch
   Start/already up if up:
@@ -249,7 +233,7 @@ const service = """
 test "once a plan has no action left, all its tasks are finished, even if it never had one" {
   var current = plan(service, each("Move Start", "Start"), "up")
   while current.next() is not none { current.mark_done() }
-  add(each(false, true), service, edit current, "Stop", "up")
+  add_task(service, edit current, "Stop", "up", keying: either_way())
   expect actions(current) == "-up" and top_level(current.nodes) == "Stop"
 }
 
@@ -257,29 +241,29 @@ test "while an action is left, a later task with nothing to do isn't finished" {
   var current = plan(service, "Move Start", "up")
   current.mark_done()
   before = current
-  expect add(each(false, true), service, edit current, "Stop", "up") fails :exhausted(_)
+  expect add_task(service, edit current, "Stop", "up", keying: either_way()) fails :exhausted(_)
   expect current == before
 }
 
 test "a repair doesn't bring back a task of a plan that was carried out" {
   rules = "{service}\nCheck/m: ?up"
   var current = plan(rules, "Start", "up")
-  add(each(false, true), rules, edit current, "Check", "up")
+  add_task(rules, edit current, "Check", "up", keying: either_way())
   expect repair("{rules}\nCheck/skip: wait", edit current, "") == :repaired
   expect actions(current) == "wait"
 }
 
 test "tasks with nothing to do don't pile up" {
   rules = "Work/m: work\nEat/not hungry:"
-  with_memory = each(false, true)
+  keying = either_way()
   var current = plan(rules, "Work")
   current.mark_done()
   for _ in 0..200 {
-    add(with_memory, rules, edit current, "Eat", "")
+    add_task(rules, edit current, "Eat", keying: keying)
     expect top_level(current.nodes) == "Eat"
   }
 
-  add(with_memory, rules, edit current, "Work", "", budget: 2)
+  add_task(rules, edit current, "Work", budget: 2, keying: keying)
   expect top_level(current.nodes) == "Work"
 }
 
@@ -293,7 +277,7 @@ const lunch = """
 
 test "a method with no items that no longer holds is reported as that, with the way that undid it" {
   var current = plan(lunch, "Shop", "town")
-  why = failure(() => add(each(false, true), lunch, edit current, "Lunch", "town no_pay"))
+  why = failure(() => add_task(lunch, edit current, "Lunch", "town no_pay", keying: either_way()))
   expect why.explain() == """
     no plan: every alternative failed, in 6 steps
     stuck on:
@@ -314,7 +298,7 @@ test "a method with no items that no longer holds is reported as that, with the 
 test "a later action that's refused is reported with the way that came before it" {
   rules = "Ping/m: ?up\nPatch/hot: hotfix\nPatch/cold: -up"
   var current = plan(rules, "Ping", "up")
-  why = failure(() => add(each(false, true), rules, edit current, "Patch", "up no_hotfix"))
+  why = failure(() => add_task(rules, edit current, "Patch", "up no_hotfix", keying: either_way()))
   expect why.explain() == """
     no plan: every alternative failed, in 5 steps
     stuck on:
@@ -335,7 +319,7 @@ test "a budget that runs out in a later task names the new one too" {
   )
 
   var current = migration(done: 0)
-  expect failure(() => add(each(false, true), site, edit current, "Patch", "", budget))
+  expect failure(() => add_task(site, edit current, "Patch", "", budget, keying: either_way()))
     .explain()
     .ends_with(ending)
 }
@@ -350,7 +334,7 @@ test "a dead end that's met in the new task and in a later one is shown in the l
     """
 
   var current = plan(rules, "Shop", "cash open")
-  why = failure(() => add(each(false, true), rules, edit current, "Eat", "cash open"))
+  why = failure(() => add_task(rules, edit current, "Eat", "cash open", keying: either_way()))
   expect why.explain().ends_with("""
     worked around:
       -cash was refused: needs cash (2 times)

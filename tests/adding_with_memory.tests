@@ -1,9 +1,9 @@
 import htn { Applied, Method, NoPlan, Plan }
 import random
-import ./memory_oracle { Keying, causes, check_blockers, is_possible, key }
+import ./memory_oracle { causes, check_blockers, is_possible }
 import ./outlines { Line, end_of, first_refused, is_empty_task, item_of, unfinished, word }
 import ./problems { Problem }
-import ./rulebook { actions, add_task, add_task_with_memory, facts, plan, plan_with_memory }
+import ./rulebook { Keying, actions, add_task, facts, plan, plan_with_memory }
 import ./worlds { Site, blockers, exhausted, services, transfer, transfers }
 
 // Rooms 0 to 4 form a ring, and the state is the room.
@@ -53,7 +53,7 @@ test "having followed a later task through a situation isn't having searched it"
     """
 
   var current = plan(rules, "Laundry", "sun")
-  add_task_with_memory(rules, edit current, "Cloud", "sun")
+  add_task(rules, edit current, "Cloud", "sun", keying: :whole)
   expect actions(current) == "-sun step +sun step ?sun +dry"
 }
 
@@ -65,19 +65,7 @@ data Addition { rules: Text, current: Plan<Text, Text>, task: Text, state: Text 
 
 fn Addition.outcome(self, keying: Keying?, limit: Size = budget) -> Outcome {
   var changed = copy @current
-  {
-    match keying {
-      none => add_task(@rules, edit changed, @task, @state, limit)
-      some(kind) => add_task_with_memory(
-        @rules,
-        edit changed,
-        @task,
-        @state,
-        limit,
-        now => key(kind, @rules, now),
-      )
-    }
-  } catch why {
+  add_task(@rules, edit changed, @task, @state, limit, keying) catch why {
     expect changed == @current
     return :failed(why)
   }
@@ -181,16 +169,7 @@ test "memory changes no addition, costs no step, loses no cause, and is exhauste
 }
 
 fn plan_alone(rules: Str, task: Str, state: Str, keying: Keying?, limit: Size) -> Outcome {
-  found = {
-    match keying {
-      none => plan(rules, task, state, limit)
-      some(kind) => plan_with_memory(rules, task, state, limit, now => key(kind, rules, now))
-    }
-  } catch why {
-    return :failed(why)
-  }
-
-  :found(found)
+  :found(plan(rules, task, state, limit, keying) catch why { return :failed(why) })
 }
 
 test "adding to a plan with no action left is planning that task alone" (seed: u32) {

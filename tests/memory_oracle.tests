@@ -48,18 +48,6 @@ pub fn is_possible(rules: Str, start: Facts, items: [Item<Text, Text>]) -> Bool 
   false
 }
 
-// The last of these is unfaithful.
-pub type Keying = whole | what_rules_read | only_x
-
-pub fn key(keying: Keying, rules: Str, state: Facts) -> State {
-  whole_state(state).filter(fact => match keying {
-    :whole => true
-    :what_rules_read => fact.starts_with("no_")
-      or ["?", "-", " if ", " unless "].any(reader => rules.contains(reader + fact))
-    :only_x => fact == "x"
-  })
-}
-
 pub fn causes(details: Trace<Text, Text>) -> Set<Text> {
   dead_ends =
     (details.blockers + details.avoided).filter(each => each.cause is not :stopped_before(_))

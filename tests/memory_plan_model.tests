@@ -3,9 +3,9 @@
 
 import htn { Item, Method, Node, Trace }
 import random
-import ./memory_oracle { Keying, causes, check_blockers, is_possible, key }
+import ./memory_oracle { causes, check_blockers, is_possible }
 import ./problems { Problem }
-import ./rulebook { Facts, facts, plan, plan_with_memory }
+import ./rulebook { Facts, Keying, facts, key, plan }
 import ./worlds { blockers }
 
 data Todo { id: Text, item: Item<Text, Text>, within: List<Outer> = [] }
@@ -128,7 +128,7 @@ fn check_against_model(problem: Problem, keying: Keying, budget: Size) {
     none
   }
 
-  found = plan_with_memory(rules, tasks, state, budget, now => key(keying, rules, now)) catch e {
+  found = plan(rules, tasks, state, budget, keying) catch e {
     expect expected is none and is_out_of_steps == (e is :out_of_steps(_))
     expect e.details().steps == model.steps
     model.check_trace(e.details())
@@ -150,7 +150,7 @@ test "with any key, plans, steps and dead ends are those of a plain recursion" (
 fn check_against_no_memory(problem: Problem, keying: Keying) {
   Problem { rules, tasks, state } = problem
   plain = plan(rules, tasks, state, 150) catch plain_failure {
-    _ = plan_with_memory(rules, tasks, state, 150, now => key(keying, rules, now)) catch e {
+    _ = plan(rules, tasks, state, 150, keying) catch e {
       if e is :exhausted(details) {
         check_blockers(details)
         expect not is_possible(rules, facts(state), items_of(tasks))
@@ -168,7 +168,7 @@ fn check_against_no_memory(problem: Problem, keying: Keying) {
     return
   }
 
-  found = plan_with_memory(rules, tasks, state, plain.steps, now => key(keying, rules, now))
+  found = plan(rules, tasks, state, plain.steps, keying)
   expect found.nodes == plain.nodes
 }
 

@@ -3,10 +3,10 @@
 
 import htn { NoPlan, Plan }
 import random
-import ./memory_oracle { Keying, causes, check_blockers, is_possible, key }
+import ./memory_oracle { causes, check_blockers, is_possible }
 import ./outlines { Line, end_of, first_refused, item_of, to_do, top_level, unfinished }
 import ./problems { Problem }
-import ./rulebook { facts, plan_with_memory, repair, repair_with_memory }
+import ./rulebook { Keying, facts, plan_with_memory, repair }
 
 const budget = 300
 
@@ -20,18 +20,9 @@ fn outcome(
   limit: Size = budget,
 ) -> Outcome {
   before = current
-  _ = match keying {
-    none => repair(rules, edit current, state, limit) catch why { return :failed(why) }
-    some(kind) => repair_with_memory(
-      rules,
-      edit current,
-      state,
-      limit,
-      now => key(kind, rules, now),
-    ) catch why {
-      expect current == before
-      return :failed(why)
-    }
+  _ = repair(rules, edit current, state, limit, keying) catch why {
+    expect current == before
+    return :failed(why)
   }
 
   :found(current)

@@ -2,6 +2,7 @@
 
 import htn { Applied, Method, Plan }
 import random
+import ./calls
 import ./problems { Problem }
 import ./rulebook { Facts, apply, facts, whole_state }
 
@@ -57,26 +58,16 @@ fn Garage.plan(self, fuel: Int, chores: [Chore]) -> Plan<Chore, Deed> {
 // Plans the trip with some fuel, and adds the errand with what's left, with memory and without.
 fn Garage.trip_with_errand(self, planned_with: Int, fuel: Int) -> Plan<Chore, Deed> {
   var current = @plan(planned_with, [:trip])
-  if each(false, true) {
-    htn.add_task_with_memory(
-      fuel,
-      edit current,
-      :errand,
-      (now, chore) => @methods(now, chore),
-      (now, deed) => @apply(now, deed),
-      now => now,
-      100,
-    )
-  } else {
-    htn.add_task(
-      fuel,
-      edit current,
-      :errand,
-      (now, chore) => @methods(now, chore),
-      (now, deed) => @apply(now, deed),
-      100,
-    )
-  }
+  calls.add_task(
+    with_memory: each(false, true),
+    fuel,
+    edit current,
+    :errand,
+    (now, chore) => @methods(now, chore),
+    (now, deed) => @apply(now, deed),
+    now => now,
+    100,
+  )
 
   current
 }
@@ -100,24 +91,15 @@ test "a repair doesn't fill a tank that still has enough" {
   expect current.remaining() == [:drive]
 
   garage = Garage { always_offers_pump: true, broken: :drive }
-  outcome = if each(false, true) {
-    htn.repair_with_memory(
-      5,
-      edit current,
-      (now, chore) => garage.methods(now, chore),
-      (now, deed) => garage.apply(now, deed),
-      now => now,
-      100,
-    )
-  } else {
-    htn.repair(
-      5,
-      edit current,
-      (now, chore) => garage.methods(now, chore),
-      (now, deed) => garage.apply(now, deed),
-      100,
-    )
-  }
+  outcome = calls.repair(
+    with_memory: each(false, true),
+    5,
+    edit current,
+    (now, chore) => garage.methods(now, chore),
+    (now, deed) => garage.apply(now, deed),
+    now => now,
+    100,
+  )
 
   expect outcome == :repaired and current.remaining() == [:walk]
   expect current.outline().ends_with("refuel: already have 4")
@@ -161,13 +143,10 @@ fn answers(
     now = facts(problems.draw_state(edit rng))
     task = problems.draw_task(edit rng)
     {
-      match (rng.below(2) == 0, with_memory) {
-        (true, false) => _ = htn.repair(now, edit current, methods, apply, 100)
-        (true, true) =>
-          _ = htn.repair_with_memory(now, edit current, methods, apply, whole_state, 100)
-        (false, false) => htn.add_task(now, edit current, task, methods, apply, 100)
-        (false, true) =>
-          htn.add_task_with_memory(now, edit current, task, methods, apply, whole_state, 100)
+      if rng.below(2) == 0 {
+        _ = calls.repair(with_memory, now, edit current, methods, apply, whole_state, 100)
+      } else {
+        calls.add_task(with_memory, now, edit current, task, methods, apply, whole_state, 100)
       }
     } catch why {
       given.push(if why is :exhausted(_) { "exhausted" } else { "out of steps" })

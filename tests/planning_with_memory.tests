@@ -71,7 +71,7 @@ test "the same task in the same state isn't a circle if there's more to do after
 test "an unfaithful key may miss a plan" {
   rules = "Pack/nothing:\nPack/card: +card\nEnter/door: ?card"
   expect actions(plan_with_memory(rules, "Pack Enter")) == "+card ?card"
-  expect plan_with_memory(rules, "Pack Enter", key: _ => []) fails :exhausted(_)
+  expect plan(rules, "Pack Enter", keying: :only_x) fails :exhausted(_)
 }
 
 test "coming back costs one step, however it's nested, and even with actions to do first" {

@@ -31,7 +31,7 @@ test "a plan that works is left alone, even with an unfaithful key" {
   rules = "Pack/nothing:\nPack/card: +card\nEnter/door: ?card"
   var current = plan_with_memory(rules, "Pack Enter")
   before = current
-  expect repair_with_memory(rules, edit current, "", key: _ => []) == :unchanged
+  expect repair(rules, edit current, "", keying: :only_x) == :unchanged
   expect current == before
 }
 

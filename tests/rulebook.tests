@@ -7,7 +7,8 @@
 // A method such as "Travel/drive if car: go" is offered only while car is a fact, and one such as
 // "Travel/walk unless car: go" only while it isn't.
 
-import htn { Applied, Item, KeyOf, Method, Plan }
+import htn { Applied, Item, Method, Plan }
+import ./calls
 
 pub type Facts = Set<Text>
 
@@ -52,26 +53,39 @@ pub fn apply(state: Facts, action: Text) -> Applied<Facts> {
   :ok(next)
 }
 
-pub fn plan(rules: Str, tasks: Str, state: Str = "", budget: Size = 1000) -> Plan<Text, Text> {
-  htn.plan(facts(state), words(tasks), (now, task) => methods(rules, now, task), apply, budget)
-}
-
 // A Set can't be a key, so this lists the facts.
 pub fn whole_state(state: Facts) -> List<Text> { state.keys().sorted() }
 
-pub fn plan_with_memory(
+// What a search with memory takes as its key. The last of these is unfaithful.
+pub type Keying = whole | what_rules_read | only_x
+
+pub fn key(keying: Keying, rules: Str, state: Facts) -> List<Text> {
+  whole_state(state).filter(fact => match keying {
+    :whole => true
+    :what_rules_read => fact.starts_with("no_")
+      or ["?", "-", " if ", " unless "].any(reader => rules.contains(reader + fact))
+    :only_x => fact == "x"
+  })
+}
+
+// Has a test run without memory, and again with the whole state as the key.
+pub fn either_way() -> Keying? { each(none, some(Keying.whole)) }
+
+// This call and the next two use memory only if they're given a `keying`.
+pub fn plan(
   rules: Str,
   tasks: Str,
   state: Str = "",
   budget: Size = 1000,
-  key: KeyOf<Facts, List<Text>> = whole_state,
+  keying: Keying? = none,
 ) -> Plan<Text, Text> {
-  htn.plan_with_memory(
+  calls.plan(
+    with_memory: keying is not none,
     facts(state),
     words(tasks),
     (now, task) => methods(rules, now, task),
     apply,
-    key,
+    now => key(keying else :whole, rules, now),
     budget,
   )
 }
@@ -81,23 +95,15 @@ pub fn repair(
   edit current: Plan<Text, Text>,
   state: Str,
   budget: Size = 1000,
+  keying: Keying? = none,
 ) -> htn.Repair {
-  htn.repair(facts(state), edit current, (now, task) => methods(rules, now, task), apply, budget)
-}
-
-pub fn repair_with_memory(
-  rules: Str,
-  edit current: Plan<Text, Text>,
-  state: Str,
-  budget: Size = 1000,
-  key: KeyOf<Facts, List<Text>> = whole_state,
-) -> htn.Repair {
-  htn.repair_with_memory(
+  calls.repair(
+    with_memory: keying is not none,
     facts(state),
     edit current,
     (now, task) => methods(rules, now, task),
     apply,
-    key,
+    now => key(keying else :whole, rules, now),
     budget,
   )
 }
@@ -108,34 +114,36 @@ pub fn add_task(
   added: Text,
   state: Str = "",
   budget: Size = 100,
+  keying: Keying? = none,
 ) {
-  htn.add_task(
+  calls.add_task(
+    with_memory: keying is not none,
     facts(state),
     edit current,
     added,
     (now, task) => methods(rules, now, task),
     apply,
+    now => key(keying else :whole, rules, now),
     budget,
   )
 }
 
-pub fn add_task_with_memory(
+pub fn plan_with_memory(
+  rules: Str,
+  tasks: Str,
+  state: Str = "",
+  budget: Size = 1000,
+) -> Plan<Text, Text> {
+  plan(rules, tasks, state, budget, keying: :whole)
+}
+
+pub fn repair_with_memory(
   rules: Str,
   edit current: Plan<Text, Text>,
-  added: Text,
-  state: Str = "",
-  budget: Size = 100,
-  key: KeyOf<Facts, List<Text>> = whole_state,
-) {
-  htn.add_task_with_memory(
-    facts(state),
-    edit current,
-    added,
-    (now, task) => methods(rules, now, task),
-    apply,
-    key,
-    budget,
-  )
+  state: Str,
+  budget: Size = 1000,
+) -> htn.Repair {
+  repair(rules, edit current, state, budget, keying: :whole)
 }
 
 pub fn actions(found: Plan<Text, Text>) -> Text { found.remaining().join(" ") }
