@@ -161,6 +161,26 @@ test "a plan that's already broken isn't repaired, and the refusal is the blocke
   expect "{details.blockers[0].path()[0]}" == path and current == before
 }
 
+test "if the task that's under way is stuck, that's the answer in no steps, whatever is added" {
+  rules = "Move/live: copy switch\nPatch/m: -no_switch"
+  keying = either_way()
+  var current = plan(rules, "Move", "", 100, keying)
+  current.mark_done()
+  before = current
+  why = failure(() => add_task(rules, edit current, "Patch", "no_switch", 0, keying))
+  expect why is :exhausted(_) and why.details().steps == 0 and current == before
+
+  expect why.details().blockers is [only]
+    and only.cause == :refused("switch", "blocked")
+    and only.path() == [Attempt<Text> { task: "Move", method: "live" }]
+    and only.after_adding is none
+  expect why.explain(limit: 0) == """
+    no plan: every alternative failed, in 0 steps
+    stuck on:
+      and 1 more
+    """
+}
+
 test "the new task may be what cures a later refusal" {
   rules = "{errand}\nBank/look: look\nBank/withdraw: +cash"
   var current = plan(rules, "Shop", "cash")
