@@ -8,7 +8,7 @@ import ./domain { Apply, KeyOf, Methods }
 import ./goals { adding, has_lapsed, inserts, started, unstarted }
 import ./old_plans { Progress }
 import ./plans { Node, Plan, state_after }
-import ./search { OldNode, Search, has_empty_method, is_well_noted, outline }
+import ./search { OldNode, Search, has_empty_method, is_well_noted, nodes_of }
 import ./tracer { Tracer }
 import ./traces { NoPlan }
 
@@ -28,7 +28,7 @@ pub fn add<State: Owned + Copy, Task: Owned + Copy + Shown, Action: Owned + Copy
     }
   }
 
-  Addition { under_way, search } = prepare(state, current, task, methods, apply)
+  PreparedAddition { under_way, search } = prepare(state, current, task, methods, apply)
   prove every nodes: List<Node<Task, Action>> {
     if inserts(state, current, task, nodes, methods, apply) {
       search.will_try(nodes[under_way.size..], methods, apply)
@@ -52,12 +52,12 @@ pub fn add_with_memory<State: Owned + Copy, Task: Owned + Copy + Shown + Key, Ac
 ) -> Plan<Task, Action> fails NoPlan<Task, Action> {
   claim if succeeds { inserts(state, current, task, result.nodes, methods, apply) }
 
-  Addition { under_way, search } = prepare(state, current, task, methods, apply)
+  PreparedAddition { under_way, search } = prepare(state, current, task, methods, apply)
   join(under_way, search.run_with_memory(methods, apply, key, budget))
 }
 
 // The nodes of the task that's under way, if there is one, and a search for all that follows it.
-data Addition<State: Owned + Copy, Task: Owned + Copy + Shown, Action: Owned + Copy + Shown> {
+data PreparedAddition<State: Owned + Copy, Task: Owned + Copy + Shown, Action: Owned + Copy + Shown> {
   under_way: List<Node<Task, Action>>,
   search: Search<State, Task, Action>,
 }
@@ -68,12 +68,12 @@ fn prepare<State: Owned + Copy, Task: Owned + Copy + Shown, Action: Owned + Copy
   task: Task,
   methods: Methods<State, Task, Action>,
   apply: Apply<State, Action>,
-) -> Addition<State, Task, Action> fails NoPlan<Task, Action> {
+) -> PreparedAddition<State, Task, Action> fails NoPlan<Task, Action> {
   spec reached = state_after(state, started(current), apply)
   claim if fails { reached is none and fails :exhausted(_) }
   claim if succeeds {
     identical(result.under_way, started(current))
-      and result.search.is_new()
+      and result.search.is_at_start()
       and reached is some(start)
       and identical(
         result.search.branch().goal,
@@ -87,7 +87,10 @@ fn prepare<State: Owned + Copy, Task: Owned + Copy + Shown, Action: Owned + Copy
   turn = carry_out(state, old_plans.note(nodes[..slot]), apply)
   var later = old_plans.note(nodes[slot..])
   mark_lapsed(edit later, turn, methods, apply)
-  Addition { under_way: nodes[..slot], search: Search.new(turn, [task], later, :every_task) }
+  PreparedAddition {
+    under_way: nodes[..slot],
+    search: Search.new(turn, [task], later, :every_task),
+  }
 }
 
 // Returns the state after the task that's under way. Nothing that's added could cure a refusal
@@ -97,7 +100,7 @@ fn carry_out<State: Owned + Copy, Task: Owned + Copy + Shown, Action: Owned + Co
   under_way: [OldNode<Task, Action>],
   apply: Apply<State, Action>,
 ) -> State fails NoPlan<Task, Action> {
-  spec reached = state_after(start, outline(under_way), apply)
+  spec reached = state_after(start, nodes_of(under_way), apply)
   claim if succeeds {
     identical(some(result), reached)
   } else {
@@ -106,9 +109,9 @@ fn carry_out<State: Owned + Copy, Task: Owned + Copy + Shown, Action: Owned + Co
 
   var state = copy start
   for at, each in under_way {
-    invariant identical(state_after(start, outline(under_way)[..at], apply), some(state))
+    invariant identical(state_after(start, nodes_of(under_way)[..at], apply), some(state))
 
-    proof plans.refusal_is_final(start, outline(under_way), at + 1, apply)
+    proof plans.refusal_is_final(start, nodes_of(under_way), at + 1, apply)
     :action(action) = each.node.kind else continue
     match apply(state, action) {
       :ok(next) => state = next
@@ -132,16 +135,16 @@ fn mark_lapsed<State: Owned + Copy, Task: Owned + Copy, Action: Owned + Copy>(
   methods: Methods<State, Task, Action>,
   apply: Apply<State, Action>,
 ) {
-  spec nodes = outline(old later)
+  spec nodes = nodes_of(old later)
   proved require is_well_noted(later) and every each in later { not each.has_lapsed }
-  claim identical(outline(later), nodes) and is_well_noted(later)
+  claim identical(nodes_of(later), nodes) and is_well_noted(later)
   claim every at, each in later {
     each.has_lapsed == has_lapsed(turn, nodes, at, methods, apply)
   }
 
   var state = copy turn
   for at in 0..later.size {
-    invariant identical(outline(later), nodes) and is_well_noted(later)
+    invariant identical(nodes_of(later), nodes) and is_well_noted(later)
     invariant identical(state_after(turn, nodes[..at], apply), some(state))
     invariant every i, each in later {
       each.has_lapsed == (i < at and has_lapsed(turn, nodes, i, methods, apply))

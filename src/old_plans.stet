@@ -3,7 +3,7 @@
 import ./goals { end_of, has_task_under_way, next_action, unfinished }
 import ./paths { Attempt, TaskPath }
 import ./plans { Node, Plan }
-import ./search { OldNode, is_well_noted, outline }
+import ./search { OldNode, is_well_noted, nodes_of }
 
 // `finished` counts the nodes of the finished tasks, and `is_under_way` is about the task after.
 pub data Progress { finished: Size, is_under_way: Bool }
@@ -54,7 +54,7 @@ proof fn skips_finished_tasks<Task: Owned + Copy, Action: Owned + Copy>(
 pub fn note<Task: Owned + Copy, Action: Owned + Copy>(
   nodes: [Node<Task, Action>],
 ) -> List<OldNode<Task, Action>> {
-  claim identical(outline(result), nodes) and is_well_noted(result)
+  claim identical(nodes_of(result), nodes) and is_well_noted(result)
   claim every each in result { not each.has_lapsed }
 
   ends = subtree_ends(nodes)

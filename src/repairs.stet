@@ -11,7 +11,7 @@ import ./domain { Apply, KeyOf, Methods }
 import ./goals { finishes, is_restart_point, next_action, redoes }
 import ./old_plans { Progress }
 import ./plans { Node, Plan }
-import ./search { OldNode, Search, is_well_noted, outline, skip_no_action }
+import ./search { OldNode, Search, is_well_noted, nodes_of, skip_no_action }
 import ./traces { NoPlan }
 
 // Returns a replacement for a plan whose first refused action is at `broken`. Finished tasks are
@@ -33,7 +33,7 @@ pub fn replan<State: Owned + Copy, Task: Owned + Copy + Shown, Action: Owned + C
     }
   }
 
-  Repair { search, working, is_under_way } = prepare(state, current, broken)
+  PreparedRepair { search, working, is_under_way } = prepare(state, current, broken)
   prove every kept: Size {
     every plan: List<Node<Task, Action>> {
       if finishes(state, current, kept, plan, methods, apply) {
@@ -61,14 +61,14 @@ pub fn replan_with_memory<State: Owned + Copy, Task: Owned + Copy + Shown + Key,
 ) -> Plan<Task, Action> fails NoPlan<Task, Action> {
   claim if succeeds { redoes(state, current, result.nodes, methods, apply) }
 
-  Repair { search, working, is_under_way } = prepare(state, current, broken)
+  PreparedRepair { search, working, is_under_way } = prepare(state, current, broken)
   var repaired = search.run_with_memory(methods, apply, key, budget, free_steps: working)
   if is_under_way { plans.mark_resumed(edit repaired) }
   repaired
 }
 
-// A repair that's ready to run. `working` is how many nodes come before the refused action.
-data Repair<State: Owned + Copy, Task: Owned + Copy + Shown, Action: Owned + Copy + Shown> {
+// `working` is how many nodes come before the refused action.
+data PreparedRepair<State: Owned + Copy, Task: Owned + Copy + Shown, Action: Owned + Copy + Shown> {
   search: Search<State, Task, Action>,
   working: Size,
   is_under_way: Bool,
@@ -78,13 +78,13 @@ fn prepare<State: Owned + Copy, Task: Owned + Copy + Shown, Action: Owned + Copy
   state: State,
   current: Plan<Task, Action>,
   broken: Size,
-) -> Repair<State, Task, Action> {
+) -> PreparedRepair<State, Task, Action> {
   Progress { finished, is_under_way } = old_plans.progress(current)
   working = broken - finished
   old_nodes = with_scopes(current.nodes[finished..], working, is_under_way)
   last_resorts: List<Size> = if is_under_way { restart_points(old_nodes) } else { [0] }
   search = Search<State, Task, Action>.new(state, [], old_nodes, :any_task, last_resorts)
-  Repair { search, working, is_under_way }
+  PreparedRepair { search, working, is_under_way }
 }
 
 // Returns a plan's unfinished nodes, each with the scopes that start there. `is_under_way` is about
@@ -94,11 +94,11 @@ fn with_scopes<Task: Owned + Copy, Action: Owned + Copy>(
   broken: Size,
   is_under_way: Bool,
 ) -> List<OldNode<Task, Action>> {
-  claim identical(outline(result), nodes) and is_well_noted(result)
+  claim identical(nodes_of(result), nodes) and is_well_noted(result)
 
   var old_nodes = old_plans.note(nodes)
   for at, node in nodes {
-    invariant identical(outline(old_nodes), nodes) and is_well_noted(old_nodes)
+    invariant identical(nodes_of(old_nodes), nodes) and is_well_noted(old_nodes)
 
     if node.kind is :task(_, _) {
       is_lasting = at < broken < old_nodes[at].end or (at == 0 and is_under_way)
@@ -126,11 +126,13 @@ fn restart_points<Task: Owned + Copy, Action: Owned + Copy>(
 ) -> List<Size> {
   proved require is_well_noted(old_nodes)
   claim skip_no_action(result, old_nodes)
-  claim every at in 0..old_nodes.size { result.has(at) == is_restart_point(outline(old_nodes), at) }
+  claim every at in 0..old_nodes.size {
+    result.has(at) == is_restart_point(nodes_of(old_nodes), at)
+  }
 
   next = old_nodes.find_where(each => each.node.kind is :action(_)) else panic("one was refused")
   last_done = old_nodes[..next].find_last_where(each => each.node.kind is :done(_)) else -1
-  prove next == next_action(outline(old_nodes))
+  prove next == next_action(nodes_of(old_nodes))
 
   var points = List<Size>()
   for at in 0..next + 1 {

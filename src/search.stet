@@ -100,19 +100,19 @@ pub fn Search.new(
 ) -> Search<State, Task, Action> {
   proved require is_well_noted(old_nodes) and skip_no_action(last_resorts, old_nodes)
   claim if last_resorts.is_empty() or (tasks.is_empty() and keeping == :any_task) {
-    result.is_new()
+    result.is_at_start()
   }
 
   claim identical(result.start.value, state) and result.branch().nodes.is_empty()
   claim every at in last_resorts {
-    earlier = outline(old_nodes)
+    earlier = nodes_of(old_nodes)
     result.is_waiting(Branch { nodes: earlier[..at], goal: Goal { state, earlier, at } })
   }
 
   claim identical(result.branch().goal, Goal {
     state,
     todo: at_depth(tasks.map(task => Item<Task, Action>.task(task)), 0),
-    earlier: outline(old_nodes),
+    earlier: nodes_of(old_nodes),
     keeping,
     lapsed: lapsed_in(old_nodes, keeping),
   })
@@ -139,7 +139,7 @@ pub fn Search.run(
   budget: Size,
   free_steps: Size = 0,
 ) -> Plan<Task, Action> fails NoPlan<Task, Action> {
-  claim if succeeds and (old self).is_new() {
+  claim if succeeds and (old self).is_at_start() {
     (old self).branch().goal.is_met_by(result.nodes, methods, apply)
       and state_after(old @start.value, result.nodes, apply) is not none
   }
@@ -177,7 +177,7 @@ pub fn Search.run(
 
   proof {
     unfold @branch().leads_to(@nodes, methods, apply)
-    if (old self).is_new() { (old self).finds_only_its_goal(@nodes, methods, apply) }
+    if (old self).is_at_start() { (old self).finds_only_its_goal(@nodes, methods, apply) }
   }
 
   plans.of(@nodes, steps)

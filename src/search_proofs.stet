@@ -57,7 +57,7 @@ spec fn Position.branch<State: Owned + Copy, Task: Owned + Copy, Action: Owned +
   goal = Goal<State, Task, Action> {
     state: @state.value,
     todo: todo_of(@agenda),
-    earlier: outline(old_nodes),
+    earlier: nodes_of(old_nodes),
     at: @next_old,
     keeping: @keeping,
     lapsed: lapsed_in(old_nodes, @keeping),
@@ -89,7 +89,7 @@ spec fn taking<State: Owned + Copy, Task: Owned + Copy, Action: Owned + Copy>(
 }
 
 pub spec fn Search.last_resort(self, at: Size) -> Branch<State, Task, Action> {
-  earlier = outline(@old_nodes)
+  earlier = nodes_of(@old_nodes)
   Branch {
     nodes: earlier[..min(at, earlier.size)],
     goal: Goal { state: @start.value, earlier, at },
@@ -102,7 +102,7 @@ spec fn todo_of<Task: Owned + Copy, Action: Owned + Copy>(
   agenda.items().map(job => Todo { item: job.item, depth: job.within.size() })
 }
 
-pub spec fn outline<Task: Owned + Copy, Action: Owned + Copy>(
+pub spec fn nodes_of<Task: Owned + Copy, Action: Owned + Copy>(
   old_nodes: [OldNode<Task, Action>],
 ) -> [Node<Task, Action>] {
   old_nodes.map(each => each.node)
@@ -120,7 +120,7 @@ pub spec fn is_well_noted<Task: Owned + Copy, Action: Owned + Copy>(
   old_nodes: [OldNode<Task, Action>],
 ) -> Bool {
   every at, each in old_nodes {
-    each.within.size() == each.node.depth and each.end == end_of(outline(old_nodes), at)
+    each.within.size() == each.node.depth and each.end == end_of(nodes_of(old_nodes), at)
   }
 }
 
@@ -180,7 +180,7 @@ pub proof fn Search.finds_only_its_goal(
   methods: Methods<State, Task, Action>,
   apply: Apply<State, Action>,
 ) {
-  require @is_new(), @may_find(plan, methods, apply)
+  require @is_at_start(), @may_find(plan, methods, apply)
   claim @branch().goal.is_met_by(plan, methods, apply)
   claim state_after(@start.value, plan, apply) is not none
 
@@ -195,7 +195,8 @@ pub proof fn Search.finds_only_its_goal(
   goal.replays(plan, methods, apply)
 }
 
-pub spec fn Search.is_new(self) -> Bool {
+// Whether the search has yet to take a step.
+pub spec fn Search.is_at_start(self) -> Bool {
   @nodes.is_empty()
     and @choices.is_empty()
     and identical(@position.state, @start)

@@ -17,13 +17,13 @@ pub fn Search.run_with_memory<State: Owned + Copy, Task: Owned + Copy + Shown + 
   budget: Size,
   free_steps: Size = 0,
 ) -> Plan<Task, Action> fails NoPlan<Task, Action> {
-  claim if succeeds and (old self).is_new() {
+  claim if succeeds and (old self).is_at_start() {
     (old self).branch().goal.is_met_by(result.nodes, methods, apply)
       and state_after(old @start.value, result.nodes, apply) is not none
   }
 
   spec is_complete =
-    (old self).is_new() and (old self).is_planning() and is_faithful(key, methods, apply)
+    (old self).is_at_start() and (old self).is_planning() and is_faithful(key, methods, apply)
   claim if is_complete and fails :exhausted(_) {
     every plan: List<Node<Task, Action>> {
       not (old self).branch().goal.is_met_by(plan, methods, apply)
@@ -81,7 +81,7 @@ pub fn Search.run_with_memory<State: Owned + Copy, Task: Owned + Copy + Shown + 
 
   proof {
     unfold @branch().leads_to(@nodes, methods, apply)
-    if (old self).is_new() { (old self).finds_only_its_goal(@nodes, methods, apply) }
+    if (old self).is_at_start() { (old self).finds_only_its_goal(@nodes, methods, apply) }
   }
 
   plans.of(@nodes, steps)
@@ -128,7 +128,7 @@ fn Search.step_with_memory<State: Owned + Copy, Task: Owned + Copy + Shown + Key
   }
 
   recalled = memory.enter(place, @nodes.size, @tracer.now)
-  spec is_new = recalled is none
+  spec is_unseen = recalled is none
   goes_on = match recalled {
     none => @step(methods, apply)
     some(recall) => @turn_back(recall, edit memory)
@@ -140,7 +140,7 @@ fn Search.step_with_memory<State: Owned + Copy, Task: Owned + Copy + Shown + Key
   proof if start.is_sound(methods, apply, key) and is_faithful(key, methods, apply) {
     next = Explorer { search: self, memory }
     start.stays_in_step(next, goes_on)
-    start.loses_no_plan(next, goes_on, is_new, methods, apply, key)
+    start.loses_no_plan(next, goes_on, is_unseen, methods, apply, key)
   }
 
   goes_on

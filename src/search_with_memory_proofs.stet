@@ -198,12 +198,12 @@ proof fn Explorer.may_turn_back(
   }
 }
 
-// `is_new` says whether the step searched its situation, or turned back from it.
+// `is_unseen` says whether the step searched its situation, or turned back from it.
 proof fn Explorer.loses_no_plan(
   self,
   next: Explorer<State, Task, Action, StateKey>,
   goes_on: Bool,
-  is_new: Bool,
+  is_unseen: Bool,
   methods: Methods<State, Task, Action>,
   apply: Apply<State, Action>,
   key: KeyOf<State, StateKey>,
@@ -217,10 +217,10 @@ proof fn Explorer.loses_no_plan(
   require @is_sound(methods, apply, key), is_faithful(key, methods, apply)
   require not before.items().is_empty(), next.search.goes_on_from(@search, goes_on)
   require if goes_on {
-    identical(next.memory.seen(), if is_new { @memory.seen() + [here] } else { @memory.seen() })
+    identical(next.memory.seen(), if is_unseen { @memory.seen() + [here] } else { @memory.seen() })
   }
 
-  require if is_new {
+  require if is_unseen {
     every size: Size {
       if before.can_end_in(size, methods, apply) {
         goes_on and next.search.can_end_in(size - 1, methods, apply)
@@ -243,7 +243,7 @@ proof fn Explorer.loses_no_plan(
       goes_on and next.search.can_end_in(size, methods, apply)
     }
   } by {
-    if is_new {
+    if is_unseen {
       prove every branch: Branch<State, Task, Action> {
         if branch.can_end_in(size - 1, methods, apply) { branch.can_end_in(size, methods, apply) }
       } by {
