@@ -6,9 +6,9 @@
 
 import ./domain { Apply, KeyOf, Methods }
 import ./goals { adding, has_lapsed, inserts, started, unstarted }
-import ./old_plans { Progress }
+import ./old_plans { OldNode, Progress, has_empty_method, is_well_noted, nodes_of }
 import ./plans { Node, Plan, state_after }
-import ./search { OldNode, Search, has_empty_method, is_well_noted, nodes_of }
+import ./search { Search }
 import ./tracer { Tracer }
 import ./traces { NoPlan }
 

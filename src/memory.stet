@@ -10,7 +10,7 @@ part memory_proofs
 
 import ./agendas { Agendas }
 import ./domain { Item }
-import ./search { OldNode }
+import ./old_plans { OldNode }
 
 pub data Place {
   // The situation: a state's key and all that's still to do, each by its number.

@@ -1,9 +1,32 @@
 // Reads a plan that's about to be changed: how far it has got, and how its nodes are nested.
 
+import ./domain { Method }
 import ./goals { end_of, has_task_under_way, next_action, unfinished }
 import ./paths { Attempt, TaskPath }
 import ./plans { Node, Plan }
-import ./search { OldNode, is_well_noted, nodes_of }
+
+// A node of a plan that's being repaired, or added to.
+pub data OldNode<Task: Owned, Action: Owned> {
+  node: Node<Task, Action>,
+  within: TaskPath<Task>,
+  // The position just after all that's under it.
+  end: Size,
+  // The scopes that start at this node, widest first.
+  scopes: List<Scope> = [],
+  // Whether this is a method with no items that wouldn't hold now even if the plan were left as it
+  // is. Only a search that has to keep every task goes by that.
+  has_lapsed: Bool = false,
+}
+
+// A stretch of the old plan that may be planned afresh.
+pub type Scope =
+  // One task, until the search has got through it. If these lasted longer, each task that worked
+  // would double the cost of a later dead end.
+  | task
+  // One task, for as long as the search goes on.
+  | lasting_task
+  // Every task from here to the end of the plan.
+  | rest
 
 // `finished` counts the nodes of the finished tasks, and `is_under_way` is about the task after.
 pub data Progress { finished: Size, is_under_way: Bool }
@@ -99,4 +122,37 @@ pub fn subtree_ends<Task: Owned + Copy, Action: Owned + Copy>(
   }
 
   ends
+}
+
+// Whether a kept method with no items holds, given what its task is offered. Any such method will
+// do, since a name such as "already have 4" can change with the state.
+pub fn has_empty_method<Task: Owned, Action: Owned>(methods: [Method<Task, Action>]) -> Bool {
+  methods.any(each => each.items.is_empty())
+}
+
+pub spec fn nodes_of<Task: Owned + Copy, Action: Owned + Copy>(
+  old_nodes: [OldNode<Task, Action>],
+) -> [Node<Task, Action>] {
+  old_nodes.map(each => each.node)
+}
+
+// Whether what's noted beside each old node is true of it.
+pub spec fn is_well_noted<Task: Owned + Copy, Action: Owned + Copy>(
+  old_nodes: [OldNode<Task, Action>],
+) -> Bool {
+  every at, each in old_nodes {
+    each.within.size() == each.node.depth and each.end == end_of(nodes_of(old_nodes), at)
+  }
+}
+
+// Whether some positions are in order, and no action that's still to do comes before any of them.
+pub spec fn skip_no_action<Task: Owned, Action: Owned>(
+  points: [Size],
+  old_nodes: [OldNode<Task, Action>],
+) -> Bool {
+  every i, point in points {
+    point < old_nodes.size
+      and every at in 0..point { old_nodes[at].node.kind is not :action(_) }
+      and every j in 0..i { points[j] <= point }
+  }
 }

@@ -9,9 +9,9 @@
 
 import ./domain { Apply, KeyOf, Methods }
 import ./goals { finishes, is_restart_point, next_action, redoes }
-import ./old_plans { Progress }
+import ./old_plans { OldNode, Progress, is_well_noted, nodes_of, skip_no_action }
 import ./plans { Node, Plan }
-import ./search { OldNode, Search, is_well_noted, nodes_of, skip_no_action }
+import ./search { Search }
 import ./traces { NoPlan }
 
 // Returns a replacement for a plan whose first refused action is at `broken`. Finished tasks are

@@ -5,35 +5,13 @@ part search_proofs, search_with_memory, search_with_memory_proofs
 
 import ./branches { Branch }
 import ./domain { Applied, Apply, Item, Method, Methods }
-import ./goals { Goal, Keeping, Todo, at_depth, end_of }
+import ./goals { Goal, Keeping, Todo, at_depth }
+import ./old_plans { OldNode, Scope, has_empty_method, is_well_noted, nodes_of, skip_no_action }
 import ./paths { Attempt, TaskPath }
 import ./plans { Node, NodeKind, Plan, state_after }
 import ./stack { Stack }
 import ./tracer { Tracer }
 import ./traces { Cause, NoPlan }
-
-// A node of a plan that's being repaired, or added to.
-pub data OldNode<Task: Owned, Action: Owned> {
-  node: Node<Task, Action>,
-  within: TaskPath<Task>,
-  // The position just after all that's under it.
-  end: Size,
-  // The scopes that start at this node, widest first.
-  scopes: List<Scope> = [],
-  // Whether this is a method with no items that wouldn't hold now even if the plan were left as it
-  // is. Only a search that has to keep every task goes by that.
-  has_lapsed: Bool = false,
-}
-
-// A stretch of the old plan that may be planned afresh.
-pub type Scope =
-  // One task, until the search has got through it. If these lasted longer, each task that worked
-  // would double the cost of a later dead end.
-  | task
-  // One task, for as long as the search goes on.
-  | lasting_task
-  // Every task from here to the end of the plan.
-  | rest
 
 // An item that's waiting its turn, and the tasks that it's a part of.
 data Job<Task: Owned, Action: Owned> { item: Item<Task, Action>, within: TaskPath<Task> }
@@ -327,11 +305,6 @@ fn Search.has_to_be_checked(self, at: Size) -> Bool {
     :tasks_with_items => true
     :any_task | :no_task => false
   }
-}
-
-// Any will do for a kept one, since a name such as "already have 4" can change with the state.
-pub fn has_empty_method<Task: Owned, Action: Owned>(methods: [Method<Task, Action>]) -> Bool {
-  methods.any(each => each.items.is_empty())
 }
 
 fn Search.absorb(edit self, take answer: Answer<State, Task, Action>) -> Bool {

@@ -102,26 +102,11 @@ spec fn todo_of<Task: Owned + Copy, Action: Owned + Copy>(
   agenda.items().map(job => Todo { item: job.item, depth: job.within.size() })
 }
 
-pub spec fn nodes_of<Task: Owned + Copy, Action: Owned + Copy>(
-  old_nodes: [OldNode<Task, Action>],
-) -> [Node<Task, Action>] {
-  old_nodes.map(each => each.node)
-}
-
 pub spec fn lapsed_in<Task: Owned + Copy, Action: Owned + Copy>(
   old_nodes: [OldNode<Task, Action>],
   keeping: Keeping,
 ) -> [Bool] {
   if keeping == :every_task { old_nodes.map(each => each.has_lapsed) } else { [] }
-}
-
-// Whether what's noted beside each old node is true of it.
-pub spec fn is_well_noted<Task: Owned + Copy, Action: Owned + Copy>(
-  old_nodes: [OldNode<Task, Action>],
-) -> Bool {
-  every at, each in old_nodes {
-    each.within.size() == each.node.depth and each.end == end_of(nodes_of(old_nodes), at)
-  }
 }
 
 // Whether each choice goes back to a part of the plan, and no further than those before it.
@@ -159,18 +144,6 @@ spec fn Search.has_the_inputs_of(self, other: Search<State, Task, Action>) -> Bo
 spec fn Search.next_depth(self) -> Size {
   if @position.agenda.peek() is some(job) { return job.within.size() }
   @old_nodes.get(@position.next_old)?.node.depth else 0
-}
-
-// Whether some positions are in order, and no action that's still to do comes before any of them.
-pub spec fn skip_no_action<Task: Owned, Action: Owned>(
-  points: [Size],
-  old_nodes: [OldNode<Task, Action>],
-) -> Bool {
-  every i, point in points {
-    point < old_nodes.size
-      and every at in 0..point { old_nodes[at].node.kind is not :action(_) }
-      and every j in 0..i { points[j] <= point }
-  }
 }
 
 // A new search can only find plans that meet the goal it was given.
