@@ -63,7 +63,7 @@ pub fn plan<State: Owned + Copy, Task: Owned + Copy + Shown, Action: Owned + Cop
   claim if succeeds { result.steps <= budget }
   claim if fails :out_of_steps(details) { details.steps == budget }
 
-  Search<State, Task, Action>.new(state, tasks).run(methods, apply, budget)
+  Search<State, Task, Action>.new(state, tasks, :planning).run(methods, apply, budget)
 }
 
 // Plans as `plan` does, but turns back from any situation that it has been in before. A situation
@@ -89,7 +89,8 @@ pub fn plan_with_memory<State: Owned + Copy, Task: Owned + Copy + Shown + Key, A
   claim if succeeds { result.steps <= budget }
   claim if fails :out_of_steps(details) { details.steps == budget }
 
-  Search<State, Task, Action>.new(state, tasks).run_with_memory(methods, apply, key, budget)
+  Search<State, Task, Action>.new(state, tasks, :planning)
+    .run_with_memory(methods, apply, key, budget)
 }
 
 // Makes the rest of a plan work from `state`, which is how the world is now. If it already does,

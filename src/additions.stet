@@ -85,11 +85,11 @@ fn prepare<State: Owned + Copy, Task: Owned + Copy + Shown, Action: Owned + Copy
   nodes = current.nodes[finished..]
   slot = if is_under_way { old_plans.subtree_ends(nodes)[0] } else { 0 }
   turn = carry_out(state, old_plans.note(nodes[..slot]), apply)
-  var later = old_plans.note(nodes[slot..])
-  mark_lapsed(edit later, turn, methods, apply)
+  later = old_plans.note(nodes[slot..])
+  lapsed = find_lapsed(turn, later, methods, apply)
   PreparedAddition {
     under_way: nodes[..slot],
-    search: Search.new(turn, [task], later, :every_task),
+    search: Search.new(turn, [task], :adding(lapsed), later),
   }
 }
 
@@ -126,28 +126,25 @@ fn carry_out<State: Owned + Copy, Task: Owned + Copy + Shown, Action: Owned + Co
   state
 }
 
-// The new task mustn't undo what a later method with no items counted on. But it isn't to blame for
-// one that the world has already undone, and since repair leaves that alone, no task could ever be
-// added.
-fn mark_lapsed<State: Owned + Copy, Task: Owned + Copy, Action: Owned + Copy>(
-  edit later: List<OldNode<Task, Action>>,
+// Returns whether each later node is a method with no items that the world has already undone. The
+// new task isn't to blame for those, and since repair leaves them alone, no task could ever be
+// added if they had to hold.
+fn find_lapsed<State: Owned + Copy, Task: Owned + Copy, Action: Owned + Copy>(
   turn: State,
+  later: [OldNode<Task, Action>],
   methods: Methods<State, Task, Action>,
   apply: Apply<State, Action>,
-) {
-  spec nodes = nodes_of(old later)
-  proved require is_well_noted(later) and every each in later { not each.has_lapsed }
-  claim identical(nodes_of(later), nodes) and is_well_noted(later)
-  claim every at, each in later {
-    each.has_lapsed == has_lapsed(turn, nodes, at, methods, apply)
-  }
+) -> List<Bool> {
+  spec nodes = nodes_of(later)
+  proved require is_well_noted(later)
+  claim result.size == later.size
+    and every at, is_lapsed in result { is_lapsed == has_lapsed(turn, nodes, at, methods, apply) }
 
-  var state = copy turn
+  var lapsed = List.filled(later.size, false), state = copy turn
   for at in 0..later.size {
-    invariant identical(nodes_of(later), nodes) and is_well_noted(later)
     invariant identical(state_after(turn, nodes[..at], apply), some(state))
-    invariant every i, each in later {
-      each.has_lapsed == (i < at and has_lapsed(turn, nodes, i, methods, apply))
+    invariant lapsed.size == later.size and every i, is_lapsed in lapsed {
+      is_lapsed == (i < at and has_lapsed(turn, nodes, i, methods, apply))
     }
 
     prove every i in at + 1..nodes.size {
@@ -160,14 +157,16 @@ fn mark_lapsed<State: Owned + Copy, Task: Owned + Copy, Action: Owned + Copy>(
 
     match later[at].node.kind {
       :action(action) => {
-        :ok(next) = apply(state, action) else return
+        :ok(next) = apply(state, action) else return lapsed
         state = next
       }
       :task(task, _) if later[at].end == at + 1 =>
-        later[at].has_lapsed = not has_empty_method(methods(state, task))
+        lapsed[at] = not has_empty_method(methods(state, task))
       :task(_, _) | :done(_) => {}
     }
   }
+
+  lapsed
 }
 
 fn join<Task: Owned + Copy + Shown, Action: Owned + Copy + Shown>(

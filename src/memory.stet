@@ -58,13 +58,15 @@ data Frame {
   failure: Failure? = none,
 }
 
-// The old plan from some position on. `is_fixed` if it starts with a task that can only be kept.
-data OldRest { agenda: Size, next_task: Size?, is_fixed: Bool = false }
+// The old plan from some position on.
+data OldRest { agenda: Size, next_task: Size? }
 
 pub type Memory<StateKey: Owned + Copy + Key, Task: Owned + Copy + Key, Action: Owned + Copy + Key> {
   keys: Map<StateKey, ()> = Map(),
   agendas: Agendas<Task, Action>,
   old_rests: List<OldRest>,
+  // Whether the old plan's tasks can only be kept, as in an addition.
+  are_old_tasks_fixed: Bool,
   visits: Map<Place, Status> = Map(),
   path: List<Frame> = [],
   // The visits that are `:unsettled`.
@@ -73,7 +75,10 @@ pub type Memory<StateKey: Owned + Copy + Key, Task: Owned + Copy + Key, Action: 
   kept: List<Size> = [],
 }
 
-pub fn Memory.new(old_nodes: [OldNode<Task, Action>]) -> Memory<StateKey, Task, Action> {
+pub fn Memory.new(
+  old_nodes: [OldNode<Task, Action>],
+  are_old_tasks_fixed: Bool,
+) -> Memory<StateKey, Task, Action> {
   claim if old_nodes.is_empty() { result.is_for_planning() and result.is_blank() }
 
   var numbered = Agendas<Task, Action>()
@@ -85,7 +90,6 @@ pub fn Memory.new(old_nodes: [OldNode<Task, Action>]) -> Memory<StateKey, Task, 
       :task(task, _) => OldRest {
         agenda: numbered.prepend(:task(task), after.agenda),
         next_task: at,
-        is_fixed: each.scopes.is_empty(),
       }
       :action(action) => OldRest {
         agenda: numbered.prepend(:action(action), after.agenda),
@@ -95,7 +99,7 @@ pub fn Memory.new(old_nodes: [OldNode<Task, Action>]) -> Memory<StateKey, Task, 
     }
   }
 
-  Memory { agendas: numbered, old_rests }
+  Memory { agendas: numbered, old_rests, are_old_tasks_fixed }
 }
 
 // Of the `scheduled` items that come before the old plan goes on at `next_old`, how many have been
@@ -243,14 +247,13 @@ fn Memory.leave(edit self, dead_end: Size) {
   frame = @path.pop() else panic("there's a step to leave")
   kept_task = @task_kept_at(frame.place)
   if kept_task is not none and @kept.last() == kept_task { _ = @kept.pop() }
-  is_fixed = kept_task is some(at) and @old_rests[at].is_fixed
 
   var failure = frame.failure else Failure {
     unreached,
     unreached_afresh: unreached,
     stop: if frame.visit is none {
       :circle(dead_end)
-    } else if kept_task is none or is_fixed {
+    } else if kept_task is none or @are_old_tasks_fixed {
       :obstacle(dead_end)
     } else {
       :withdrawn
@@ -260,7 +263,7 @@ fn Memory.leave(edit self, dead_end: Size) {
   // A kept task is planned afresh next, which is a step of its own, unless it's fixed or the search
   // got through it.
   if kept_task is not none {
-    is_replanned = not is_fixed and failure.unreached >= unreached
+    is_replanned = not @are_old_tasks_fixed and failure.unreached >= unreached
     failure.unreached_afresh = if is_replanned { unreached } else { none }
   }
 

@@ -11,22 +11,7 @@ pub data OldNode<Task: Owned, Action: Owned> {
   within: TaskPath<Task>,
   // The position just after all that's under it.
   end: Size,
-  // The scopes that start at this node, widest first.
-  scopes: List<Scope> = [],
-  // Whether this is a method with no items that wouldn't hold now even if the plan were left as it
-  // is. Only a search that has to keep every task goes by that.
-  has_lapsed: Bool = false,
 }
-
-// A stretch of the old plan that may be planned afresh.
-pub type Scope =
-  // One task, until the search has got through it. If these lasted longer, each task that worked
-  // would double the cost of a later dead end.
-  | task
-  // One task, for as long as the search goes on.
-  | lasting_task
-  // Every task from here to the end of the plan.
-  | rest
 
 // `finished` counts the nodes of the finished tasks, and `is_under_way` is about the task after.
 pub data Progress { finished: Size, is_under_way: Bool }
@@ -73,12 +58,11 @@ proof fn skips_finished_tasks<Task: Owned + Copy, Action: Owned + Copy>(
   if from < task { skips_finished_tasks(nodes, end_of(nodes, from), task, done) }
 }
 
-// Returns some whole top-level tasks as a search follows them, with no scopes.
+// Returns some whole top-level tasks as a search follows them.
 pub fn note<Task: Owned + Copy, Action: Owned + Copy>(
   nodes: [Node<Task, Action>],
 ) -> List<OldNode<Task, Action>> {
   claim identical(nodes_of(result), nodes) and is_well_noted(result)
-  claim every each in result { not each.has_lapsed }
 
   ends = subtree_ends(nodes)
   var old_nodes = List<OldNode<Task, Action>>(), within = TaskPath<Task>()
@@ -87,7 +71,6 @@ pub fn note<Task: Owned + Copy, Action: Owned + Copy>(
       identical(each.node, nodes[i])
         and each.within.size() == each.node.depth
         and each.end == ends[i]
-        and not each.has_lapsed
     }
 
     while within.size() > node.depth { _ = within.pop() }

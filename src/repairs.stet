@@ -11,6 +11,7 @@ import ./domain { Apply, KeyOf, Methods }
 import ./goals { finishes, is_restart_point, next_action, redoes }
 import ./old_plans { OldNode, Progress, is_well_noted, nodes_of, skip_no_action }
 import ./plans { Node, Plan }
+import ./purposes { Scope }
 import ./search { Search }
 import ./traces { NoPlan }
 
@@ -81,41 +82,37 @@ fn prepare<State: Owned + Copy, Task: Owned + Copy + Shown, Action: Owned + Copy
 ) -> PreparedRepair<State, Task, Action> {
   Progress { finished, is_under_way } = old_plans.progress(current)
   working = broken - finished
-  old_nodes = with_scopes(current.nodes[finished..], working, is_under_way)
+  old_nodes = old_plans.note(current.nodes[finished..])
+  scopes = list_scopes(old_nodes, working, is_under_way)
   last_resorts: List<Size> = if is_under_way { restart_points(old_nodes) } else { [0] }
-  search = Search<State, Task, Action>.new(state, [], old_nodes, :any_task, last_resorts)
+  search = Search<State, Task, Action>.new(state, [], :repairing(scopes), old_nodes, last_resorts)
   PreparedRepair { search, working, is_under_way }
 }
 
-// Returns a plan's unfinished nodes, each with the scopes that start there. `is_under_way` is about
-// the first task.
-fn with_scopes<Task: Owned + Copy, Action: Owned + Copy>(
-  nodes: [Node<Task, Action>],
+// Returns the scopes that start at each node, widest first. `is_under_way` is about the first task.
+fn list_scopes<Task: Owned + Copy, Action: Owned + Copy>(
+  old_nodes: [OldNode<Task, Action>],
   broken: Size,
   is_under_way: Bool,
-) -> List<OldNode<Task, Action>> {
-  claim identical(nodes_of(result), nodes) and is_well_noted(result)
-
-  var old_nodes = old_plans.note(nodes)
-  for at, node in nodes {
-    invariant identical(nodes_of(old_nodes), nodes) and is_well_noted(old_nodes)
-
-    if node.kind is :task(_, _) {
-      is_lasting = at < broken < old_nodes[at].end or (at == 0 and is_under_way)
-      old_nodes[at].scopes.push(if is_lasting { :lasting_task } else { :task })
+) -> List<List<Scope>> {
+  var scopes = List.filled(old_nodes.size, List<Scope>())
+  for at, each in old_nodes {
+    if each.node.kind is :task(_, _) {
+      is_lasting = at < broken < each.end or (at == 0 and is_under_way)
+      scopes[at].push(if is_lasting { :lasting_task } else { :task })
     }
   }
 
   // Past a top-level task, the repair widens to all those that haven't been started. Starting over
   // on one that's under way could repeat its actions, so for another's sake that comes later.
   second = old_nodes[0].end
-  if is_under_way and second < nodes.size and old_nodes[second].end < nodes.size {
-    old_nodes[second].scopes.insert(0, :rest)
+  if is_under_way and second < old_nodes.size and old_nodes[second].end < old_nodes.size {
+    scopes[second].insert(0, :rest)
   }
 
   // The last resort would only repeat this.
-  if not is_under_way and second == nodes.size { old_nodes[0].scopes.clear() }
-  old_nodes
+  if not is_under_way and second == old_nodes.size { scopes[0].clear() }
+  scopes
 }
 
 // Returns the positions from which everything can be planned afresh without skipping an action or

@@ -5,10 +5,11 @@ part search_proofs, search_with_memory, search_with_memory_proofs
 
 import ./branches { Branch }
 import ./domain { Applied, Apply, Item, Method, Methods }
-import ./goals { Goal, Keeping, Todo, at_depth }
-import ./old_plans { OldNode, Scope, has_empty_method, is_well_noted, nodes_of, skip_no_action }
+import ./goals { Goal, Todo, at_depth }
+import ./old_plans { OldNode, has_empty_method, is_well_noted, nodes_of, skip_no_action }
 import ./paths { Attempt, TaskPath }
 import ./plans { Node, NodeKind, Plan, state_after }
+import ./purposes { Purpose, Scope, Stage }
 import ./stack { Stack }
 import ./tracer { Tracer }
 import ./traces { Cause, NoPlan }
@@ -22,7 +23,7 @@ data Position<State: Owned, Task: Owned, Action: Owned> {
   agenda: Stack<Job<Task, Action>>,
   // Where the old plan goes on, once the agenda is empty.
   next_old: Size = 0,
-  keeping: Keeping,
+  stage: Stage,
 }
 
 type Alternative<Task: Owned, Action: Owned> =
@@ -50,6 +51,7 @@ pub type Answer<State: Owned, Task: Owned, Action: Owned> =
 
 pub type Search<State: Owned + Copy, Task: Owned + Copy + Shown, Action: Owned + Copy + Shown> {
   pub readonly start: Frozen<State>,
+  purpose: Purpose,
   // The plan so far.
   nodes: List<Node<Task, Action>> = [],
   position: Position<State, Task, Action>,
@@ -63,21 +65,24 @@ pub type Search<State: Owned + Copy, Task: Owned + Copy + Shown, Action: Owned +
   // The positions from which to replan the rest of the old plan, once all else has failed. They're
   // in order, the last is tried first, and no action that's still to do comes before one.
   last_resorts: List<Size>,
+  // In an addition, the new task, with the method that's being tried for it.
+  added_task: Attempt<Task>? = none,
   tracer: Tracer<Task, Action>,
 }
   claim is_well_noted(@old_nodes) and skip_no_action(@last_resorts, @old_nodes)
-  claim @position.next_old <= @old_nodes.size and are_nested(@choices, @nodes.size, @old_nodes)
+  claim @position.next_old <= @old_nodes.size
+    and are_nested(@choices, @nodes.size, @old_nodes, @purpose)
 
 // Starts a search that plans `tasks`, and then follows `old_nodes`.
 pub fn Search.new(
   state: State,
   tasks: [Task],
+  take purpose: Purpose,
   take old_nodes: List<OldNode<Task, Action>> = [],
-  keeping: Keeping = :no_task,
   take last_resorts: List<Size> = [],
 ) -> Search<State, Task, Action> {
   proved require is_well_noted(old_nodes) and skip_no_action(last_resorts, old_nodes)
-  claim if last_resorts.is_empty() or (tasks.is_empty() and keeping == :any_task) {
+  claim if last_resorts.is_empty() or (tasks.is_empty() and purpose is :repairing(_)) {
     result.is_at_start()
   }
 
@@ -91,15 +96,21 @@ pub fn Search.new(
     state,
     todo: at_depth(tasks.map(task => Item<Task, Action>.task(task)), 0),
     earlier: nodes_of(old_nodes),
-    keeping,
-    lapsed: lapsed_in(old_nodes, keeping),
+    keeping: purpose.keeping(purpose.first_stage()),
+    lapsed: purpose.lapsed(purpose.first_stage()),
   })
 
   start = Frozen.of(state)
-  var position = Position<State, Task, Action> { state: start, agenda: Stack(), keeping }
+  var position = Position<State, Task, Action> {
+    state: start,
+    agenda: Stack(),
+    stage: purpose.first_stage(),
+  }
+
   position.schedule(tasks.map(task => :task(task)), TaskPath())
   Search {
     start,
+    purpose,
     position,
     tracer: Tracer(tasks.size + old_nodes.size),
     reached_at: List.filled(old_nodes.size, Size(0)),
@@ -179,22 +190,14 @@ fn Search.out_of_steps(self, steps: Size) -> NoPlan<Task, Action> {
     :action(action) | :done(action) => :action(action)
   }
 
-  @tracer.out_of_steps(steps, item, next.within, @added_task())
+  @tracer.out_of_steps(steps, item, next.within, @added_task)
 }
 
-// If a task is being added, returns it with the method that's being tried for it.
-fn Search.added_task(self) -> Attempt<Task>? {
-  if @position.keeping != :every_task { return none }
-  :task(task, method) = @nodes[0].kind else panic("the new task comes first")
-  Attempt { task, method }
-}
-
-// Notes a dead end at the item that has just been taken up.
-fn Search.record(edit self, take cause: Cause<Task, Action>, within: TaskPath<Task>) {
+// Notes a dead end at the item that has just been taken up. `is_old` if that's an old plan's node.
+fn Search.record(edit self, take cause: Cause<Task, Action>, within: TaskPath<Task>, is_old: Bool) {
   claim identical(self, Search { ..old self, tracer: @tracer })
 
-  after_adding = if @position.next_old > 0 { @added_task() } else { none }
-  @tracer.record(cause, within, @waiting(), after_adding)
+  @tracer.record(cause, within, @waiting(), after_adding: if is_old { @added_task } else { none })
 }
 
 // Takes up one task or action. Returns false if there's nothing left to try.
@@ -268,7 +271,7 @@ fn Search.step(
   goes_on
 }
 
-// Asks about the next item. This is the only place where the search calls `methods` or `apply`.
+// Asks about the next item. The search calls `methods` and `apply` only from here.
 fn Search.consult(
   self,
   methods: Methods<State, Task, Action>,
@@ -276,37 +279,38 @@ fn Search.consult(
 ) -> Answer<State, Task, Action> {
   claim @branch().is_answered_by(result, methods, apply) and @branch().has_next_at(@next_depth())
 
-  state = @position.state.value
-  if @position.agenda.peek() is some(job) {
-    return match job.item {
-      :task(task) => :offered(task, methods(state, task))
-      :action(action) => :applied(action, apply(state, action))
-    }
+  job = @position.agenda.peek() else return @consult_old_node(methods, apply)
+  match job.item {
+    :task(task) => :offered(task, methods(@position.state.value, task))
+    :action(action) => :applied(action, apply(@position.state.value, action))
   }
+}
 
+fn Search.consult_old_node(
+  self,
+  methods: Methods<State, Task, Action>,
+  apply: Apply<State, Action>,
+) -> Answer<State, Task, Action> {
+  state = @position.state.value
   at = @position.next_old
   kind = @old_nodes[at].node.kind
   match kind {
     :action(action) => :applied(action, apply(state, action))
-    :task(task, _) if @position.keeping == :no_task => :offered(task, methods(state, task))
-    :task(task, name) if @has_to_be_checked(at) => if has_empty_method(methods(state, task)) {
-      :kept(kind)
-    } else {
-      :withdrawn(Attempt { task, method: name })
+    :done(_) => :kept(kind)
+    :task(task, name) => match @position.stage {
+      :unchanged => :kept(kind)
+      :changed => {
+        has_items = @old_nodes[at].end > at + 1
+        holds = has_items or @purpose.excuses(at) or has_empty_method(methods(state, task))
+        if holds { :kept(kind) } else { :withdrawn(Attempt { task, method: name }) }
+      }
+      :afresh => :offered(task, methods(state, task))
     }
-    :task(_, _) | :done(_) => :kept(kind)
   }
 }
 
-// Whether an old task's method has no items, and something that's changed may have made it untrue.
-fn Search.has_to_be_checked(self, at: Size) -> Bool {
-  @old_nodes[at].end == at + 1 and match @position.keeping {
-    :every_task => not @old_nodes[at].has_lapsed
-    :tasks_with_items => true
-    :any_task | :no_task => false
-  }
-}
-
+// Moves past the next item, and goes on as its answer allows. Returns false if there's nothing left
+// to try.
 fn Search.absorb(edit self, take answer: Answer<State, Task, Action>) -> Bool {
   spec before = (old self).branch()
 
@@ -328,6 +332,7 @@ fn Search.absorb(edit self, take answer: Answer<State, Task, Action>) -> Bool {
 
   claim @has_the_inputs_of(old self) and if result { @is_past_its_choices() }
 
+  is_old = @position.agenda.size() == 0
   within = @take_up_next()
   match take answer {
     :kept(kind) => {
@@ -335,11 +340,11 @@ fn Search.absorb(edit self, take answer: Answer<State, Task, Action>) -> Bool {
       true
     }
     :withdrawn(attempt) => {
-      // In a repair this isn't a dead end, since the task's own scope is the next choice.
-      if @position.keeping == :every_task {
+      // Otherwise this isn't a dead end, since the task's own scope is the next choice.
+      if @purpose.are_old_tasks_fixed() {
         var inside = within
         inside.push(attempt, @tracer.now, @waiting())
-        @record(:no_longer_holds(attempt), inside)
+        @record(:no_longer_holds(attempt), inside, is_old)
       }
 
       @take_choice()
@@ -350,11 +355,11 @@ fn Search.absorb(edit self, take answer: Answer<State, Task, Action>) -> Bool {
       true
     }
     :applied(action, :refused(reason)) => {
-      @record(:refused(action, reason), within)
+      @record(:refused(action, reason), within, is_old)
       @take_choice()
     }
     :offered(task, methods) => {
-      if methods.is_empty() { @record(:no_method(task), within) }
+      if methods.is_empty() { @record(:no_method(task), within, is_old) }
       @offer_methods(task, methods, within)
       @take_choice()
     }
@@ -371,21 +376,20 @@ fn Search.take_up_next(edit self) -> TaskPath<Task> {
     }
   }
 
-  if @position.agenda.pop() is some(job) {
-    @tracer.advance(@waiting())
-    return job.within
-  }
+  job = @position.agenda.pop() else return @take_up_old_node()
+  @tracer.advance(@waiting())
+  job.within
+}
 
+fn Search.take_up_old_node(edit self) -> TaskPath<Task> {
   at = @position.next_old
-  end = @old_nodes[at].end
   @position.next_old += 1
   @tracer.advance(@waiting())
-  if @position.keeping is :any_task | :tasks_with_items {
-    @reached_at[at] = @tracer.now
-    @drop_expired_choices()  // This frees their states.
-    @offer_scopes(at)
-  } else if @position.keeping == :no_task and @old_nodes[at].node.kind is :task(_, _) {
-    @position.next_old = end
+  match @position.stage {
+    :unchanged | :changed => @offer_scopes(at)
+    :afresh => if @old_nodes[at].node.kind is :task(_, _) {
+      @position.next_old = @old_nodes[at].end
+    }
   }
 
   @reached_count = max(@reached_count, at + 1)
@@ -393,18 +397,24 @@ fn Search.take_up_next(edit self) -> TaskPath<Task> {
   @old_nodes[at].within
 }
 
+// If this is a repair, notes that it has reached an old node, and may replan from there.
 fn Search.offer_scopes(edit self, at: Size) {
-  proved require @position.agenda.size() == 0 and not @position.keeping.is_settled()
+  proved require @position.agenda.size() == 0 and @position.stage != :afresh
   claim @is_level_with(old self) and @has_all_that_lasts_of(old self)
   claim every branch: Branch<State, Task, Action> {
     if @is_waiting(branch) {
       (old self).is_waiting(branch)
-        or identical(branch, @branch().replanning_task(at))
-        or identical(branch, @branch().replanning_rest(at))
+        or (@purpose is :repairing(_)
+          and (identical(branch, @branch().replanning_task(at))
+            or identical(branch, @branch().replanning_rest(at))))
     }
   }
 
-  OldNode { within, scopes, .. } = copy @old_nodes[at]
+  :repairing(all_scopes) = @purpose else return
+  scopes = copy all_scopes[at]
+  within = copy @old_nodes[at].within
+  @reached_at[at] = @tracer.now
+  @drop_expired_choices()  // This frees their states.
   for scope in scopes { @offer(:replan(scope, at), within) }
 }
 
@@ -426,10 +436,10 @@ fn Search.offer_methods(
 }
 
 fn Search.offer(edit self, take alternative: Alternative<Task, Action>, within: TaskPath<Task>) {
-  proved require alternative is not :replan(:task, _) or @position.keeping != :no_task
+  proved require alternative is not :replan(:task, _) or @position.stage != :afresh
   proved require if alternative is :replan(_, at) {
     @position.agenda.size() == 0
-      and @position.keeping != :every_task
+      and @purpose is :repairing(_)
       and at < @old_nodes.size
       and within.size() == @old_nodes[at].node.depth
   }
@@ -474,20 +484,22 @@ fn Search.take_choice(edit self) -> Bool {
     :method(task, method) => {
       @tracer.branch(offered_at, @waiting(), method.items.size)
       @nodes.push(Node { depth: within.size(), kind: :task(task, method.name) })
+      attempt = Attempt { task, method: method.name }
+      if @purpose is :adding(_) and within.size() == 0 { @added_task = attempt }
       var inside = within
-      inside.push(Attempt { task, method: method.name }, @tracer.now, @waiting())
+      inside.push(attempt, @tracer.now, @waiting())
       @position.schedule(method.items, inside)
     }
     :replan(:task | :lasting_task, at) => {
       :task(task, _) = @old_nodes[at].node.kind else panic("only a task can be replanned")
       @position.next_old = @old_nodes[at].end
-      if @position.keeping == :any_task { @position.keeping = :tasks_with_items }
+      if @position.stage == :unchanged { @position.stage = :changed }
       @tracer.branch(offered_at, @waiting(), 1)
       @position.schedule([:task(task)], within)
     }
     :replan(:rest, at) => {
       @position.next_old = at
-      @position.keeping = :no_task
+      @position.stage = :afresh
       @tracer.branch(offered_at, @waiting(), 0)
     }
   }
@@ -507,7 +519,7 @@ fn Search.offer_last_resorts(edit self) {
   latest = @last_resorts.last() else return
   @nodes = @old_nodes[..latest].map(each => each.node)
   @choices = @last_resorts.map(at => Choice {
-    position: Position { state: @start, agenda: Stack(), next_old: at, keeping: :no_task },
+    position: Position { state: @start, agenda: Stack(), next_old: at, stage: :afresh },
     node_count: at,
     offered_at: 1,  // They go back to before anything was scheduled but the old plan.
     within: @old_nodes[at].within,

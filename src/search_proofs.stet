@@ -4,13 +4,14 @@ part of search
 
 // The branch that the search is on.
 pub spec fn Search.branch(self) -> Branch<State, Task, Action> {
-  @position.branch(@nodes, @old_nodes)
+  @position.branch(@nodes, @old_nodes, @purpose)
 }
 
 // Whether a branch is one that the search can go back to.
 pub spec fn Search.is_waiting(self, branch: Branch<State, Task, Action>) -> Bool {
-  any choice in @choices { identical(branch, choice.branch(@nodes, @old_nodes)) }
-    or any at in @last_resorts { identical(branch, @last_resort(at)) }
+  any choice in @choices {
+    identical(branch, choice.branch(@nodes, @old_nodes, @purpose))
+  } or any at in @last_resorts { identical(branch, @last_resort(at)) }
 }
 
 pub spec fn Search.is_open(self, branch: Branch<State, Task, Action>) -> Bool {
@@ -53,14 +54,15 @@ spec fn Position.branch<State: Owned + Copy, Task: Owned + Copy, Action: Owned +
   self,
   nodes: [Node<Task, Action>],
   old_nodes: [OldNode<Task, Action>],
+  purpose: Purpose,
 ) -> Branch<State, Task, Action> {
   goal = Goal<State, Task, Action> {
     state: @state.value,
     todo: todo_of(@agenda),
     earlier: nodes_of(old_nodes),
     at: @next_old,
-    keeping: @keeping,
-    lapsed: lapsed_in(old_nodes, @keeping),
+    keeping: purpose.keeping(@stage),
+    lapsed: purpose.lapsed(@stage),
   }
 
   Branch { nodes, goal }
@@ -71,8 +73,9 @@ spec fn Choice.branch<State: Owned + Copy, Task: Owned + Copy, Action: Owned + C
   self,
   nodes: [Node<Task, Action>],
   old_nodes: [OldNode<Task, Action>],
+  purpose: Purpose,
 ) -> Branch<State, Task, Action> {
-  base = @position.branch(nodes[..min(@node_count, nodes.size)], old_nodes)
+  base = @position.branch(nodes[..min(@node_count, nodes.size)], old_nodes, purpose)
   taking(base, @alternative, @within.size())
 }
 
@@ -102,27 +105,21 @@ spec fn todo_of<Task: Owned + Copy, Action: Owned + Copy>(
   agenda.items().map(job => Todo { item: job.item, depth: job.within.size() })
 }
 
-pub spec fn lapsed_in<Task: Owned + Copy, Action: Owned + Copy>(
-  old_nodes: [OldNode<Task, Action>],
-  keeping: Keeping,
-) -> [Bool] {
-  if keeping == :every_task { old_nodes.map(each => each.has_lapsed) } else { [] }
-}
-
 // Whether each choice goes back to a part of the plan, and no further than those before it.
 spec fn are_nested<State: Owned + Copy, Task: Owned + Copy, Action: Owned + Copy>(
   choices: [Choice<State, Task, Action>],
   node_count: Int,
   old_nodes: [OldNode<Task, Action>],
+  purpose: Purpose,
 ) -> Bool {
   every i, choice in choices {
     choice.node_count <= node_count
       and choice.position.next_old <= old_nodes.size
       and every j in 0..i { choices[j].node_count <= choice.node_count }
-      and (choice.alternative is not :replan(:task, _) or choice.position.keeping != :no_task)
+      and (choice.alternative is not :replan(:task, _) or choice.position.stage != :afresh)
       and if choice.alternative is :replan(_, at) {
         choice.position.agenda.size() == 0
-          and choice.position.keeping != :every_task
+          and purpose is :repairing(_)
           and at < old_nodes.size
           and choice.within.size() == old_nodes[at].node.depth
       }
@@ -137,7 +134,9 @@ spec fn Search.is_level_with(self, other: Search<State, Task, Action>) -> Bool {
 }
 
 spec fn Search.has_the_inputs_of(self, other: Search<State, Task, Action>) -> Bool {
-  identical(@start, other.start) and identical(@old_nodes, other.old_nodes)
+  identical(@start, other.start)
+    and identical(@purpose, other.purpose)
+    and identical(@old_nodes, other.old_nodes)
 }
 
 // The depth of the next item.
@@ -175,7 +174,7 @@ pub spec fn Search.is_at_start(self) -> Bool {
     and identical(@position.state, @start)
     and @position.next_old == 0
     and (@last_resorts.is_empty()
-      or (@position.keeping == :any_task and @position.agenda.size() == 0))
+      or (@position.stage == :unchanged and @position.agenda.size() == 0))
 }
 
 // The nodes of the plan that a search finds in at most `budget` steps.
@@ -238,7 +237,7 @@ pub proof fn more_steps_find_the_same<State: Owned + Copy, Task: Owned + Copy + 
 
 // Whether there's no old plan to follow.
 pub spec fn Search.is_planning(self) -> Bool {
-  @old_nodes.is_empty() and @position.keeping == :no_task
+  @old_nodes.is_empty() and @position.stage == :afresh
 }
 
 // With no old plan, whether every choice goes back to before the last node.

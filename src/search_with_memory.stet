@@ -45,7 +45,7 @@ pub fn Search.run_with_memory<State: Owned + Copy, Task: Owned + Copy + Shown + 
   }
 
   @tracer = @tracer.for_memory()
-  var memory = Memory<StateKey, Task, Action>(@old_nodes)
+  var memory = Memory<StateKey, Task, Action>(@old_nodes, @purpose.are_old_tasks_fixed())
   var steps: Int = -free_steps
   while @waiting() > 0 {
     invariant identical(
@@ -112,7 +112,7 @@ fn Search.step_with_memory<State: Owned + Copy, Task: Owned + Copy + Shown + Key
   }
 
   // A repair's first pass only follows the old plan, and never comes this way again.
-  if @position.keeping == :any_task { return @step(methods, apply) }
+  if @position.stage == :unchanged { return @step(methods, apply) }
 
   place = @locate(edit memory, key(@position.state.value))
   last_resort_count = @last_resorts.size
@@ -161,9 +161,9 @@ fn Search.locate<State: Owned + Copy, Task: Owned + Copy + Shown + Key, Action: 
       and identical(memory.trail(), (old memory).trail())
   }
 
-  Position { agenda, next_old, keeping, .. } = @position
+  Position { agenda, next_old, stage, .. } = @position
   added = agenda.top_items(memory.count_added(agenda.size(), next_old))
-  memory.locate(key, added.map(job => job.item), next_old, is_keeping: keeping != :no_task)
+  memory.locate(key, added.map(job => job.item), next_old, is_keeping: stage != :afresh)
 }
 
 // Takes up the next item as a dead end. Returns false if there's nothing left to try.
