@@ -1,12 +1,19 @@
 // Depth-first search for a decomposition, one step at a time. It doesn't recurse, so only the
 // budget limits how deeply tasks nest.
+//
+// This file has all that planning needs. Repair and adding go on to follow an old plan, which is in
+// search_following.stet, and repair may replan parts of that, which is in search_replanning.stet.
 
-part search_proofs, search_with_memory, search_with_memory_proofs
+part search_following
+part search_replanning
+part search_proofs
+part search_with_memory
+part search_with_memory_proofs
 
 import ./branches { Branch }
 import ./domain { Applied, Apply, Item, Method, Methods }
 import ./goals { Goal, Todo, at_depth }
-import ./old_plans { OldNode, has_empty_method, is_well_noted, nodes_of, skip_no_action }
+import ./old_plans { OldNode, is_well_noted, nodes_of, skip_no_action }
 import ./paths { Attempt, TaskPath }
 import ./plans { Node, NodeKind, Plan, state_after }
 import ./purposes { Purpose, Scope, Stage }
@@ -286,29 +293,6 @@ fn Search.consult(
   }
 }
 
-fn Search.consult_old_node(
-  self,
-  methods: Methods<State, Task, Action>,
-  apply: Apply<State, Action>,
-) -> Answer<State, Task, Action> {
-  state = @position.state.value
-  at = @position.next_old
-  kind = @old_nodes[at].node.kind
-  match kind {
-    :action(action) => :applied(action, apply(state, action))
-    :done(_) => :kept(kind)
-    :task(task, name) => match @position.stage {
-      :unchanged => :kept(kind)
-      :changed => {
-        has_items = @old_nodes[at].end > at + 1
-        holds = has_items or @purpose.excuses(at) or has_empty_method(methods(state, task))
-        if holds { :kept(kind) } else { :withdrawn(Attempt { task, method: name }) }
-      }
-      :afresh => :offered(task, methods(state, task))
-    }
-  }
-}
-
 // Moves past the next item, and goes on as its answer allows. Returns false if there's nothing left
 // to try.
 fn Search.absorb(edit self, take answer: Answer<State, Task, Action>) -> Bool {
@@ -340,13 +324,7 @@ fn Search.absorb(edit self, take answer: Answer<State, Task, Action>) -> Bool {
       true
     }
     :withdrawn(attempt) => {
-      // Otherwise this isn't a dead end, since the task's own scope is the next choice.
-      if @purpose.are_old_tasks_fixed() {
-        var inside = within
-        inside.push(attempt, @tracer.now, @waiting())
-        @record(:no_longer_holds(attempt), inside, is_old)
-      }
-
+      @withdraw(attempt, within)
       @take_choice()
     }
     :applied(action, :ok(state)) => {
@@ -379,43 +357,6 @@ fn Search.take_up_next(edit self) -> TaskPath<Task> {
   job = @position.agenda.pop() else return @take_up_old_node()
   @tracer.advance(@waiting())
   job.within
-}
-
-fn Search.take_up_old_node(edit self) -> TaskPath<Task> {
-  at = @position.next_old
-  @position.next_old += 1
-  @tracer.advance(@waiting())
-  match @position.stage {
-    :unchanged | :changed => @offer_scopes(at)
-    :afresh => if @old_nodes[at].node.kind is :task(_, _) {
-      @position.next_old = @old_nodes[at].end
-    }
-  }
-
-  @reached_count = max(@reached_count, at + 1)
-  @tracer.follow_old_plan(@old_nodes.size - max(@reached_count, @position.next_old))
-  @old_nodes[at].within
-}
-
-// If this is a repair, notes that it has reached an old node, and may replan from there.
-fn Search.offer_scopes(edit self, at: Size) {
-  proved require @position.agenda.size() == 0 and @position.stage != :afresh
-  claim @is_level_with(old self) and @has_all_that_lasts_of(old self)
-  claim every branch: Branch<State, Task, Action> {
-    if @is_waiting(branch) {
-      (old self).is_waiting(branch)
-        or (@purpose is :repairing(_)
-          and (identical(branch, @branch().replanning_task(at))
-            or identical(branch, @branch().replanning_rest(at))))
-    }
-  }
-
-  :repairing(all_scopes) = @purpose else return
-  scopes = copy all_scopes[at]
-  within = copy @old_nodes[at].within
-  @reached_at[at] = @tracer.now
-  @drop_expired_choices()  // This frees their states.
-  for scope in scopes { @offer(:replan(scope, at), within) }
 }
 
 fn Search.offer_methods(
@@ -481,66 +422,27 @@ fn Search.take_choice(edit self) -> Bool {
   @position = position
   @nodes.truncate(node_count)
   match take alternative {
-    :method(task, method) => {
-      @tracer.branch(offered_at, @waiting(), method.items.size)
-      @nodes.push(Node { depth: within.size(), kind: :task(task, method.name) })
-      attempt = Attempt { task, method: method.name }
-      if @purpose is :adding(_) and within.size() == 0 { @added_task = attempt }
-      var inside = within
-      inside.push(attempt, @tracer.now, @waiting())
-      @position.schedule(method.items, inside)
-    }
-    :replan(:task | :lasting_task, at) => {
-      :task(task, _) = @old_nodes[at].node.kind else panic("only a task can be replanned")
-      @position.next_old = @old_nodes[at].end
-      if @position.stage == :unchanged { @position.stage = :changed }
-      @tracer.branch(offered_at, @waiting(), 1)
-      @position.schedule([:task(task)], within)
-    }
-    :replan(:rest, at) => {
-      @position.next_old = at
-      @position.stage = :afresh
-      @tracer.branch(offered_at, @waiting(), 0)
-    }
+    :method(task, method) => @break_down(task, method, within, offered_at)
+    :replan(scope, at) => @replan(scope, at, within, offered_at)
   }
 
   true
 }
 
-// These can't be offered on the way like the other scopes, since they'd then be tried before the
-// tasks around them, which change less of the plan.
-fn Search.offer_last_resorts(edit self) {
-  require @choices.is_empty()
-  claim @last_resorts.is_empty()
-  claim every branch: Branch<State, Task, Action> {
-    @is_waiting(branch) == (old self).is_waiting(branch)
-  }
-
-  latest = @last_resorts.last() else return
-  @nodes = @old_nodes[..latest].map(each => each.node)
-  @choices = @last_resorts.map(at => Choice {
-    position: Position { state: @start, agenda: Stack(), next_old: at, stage: :afresh },
-    node_count: at,
-    offered_at: 1,  // They go back to before anything was scheduled but the old plan.
-    within: @old_nodes[at].within,
-    alternative: :replan(:rest, at),
-  })
-
-  @last_resorts.clear()
-}
-
-fn Search.drop_expired_choices(edit self) {
-  claim @choices.size <= old @choices.size
-    and identical(self, Search { ..old self, choices: (old @choices)[..@choices.size] })
-  claim @has_all_that_lasts_of(old self)
-
-  while @choices.last() is some(choice) and @has_expired(choice) { _ = @choices.pop() }
-}
-
-fn Search.has_expired(self, choice: Choice<State, Task, Action>) -> Bool {
-  choice.alternative is :replan(:task, at)
-    and @reached_at.get(@old_nodes[at].end) is some(passed_at)
-    and passed_at > choice.offered_at
+// Adds a task to the plan, and schedules its method's items.
+fn Search.break_down(
+  edit self,
+  take task: Task,
+  take method: Method<Task, Action>,
+  take within: TaskPath<Task>,
+  offered_at: Size,
+) {
+  @tracer.branch(offered_at, @waiting(), method.items.size)
+  @nodes.push(Node { depth: within.size(), kind: :task(task, method.name) })
+  attempt = Attempt { task, method: method.name }
+  if @purpose is :adding(_) and within.size() == 0 { @added_task = attempt }
+  within.push(attempt, @tracer.now, @waiting())
+  @position.schedule(method.items, within)
 }
 
 // Puts items at the front of the agenda.
