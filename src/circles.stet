@@ -3,18 +3,19 @@
 // Paths can be as long as the search, but they share their outer tasks. So each walk along one
 // stops at the first level that an earlier walk has seen.
 
-import ./paths { Level, Slot, TaskPath }
+import ./numbers { EntryId, Time }
+import ./paths { AttemptId, Level, Slot, TaskPath }
 
-// One of the times that a dead end was met. `entry` is the tracer's entry for it. For a circle,
-// `back_to` is when the search was first in the situation that it has come back to.
-pub data Meeting<Task: Owned> { entry: Size, within: TaskPath<Task>, back_to: Size? }
+// One of the times that a dead end was met. If it's a circle, that began when the search was first
+// in the situation that it has come back to.
+pub data Meeting<Task: Owned> { entry: EntryId, within: TaskPath<Task>, circle_began_at: Time? }
 
 // A circle that the search hasn't got past. If memory has spared a search that would have gone
-// round it again, `spared_within` is where.
+// round it again, `spared_within` is where, and `closed_at` is when.
 pub data Circle<Task: Owned> {
   within: TaskPath<Task>,
-  back_to: Size,
-  since: Size,
+  began_at: Time,
+  closed_at: Time,
   spared_within: TaskPath<Task>? = none,
 }
 
@@ -22,12 +23,12 @@ pub data Circle<Task: Owned> {
 pub fn dead_ends_inside<Task: Owned + Copy + Shown>(
   circles: [Circle<Task>],
   meetings: [Meeting<Task>],
-) -> Map<Size, TaskPath<Task>> {
-  var found = Map<Size, TaskPath<Task>>()
+) -> Map<EntryId, TaskPath<Task>> {
+  var found = Map<EntryId, TaskPath<Task>>()
   if circles.is_empty() { return found }
 
   slots = going_round(circles)
-  var known = Map<Int, Bool>()
+  var known = Map<AttemptId, Bool>()
   for meeting in meetings {
     if not found.has(meeting.entry) and is_inside(meeting.within, slots, edit known) {
       found[meeting.entry] = meeting.within
@@ -40,12 +41,14 @@ pub fn dead_ends_inside<Task: Owned + Copy + Shown>(
 // Returns the tasks around the circles that were taken up on the way round, or print like one that
 // was. That covers a recursion from its start, and not just from where it began to repeat.
 fn going_round<Task: Owned + Copy + Shown>(circles: [Circle<Task>]) -> Set<Slot> {
-  var around = Map<Int, Level<Task>>(), on_the_way = Set<Text>()
+  var around = Map<AttemptId, Level<Task>>(), on_the_way = Set<Text>()
 
   // The circle that goes furthest back has to be the first to see a level.
-  for circle in circles.sorted_by(each => each.back_to) {
-    for number in add_levels(circle.within, edit around) {
-      if number > circle.back_to { on_the_way.add("{around[number].attempt.task}") }
+  for circle in circles.sorted_by(each => each.began_at) {
+    for id in add_levels(circle.within, edit around) {
+      if id is :begun_at(time) and time > circle.began_at {
+        on_the_way.add("{around[id].attempt.task}")
+      }
     }
   }
 
@@ -60,15 +63,15 @@ fn going_round<Task: Owned + Copy + Shown>(circles: [Circle<Task>]) -> Set<Slot>
   }))
 }
 
-// Returns the numbers of the levels that are new.
+// Returns the ids of the levels that are new.
 fn add_levels<Task: Owned + Copy>(
   take path: TaskPath<Task>,
-  edit seen: Map<Int, Level<Task>>,
-) -> List<Int> {
-  var added = List<Int>()
-  while path.pop() is some(level) and not seen.has(level.number) {
-    added.push(level.number)
-    seen[level.number] = level
+  edit seen: Map<AttemptId, Level<Task>>,
+) -> List<AttemptId> {
+  var added = List<AttemptId>()
+  while path.pop() is some(level) and not seen.has(level.id) {
+    added.push(level.id)
+    seen[level.id] = level
   }
 
   added
@@ -79,15 +82,15 @@ fn add_levels<Task: Owned + Copy>(
 fn is_inside<Task: Owned + Copy>(
   take path: TaskPath<Task>,
   slots: Set<Slot>,
-  edit known: Map<Int, Bool>,
+  edit known: Map<AttemptId, Bool>,
 ) -> Bool {
-  var unknown = List<Int>(), answer = false
+  var unknown = List<AttemptId>(), answer = false
   while path.pop() is some(level) {
-    answer = slots.has(level.slot) or known.get(level.number) == true
-    if answer or known.has(level.number) { break }
-    unknown.push(level.number)
+    answer = slots.has(level.slot) or known.get(level.id) == true
+    if answer or known.has(level.id) { break }
+    unknown.push(level.id)
   }
 
-  for number in unknown { known[number] = answer }
+  for id in unknown { known[id] = answer }
   answer
 }

@@ -10,6 +10,7 @@ part memory_proofs
 
 import ./agendas { Agendas }
 import ./domain { Item }
+import ./numbers { MeetingId, Time }
 import ./old_plans { OldNode }
 
 pub data Place {
@@ -30,20 +31,19 @@ pub data Failure {
   stop: Stop,
 }
 
-// A dead end goes by the tracer's number for that meeting with it. In a repair, a withdrawn method
-// has none.
-pub type Stop = obstacle(Size) | circle(Size) | withdrawn
+// The dead end that was met. In a repair, a withdrawn method isn't one.
+pub type Stop = obstacle(MeetingId) | circle(MeetingId) | withdrawn
 
 type Status =
   // With the time when that began.
-  | searching(Size)
+  | searching(Time)
   // It led back to a visit that's still being searched, so it leads to all that that one does.
   | unsettled(Failure)
   | failed(Failure)
 
-// What's known of a place that the search has come back to. A circle has the time when it was first
-// there.
-pub type Recall<Task: Owned> = circle(Task, Size) | failed(Failure)
+// What's known of a place that the search has come back to. A circle has the time when it began,
+// which is when the search was first there.
+pub type Recall<Task: Owned> = circle(Task, Time) | failed(Failure)
 
 // A step on the way from the start to where the search is.
 data Frame {
@@ -160,7 +160,7 @@ pub fn Memory.locate(
 }
 
 // Notes that the search is about to take a step, and returns none if the place is new.
-pub fn Memory.enter(edit self, place: Place, node_count: Size, now: Size) -> Recall<Task>? {
+pub fn Memory.enter(edit self, place: Place, node_count: Size, now: Time) -> Recall<Task>? {
   spec situation = (old self).situation(place)
   claim if (old self).is_for_planning()
       and (old self).knows(place)
@@ -183,9 +183,9 @@ pub fn Memory.enter(edit self, place: Place, node_count: Size, now: Size) -> Rec
 
   back = Frame { place, node_count, visit: none }
   match @visits.value_at(earlier) {
-    :searching(since) => {
+    :searching(began_at) => {
       @path.push(Frame { ..back, leads_back_to: earlier })
-      :circle(@agendas.first_task(place.agenda) else panic("only a task adds items"), since)
+      :circle(@agendas.first_task(place.agenda) else panic("only a task adds items"), began_at)
     }
     :unsettled(failure) => {
       @path.push(Frame { ..back, leads_back_to: earlier, failure })
@@ -220,8 +220,8 @@ pub fn Memory.pass_next(edit self, failure: Failure) -> Size? {
 }
 
 // Notes that the search goes on from the first `node_count` nodes, so any later step has failed. If
-// the latest step met a dead end, `dead_end` is the tracer's number for that.
-pub fn Memory.back_up(edit self, node_count: Size, dead_end: Size) {
+// the latest step met a dead end, that's `dead_end`.
+pub fn Memory.back_up(edit self, node_count: Size, dead_end: MeetingId) {
   claim if (old self).is_for_planning() and node_count <= (old self).trail().size {
     @is_for_planning()
       and identical(@seen(), (old self).seen())
@@ -238,7 +238,7 @@ pub fn Memory.back_up(edit self, node_count: Size, dead_end: Size) {
 }
 
 // Takes the latest step off the path, since every try from there has failed.
-fn Memory.leave(edit self, dead_end: Size) {
+fn Memory.leave(edit self, dead_end: MeetingId) {
   claim if (old self).is_for_planning() {
     @path.size == (old @path).size - 1 and @is_back_from(old self)
   }

@@ -77,7 +77,7 @@ pub fn note<Task: Owned + Copy, Action: Owned + Copy>(
     if within.size() < node.depth { panic("every node is at the top, or directly under a task") }
     old_nodes.push(OldNode { node, within, end: ends[at] })
     if node.kind is :task(task, method) {
-      within.push(Attempt { task, method }, number: -1 - at, waiting: nodes.size - ends[at])
+      within.push(Attempt { task, method }, id: :in_old_plan(at), waiting: nodes.size - ends[at])
     }
   }
 

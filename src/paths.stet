@@ -1,6 +1,7 @@
 // The tasks around an item. Copies share them, so that every item and dead end can have its own
 // path.
 
+import ./numbers { Time }
 import ./stack { Stack }
 
 // A recursive method can make a path thousands of tasks long, so its text only shows its ends.
@@ -13,20 +14,22 @@ Attempt<Task: Owned + Shown> is Shown {
   fn text(self) -> Text { "{@task}: {@method}" }
 }
 
+// Tells one attempt from another. The search began it at some time, or else it's at some position
+// in an old plan.
+pub type AttemptId = begun_at(Time) | in_old_plan(Size)
+
 pub data Level<Task: Owned> {
   attempt: Attempt<Task>,
-  // This tells one attempt from another. It's the tracer's time when that began, or is negative for
-  // one that an old plan has.
-  number: Int,
+  id: AttemptId,
   slot: Slot,
   // If this is past the path's outer end, that end, so that showing it doesn't take a long walk.
   outer_end: Stack<Level<Task>>,
 }
 
-// Where a task stands: the number of the attempt that it's a part of, and how many items wait
+// Where a task stands: the attempt that it's a part of, and how many items wait
 // behind it. That's the same however often the search takes it up, and whether it's kept or
 // replanned.
-pub data Slot { parent: Int?, waiting: Size }
+pub data Slot { parent: AttemptId?, waiting: Size }
 
 pub type TaskPath<Task: Owned> { levels: Stack<Level<Task>> = Stack() }
 
@@ -41,14 +44,14 @@ pub fn TaskPath.innermost<Task: Owned + Copy>(self) -> read Attempt<Task>? {
 pub fn TaskPath.push<Task: Owned + Copy>(
   edit self,
   take attempt: Attempt<Task>,
-  number: Int,
+  id: AttemptId,
   waiting: Size,
 ) {
   claim @size() == (old self).size() + 1
 
-  slot = Slot { parent: @levels.peek()?.number, waiting }
+  slot = Slot { parent: @levels.peek()?.id, waiting }
   outer_end = if @size() == tasks_at_each_end { @levels } else { @outer_end() }
-  @levels.push(Level { attempt, number, slot, outer_end })
+  @levels.push(Level { attempt, id, slot, outer_end })
 }
 
 fn TaskPath.outer_end<Task: Owned + Copy>(self) -> Stack<Level<Task>> {

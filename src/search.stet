@@ -13,6 +13,7 @@ part search_with_memory_proofs
 import ./branches { Branch }
 import ./domain { Applied, Apply, Item, Method, Methods }
 import ./goals { Goal, Todo, at_depth }
+import ./numbers { Time }
 import ./old_plans { OldNode, is_well_noted, nodes_of, skip_no_action }
 import ./paths { Attempt, TaskPath }
 import ./plans { Node, NodeKind, Plan, state_after }
@@ -42,7 +43,7 @@ type Alternative<Task: Owned, Action: Owned> =
 data Choice<State: Owned, Task: Owned, Action: Owned> {
   position: Position<State, Task, Action>,
   node_count: Size,
-  offered_at: Size,
+  offered_at: Time,
   within: TaskPath<Task>,
   alternative: Alternative<Task, Action>,
 }
@@ -66,7 +67,7 @@ pub type Search<State: Owned + Copy, Task: Owned + Copy + Shown, Action: Owned +
   choices: List<Choice<State, Task, Action>> = [],
   old_nodes: List<OldNode<Task, Action>>,
   // When the search last took up each of those.
-  reached_at: List<Size>,
+  reached_at: List<Time>,
   // How many of them it has reached or passed, on its furthest try.
   reached_count: Size = 0,
   // The positions from which to replan the rest of the old plan, once all else has failed. They're
@@ -120,7 +121,7 @@ pub fn Search.new(
     purpose,
     position,
     tracer: Tracer(tasks.size + old_nodes.size),
-    reached_at: List.filled(old_nodes.size, Size(0)),
+    reached_at: List.filled(old_nodes.size, Time(0)),
     old_nodes,
     last_resorts,
   }
@@ -435,13 +436,13 @@ fn Search.break_down(
   take task: Task,
   take method: Method<Task, Action>,
   take within: TaskPath<Task>,
-  offered_at: Size,
+  offered_at: Time,
 ) {
   @tracer.branch(offered_at, @waiting(), method.items.size)
   @nodes.push(Node { depth: within.size(), kind: :task(task, method.name) })
   attempt = Attempt { task, method: method.name }
   if @purpose is :adding(_) and within.size() == 0 { @added_task = attempt }
-  within.push(attempt, @tracer.now, @waiting())
+  within.push(attempt, :begun_at(@tracer.now), @waiting())
   @position.schedule(method.items, within)
 }
 

@@ -51,6 +51,6 @@ fn Search.withdraw(edit self, attempt: Attempt<Task>, take within: TaskPath<Task
   claim identical(self, Search { ..old self, tracer: @tracer })
 
   if not @purpose.are_old_tasks_fixed() { return }
-  within.push(attempt, @tracer.now, @waiting())
+  within.push(attempt, :begun_at(@tracer.now), @waiting())
   @record(:no_longer_holds(attempt), within, is_old: true)
 }

@@ -25,7 +25,7 @@ fn Search.offer_scopes(edit self, at: Size) {
 }
 
 // Goes on from a choice to plan afresh the scope that starts at an old node.
-fn Search.replan(edit self, scope: Scope, at: Size, within: TaskPath<Task>, offered_at: Size) {
+fn Search.replan(edit self, scope: Scope, at: Size, within: TaskPath<Task>, offered_at: Time) {
   proved require at < @old_nodes.size
 
   match scope {

@@ -186,7 +186,8 @@ fn Search.turn_back<State: Owned + Copy, Task: Owned + Copy + Shown + Key, Actio
 
   within = @take_up_next()
   match recall {
-    :circle(task, since) => @tracer.record(:circle(task), within, @waiting(), back_to: since)
+    :circle(task, began_at) =>
+      @tracer.record(:circle(task), within, @waiting(), circle_began_at: began_at)
     :failed(failure) => @skip_to(failure, within, edit memory)
   }
 

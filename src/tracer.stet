@@ -9,6 +9,7 @@
 
 import ./circles { Circle, Meeting }
 import ./domain { Item }
+import ./numbers { EntryId, MeetingId, Time }
 import ./paths { Attempt, TaskPath }
 import ./traces { Cause, DeadEnd, NoPlan, Trace }
 
@@ -25,24 +26,23 @@ data Entry<Task: Owned, Action: Owned> {
   is_blocker: Bool = false,
 }
 
-// An entry goes by its position.
-data Blocker { entry: Size, since: Size }
+data Blocker { entry: EntryId, blamed_at: Time }
 
 pub type Tracer<Task: Owned + Copy + Shown, Action: Owned + Copy + Shown> {
-  // The clock counts the items that have been taken up.
-  pub readonly now: Size = 0,
+  pub readonly now: Time = 0,
   // The waiting items that the search has never reached or passed. They're always the last ones
   // that are waiting. Those that it started with are at the very end, and are just counted. For the
   // others, it's enough to keep when each was scheduled, starting from the last.
   unreached_given: Size,
-  unreached_added: List<Size> = [],
+  unreached_added: List<Time> = [],
+  // An entry's id is its position.
   entries: Map<Wording, Entry<Task, Action>> = Map(),
   blockers: List<Blocker> = [],
   // Only a search with memory can meet a circle. Without it, these could grow exponentially.
   keeps_meetings: Bool = false,
   meetings: List<Meeting<Task>> = [],
   // The meeting with the last dead end that was recorded.
-  pub readonly latest: Size = 0,
+  pub readonly latest: MeetingId = 0,
   circles: List<Circle<Task>> = [],
 }
 
@@ -51,6 +51,8 @@ pub fn Tracer.new(waiting: Size) -> Tracer<Task, Action> { Tracer { unreached_gi
 pub fn Tracer.for_memory(take self) -> Tracer<Task, Action> {
   Tracer { ..self, keeps_meetings: true }
 }
+
+fn Tracer.entry(self, id: EntryId) -> edit Entry<Task, Action> { @entries.value_at(Int(id)) }
 
 fn Tracer.unreached(self) -> Int { @unreached_given + @unreached_added.size }
 
@@ -64,12 +66,12 @@ fn Tracer.reach_next(edit self) {
   // This item was waiting behind every dead end since it was scheduled.
   if @unreached_added.is_empty() { @unreached_given -= 1 }
   scheduled_at = @unreached_added.pop() else 0
-  while @blockers.last() is some(blocker) and blocker.since > scheduled_at {
-    @entries.value_at(blocker.entry).is_blocker = false
+  while @blockers.last() is some(blocker) and blocker.blamed_at > scheduled_at {
+    @entry(blocker.entry).is_blocker = false
     _ = @blockers.pop()
   }
 
-  while @circles.last() is some(circle) and circle.since > scheduled_at { _ = @circles.pop() }
+  while @circles.last() is some(circle) and circle.closed_at > scheduled_at { _ = @circles.pop() }
 }
 
 // Notes that all the waiting items are an old plan's, and that the search has never reached or
@@ -84,7 +86,7 @@ pub fn Tracer.follow_old_plan(edit self, count: Size) {
 
 // Notes that the search has taken an alternative that was offered at `offered_at`. That puts
 // `added` items in front of `waiting` that were there at the time.
-pub fn Tracer.branch(edit self, offered_at: Size, waiting: Size, added: Size) {
+pub fn Tracer.branch(edit self, offered_at: Time, waiting: Size, added: Size) {
   @unreached_given = min(@unreached_given, waiting)
   @unreached_added.truncate(waiting - @unreached_given)
   while @unreached_added.last() is some(scheduled_at) and scheduled_at >= offered_at {
@@ -94,20 +96,20 @@ pub fn Tracer.branch(edit self, offered_at: Size, waiting: Size, added: Size) {
   if @unreached() == waiting { @unreached_added.grow_by(added, @now) }
 }
 
-// Notes a dead end, with `waiting` items behind it. A circle has the time that it goes `back_to`.
+// Notes a dead end, with `waiting` items behind it. A circle has the time when it began.
 pub fn Tracer.record(
   edit self,
   take cause: Cause<Task, Action>,
   within: TaskPath<Task>,
   waiting: Size,
   take after_adding: Attempt<Task>? = none,
-  back_to: Size? = none,
+  circle_began_at: Time? = none,
 ) {
   parent = if within.innermost() is some(attempt) { "{attempt}" } else { "" }
   wording = Wording { parent, cause: "{cause}" }
   is_furthest = @unreached() == waiting
-  at = @entries.position_or_insert(wording, Entry { cause, within })
-  edit entry = @entries.value_at(at)
+  id = EntryId(@entries.position_or_insert(wording, Entry { cause, within }))
+  edit entry = @entry(id)
   entry.times += 1
   is_new_blocker = is_furthest and not entry.is_blocker
 
@@ -117,34 +119,34 @@ pub fn Tracer.record(
     entry.after_adding = after_adding
   }
 
-  if is_new_blocker { @blame(at) }
-  if is_furthest and back_to is some(start) {
-    @circles.push(Circle { within, back_to: start, since: @now })
+  if is_new_blocker { @blame(id) }
+  if is_furthest and circle_began_at is some(began_at) {
+    @circles.push(Circle { within, began_at, closed_at: @now })
   }
 
   if @keeps_meetings {
-    @latest = @meetings.size
-    @meetings.push(Meeting { entry: at, within, back_to })
+    @latest = MeetingId(@meetings.size)
+    @meetings.push(Meeting { entry: id, within, circle_began_at })
   }
 }
 
 // Notes that memory has spared a search from `within`, which would reach all but `waiting` items,
 // and then stop at the dead end of an earlier `meeting`. That may have been worked around since,
 // and if it weren't blamed again, there might be no blocker at all.
-pub fn Tracer.skip(edit self, meeting: Size, within: TaskPath<Task>, waiting: Size) {
+pub fn Tracer.skip(edit self, meeting: MeetingId, within: TaskPath<Task>, waiting: Size) {
   while not @unreached_added.is_empty() and @unreached() > waiting { @reach_next() }
   if @unreached() < waiting { return }
 
-  met = @meetings[meeting]
-  if not @entries.value_at(met.entry).is_blocker { @blame(met.entry) }
-  if met.back_to is some(back_to) {
-    @circles.push(Circle { within: met.within, back_to, since: @now, spared_within: within })
+  met = @meetings[Int(meeting)]
+  if not @entry(met.entry).is_blocker { @blame(met.entry) }
+  if met.circle_began_at is some(began_at) {
+    @circles.push(Circle { within: met.within, began_at, closed_at: @now, spared_within: within })
   }
 }
 
-fn Tracer.blame(edit self, entry: Size) {
-  @entries.value_at(entry).is_blocker = true
-  @blockers.push(Blocker { entry, since: @now })
+fn Tracer.blame(edit self, entry: EntryId) {
+  @entry(entry).is_blocker = true
+  @blockers.push(Blocker { entry, blamed_at: @now })
 }
 
 pub fn Tracer.exhausted(self, steps: Size) -> NoPlan<Task, Action> {
@@ -172,10 +174,11 @@ fn Tracer.summary(self, steps: Size) -> Trace<Task, Action> {
   // Circles come last, since they're seldom what has to be put right.
   for are_circles in [false, true] {
     for at in 0..@entries.size {
-      entry = @entries.value_at(at)
+      id = EntryId(at)
+      entry = @entry(id)
       if (entry.cause is :circle(_)) != are_circles { continue }
-      within = if entry.is_blocker { entry.within } else { inside.get(at) else entry.within }
-      edit group = if entry.is_blocker or inside.has(at) { blockers } else { avoided }
+      within = if entry.is_blocker { entry.within } else { inside.get(id) else entry.within }
+      edit group = if entry.is_blocker or inside.has(id) { blockers } else { avoided }
       group.push(traces.dead_end(entry.cause, entry.times, within, entry.after_adding))
     }
   }
