@@ -117,7 +117,7 @@ fn carry_out<State: Owned + Copy, Task: Owned + Copy + Shown, Action: Owned + Co
       :ok(next) => state = next
       :refused(reason) => {
         var tracer = Tracer<Task, Action>(0)
-        tracer.record(:refused(action, reason), each.within, waiting: 0)
+        tracer.record(:refused(action, reason), each.within, waiting: 0, after_adding: none)
         fail tracer.exhausted(steps: 0)
       }
     }

@@ -1,35 +1,72 @@
-// Works out which dead ends are inside a task that's going in a circle.
+// Going in a circle is no way around a dead end. So a circle that's a blocker brings with it every
+// dead end inside the task that's going round, and this works out which those are.
 //
 // Paths can be as long as the search, but they share their outer tasks. So each walk along one
 // stops at the first level that an earlier walk has seen.
 
-import ./numbers { EntryId, Time }
+import ./numbers { EntryId, MeetingId, Time }
 import ./paths { AttemptId, Level, Slot, TaskPath }
 
 // One of the times that a dead end was met. If it's a circle, that began when the search was first
 // in the situation that it has come back to.
-pub data Meeting<Task: Owned> { entry: EntryId, within: TaskPath<Task>, circle_began_at: Time? }
+pub data Meeting<Task: Owned> {
+  entry: EntryId,
+  within: TaskPath<Task>,
+  circle_began_at: Time? = none,
+}
 
 // A circle that the search hasn't got past. If memory has spared a search that would have gone
 // round it again, `spared_within` is where, and `closed_at` is when.
-pub data Circle<Task: Owned> {
+data Circle<Task: Owned> {
   within: TaskPath<Task>,
   began_at: Time,
   closed_at: Time,
   spared_within: TaskPath<Task>? = none,
 }
 
-// Returns the first path of each entry that was met inside a task that's going round.
-pub fn dead_ends_inside<Task: Owned + Copy + Shown>(
-  circles: [Circle<Task>],
-  meetings: [Meeting<Task>],
-) -> Map<EntryId, TaskPath<Task>> {
-  var found = Map<EntryId, TaskPath<Task>>()
-  if circles.is_empty() { return found }
+// Only a search with memory can meet a circle, so for any other this stays empty.
+pub type CircleLog<Task: Owned + Copy + Shown> {
+  // A meeting's id is its position.
+  meetings: List<Meeting<Task>> = [],
+  // These are in the order that they closed.
+  circles: List<Circle<Task>> = [],
+}
 
-  slots = going_round(circles)
+pub fn CircleLog.new() -> CircleLog<Task> { CircleLog {} }
+
+pub fn CircleLog.add(edit self, take meeting: Meeting<Task>) { @meetings.push(meeting) }
+
+pub fn CircleLog.last_id(self) -> MeetingId? {
+  if @meetings.is_empty() { none } else { MeetingId(@meetings.size - 1) }
+}
+
+pub fn CircleLog.meeting(self, id: MeetingId) -> read Meeting<Task> { @meetings[Int(id)] }
+
+// Notes that a circle has closed, where the search has never got any further.
+pub fn CircleLog.blame(edit self, take within: TaskPath<Task>, began_at: Time, now: Time) {
+  @circles.push(Circle { within, began_at, closed_at: now })
+}
+
+// Notes that a search from `spared_within` would have been blocked as at an earlier meeting. That
+// only matters here if it was a circle.
+pub fn CircleLog.blame_again(edit self, id: MeetingId, spared_within: TaskPath<Task>, now: Time) {
+  began_at = @meeting(id).circle_began_at else return
+  @circles.push(Circle { within: @meeting(id).within, began_at, closed_at: now, spared_within })
+}
+
+// Notes that the search has got past the circles that closed after some time.
+pub fn CircleLog.clear_after(edit self, time: Time) {
+  while @circles.last() is some(circle) and circle.closed_at > time { _ = @circles.pop() }
+}
+
+// Returns the first path of each entry that was met inside a task that's going round.
+pub fn CircleLog.dead_ends_inside(self) -> Map<EntryId, TaskPath<Task>> {
+  var found = Map<EntryId, TaskPath<Task>>()
+  if @circles.is_empty() { return found }
+
+  slots = going_round(@circles)
   var known = Map<AttemptId, Bool>()
-  for meeting in meetings {
+  for meeting in @meetings {
     if not found.has(meeting.entry) and is_inside(meeting.within, slots, edit known) {
       found[meeting.entry] = meeting.within
     }

@@ -221,7 +221,7 @@ pub fn Memory.pass_next(edit self, failure: Failure) -> Size? {
 
 // Notes that the search goes on from the first `node_count` nodes, so any later step has failed. If
 // the latest step met a dead end, that's `dead_end`.
-pub fn Memory.back_up(edit self, node_count: Size, dead_end: MeetingId) {
+pub fn Memory.back_up(edit self, node_count: Size, dead_end: MeetingId?) {
   claim if (old self).is_for_planning() and node_count <= (old self).trail().size {
     @is_for_planning()
       and identical(@seen(), (old self).seen())
@@ -238,7 +238,7 @@ pub fn Memory.back_up(edit self, node_count: Size, dead_end: MeetingId) {
 }
 
 // Takes the latest step off the path, since every try from there has failed.
-fn Memory.leave(edit self, dead_end: MeetingId) {
+fn Memory.leave(edit self, dead_end: MeetingId?) {
   claim if (old self).is_for_planning() {
     @path.size == (old @path).size - 1 and @is_back_from(old self)
   }
@@ -248,16 +248,19 @@ fn Memory.leave(edit self, dead_end: MeetingId) {
   kept_task = @task_kept_at(frame.place)
   if kept_task is not none and @kept.last() == kept_task { _ = @kept.pop() }
 
-  var failure = frame.failure else Failure {
-    unreached,
-    unreached_afresh: unreached,
-    stop: if frame.visit is none {
-      :circle(dead_end)
-    } else if kept_task is none or @are_old_tasks_fixed {
-      :obstacle(dead_end)
-    } else {
-      :withdrawn
-    },
+  var failure = frame.failure else {
+    met = dead_end else panic("no step fails until a dead end has been met")
+    Failure {
+      unreached,
+      unreached_afresh: unreached,
+      stop: if frame.visit is none {
+        :circle(met)
+      } else if kept_task is none or @are_old_tasks_fixed {
+        :obstacle(met)
+      } else {
+        :withdrawn
+      },
+    }
   }
 
   // A kept task is planned afresh next, which is a step of its own, unless it's fixed or the search

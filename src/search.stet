@@ -189,7 +189,7 @@ fn Search.out_of_steps(self, steps: Size) -> NoPlan<Task, Action> {
   claim result is :out_of_steps(details) and details.steps == steps
 
   if @position.agenda.peek() is some(job) {
-    return @tracer.out_of_steps(steps, job.item, job.within)
+    return @tracer.out_of_steps(steps, job.item, job.within, after_adding: none)
   }
 
   next = @old_nodes[@position.next_old]

@@ -44,7 +44,6 @@ pub fn Search.run_with_memory<State: Owned + Copy, Task: Owned + Copy + Shown + 
     situations.a_plan_does_its_items(@branch().goal, plan, methods, apply)
   }
 
-  @tracer = @tracer.for_memory()
   var memory = Memory<StateKey, Task, Action>(@old_nodes, @purpose.are_old_tasks_fixed())
   var steps: Int = -free_steps
   while @waiting() > 0 {
@@ -112,7 +111,11 @@ fn Search.step_with_memory<State: Owned + Copy, Task: Owned + Copy + Shown + Key
   }
 
   // A repair's first pass only follows the old plan, and never comes this way again.
-  if @position.stage == :unchanged { return @step(methods, apply) }
+  if @position.stage == :unchanged {
+    goes_on = @step(methods, apply)
+    _ = @tracer.log_latest()
+    return goes_on
+  }
 
   place = @locate(edit memory, key(@position.state.value))
   last_resort_count = @last_resorts.size
@@ -136,7 +139,8 @@ fn Search.step_with_memory<State: Owned + Copy, Task: Owned + Copy + Shown + Key
 
   // The last resorts start again from the old plan's nodes.
   starts_again = @last_resorts.size < last_resort_count
-  memory.back_up(if starts_again { 0 } else { @nodes.size }, @tracer.latest)
+  dead_end = @tracer.log_latest()
+  memory.back_up(if starts_again { 0 } else { @nodes.size }, dead_end)
   proof if start.is_sound(methods, apply, key) and is_faithful(key, methods, apply) {
     next = Explorer { search: self, memory }
     start.stays_in_step(next, goes_on)
@@ -186,8 +190,7 @@ fn Search.turn_back<State: Owned + Copy, Task: Owned + Copy + Shown + Key, Actio
 
   within = @take_up_next()
   match recall {
-    :circle(task, began_at) =>
-      @tracer.record(:circle(task), within, @waiting(), circle_began_at: began_at)
+    :circle(task, began_at) => @tracer.record_circle(task, within, @waiting(), began_at)
     :failed(failure) => @skip_to(failure, within, edit memory)
   }
 

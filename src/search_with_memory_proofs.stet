@@ -20,8 +20,7 @@ pub spec fn Search.found_with_memory<State: Owned + Copy, Task: Owned + Copy + S
   key: KeyOf<State, StateKey>,
 ) -> List<Node<Task, Action>>? {
   if Memory<StateKey, Task, Action>.new(@old_nodes, @purpose.are_old_tasks_fixed()) returns memory {
-    search = Search { ..self, tracer: @tracer.for_memory() }
-    return Explorer { search, memory }.found_within(budget, methods, apply, key)
+    return Explorer { search: self, memory }.found_within(budget, methods, apply, key)
   }
 
   none

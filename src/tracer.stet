@@ -4,10 +4,9 @@
 // if the search never reaches any of the items that were waiting behind it. How long the plan was
 // at the time says nothing about that, since a detour can be long and the real obstacle early.
 // A repair also gets past a dead end by getting further through the old plan than it ever has.
-// But going in a circle is no way around, so a circle that's a blocker brings with it every dead
-// end inside the task that's going round.
+// circles.stet has the one exception, for a search that gets past it only to go in a circle.
 
-import ./circles { Circle, Meeting }
+import ./circles { CircleLog, Meeting }
 import ./domain { Item }
 import ./numbers { EntryId, MeetingId, Time }
 import ./paths { Attempt, TaskPath }
@@ -38,19 +37,12 @@ pub type Tracer<Task: Owned + Copy + Shown, Action: Owned + Copy + Shown> {
   // An entry's id is its position.
   entries: Map<Wording, Entry<Task, Action>> = Map(),
   blockers: List<Blocker> = [],
-  // Only a search with memory can meet a circle. Without it, these could grow exponentially.
-  keeps_meetings: Bool = false,
-  meetings: List<Meeting<Task>> = [],
-  // The meeting with the last dead end that was recorded.
-  pub readonly latest: MeetingId = 0,
-  circles: List<Circle<Task>> = [],
+  // The last dead end, until `log_latest` moves it to the log.
+  latest: Meeting<Task>? = none,
+  circles: CircleLog<Task> = CircleLog(),
 }
 
 pub fn Tracer.new(waiting: Size) -> Tracer<Task, Action> { Tracer { unreached_given: waiting } }
-
-pub fn Tracer.for_memory(take self) -> Tracer<Task, Action> {
-  Tracer { ..self, keeps_meetings: true }
-}
 
 fn Tracer.entry(self, id: EntryId) -> edit Entry<Task, Action> { @entries.value_at(Int(id)) }
 
@@ -71,7 +63,7 @@ fn Tracer.reach_next(edit self) {
     _ = @blockers.pop()
   }
 
-  while @circles.last() is some(circle) and circle.closed_at > scheduled_at { _ = @circles.pop() }
+  @circles.clear_after(scheduled_at)
 }
 
 // Notes that all the waiting items are an old plan's, and that the search has never reached or
@@ -96,38 +88,69 @@ pub fn Tracer.branch(edit self, offered_at: Time, waiting: Size, added: Size) {
   if @unreached() == waiting { @unreached_added.grow_by(added, @now) }
 }
 
-// Notes a dead end, with `waiting` items behind it. A circle has the time when it began.
+// Notes a dead end, with `waiting` items behind it. `after_adding` is as in a DeadEnd.
 pub fn Tracer.record(
   edit self,
   take cause: Cause<Task, Action>,
-  within: TaskPath<Task>,
+  take within: TaskPath<Task>,
   waiting: Size,
-  take after_adding: Attempt<Task>? = none,
-  circle_began_at: Time? = none,
+  after_adding: Attempt<Task>?,
 ) {
+  id = @merge(cause, within, after_adding)
+  if @unreached() == waiting and not @entry(id).is_blocker {
+    @entry(id).show_at(within, after_adding)
+    @blame(id)
+  }
+
+  @latest = Meeting { entry: id, within }
+}
+
+// Counts a dead end in the entry for those that read the same.
+fn Tracer.merge(
+  edit self,
+  take cause: Cause<Task, Action>,
+  within: TaskPath<Task>,
+  after_adding: Attempt<Task>?,
+) -> EntryId {
   parent = if within.innermost() is some(attempt) { "{attempt}" } else { "" }
   wording = Wording { parent, cause: "{cause}" }
-  is_furthest = @unreached() == waiting
   id = EntryId(@entries.position_or_insert(wording, Entry { cause, within }))
   edit entry = @entry(id)
   entry.times += 1
-  is_new_blocker = is_furthest and not entry.is_blocker
 
   // If it's met both in an added task and in a later one, only the later shows what was spoiled.
-  if is_new_blocker or (after_adding is not none and entry.after_adding is none) {
-    entry.within = within
-    entry.after_adding = after_adding
-  }
+  if after_adding is not none and entry.after_adding is none { entry.show_at(within, after_adding) }
+  id
+}
 
-  if is_new_blocker { @blame(id) }
-  if is_furthest and circle_began_at is some(began_at) {
-    @circles.push(Circle { within, began_at, closed_at: @now })
-  }
+// An entry shows just one of the places where it was met.
+fn Entry.show_at<Task: Owned + Copy, Action: Owned>(
+  edit self,
+  within: TaskPath<Task>,
+  after_adding: Attempt<Task>?,
+) {
+  @within = within
+  @after_adding = after_adding
+}
 
-  if @keeps_meetings {
-    @latest = MeetingId(@meetings.size)
-    @meetings.push(Meeting { entry: id, within, circle_began_at })
-  }
+// Notes that a search with memory has come back to where it was at `began_at`.
+pub fn Tracer.record_circle(
+  edit self,
+  take task: Task,
+  within: TaskPath<Task>,
+  waiting: Size,
+  began_at: Time,
+) {
+  @record(:circle(task), within, waiting, after_adding: none)
+  if edit @latest is some(meeting) { meeting.circle_began_at = began_at }
+  if @unreached() == waiting { @circles.blame(within, began_at, @now) }
+}
+
+// Logs the dead end that a step has met, if any, and returns the last one that has been logged. A
+// search with memory calls this after each step. In any other, the log could grow exponentially.
+pub fn Tracer.log_latest(edit self) -> MeetingId? {
+  if @latest.take() is some(meeting) { @circles.add(meeting) }
+  @circles.last_id()
 }
 
 // Notes that memory has spared a search from `within`, which would reach all but `waiting` items,
@@ -137,11 +160,9 @@ pub fn Tracer.skip(edit self, meeting: MeetingId, within: TaskPath<Task>, waitin
   while not @unreached_added.is_empty() and @unreached() > waiting { @reach_next() }
   if @unreached() < waiting { return }
 
-  met = @meetings[Int(meeting)]
-  if not @entry(met.entry).is_blocker { @blame(met.entry) }
-  if met.circle_began_at is some(began_at) {
-    @circles.push(Circle { within: met.within, began_at, closed_at: @now, spared_within: within })
-  }
+  id = @circles.meeting(meeting).entry
+  if not @entry(id).is_blocker { @blame(id) }
+  @circles.blame_again(meeting, spared_within: within, @now)
 }
 
 fn Tracer.blame(edit self, entry: EntryId) {
@@ -160,7 +181,7 @@ pub fn Tracer.out_of_steps(
   steps: Size,
   next: Item<Task, Action>,
   within: TaskPath<Task>,
-  take after_adding: Attempt<Task>? = none,
+  take after_adding: Attempt<Task>?,
 ) -> NoPlan<Task, Action> {
   var details = @summary(steps)
   details.blockers.insert(0, traces.dead_end(:stopped_before(next), 1, within, after_adding))
@@ -169,7 +190,7 @@ pub fn Tracer.out_of_steps(
 
 fn Tracer.summary(self, steps: Size) -> Trace<Task, Action> {
   var blockers = List<DeadEnd<Task, Action>>(), avoided = List<DeadEnd<Task, Action>>()
-  inside = circles.dead_ends_inside(@circles, @meetings)
+  inside = @circles.dead_ends_inside()
 
   // Circles come last, since they're seldom what has to be put right.
   for are_circles in [false, true] {
