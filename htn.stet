@@ -63,7 +63,8 @@ pub fn plan<State: Owned + Copy, Task: Owned + Copy + Shown, Action: Owned + Cop
   claim if succeeds { result.steps <= budget }
   claim if fails :out_of_steps(details) { details.steps == budget }
 
-  Search<State, Task, Action>.new(state, tasks, :planning).run(methods, apply, budget)
+  search = Search<State, Task, Action>.new(state, tasks, :planning)
+  plans.of(search.run(methods, apply, budget), was_under_way: false)
 }
 
 // Plans as `plan` does, but turns back from any situation that it has been in before. A situation
@@ -89,8 +90,8 @@ pub fn plan_with_memory<State: Owned + Copy, Task: Owned + Copy + Shown + Key, A
   claim if succeeds { result.steps <= budget }
   claim if fails :out_of_steps(details) { details.steps == budget }
 
-  Search<State, Task, Action>.new(state, tasks, :planning)
-    .run_with_memory(methods, apply, key, budget)
+  search = Search<State, Task, Action>.new(state, tasks, :planning)
+  plans.of(search.run_with_memory(methods, apply, key, budget), was_under_way: false)
 }
 
 // Makes the rest of a plan work from `state`, which is how the world is now. If it already does,

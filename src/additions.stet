@@ -7,7 +7,7 @@
 import ./domain { Apply, KeyOf, Methods }
 import ./goals { adding, has_lapsed, inserts, started, unstarted }
 import ./old_plans { OldNode, Progress, has_empty_method, is_well_noted, nodes_of }
-import ./plans { Node, Plan, state_after }
+import ./plans { Draft, Node, Plan, state_after }
 import ./search { Search }
 import ./tracer { Tracer }
 import ./traces { NoPlan }
@@ -171,9 +171,8 @@ fn find_lapsed<State: Owned + Copy, Task: Owned + Copy, Action: Owned + Copy>(
 
 fn join<Task: Owned + Copy + Shown, Action: Owned + Copy + Shown>(
   under_way: [Node<Task, Action>],
-  rest: Plan<Task, Action>,
+  rest: Draft<Task, Action>,
 ) -> Plan<Task, Action> {
-  var joined = plans.of(under_way + rest.nodes, rest.steps)
-  if not under_way.is_empty() { plans.mark_resumed(edit joined) }
-  joined
+  whole = Draft { nodes: under_way + rest.nodes, steps: rest.steps }
+  plans.of(whole, was_under_way: not under_way.is_empty())
 }

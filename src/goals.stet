@@ -64,7 +64,7 @@ pub spec fn has_task_under_way<Task: Owned + Copy + Shown, Action: Owned + Copy 
 ) -> Bool {
   rest = unfinished(plan.nodes, 0)
   any node in rest { node.kind is :done(_) }
-    or (plans.is_resumed(plan) and rest.size == plan.nodes.size)
+    or (plans.was_under_way(plan) and rest.size == plan.nodes.size)
 }
 
 // The nodes of the task that's under way, if there is one.

@@ -16,6 +16,8 @@ pub data OldNode<Task: Owned, Action: Owned> {
 // `finished` counts the nodes of the finished tasks, and `is_under_way` is about the task after.
 pub data Progress { finished: Size, is_under_way: Bool }
 
+// A task is under way if it was when the plan was made, or if one of its actions has been done
+// since.
 pub fn progress<Task: Owned + Copy + Shown, Action: Owned + Copy + Shown>(
   current: Plan<Task, Action>,
 ) -> Progress {
@@ -24,8 +26,8 @@ pub fn progress<Task: Owned + Copy + Shown, Action: Owned + Copy + Shown>(
   claim result.is_under_way == has_task_under_way(current)
 
   finished = count_finished(current.nodes)
-  is_under_way = current.nodes[finished..].any(node => node.kind is :done(_))
-    or (finished == 0 and plans.is_resumed(current))
+  is_under_way = (finished == 0 and plans.was_under_way(current))
+    or current.nodes[finished..].any(node => node.kind is :done(_))
 
   Progress { finished, is_under_way }
 }

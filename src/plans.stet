@@ -20,34 +20,33 @@ pub type Plan<Task: Owned + Copy + Shown, Action: Owned + Copy + Shown> {
   pub readonly steps: Size,
   // The position of the next action, or the end.
   cursor: Size,
-  // Whether the first task was under way when this plan was made from an older one. The nodes may
-  // not show that, since a task that's replanned loses its done actions.
-  is_resumed: Bool = false,
+  // Whether the first task was already under way when this plan was made. The nodes may not show
+  // that, since a task that's replanned loses its done actions.
+  was_under_way: Bool,
 }
   claim @cursor <= @nodes.size and every at in 0..@cursor { @nodes[at].kind is not :action(_) }
   claim if @cursor < @nodes.size { @nodes[@cursor].kind is :action(_) }
 
 Plan is Equal
 
-// This isn't a method, so that the package's users can't make up a plan.
+// What a search has found. It takes more to make a plan, since a search doesn't know what's under
+// way.
+pub data Draft<Task: Owned, Action: Owned> { nodes: List<Node<Task, Action>>, steps: Size }
+
+// This and the next aren't methods, so that the package's users can't call them.
 pub fn of<Task: Owned + Copy + Shown, Action: Owned + Copy + Shown>(
-  take nodes: List<Node<Task, Action>>,
-  steps: Size,
+  take draft: Draft<Task, Action>,
+  was_under_way: Bool,
 ) -> Plan<Task, Action> {
+  Draft { nodes, steps } = take draft
   cursor = find_action(nodes, 0)
-  Plan { nodes, steps, cursor }
+  Plan { nodes, steps, cursor, was_under_way }
 }
 
-pub fn is_resumed<Task: Owned + Copy + Shown, Action: Owned + Copy + Shown>(
+pub fn was_under_way<Task: Owned + Copy + Shown, Action: Owned + Copy + Shown>(
   plan: Plan<Task, Action>,
 ) -> Bool {
-  plan.is_resumed
-}
-
-pub fn mark_resumed<Task: Owned + Copy + Shown, Action: Owned + Copy + Shown>(
-  edit plan: Plan<Task, Action>,
-) {
-  plan.is_resumed = true
+  plan.was_under_way
 }
 
 fn find_action<Task: Owned, Action: Owned>(nodes: [Node<Task, Action>], from: Size) -> Size {

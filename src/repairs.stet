@@ -45,9 +45,7 @@ pub fn replan<State: Owned + Copy, Task: Owned + Copy + Shown, Action: Owned + C
     prove search.is_waiting(search.last_resort(kept))
   }
 
-  var repaired = search.run(methods, apply, budget, free_steps: working)
-  if is_under_way { plans.mark_resumed(edit repaired) }
-  repaired
+  plans.of(search.run(methods, apply, budget, free_steps: working), is_under_way)
 }
 
 // The same, by a search that remembers where it has been.
@@ -63,9 +61,7 @@ pub fn replan_with_memory<State: Owned + Copy, Task: Owned + Copy + Shown + Key,
   claim if succeeds { redoes(state, current, result.nodes, methods, apply) }
 
   PreparedRepair { search, working, is_under_way } = prepare(state, current, broken)
-  var repaired = search.run_with_memory(methods, apply, key, budget, free_steps: working)
-  if is_under_way { plans.mark_resumed(edit repaired) }
-  repaired
+  plans.of(search.run_with_memory(methods, apply, key, budget, free_steps: working), is_under_way)
 }
 
 // `working` is how many nodes come before the refused action.

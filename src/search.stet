@@ -16,7 +16,7 @@ import ./goals { Goal, Todo, at_depth }
 import ./numbers { Time }
 import ./old_plans { OldNode, is_well_noted, nodes_of, skip_no_action }
 import ./paths { Attempt, TaskPath }
-import ./plans { Node, NodeKind, Plan, state_after }
+import ./plans { Draft, Node, NodeKind, state_after }
 import ./purposes { Purpose, Scope, Stage }
 import ./stack { Stack }
 import ./tracer { Tracer }
@@ -135,7 +135,7 @@ pub fn Search.run(
   apply: Apply<State, Action>,
   budget: Size,
   free_steps: Size = 0,
-) -> Plan<Task, Action> fails NoPlan<Task, Action> {
+) -> Draft<Task, Action> fails NoPlan<Task, Action> {
   claim if succeeds and (old self).is_at_start() {
     (old self).branch().goal.is_met_by(result.nodes, methods, apply)
       and state_after(old @start.value, result.nodes, apply) is not none
@@ -177,7 +177,7 @@ pub fn Search.run(
     if (old self).is_at_start() { (old self).finds_only_its_goal(@nodes, methods, apply) }
   }
 
-  plans.of(@nodes, steps)
+  Draft { nodes: @nodes, steps }
 }
 
 // How many items have yet to be taken up.

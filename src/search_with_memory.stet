@@ -16,7 +16,7 @@ pub fn Search.run_with_memory<State: Owned + Copy, Task: Owned + Copy + Shown + 
   key: KeyOf<State, StateKey>,
   budget: Size,
   free_steps: Size = 0,
-) -> Plan<Task, Action> fails NoPlan<Task, Action> {
+) -> Draft<Task, Action> fails NoPlan<Task, Action> {
   claim if succeeds and (old self).is_at_start() {
     (old self).branch().goal.is_met_by(result.nodes, methods, apply)
       and state_after(old @start.value, result.nodes, apply) is not none
@@ -83,7 +83,7 @@ pub fn Search.run_with_memory<State: Owned + Copy, Task: Owned + Copy + Shown + 
     if (old self).is_at_start() { (old self).finds_only_its_goal(@nodes, methods, apply) }
   }
 
-  plans.of(@nodes, steps)
+  Draft { nodes: @nodes, steps }
 }
 
 // Takes a step, unless the search has been here before. Returns false if there's nothing left to
