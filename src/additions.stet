@@ -6,11 +6,11 @@
 
 import ./domain { Apply, KeyOf, Methods }
 import ./goals { adding, has_lapsed, inserts, started, unstarted }
-import ./old_plans { OldNode, Progress, has_empty_method, is_well_noted, nodes_of }
+import ./old_plans { Progress, has_empty_method }
 import ./plans { Draft, Node, Plan, state_after }
+import ./replays
 import ./search { Search }
-import ./tracer { Tracer }
-import ./traces { NoPlan }
+import ./traces { NoPlan, Trace }
 
 // Returns a replacement for a plan, which has `task` too.
 pub fn add<State: Owned + Copy, Task: Owned + Copy + Shown, Action: Owned + Copy + Shown>(
@@ -84,9 +84,9 @@ fn prepare<State: Owned + Copy, Task: Owned + Copy + Shown, Action: Owned + Copy
   Progress { finished, is_under_way } = old_plans.progress(current)
   nodes = current.nodes[finished..]
   slot = if is_under_way { old_plans.subtree_ends(nodes)[0] } else { 0 }
-  turn = carry_out(state, old_plans.note(nodes[..slot]), apply)
+  turn = carry_out(state, nodes[..slot], apply)
+  lapsed = find_lapsed(turn, nodes[slot..], methods, apply)
   later = old_plans.note(nodes[slot..])
-  lapsed = find_lapsed(turn, later, methods, apply)
   PreparedAddition {
     under_way: nodes[..slot],
     search: Search.new(turn, [task], :adding(lapsed), later),
@@ -97,10 +97,10 @@ fn prepare<State: Owned + Copy, Task: Owned + Copy + Shown, Action: Owned + Copy
 // there, so that leaves no alternative to try.
 fn carry_out<State: Owned + Copy, Task: Owned + Copy + Shown, Action: Owned + Copy + Shown>(
   start: State,
-  under_way: [OldNode<Task, Action>],
+  under_way: [Node<Task, Action>],
   apply: Apply<State, Action>,
 ) -> State fails NoPlan<Task, Action> {
-  spec reached = state_after(start, nodes_of(under_way), apply)
+  spec reached = state_after(start, under_way, apply)
   claim if succeeds {
     identical(some(result), reached)
   } else {
@@ -108,22 +108,15 @@ fn carry_out<State: Owned + Copy, Task: Owned + Copy + Shown, Action: Owned + Co
   }
 
   var state = copy start
-  for at, each in under_way {
-    invariant identical(state_after(start, nodes_of(under_way)[..at], apply), some(state))
-
-    proof plans.refusal_is_final(start, nodes_of(under_way), at + 1, apply)
-    :action(action) = each.node.kind else continue
-    match apply(state, action) {
-      :ok(next) => state = next
-      :refused(reason) => {
-        var tracer = Tracer<Task, Action>(0)
-        tracer.record(:refused(action, reason), each.within, waiting: 0, after_adding: none)
-        fail tracer.exhausted(steps: 0)
-      }
-    }
-  }
-
-  state
+  refusal = replays.advance(edit state, under_way, apply) else return state
+  within = old_plans.note(under_way)[refusal.at].within
+  blocker = traces.dead_end<Task, Action>(
+    :refused(refusal.action, refusal.reason),
+    1,
+    within,
+    after_adding: none,
+  )
+  fail :exhausted(Trace { blockers: [blocker], avoided: [], steps: 0 })
 }
 
 // Returns whether each later node is a method with no items that the world has already undone. The
@@ -131,39 +124,35 @@ fn carry_out<State: Owned + Copy, Task: Owned + Copy + Shown, Action: Owned + Co
 // added if they had to hold.
 fn find_lapsed<State: Owned + Copy, Task: Owned + Copy, Action: Owned + Copy>(
   turn: State,
-  later: [OldNode<Task, Action>],
+  later: [Node<Task, Action>],
   methods: Methods<State, Task, Action>,
   apply: Apply<State, Action>,
 ) -> List<Bool> {
-  spec nodes = nodes_of(later)
-  proved require is_well_noted(later)
   claim result.size == later.size
-    and every at, is_lapsed in result { is_lapsed == has_lapsed(turn, nodes, at, methods, apply) }
+    and every at, is_lapsed in result { is_lapsed == has_lapsed(turn, later, at, methods, apply) }
 
-  var lapsed = List.filled(later.size, false), state = copy turn
-  for at in 0..later.size {
-    invariant identical(state_after(turn, nodes[..at], apply), some(state))
+  var lapsed = List.filled(later.size, false), state = copy turn, replayed: Size = 0
+  for at, node in later {
+    invariant replayed <= at and identical(state_after(turn, later[..replayed], apply), some(state))
     invariant lapsed.size == later.size and every i, is_lapsed in lapsed {
-      is_lapsed == (i < at and has_lapsed(turn, nodes, i, methods, apply))
+      is_lapsed == (i < at and has_lapsed(turn, later, i, methods, apply))
     }
 
-    prove every i in at + 1..nodes.size {
-      if state_after(turn, nodes[..at + 1], apply) is none {
-        state_after(turn, nodes[..i], apply) is none
+    :task(task, _) = node.kind else continue
+    has_items = later.get(at + 1) is some(next) and next.depth > node.depth
+    if has_items { continue }
+
+    proof goals.replay_from(turn, later[..at], replayed, apply)
+    if replays.advance(edit state, later[replayed..at], apply) is not none {
+      prove every i in at..later.size { state_after(turn, later[..i], apply) is none } by {
+        plans.refusal_is_final(turn, later[..i], at, apply)
       }
-    } by {
-      plans.refusal_is_final(turn, nodes[..i], at + 1, apply)
+
+      return lapsed
     }
 
-    match later[at].node.kind {
-      :action(action) => {
-        :ok(next) = apply(state, action) else return lapsed
-        state = next
-      }
-      :task(task, _) if later[at].end == at + 1 =>
-        lapsed[at] = not has_empty_method(methods(state, task))
-      :task(_, _) | :done(_) => {}
-    }
+    replayed = at
+    lapsed[at] = not has_empty_method(methods(state, task))
   }
 
   lapsed

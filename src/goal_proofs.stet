@@ -283,7 +283,8 @@ pub proof fn inserting_keeps_the_others<State: Owned + Copy, Task: Owned + Copy 
   prove identical(nodes, nodes[..slot] + nodes[slot..])
 }
 
-proof fn replay_from<State: Owned + Copy, Task: Owned + Copy, Action: Owned + Copy>(
+// Replaying some nodes is replaying the first few, and then the rest from where those lead.
+pub proof fn replay_from<State: Owned + Copy, Task: Owned + Copy, Action: Owned + Copy>(
   start: State,
   nodes: [Node<Task, Action>],
   at: Int,

@@ -1,6 +1,7 @@
 // A plan, with the decomposition that led to it and how much of it has been carried out.
 
 import ./domain { Apply, replay }
+import ./replays
 
 // A recursive method makes a plan as deep as it's long, so indenting every line in full would take
 // memory by the square of that.
@@ -103,17 +104,18 @@ pub fn find_broken<State: Owned + Copy, Task: Owned + Copy + Shown, Action: Owne
       and every at in 0..=broken { state_after(start, plan.nodes[..at], apply) is not none }
   }
 
-  var state = copy start
-  for at in plan.cursor..plan.nodes.size {
-    invariant identical(state_after(start, plan.nodes[..at], apply), some(state))
-
-    proof refusal_is_final(start, plan.nodes, at + 1, apply)
-    :action(action) = plan.nodes[at].kind else continue
-    :ok(next) = apply(state, action) else return at
-    state = next
+  prove every end in plan.cursor..=plan.nodes.size {
+    identical(
+      state_after(start, plan.nodes[..end], apply),
+      state_after(start, plan.nodes[plan.cursor..end], apply),
+    )
+  } by {
+    split_at_cursor(plan.nodes[..end], plan.cursor)
   }
 
-  none
+  var state = copy start
+  refusal = try replays.advance(edit state, plan.nodes[plan.cursor..], apply)
+  plan.cursor + refusal.at
 }
 
 // Returns the decomposition as indented lines. One that's too deep to indent starts with its depth.
