@@ -160,7 +160,7 @@ fn find_lapsed<State: Owned + Copy, Task: Owned + Copy, Action: Owned + Copy>(
 
 fn join<Task: Owned + Copy + Shown, Action: Owned + Copy + Shown>(
   under_way: [Node<Task, Action>],
-  rest: Draft<Task, Action>,
+  take rest: Draft<Task, Action>,
 ) -> Plan<Task, Action> {
   whole = Draft { nodes: under_way + rest.nodes, steps: rest.steps }
   plans.of(whole, was_under_way: not under_way.is_empty())

@@ -5,7 +5,7 @@
 // stops at the first level that an earlier walk has seen.
 
 import ./numbers { EntryId, MeetingId, Time }
-import ./paths { AttemptId, Level, Slot, TaskPath }
+import ./paths { AttemptId, Slot, TaskPath }
 
 // One of the times that a dead end was met. If it's a circle, that began when the search was first
 // in the situation that it has come back to.
@@ -75,17 +75,18 @@ pub fn CircleLog.dead_ends_inside(self) -> Map<EntryId, TaskPath<Task>> {
   found
 }
 
+// A task around a circle.
+data Outer<Task: Owned> { task: Task, slot: Slot }
+
 // Returns the tasks around the circles that were taken up on the way round, or print like one that
 // was. That covers a recursion from its start, and not just from where it began to repeat.
 fn going_round<Task: Owned + Copy + Shown>(circles: [Circle<Task>]) -> Set<Slot> {
-  var around = Map<AttemptId, Level<Task>>(), on_the_way = Set<Text>()
+  var around = Map<AttemptId, Outer<Task>>(), on_the_way = Set<Text>()
 
   // The circle that goes furthest back has to be the first to see a level.
   for circle in circles.sorted_by(each => each.began_at) {
     for id in add_levels(circle.within, edit around) {
-      if id is :begun_at(time) and time > circle.began_at {
-        on_the_way.add("{around[id].attempt.task}")
-      }
+      if id is :begun_at(time) and time > circle.began_at { on_the_way.add("{around[id].task}") }
     }
   }
 
@@ -93,8 +94,8 @@ fn going_round<Task: Owned + Copy + Shown>(circles: [Circle<Task>]) -> Set<Slot>
     if circle.spared_within is some(path) { _ = add_levels(path, edit around) }
   }
 
-  Set.of(around.filter_map((_, level) => if on_the_way.has("{level.attempt.task}") {
-    some(level.slot)
+  Set.of(around.filter_map((_, outer) => if on_the_way.has("{outer.task}") {
+    some(outer.slot)
   } else {
     none
   }))
@@ -103,12 +104,12 @@ fn going_round<Task: Owned + Copy + Shown>(circles: [Circle<Task>]) -> Set<Slot>
 // Returns the ids of the levels that are new.
 fn add_levels<Task: Owned + Copy>(
   take path: TaskPath<Task>,
-  edit seen: Map<AttemptId, Level<Task>>,
+  edit seen: Map<AttemptId, Outer<Task>>,
 ) -> List<AttemptId> {
   var added = List<AttemptId>()
   while path.pop() is some(level) and not seen.has(level.id) {
     added.push(level.id)
-    seen[level.id] = level
+    seen[level.id] = Outer { task: level.attempt.task, slot: path.slot_of(level) }
   }
 
   added
@@ -123,7 +124,7 @@ fn is_inside<Task: Owned + Copy>(
 ) -> Bool {
   var unknown = List<AttemptId>(), answer = false
   while path.pop() is some(level) {
-    answer = slots.has(level.slot) or known.get(level.id) == true
+    answer = slots.has(path.slot_of(level)) or known.get(level.id) == true
     if answer or known.has(level.id) { break }
     unknown.push(level.id)
   }

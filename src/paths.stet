@@ -21,7 +21,8 @@ pub type AttemptId = begun_at(Time) | in_old_plan(Size)
 pub data Level<Task: Owned> {
   attempt: Attempt<Task>,
   id: AttemptId,
-  slot: Slot,
+  // How many items wait behind the task.
+  waiting: Size,
   // If this is past the path's outer end, that end, so that showing it doesn't take a long walk.
   outer_end: Stack<Level<Task>>,
 }
@@ -49,9 +50,13 @@ pub fn TaskPath.push<Task: Owned + Copy>(
 ) {
   claim @size() == (old self).size() + 1
 
-  slot = Slot { parent: @levels.peek()?.id, waiting }
   outer_end = if @size() == tasks_at_each_end { @levels } else { @outer_end() }
-  @levels.push(Level { attempt, id, slot, outer_end })
+  @levels.push(Level { attempt, id, waiting, outer_end })
+}
+
+// Returns the slot of a level that's directly under this path.
+pub fn TaskPath.slot_of<Task: Owned + Copy>(self, level: Level<Task>) -> Slot {
+  Slot { parent: @levels.peek()?.id, waiting: level.waiting }
 }
 
 fn TaskPath.outer_end<Task: Owned + Copy>(self) -> Stack<Level<Task>> {

@@ -42,6 +42,10 @@ pub fn Purpose.first_stage(self) -> Stage {
   }
 }
 
+pub fn Purpose.scopes_at(self, at: Size) -> [Scope] {
+  if self is :repairing(scopes) { scopes[at] } else { [] }
+}
+
 // Whether an old task that doesn't work is a dead end, as opposed to one to plan afresh.
 pub fn Purpose.are_old_tasks_fixed(self) -> Bool { self is :adding(_) }
 

@@ -377,7 +377,11 @@ fn Search.offer_methods(
   while methods.pop() is some(method) { @offer(:method(task, method), within) }
 }
 
-fn Search.offer(edit self, take alternative: Alternative<Task, Action>, within: TaskPath<Task>) {
+fn Search.offer(
+  edit self,
+  take alternative: Alternative<Task, Action>,
+  take within: TaskPath<Task>,
+) {
   proved require alternative is not :replan(:task, _) or @position.stage != :afresh
   proved require if alternative is :replan(_, at) {
     @position.agenda.size() == 0

@@ -16,16 +16,22 @@ fn Search.offer_scopes(edit self, at: Size) {
     }
   }
 
-  :repairing(all_scopes) = @purpose else return
-  scopes = copy all_scopes[at]
-  within = copy @old_nodes[at].within
+  if @purpose is not :repairing(_) { return }
   @reached_at[at] = @tracer.now
   @drop_expired_choices()  // This frees their states.
-  for scope in scopes { @offer(:replan(scope, at), within) }
+  for i in 0..@purpose.scopes_at(at).size {
+    @offer(:replan(@purpose.scopes_at(at)[i], at), @old_nodes[at].within)
+  }
 }
 
 // Goes on from a choice to plan afresh the scope that starts at an old node.
-fn Search.replan(edit self, scope: Scope, at: Size, within: TaskPath<Task>, offered_at: Time) {
+inline fn Search.replan(
+  edit self,
+  scope: Scope,
+  at: Size,
+  within: TaskPath<Task>,
+  offered_at: Time,
+) {
   proved require at < @old_nodes.size
 
   match scope {

@@ -166,8 +166,14 @@ fn Search.locate<State: Owned + Copy, Task: Owned + Copy + Shown + Key, Action: 
   }
 
   Position { agenda, next_old, stage, .. } = @position
-  added = agenda.top_items(memory.count_added(agenda.size(), next_old))
-  memory.locate(key, added.map(job => job.item), next_old, is_keeping: stage != :afresh)
+  count = memory.count_added(agenda.size(), next_old)
+  added: List<Item<Task, Action>> = if count == 0 {
+    []
+  } else {
+    agenda.top_items(count).map(job => job.item)
+  }
+
+  memory.locate(key, added, next_old, is_keeping: stage != :afresh)
 }
 
 // Takes up the next item as a dead end. Returns false if there's nothing left to try.

@@ -49,7 +49,7 @@ fn Tracer.entry(self, id: EntryId) -> edit Entry<Task, Action> { @entries.value_
 fn Tracer.unreached(self) -> Int { @unreached_given + @unreached_added.size }
 
 // Notes that the search has taken up an item, and `waiting` more are behind it.
-pub fn Tracer.advance(edit self, waiting: Size) {
+pub inline fn Tracer.advance(edit self, waiting: Size) {
   @now += 1
   if @unreached() > waiting { @reach_next() }
 }
@@ -78,7 +78,7 @@ pub fn Tracer.follow_old_plan(edit self, count: Size) {
 
 // Notes that the search has taken an alternative that was offered at `offered_at`. That puts
 // `added` items in front of `waiting` that were there at the time.
-pub fn Tracer.branch(edit self, offered_at: Time, waiting: Size, added: Size) {
+pub inline fn Tracer.branch(edit self, offered_at: Time, waiting: Size, added: Size) {
   @unreached_given = min(@unreached_given, waiting)
   @unreached_added.truncate(waiting - @unreached_given)
   while @unreached_added.last() is some(scheduled_at) and scheduled_at >= offered_at {
@@ -148,7 +148,7 @@ pub fn Tracer.record_circle(
 
 // Logs the dead end that a step has met, if any, and returns the last one that has been logged. A
 // search with memory calls this after each step. In any other, the log could grow exponentially.
-pub fn Tracer.log_latest(edit self) -> MeetingId? {
+pub inline fn Tracer.log_latest(edit self) -> MeetingId? {
   if @latest.take() is some(meeting) { @circles.add(meeting) }
   @circles.last_id()
 }
