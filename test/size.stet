@@ -1,5 +1,5 @@
-// Plans, repairs and adds tasks with memory at the largest sizes that were asked for, and times
-// each call.
+// Plans, repairs and adds tasks with memory, on 100,000 tasks and on a task that nests as deep, and
+// times each call.
 
 import htn { Applied, Method, NoPlan }
 

@@ -1,4 +1,4 @@
-// Compares adding a task with a plain recursion that's written from the ticket and NOTES.md,
+// Compares adding a task with a plain recursion that's written from README.md and NOTES.md,
 // through random runs of progress, repairs and additions.
 
 import htn { Plan, Trace }

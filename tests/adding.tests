@@ -1,7 +1,7 @@
 import htn { Attempt, Plan }
+import ./failures { blockers, exhausted, failure }
 import ./outlines { top_level }
 import ./rulebook { actions, add_task, either_way, plan, repair }
-import ./worlds { blockers, exhausted, failure }
 
 // Each of the first three tasks moves a service.
 const site = """

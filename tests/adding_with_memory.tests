@@ -1,33 +1,19 @@
-import htn { Applied, Method, NoPlan, Plan }
+import htn { NoPlan, Plan }
 import random
+import ./failures { blockers, exhausted }
 import ./memory_oracle { causes, check_blockers, is_possible }
 import ./outlines { Line, end_of, first_refused, is_empty_task, item_of, unfinished, word }
 import ./problems { Problem }
 import ./rulebook { Keying, actions, add_task, facts, plan, plan_with_memory }
-import ./worlds { Site, blockers, exhausted, services, transfer, transfers }
-
-// Rooms 0 to 4 form a ring, and the state is the room.
-type Chore = go | rest
-type Deed = move(Int) | sleep
-
-fn ways(room: Int, chore: Chore) -> List<Method<Chore, Deed>> {
-  if chore == :rest { return [Method { name: "here", items: [:action(:sleep)] }] }
-  if room == 3 { return [Method { name: "there", items: [] }] }
-  neighbors = [(room + 1) % 5, (room + 4) % 5].sorted()
-  neighbors.map(next => Method { name: "to {next}", items: [:action(:move(next)), :task(:go)] })
-}
-
-fn act(room: Int, deed: Deed) -> Applied<Int> {
-  if deed is :move(next) { :ok(next) } else { :ok(room) }
-}
+import ./worlds { Errand, Ring, Site, move, routes, services, transfer, transfers }
 
 test "a task that goes in circles can be added only with memory" {
-  var current = htn.plan(0, [Chore.rest], ways, act, 100)
+  var current = htn.plan(Ring {}, [Errand.go_home], routes, move, 100)
   before = current
-  expect htn.add_task(0, edit current, :go, ways, act, 100) fails :out_of_steps(_)
+  expect htn.add_task(Ring {}, edit current, :go, routes, move, 100) fails :out_of_steps(_)
   expect current == before
-  htn.add_task_with_memory(0, edit current, :go, ways, act, room => room, 100)
-  expect current.remaining() == [:move(1), :move(2), :move(3), :sleep]
+  htn.add_task_with_memory(Ring {}, edit current, :go, routes, move, now => now, 100)
+  expect current.remaining() == [1, 2, 3, 0]
 }
 
 test "the later tasks are followed only once from each state" {

@@ -2,8 +2,8 @@
 
 import htn { Applied, Item, Method, Plan }
 import random { Rng }
+import ./failures { blockers, exhausted, failure }
 import ./rulebook { plan_with_memory }
-import ./worlds { blockers, exhausted, failure }
 
 type Chore = trip | pack | go | step | look
 type Deed = grab_bag | grab_coat | peek | wait | move(Int)

@@ -1,12 +1,8 @@
-import htn { Attempt, NoPlan }
+import htn { Attempt }
 import random
+import ./failures { blockers, failure }
 import ./problems
 import ./rulebook { plan }
-
-fn failure(rules: Str, tasks: Str, budget: Size = 1000) -> NoPlan<Text, Text> {
-  found = plan(rules, tasks, budget: budget) catch e { return e }
-  panic("there's a plan: {found.outline()}")
-}
 
 const burglary = """
   Rob/by night: Enter grab
@@ -15,16 +11,16 @@ const burglary = """
   """
 
 test "a trace has each stuck task, and why it was stuck" {
-  blockers = failure(burglary, "Rob").details().blockers
-  expect blockers.map(each => each.cause) == [:refused("?key", "needs key"), :no_method("Climb")]
-  expect blockers[1].path() == [
+  stuck_on = failure(() => plan(burglary, "Rob")).details().blockers
+  expect stuck_on.map(each => each.cause) == [:refused("?key", "needs key"), :no_method("Climb")]
+  expect stuck_on[1].path() == [
     Attempt<Text> { task: "Rob", method: "by night" },
     Attempt<Text> { task: "Enter", method: "window" },
   ]
 }
 
 test "a failure is explained in a report, or in one line" {
-  why = failure(burglary, "Rob")
+  why = failure(() => plan(burglary, "Rob"))
   expect "{why}" == "no plan: every alternative failed, in 4 steps (?key was refused: needs key)"
   expect why.explain() == """
     no plan: every alternative failed, in 4 steps
@@ -39,7 +35,7 @@ test "a failure is explained in a report, or in one line" {
 }
 
 test "a dead end that's met again is counted, and listed once" {
-  expect failure("Toss/heads:\nToss/tails:", "Toss Toss Toss Win").explain() == """
+  expect failure(() => plan("Toss/heads:\nToss/tails:", "Toss Toss Toss Win")).explain() == """
     no plan: every alternative failed, in 15 steps
     stuck on:
       no method applies to Win (8 times)
@@ -47,7 +43,7 @@ test "a dead end that's met again is counted, and listed once" {
 }
 
 test "when the budget runs out, the trace shows where the search was" {
-  why = failure("A/x: A", "A", budget: 100)
+  why = failure(() => plan("A/x: A", "A", budget: 100))
   expect why.details().blockers[0].path().size == 100
   expect why.explain() == """
     no plan yet: the budget of 100 steps ran out
@@ -65,7 +61,7 @@ test "a long detour that was worked around isn't blamed for an early obstacle" {
     Travel/taxi: call wait wait ?taxi
     """
 
-  expect failure(rules, "Errand").explain() == """
+  expect failure(() => plan(rules, "Errand")).explain() == """
     no plan: every alternative failed, in 12 steps
     stuck on:
       no method applies to Shop
@@ -80,37 +76,36 @@ test "a long detour that was worked around isn't blamed for an early obstacle" {
 
 test "a dead end that's harmless in one task and fatal in another is shown where it's fatal" {
   rules = "Snack/buy: Pay\nSnack/skip:\nRent/monthly: Pay\nPay/cash: -cash"
-  details = failure(rules, "Snack Rent").details()
+  details = failure(() => plan(rules, "Snack Rent")).details()
   expect details.avoided.is_empty()
   expect details.blockers.map(each => "{each.path()[0]}") == ["Rent: monthly"]
 }
 
 test "getting further in another breakdown of a task doesn't clear a blocker" {
   rules = "Pack/light:\nPack/key: +key\nEnter/door: ?key ?code"
-  expect failure(rules, "Pack Enter").details().blockers.map(each => "{each.cause}")
+  expect blockers(failure(() => plan(rules, "Pack Enter")).details())
     == ["?key was refused: needs key", "?code was refused: needs code"]
 }
 
 test "the same dead end is listed for each task and method that it's directly under" {
-  blockers = failure("Pay/shop: -cash\nPay/bar: -cash", "Pay").details().blockers
-  expect blockers.map(each => "{each.path()[0]}") == ["Pay: shop", "Pay: bar"]
+  stuck_on = failure(() => plan("Pay/shop: -cash\nPay/bar: -cash", "Pay")).details().blockers
+  expect stuck_on.map(each => "{each.path()[0]}") == ["Pay: shop", "Pay: bar"]
 }
 
 test "the place where the budget ran out comes before the dead ends" {
-  why = failure("Enter/door: ?key\nEnter/window: climb", "Enter", budget: 2)
-  expect why.details().blockers.map(each => "{each.cause}")
-    == ["stopped before climb", "?key was refused: needs key"]
+  why = failure(() => plan("Enter/door: ?key\nEnter/window: climb", "Enter", budget: 2))
+  expect blockers(why.details()) == ["stopped before climb", "?key was refused: needs key"]
 }
 
 test "a report lists ten dead ends, and counts only those that it leaves out" {
   (count, ending) = each((10, "in A: m9"), (11, "in A: m9\n  and 1 more"))
   rules = List.filled_by(count, i => "A/m{i}: ?x").join("\n")
-  expect failure(rules, "A").explain().ends_with(ending)
+  expect failure(() => plan(rules, "A")).explain().ends_with(ending)
 }
 
 test "a path is shortened only if that hides at least two tasks" {
-  expect not failure("A/x: A", "A", budget: 9).explain().contains("more")
-  expect failure("A/x: A", "A", budget: 10).explain().contains("(2 more)")
+  expect not failure(() => plan("A/x: A", "A", budget: 9)).explain().contains("more")
+  expect failure(() => plan("A/x: A", "A", budget: 10)).explain().contains("(2 more)")
 }
 
 // A path as the report should show it, given all of it.
@@ -124,7 +119,7 @@ test "a report shows the ends of each path that the trace has" (seed: u32) {
   var rng = random.new(seed)
   for _ in 0..10 {
     problem = problems.draw(edit rng, with_recursion: true)
-    why = failure(problem.rules, "{problem.tasks} End", budget: rng.below(100))
+    why = failure(() => plan(problem.rules, "{problem.tasks} End", budget: rng.below(100)))
     paths = (why.details().blockers + why.details().avoided).map(each => each.path())
     shown = why.explain(limit: 200)
       .lines()

@@ -1,7 +1,7 @@
 // A long walk by a recursive method. Its actions hold floats, as a game's would.
 
 import htn { Applied, Item, Method }
-import ./worlds { failure }
+import ./failures { failure }
 
 type Move = step(F64) | wade(F64)
 

@@ -1,9 +1,9 @@
 // Answers that may surprise a user. README.md warns of each.
 
 import htn { Applied, Method }
+import ./failures { blockers, exhausted }
 import ./outlines
 import ./rulebook { actions, add_task, either_way, plan, repair }
-import ./worlds { blockers, exhausted }
 
 const hike = """
   Pack/light: hat

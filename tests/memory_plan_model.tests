@@ -3,10 +3,10 @@
 
 import htn { Item, Method, Node, Trace }
 import random
+import ./failures { blockers }
 import ./memory_oracle { causes, check_blockers, is_possible }
 import ./problems { Problem }
 import ./rulebook { Facts, Keying, facts, key, plan }
-import ./worlds { blockers }
 
 data Todo { id: Text, item: Item<Text, Text>, within: List<Outer> = [] }
 

@@ -1,8 +1,7 @@
 import htn { Applied, Method }
+import ./failures { blockers, exhausted, failure }
 import ./rulebook { actions, plan, plan_with_memory }
-import ./worlds {
-  Errand, Ring, Site, blockers, exhausted, failure, move, routes, services, transfer, transfers,
-}
+import ./worlds { Errand, Ring, Site, move, routes, services, transfer, transfers }
 
 test "a stuck service is found without trying every mix of the others" {
   site = Site { stuck: 30 }

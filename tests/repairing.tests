@@ -1,4 +1,5 @@
 import htn { Plan }
+import ./failures { blockers, exhausted }
 import ./rulebook { actions, plan, repair }
 
 // Plans in one state, carries out some actions, and returns what's left after a repair in another.
@@ -212,19 +213,11 @@ test "a task that still needs nothing is kept, even if a better method would now
   expect after_surprise(rules, "Shop Go", "no_stroll", 0, "town no_buy") == "call"
 }
 
-// The causes of the dead ends that block a repair which is impossible.
-fn blockers(rules: Str, take current: Plan<Text, Text>, state: Str) -> List<Text> {
-  _ = repair(rules, edit current, state) catch :exhausted(details) {
-    return details.blockers.map(each => "{each.cause}")
-  }
-
-  panic("there's a repair: {current.outline()}")
-}
-
 test "a dead end that a wider repair gets past isn't a blocker" {
   rules = "{hike}\nCamp/m: pitch"
-  current = plan(rules, "Pack Hike Camp", "sun")
-  expect blockers(rules, current, "no_pitch") == ["pitch was refused: blocked"]
+  var current = plan(rules, "Pack Hike Camp", "sun")
+  expect blockers(exhausted(() => repair(rules, edit current, "no_pitch")))
+    == ["pitch was refused: blocked"]
 }
 
 // "-home" can be done only once, so the trip can't be started over.
@@ -296,7 +289,7 @@ test "the last resort shows the dead end that it couldn't get past" {
   current.mark_done()
 
   // The hike was worked around. Pitching wasn't, and nor was starting the tour over.
-  expect blockers(rules, current, "no_pitch")
+  expect blockers(exhausted(() => repair(rules, edit current, "no_pitch")))
     == ["-home was refused: needs home", "pitch was refused: blocked"]
 }
 
@@ -310,7 +303,7 @@ test "many small repairs inside a task that's under way don't multiply the cost 
 test "a dead end that a second pass through an old task gets past isn't a blocker" {
   var current = plan("Go/m: start on\nWork/m: ?x ?y rest", "Go Work", "x y")
   current.mark_done()
-  stuck_on = blockers("Go/b: +x", current, "")
+  stuck_on = blockers(exhausted(() => repair("Go/b: +x", edit current, "")))
   expect stuck_on.has("?y was refused: needs y") and not stuck_on.has("?x was refused: needs x")
 }
 

@@ -1,8 +1,8 @@
 import htn
+import ./failures { blockers, exhausted }
 import ./rulebook { actions, plan, plan_with_memory, repair, repair_with_memory }
 import ./worlds {
-  Corridor, Errand, Ring, Site, blockers, exhausted, move, routes, services, stride, transfer,
-  transfers, walk,
+  Corridor, Errand, Ring, Site, move, routes, services, stride, transfer, transfers, walk,
 }
 
 test "a service that gets stuck is found without trying every mix of the others" {

@@ -1,26 +1,6 @@
-// The domains of the cases that memory was asked for.
+// Domains that are too slow to search without memory, or that go in circles.
 
-import htn { Applied, Method, NoPlan, Trace }
-
-pub fn failure<Answer, Task: Owned + Copy + Shown, Action: Owned + Copy + Shown>(
-  search: fn() -> Answer fails NoPlan<Task, Action>,
-) -> NoPlan<Task, Action> {
-  _ = search() catch why { return why }
-  panic("there's a plan")
-}
-
-pub fn exhausted<Answer, Task: Owned + Copy + Shown, Action: Owned + Copy + Shown>(
-  search: fn() -> Answer fails NoPlan<Task, Action>,
-) -> Trace<Task, Action> {
-  :exhausted(details) = failure(search) else panic("the budget ran out")
-  details
-}
-
-pub fn blockers<Task: Owned + Copy + Shown, Action: Owned + Copy + Shown>(
-  details: Trace<Task, Action>,
-) -> List<Text> {
-  details.blockers.map(each => "{each.cause}")
-}
+import htn { Applied, Method }
 
 // Services are tasks, and are numbered from 1. Either way of moving one leads to the same state.
 pub data Site { moved: Int = 0, stuck: Int? = none }
@@ -45,9 +25,12 @@ pub fn transfer(site: Site, action: Transfer) -> Applied<Site> {
 // Rooms 0 to 4 form a ring, and an action is the room to move to. A door is its two rooms, the
 // lower first. The clock is none unless it's counting the moves.
 pub data Ring { room: Int = 0, locked: List<(Int, Int)> = [], clock: Int? = none }
-pub type Errand = go
 
-pub fn routes(ring: Ring, _errand: Errand) -> List<Method<Errand, Int>> {
+// Go leads to room 3 a door at a time, and going home is one move to room 0.
+pub type Errand = go | go_home
+
+pub fn routes(ring: Ring, errand: Errand) -> List<Method<Errand, Int>> {
+  if errand == :go_home { return [Method { name: "straight", items: [:action(0)] }] }
   if ring.room == 3 { return [Method { name: "there", items: [] }] }
   neighbors = [(ring.room + 1) % 5, (ring.room + 4) % 5].sorted()
   neighbors.map(room => Method { name: "to {room}", items: [:action(room), :task(:go)] })
