@@ -3,6 +3,7 @@
 
 import htn { Plan, Trace }
 import random
+import ./failures { blamed, check_tally, dead_ends }
 import ./outlines { Line, children, end_of, first_refused, is_empty_task, state_after, to_do, word }
 import ./problems { Problem }
 import ./rulebook { Facts, add_task, facts, plan, repair }
@@ -123,18 +124,14 @@ fn Model.note(edit self, cause: Str, todo: [Todo]) {
 }
 
 fn Model.check_trace(self, details: Trace<Text, Text>) {
-  blockers = details.blockers.filter(each => each.cause is not :stopped_before(_))
-  var reported = Map<Text, Int>(), met = Map<Text, Int>()
-  for each in blockers + details.avoided { reported.get_or_insert("{each.cause}", 0) += each.times }
-  for each in @dead_ends { met.increment(each.cause) }
-  expect reported == met and not details.blockers.is_empty()
+  check_tally(details, @dead_ends.map(each => each.cause))
+  expect not details.blockers.is_empty()
 
   never_passed = @dead_ends.filter(each => not each.waiting.any(todo => @reached.has(todo.id)))
-  expect Set.of(blockers.map(each => "{each.cause}"))
-    == Set.of(never_passed.map(each => each.cause))
+  expect blamed(details) == Set.of(never_passed.map(each => each.cause))
 
   // If it was met in a later task, it names one of the ways that led there.
-  for each in blockers + details.avoided {
+  for each in dead_ends(details) {
     parent = each.path().last().map(attempt => "{attempt}") else ""
     alike = @dead_ends.filter(stuck => stuck.cause == "{each.cause}" and stuck.parent == parent)
     ways = alike.filter_map(stuck => stuck.after_adding)

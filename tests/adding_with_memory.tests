@@ -1,7 +1,7 @@
 import htn { NoPlan, Plan }
 import random
 import ./failures { blockers, exhausted }
-import ./memory_oracle { causes, check_blockers, is_possible }
+import ./memory_oracle { Outcome, check_against_no_memory, check_blockers, is_possible }
 import ./outlines { Line, end_of, first_refused, is_empty_task, item_of, unfinished, word }
 import ./problems { Problem }
 import ./rulebook { Keying, actions, add_task, facts, plan, plan_with_memory }
@@ -45,8 +45,6 @@ test "having followed a later task through a situation isn't having searched it"
 
 const budget = 300
 
-type Outcome = found(Plan<Text, Text>) | failed(NoPlan<Text, Text>)
-
 data Addition { rules: Text, current: Plan<Text, Text>, task: Text, state: Text }
 
 fn Addition.outcome(self, keying: Keying?, limit: Size = budget) -> Outcome {
@@ -83,10 +81,14 @@ fn Addition.is_possible(self) -> Bool {
 fn Addition.check(self, keying: Keying) -> Plan<Text, Text>? {
   remembered = @outcome(keying)
   if keying != :only_x {
-    check_against_no_memory(remembered, @outcome(none))
+    plain = @outcome(none)
+    check_against_no_memory(remembered, plain)
     if remembered is :failed(:exhausted(details)) {
       check_blockers(details)
       expect not @is_possible()
+      if plain is :failed(:exhausted(expected)) {
+        expect Set.of(blockers(expected)).has_all(Set.of(blockers(details)))
+      }
     }
   }
 
@@ -110,25 +112,6 @@ fn Addition.check_names_the_new_task(self, why: NoPlan<Text, Text>) {
       expect outermost.task == @task
     } else {
       expect each.cause == :no_method(@task)
-    }
-  }
-}
-
-fn check_against_no_memory(remembered: Outcome, plain: Outcome) {
-  match plain {
-    :found(expected) => {
-      expect remembered is :found(added)
-        and added.nodes == expected.nodes
-        and added.steps <= expected.steps
-    }
-    :failed(:exhausted(expected)) => {
-      expect remembered is :failed(:exhausted(details))
-        and details.steps <= expected.steps
-        and causes(details) == causes(expected)
-        and Set.of(blockers(expected)).has_all(Set.of(blockers(details)))
-    }
-    :failed(:out_of_steps(so_far)) => if remembered is :failed(:exhausted(details)) {
-      expect causes(details).has_all(causes(so_far))
     }
   }
 }

@@ -1,6 +1,7 @@
 // What the tests of memory compare it with. None of this uses the package's search.
 
-import htn { Item, Trace }
+import htn { Item, NoPlan, Plan, Trace }
+import ./failures { dead_ends }
 import ./rulebook { Facts, whole_state }
 
 type State = List<Text>
@@ -49,13 +50,33 @@ pub fn is_possible(rules: Str, start: Facts, items: [Item<Text, Text>]) -> Bool 
 }
 
 pub fn causes(details: Trace<Text, Text>) -> Set<Text> {
-  dead_ends =
-    (details.blockers + details.avoided).filter(each => each.cause is not :stopped_before(_))
-  Set.of(dead_ends.map(each => "{each.cause}"))
+  Set.of(dead_ends(details).map(each => "{each.cause}"))
 }
 
 // The rules for a trace that's exhausted with a faithful key.
 pub fn check_blockers(details: Trace<Text, Text>) {
   expect not details.blockers.is_empty()
   expect details.blockers.map(each => each.cause is :circle(_)).is_sorted()
+}
+
+// What came of a call.
+pub type Outcome = found(Plan<Text, Text>) | failed(NoPlan<Text, Text>)
+
+// The rules for a call with a faithful key, given what came of it without memory.
+pub fn check_against_no_memory(remembered: Outcome, plain: Outcome) {
+  match plain {
+    :found(expected) => {
+      expect remembered is :found(given)
+        and given.nodes == expected.nodes
+        and given.steps <= expected.steps
+    }
+    :failed(:exhausted(expected)) => {
+      expect remembered is :failed(:exhausted(details))
+        and details.steps <= expected.steps
+        and causes(details) == causes(expected)
+    }
+    :failed(:out_of_steps(so_far)) => if remembered is :failed(:exhausted(details)) {
+      expect causes(details).has_all(causes(so_far))
+    }
+  }
 }

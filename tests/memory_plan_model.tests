@@ -3,7 +3,7 @@
 
 import htn { Item, Method, Node, Trace }
 import random
-import ./failures { blockers }
+import ./failures { blamed, blockers, check_tally }
 import ./memory_oracle { causes, check_blockers, is_possible }
 import ./problems { Problem }
 import ./rulebook { Facts, Keying, facts, key, plan }
@@ -104,16 +104,10 @@ fn Model.blockers(self) -> Set<Text> {
 }
 
 fn Model.check_trace(self, details: Trace<Text, Text>) {
-  stuck_on = details.blockers.filter(each => each.cause is not :stopped_before(_))
-  var reported = Map<Text, Int>(), met = Map<Text, Int>()
-  for each in stuck_on + details.avoided { reported.get_or_insert("{each.cause}", 0) += each.times }
-  for each in @dead_ends { met.increment(each.cause) }
-  expect reported == met
+  check_tally(details, @dead_ends.map(each => each.cause))
 
   // This doesn't model how far a search that was spared would have got.
-  if not @was_spared_a_search {
-    expect Set.of(stuck_on.map(each => "{each.cause}")) == @blockers()
-  }
+  if not @was_spared_a_search { expect blamed(details) == @blockers() }
 }
 
 fn items_of(tasks: Str) -> List<Item<Text, Text>> { tasks.words().map(word => :task(word)) }

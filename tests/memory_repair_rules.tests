@@ -1,16 +1,14 @@
 // Checks repair with memory on random domains, against repair without it, which has its own model.
 // Where that never ends, an oracle says whether the rest could have been planned afresh.
 
-import htn { NoPlan, Plan }
+import htn { Plan }
 import random
-import ./memory_oracle { causes, check_blockers, is_possible }
+import ./memory_oracle { Outcome, check_against_no_memory, check_blockers, is_possible }
 import ./outlines { Line, end_of, first_refused, item_of, to_do, top_level, unfinished }
 import ./problems { Problem }
 import ./rulebook { Keying, facts, plan_with_memory, repair }
 
 const budget = 300
-
-type Outcome = found(Plan<Text, Text>) | failed(NoPlan<Text, Text>)
 
 fn outcome(
   rules: Str,
@@ -76,24 +74,6 @@ fn check_repair(
   expect outcome(rules, current, state, keying, repaired.steps) is :found(again)
     and again == repaired
   repaired
-}
-
-fn check_against_no_memory(remembered: Outcome, plain: Outcome) {
-  match plain {
-    :found(expected) => {
-      expect remembered is :found(repaired)
-        and repaired.nodes == expected.nodes
-        and repaired.steps <= expected.steps
-    }
-    :failed(:exhausted(expected)) => {
-      expect remembered is :failed(:exhausted(details))
-        and details.steps <= expected.steps
-        and causes(details) == causes(expected)
-    }
-    :failed(:out_of_steps(so_far)) => if remembered is :failed(:exhausted(details)) {
-      expect causes(details).has_all(causes(so_far))
-    }
-  }
 }
 
 test "memory changes no repair, costs no step, loses no cause, and is exhausted only rightly" (

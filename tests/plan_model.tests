@@ -2,6 +2,7 @@
 
 import htn { Trace }
 import random
+import ./failures { blamed, check_tally }
 import ./problems { Problem }
 import ./rulebook { Facts, facts, plan }
 
@@ -52,15 +53,10 @@ fn Model.solve(edit self, state: Facts, todo: [Todo]) -> List<Text>? {
 fn Model.note(edit self, cause: Str, waiting: [Todo]) { @dead_ends.push(Stuck { cause, waiting }) }
 
 fn Model.check_trace(self, details: Trace<Text, Text>) {
-  blockers = details.blockers.filter(each => each.cause is not :stopped_before(_))
-  var reported = Map<Text, Int>(), met = Map<Text, Int>()
-  for each in blockers + details.avoided { reported.get_or_insert("{each.cause}", 0) += each.times }
-  for each in @dead_ends { met.increment(each.cause) }
-  expect reported == met
+  check_tally(details, @dead_ends.map(each => each.cause))
 
   never_passed = @dead_ends.filter(each => not each.waiting.any(todo => @reached.has(todo.id)))
-  expect Set.of(blockers.map(each => "{each.cause}"))
-    == Set.of(never_passed.map(each => each.cause))
+  expect blamed(details) == Set.of(never_passed.map(each => each.cause))
 }
 
 fn check_against_model(problem: Problem, budget: Size) {

@@ -4,6 +4,7 @@
 
 import htn { Plan, Trace }
 import random
+import ./failures { blamed, check_tally }
 import ./outlines { Line, children, end_of, first_refused, is_empty_task, to_do, unfinished, word }
 import ./problems { Problem }
 import ./rulebook {
@@ -145,18 +146,13 @@ fn Model.note(edit self, cause: Str, waiting: [Todo]) {
 }
 
 fn Model.check_trace(self, details: Trace<Text, Text>) {
-  blockers = details.blockers.filter(each => each.cause is not :stopped_before(_))
-  var reported = Map<Text, Int>(), met = Map<Text, Int>()
-  for each in blockers + details.avoided { reported.get_or_insert("{each.cause}", 0) += each.times }
-  for each in @dead_ends { met.increment(each.cause) }
-  expect reported == met
+  check_tally(details, @dead_ends.map(each => each.cause))
 
-  blamed = Set.of(blockers.map(each => "{each.cause}"))
   never_passed = @dead_ends.filter(each => {
     each.step >= @furthest_at and not each.waiting.any(todo => @reached_at.has(todo.id))
   })
 
-  expect blamed == Set.of(never_passed.map(each => each.cause))
+  expect blamed(details) == Set.of(never_passed.map(each => each.cause))
 }
 
 // `started` is how many top-level tasks were left when an action was last done.
