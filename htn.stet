@@ -64,7 +64,9 @@ pub fn plan<State: Owned + Copy, Task: Owned + Copy + Shown, Action: Owned + Cop
   claim if fails :out_of_steps(details) { details.steps == budget }
 
   search = Search<State, Task, Action>.new(state, tasks, :planning)
-  plans.of(search.run(methods, apply, budget), was_under_way: false)
+  draft = search.run(methods, apply, budget)
+  prove does(state, tasks, draft.nodes, methods, apply)
+  plans.of(draft, was_under_way: false)
 }
 
 // Plans as `plan` does, but turns back from any situation that it has been in before. A situation
@@ -91,7 +93,9 @@ pub fn plan_with_memory<State: Owned + Copy, Task: Owned + Copy + Shown + Key, A
   claim if fails :out_of_steps(details) { details.steps == budget }
 
   search = Search<State, Task, Action>.new(state, tasks, :planning)
-  plans.of(search.run_with_memory(methods, apply, key, budget), was_under_way: false)
+  draft = search.run_with_memory(methods, apply, key, budget)
+  prove does(state, tasks, draft.nodes, methods, apply)
+  plans.of(draft, was_under_way: false)
 }
 
 // Makes the rest of a plan work from `state`, which is how the world is now. If it already does,

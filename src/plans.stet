@@ -39,6 +39,8 @@ pub fn of<Task: Owned + Copy + Shown, Action: Owned + Copy + Shown>(
   take draft: Draft<Task, Action>,
   was_under_way: Bool,
 ) -> Plan<Task, Action> {
+  claim identical(result.nodes, old draft.nodes) and result.steps == old draft.steps
+
   Draft { nodes, steps } = take draft
   cursor = find_action(nodes, 0)
   Plan { nodes, steps, cursor, was_under_way }

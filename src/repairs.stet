@@ -91,6 +91,8 @@ fn list_scopes<Task: Owned + Copy, Action: Owned + Copy>(
   broken: Size,
   is_under_way: Bool,
 ) -> List<List<Scope>> {
+  require broken < old_nodes.size
+
   var scopes = List.filled(old_nodes.size, List<Scope>())
   for at, each in old_nodes {
     if each.node.kind is :task(_, _) {

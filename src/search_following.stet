@@ -30,14 +30,15 @@ fn Search.consult_old_node(
 
 // Moves past the old plan's next node, along with all that's under it if it's planned afresh.
 fn Search.take_up_old_node(edit self) -> TaskPath<Task> {
+  proved require @position.agenda.size() == 0
+
   at = @position.next_old
+  end = @old_nodes[at].end
   @position.next_old += 1
   @tracer.advance(@waiting())
   match @position.stage {
     :unchanged | :changed => @offer_scopes(at)
-    :afresh => if @old_nodes[at].node.kind is :task(_, _) {
-      @position.next_old = @old_nodes[at].end
-    }
+    :afresh => if @old_nodes[at].node.kind is :task(_, _) { @position.next_old = end }
   }
 
   @reached_count = max(@reached_count, at + 1)

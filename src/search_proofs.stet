@@ -119,7 +119,7 @@ spec fn are_nested<State: Owned + Copy, Task: Owned + Copy, Action: Owned + Copy
       and (choice.alternative is not :replan(:task, _) or choice.position.stage != :afresh)
       and if choice.alternative is :replan(_, at) {
         choice.position.agenda.size() == 0
-          and purpose is :repairing(_)
+          and (purpose is :repairing(_) or choice.position.stage == :afresh)
           and at < old_nodes.size
           and choice.within.size() == old_nodes[at].node.depth
       }
