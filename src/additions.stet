@@ -108,7 +108,7 @@ fn carry_out<State: Owned + Copy, Task: Owned + Copy + Shown, Action: Owned + Co
   }
 
   var state = copy start
-  refusal = replays.advance(edit state, under_way, apply) else return state
+  refusal = replays.run_through(edit state, under_way, apply) else return state
   within = old_plans.note(under_way)[refusal.at].within
   blocker = traces.dead_end<Task, Action>(
     :refused(refusal.action, refusal.reason),
@@ -143,7 +143,7 @@ fn find_lapsed<State: Owned + Copy, Task: Owned + Copy, Action: Owned + Copy>(
     if has_items { continue }
 
     proof goals.replay_from(turn, later[..at], replayed, apply)
-    if replays.advance(edit state, later[replayed..at], apply) is not none {
+    if replays.run_through(edit state, later[replayed..at], apply) is not none {
       prove every i in at..later.size { state_after(turn, later[..i], apply) is none } by {
         plans.refusal_is_final(turn, later[..i], at, apply)
       }

@@ -116,7 +116,7 @@ pub fn find_broken<State: Owned + Copy, Task: Owned + Copy + Shown, Action: Owne
   }
 
   var state = copy start
-  refusal = try replays.advance(edit state, plan.nodes[plan.cursor..], apply)
+  refusal = try replays.run_through(edit state, plan.nodes[plan.cursor..], apply)
   plan.cursor + refusal.at
 }
 

@@ -27,18 +27,18 @@ pub type Scope =
 // How far a try has departed from the old plan, which decides what it does with the next old task.
 pub type Stage =
   // So far it's the old plan, so the task is kept without asking.
-  | unchanged
+  | as_before
   // An earlier task has been replanned or added. This one is kept, but if its method has no items,
   // that has to be checked.
-  | changed
+  | after_a_change
   // No more tasks are kept.
   | afresh
 
 pub fn Purpose.first_stage(self) -> Stage {
   match self {
     :planning => :afresh
-    :repairing(_) => :unchanged
-    :adding(_) => :changed
+    :repairing(_) => :as_before
+    :adding(_) => :after_a_change
   }
 }
 
@@ -55,12 +55,12 @@ pub fn Purpose.excuses(self, at: Size) -> Bool { self is :adding(lapsed) and lap
 // A purpose and a stage in the terms of a goal, which is how the search's claims see them.
 pub spec fn Purpose.keeping(self, stage: Stage) -> Keeping {
   match stage {
-    :unchanged => :any_task
-    :changed => if self is :adding(_) { :every_task } else { :tasks_with_items }
+    :as_before => :any_task
+    :after_a_change => if self is :adding(_) { :every_task } else { :tasks_with_items }
     :afresh => :no_task
   }
 }
 
 pub spec fn Purpose.lapsed(self, stage: Stage) -> [Bool] {
-  if stage == :changed and self is :adding(lapsed) { lapsed } else { [] }
+  if stage == :after_a_change and self is :adding(lapsed) { lapsed } else { [] }
 }

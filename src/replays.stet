@@ -7,7 +7,7 @@ import ./plans { Node, state_after }
 pub data Refusal<Action: Owned> { at: Size, action: Action, reason: Text }
 
 // Takes `state` through the actions that are still to do among some nodes, until one is refused.
-pub fn advance<State: Owned + Copy, Task: Owned + Copy, Action: Owned + Copy>(
+pub fn run_through<State: Owned + Copy, Task: Owned + Copy, Action: Owned + Copy>(
   edit state: State,
   nodes: [Node<Task, Action>],
   apply: Apply<State, Action>,

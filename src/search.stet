@@ -66,12 +66,12 @@ pub type Search<State: Owned + Copy, Task: Owned + Copy + Shown, Action: Owned +
   // The last is tried first.
   choices: List<Choice<State, Task, Action>> = [],
   old_nodes: List<OldNode<Task, Action>>,
-  // When the search last took up each of those.
+  // When a repair last took up each of those.
   reached_at: List<Time>,
-  // How many of them it has reached or passed, on its furthest try.
+  // How many of them the search has reached or passed, on its furthest try.
   reached_count: Size = 0,
-  // The positions from which to replan the rest of the old plan, once all else has failed. They're
-  // in order, the last is tried first, and no action that's still to do comes before one.
+  // The positions from which a repair replans the rest of the old plan, once all else has failed.
+  // They're in order, the last is tried first, and no action that's still to do comes before one.
   last_resorts: List<Size>,
   // In an addition, the new task, with the method that's being tried for it.
   added_task: Attempt<Task>? = none,
@@ -428,7 +428,7 @@ fn Search.take_choice(edit self) -> Bool {
   @nodes.truncate(node_count)
   match take alternative {
     :method(task, method) => @break_down(task, method, within, offered_at)
-    :replan(scope, at) => @replan(scope, at, within, offered_at)
+    :replan(scope, at) => @redo_scope(scope, at, within, offered_at)
   }
 
   true

@@ -17,8 +17,8 @@ fn Search.consult_old_node(
     :action(action) => :applied(action, apply(state, action))
     :done(_) => :kept(kind)
     :task(task, name) => match @position.stage {
-      :unchanged => :kept(kind)
-      :changed => {
+      :as_before => :kept(kind)
+      :after_a_change => {
         has_items = @old_nodes[at].end > at + 1
         holds = has_items or @purpose.excuses(at) or has_empty_method(methods(state, task))
         if holds { :kept(kind) } else { :withdrawn(Attempt { task, method: name }) }
@@ -37,7 +37,7 @@ fn Search.take_up_old_node(edit self) -> TaskPath<Task> {
   @position.next_old += 1
   @tracer.advance(@waiting())
   match @position.stage {
-    :unchanged | :changed => @offer_scopes(at)
+    :as_before | :after_a_change => @offer_scopes(at)
     :afresh => if @old_nodes[at].node.kind is :task(_, _) { @position.next_old = end }
   }
 

@@ -174,7 +174,7 @@ pub spec fn Search.is_at_start(self) -> Bool {
     and identical(@position.state, @start)
     and @position.next_old == 0
     and (@last_resorts.is_empty()
-      or (@position.stage == :unchanged and @position.agenda.size() == 0))
+      or (@position.stage == :as_before and @position.agenda.size() == 0))
 }
 
 // The nodes of the plan that a search finds in at most `budget` steps.

@@ -19,13 +19,15 @@ fn Search.offer_scopes(edit self, at: Size) {
   if @purpose is not :repairing(_) { return }
   @reached_at[at] = @tracer.now
   @drop_expired_choices()  // This frees their states.
+
+  // This goes by index, since looping over the scopes while editing self would copy them.
   for i in 0..@purpose.scopes_at(at).size {
     @offer(:replan(@purpose.scopes_at(at)[i], at), @old_nodes[at].within)
   }
 }
 
 // Goes on from a choice to plan afresh the scope that starts at an old node.
-inline fn Search.replan(
+inline fn Search.redo_scope(
   edit self,
   scope: Scope,
   at: Size,
@@ -38,7 +40,7 @@ inline fn Search.replan(
     :task | :lasting_task => {
       :task(task, _) = @old_nodes[at].node.kind else panic("only a task can be replanned")
       @position.next_old = @old_nodes[at].end
-      if @position.stage == :unchanged { @position.stage = :changed }
+      if @position.stage == :as_before { @position.stage = :after_a_change }
       @tracer.branch(offered_at, @waiting(), 1)
       @position.schedule([:task(task)], within)
     }

@@ -111,7 +111,7 @@ fn Search.step_with_memory<State: Owned + Copy, Task: Owned + Copy + Shown + Key
   }
 
   // A repair's first pass only follows the old plan, and never comes this way again.
-  if @position.stage == :unchanged {
+  if @position.stage == :as_before {
     goes_on = @step(methods, apply)
     _ = @tracer.log_latest()
     return goes_on
@@ -166,6 +166,8 @@ fn Search.locate<State: Owned + Copy, Task: Owned + Copy + Shown + Key, Action: 
   }
 
   Position { agenda, next_old, stage, .. } = @position
+
+  // Most steps add nothing, and then the agenda needn't be copied.
   count = memory.count_added(agenda.size(), next_old)
   added: List<Item<Task, Action>> = if count == 0 {
     []
