@@ -111,8 +111,6 @@ pub fn find_broken<State: Owned + Copy, Task: Owned + Copy + Shown, Action: Owne
       state_after(start, plan.nodes[..end], apply),
       state_after(start, plan.nodes[plan.cursor..end], apply),
     )
-  } by {
-    split_at_cursor(plan.nodes[..end], plan.cursor)
   }
 
   var state = copy start
